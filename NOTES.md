@@ -1,0 +1,34 @@
+# Notes
+
+## Open questions
+The brief leaves these open. Each says what the desk does today.
+
+- **Are a senior's own replies checked?** Yes. Holding depends solely on the record, so rank earns nothing. Another senior or an admin has to read them.
+- **Does a returned spot check take trust away?** Yes. Any returned draft puts its author back to no passes in that topic.
+- **Does a rewrite count as a pass?** Yes. It's a new draft, and can be the first of the next five.
+- **What's "in a row" when several drafts are waiting?** The order in which they're reviewed.
+- **Is an agent stopped while a spot check waits?** No. Their next three replies in that topic go straight out.
+- **Who are "private comments" private to?** The draft's author and the seniors. Other agents don't see them.
+
+## Rules that always hold
+
+### Who may see and do what
+- A **customer** asks questions, adds to them and closes them. They see only their own, with the replies that were sent.
+- An **agent** sees and answers customers' questions. They see their own drafts, the comments on those, and their own grid.
+- A **senior** is an agent who also sees everyone's drafts and grids, and passes or returns drafts. Seniors look after the topics, move a question to another topic, and may close one.
+- An **admin** is a senior who also invites people, gives roles and disables accounts. Only admins see email addresses.
+
+### Drafts
+- A customer never sees a held or returned draft or a comment, and can't tell that there is one.
+- A reviewer can pass only the exact wording that they read, and that's what the customer gets.
+- Only a senior reviews a draft, and never their own. A draft is reviewed once, and isn't returned without a comment.
+- Only its author can reword a draft, and only while it's held.
+- A held draft can't be withdrawn, and nobody can send another reply past it, so a check can't be dodged.
+- What's been said in a conversation is never changed or removed.
+
+### Trust
+- Whether a reply is held depends solely on its author's record in that topic when it's submitted.
+- Every reply is held until its author has five passes in a row in that topic.
+- After that, three replies go straight out, the fourth is held, and so on.
+- A returned draft starts the count again, in that topic alone.
+- Nothing else changes a record. Nobody can hand out trust, not even an admin.

@@ -1,15 +1,14 @@
 // The first screen.
 import ../../src/topics
-import ./layout { Layout }
+import ./layout { Shell }
 
-view HomeScreen() at "/" in Layout {
+view HomeScreen() at "/" in Shell {
   live all_topics = await Server.topics.list()
 
-  <header>
+  <main class="flow">
     <h1>"How can we help?"</h1>
-    <button on.click={Server.sign_out("/")}>"Sign out"</button>
-  </header>
-  <ul class="list">
-    for topic in @all_topics { <li>{topic.name}</li> }
-  </ul>
+    <ul class="list">
+      for topic in @all_topics { <li>{topic.name}</li> }
+    </ul>
+  </main>
 }

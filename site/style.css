@@ -19,3 +19,8 @@
 .sign-in-again > .row { order: -1 }
 .sign-in-again::backdrop { background: var(--background) }
 fieldset[name=code] { display: contents }
+
+/* Topics */
+.topic-form { display: flex; flex: 1; flex-wrap: wrap; align-items: end; gap: 0.75rem }
+.topic-form > div { flex: 1 1 10rem }
+.topic-form > div + div { flex: 2 1 16rem }

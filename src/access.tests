@@ -30,6 +30,12 @@ test "only an admin can tell what a customer's email address is" with scenarios 
   })
 }
 
+// This lists what a customer may use, so that a route that's added later has to refuse them too.
+const only_for_the_desk = """
+  /_calls/* except /_calls/account/* /_calls/reset/* /_calls/session /_calls/sign_out
+  /_calls/topics/list
+  """
+
 // This is called for each of two users, on one server. If the test can't make an export work, it
 // prints a line to add here, and a release waits for that.
 fn set_up_users(name: Str) -> Customer {
@@ -40,7 +46,7 @@ fn set_up_users(name: Str) -> Customer {
   Customer {
     people: [user],
     staff: [copy admin, copy senior],
-    staff_only: ["/_calls/people/*"],
+    staff_only: [only_for_the_desk],
     refused: [(signed_out, "/_calls/account/me"), (senior, "/_calls/people/*")],
     leavers: [(leaver, admin.new_call(Server.people.set_disabled(leaver_id, true)))],
   }

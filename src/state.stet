@@ -57,5 +57,12 @@ pub State is saved_state.Stored {
     topics_stay = topics.all_changes(before.topics, (_, _, topic) => topic is not none)
     kept_topics = tx.keeps_rule("a topic is never removed", topics_stay)
     proved require kept_topics
+
+    // The server adds the first topics itself, before it takes any requests.
+    may_edit_topics = tx.role >= Role.senior.rank()
+      or before.topics.size() == 0
+      or topics.all_changes(before.topics, (_, _, _) => false)
+    kept_topic_editors = tx.keeps_rule("only a senior changes the topics", may_edit_topics)
+    proved require kept_topic_editors
   }
 }

@@ -20,3 +20,9 @@ test "only an admin can set someone else's name" {
 test "a topic is never removed" {
   expect not is_allowed("ann", Role.admin.rank(), current => current.topics.remove("billing"))
 }
+
+test "only a senior changes the topics" {
+  (id, topic) = (each("billing", "new"), Topic { name: "Gifts", hint: "" })
+  expect is_allowed("sam", Role.senior.rank(), current => current.topics.put(id, topic))
+  expect not is_allowed("ann", Role.agent.rank(), current => current.topics.put(id, topic))
+}

@@ -1,5 +1,7 @@
 // The topics that questions are asked under, and that trust is earned in.
-import server/backend { User }
+import calls { Edit }
+import unicode
+import server/backend { Tx, User }
 import server/rules
 import ./access
 import ./state { database, State }
@@ -7,7 +9,8 @@ import ./state { database, State }
 pub type TopicName = state.TopicName
 pub type TopicHint = state.TopicHint
 
-pub data Topic { key id: Text, name: TopicName, hint: TopicHint, is_retired: Bool }
+pub data Details { name: TopicName, hint: TopicHint }
+pub data Topic { key id: Text, details: Details, is_retired: Bool }
 
 const first_topics: List<state.Topic> = [
   state.Topic { name: "Billing", hint: "Charges, invoices and refunds" },
@@ -18,8 +21,8 @@ const first_topics: List<state.Topic> = [
 
 // Nobody can ask anything without a topic, so a new desk starts with a few.
 pub fn add_first_topics() {
-  if database.state().topics.size() > 0 { return }
   database.change(rules.no_caller(), (db, tx) => {
+    if db.topics.size() > 0 { return }
     for topic in first_topics { db.topics.insert(tx.new_id(), topic) }
   })
 }
@@ -27,8 +30,39 @@ pub fn add_first_topics() {
 export query list(user: User, db: State) -> List<Topic> {
   access.topics(db, user).map(((id, topic)) => Topic {
     id,
-    name: topic.name,
-    hint: topic.hint,
+    details: Details { name: topic.name, hint: topic.hint },
     is_retired: topic.is_retired,
   })
+}
+
+export mutation add(user: User, edit db: State, edit tx: Tx, details: Details) {
+  access.check_senior(user)
+  id = tx.new_id()
+  check_name_is_free(db, id, details.name)
+  db.topics.insert(id, state.Topic { name: details.name, hint: details.hint })
+}
+
+export mutation update(user: User, edit db: State, id: Text, change: Edit<Details>) -> Details {
+  access.check_senior(user)
+  topic = access.topic(db, id)
+  details = change.over(Details { name: topic.name, hint: topic.hint })
+  check_name_is_free(db, id, details.name)
+  db.topics.put(id, state.Topic { ..topic, name: details.name, hint: details.hint })
+  details
+}
+
+export mutation set_retired(user: User, edit db: State, id: Text, is_retired: Bool) {
+  access.check_senior(user)
+  db.topics.put(id, state.Topic { ..access.topic(db, id), is_retired })
+  if db.topics.all().values().all(topic => topic.is_retired) {
+    fail calls.invalid("Customers need at least one topic to ask under.")
+  }
+}
+
+fn check_name_is_free(db: State, id: Str, name: Str) {
+  for row in db.topics.all() {
+    if row.key() != id and unicode.name_key(row.value().name) == unicode.name_key(name) {
+      fail calls.invalid("There's already a topic with that name.", field: "name")
+    }
+  }
 }

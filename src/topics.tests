@@ -1,13 +1,57 @@
-import server/scenarios { kill, start }
+import test_tabs { css }
+import server/scenarios { TestClient, kill, start }
 import ./account { joined }
 import ./main { play }
+import ./people { invited }
+
+pub fn topic_id(client: TestClient, name: Str) -> Text {
+  listed = client.send(Server.topics.list())
+  listed.first_where(topic => topic.details.name == name)?.id else panic("no such topic")
+}
 
 test "a new desk has four topics, and a restart doesn't add them again" with scenarios {
   play(() => {
     ann = joined("ann")
     kill()
     start([])
-    names = ann.send(Server.topics.list()).map(topic => Text(topic.name))
+    names = ann.send(Server.topics.list()).map(topic => Text(topic.details.name))
     expect names == ["Billing", "Delivery", "Products", "Account"]
+  })
+}
+
+test "a senior adds, renames and retires a topic" with scenarios, test_tabs {
+  play(() => {
+    tab = invited("sam", :senior).0.open_tab("/topics")
+    tab.type("New topic", "BILLING")
+    tab.click("Add topic")
+    expect tab.is_visible("There's already a topic with that name.")
+    tab.type("New topic", "Gifts")
+    tab.click("Add topic")
+    tab.click("Edit Gifts")
+    tab.type("Name", "Gift cards")
+    tab.click("Save")
+    tab.click("Retire Delivery")
+    expect tab.texts(css("li strong"))
+      == ["Billing", "Delivery", "Products", "Account", "Gift cards"]
+    expect tab.is_visible("Bring back Delivery") and tab.count(css("li .badge")) == 1
+  })
+}
+
+test "the last topic can't be retired, and an agent can't change any" with scenarios {
+  play(() => {
+    (sam, ann) = (invited("sam", :senior).0, invited("ann", :agent).0)
+    for name in ["Delivery", "Products", "Account"] {
+      sam.send(Server.topics.set_retired(topic_id(sam, name), true))
+    }
+
+    billing = copy sam.send(Server.topics.list())[0]
+    retiring = Server.topics.set_retired(billing.id, true)
+    expect sam.send(retiring) fails e and e.message.contains("at least one topic")
+
+    gifts = Details { name: "Gifts", hint: "" }
+    renaming = Server.topics.update(billing.id, Edit.of(billing.details, gifts))
+    expect ann.send(retiring) fails e and e.kind is :forbidden
+    expect ann.send(renaming) fails e and e.kind is :forbidden
+    expect ann.send(Server.topics.add(gifts)) fails e and e.kind is :forbidden
   })
 }

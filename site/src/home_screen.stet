@@ -8,7 +8,7 @@ view HomeScreen() at "/" in Shell {
   <main class="flow">
     <h1>"How can we help?"</h1>
     <ul class="list">
-      for topic in @all_topics { <li>{topic.name}</li> }
+      for topic in @all_topics { <li>{topic.details.name}</li> }
     </ul>
   </main>
 }

@@ -61,6 +61,9 @@ view Brand() {
 
 view Navigation(me: Profile) {
   <nav>
+    if me.is_senior {
+      <NavLink section="topics"><Icon name={icons.tags}/>"Topics"</NavLink>
+    }
     if me.role is :admin {
       <NavLink section="people"><Icon name={icons.users}/>"People"</NavLink>
     }

@@ -2,8 +2,9 @@
 // test the user themselves.
 import calls
 import server/backend { User }
+import server/private_rows { Private }
 import ./roles { Role }
-import ./state { State, Topic }
+import ./state { Message, Question, State, Topic }
 
 // Each role includes the ones below it, so a senior is an agent too.
 pub fn is_agent(user: User) -> Bool { user.role >= Role.agent.rank() }
@@ -13,9 +14,48 @@ pub fn check_senior(user: User) {
   if not is_senior(user) { fail calls.forbidden("That's only for senior agents.") }
 }
 
+// ## Topics
+
 // Everyone who is signed in may see the topics. They come by id, which is oldest first.
 pub fn topics(db: State, _user: User) -> List<(Text, Topic)> { db.topics.all().to_list() }
 
 pub fn topic(db: State, id: Str) -> Topic {
   db.topics.get(id) else fail calls.not_found("There's no such topic.")
+}
+
+pub fn check_topic_is_open(db: State, id: Str) {
+  if topic(db, id).is_retired {
+    fail calls.invalid("That topic has been retired. Choose another.")
+  }
+}
+
+// ## Conversations
+
+// A question and its messages are for their customer, and for the desk.
+pub fn read_conversation<T>(user: User, row: Private<T>) -> read T? {
+  from row
+
+  claim (result is not none) == (row.owner == user.id or user.role >= Role.agent.rank())
+
+  row.read(private_rows.read_as(if is_agent(user) { row.owner } else { user.id }))
+}
+
+const no_such_question = "We couldn't find that question."
+
+pub fn own_question(db: State, user: User, id: Str) -> Question {
+  row = db.questions.get(id) else fail calls.not_found(no_such_question)
+  if row.owner != user.id { fail calls.not_found(no_such_question) }
+  open_question(user, row)
+}
+
+fn open_question(user: User, row: Private<Question>) -> Question {
+  question = read_conversation(user, row) else fail calls.not_found(no_such_question)
+  if question.customer_id != row.owner { panic("a question is saved under its customer") }
+  question
+}
+
+// Each comes with its position.
+pub fn messages(db: State, user: User, question_id: Str) -> List<(Int, Message)> {
+  rows = db.messages.all().under(question_id).to_list()
+  rows.filter_map(((key, row)) => (key.1, copy try read_conversation(user, row)))
 }

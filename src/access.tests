@@ -4,6 +4,8 @@ import server/two_worlds
 import ./account { joined, signed_in }
 import ./main { play }
 import ./people { invited }
+import ./topics { topic_id }
+import ./questions
 
 // This fails if a user can see or change what's another's, or use what's only for staff. It finds
 // each export by itself.
@@ -33,7 +35,7 @@ test "only an admin can tell what a customer's email address is" with scenarios 
 // This lists what a customer may use, so that a route that's added later has to refuse them too.
 const only_for_the_desk = """
   /_calls/* except /_calls/account/* /_calls/reset/* /_calls/session /_calls/sign_out
-  /_calls/topics/list
+  /_calls/topics/list /_calls/questions/*
   """
 
 // This is called for each of two users, on one server. If the test can't make an export work, it
@@ -43,6 +45,7 @@ fn set_up_users(name: Str) -> Customer {
   expect signed_out.post("/_calls/sign_out", "").status() == 204
   (senior, _) = invited("senior-{name}", :senior)
   (leaver, leaver_id) = invited("left-{name}", :senior)
+  _ = user.send(Server.questions.ask(topic_id(user, "Billing"), "From {name}", "I am {name}."))
   Customer {
     people: [user],
     staff: [copy admin, copy senior],

@@ -1,0 +1,39 @@
+// What's been said about a question, which is the same for the customer and for the desk.
+import calls { Seen }
+import server/backend { User }
+import server/private_rows { Private }
+import ./access
+import ./account
+import ./state { Message, Question, State }
+
+pub data Line { key position: Int, author: Text, is_reply: Bool, text: Text, sent_at: Moment }
+
+pub fn lines(db: State, user: User, question_id: Str) -> List<Line> {
+  access.messages(db, user, question_id).map(((position, message)) => Line {
+    position,
+    author: account.name_of(db, message.author_id),
+    is_reply: message.reply_number is not none,
+    text: message.text,
+    sent_at: message.sent_at,
+  })
+}
+
+// How much of a conversation someone had in front of them when they acted.
+pub data Bookmark { question_id: Text, message_count: Int }
+
+pub fn check_all_read(question: Question, seen: Seen<Bookmark>) {
+  seen.check_unchanged(
+    Bookmark { ..seen.value, message_count: question.message_count },
+    message: "There's a new message in this conversation. Read it, and then try again.",
+  )
+}
+
+pub fn save(edit db: State, id: Str, question: Question) {
+  db.questions.put(id, Private(question.customer_id, question))
+}
+
+// Saves the question, with one more message.
+pub fn append(edit db: State, id: Str, question: Question, take message: Message) {
+  db.messages.insert((id, question.message_count), Private(question.customer_id, message))
+  save(edit db, id, Question { ..question, message_count: question.message_count + 1 })
+}

@@ -1,0 +1,68 @@
+// A customer's side of the desk.
+import calls { Seen }
+import server/backend { Tx, User }
+import server/private_rows { Private }
+import ./access
+import ./conversation { Bookmark, Line }
+import ./state { Message, Question, State }
+
+pub type Subject = state.Subject
+pub type Wording = state.Wording
+pub type Status = state.Status
+
+pub data Summary { key id: Text, subject: Text, topic: Text, status: Status, since: Moment }
+pub data Thread { summary: Summary, lines: List<Line>, bookmark: Bookmark }
+
+fn summarize(db: State, id: Str, question: Question) -> Summary {
+  Summary {
+    id,
+    subject: question.subject,
+    topic: access.topic(db, question.topic_id).name,
+    status: question.status,
+    since: question.since,
+  }
+}
+
+// The newest comes first.
+export query mine(user: User, db: State) -> List<Summary> {
+  ids = db.questions.all_with_key(it => it.customer, user.id).reversed().keys()
+  ids.map(id => summarize(db, id, access.own_question(db, user, id)))
+}
+
+export query thread(user: User, db: State, id: Text) -> Thread {
+  question = access.own_question(db, user, id)
+  Thread {
+    summary: summarize(db, id, question),
+    lines: conversation.lines(db, user, id),
+    bookmark: Bookmark { question_id: id, message_count: question.message_count },
+  }
+}
+
+export mutation ask(
+  user: User,
+  edit db: State,
+  edit tx: Tx,
+  topic_id: Text,
+  subject: Subject,
+  text: Wording,
+) -> Text {
+  access.check_topic_is_open(db, topic_id)
+  id = tx.new_id()
+  question = Question { customer_id: user.id, topic_id, subject, since: tx.now }
+  db.questions.insert(id, Private(user.id, question))
+  conversation.append(edit db, id, question, Message { author_id: user.id, text, sent_at: tx.now })
+  id
+}
+
+// This also reopens a question that was closed.
+export mutation follow_up(user: User, edit db: State, edit tx: Tx, id: Text, text: Wording) {
+  question = access.own_question(db, user, id).with_status(:waiting, tx.now)
+  conversation.append(edit db, id, question, Message { author_id: user.id, text, sent_at: tx.now })
+}
+
+export mutation close(user: User, edit db: State, edit tx: Tx, seen: Seen<Bookmark>) {
+  id = seen.value.question_id
+  question = access.own_question(db, user, id)
+  conversation.check_all_read(question, seen)
+  conversation.save(edit db, id, question.with_status(:closed, tx.now))
+}

@@ -1,0 +1,87 @@
+import server/scenarios { TestClient, anonymous, kill, start, wait }
+import ./account { joined, signed_in }
+import ./main { play }
+import ./people { invited }
+import ./topics { topic_id }
+
+// Asks a question, and returns its id.
+pub fn asked(customer: TestClient, topic: Str = "Billing", subject: Subject = "A charge") -> Text {
+  customer.send(Server.questions.ask(topic_id(customer, topic), subject, "Can you help?"))
+}
+
+pub fn having_read(question_id: Str, message_count: Int) -> Seen<Bookmark> {
+  Seen.of(Bookmark { question_id, message_count })
+}
+
+// The replies that the customer can read.
+pub fn replies_seen(customer: TestClient, id: Str) -> List<Text> {
+  lines = customer.send(Server.questions.thread(id)).lines
+  lines.filter(line => line.is_reply).map(line => line.text)
+}
+
+pub fn status_seen(customer: TestClient, id: Str) -> Status {
+  customer.send(Server.questions.thread(id)).summary.status
+}
+
+test "a question is asked once, even if it's sent again after a crash" with scenarios {
+  play(() => {
+    cy = joined("cy")
+    asking = Server.questions.ask(topic_id(cy, "Billing"), "A charge", "Can you help?")
+    same_call = cy.with_header("idempotency-key", "k1")
+    id = same_call.send(asking)
+    kill()
+    start([])
+    expect same_call.send(asking) == id
+    expect cy.send(Server.questions.mine()).size == 1
+  })
+}
+
+test "a customer closes a question that they've read, and reopens it by writing" with scenarios {
+  play(() => {
+    cy = joined("cy")
+    id = asked(cy)
+    cy.send(Server.questions.close(having_read(id, 1)))
+    expect status_seen(cy, id) is :closed
+    cy.send(Server.questions.follow_up(id, "It's happened again."))
+    expect cy.send(Server.questions.close(having_read(id, 1))) fails e
+      and e.message.contains("a new message")
+    expect status_seen(cy, id) is :waiting
+  })
+}
+
+test "adding to a question doesn't cost the customer their place in line" with scenarios {
+  play(() => {
+    cy = joined("cy")
+    id = asked(cy)
+    since = cy.send(Server.questions.thread(id)).summary.since
+    wait(1m)
+    cy.send(Server.questions.follow_up(id, "Hello?"))
+    expect cy.send(Server.questions.thread(id)).summary.since == since
+  })
+}
+
+test "a stranger can't read, add to or close someone's question" with scenarios {
+  play(() => {
+    (id, mal) = (asked(joined("cy")), joined("mal"))
+    expect mal.send(Server.questions.mine()).is_empty()
+    expect mal.send(Server.questions.thread(id)) fails e and e.kind is :not_found
+    expect mal.send(Server.questions.follow_up(id, "Hi")) fails e and e.kind is :not_found
+    expect mal.send(Server.questions.close(having_read(id, 1))) fails e and e.kind is :not_found
+    expect anonymous().send(Server.questions.thread(id)) fails e and e.kind is :signed_out
+  })
+}
+
+test "an agent can't get round a review by writing as the customer would" with scenarios {
+  play(() => {
+    (id, ann) = (asked(joined("cy")), invited("ann", :agent).0)
+    expect ann.send(Server.questions.follow_up(id, "Hi")) fails e and e.kind is :not_found
+  })
+}
+
+test "a retired topic takes no new questions" with scenarios {
+  play(() => {
+    cy = joined("cy")
+    signed_in("admin").send(Server.topics.set_retired(topic_id(cy, "Billing"), true))
+    expect asked(cy) fails e and e.message.contains("Choose another")
+  })
+}

@@ -24,3 +24,20 @@ fieldset[name=code] { display: contents }
 .topic-form { display: flex; flex: 1; flex-wrap: wrap; align-items: end; gap: 0.75rem }
 .topic-form > div { flex: 1 1 10rem }
 .topic-form > div + div { flex: 2 1 16rem }
+
+/* Asking */
+.home { --gap: 2.5rem; --column-width: 22rem; align-items: start }
+.topic-choices { display: grid; grid-template-columns: repeat(auto-fill, minmax(12rem, 1fr)); gap: 0.5rem }
+.topic-choices label { align-items: start; padding: 0.7rem 0.8rem; border: 1px solid var(--border); border-radius: var(--radius); cursor: pointer }
+.topic-choices label:has(:checked) { border-color: var(--ring); background: var(--selected) }
+.topic-choices small { display: block; color: var(--muted-foreground) }
+
+/* Conversations */
+h1, .list a { overflow-wrap: anywhere }
+textarea { min-height: 7rem }
+.back { display: flex; align-items: center; gap: 0.35rem; width: fit-content; text-decoration: none }
+.conversation { display: grid; grid-template-columns: minmax(0, 1fr); gap: 0.85rem; padding: 0; list-style: none }
+.message { display: grid; gap: 0.6rem; margin: 0; padding: 1rem; border: 1px solid var(--border); border-radius: var(--radius); background: var(--card) }
+.message.reply { margin-inline-start: min(2rem, 4vw); border-color: transparent; background: var(--selected) }
+.byline { --gap: 0.5rem }
+.wording { margin: 0; white-space: pre-wrap; overflow-wrap: anywhere; line-height: 1.6 }

@@ -1,3 +1,4 @@
+import test_tabs { css }
 import server/scenarios { TestClient, anonymous, kill, start, wait }
 import ./account { joined, signed_in }
 import ./main { play }
@@ -83,5 +84,33 @@ test "a retired topic takes no new questions" with scenarios {
     cy = joined("cy")
     signed_in("admin").send(Server.topics.set_retired(topic_id(cy, "Billing"), true))
     expect asked(cy) fails e and e.message.contains("Choose another")
+  })
+}
+
+// ## Through the page
+
+test "a customer asks, adds to and closes a question" with scenarios, test_tabs {
+  play(() => {
+    cy = joined("cy")
+    tab = cy.open_tab("/")
+    expect tab.is_visible("You haven't asked anything yet.")
+    tab.click(css(".topic-choices label:nth-of-type(2) input"))
+    tab.type("Subject", "A late parcel")
+    tab.type("Your question", " ")
+    tab.click("Send question")
+    expect tab.is_visible("Write something, in up to 5,000 characters.")
+    tab.type("Your question", "Where is it?")
+    tab.click("Send question")
+    expect tab.has_text(css("hgroup"), "Delivery") and tab.is_visible("With our team")
+
+    tab.type("Add a message", "It has just come.")
+    tab.click("Send")
+    expect tab.texts(css(".wording")) == ["Where is it?", "It has just come."]
+    tab.click("This is solved")
+
+    _ = asked(cy)
+    tab.click("Your questions")
+    expect tab.texts(css("li a")) == ["A charge", "A late parcel"]
+    expect tab.texts(css("li .badge")) == ["With our team", "Closed"]
   })
 }

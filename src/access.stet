@@ -4,11 +4,17 @@ import calls
 import server/backend { User }
 import server/private_rows { Private }
 import ./roles { Role }
-import ./state { Message, Question, State, Topic }
+import ./state { Message, Question, Reply, ReplyKey, State, Topic }
 
 // Each role includes the ones below it, so a senior is an agent too.
 pub fn is_agent(user: User) -> Bool { user.role >= Role.agent.rank() }
 pub fn is_senior(user: User) -> Bool { user.role >= Role.senior.rank() }
+
+pub fn check_agent(user: User) {
+  if not is_agent(user) {
+    fail calls.forbidden("That's only for the help desk's agents.")
+  }
+}
 
 pub fn check_senior(user: User) {
   if not is_senior(user) { fail calls.forbidden("That's only for senior agents.") }
@@ -48,6 +54,17 @@ pub fn own_question(db: State, user: User, id: Str) -> Question {
   open_question(user, row)
 }
 
+// An agent who asks a question is its customer, and gets no closer to it than any other.
+pub fn desk_question(db: State, user: User, id: Str) -> Question {
+  check_agent(user)
+  row = db.questions.get(id) else fail calls.not_found(no_such_question)
+  if row.owner == user.id {
+    fail calls.forbidden("Someone else has to handle your own question.")
+  }
+
+  open_question(user, row)
+}
+
 fn open_question(user: User, row: Private<Question>) -> Question {
   question = read_conversation(user, row) else fail calls.not_found(no_such_question)
   if question.customer_id != row.owner { panic("a question is saved under its customer") }
@@ -58,4 +75,24 @@ fn open_question(user: User, row: Private<Question>) -> Question {
 pub fn messages(db: State, user: User, question_id: Str) -> List<(Int, Message)> {
   rows = db.messages.all().under(question_id).to_list()
   rows.filter_map(((key, row)) => (key.1, copy try read_conversation(user, row)))
+}
+
+// ## Drafts
+
+pub fn may_handle(db: State, user: User, question_id: Str) -> Bool {
+  claim result
+    == (user.role >= Role.agent.rank()
+      and db.questions.row(question_id) is some(asked)
+      and asked.owner != user.id)
+
+  is_agent(user) and db.questions.get(question_id) is some(row) and row.owner != user.id
+}
+
+// Any agent may know that there's a draft in the way, even if they may not read it.
+pub fn has_held_draft(db: State, user: User, question_id: Str) -> Bool {
+  claim if result { may_handle(db, user, question_id) }
+
+  if not may_handle(db, user, question_id) { return false }
+  row = db.replies.get(db.latest_reply_key(question_id)) else return false
+  row.read(private_rows.read_as(row.owner))?.outcome == :held
 }

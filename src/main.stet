@@ -19,7 +19,11 @@ import ./state { database }
 import ./topics
 
 // Only these can look inside a private row.
-claim never uses private_rows.read_as except [access.read_conversation]
+claim never uses private_rows.read_as except [
+  access.read_conversation,
+  access.has_held_draft,
+  state.State.rules,
+]
 
 fn main() {
   system.private_file_modes()  // so that this machine's other users can't read what it saves

@@ -5,6 +5,7 @@ import ./account
 import ./account_mail
 import ./people
 import ./questions
+import ./replies
 import ./reset
 import ./state { database }
 import ./topics
@@ -21,6 +22,7 @@ pub fn add(edit router: backend.Router) {
   account.add_routes(edit router)
   people.add_routes(edit router)
   questions.add_routes(edit router)
+  replies.add_routes(edit router)
   reset.add_routes(edit router)
   topics.add_routes(edit router)
   backend.add_sign_out(edit router, database)

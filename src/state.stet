@@ -4,8 +4,10 @@ import server/members
 import server/private_rows { Private }
 import server/saved_state
 import server/store
+import ../share/trust { Route, Standing }
 import ./roles { Role }
 import ./rules/conversations
+import ./rules/drafts
 
 // A form shows the message that follows each `where`.
 pub type UserName = Text
@@ -54,6 +56,37 @@ pub QuestionIndexes is store.Indexes<Text, Private<Question>> {
 // Something that the customer wrote, or else the reply with this number, once it has been sent.
 pub data Message { author_id: Text, text: Wording, sent_at: Moment, reply_number: Int? = none }
 
+pub type Comment = Text where it.char_count() <= 2_000, "Keep the comment to 2,000 characters."
+
+pub data Review { reviewer_id: Text, comment: Comment, at: Moment }
+
+// A reply is `sent` if it went straight out.
+pub type Outcome = sent | held | passed(Review) | returned(Review)
+
+// A question's id, and the reply's number there. The first is 0.
+pub type ReplyKey = (Text, Int)
+
+// Anything that an agent has submitted. It's called a draft while it's held, or if it's returned.
+pub data Reply {
+  agent_id: Text,
+  topic_id: Text,  // the question's topic at the time, which is where this counts
+  text: Wording,
+  messages_read: Int,  // how much of the conversation it answers
+  submitted_at: Moment,
+  route: Route,
+  outcome: Outcome,
+}
+
+pub fn Reply.is_out(self) -> Bool {
+  // The rules and the code both call this, so only this claim would notice a mistake in it.
+  claim result == (@outcome is not :held and @outcome is not :returned(_))
+
+  @outcome is :sent | :passed(_)
+}
+
+// `last_counted` lets the rules tie each change in a record to exactly one reply.
+pub data Record { standing: Standing, last_counted: ReplyKey }
+
 pub type State {
   // By user id. Show these to others, and not email addresses.
   pub names: store.Table<Text, UserName> = store.Table(),
@@ -63,9 +96,29 @@ pub type State {
   pub questions: store.Table<Text, Private<Question>, store.InMemory, QuestionIndexes> =
     store.Table(),
   pub messages: store.Table<(Text, Int), Private<Message>> = store.Table(),
+
+  // These belong to their authors. A customer only ever gets a copy of the text, as a message.
+  pub replies: store.Table<ReplyKey, Private<Reply>> = store.Table(),
+  pub records: store.Table<(Text, Text), Record> = store.Table(),  // by agent and topic
 }
 
 pub State is store.Tables
+
+pub fn State.standing(self, agent_id: Str, topic_id: Str) -> Standing {
+  // The rules and the code both call this, so only this claim would notice a mistake in it.
+  claim if @records.row((agent_id, topic_id)) is some(record) {
+    result == record.standing
+  } else {
+    result is :learning(0)
+  }
+
+  @records.get((agent_id, topic_id))?.standing else trust.beginner
+}
+
+// No reply has this key if the question has none.
+pub fn State.latest_reply_key(self, question_id: Str) -> ReplyKey {
+  (question_id, @replies.count_under(question_id) - 1)
+}
 
 pub const database = saved_state.Database<State>.new()
 
@@ -88,7 +141,7 @@ pub State is saved_state.Stored {
   // This runs after every change, whichever mutation, job or sign-up made it. If a rule is broken,
   // nothing is saved.
   fn rules(before: State, after: State, edit tx: saved_state.Tx) {
-    State { names, topics, questions: _, messages: _ } = after
+    State { names, topics, questions: _, messages: _, replies: _, records: _ } = after
 
     only_own_name = names.all_changes(before.names, (member_id, _, _) => member_id == tx.user_id)
     tx.guard_rule(
@@ -120,9 +173,49 @@ pub State is saved_state.Stored {
     proved require kept_messages
 
     kept_sources = tx.keeps_rule(
-      "a message is the customer's own",
+      "a message is the customer's own, or a reply that has just gone out",
       conversations.messages_are_accounted_for(before, after, tx.user_id),
     )
     proved require kept_sources
+
+    kept_delivery = tx.keeps_rule(
+      "a reply that goes out reaches the customer",
+      conversations.replies_are_delivered(before, after),
+    )
+    proved require kept_delivery
+
+    kept_silence = tx.keeps_rule(
+      "a draft changes nothing in any conversation",
+      conversations.drafts_leave_no_trace(before, after),
+    )
+    proved require kept_silence
+
+    kept_authors = tx.keeps_rule(
+      "only an agent submits a reply, and it stays in their name",
+      drafts.are_in_their_authors_name(before, after, tx.user_id, tx.role >= Role.agent.rank()),
+    )
+    proved require kept_authors
+
+    kept_holds = tx.keeps_rule(
+      "only its author's record in the topic decides whether a reply is held",
+      drafts.are_held_by_the_record_alone(before, after),
+    )
+    proved require kept_holds
+
+    kept_order = tx.keeps_rule(
+      "no reply overtakes a held draft",
+      drafts.never_overtake_a_held_draft(before, after),
+    )
+    proved require kept_order
+
+    kept_counts = tx.keeps_rule(
+      "each submission, pass and return is counted once",
+      drafts.are_each_counted(before, after),
+    )
+    proved require kept_counts
+
+    kept_records =
+      tx.keeps_rule("nothing else changes a record", drafts.are_all_that_is_counted(before, after))
+    proved require kept_records
   }
 }

@@ -1,5 +1,6 @@
 // The rules about questions and messages. `State.rules` holds every change to them.
-import ../state { State }
+import ../state { ReplyKey, State }
+import ./inside { message_at, question_at, reply_at }
 
 pub fn questions_stay_with_their_customer(before: State, after: State, user_id: Str) -> Bool {
   after.questions.all_changes(before.questions, (_, old_row, new_row) => {
@@ -13,8 +14,37 @@ pub fn messages_are_final(before: State, after: State) -> Bool {
 }
 
 pub fn messages_are_accounted_for(before: State, after: State, user_id: Str) -> Bool {
-  after.messages.all_changes(before.messages, ((question_id, _), _, new_row) => {
-    row = new_row else return true
-    after.questions.get(question_id)?.owner == row.owner and row.owner == user_id
+  after.messages.all_changes(before.messages, (key, _, new_row) => {
+    (some(row), some(message)) = (new_row, message_at(after, key)) else return true
+    if after.questions.get(key.0)?.owner != row.owner { return false }
+    number = message.reply_number else return row.owner == user_id and message.author_id == user_id
+    reply = reply_at(after, (key.0, number)) else return false
+    has_just_gone_out(before, after, (key.0, number))
+      and message.text == reply.text
+      and message.author_id == reply.agent_id
+      and question_at(before, key.0)?.message_count == key.1
   })
+}
+
+pub fn replies_are_delivered(before: State, after: State) -> Bool {
+  after.replies.all_changes(before.replies, (key, _, _) => {
+    if not has_just_gone_out(before, after, key) { return true }
+    question = question_at(before, key.0) else return false
+    message_at(after, (key.0, question.message_count)) is some(message)
+      and message.reply_number == key.1
+  })
+}
+
+pub fn drafts_leave_no_trace(before: State, after: State) -> Bool {
+  touches_no_draft = after.replies.all_changes(
+    before.replies,
+    (key, _, _) => reply_at(after, key)?.is_out() != false,
+  )
+  touches_no_draft
+    or (after.questions.all_changes(before.questions, (_, _, _) => false)
+      and after.messages.all_changes(before.messages, (_, _, _) => false))
+}
+
+fn has_just_gone_out(before: State, after: State, key: ReplyKey) -> Bool {
+  reply_at(after, key)?.is_out() == true and reply_at(before, key)?.is_out() != true
 }

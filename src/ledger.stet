@@ -1,0 +1,34 @@
+// What follows from submitting or reviewing a reply.
+import server/private_rows { Private }
+import ../share/trust { Event }
+import ./conversation
+import ./state { Message, Question, Record, Reply, ReplyKey, State }
+
+// Saves the reply, counts the event in its author's record, and sends it if it may go out.
+pub fn enter(
+  edit db: State,
+  question: Question,
+  key: ReplyKey,
+  reply: Reply,
+  event: Event,
+  now: Moment,
+) {
+  standing = db.standing(reply.agent_id, reply.topic_id).after(event)
+  db.records.put((reply.agent_id, reply.topic_id), Record { standing, last_counted: key })
+  db.replies.put(key, Private(reply.agent_id, reply))
+  if reply.is_out() { send(edit db, question, key, reply, now) }
+}
+
+fn send(edit db: State, question: Question, key: ReplyKey, reply: Reply, now: Moment) {
+  // If the customer wrote again while this was held, that message still needs an answer.
+  is_answered = question.status is :waiting and reply.messages_read == question.message_count
+  status = if is_answered { state.Status.answered } else { question.status }
+  message = Message {
+    author_id: reply.agent_id,
+    text: reply.text,
+    sent_at: now,
+    reply_number: key.1,
+  }
+
+  conversation.append(edit db, key.0, question.with_status(status, now), message)
+}

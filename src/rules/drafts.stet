@@ -1,0 +1,64 @@
+// The rules about replies and records. `State.rules` holds every change to them.
+import ../../share/trust { Event }
+import ../state { Record, Reply, ReplyKey, State }
+import ./inside { question_at, reply_at }
+
+pub fn are_in_their_authors_name(
+  before: State,
+  after: State,
+  user_id: Str,
+  is_agent: Bool,
+) -> Bool {
+  after.replies.all_changes(before.replies, (key, old_row, new_row) => {
+    row = new_row else return false
+    if old_row is some(previous) { return row.owner == previous.owner }
+    is_agent and row.owner == user_id and reply_at(after, key)?.agent_id == user_id
+  })
+}
+
+pub fn are_held_by_the_record_alone(before: State, after: State) -> Bool {
+  after.replies.all_changes(before.replies, (key, old_row, _) => {
+    if old_row is not none { return true }
+    reply = reply_at(after, key) else return true
+    route = before.standing(reply.agent_id, reply.topic_id).route()
+    question_at(before, key.0)?.topic_id == reply.topic_id
+      and reply.route == route
+      and (if route is :straight_out { reply.outcome is :sent } else { reply.outcome is :held })
+  })
+}
+
+pub fn never_overtake_a_held_draft(before: State, after: State) -> Bool {
+  after.replies.all_changes(before.replies, ((question_id, number), old_row, _) => {
+    if old_row is not none { return true }
+    count = before.replies.count_under(question_id)
+    number == count and reply_at(before, (question_id, count - 1))?.outcome != :held
+  })
+}
+
+pub fn are_each_counted(before: State, after: State) -> Bool {
+  after.replies.all_changes(before.replies, (key, _, _) => {
+    reply = reply_at(after, key) else return true
+    event = event_between(reply_at(before, key), reply) else return true
+    standing = before.standing(reply.agent_id, reply.topic_id).after(event)
+    after.records.get((reply.agent_id, reply.topic_id)) == Record { standing, last_counted: key }
+  })
+}
+
+pub fn are_all_that_is_counted(before: State, after: State) -> Bool {
+  after.records.all_changes(before.records, ((agent_id, topic_id), _, new_record) => {
+    record = new_record else return false
+    reply = reply_at(after, record.last_counted) else return false
+    reply.agent_id == agent_id
+      and reply.topic_id == topic_id
+      and event_between(reply_at(before, record.last_counted), reply) is not none
+  })
+}
+
+fn event_between(old_reply: Reply?, reply: Reply) -> Event? {
+  previous = old_reply else return :submitted
+  match (previous.outcome, reply.outcome) {
+    (:held, :passed(_)) => :passed
+    (:held, :returned(_)) => :returned
+    else => none
+  }
+}

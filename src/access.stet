@@ -96,3 +96,40 @@ pub fn has_held_draft(db: State, user: User, question_id: Str) -> Bool {
   row = db.replies.get(db.latest_reply_key(question_id)) else return false
   row.read(private_rows.read_as(row.owner))?.outcome == :held
 }
+
+// A reply and its review are for their author and the seniors, and never for the customer.
+pub fn read_reply(db: State, user: User, key: ReplyKey) -> Reply? {
+  claim (result is not none)
+    == (may_handle(db, user, key.0)
+      and db.replies.row(key) is some(saved)
+      and (saved.owner == user.id or user.role >= Role.senior.rank()))
+
+  if not may_handle(db, user, key.0) { return none }
+  row = try db.replies.get(key)
+  copy try row.read(private_rows.read_as(if is_senior(user) { row.owner } else { user.id }))
+}
+
+pub fn reply(db: State, user: User, key: ReplyKey) -> Reply {
+  found = read_reply(db, user, key) else fail calls.not_found("We couldn't find that draft.")
+  if db.replies.get(key)?.owner != found.agent_id { panic("a reply is saved under its author") }
+  found
+}
+
+pub fn reply_to_review(db: State, user: User, key: ReplyKey) -> Reply {
+  check_senior(user)
+  found = reply(db, user, key)
+  if found.agent_id == user.id {
+    fail calls.forbidden("Another senior has to review your draft.")
+  }
+
+  found
+}
+
+// The keys of the held drafts that the user may review, oldest first.
+pub fn reviewable_keys(db: State, user: User) -> List<ReplyKey> {
+  db.replies.all_by(it => it.held_since).keys().filter(key => may_review(db, user, key))
+}
+
+pub fn may_review(db: State, user: User, key: ReplyKey) -> Bool {
+  is_senior(user) and read_reply(db, user, key) is some(found) and found.agent_id != user.id
+}

@@ -7,6 +7,7 @@ import ./people
 import ./questions
 import ./replies
 import ./reset
+import ./reviews
 import ./state { database }
 import ./topics
 
@@ -24,6 +25,7 @@ pub fn add(edit router: backend.Router) {
   questions.add_routes(edit router)
   replies.add_routes(edit router)
   reset.add_routes(edit router)
+  reviews.add_routes(edit router)
   topics.add_routes(edit router)
   backend.add_sign_out(edit router, database)
   router.background(() => account_mail.send_codes(database))

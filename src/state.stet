@@ -84,6 +84,15 @@ pub fn Reply.is_out(self) -> Bool {
   @outcome is :sent | :passed(_)
 }
 
+pub data ReplyIndexes { held_since: store.Index<Moment> }
+
+pub ReplyIndexes is store.Indexes<ReplyKey, Private<Reply>> {
+  fn add_keys(edit self, _key: ReplyKey, row: Private<Reply>) {
+    reply = row.read_for_index(@held_since)
+    if reply.outcome is :held { @held_since.add(reply.submitted_at) }
+  }
+}
+
 // `last_counted` lets the rules tie each change in a record to exactly one reply.
 pub data Record { standing: Standing, last_counted: ReplyKey }
 
@@ -98,7 +107,7 @@ pub type State {
   pub messages: store.Table<(Text, Int), Private<Message>> = store.Table(),
 
   // These belong to their authors. A customer only ever gets a copy of the text, as a message.
-  pub replies: store.Table<ReplyKey, Private<Reply>> = store.Table(),
+  pub replies: store.Table<ReplyKey, Private<Reply>, store.InMemory, ReplyIndexes> = store.Table(),
   pub records: store.Table<(Text, Text), Record> = store.Table(),  // by agent and topic
 }
 
@@ -207,6 +216,23 @@ pub State is saved_state.Stored {
       drafts.never_overtake_a_held_draft(before, after),
     )
     proved require kept_order
+
+    kept_wording = tx.keeps_rule(
+      "only its author rewords a draft, and only while it stays held",
+      drafts.change_only_while_held(before, after, tx.user_id),
+    )
+    proved require kept_wording
+
+    kept_reviewers = tx.keeps_rule(
+      "only another senior reviews a draft, and a return says why",
+      drafts.are_reviewed_by_another_senior(
+        before,
+        after,
+        tx.user_id,
+        tx.role >= Role.senior.rank(),
+      ),
+    )
+    proved require kept_reviewers
 
     kept_counts = tx.keeps_rule(
       "each submission, pass and return is counted once",

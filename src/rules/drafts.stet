@@ -35,6 +35,38 @@ pub fn never_overtake_a_held_draft(before: State, after: State) -> Bool {
   })
 }
 
+// A review can't touch the wording, and a rewording can't touch the outcome.
+pub fn change_only_while_held(before: State, after: State, user_id: Str) -> Bool {
+  after.replies.all_changes(before.replies, (key, _, _) => {
+    previous = reply_at(before, key) else return true
+    reply = reply_at(after, key) else return false
+    reviewed = Reply { ..previous, outcome: reply.outcome }
+    reworded = Reply { ..previous, text: reply.text, messages_read: reply.messages_read }
+    previous.outcome is :held
+      and (reply == reviewed or (reply == reworded and reply.agent_id == user_id))
+  })
+}
+
+pub fn are_reviewed_by_another_senior(
+  before: State,
+  after: State,
+  user_id: Str,
+  is_senior: Bool,
+) -> Bool {
+  after.replies.all_changes(before.replies, (key, old_row, _) => {
+    if old_row is none { return true }
+    reply = reply_at(after, key) else return true
+    may_review = is_senior and reply.agent_id != user_id
+    match reply.outcome {
+      :held => true
+      :sent => false
+      :passed(review) => may_review and review.reviewer_id == user_id
+      :returned(review) =>
+        may_review and review.reviewer_id == user_id and not review.comment.is_blank()
+    }
+  })
+}
+
 pub fn are_each_counted(before: State, after: State) -> Bool {
   after.replies.all_changes(before.replies, (key, _, _) => {
     reply = reply_at(after, key) else return true

@@ -1,0 +1,117 @@
+// Passing and returning held drafts.
+import calls { Seen }
+import server/backend { Tx, User }
+import ../share/trust { Route }
+import ./access
+import ./account
+import ./ledger
+import ./rules/inside
+import ./state { Question, Reply, ReplyKey, Review, State }
+
+pub type Comment = state.Comment
+
+// What a reviewer's decision rests on, which is the wording and the conversation that it answers.
+pub data Reading { question_id: Text, number: Int, text: Text, message_count: Int }
+
+pub fn Reading.new(key: ReplyKey, question: Question, draft: Reply) -> Reading {
+  Reading {
+    question_id: key.0,
+    number: key.1,
+    text: draft.text,
+    message_count: question.message_count,
+  }
+}
+
+fn Reading.key(self) -> ReplyKey { (@question_id, @number) }
+
+pub data QueueEntry {
+  reading: Reading,
+  subject: Text,
+  topic: Text,
+  agent: Text,
+  route: Route,
+  submitted_at: Moment,
+}
+
+// The drafts that this senior may review, starting with the one that has waited longest.
+export query queue(user: User, db: State) -> List<QueueEntry> {
+  access.check_senior(user)
+  access.reviewable_keys(db, user).map(key => {
+    (question, draft) = (access.desk_question(db, user, key.0), access.reply(db, user, key))
+    QueueEntry {
+      reading: Reading(key, question, draft),
+      subject: question.subject,
+      topic: access.topic(db, draft.topic_id).name,
+      agent: account.name_of(db, draft.agent_id),
+      route: draft.route,
+      submitted_at: draft.submitted_at,
+    }
+  })
+}
+
+export mutation pass(
+  user: User,
+  edit db: State,
+  edit tx: Tx,
+  seen: Seen<Reading>,
+  comment: Comment,
+) {
+  // The only message that this adds has the exact wording that the reviewer read.
+  claim if succeeds {
+    every key: (Text, Int) {
+      if db.messages.row(key) != (old db).messages.row(key) {
+        key.0 == seen.value.question_id and inside.message_at(db, key)?.text == seen.value.text
+      }
+    }
+  }
+
+  (question, draft) = as_it_was_read(db, user, seen)
+  passed = Reply { ..draft, outcome: :passed(Review { reviewer_id: user.id, comment, at: tx.now }) }
+  ledger.enter(edit db, question, seen.value.key(), passed, :passed, tx.now)
+}
+
+export mutation send_back(
+  user: User,
+  edit db: State,
+  edit tx: Tx,
+  seen: Seen<Reading>,
+  comment: Comment,
+) {
+  (question, draft) = as_it_was_read(db, user, seen)
+  if comment.is_blank() {
+    fail calls.invalid("Say what should change, so that they can put it right.", field: "comment")
+  }
+
+  review = Review { reviewer_id: user.id, comment, at: tx.now }
+  returned = Reply { ..draft, outcome: :returned(review) }
+  ledger.enter(edit db, question, seen.value.key(), returned, :returned, tx.now)
+}
+
+// Refuses unless the draft is still held, and nothing has changed since the reviewer read it.
+fn as_it_was_read(db: State, user: User, seen: Seen<Reading>) -> (Question, Reply) {
+  key = seen.value.key()
+  draft = access.reply_to_review(db, user, key)
+  check_still_held(db, draft)
+  question = access.desk_question(db, user, key.0)
+  message = if draft.text == seen.value.text {
+    "The customer has written again. Read their message before you decide."
+  } else {
+    "This draft has been reworded since you read it. Read it again before you decide."
+  }
+
+  seen.check_unchanged(Reading(key, question, draft), message: message)
+  (question, draft)
+}
+
+pub fn check_still_held(db: State, reply: Reply) {
+  match reply.outcome {
+    :held => {}
+    :sent => fail calls.invalid("That reply has already gone to the customer.")
+    :passed(review) => fail already(db, review, "passed")
+    :returned(review) => fail already(db, review, "returned")
+  }
+}
+
+fn already(db: State, review: Review, verb: Str) -> calls.CallError {
+  calls.invalid("{account.name_of(db, review.reviewer_id)} has already {verb} this draft.")
+}

@@ -1,0 +1,170 @@
+import tasks
+import server/scenarios { TestClient, kill, start }
+import ./account { joined, signed_in }
+import ./main { play }
+import ./people { invited }
+import ./questions { asked, having_read, replies_seen, status_seen }
+import ./replies { submitted }
+
+// Cy the customer, Ann the agent and Sam the senior.
+pub fn cast() -> (TestClient, TestClient, TestClient) {
+  (joined("cy"), invited("ann", :agent).0, invited("sam", :senior).0)
+}
+
+// The draft that's held for this question, as the senior reads it now.
+pub fn reading(senior: TestClient, id: Str) -> Seen<Reading> {
+  entries = senior.send(Server.reviews.queue())
+  Seen.of(entries.first_where(it => it.reading.question_id == id)?.reading else panic("not held"))
+}
+
+pub fn pass_draft(senior: TestClient, id: Str, comment: Comment = "") {
+  senior.send(Server.reviews.pass(reading(senior, id), comment))
+}
+
+pub fn return_draft(senior: TestClient, id: Str, comment: Comment = "Say more.") {
+  senior.send(Server.reviews.send_back(reading(senior, id), comment))
+}
+
+// Has the agent answer some new questions. Each reply has to be held, and is then passed.
+pub fn earn_passes(
+  customer: TestClient,
+  agent: TestClient,
+  senior: TestClient,
+  count: Int,
+  topic: Str = "Billing",
+) {
+  for _ in 0..count {
+    id = asked(customer, topic)
+    expect submitted(agent, id) is :review
+    pass_draft(senior, id)
+  }
+}
+
+test "five passes earn one agent the send button in one topic, and it outlasts a crash"
+    with scenarios {
+  play(() => {
+    (cy, ann, sam) = cast()
+    earn_passes(cy, ann, sam, 5)
+    expect submitted(ann, asked(cy, "Delivery")) is :review
+    expect submitted(sam, asked(cy)) is :review
+    for number in 1..=8 {
+      if number == 3 {
+        kill()
+        start([])
+      }
+
+      id = asked(cy)
+      is_fourth = number is 4 | 8
+      expect submitted(ann, id) == (if is_fourth { Route.spot_check } else { Route.straight_out })
+      expect replies_seen(cy, id).size == (if is_fourth { 0 } else { 1 })
+    }
+  })
+}
+
+test "a return starts the count again, whether or not the agent was trusted" with scenarios {
+  was_trusted = each(false, true)
+  play(() => {
+    (cy, ann, sam) = cast()
+    earn_passes(cy, ann, sam, if was_trusted { 5 } else { 4 })
+    if was_trusted {
+      for _ in 0..3 { _ = submitted(ann, asked(cy)) }
+    }
+
+    id = asked(cy)
+    _ = submitted(ann, id)
+    return_draft(sam, id)
+    expect replies_seen(cy, id).is_empty() and status_seen(cy, id) is :waiting
+    earn_passes(cy, ann, sam, 5)
+    expect submitted(ann, asked(cy)) is :straight_out
+  })
+}
+
+test "a draft stays held even if its author earns trust meanwhile" with scenarios {
+  play(() => {
+    (cy, ann, sam) = cast()
+    id = asked(cy)
+    _ = submitted(ann, id)
+    earn_passes(cy, ann, sam, 5)
+    expect submitted(ann, id, "Another try.") fails e and e.message.contains("already waiting")
+    expect replies_seen(cy, id).is_empty()
+    pass_draft(sam, id)
+    expect replies_seen(cy, id) == ["Of course."] and status_seen(cy, id) is :answered
+  })
+}
+
+test "only another senior reviews a draft, and a return needs a comment" with scenarios {
+  play(() => {
+    (cy, ann, sam) = cast()
+    (id, admin) = (asked(cy), signed_in("admin"))
+    _ = submitted(sam, id)
+    expect sam.send(Server.reviews.queue()).is_empty()
+    seen = reading(admin, id)
+    for person in [cy, ann, sam] {
+      expect person.send(Server.reviews.pass(seen, "")) fails e and e.kind is :forbidden
+      expect person.send(Server.reviews.send_back(seen, "No.")) fails e and e.kind is :forbidden
+    }
+
+    expect admin.send(Server.reviews.send_back(seen, " ")) fails e and e.field == "comment"
+  })
+}
+
+test "of two seniors who decide at once, the second is told what the first did" with scenarios {
+  play(() => {
+    (cy, ann, sam) = cast()
+    id = asked(cy)
+    _ = submitted(ann, id)
+    seen = reading(sam, id)
+    seniors = [sam, signed_in("admin")]
+    decisions = [Server.reviews.pass(seen, ""), Server.reviews.send_back(seen, "No.")]
+    simulate(only: [], () => {
+      answers = tasks.map_index(2, i => seniors[i].post_call(decisions[i]))
+      if answers[0].status() == 200 {
+        expect answers[1].contains("sam has already passed") and replies_seen(cy, id).size == 1
+      } else {
+        expect answers[0].contains("Admin has already returned") and replies_seen(cy, id).is_empty()
+      }
+    })
+  })
+}
+
+test "a pass is sent and counted once, even if the server crashes or its disk fails"
+    with scenarios {
+  set_time_limit(5m)
+  play(() => {
+    (cy, ann, sam) = cast()
+    id = asked(cy)
+    _ = submitted(ann, id)
+    passing = Server.reviews.pass(reading(sam, id), "")
+    same_call = sam.with_header("idempotency-key", "k1")
+    _ = simulate(() => same_call.post_call(passing))
+    same_call.send(passing)
+    expect replies_seen(cy, id) == ["Of course."]
+    earn_passes(cy, ann, sam, 4)
+    expect submitted(ann, asked(cy)) is :straight_out
+  })
+}
+
+test "a message that comes while a draft is held has to be read, and still needs an answer"
+    with scenarios {
+  play(() => {
+    (cy, ann, sam) = cast()
+    id = asked(cy)
+    _ = submitted(ann, id)
+    seen = reading(sam, id)
+    cy.send(Server.questions.follow_up(id, "One more thing."))
+    expect sam.send(Server.reviews.pass(seen, "")) fails e and e.message.contains("written again")
+    pass_draft(sam, id)
+    expect replies_seen(cy, id).size == 1 and status_seen(cy, id) is :waiting
+  })
+}
+
+test "a draft can be passed after the customer has closed the question" with scenarios {
+  play(() => {
+    (cy, ann, sam) = cast()
+    id = asked(cy)
+    _ = submitted(ann, id)
+    cy.send(Server.questions.close(having_read(id, 1)))
+    pass_draft(sam, id)
+    expect replies_seen(cy, id).size == 1 and status_seen(cy, id) is :closed
+  })
+}

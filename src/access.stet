@@ -115,6 +115,19 @@ pub fn reply(db: State, user: User, key: ReplyKey) -> Reply {
   found
 }
 
+// The replies to a question that the user may read. Each comes with its number.
+pub fn replies(db: State, user: User, question_id: Str) -> List<(Int, Reply)> {
+  keys = db.replies.all().under(question_id).keys()
+  keys.filter_map(key => (key.1, try read_reply(db, user, key)))
+}
+
+pub fn own_reply(db: State, user: User, key: ReplyKey) -> Reply {
+  check_agent(user)
+  found = reply(db, user, key)
+  if found.agent_id != user.id { fail calls.forbidden("Only its author can reword a draft.") }
+  found
+}
+
 pub fn reply_to_review(db: State, user: User, key: ReplyKey) -> Reply {
   check_senior(user)
   found = reply(db, user, key)

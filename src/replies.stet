@@ -1,10 +1,12 @@
 // Writing replies.
-import calls { Seen }
+import calls { Edit, Seen }
 import server/backend { Tx, User }
+import server/private_rows { Private }
 import ../share/trust { Route }
 import ./access
 import ./conversation { Bookmark }
 import ./ledger
+import ./reviews
 import ./state { Reply, State, Wording }
 
 // The agent can't choose whether this is held. The result tells them what became of it.
@@ -24,6 +26,7 @@ export mutation submit(
   }
 
   route = db.standing(user.id, question.topic_id).route()
+  if route is :straight_out { check_not_returned(db, user, id, text) }
   reply = Reply {
     agent_id: user.id,
     topic_id: question.topic_id,
@@ -38,4 +41,39 @@ export mutation submit(
   if db.replies.has(key) { panic("a question's replies are numbered from 0") }
   ledger.enter(edit db, question, key, reply, :submitted, tx.now)
   route
+}
+
+// An agent who has since earned trust may still have a returned draft in their editor.
+fn check_not_returned(db: State, user: User, question_id: Str, text: Str) {
+  for (_, earlier) in access.replies(db, user, question_id) {
+    if earlier.outcome is :returned(_) and earlier.text.trim() == text.trim() {
+      fail calls.invalid(
+        "That wording was returned, so change it before you send it.",
+        field: "text",
+      )
+    }
+  }
+}
+
+// A reworded draft stays held, keeps its place in the queue, and isn't counted again.
+export mutation reword(
+  user: User,
+  edit db: State,
+  seen: Seen<Bookmark>,
+  number: Int,
+  change: Edit<Wording>,
+) -> Wording {
+  key = (copy seen.value.question_id, number)
+  draft = access.own_reply(db, user, key)
+  reviews.check_still_held(db, draft)
+  question = access.desk_question(db, user, key.0)
+  conversation.check_all_read(question, seen)
+  text = change.over(draft.text)
+  db.replies.put(key, Private(user.id, Reply {
+    ..draft,
+    text,
+    messages_read: question.message_count,
+  }))
+
+  text
 }

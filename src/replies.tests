@@ -4,11 +4,16 @@ import ./account { joined }
 import ./main { play }
 import ./people { invited }
 import ./questions { asked, having_read, replies_seen, status_seen }
+import ./reviews { cast, earn_passes, pass_draft, reading, return_draft }
 import ./roles { Role }
 
 // Replies to a question that has only its first message.
 pub fn submitted(agent: TestClient, id: Str, text: Wording = "Of course.") -> Route {
   agent.send(Server.replies.submit(having_read(id, 1), text))
+}
+
+pub fn reworded(agent: TestClient, id: Str, text: Wording, messages_read: Int = 1) -> Wording {
+  agent.send(Server.replies.reword(having_read(id, messages_read), 0, Edit.of("Of course.", text)))
 }
 
 test "a first reply is held, whatever its author's rank" with scenarios {
@@ -50,5 +55,79 @@ test "of three agents who reply at once, one has their draft held" with scenario
       expect answers.count(answer => answer.status() == 200) == 1
       expect answers.count(answer => answer.contains("already waiting for review")) == 2
     })
+  })
+}
+
+test "a draft that's reworded has to be read again before it's decided" with scenarios {
+  play(() => {
+    (cy, ann, sam) = cast()
+    id = asked(cy)
+    _ = submitted(ann, id)
+    seen = reading(sam, id)
+    _ = reworded(ann, id, "Of course not.")
+    expect sam.send(Server.reviews.pass(seen, "")) fails e and e.message.contains("reworded")
+    expect sam.send(Server.reviews.send_back(seen, "No.")) fails e
+      and e.message.contains("reworded")
+    expect replies_seen(cy, id).is_empty()
+    pass_draft(sam, id)
+    expect replies_seen(cy, id) == ["Of course not."]
+  })
+}
+
+test "when a pass races a rewording, the customer never gets the unread words" with scenarios {
+  play(() => {
+    (cy, ann, sam) = cast()
+    id = asked(cy)
+    _ = submitted(ann, id)
+    passing = Server.reviews.pass(reading(sam, id), "")
+    rewording = Server.replies.reword(having_read(id, 1), 0, Edit.of("Of course.", "Go away."))
+    simulate(only: [], () => {
+      answers = tasks.map_index(2, i => if i == 0 {
+        sam.post_call(passing)
+      } else {
+        ann.post_call(rewording)
+      })
+
+      expect answers.count(answer => answer.status() == 200) == 1
+      expect replies_seen(cy, id).join("")
+        == (if answers[0].status() == 200 { "Of course." } else { "" })
+    })
+  })
+}
+
+test "only its author rewords a draft, and not once it's been reviewed" with scenarios {
+  play(() => {
+    (cy, ann, sam) = cast()
+    id = asked(cy)
+    _ = submitted(ann, id)
+    expect reworded(sam, id, "Yes.") fails e and e.kind is :forbidden
+    expect reworded(invited("bo", :agent).0, id, "Yes.") fails e and e.kind is :not_found
+    return_draft(sam, id)
+    expect reworded(ann, id, "Yes.") fails e and e.message == "sam has already returned this draft."
+  })
+}
+
+test "a draft that's reworded after a new message answers that too" with scenarios {
+  play(() => {
+    (cy, ann, sam) = cast()
+    id = asked(cy)
+    _ = submitted(ann, id)
+    cy.send(Server.questions.follow_up(id, "One more thing."))
+    expect reworded(ann, id, "Yes.") fails e and e.message.contains("a new message")
+    _ = reworded(ann, id, "Yes to both.", messages_read: 2)
+    pass_draft(sam, id)
+    expect status_seen(cy, id) is :answered
+  })
+}
+
+test "returned wording doesn't go straight out once its author has earned trust" with scenarios {
+  play(() => {
+    (cy, ann, sam) = cast()
+    id = asked(cy)
+    _ = submitted(ann, id, "No.")
+    return_draft(sam, id)
+    earn_passes(cy, ann, sam, 5)
+    expect submitted(ann, id, "No. ") fails e and e.message.contains("That wording was returned")
+    expect submitted(ann, id, "I'm sorry, but we can't.") is :straight_out
   })
 }

@@ -1,0 +1,137 @@
+// These tests make the changes that a faulty mutation might, and check which rule stops each one.
+import server/private_rows { Private }
+import server/saved_state
+import ../ledger
+import ../roles { Role }
+import ../state { Message, Outcome, Question, Review }
+
+const now = Moment.epoch()
+
+fn question() -> Question {
+  Question { customer_id: "cy", topic_id: "billing", subject: "Hi", since: now }
+}
+
+fn anns_draft() -> Reply {
+  Reply {
+    agent_id: "ann",
+    topic_id: "billing",
+    text: "Hello",
+    messages_read: 0,
+    submitted_at: now,
+    route: :review,
+    outcome: :held,
+  }
+}
+
+fn passed_by(reviewer_id: Str) -> Reply {
+  Reply { ..anns_draft(), outcome: :passed(Review { reviewer_id, comment: "", at: now }) }
+}
+
+// Cy has asked the questions "new" and "held", and Ann has a draft waiting on the second. Returns
+// the name of the first rule that the edit breaks, or "".
+fn broken_rule(user_id: Str, role: Role, make_edit: fn(edit State)) -> Text {
+  var before = State {}
+  for id in ["new", "held"] { before.questions.insert(id, Private("cy", question())) }
+  enter(edit before, "held", anns_draft(), :submitted)
+  var after = copy before, tx = saved_state.fake_tx(user_id, now, role.rank())
+  make_edit(edit after)
+  saved_state.run_rules(before, after, edit tx)
+  if tx.broken_rule is some(rule) { "{rule.text()}" } else { "" }
+}
+
+fn enter(edit db: State, id: Str, reply: Reply, event: Event, number: Int = 0) {
+  ledger.enter(edit db, question(), (id, number), reply, event, now)
+}
+
+fn submitting(reply: Reply, user_id: Str = "ann", role: Role = :agent) -> Text {
+  broken_rule(user_id, role, db => enter(edit db, "new", reply, :submitted))
+}
+
+fn reviewing(
+  reply: Reply,
+  event: Event = :passed,
+  user_id: Str = "sam",
+  role: Role = :senior,
+) -> Text {
+  broken_rule(user_id, role, db => enter(edit db, "held", reply, event))
+}
+
+test "only an agent submits a reply, in their own name" {
+  expect submitting(anns_draft()) == ""
+  expect submitting(anns_draft(), role: :customer).contains("only an agent")
+  expect submitting(anns_draft(), user_id: "bo").contains("in their name")
+  expect broken_rule("ann", :agent, db => db.replies.remove(("held", 0))).contains("it stays")
+}
+
+test "a beginner's reply is held, under the question's own topic" {
+  reply = each(
+    Reply { ..anns_draft(), outcome: :sent },
+    Reply { ..anns_draft(), outcome: :sent, route: :straight_out },
+    Reply { ..anns_draft(), topic_id: "delivery" },
+    passed_by("sam"),
+  )
+  expect submitting(reply, role: each(Role.agent, Role.admin)).contains("whether a reply is held")
+}
+
+test "no reply overtakes a held draft" {
+  number = each(1, 7)
+  rule = broken_rule("ann", :agent, db => enter(edit db, "held", anns_draft(), :submitted, number))
+  expect rule.contains("overtakes")
+}
+
+test "only another senior reviews, and a return says why" {
+  expect reviewing(passed_by("sam")) == ""
+  expect reviewing(passed_by("sam"), role: :agent).contains("another senior")
+  expect reviewing(passed_by("ann"), user_id: "ann").contains("another senior")
+  expect reviewing(passed_by("tess")).contains("another senior")
+  expect reviewing(Reply { ..anns_draft(), outcome: :sent }).contains("another senior")
+
+  outcome = Outcome.returned(Review { reviewer_id: "sam", comment: " ", at: now })
+  expect reviewing(Reply { ..anns_draft(), outcome }, :returned).contains("says why")
+}
+
+test "a reviewer can't change the wording" {
+  reworded = Private("ann", Reply { ..anns_draft(), text: "Goodbye" })
+  expect broken_rule("ann", :agent, db => db.replies.put(("held", 0), reworded)) == ""
+  expect broken_rule("sam", :senior, db => db.replies.put(("held", 0), reworded))
+    .contains("rewords")
+  expect reviewing(Reply { ..passed_by("sam"), text: "Goodbye" }).contains("rewords")
+}
+
+test "a record follows each event once, and nothing else" {
+  expect reviewing(passed_by("sam"), each(Event.submitted, Event.returned)).contains("counted once")
+
+  key: (Text, Text) = ("ann", "billing")
+  gift = Record { standing: :trusted(0), last_counted: ("held", 0) }
+  expect broken_rule("sam", :admin, db => db.records.put(key, gift)).contains("nothing else")
+  expect broken_rule("sam", :admin, db => db.records.remove(key)).contains("nothing else")
+}
+
+test "the customer gets a reply only when it's passed, and in its own words" {
+  message = Message { author_id: "ann", text: "Hello", sent_at: now, reply_number: 0 }
+  too_soon = broken_rule("sam", :senior, db => db.messages.put(("held", 0), Private("cy", message)))
+  expect too_soon.contains("has just gone out")
+
+  other_words = broken_rule("sam", :senior, db => {
+    enter(edit db, "held", passed_by("sam"), :passed)
+    db.messages.put(("held", 0), Private("cy", Message { ..message, text: "Goodbye" }))
+  })
+
+  expect other_words.contains("has just gone out")
+
+  lost = broken_rule("sam", :senior, db => {
+    enter(edit db, "held", passed_by("sam"), :passed)
+    db.messages.remove(("held", 0))
+  })
+
+  expect lost.contains("reaches the customer")
+}
+
+test "a held draft doesn't show in the question's status" {
+  rule = broken_rule("ann", :agent, db => {
+    enter(edit db, "new", anns_draft(), :submitted)
+    db.questions.put("new", Private("cy", question().with_status(:answered, now)))
+  })
+
+  expect rule.contains("a draft changes nothing")
+}

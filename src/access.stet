@@ -3,6 +3,7 @@
 import calls
 import server/backend { User }
 import server/private_rows { Private }
+import ./account
 import ./roles { Role }
 import ./state { Message, Question, Reply, ReplyKey, State, Topic }
 
@@ -63,6 +64,13 @@ pub fn desk_question(db: State, user: User, id: Str) -> Question {
   }
 
   open_question(user, row)
+}
+
+pub fn check_not_taken(db: State, user: User, question_id: Str) {
+  if db.assignees.get(question_id) is some(agent_id) and agent_id != user.id {
+    name = account.name_of(db, agent_id)
+    fail calls.invalid("{name} is working on this question. Take it over first.")
+  }
 }
 
 fn open_question(user: User, row: Private<Question>) -> Question {

@@ -25,6 +25,9 @@ export mutation submit(
     fail calls.invalid("A draft for this question is already waiting for review.")
   }
 
+  access.check_not_taken(db, user, id)
+  db.assignees.put(id, user.id)
+
   route = db.standing(user.id, question.topic_id).route()
   if route is :straight_out { check_not_returned(db, user, id, text) }
   reply = Reply {

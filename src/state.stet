@@ -109,6 +109,9 @@ pub type State {
   // These belong to their authors. A customer only ever gets a copy of the text, as a message.
   pub replies: store.Table<ReplyKey, Private<Reply>, store.InMemory, ReplyIndexes> = store.Table(),
   pub records: store.Table<(Text, Text), Record> = store.Table(),  // by agent and topic
+
+  // The id of the agent who is working on each question.
+  pub assignees: store.Table<Text, Text> = store.Table(),
 }
 
 pub State is store.Tables
@@ -150,7 +153,8 @@ pub State is saved_state.Stored {
   // This runs after every change, whichever mutation, job or sign-up made it. If a rule is broken,
   // nothing is saved.
   fn rules(before: State, after: State, edit tx: saved_state.Tx) {
-    State { names, topics, questions: _, messages: _, replies: _, records: _ } = after
+    State { names, topics, questions: _, messages: _, replies: _, records: _, assignees } = after
+    (is_agent, is_senior) = (tx.role >= Role.agent.rank(), tx.role >= Role.senior.rank())
 
     only_own_name = names.all_changes(before.names, (member_id, _, _) => member_id == tx.user_id)
     tx.guard_rule(
@@ -163,7 +167,7 @@ pub State is saved_state.Stored {
     proved require kept_topics
 
     // The server adds the first topics itself, before it takes any requests.
-    may_edit_topics = tx.role >= Role.senior.rank()
+    may_edit_topics = is_senior
       or before.topics.size() == 0
       or topics.all_changes(before.topics, (_, _, _) => false)
     kept_topic_editors = tx.keeps_rule("only a senior changes the topics", may_edit_topics)
@@ -174,6 +178,19 @@ pub State is saved_state.Stored {
       conversations.questions_stay_with_their_customer(before, after, tx.user_id),
     )
     proved require kept_customers
+
+    kept_movers = tx.keeps_rule(
+      "only a senior moves a question to another topic",
+      is_senior or conversations.questions_keep_their_topic(before, after),
+    )
+    proved require kept_movers
+
+    only_volunteers = assignees.all_changes(before.assignees, (_, _, agent_id) => {
+      is_agent and (agent_id is none or agent_id == tx.user_id)
+    })
+
+    kept_assignees = tx.keeps_rule("agents only assign questions to themselves", only_volunteers)
+    proved require kept_assignees
 
     kept_messages = tx.keeps_rule(
       "a message is never changed or removed",
@@ -201,7 +218,7 @@ pub State is saved_state.Stored {
 
     kept_authors = tx.keeps_rule(
       "only an agent submits a reply, and it stays in their name",
-      drafts.are_in_their_authors_name(before, after, tx.user_id, tx.role >= Role.agent.rank()),
+      drafts.are_in_their_authors_name(before, after, tx.user_id, is_agent),
     )
     proved require kept_authors
 
@@ -225,12 +242,7 @@ pub State is saved_state.Stored {
 
     kept_reviewers = tx.keeps_rule(
       "only another senior reviews a draft, and a return says why",
-      drafts.are_reviewed_by_another_senior(
-        before,
-        after,
-        tx.user_id,
-        tx.role >= Role.senior.rank(),
-      ),
+      drafts.are_reviewed_by_another_senior(before, after, tx.user_id, is_senior),
     )
     proved require kept_reviewers
 

@@ -14,8 +14,8 @@ fn is_allowed(user_id: Str, role: Int = 0, make_edit: fn(edit State)) -> Bool {
   tx.broken_rule is none  // It's an Error, whose text() is the rule's message, or else its name.
 }
 
-fn question_from(customer_id: Str) -> Private<Question> {
-  question = Question { customer_id, topic_id: "billing", subject: "Hi", since: Moment.epoch() }
+fn question_from(customer_id: Str, topic_id: Str = "billing") -> Private<Question> {
+  question = Question { customer_id, topic_id, subject: "Hi", since: Moment.epoch() }
   Private(customer_id, question)
 }
 
@@ -55,4 +55,16 @@ test "only the customer writes a message that isn't a reply" {
   expect is_allowed("cy", current => current.messages.put(("q", 1), message_from("cy", "Hi")))
   forged = message_from(each("cy", "di"), "Hi")
   expect not is_allowed("di", current => current.messages.put(("q", 1), forged))
+}
+
+test "only a senior moves a question to another topic" {
+  moved = question_from("cy", "delivery")
+  expect is_allowed("sam", Role.senior.rank(), current => current.questions.put("q", moved))
+  expect not is_allowed("ann", Role.agent.rank(), current => current.questions.put("q", moved))
+}
+
+test "agents only assign questions to themselves" {
+  expect is_allowed("ann", Role.agent.rank(), current => current.assignees.put("q", "ann"))
+  expect not is_allowed("ann", Role.agent.rank(), current => current.assignees.put("q", "bo"))
+  expect not is_allowed("cy", current => current.assignees.put("q", "cy"))
 }

@@ -9,6 +9,13 @@ pub fn questions_stay_with_their_customer(before: State, after: State, user_id: 
   })
 }
 
+pub fn questions_keep_their_topic(before: State, after: State) -> Bool {
+  after.questions.all_changes(before.questions, (id, _, _) => {
+    previous = question_at(before, id) else return true
+    question_at(after, id)?.topic_id == previous.topic_id
+  })
+}
+
 pub fn messages_are_final(before: State, after: State) -> Bool {
   after.messages.all_old_rows(before.messages, _ => false)
 }

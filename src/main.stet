@@ -15,6 +15,7 @@ import server/saved_state
 import ./access
 import ./people
 import ./routes
+import ./secrecy  // so that a release proves it
 import ./state { database }
 import ./topics
 

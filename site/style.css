@@ -41,3 +41,10 @@ textarea { min-height: 7rem }
 .message.reply { margin-inline-start: min(2rem, 4vw); border-color: transparent; background: var(--selected) }
 .byline { --gap: 0.5rem }
 .wording { margin: 0; white-space: pre-wrap; overflow-wrap: anywhere; line-height: 1.6 }
+
+/* The inbox */
+.count { min-width: 1.35rem; padding: 0 0.4rem; border-radius: 1rem; background: var(--accent); color: var(--foreground); font-size: 0.75rem; font-weight: 600; line-height: 1.35rem; text-align: center }
+nav .count { margin-inline-start: auto }
+.route { display: inline-flex; align-items: center; gap: 0.35rem }
+.two-lines { display: grid; padding-block: 0.25rem }
+.two-lines > a { font-weight: 550 }

@@ -7,7 +7,10 @@ view AccountScreen() at "/account" in Shell {
 
   <title>"Your account"</title>
   <main class="flow narrow">
-    <h1>"Your account"</h1>
+    <header>
+      <h1>"Your account"</h1>
+      <a href="/questions">"Questions you've asked"</a>
+    </header>
     <form
       class="card"
       on.submit={

@@ -1,10 +1,13 @@
 // The page. Each screen is a view with an address. To add one, write it in a file of its own and
 // import that file here.
 import calls { CallError }
+import router
 import site
-import ./layout { Doorway }
+import ../../src/account
+import ./layout { Doorway, Shell }
 import ./account_screen
-import ./home_screen
+import ./ask_screen
+import ./inbox_screen
 import ./people_screen
 import ./question_screen
 import ./reset_screens
@@ -13,6 +16,16 @@ import ./topics_screen
 
 // The page's settings, which an ordinary app leaves as they are.
 const config = site.Config {}
+
+view Home() at "/" in Shell {
+  live me = await Server.account.me()
+
+  task go_on {
+    if @me.is_agent { router.replace("/inbox") } else { router.replace("/questions") }
+  }
+
+  <main></main>
+}
 
 // This takes a screen's place if there's no such address, or if a query that the screen awaits is
 // refused.

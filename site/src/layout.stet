@@ -4,6 +4,8 @@ import icons { Icon }
 import router
 import widgets/toasts
 import ../../src/account { Profile }
+import ../../src/inbox
+import ./badges { Count }
 import ./sign_in { SignInAgain }
 
 view Layout(children: view()) {
@@ -35,7 +37,7 @@ pub view Shell(children: view()) in Layout {
   <div class="shell" class.side={@me.is_agent}>
     <header>
       <Brand/>
-      <Navigation me={@me}/>
+      if @me.is_agent { <Navigation me={@me}/> }
       <div class="row account">
         <a href="/account" aria-label="Your account">
           <Avatar name={@me.name}/>
@@ -60,7 +62,14 @@ view Brand() {
 }
 
 view Navigation(me: Profile) {
+  live counts = Server.inbox.counts()
+
   <nav>
+    <NavLink section="inbox">
+      <Icon name={icons.inbox}/>
+      "Inbox "
+      <Count number={@counts?.to_answer else 0}/>
+    </NavLink>
     if me.is_senior {
       <NavLink section="topics"><Icon name={icons.tags}/>"Topics"</NavLink>
     }

@@ -12,7 +12,7 @@ view QuestionScreen(id: Text) at "/questions/{id}" in Shell {
 
   <title>{@summary.subject}</title>
   <main class="flow narrow">
-    <a class="back" href="/"><Icon name={icons.arrow_left}/>"Your questions"</a>
+    <a class="back" href="/questions"><Icon name={icons.arrow_left}/>"Your questions"</a>
     <hgroup>
       <h1>{@summary.subject}</h1>
       <p class="row">{@summary.topic} <StatusBadge status={@summary.status}/></p>

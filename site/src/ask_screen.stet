@@ -6,7 +6,7 @@ import ../../src/topics { Topic }
 import ./layout { Field, Shell }
 import ./question_screen { StatusBadge }
 
-view HomeScreen() at "/" in Shell {
+view AskScreen() at "/questions" in Shell {
   live all_topics = await Server.topics.list()
   live asked = await Server.questions.mine()
 

@@ -1,0 +1,100 @@
+// The desk's lists of questions.
+import fields
+import text_search
+import extra/data_table { Query, ServerPage }
+import server/backend { User }
+import ../share/trust { Route }
+import ./access
+import ./account
+import ./state { Question, State, Status }
+
+// A question's status, with what the user may know of its latest draft.
+pub type Stage = needs_reply | returned | in_review | answered | closed
+
+pub fn stage_of(db: State, user: User, id: Str, status: Status) -> Stage {
+  if status is :closed { return :closed }
+  if access.has_held_draft(db, user, id) { return :in_review }
+  if access.read_reply(db, user, db.latest_reply_key(id))?.outcome is some(:returned(_)) {
+    return :returned
+  }
+
+  if status is :waiting { :needs_reply } else { :answered }
+}
+
+pub type Folder = to_answer | mine | in_review | answered | closed
+
+table is_in(folder: Folder, stage: Stage, is_mine: Bool) -> Bool {
+  :to_answer | :needs_reply or :returned               | _    => true
+  :mine      | :needs_reply or :returned or :in_review | true => true
+  :in_review | :in_review                              | _    => true
+  :answered  | _                                       | _    => true
+  :closed    | _                                       | _    => true
+  _          | _                                       | _    => false
+}
+
+table Folder.status(self) -> Status {
+  :to_answer or :mine or :in_review => :waiting
+  :answered                         => :answered
+  :closed                           => :closed
+}
+
+fn ids_in(db: State, user: User, folder: Folder) -> List<Text> {
+  status = folder.status()
+  db.questions.all_with_key(it => it.status, status.name).keys().filter(id => {
+    access.may_handle(db, user, id)
+      and is_in(folder, stage_of(db, user, id, status), db.assignees.get(id) == user.id)
+  })
+}
+
+pub data Counts { to_answer: Int, mine: Int, in_review: Int, to_review: Int }
+
+export query counts(user: User, db: State) -> Counts {
+  access.check_agent(user)
+  Counts {
+    to_answer: ids_in(db, user, :to_answer).size,
+    mine: ids_in(db, user, :mine).size,
+    in_review: ids_in(db, user, :in_review).size,
+    to_review: access.reviewable_keys(db, user).size,
+  }
+}
+
+pub data Row {
+  key id: Text,
+  subject: Text,
+  customer: Text,
+  topic: Text,
+  route: Route,  // what would become of the user's reply
+  stage: Stage,
+  assignee: Text,
+  since: Moment,
+}
+
+pub Row is fields.Fields
+
+fn Row.new(db: State, user: User, id: Str, question: Question) -> Row {
+  Row {
+    id,
+    subject: question.subject,
+    customer: account.name_of(db, question.customer_id),
+    topic: access.topic(db, question.topic_id).name,
+    route: db.standing(user.id, question.topic_id).route(),
+    stage: stage_of(db, user, id, question.status),
+    assignee: account.name_of(db, db.assignees.get(id) else ""),
+    since: question.since,
+  }
+}
+
+// Whoever has waited longest comes first. In the folders of finished work, the latest does.
+export query list(user: User, db: State, folder: Folder, query: Query) -> ServerPage<Row> {
+  access.check_agent(user)
+  words = query.search_words()
+  var rows =
+    ids_in(db, user, folder).map(id => Row(db, user, id, access.desk_question(db, user, id)))
+  rows.retain(row => words.all(word => {
+    text_search.contains("{row.subject} {row.customer} {row.topic} {row.assignee}", word)
+  }))
+
+  rows.sort_by(row => row.since)
+  if folder.status() is not :waiting { rows.reverse() }
+  query.page_of(rows)
+}

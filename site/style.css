@@ -41,6 +41,9 @@ textarea { min-height: 7rem }
 .message.reply { margin-inline-start: min(2rem, 4vw); border-color: transparent; background: var(--selected) }
 .byline { --gap: 0.5rem }
 .wording { margin: 0; white-space: pre-wrap; overflow-wrap: anywhere; line-height: 1.6 }
+.verdict { --tone: var(--success); display: grid; gap: 0.35rem; padding: 0.6rem 0.8rem; border-radius: 0.5rem; background: var(--success-soft) }
+.verdict.returned { --tone: var(--destructive); background: var(--destructive-soft) }
+.verdict .byline > :is(svg, strong) { color: var(--tone) }
 
 /* The inbox */
 .count { min-width: 1.35rem; padding: 0 0.4rem; border-radius: 1rem; background: var(--accent); color: var(--foreground); font-size: 0.75rem; font-weight: 600; line-height: 1.35rem; text-align: center }
@@ -48,3 +51,16 @@ nav .count { margin-inline-start: auto }
 .route { display: inline-flex; align-items: center; gap: 0.35rem }
 .two-lines { display: grid; padding-block: 0.25rem }
 .two-lines > a { font-weight: 550 }
+
+/* Grids */
+.tiles { display: grid; grid-template-columns: repeat(auto-fill, minmax(16rem, 1fr)); gap: 1rem; padding: 0; list-style: none }
+.tile { margin: 0 }
+.tile.earned { border-color: var(--success-mark); background: var(--success-soft) }
+.tile dl { display: flex; justify-content: space-between; gap: 0.5rem }
+.tile dl > div { display: block }
+.tile dt { color: var(--muted-foreground); font-size: 0.75rem }
+.tile dd { margin: 0; font-size: 1.1rem; font-weight: 600 }
+.feedback { display: grid; gap: 1rem; padding: 0; list-style: none }
+.feedback > li { display: flex; flex-wrap: wrap; align-items: start; gap: 0.25rem 1.5rem }
+.feedback .two-lines { flex: 1 1 14rem; overflow-wrap: anywhere }
+.feedback .verdict { flex: 3 1 22rem }

@@ -154,3 +154,10 @@ pub fn reviewable_keys(db: State, user: User) -> List<ReplyKey> {
 pub fn may_review(db: State, user: User, key: ReplyKey) -> Bool {
   is_senior(user) and read_reply(db, user, key) is some(found) and found.agent_id != user.id
 }
+
+// ## Records
+
+pub fn check_may_see_grid(db: State, user: User, agent_id: Str) {
+  if agent_id == user.id { check_agent(user) } else { check_senior(user) }
+  if not db.names.has(agent_id) { fail calls.not_found("We couldn't find that agent.") }
+}

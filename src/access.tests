@@ -4,8 +4,10 @@ import server/two_worlds
 import ./account { joined, signed_in }
 import ./main { play }
 import ./people { invited }
+import ./replies { reworded, submitted }
 import ./topics { topic_id }
 import ./questions
+import ./grids
 
 // This fails if a user can see or change what's another's, or use what's only for staff. It finds
 // each export by itself.
@@ -38,19 +40,34 @@ const only_for_the_desk = """
   /_calls/topics/list /_calls/questions/*
   """
 
-// This is called for each of two users, on one server. If the test can't make an export work, it
-// prints a line to add here, and a release waits for that.
+const not_for_agents = """
+  /_calls/people/* /_calls/reviews/* /_calls/topics/* /_calls/triage/* except /_calls/topics/list
+  /_calls/triage/take_on /_calls/triage/hand_back
+  """
+
+// This is called for each of two customers, on one server. If the test can't make an export work,
+// it prints a line to add here, and a release waits for that.
 fn set_up_users(name: Str) -> Customer {
   (user, signed_out, admin) = (joined(name), joined("old-{name}"), signed_in("admin"))
   expect signed_out.post("/_calls/sign_out", "").status() == 204
+  (agent, agent_id) = invited("agent-{name}", :agent)
   (senior, _) = invited("senior-{name}", :senior)
   (leaver, leaver_id) = invited("left-{name}", :senior)
-  _ = user.send(Server.questions.ask(topic_id(user, "Billing"), "From {name}", "I am {name}."))
+
+  asking = Server.questions.ask(topic_id(user, "Billing"), "From {name}", "I am {name}.")
+  (held_id, _) = (user.send(asking), user.send(asking))
+  _ = submitted(agent, held_id)
+  _ = reworded(agent, held_id, "Hello, {name}.")
+  _ = senior.send(Server.grids.of_agent(agent_id))
   Customer {
     people: [user],
-    staff: [copy admin, copy senior],
+    staff: [copy admin, copy senior, copy agent],
     staff_only: [only_for_the_desk],
-    refused: [(signed_out, "/_calls/account/me"), (senior, "/_calls/people/*")],
+    refused: [
+      (signed_out, "/_calls/account/me"),
+      (senior, "/_calls/people/*"),
+      (agent, not_for_agents),
+    ],
     leavers: [(leaver, admin.new_call(Server.people.set_disabled(leaver_id, true)))],
   }
 }

@@ -24,6 +24,18 @@ pub fn Reading.new(key: ReplyKey, question: Question, draft: Reply) -> Reading {
 
 fn Reading.key(self) -> ReplyKey { (@question_id, @number) }
 
+pub data Verdict { is_pass: Bool, reviewer: Text, comment: Text, at: Moment }
+
+pub fn verdict_on(db: State, reply: Reply) -> Verdict? {
+  review = try reply.review()
+  Verdict {
+    is_pass: reply.outcome is :passed(_),
+    reviewer: account.name_of(db, review.reviewer_id),
+    comment: review.comment,
+    at: review.at,
+  }
+}
+
 pub data QueueEntry {
   reading: Reading,
   subject: Text,

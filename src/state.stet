@@ -84,12 +84,39 @@ pub fn Reply.is_out(self) -> Bool {
   @outcome is :sent | :passed(_)
 }
 
-pub data ReplyIndexes { held_since: store.Index<Moment> }
+pub fn Reply.review(self) -> Review? {
+  match @outcome {
+    :passed(review) | :returned(review) => review
+    :sent | :held => none
+  }
+}
+
+pub data ReplyIndexes {
+  held_since: store.Index<Moment>,
+  commented: store.Index<(Text, Moment)>,  // by agent, and the time of the review
+
+  // These are by agent and topic.
+  sent: store.Index<(Text, Text)>,
+  held: store.Index<(Text, Text)>,
+  passed: store.Index<(Text, Text)>,
+  returned: store.Index<(Text, Text)>,
+}
 
 pub ReplyIndexes is store.Indexes<ReplyKey, Private<Reply>> {
   fn add_keys(edit self, _key: ReplyKey, row: Private<Reply>) {
     reply = row.read_for_index(@held_since)
     if reply.outcome is :held { @held_since.add(reply.submitted_at) }
+    if reply.review() is some(review) and not review.comment.is_blank() {
+      @commented.add((reply.agent_id, review.at))
+    }
+
+    tile = (reply.agent_id, reply.topic_id)
+    match reply.outcome {
+      :sent => @sent.add(tile)
+      :held => @held.add(tile)
+      :passed(_) => @passed.add(tile)
+      :returned(_) => @returned.add(tile)
+    }
   }
 }
 

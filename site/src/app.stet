@@ -7,6 +7,7 @@ import ../../src/account
 import ./layout { Doorway, Shell }
 import ./account_screen
 import ./ask_screen
+import ./grid_screen
 import ./inbox_screen
 import ./people_screen
 import ./question_screen

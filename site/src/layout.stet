@@ -70,6 +70,7 @@ view Navigation(me: Profile) {
       "Inbox "
       <Count number={@counts?.to_answer else 0}/>
     </NavLink>
+    <NavLink section="trust"><Icon name={icons.layout_grid}/>"My trust"</NavLink>
     if me.is_senior {
       <NavLink section="topics"><Icon name={icons.tags}/>"Topics"</NavLink>
     }

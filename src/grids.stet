@@ -1,0 +1,65 @@
+// Where each agent is trusted, and what the seniors have told them.
+import server/backend { User }
+import ../share/trust { Standing }
+import ./access
+import ./account
+import ./reviews { Verdict }
+import ./state { State, Topic }
+
+// One agent in one topic. The counts are of all their replies there, and don't start again.
+pub data Tile {
+  key topic_id: Text,
+  topic: Text,
+  standing: Standing,
+  held: Int,
+  passed: Int,
+  returned: Int,
+  sent: Int,
+}
+
+pub data Feedback { question_id: Text, number: Int, subject: Text, topic: Text, verdict: Verdict }
+
+pub data Grid { agent: Text, tiles: List<Tile>, feedback: List<Feedback> }
+
+const feedback_shown = 10
+
+// With no id, this gives the user's own grid.
+export query of_agent(user: User, db: State, agent_id: Text?) -> Grid {
+  id = agent_id else user.id
+  access.check_may_see_grid(db, user, id)
+  topics = access.topics(db, user)
+    .filter(((topic_id, topic)) => { not topic.is_retired or db.records.has((id, topic_id)) })
+
+  Grid {
+    agent: account.name_of(db, id),
+    tiles: topics.map(((topic_id, topic)) => tile(db, user, id, topic_id, topic)),
+    feedback: latest_feedback(db, user, id),
+  }
+}
+
+fn tile(db: State, user: User, agent_id: Str, topic_id: Str, topic: Topic) -> Tile {
+  held_keys = db.replies.all_with_key(it => it.held, (agent_id, topic_id)).keys()
+  Tile {
+    topic_id,
+    topic: topic.name,
+    standing: db.standing(agent_id, topic_id),
+    held: held_keys.count(key => access.may_handle(db, user, key.0)),
+    passed: db.replies.count_by(it => it.passed, (agent_id, topic_id)),
+    returned: db.replies.count_by(it => it.returned, (agent_id, topic_id)),
+    sent: db.replies.count_by(it => it.sent, (agent_id, topic_id)),
+  }
+}
+
+fn latest_feedback(db: State, user: User, agent_id: Str) -> List<Feedback> {
+  latest = db.replies.all_by(it => it.commented).under(agent_id).reversed().limit(feedback_shown)
+  latest.keys().filter_map(key => {
+    reply = try access.read_reply(db, user, key)
+    Feedback {
+      question_id: key.0,
+      number: key.1,
+      subject: access.desk_question(db, user, key.0).subject,
+      topic: access.topic(db, reply.topic_id).name,
+      verdict: try reviews.verdict_on(db, reply),
+    }
+  })
+}

@@ -1,0 +1,65 @@
+import test_tabs { css }
+import server/scenarios { becomes_true, wait }
+import ./main { play }
+import ./people { invited }
+import ./questions { asked }
+import ./replies { submitted }
+import ./reviews { cast, earn_passes, pass_draft, return_draft }
+import ./topics { topic_id }
+
+test "an agent's grid shows their standing and totals in each topic" with scenarios, test_tabs {
+  play(() => {
+    (cy, ann, sam) = cast()
+    earn_passes(cy, invited("bo", :agent).0, sam, 1, "Account")
+    earn_passes(cy, ann, sam, 5)
+    for _ in 0..2 { _ = submitted(ann, asked(cy)) }
+    earn_passes(cy, ann, sam, 3, "Delivery")
+    _ = submitted(ann, asked(cy, "Delivery"))
+    earn_passes(cy, ann, sam, 3, "Products")
+    id = asked(cy, "Products")
+    _ = submitted(ann, id)
+    return_draft(sam, id, "Give the size.")
+    wait(1m)
+    _ = submitted(ann, id, "It's a 42.")
+    pass_draft(sam, id, "Much better.")
+
+    tab = ann.open_tab("/trust")
+    expect tab.is_visible("Earned in 1 of 4 topics.")
+    expect tab.texts(css(".tile h2")) == ["Billing", "Delivery", "Products", "Account"]
+    expect tab.texts(css(".tile .badge")) == ["Trusted", "Learning", "Learning", "Learning"]
+    expect tab.texts(css(".progress")) == [
+      "1 reply before the next spot check",
+      "3 of 5 passes in a row",
+      "1 of 5 passes in a row",
+      "0 of 5 passes in a row",
+    ]
+    expect tab.count(css(".earned .done")) == 2 and tab.count(css(".tile:nth-child(2) .done")) == 3
+
+    // Each tile has what's held, passed, returned and sent alone.
+    expect tab.texts(css(".tile dd")).join("") == "0502" + "1300" + "0410" + "0000"
+    expect tab.texts(css(".feedback .wording")) == ["Much better.", "Give the size."]
+    expect tab.texts(css(".verdict strong")) == ["Passed by sam", "Returned by sam"]
+
+    _ = submitted(ann, asked(cy))
+    expect becomes_true(5s, () => tab.is_visible("The next reply is a spot check"))
+  })
+}
+
+test "a retired topic stays only in the grids of those who worked in it" with scenarios {
+  play(() => {
+    (cy, ann, sam) = cast()
+    earn_passes(cy, ann, sam, 1)
+    sam.send(Server.topics.set_retired(topic_id(sam, "Billing"), true))
+    expect ann.send(Server.grids.of_agent(none)).tiles[0].topic == "Billing"
+    expect sam.send(Server.grids.of_agent(none)).tiles[0].topic == "Delivery"
+  })
+}
+
+test "only a senior sees someone else's grid" with scenarios {
+  play(() => {
+    ((cy, ann, sam), (_, bo_id)) = (cast(), invited("bo", :agent))
+    expect sam.send(Server.grids.of_agent(bo_id)).agent == "bo"
+    expect ann.send(Server.grids.of_agent(bo_id)) fails e and e.kind is :forbidden
+    expect cy.send(Server.grids.of_agent(none)) fails e and e.kind is :forbidden
+  })
+}

@@ -39,6 +39,8 @@ textarea { min-height: 7rem }
 .conversation { display: grid; grid-template-columns: minmax(0, 1fr); gap: 0.85rem; padding: 0; list-style: none }
 .message { display: grid; gap: 0.6rem; margin: 0; padding: 1rem; border: 1px solid var(--border); border-radius: var(--radius); background: var(--card) }
 .message.reply { margin-inline-start: min(2rem, 4vw); border-color: transparent; background: var(--selected) }
+.message.draft { margin-inline-start: min(2rem, 4vw); border: 1.5px dashed var(--input) }
+.message.held { border-color: var(--warning-mark) }
 .byline { --gap: 0.5rem }
 .wording { margin: 0; white-space: pre-wrap; overflow-wrap: anywhere; line-height: 1.6 }
 .verdict { --tone: var(--success); display: grid; gap: 0.35rem; padding: 0.6rem 0.8rem; border-radius: 0.5rem; background: var(--success-soft) }
@@ -51,6 +53,13 @@ nav .count { margin-inline-start: auto }
 .route { display: inline-flex; align-items: center; gap: 0.35rem }
 .two-lines { display: grid; padding-block: 0.25rem }
 .two-lines > a { font-weight: 550 }
+
+/* Tickets */
+.ticket { display: flex; flex-wrap: wrap; align-items: start; gap: 1.5rem }
+.ticket > div { flex: 100 1 26rem; min-width: 0 }
+.ticket > aside { flex: 1 1 18rem }
+.ticket > aside h2 { font-size: 0.95rem }
+button.send:enabled { border-color: transparent; background: var(--success); color: var(--background) }
 
 /* Grids */
 .tiles { display: grid; grid-template-columns: repeat(auto-fill, minmax(16rem, 1fr)); gap: 1rem; padding: 0; list-style: none }

@@ -1,21 +1,21 @@
 // What's been said about a question, which is the same for the customer and for the desk.
 import calls { Seen }
-import server/backend { User }
 import server/private_rows { Private }
 import ./access
 import ./account
 import ./state { Message, Question, State }
 
+// This leaves out a reply's number, which would show how many drafts came before it.
 pub data Line { key position: Int, author: Text, is_reply: Bool, text: Text, sent_at: Moment }
 
-pub fn lines(db: State, user: User, question_id: Str) -> List<Line> {
-  access.messages(db, user, question_id).map(((position, message)) => Line {
+pub fn Line.new(db: State, position: Int, message: Message) -> Line {
+  Line {
     position,
     author: account.name_of(db, message.author_id),
     is_reply: message.reply_number is not none,
     text: message.text,
     sent_at: message.sent_at,
-  })
+  }
 }
 
 // How much of a conversation someone had in front of them when they acted.

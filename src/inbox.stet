@@ -71,7 +71,7 @@ pub data Row {
 
 pub Row is fields.Fields
 
-fn Row.new(db: State, user: User, id: Str, question: Question) -> Row {
+pub fn Row.new(db: State, user: User, id: Str, question: Question) -> Row {
   Row {
     id,
     subject: question.subject,

@@ -33,7 +33,7 @@ export query thread(user: User, db: State, id: Text) -> Thread {
   question = access.own_question(db, user, id)
   Thread {
     summary: summarize(db, id, question),
-    lines: conversation.lines(db, user, id),
+    lines: access.messages(db, user, id).map(((position, message)) => Line(db, position, message)),
     bookmark: Bookmark { question_id: id, message_count: question.message_count },
   }
 }

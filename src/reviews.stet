@@ -11,7 +11,7 @@ import ./state { Question, Reply, ReplyKey, Review, State }
 pub type Comment = state.Comment
 
 // What a reviewer's decision rests on, which is the wording and the conversation that it answers.
-pub data Reading { question_id: Text, number: Int, text: Text, message_count: Int }
+pub data Reading { question_id: Text, number: Int, text: state.Wording, message_count: Int }
 
 pub fn Reading.new(key: ReplyKey, question: Question, draft: Reply) -> Reading {
   Reading {

@@ -11,6 +11,7 @@ import ./replies
 import ./reset
 import ./reviews
 import ./state { database }
+import ./tickets
 import ./topics
 import ./triage
 
@@ -31,6 +32,7 @@ pub fn add(edit router: backend.Router) {
   replies.add_routes(edit router)
   reset.add_routes(edit router)
   reviews.add_routes(edit router)
+  tickets.add_routes(edit router)
   topics.add_routes(edit router)
   triage.add_routes(edit router)
   backend.add_sign_out(edit router, database)

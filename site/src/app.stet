@@ -13,6 +13,7 @@ import ./people_screen
 import ./question_screen
 import ./reset_screens
 import ./sign_in { SignInForm }
+import ./ticket_screen
 import ./topics_screen
 
 // The page's settings, which an ordinary app leaves as they are.

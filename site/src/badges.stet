@@ -21,6 +21,12 @@ pub view RouteLabel(route: Route) {
   }
 }
 
+pub view HeldBadge(route: Route) {
+  <span class="badge warning end">
+    if route is :spot_check { "Held for a spot check" } else { "Held for review" }
+  </span>
+}
+
 // Draws nothing for 0.
 pub view Count(number: Int) {
   if number > 0 { <span class="count">"{number}"</span> }

@@ -1,7 +1,7 @@
 // The grid of topics where an agent is trusted, with the latest comments on their drafts.
 import ../../share/trust { passes_needed }
 import ../../src/grids { Feedback, Grid, Tile }
-import ./conversation { VerdictNote }
+import ./message_parts { VerdictNote }
 import ./layout { Shell }
 import ./trust_meter { TrustBadge, TrustMeter }
 

@@ -2,7 +2,7 @@
 import calls
 import icons { Icon }
 import ../../src/questions { Status }
-import ./conversation { MessageCard }
+import ./message_parts { MessageCard }
 import ./layout { Shell }
 
 view QuestionScreen(id: Text) at "/questions/{id}" in Shell {

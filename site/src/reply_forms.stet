@@ -1,0 +1,108 @@
+// Where an agent writes a reply, or rewords one that's held.
+import calls
+import editing { Draft }
+import icons { Icon }
+import widgets/toasts
+import ../../share/trust { Route }
+import ../../src/conversation { Bookmark }
+import ../../src/replies
+import ../../src/reviews { Reading }
+import ../../src/tickets { HeldDraft, Ticket }
+import ./badges { HeldBadge }
+import ./message_parts { Byline }
+
+table forecast(route: Route) -> Str {
+  :review       => "A senior will read this before the customer does."
+  :spot_check   => "This is a fourth reply, so a senior will read it first."
+  :straight_out => "You're trusted here. This goes straight to the customer."
+}
+
+table receipt(route: Route) -> Str {
+  :review       => "Your draft is waiting for a senior."
+  :spot_check   => "Your reply is being held for a spot check."
+  :straight_out => "Your reply has gone to the customer."
+}
+
+// This stays when a colleague gets there first, so that what's been typed isn't lost.
+pub view ReplyForm(ticket: Ticket) {
+  live route = ticket.my_standing.route()
+  live obstacle = obstacle_to_replying(ticket)
+  live decision = calls.deciding_on(ticket.bookmark)
+
+  <form
+    class="card"
+    key={ticket.summary.id}
+    on.submit={
+      taken = await Server.replies.submit(@decision.seen, form)
+      form.reset()
+      toasts.show(receipt(taken), kind: if taken is :straight_out { :success } else { :info })
+    }
+  >
+    if @obstacle is some(reason) { <p class="alert warning">{reason}</p> }
+    <div>
+      <label>
+        "Your reply"
+        <textarea name="text" value={ticket.text_to_rewrite else ""} required></textarea>
+      </label>
+    </div>
+    <div class="row">
+      <small class="muted">{forecast(@route)}</small>
+      <button
+        class="primary end"
+        class.send={@route is :straight_out}
+        disabled={@obstacle is not none}
+      >
+        match @route {
+          :review => { <Icon name={icons.lock}/> "Submit for review" }
+          :spot_check => { <Icon name={icons.eye}/> "Submit for a spot check" }
+          :straight_out => { <Icon name={icons.send}/> "Send" }
+        }
+      </button>
+    </div>
+  </form>
+}
+
+fn obstacle_to_replying(ticket: Ticket) -> Text? {
+  if ticket.summary.stage is :in_review { return "A colleague's draft is waiting for review." }
+  if ticket.is_mine or ticket.placement.assignee_id is none { return none }
+  "{ticket.summary.assignee} is working on this. Take it over if you want to reply."
+}
+
+pub view OwnDraft(held: HeldDraft, bookmark: Bookmark) {
+  var is_editing = false
+
+  <div class="message draft held" tabindex="-1">
+    <Byline author={held.agent} at={held.submitted_at}><HeldBadge route={held.route}/></Byline>
+    if @is_editing {
+      <RewordForm reading={held.reading} bookmark={bookmark} on.close={@is_editing = false}/>
+    } else {
+      <p class="wording">{held.reading.text}</p>
+      <div class="row">
+        <small class="muted">"The customer won't see this unless a senior passes it."</small>
+        <button class="end" on.click={@is_editing = true}>
+          <Icon name={icons.pencil}/>"Reword"
+        </button>
+      </div>
+    }
+  </div>
+}
+
+view RewordForm(reading: Reading, bookmark: Bookmark, on.close) {
+  live decision = calls.deciding_on(bookmark)
+  var draft = Draft.of(reading.text)
+
+  <form
+    edits={edit @draft}
+    key={reading.number}
+    on.submit={
+      await Server.replies.reword(@decision.seen, reading.number, form)
+      on.close()
+    }
+  >
+    <div><textarea aria-label="Your draft" value={edit @draft} required autofocus></textarea></div>
+    <footer>
+      <button type="button" on.click={on.close()}>"Cancel"</button>
+      <button class="primary">"Save draft"</button>
+    </footer>
+  </form>
+}

@@ -1,0 +1,58 @@
+// One question, as the desk sees it.
+import icons { Icon }
+import ../../src/tickets { Entry, ReturnedDraft }
+import ./badges { StageBadge }
+import ./message_parts { Byline, MessageCard, VerdictNote }
+import ./layout { Shell }
+import ./reply_forms { OwnDraft, ReplyForm }
+import ./ticket_sidebar { TicketSidebar }
+
+view TicketScreen(id: Text) at "/inbox/{id}" in Shell {
+  live ticket = await Server.tickets.open(id)
+  live summary = @ticket.summary
+
+  <title>{@summary.subject}</title>
+  <main class="flow">
+    <a class="back" href="/inbox"><Icon name={icons.arrow_left}/>"Back to the inbox"</a>
+    <hgroup>
+      <h1>{@summary.subject}</h1>
+      <p class="row">
+        "{@summary.customer} · {@summary.topic}" <StageBadge stage={@summary.stage}/>
+      </p>
+    </hgroup>
+    <div class="ticket">
+      <div class="stack">
+        <Timeline entries={@ticket.entries}/>
+        if @ticket.held is some(held) and not held.may_review {
+          <OwnDraft held={held} bookmark={@ticket.bookmark} key={held.reading.number}/>
+        } else if @summary.stage is :closed {
+          <p class="empty">"This question is closed. It reopens if the customer writes again."</p>
+        } else {
+          <ReplyForm ticket={@ticket}/>
+        }
+      </div>
+      <TicketSidebar ticket={@ticket}/>
+    </div>
+  </main>
+}
+
+pub view Timeline(entries: List<Entry>) {
+  <ol class="conversation">
+    for entry in entries key entry.line.position {
+      <MessageCard line={entry.line}>
+        if entry.verdict is some(verdict) { <VerdictNote verdict={verdict}/> }
+      </MessageCard>
+      for draft in entry.returned { <ReturnedCard draft={draft}/> }
+    }
+  </ol>
+}
+
+view ReturnedCard(draft: ReturnedDraft) {
+  <li class="message draft">
+    <Byline author={draft.agent} at={draft.submitted_at}>
+      <span class="badge end">"Never sent"</span>
+    </Byline>
+    <p class="wording muted">{draft.text}</p>
+    <VerdictNote verdict={draft.verdict}/>
+  </li>
+}

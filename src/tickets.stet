@@ -1,0 +1,103 @@
+// A ticket is a question as the desk sees it, with the drafts and comments that the user may read.
+import server/backend { User }
+import ../share/trust { Route, Standing }
+import ./access
+import ./account
+import ./conversation { Bookmark, Line }
+import ./inbox
+import ./reviews { Reading, Verdict }
+import ./state { Question, Reply, State }
+import ./triage { Placement }
+
+pub data Ticket {
+  summary: inbox.Row,
+  placement: Placement,
+  is_mine: Bool,
+  my_standing: Standing,
+  may_triage: Bool,
+  entries: List<Entry>,
+  bookmark: Bookmark,
+  held: HeldDraft?,
+  text_to_rewrite: Text?,
+}
+
+// A message, with the review that passed it, and the answers to it that were returned.
+pub data Entry { line: Line, verdict: Verdict?, returned: List<ReturnedDraft> }
+
+pub data ReturnedDraft {
+  key number: Int,
+  agent: Text,
+  text: Text,
+  submitted_at: Moment,
+  verdict: Verdict,
+}
+
+pub data HeldDraft {
+  reading: Reading,
+  agent: Text,
+  topic: Text,
+  standing: Standing,
+  route: Route,
+  submitted_at: Moment,
+  returned_text: Text?,  // what this is a rewrite of
+  may_review: Bool,
+}
+
+export query open(user: User, db: State, id: Text) -> Ticket {
+  question = access.desk_question(db, user, id)
+  Ticket {
+    summary: inbox.Row(db, user, id, question),
+    placement: Placement(db, id, question),
+    is_mine: db.assignees.get(id) == user.id,
+    my_standing: db.standing(user.id, question.topic_id),
+    may_triage: access.is_senior(user),
+    entries: entries(db, user, id),
+    bookmark: Bookmark { question_id: id, message_count: question.message_count },
+    held: held_draft(db, user, id, question),
+    text_to_rewrite: text_returned_to(
+      user.id,
+      access.read_reply(db, user, db.latest_reply_key(id)),
+    ),
+  }
+}
+
+fn entries(db: State, user: User, id: Str) -> List<Entry> {
+  replies = access.replies(db, user, id)
+  access.messages(db, user, id).map(((position, message)) => {
+    source = replies.first_where(((number, _)) => message.reply_number == number)
+    answers = replies.filter(((_, reply)) => reply.messages_read == position + 1)
+    Entry {
+      line: Line(db, position, message),
+      verdict: if source is some((_, reply)) { reviews.verdict_on(db, reply) } else { none },
+      returned: answers.filter_map(((number, reply)) => returned_draft(db, number, reply)),
+    }
+  })
+}
+
+fn returned_draft(db: State, number: Int, reply: Reply) -> ReturnedDraft? {
+  verdict = try reviews.verdict_on(db, reply)
+  if verdict.is_pass { return none }
+  agent = account.name_of(db, reply.agent_id)
+  ReturnedDraft { number, agent, text: reply.text, submitted_at: reply.submitted_at, verdict }
+}
+
+fn held_draft(db: State, user: User, id: Str, question: Question) -> HeldDraft? {
+  key = db.latest_reply_key(id)
+  draft = try access.read_reply(db, user, key)
+  if draft.outcome is not :held { return none }
+  HeldDraft {
+    reading: Reading(key, question, draft),
+    agent: account.name_of(db, draft.agent_id),
+    topic: access.topic(db, draft.topic_id).name,
+    standing: db.standing(draft.agent_id, draft.topic_id),
+    route: draft.route,
+    submitted_at: draft.submitted_at,
+    returned_text: text_returned_to(draft.agent_id, access.read_reply(db, user, (id, key.1 - 1))),
+    may_review: access.may_review(db, user, key),
+  }
+}
+
+fn text_returned_to(agent_id: Str, reply: Reply?) -> Text? {
+  draft = try reply
+  if draft.agent_id == agent_id and draft.outcome is :returned(_) { draft.text } else { none }
+}

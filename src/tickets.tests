@@ -1,0 +1,103 @@
+import test_tabs { css }
+import server/scenarios { becomes_true, wait }
+import ./main { play }
+import ./people { invited }
+import ./questions { asked, replies_seen, status_seen }
+import ./replies { submitted }
+import ./reviews { cast, earn_passes, pass_draft, return_draft }
+
+test "an agent submits a draft, rewords it, and rewrites it once it's returned"
+    with scenarios, test_tabs {
+  play(() => {
+    (cy, ann, sam) = cast()
+    id = asked(cy)
+    (tab, customers) = (ann.open_tab("/inbox/{id}"), cy.open_tab("/questions/{id}"))
+    tab.type("Your reply", "No.")
+    tab.click("Submit for review")
+    expect tab.is_visible("Your draft is waiting for a senior.")
+    tab.click("Reword")
+    tab.type("Your draft", "No, sorry.")
+    tab.click("Save draft")
+    expect tab.texts(css(".held .wording")) == ["No, sorry."]
+
+    return_draft(sam, id, "Say why.")
+    wait(2s)
+    expect tab.texts(css(".wording")) == ["Can you help?", "No, sorry.", "Say why."]
+    expect tab.value("Your reply") == "No, sorry."
+    expect customers.texts(css(".wording")) == ["Can you help?"]
+
+    tab.type("Your reply", "It's too late.")
+    tab.click("Submit for review")
+    pass_draft(sam, id, "Good.")
+    wait(2s)
+    expect tab.texts(css(".reply .wording")) == ["It's too late.", "Good."]
+    expect tab.is_visible("1 of 5 passes in a row") and tab.value("Your reply") == ""
+    expect customers.texts(css(".wording")) == ["Can you help?", "It's too late."]
+  })
+}
+
+test "a trusted agent's reply is sent and counted once, whatever the network does"
+    with scenarios, test_tabs {
+  play(() => {
+    (cy, ann, sam) = cast()
+    earn_passes(cy, ann, sam, 5)
+    id = asked(cy)
+    tab = ann.open_tab("/inbox/{id}")
+    tab.type("Your reply", "Done.")
+    tab.set_network(each(:ok, :lost_request(1), :lost_reply(1), :repeat(5s)))
+    tab.click("Send")
+    wait(45s)
+    expect replies_seen(cy, id) == ["Done."] and tab.value("Your reply") == ""
+    expect tab.is_visible("2 replies before the next spot check")
+  })
+}
+
+test "a reply goes by the record when it arrives, and not when the button was drawn"
+    with scenarios, test_tabs {
+  play(() => {
+    (cy, ann, sam) = cast()
+    (earlier, id) = (asked(cy), asked(cy))
+    _ = submitted(ann, earlier)
+    earn_passes(cy, ann, sam, 5)
+    tab = ann.open_tab("/inbox/{id}")
+    tab.type("Your reply", "Done.")
+    tab.set_network(:late_request(2s))
+    tab.click("Send")
+    return_draft(sam, earlier)
+    expect becomes_true(10s, () => tab.is_visible("Your draft is waiting for a senior."))
+    expect replies_seen(cy, id).is_empty()
+  })
+}
+
+test "an agent whose colleague gets there first keeps their typing, and can take over"
+    with scenarios, test_tabs {
+  play(() => {
+    (cy, ann, sam) = cast()
+    id = asked(cy)
+    tab = invited("bo", :agent).0.open_tab("/inbox/{id}")
+    tab.type("Your reply", "Mine.")
+    _ = submitted(ann, id)
+    wait(2s)
+    expect tab.is_visible("A colleague's draft is waiting for review.")
+    return_draft(sam, id)
+    wait(2s)
+    expect tab.is_disabled("Submit for review") and tab.texts(css(".wording")) == ["Can you help?"]
+    tab.click("Take it over")
+    tab.click("Submit for review")
+    expect tab.texts(css(".held .wording")) == ["Mine."]
+  })
+}
+
+test "a senior moves a question, and closes it" with scenarios, test_tabs {
+  play(() => {
+    (cy, ann, sam) = cast()
+    id = asked(cy)
+    expect not ann.open_tab("/inbox/{id}").is_visible("Move to a topic")
+    tab = sam.open_tab("/inbox/{id}")
+    tab.click("Move to a topic")
+    tab.click("Delivery")
+    expect tab.is_visible("You in Delivery")
+    tab.click("Close the question")
+    expect status_seen(cy, id) is :closed and not tab.is_visible("Your reply")
+  })
+}

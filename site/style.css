@@ -61,6 +61,24 @@ nav .count { margin-inline-start: auto }
 .ticket > aside h2 { font-size: 0.95rem }
 button.send:enabled { border-color: transparent; background: var(--success); color: var(--background) }
 
+/* Reviewing */
+.review-desk { display: grid; grid-template-columns: 21rem minmax(0, 52rem) }
+.review-desk > * { align-content: start; padding: 2rem }
+.review-desk > section { padding-inline: 1.25rem; border-inline-end: 1px solid var(--border) }
+.review-desk h2 a { color: inherit; font-size: 1.3rem; text-decoration: none; overflow-wrap: anywhere }
+.review-desk textarea { min-height: 4.5rem }
+.queue { margin-inline: -0.5rem; padding: 0; list-style: none }
+.queue a { display: grid; justify-items: start; gap: 0.2rem; padding: 0.65rem 0.5rem; border-radius: var(--radius); color: inherit; text-decoration: none; overflow-wrap: anywhere }
+.queue a:hover { background: var(--muted) }
+.queue a[aria-current] { background: var(--selected) }
+.stakes { display: grid; grid-template-columns: repeat(auto-fit, minmax(14rem, 1fr)); gap: 0.5rem 1.5rem }
+
+@media (max-width: 68rem) {
+  .review-desk { display: block }
+  .review-desk > :is(section, article) { padding: 1.25rem 1rem; border: 0 }
+  .review-desk.reading > section { display: none }
+}
+
 /* Grids */
 .tiles { display: grid; grid-template-columns: repeat(auto-fill, minmax(16rem, 1fr)); gap: 1rem; padding: 0; list-style: none }
 .tile { margin: 0 }

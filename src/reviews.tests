@@ -1,10 +1,11 @@
 import tasks
-import server/scenarios { TestClient, kill, start }
+import test_tabs { css }
+import server/scenarios { TestClient, kill, start, wait }
 import ./account { joined, signed_in }
 import ./main { play }
 import ./people { invited }
 import ./questions { asked, having_read, replies_seen, status_seen }
-import ./replies { submitted }
+import ./replies { reworded, submitted }
 
 // Cy the customer, Ann the agent and Sam the senior.
 pub fn cast() -> (TestClient, TestClient, TestClient) {
@@ -166,5 +167,82 @@ test "a draft can be passed after the customer has closed the question" with sce
     cy.send(Server.questions.close(having_read(id, 1)))
     pass_draft(sam, id)
     expect replies_seen(cy, id).size == 1 and status_seen(cy, id) is :closed
+  })
+}
+
+// ## Through the page
+
+test "a senior works through the queue, oldest draft first" with scenarios, test_tabs {
+  play(() => {
+    ((cy, ann, sam), bo) = (cast(), invited("bo", :agent).0)
+    earn_passes(cy, ann, sam, 4)
+    earn_passes(cy, bo, sam, 5)
+    for _ in 0..3 { _ = submitted(bo, asked(cy)) }
+    (third, second) = (asked(cy, "Delivery", "Third"), asked(cy, subject: "Second"))
+    first = asked(cy, subject: "First")
+    for (agent, id) in [(copy ann, copy first), (bo, copy second), (copy ann, third)] {
+      _ = submitted(agent, id)
+      wait(1m)
+    }
+
+    tab = sam.open_tab("/review")
+    expect tab.is_visible("3 drafts are waiting for you.") and tab.is_visible("Review 3")
+    expect tab.texts(css(".queue strong")) == ["First", "Second", "Third"]
+    expect tab.texts(css(".queue small span"))
+      == ["ann · Billing", "bo · Billing", "ann · Delivery"]
+    expect tab.texts(css(".queue .badge")) == ["Spot check"]
+
+    tab.click("Read the next draft")
+    expect tab.is_visible("A pass earns ann the send button in Billing.")
+    tab.click("Pass and send")
+    expect replies_seen(cy, first) == ["Of course."]
+
+    tab.click("Read the next draft")
+    expect tab.is_visible("bo is trusted in Billing. A return would take that away.")
+    tab.click("Return")
+    expect tab.is_visible("Say what should change, so that they can put it right.")
+    tab.type("Private comment", "Too short.")
+    tab.click("Return")
+    expect replies_seen(cy, second).is_empty()
+
+    tab.click("Read the next draft")
+    expect tab.is_visible("A pass makes it 1 of 5 for ann in Delivery.")
+    expect tab.value("Private comment") == ""
+    tab.click("Pass and send")
+    expect tab.is_visible("You're all caught up.")
+  })
+}
+
+test "Pass is stopped once if the wording changes under the reviewer's eyes"
+    with scenarios, test_tabs {
+  play(() => {
+    (cy, ann, sam) = cast()
+    id = asked(cy)
+    _ = submitted(ann, id)
+    tab = sam.open_tab("/inbox/{id}")
+    tab.click("Review this draft")
+    _ = reworded(ann, id, "Of course not.")
+    wait(5s)
+    expect tab.texts(css(".held > .wording")) == ["Of course not."]
+    tab.click("Pass and send")
+    expect tab.has_text(css("body"), "has changed since") and replies_seen(cy, id).is_empty()
+    tab.click("Pass and send")
+    expect replies_seen(cy, id) == ["Of course not."]
+  })
+}
+
+test "a rewrite has to be opened afresh, and shows what has changed" with scenarios, test_tabs {
+  play(() => {
+    (cy, ann, sam) = cast()
+    id = asked(cy)
+    _ = submitted(ann, id, "It comes on Monday.")
+    tab = sam.open_tab("/review/{id}/0")
+    return_draft(signed_in("admin"), id)
+    _ = submitted(ann, id, "It comes on Friday.")
+    wait(5s)
+    expect not tab.is_visible("Pass and send") and tab.is_visible("Returned by Admin")
+    tab.click("Read the next draft")
+    tab.click("What's changed since it was returned")
+    expect tab.has_text(css("del"), "Monday") and tab.has_text(css("ins"), "Friday")
   })
 }

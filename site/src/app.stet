@@ -12,6 +12,7 @@ import ./inbox_screen
 import ./people_screen
 import ./question_screen
 import ./reset_screens
+import ./review_screens
 import ./sign_in { SignInForm }
 import ./ticket_screen
 import ./topics_screen

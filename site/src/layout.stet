@@ -70,6 +70,13 @@ view Navigation(me: Profile) {
       "Inbox "
       <Count number={@counts?.to_answer else 0}/>
     </NavLink>
+    if me.is_senior {
+      <NavLink section="review">
+        <Icon name={icons.clipboard_check}/>
+        "Review "
+        <Count number={@counts?.to_review else 0}/>
+      </NavLink>
+    }
     <NavLink section="trust"><Icon name={icons.layout_grid}/>"My trust"</NavLink>
     if me.is_senior {
       <NavLink section="topics"><Icon name={icons.tags}/>"Topics"</NavLink>

@@ -10,6 +10,7 @@ import ../../src/reviews { Reading }
 import ../../src/tickets { HeldDraft, Ticket }
 import ./badges { HeldBadge }
 import ./message_parts { Byline }
+import ./review_screens { review_link }
 
 table forecast(route: Route) -> Str {
   :review       => "A senior will read this before the customer does."
@@ -68,7 +69,8 @@ fn obstacle_to_replying(ticket: Ticket) -> Text? {
   "{ticket.summary.assignee} is working on this. Take it over if you want to reply."
 }
 
-pub view OwnDraft(held: HeldDraft, bookmark: Bookmark) {
+// Whoever may read a held draft either wrote it, or may review it.
+pub view HeldCard(held: HeldDraft, bookmark: Bookmark) {
   var is_editing = false
 
   <div class="message draft held" tabindex="-1">
@@ -79,9 +81,13 @@ pub view OwnDraft(held: HeldDraft, bookmark: Bookmark) {
       <p class="wording">{held.reading.text}</p>
       <div class="row">
         <small class="muted">"The customer won't see this unless a senior passes it."</small>
-        <button class="end" on.click={@is_editing = true}>
-          <Icon name={icons.pencil}/>"Reword"
-        </button>
+        if held.may_review {
+          <a class="button primary end" href={review_link(held.reading)}>"Review this draft"</a>
+        } else {
+          <button class="end" on.click={@is_editing = true}>
+            <Icon name={icons.pencil}/>"Reword"
+          </button>
+        }
       </div>
     }
   </div>

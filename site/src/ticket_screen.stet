@@ -4,7 +4,7 @@ import ../../src/tickets { Entry, ReturnedDraft }
 import ./badges { StageBadge }
 import ./message_parts { Byline, MessageCard, VerdictNote }
 import ./layout { Shell }
-import ./reply_forms { OwnDraft, ReplyForm }
+import ./reply_forms { HeldCard, ReplyForm }
 import ./ticket_sidebar { TicketSidebar }
 
 view TicketScreen(id: Text) at "/inbox/{id}" in Shell {
@@ -23,8 +23,8 @@ view TicketScreen(id: Text) at "/inbox/{id}" in Shell {
     <div class="ticket">
       <div class="stack">
         <Timeline entries={@ticket.entries}/>
-        if @ticket.held is some(held) and not held.may_review {
-          <OwnDraft held={held} bookmark={@ticket.bookmark} key={held.reading.number}/>
+        if @ticket.held is some(held) {
+          <HeldCard held={held} bookmark={@ticket.bookmark} key={held.reading.number}/>
         } else if @summary.stage is :closed {
           <p class="empty">"This question is closed. It reopens if the customer writes again."</p>
         } else {

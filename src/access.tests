@@ -41,8 +41,8 @@ const only_for_the_desk = """
   """
 
 const not_for_agents = """
-  /_calls/people/* /_calls/reviews/* /_calls/topics/* /_calls/triage/* except /_calls/topics/list
-  /_calls/triage/take_on /_calls/triage/hand_back
+  /_calls/people/* /_calls/reviews/* /_calls/topics/* /_calls/triage/* /_calls/grids/team
+  except /_calls/topics/list /_calls/triage/take_on /_calls/triage/hand_back
   """
 
 // This is called for each of two customers, on one server. If the test can't make an export work,

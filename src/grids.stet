@@ -1,10 +1,12 @@
 // Where each agent is trusted, and what the seniors have told them.
+import fields
 import server/backend { User }
 import ../share/trust { Standing }
 import ./access
 import ./account
 import ./reviews { Verdict }
-import ./state { State, Topic }
+import ./roles { Role }
+import ./state { database, State, Topic }
 
 // One agent in one topic. The counts are of all their replies there, and don't start again.
 pub data Tile {
@@ -62,4 +64,28 @@ fn latest_feedback(db: State, user: User, agent_id: Str) -> List<Feedback> {
       verdict: try reviews.verdict_on(db, reply),
     }
   })
+}
+
+pub data Colleague { key id: Text, name: Text }
+
+pub Colleague is fields.Fields
+
+// `standings` is by agent id, and then by topic id.
+pub data Team { agents: List<Colleague>, standings: Map<Text, Map<Text, Standing>> }
+
+export query team(user: User) -> Team {
+  access.check_senior(user)
+  everyone = database.members().list().items
+  agents = everyone.filter(member => member.role >= Role.agent.rank() and not member.disabled)
+  team_of(database.state(), agents.map(agent => agent.id))
+}
+
+fn team_of(db: State, agent_ids: [Text]) -> Team {
+  topic_ids = db.topics.all().keys()
+  Team {
+    agents: agent_ids.map(id => Colleague { id, name: account.name_of(db, id) }),
+    standings: Map.of(agent_ids, id => {
+      (id, Map.of(topic_ids, topic_id => (topic_id, db.standing(id, topic_id))))
+    }),
+  }
 }

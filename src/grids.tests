@@ -63,3 +63,20 @@ test "only a senior sees someone else's grid" with scenarios {
     expect cy.send(Server.grids.of_agent(none)) fails e and e.kind is :forbidden
   })
 }
+
+test "a senior sees the whole team's standings, and opens one agent's grid"
+    with scenarios, test_tabs {
+  play(() => {
+    (cy, ann, sam) = cast()
+    earn_passes(cy, ann, sam, 2)
+    earn_passes(cy, ann, sam, 5, "Products")
+    tab = sam.open_tab("/team")
+    expect tab.texts(css(".row-link")) == ["Admin", "ann", "sam"]
+    expect tab.texts(css("td:nth-child(2)")) == ["0 of 5", "2 of 5", "0 of 5"]
+    expect tab.texts(css("td:nth-child(4)")) == ["0 of 5", "Trusted", "0 of 5"]
+    expect tab.count(css(".done")) == 2
+    tab.click("ann")
+    expect tab.is_visible("ann's send button") and tab.is_visible("Earned in 1 of 4 topics.")
+    expect ann.open_tab("/team").is_visible("That's only for senior agents.")
+  })
+}

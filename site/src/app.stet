@@ -14,6 +14,7 @@ import ./question_screen
 import ./reset_screens
 import ./review_screens
 import ./sign_in { SignInForm }
+import ./team_screens
 import ./ticket_screen
 import ./topics_screen
 

@@ -79,6 +79,7 @@ view Navigation(me: Profile) {
     }
     <NavLink section="trust"><Icon name={icons.layout_grid}/>"My trust"</NavLink>
     if me.is_senior {
+      <NavLink section="team"><Icon name={icons.graduation_cap}/>"Team"</NavLink>
       <NavLink section="topics"><Icon name={icons.tags}/>"Topics"</NavLink>
     }
     if me.role is :admin {

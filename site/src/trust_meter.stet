@@ -44,3 +44,15 @@ pub view TrustBadge(standing: Standing) {
     <span class="badge"><Icon name={icons.lock}/>"Learning"</span>
   }
 }
+
+// For a cell in a table.
+pub view SmallMeter(standing: Standing) {
+  if standing is :learning(passes) {
+    <span class="dots">
+      for step in 0..passes_needed { <i class.done={step < passes}></i> }
+      <small class="muted">"{passes} of {passes_needed}"</small>
+    </span>
+  } else {
+    <TrustBadge standing={standing}/>
+  }
+}

@@ -1,13 +1,19 @@
 @import "stet/look";
 
-@palette { color: #3451b2; gray: cool }
+@palette { color: #3451b2 }
 
 :root { --radius: 10px }
 
 /* The frame */
+.shell nav a { position: relative }
+.shell nav .count { position: absolute; inset-inline-end: 0.5rem; background: var(--primary); color: var(--primary-foreground) }
 .account { flex-wrap: nowrap; justify-content: space-between }
 .account > a { display: flex; align-items: center; gap: 0.5rem; min-width: 0; color: inherit; text-decoration: none }
 .account .wide-only { overflow: hidden; text-overflow: ellipsis; white-space: nowrap }
+
+@media (max-width: 48rem) {
+  .shell nav .count { inset-inline: calc(50% + 0.4rem) auto; top: 0.1rem; scale: 0.85 }
+}
 
 /* Signing in */
 .doorway { max-width: 28rem; padding-top: 10vh }
@@ -21,7 +27,8 @@
 fieldset[name=code] { display: contents }
 
 /* Topics */
-.topic-form { display: flex; flex: 1; flex-wrap: wrap; align-items: end; gap: 0.75rem }
+.topic-form { display: flex; flex: 1; flex-wrap: wrap; align-items: end; gap: 0.75rem; max-width: none }
+.topic-form > button { align-self: end }
 .topic-form > div { flex: 1 1 10rem }
 .topic-form > div + div { flex: 2 1 16rem }
 
@@ -35,6 +42,7 @@ fieldset[name=code] { display: contents }
 /* Conversations */
 h1, .list a { overflow-wrap: anywhere }
 textarea { min-height: 7rem }
+.follow-up { max-width: none; margin-top: 1.5rem }
 .back { display: flex; align-items: center; gap: 0.35rem; width: fit-content; text-decoration: none }
 .conversation { display: grid; grid-template-columns: minmax(0, 1fr); gap: 0.85rem; padding: 0; list-style: none }
 .message { display: grid; gap: 0.6rem; margin: 0; padding: 1rem; border: 1px solid var(--border); border-radius: var(--radius); background: var(--card) }
@@ -49,8 +57,7 @@ textarea { min-height: 7rem }
 
 /* The inbox */
 .count { min-width: 1.35rem; padding: 0 0.4rem; border-radius: 1rem; background: var(--accent); color: var(--foreground); font-size: 0.75rem; font-weight: 600; line-height: 1.35rem; text-align: center }
-nav .count { margin-inline-start: auto }
-.route { display: inline-flex; align-items: center; gap: 0.35rem }
+.route { display: inline-flex; align-items: center; gap: 0.35rem; vertical-align: middle }
 .two-lines { display: grid; padding-block: 0.25rem }
 .two-lines > a { font-weight: 550 }
 
@@ -59,6 +66,8 @@ nav .count { margin-inline-start: auto }
 .ticket > div { flex: 100 1 26rem; min-width: 0 }
 .ticket > aside { flex: 1 1 18rem }
 .ticket > aside h2 { font-size: 0.95rem }
+.triage { gap: 0.6rem }
+.triage > button { width: 100% }
 button.send:enabled { border-color: transparent; background: var(--success); color: var(--background) }
 
 /* Reviewing */
@@ -80,9 +89,10 @@ button.send:enabled { border-color: transparent; background: var(--success); col
 }
 
 /* Grids */
-.tiles { display: grid; grid-template-columns: repeat(auto-fill, minmax(16rem, 1fr)); gap: 1rem; padding: 0; list-style: none }
+.tiles { display: grid; grid-template-columns: repeat(auto-fill, minmax(15rem, 1fr)); gap: 1rem; padding: 0; list-style: none }
 .tile { margin: 0 }
 .tile.earned { border-color: var(--success-mark); background: var(--success-soft) }
+.tile.earned .badge { background: var(--success); color: var(--background) }
 .tile dl { display: flex; justify-content: space-between; gap: 0.5rem }
 .tile dl > div { display: block }
 .tile dt { color: var(--muted-foreground); font-size: 0.75rem }

@@ -50,7 +50,7 @@ test "the inbox shows new questions as they come, and which replies would be hel
     tab = ann.open_tab("/inbox")
     expect tab.is_visible("Nothing needs a reply right now.")
     _ = (asked(cy, "Billing"), asked(cy, "Delivery"))
-    expect becomes_true(5s, () => tab.texts(css(".route")) == ["Straight out", "Held for review"])
+    expect becomes_true(5s, () => tab.texts(css(".route")) == ["Goes straight out", "Will be held"])
   })
 }
 

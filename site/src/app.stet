@@ -4,7 +4,7 @@ import calls { CallError }
 import router
 import site
 import ../../src/account
-import ./layout { Doorway, Shell }
+import ./layout { DoorFrame, Layout, Shell }
 import ./account_screen
 import ./ask_screen
 import ./grid_screen
@@ -33,12 +33,14 @@ view Home() at "/" in Shell {
 
 // This takes a screen's place if there's no such address, or if a query that the screen awaits is
 // refused.
-view ErrorPage(error: CallError) at else in Doorway {
-  // If a session has just ended, the layout is already offering a sign-in.
-  if error.kind is :signed_out and not Server.session_ended {
-    <SignInForm/>
-  } else {
-    <h1>{error.message}</h1>
-    <a href="/">"Go to the first page"</a>
-  }
+view ErrorPage(error: CallError) at else in Layout {
+  <DoorFrame>
+    // If a session has just ended, the layout is already offering a sign-in.
+    if error.kind is :signed_out and not Server.session_ended {
+      <SignInForm/>
+    } else {
+      <h1>{error.message}</h1>
+      <a href="/">"Back to the help desk"</a>
+    }
+  </DoorFrame>
 }

@@ -15,10 +15,13 @@ view AskScreen() at "/questions" in Shell {
       <h1>"How can we help?"</h1>
       <p>"Send us a question, and one of our team will answer it here."</p>
     </hgroup>
+    if not @asked.is_empty() {
+      <p class="narrow-only"><a href="#asked">"See your earlier questions"</a></p>
+    }
     <div class="columns home">
       <AskForm open_topics={@all_topics.filter(topic => not topic.is_retired)}/>
       <div class="stack">
-        <h2>"Your questions"</h2>
+        <h2 id="asked">"Your questions"</h2>
         if @asked.is_empty() { <p class="empty">"You haven't asked anything yet."</p> }
         <ul class="list">
           for question in @asked { <QuestionRow question={question}/> }

@@ -15,9 +15,9 @@ pub view StageBadge(stage: Stage) {
 
 pub view RouteLabel(route: Route) {
   match route {
-    :review => <span class="route muted"><Icon name={icons.lock}/>"Held for review"</span>
-    :spot_check => <span class="route warning"><Icon name={icons.eye}/>"Spot check"</span>
-    :straight_out => <span class="route success"><Icon name={icons.send}/>"Straight out"</span>
+    :review => <span class="route muted"><Icon name={icons.lock}/>"Will be held"</span>
+    :spot_check => <span class="route warning"><Icon name={icons.eye}/>"Will be spot-checked"</span>
+    :straight_out => <span class="route success"><Icon name={icons.send}/>"Goes straight out"</span>
   }
 }
 

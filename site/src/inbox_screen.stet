@@ -46,7 +46,7 @@ view InboxScreen(
   <main class="flow">
     <header>
       <h1>"Inbox"</h1>
-      <data_table.Search table={@table}/>
+      <div><data_table.Search table={@table}/></div>
     </header>
     <tabs.Tabs
       id="folders"

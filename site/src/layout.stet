@@ -8,7 +8,7 @@ import ../../src/inbox
 import ./badges { Count }
 import ./sign_in { SignInAgain }
 
-view Layout(children: view()) {
+pub view Layout(children: view()) {
   <title>"Help desk"</title>
   if Server.session_ended { <SignInAgain/> }
 
@@ -21,7 +21,9 @@ view Layout(children: view()) {
 }
 
 // Goes around the screens that need no account.
-pub view Doorway(children: view()) in Layout {
+pub view Doorway(children: view()) in Layout { <DoorFrame>children()</DoorFrame> }
+
+pub view DoorFrame(children: view()) {
   <main class="flow narrow doorway">
     <Brand/>
     children()

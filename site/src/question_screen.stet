@@ -21,6 +21,7 @@ view QuestionScreen(id: Text) at "/questions/{id}" in Shell {
       for line in @thread.lines { <MessageCard line={line}/> }
     </ol>
     <form
+      class="follow-up"
       key={id}
       on.submit={
         await Server.questions.follow_up(id, form)

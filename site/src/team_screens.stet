@@ -24,7 +24,7 @@ view TeamScreen() at "/team" in Shell {
         <h1>"Team"</h1>
         <p>"Who may answer alone, and how many passes in a row the others have."</p>
       </hgroup>
-      <data_table.Search table={@table}/>
+      <div><data_table.Search table={@table}/></div>
     </header>
     <data_table.Table table={@table} label="Team" class="pin-first" cards={false}>
       view cell(agent, field) { <Cell team={@team} agent={agent} field={field}/> }

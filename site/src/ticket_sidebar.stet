@@ -17,7 +17,7 @@ pub view TicketSidebar(ticket: Ticket) {
       <TrustMeter standing={ticket.my_standing}/>
     </div>
     if ticket.summary.stage is not :closed {
-      <div class="card stack">
+      <div class="card stack triage">
         <Assignment ticket={ticket}/>
         if ticket.may_triage { <SeniorsButtons ticket={ticket}/> }
       </div>

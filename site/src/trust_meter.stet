@@ -9,7 +9,9 @@ pub view TrustMeter(standing: Standing) {
     <div class="steps" aria-hidden="true">
       match standing {
         :learning(passes) => for step in 0..passes_needed {
-          <span class.done={step < passes}><Icon name={icons.check}/></span>
+          <span class.done={step < passes}>
+            if step < passes { <Icon name={icons.check}/> } else { "{step + 1}" }
+          </span>
         }
         :trusted(sends) => {
           for step in 0..sends_between_checks {

@@ -1,22 +1,27 @@
 // What follows from submitting or reviewing a reply.
+import server/backend { Tx }
 import server/private_rows { Private }
 import ../share/trust { Event }
 import ./conversation
+import ./reply_mail
 import ./state { Message, Question, Record, Reply, ReplyKey, State }
 
 // Saves the reply, counts the event in its author's record, and sends it if it may go out.
 pub fn enter(
   edit db: State,
+  edit tx: Tx,
   question: Question,
   key: ReplyKey,
   reply: Reply,
   event: Event,
-  now: Moment,
 ) {
   standing = db.standing(reply.agent_id, reply.topic_id).after(event)
   db.records.put((reply.agent_id, reply.topic_id), Record { standing, last_counted: key })
   db.replies.put(key, Private(reply.agent_id, reply))
-  if reply.is_out() { send(edit db, question, key, reply, now) }
+  if reply.is_out() {
+    send(edit db, question, key, reply, tx.now)
+    reply_mail.queue(edit tx, question.customer_id, key.0)
+  }
 }
 
 fn send(edit db: State, question: Question, key: ReplyKey, reply: Reply, now: Moment) {

@@ -42,7 +42,7 @@ export mutation submit(
 
   key = (copy id, db.replies.count_under(id))
   if db.replies.has(key) { panic("a question's replies are numbered from 0") }
-  ledger.enter(edit db, question, key, reply, :submitted, tx.now)
+  ledger.enter(edit db, edit tx, question, key, reply, :submitted)
   route
 }
 

@@ -79,7 +79,7 @@ export mutation pass(
 
   (question, draft) = as_it_was_read(db, user, seen)
   passed = Reply { ..draft, outcome: :passed(Review { reviewer_id: user.id, comment, at: tx.now }) }
-  ledger.enter(edit db, question, seen.value.key(), passed, :passed, tx.now)
+  ledger.enter(edit db, edit tx, question, seen.value.key(), passed, :passed)
 }
 
 export mutation send_back(
@@ -96,7 +96,7 @@ export mutation send_back(
 
   review = Review { reviewer_id: user.id, comment, at: tx.now }
   returned = Reply { ..draft, outcome: :returned(review) }
-  ledger.enter(edit db, question, seen.value.key(), returned, :returned, tx.now)
+  ledger.enter(edit db, edit tx, question, seen.value.key(), returned, :returned)
 }
 
 // Refuses unless the draft is still held, and nothing has changed since the reviewer read it.

@@ -8,6 +8,7 @@ import ./inbox
 import ./people
 import ./questions
 import ./replies
+import ./reply_mail
 import ./reset
 import ./reviews
 import ./state { database }
@@ -38,6 +39,7 @@ pub fn add(edit router: backend.Router) {
   backend.add_sign_out(edit router, database)
   router.background(() => account_mail.send_codes(database))
   router.background(() => account_mail.send_links(database))
+  router.background(() => reply_mail.send_notices())
 }
 
 // Says who sent each request.

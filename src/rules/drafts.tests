@@ -40,7 +40,8 @@ fn broken_rule(user_id: Str, role: Role, make_edit: fn(edit State)) -> Text {
 }
 
 fn enter(edit db: State, id: Str, reply: Reply, event: Event, number: Int = 0) {
-  ledger.enter(edit db, question(), (id, number), reply, event, now)
+  var tx = saved_state.fake_tx("", now)
+  ledger.enter(edit db, edit tx, question(), (id, number), reply, event)
 }
 
 fn submitting(reply: Reply, user_id: Str = "ann", role: Role = :agent) -> Text {

@@ -201,6 +201,9 @@ test "a senior works through the queue, oldest draft first" with scenarios, test
     expect tab.is_visible("bo is trusted in Billing. A return would take that away.")
     tab.click("Return")
     expect tab.is_visible("Say what should change, so that they can put it right.")
+    tab.type("Private comment", "x".repeat(2_001))
+    tab.click("Return")
+    expect tab.is_visible("Keep the comment to 2,000 characters.")
     tab.type("Private comment", "Too short.")
     tab.click("Return")
     expect replies_seen(cy, second).is_empty()

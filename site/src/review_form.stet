@@ -17,7 +17,8 @@ pub view ReviewForm(held: HeldDraft) {
   var comment = ""
 
   fn decide(is_pass: Bool) {
-    note = Comment.of(@comment) else fail calls.invalid("That comment is too long.")
+    note = Comment.of(@comment)
+      else fail calls.invalid("Keep the comment to 2,000 characters.", field: "comment")
     if is_pass {
       await Server.reviews.pass(@decision.seen, note)
       toasts.show("Passed, and sent to the customer.", kind: :success)

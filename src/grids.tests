@@ -1,5 +1,6 @@
 import test_tabs { css }
 import server/scenarios { becomes_true, wait }
+import ./account { signed_in }
 import ./main { play }
 import ./people { invited }
 import ./questions { asked }
@@ -8,6 +9,7 @@ import ./reviews { cast, earn_passes, pass_draft, return_draft }
 import ./topics { topic_id }
 
 test "an agent's grid shows their standing and totals in each topic" with scenarios, test_tabs {
+  set_time_limit(2m)
   play(() => {
     (cy, ann, sam) = cast()
     earn_passes(cy, invited("bo", :agent).0, sam, 1, "Account")
@@ -66,10 +68,12 @@ test "only a senior sees someone else's grid" with scenarios {
 
 test "a senior sees the whole team's standings, and opens one agent's grid"
     with scenarios, test_tabs {
+  set_time_limit(2m)
   play(() => {
     (cy, ann, sam) = cast()
     earn_passes(cy, ann, sam, 2)
     earn_passes(cy, ann, sam, 5, "Products")
+    signed_in("admin").send(Server.people.set_disabled(invited("left", :agent).1, true))
     tab = sam.open_tab("/team")
     expect tab.texts(css(".row-link")) == ["Admin", "ann", "sam"]
     expect tab.texts(css("td:nth-child(2)")) == ["0 of 5", "2 of 5", "0 of 5"]

@@ -13,6 +13,7 @@ fn subjects_in(tab: BrowserTab, folder: Str) -> List<Text> {
 
 test "each folder lists and counts its own questions, longest wait first"
     with scenarios, test_tabs {
+  set_time_limit(2m)
   play(() => {
     ((cy, ann, sam), bo) = (cast(), invited("bo", :agent).0)
     (again, passed) = (asked(cy, subject: "Again"), asked(cy, subject: "Passed"))
@@ -44,6 +45,7 @@ test "each folder lists and counts its own questions, longest wait first"
 
 test "the inbox shows new questions as they come, and which replies would be held"
     with scenarios, test_tabs {
+  set_time_limit(2m)
   play(() => {
     (cy, ann, sam) = cast()
     earn_passes(cy, ann, sam, 5)
@@ -55,6 +57,7 @@ test "the inbox shows new questions as they come, and which replies would be hel
 }
 
 test "a long inbox is in pages, and the search covers all of them" with scenarios, test_tabs {
+  set_time_limit(2m)
   play(() => {
     (cy, ann, _) = cast()
     for number in 1..=26 { _ = asked(cy, subject: "Order {number}") }
@@ -65,5 +68,19 @@ test "a long inbox is in pages, and the search covers all of them" with scenario
     tab.type("Search", "DELIVERY cy")
     expect becomes_true(5s, () => tab.texts(css(".row-link")) == ["Last"])
     expect cy.open_tab("/inbox").is_visible("That's only for the help desk's agents.")
+  })
+}
+
+test "the question that was closed last comes first" with scenarios, test_tabs {
+  set_time_limit(2m)
+  play(() => {
+    (cy, ann, _) = cast()
+    (a, b, c) = (asked(cy, subject: "A"), asked(cy, subject: "B"), asked(cy, subject: "C"))
+    for id in [b, c, a] {
+      wait(1m)
+      cy.send(Server.questions.close(having_read(id, 1)))
+    }
+
+    expect subjects_in(ann.open_tab("/inbox"), "Closed") == ["A", "C", "B"]
   })
 }

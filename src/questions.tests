@@ -79,11 +79,12 @@ test "an agent can't get round a review by writing as the customer would" with s
   })
 }
 
-test "a retired topic takes no new questions" with scenarios {
+test "a retired topic takes no new questions" with scenarios, test_tabs {
   play(() => {
     cy = joined("cy")
     signed_in("admin").send(Server.topics.set_retired(topic_id(cy, "Billing"), true))
     expect asked(cy) fails e and e.message.contains("Choose another")
+    expect not cy.open_tab("/").has_text(css(".topic-choices"), "Billing")
   })
 }
 

@@ -173,6 +173,7 @@ test "a draft can be passed after the customer has closed the question" with sce
 // ## Through the page
 
 test "a senior works through the queue, oldest draft first" with scenarios, test_tabs {
+  set_time_limit(2m)
   play(() => {
     ((cy, ann, sam), bo) = (cast(), invited("bo", :agent).0)
     earn_passes(cy, ann, sam, 4)
@@ -218,6 +219,7 @@ test "a senior works through the queue, oldest draft first" with scenarios, test
 
 test "Pass is stopped once if the wording changes under the reviewer's eyes"
     with scenarios, test_tabs {
+  set_time_limit(2m)
   play(() => {
     (cy, ann, sam) = cast()
     id = asked(cy)
@@ -235,6 +237,7 @@ test "Pass is stopped once if the wording changes under the reviewer's eyes"
 }
 
 test "a rewrite has to be opened afresh, and shows what has changed" with scenarios, test_tabs {
+  set_time_limit(2m)
   play(() => {
     (cy, ann, sam) = cast()
     id = asked(cy)

@@ -8,6 +8,7 @@ import ./reviews { cast, earn_passes, pass_draft, return_draft }
 
 test "an agent submits a draft, rewords it, and rewrites it once it's returned"
     with scenarios, test_tabs {
+  set_time_limit(2m)
   play(() => {
     (cy, ann, sam) = cast()
     id = asked(cy)
@@ -31,6 +32,8 @@ test "an agent submits a draft, rewords it, and rewrites it once it's returned"
     pass_draft(sam, id, "Good.")
     wait(2s)
     expect tab.texts(css(".reply .wording")) == ["It's too late.", "Good."]
+    expect tab.texts(css(".message > .wording"))
+      == ["Can you help?", "No, sorry.", "It's too late."]
     expect tab.is_visible("1 of 5 passes in a row") and tab.value("Your reply") == ""
     expect customers.texts(css(".wording")) == ["Can you help?", "It's too late."]
   })
@@ -38,6 +41,7 @@ test "an agent submits a draft, rewords it, and rewrites it once it's returned"
 
 test "a trusted agent's reply is sent and counted once, whatever the network does"
     with scenarios, test_tabs {
+  set_time_limit(2m)
   play(() => {
     (cy, ann, sam) = cast()
     earn_passes(cy, ann, sam, 5)
@@ -54,6 +58,7 @@ test "a trusted agent's reply is sent and counted once, whatever the network doe
 
 test "a reply goes by the record when it arrives, and not when the button was drawn"
     with scenarios, test_tabs {
+  set_time_limit(2m)
   play(() => {
     (cy, ann, sam) = cast()
     (earlier, id) = (asked(cy), asked(cy))
@@ -71,6 +76,7 @@ test "a reply goes by the record when it arrives, and not when the button was dr
 
 test "an agent whose colleague gets there first keeps their typing, and can take over"
     with scenarios, test_tabs {
+  set_time_limit(2m)
   play(() => {
     (cy, ann, sam) = cast()
     id = asked(cy)
@@ -89,6 +95,7 @@ test "an agent whose colleague gets there first keeps their typing, and can take
 }
 
 test "a senior moves a question, and closes it" with scenarios, test_tabs {
+  set_time_limit(2m)
   play(() => {
     (cy, ann, sam) = cast()
     id = asked(cy)

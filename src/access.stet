@@ -38,8 +38,17 @@ pub fn check_topic_is_open(db: State, id: Str) {
 
 // ## Conversations
 
-// A question and its messages are for their customer, and for the desk.
-pub fn read_conversation<T>(user: User, row: Private<T>) -> read T? {
+// A question and its messages are for their customer, and for the desk. These two aren't one
+// generic function, since that could open a draft as well.
+pub fn read_question(user: User, row: Private<Question>) -> read Question? {
+  from row
+
+  claim (result is not none) == (row.owner == user.id or user.role >= Role.agent.rank())
+
+  row.read(private_rows.read_as(if is_agent(user) { row.owner } else { user.id }))
+}
+
+pub fn read_message(user: User, row: Private<Message>) -> read Message? {
   from row
 
   claim (result is not none) == (row.owner == user.id or user.role >= Role.agent.rank())
@@ -74,7 +83,7 @@ pub fn check_not_taken(db: State, user: User, question_id: Str) {
 }
 
 fn open_question(user: User, row: Private<Question>) -> Question {
-  question = read_conversation(user, row) else fail calls.not_found(no_such_question)
+  question = read_question(user, row) else fail calls.not_found(no_such_question)
   if question.customer_id != row.owner { panic("a question is saved under its customer") }
   question
 }
@@ -82,7 +91,7 @@ fn open_question(user: User, row: Private<Question>) -> Question {
 // Each comes with its position.
 pub fn messages(db: State, user: User, question_id: Str) -> List<(Int, Message)> {
   rows = db.messages.all().under(question_id).to_list()
-  rows.filter_map(((key, row)) => (key.1, copy try read_conversation(user, row)))
+  rows.filter_map(((key, row)) => (key.1, copy try read_message(user, row)))
 }
 
 // ## Drafts

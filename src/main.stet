@@ -21,7 +21,8 @@ import ./topics
 
 // Only these can look inside a private row.
 claim never uses private_rows.read_as except [
-  access.read_conversation,
+  access.read_question,
+  access.read_message,
   access.read_reply,
   access.has_held_draft,
   state.State.rules,

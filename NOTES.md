@@ -9,6 +9,7 @@ The brief leaves these open. Each says what the desk does today.
 - **What's "in a row" when several drafts are waiting?** The order in which they're reviewed.
 - **Is an agent stopped while a spot check waits?** No. Their next three replies in that topic go straight out.
 - **Who are "private comments" private to?** The draft's author and the seniors. Other agents don't see them.
+- **Should an agent know that a spot check is next?** They're told, since they could count anyway.
 
 ## Rules that always hold
 
@@ -32,3 +33,16 @@ The brief leaves these open. Each says what the desk does today.
 - After that, three replies go straight out, the fourth is held, and so on.
 - A returned draft starts the count again, in that topic alone.
 - Nothing else changes a record. Nobody can hand out trust, not even an admin.
+
+## Other rules
+- Replying to a question takes it on. Another agent has to take it over before they can reply, which any agent may do.
+- Replying, rewording, reviewing and closing are refused once if there's a message that the person hasn't seen.
+- A reworded draft stays held and keeps its place in the queue. So does a draft whose author earns trust while it waits.
+- A draft counts in the topic that it was submitted under, even if its question is then moved.
+- A trusted agent can't send wording straight out that they can see was returned on that question. They have to change it first.
+- If the customer writes while a draft is held, the question still needs a reply after the pass, unless the draft was reworded since.
+- A closed question takes no new replies, and reopens if the customer writes. A draft that was already held is still reviewed, and is sent if it's passed.
+- An agent who asks a question is its customer, and can't open it at the desk. A senior who does so still sees everyone's grids, and so might guess that a draft was held or returned.
+- The customer is mailed a link when a reply goes out. The mail has none of the conversation in it.
+- A new desk has four topics. Topics are retired and never deleted, one always stays open, and no two share a name.
+- A grid shows the latest ten comments.

@@ -90,7 +90,7 @@ button.send:enabled { border-color: transparent; background: var(--success); col
 
 /* Grids */
 .tiles { display: grid; grid-template-columns: repeat(auto-fill, minmax(15rem, 1fr)); gap: 1rem; padding: 0; list-style: none }
-.tile { margin: 0 }
+.tile { display: grid; grid-template-rows: auto 1fr auto; margin: 0 }
 .tile.earned { border-color: var(--success-mark); background: var(--success-soft) }
 .tile.earned .badge { background: var(--success); color: var(--background) }
 .tile dl { display: flex; justify-content: space-between; gap: 0.5rem }

@@ -1,10 +1,13 @@
+import calls { Seen }
 import test_tabs { BrowserTab, css }
-import server/scenarios { becomes_true, wait }
+import server/scenarios { TestClient, becomes_true, checkpoint, wait }
 import ./main { play }
 import ./people { invited }
 import ./questions { asked, having_read }
 import ./replies { submitted }
 import ./reviews { cast, earn_passes, pass_draft, return_draft }
+import ./triage
+import ./tickets
 
 fn subjects_in(tab: BrowserTab, folder: Str) -> List<Text> {
   tab.click(css("[role=tab]", text: folder))
@@ -82,5 +85,132 @@ test "the question that was closed last comes first" with scenarios, test_tabs {
     }
 
     expect subjects_in(ann.open_tab("/inbox"), "Closed") == ["A", "C", "B"]
+  })
+}
+
+// ## A second reply
+
+// Returns the id of a question that has been answered with a promise of more.
+fn promised(customer: TestClient, agent: TestClient, senior: TestClient) -> Text {
+  id = asked(customer, "Delivery", "A late parcel")
+  _ = submitted(agent, id, "I'll ask the courier and come back to you.")
+  pass_draft(senior, id)
+  id
+}
+
+fn hold_second_reply(agent: TestClient, id: Str, text: state.Wording = "It comes on Tuesday.") {
+  expect agent.send(Server.replies.submit(having_read(id, 2), text)) is :review
+}
+
+// Reads the link to the inbox, and then each folder that has a count or a row, with its badges.
+fn inbox_of(agent: TestClient) -> Text {
+  tab = agent.open_tab("/inbox")
+  var parts = tab.texts(css(`nav a[href="/inbox"]`))
+  for label in tab.texts(css("[role=tab]")) {
+    tab.click(css("[role=tab]", text: label))
+    badges = tab.texts(css(".stage"))
+    if badges.size + tab.count(css("[aria-selected=true] .count")) > 0 {
+      parts.push("{label}: {badges.join(", ")}")
+    }
+  }
+
+  tab.close()
+  parts.join(" | ")
+}
+
+const in_review = "Inbox | In review 1: In review"
+const mine_in_review = "Inbox | Mine 1: In review | In review 1: In review"
+const only_answered = "Inbox | Answered: Answered"
+
+test "a second reply stays out of Answered until it's passed, and the customer can't tell"
+    with scenarios, test_tabs {
+  set_time_limit(2m)
+  play(() => {
+    ((cy, ann, sam), bo) = (cast(), invited("bo", :agent).0)
+    id = promised(cy, ann, sam)
+    wait(1m)
+    (thread, since) = (cy.send(Server.questions.thread(id)), checkpoint())
+    expect thread.lines.size == 2 and thread.summary.status is :answered
+
+    hold_second_reply(ann, id)
+    expect inbox_of(ann) == mine_in_review
+    for other in [bo, sam] { expect inbox_of(other) == in_review }
+    expect cy.send(Server.questions.thread(id)) == thread
+    expect cy.send(Server.questions.mine()) == [thread.summary]
+
+    return_draft(sam, id, "Give the date.")
+    expect inbox_of(ann) == "Inbox 1 | To answer 1: Returned | Mine 1: Returned"
+    expect inbox_of(sam) == "Inbox 1 | To answer 1: Returned"
+    expect inbox_of(bo) == only_answered
+    wait(1m)
+    expect cy.send(Server.questions.thread(id)) == thread
+    expect cy.send(Server.questions.mine()) == [thread.summary]
+    expect since.outgoing_calls("MAIL cy@example.com").is_empty()
+
+    hold_second_reply(ann, id, "It comes on Tuesday 9 March.")
+    expect inbox_of(ann) == mine_in_review
+    for other in [bo, sam] { expect inbox_of(other) == in_review }
+
+    pass_draft(sam, id)
+    for agent in [ann, bo, sam] { expect inbox_of(agent) == only_answered }
+  })
+}
+
+test "closing a question takes its returned second reply out of To answer"
+    with scenarios, test_tabs {
+  set_time_limit(2m)
+  is_closed_by_customer = each(false, true)
+  play(() => {
+    ((cy, ann, sam), bo) = (cast(), invited("bo", :agent).0)
+    id = promised(cy, ann, sam)
+    hold_second_reply(ann, id)
+    return_draft(sam, id, "Give the date.")
+    if is_closed_by_customer {
+      cy.send(Server.questions.close(having_read(id, 2)))
+    } else {
+      sam.send(Server.triage.close(having_read(id, 2)))
+    }
+
+    for agent in [ann, bo, sam] { expect inbox_of(agent) == "Inbox | Closed: Closed" }
+  })
+}
+
+test "a returned second reply stays in its author's To answer until a colleague replies"
+    with scenarios, test_tabs {
+  set_time_limit(2m)
+  play(() => {
+    ((cy, ann, sam), bo) = (cast(), invited("bo", :agent).0)
+    id = promised(cy, ann, sam)
+    hold_second_reply(ann, id)
+    return_draft(sam, id, "Give the date.")
+    bo.send(Server.triage.take_on(Seen.of(bo.send(Server.tickets.open(id)).placement)))
+    expect inbox_of(ann) == "Inbox 1 | To answer 1: Returned"
+    expect inbox_of(bo) == only_answered
+
+    hold_second_reply(bo, id, "It comes on Tuesday 9 March.")
+    expect inbox_of(bo) == mine_in_review
+    for other in [ann, sam] { expect inbox_of(other) == in_review }
+  })
+}
+
+test "a question with a second draft is listed by the time that it was answered" with scenarios {
+  play(() => {
+    (cy, ann, sam) = cast()
+    earlier = asked(cy)
+    wait(1m)
+    id = promised(cy, ann, sam)
+    answered_at = cy.send(Server.questions.thread(id)).summary.since
+    wait(1m)
+    later = asked(cy)
+    for first in [later, earlier] { _ = submitted(ann, first) }
+    hold_second_reply(ann, id)
+    held = ann.send(Server.inbox.list(:in_review, Query {})).rows
+    expect held.map(row => row.id) == [earlier, id, later] and held[1].since == answered_at
+
+    for row in held { return_draft(sam, row.id) }
+    for folder in [Folder.to_answer, :mine] {
+      rows = ann.send(Server.inbox.list(folder, Query {})).rows
+      expect rows.map(row => row.id) == [earlier, id, later] and rows[1].since == answered_at
+    }
   })
 }

@@ -6,6 +6,7 @@ import server/backend { User }
 import ../share/trust { Route }
 import ./access
 import ./account
+import ./filing
 import ./state { Question, State, Status }
 
 // A question's status, with what the user may know of its latest draft.
@@ -38,7 +39,9 @@ table Folder.status(self) -> Status {
   :closed                           => :closed
 }
 
-fn ids_in(db: State, user: User, folder: Folder) -> List<Text> {
+pub fn ids_in(db: State, user: User, folder: Folder) -> List<Text> {
+  claim every id: Text { result.has(id) == filing.belongs_in(db, user, id, folder) }
+
   status = folder.status()
   db.questions.all_with_key(it => it.status, status.name).keys().filter(id => {
     access.may_handle(db, user, id)
@@ -49,6 +52,12 @@ fn ids_in(db: State, user: User, folder: Folder) -> List<Text> {
 pub data Counts { to_answer: Int, mine: Int, in_review: Int, to_review: Int }
 
 export query counts(user: User, db: State) -> Counts {
+  claim if succeeds {
+    result.to_answer == ids_in(db, user, :to_answer).size
+      and result.mine == ids_in(db, user, :mine).size
+      and result.in_review == ids_in(db, user, :in_review).size
+  }
+
   access.check_agent(user)
   Counts {
     to_answer: ids_in(db, user, :to_answer).size,

@@ -1,0 +1,56 @@
+// Where each question belongs in the inbox, and a proof that the folders lose no work. Nothing here
+// runs.
+import server/backend { User }
+import server/private_rows { Private }
+import ./access
+import ./inbox { Folder, ids_in }
+import ./roles { Role }
+import ./rules/inside
+import ./state { Outcome, Reply, State }
+
+// This goes by the saved rows alone, and not by the stages or the indexes that the inbox uses.
+pub spec fn belongs_in(db: State, user: User, id: Text, folder: Folder) -> Bool {
+  question = inside.question_at(db, id) else return false
+  if not access.may_handle(db, user, id) { return false }
+  if question.status is :closed { return folder is :closed }
+
+  outcome = latest_outcome(db, id)
+  is_held = outcome is some(:held)
+  is_told = latest_reply(db, id)?.owner == user.id or user.role >= Role.senior.rank()
+  needs_reply = question.status is :waiting or (outcome is some(:returned(_)) and is_told)
+  match folder {
+    :to_answer => needs_reply and not is_held
+    :mine => (needs_reply or is_held) and db.assignees.row(id) == user.id
+    :in_review => is_held
+    :answered => not needs_reply and not is_held
+    :closed => false
+  }
+}
+
+// A question's replies are numbered from 0.
+spec fn latest_reply(db: State, id: Text) -> Private<Reply>? {
+  number = db.replies.count_in(:under(id)) - 1
+  if 0 <= number <= Int.max_value() { db.replies.row((id, number)) } else { none }
+}
+
+pub spec fn latest_outcome(db: State, id: Text) -> Outcome? {
+  row = try latest_reply(db, id)
+  row.read(private_rows.read_as(row.owner))?.outcome
+}
+
+pub proof fn each_question_is_in_one_folder(db: State, user: User, id: Text) {
+  spec folders = [
+    ids_in(db, user, :to_answer),
+    ids_in(db, user, :in_review),
+    ids_in(db, user, :answered),
+    ids_in(db, user, :closed),
+  ]
+  claim folders.count(ids => ids.has(id)) == if access.may_handle(db, user, id) { 1 } else { 0 }
+}
+
+// Nobody looks for work in Answered.
+pub proof fn answered_hides_no_work(db: State, user: User, id: Text) {
+  spec outcome = latest_outcome(db, id)
+  spec is_mine_to_rewrite = outcome is some(:returned(_)) and latest_reply(db, id)?.owner == user.id
+  claim if outcome is some(:held) or is_mine_to_rewrite { not ids_in(db, user, :answered).has(id) }
+}

@@ -27,6 +27,10 @@ The brief leaves these open. Each says what the desk does today.
 - A held draft can't be withdrawn, and nobody can send another reply past it, so a check can't be dodged.
 - What's been said in a conversation is never changed or removed.
 
+### The inbox
+- Each question that an agent may handle is in exactly one of To answer, In review, Answered and Closed.
+- Answered never hides a held draft, or a returned one that's waiting for that agent's rewrite.
+
 ### Trust
 - Whether a reply is held depends solely on its author's record in that topic when it's submitted.
 - Every reply is held until its author has five passes in a row in that topic.
@@ -35,6 +39,11 @@ The brief leaves these open. Each says what the desk does today.
 - Nothing else changes a record. Nobody can hand out trust, not even an admin.
 
 ## Other rules
+- A question that isn't closed is in In review while a draft is held, even if it was answered before.
+- If its latest draft was returned, it's in To answer for that draft's author and the seniors, until another reply is submitted or it's closed. Other agents aren't told, and find it where it was before the draft.
+- If the customer reopens such a question, it's in everyone's To answer, and is still marked Returned for the author and the seniors.
+- Mine has those of an agent's To answer and In review questions that they have taken on. The counts follow the folders.
+- Since is when the customer's status last changed, so a draft doesn't move it. To answer, Mine and In review have the earliest first, and the other folders the latest.
 - Replying to a question takes it on. Another agent has to take it over before they can reply, which any agent may do.
 - Replying, rewording, reviewing and closing are refused once if there's a message that the person hasn't seen.
 - A reworded draft stays held and keeps its place in the queue. So does a draft whose author earns trust while it waits.

@@ -23,12 +23,15 @@ And also:
 - After any history of submissions, passes and returns, a record lets a reply go straight out just when the brief says so.
 - When Pass succeeds, any message that it adds has the wording that the reviewer's page sent with it.
 - A customer's list and conversations are the same whatever the drafts, comments and records are.
+- Each question that an agent may handle is in exactly one of To answer, In review, Answered and Closed. Those folders and Mine have just the questions that NOTES.md says, and their counts are their sizes.
+- A question isn't in an agent's Answered while its latest draft is held, or is theirs and was returned.
 - The one function that gives out a draft gives it only to its author and to seniors, and never to whoever asked the question. The compiler checks which functions may open a private row, and src/main.stet lists them.
 
 The proofs take Stet's store and sign-in on trust.
 
 ## What's only tested
 - Everything on the page, including that Pass sends the wording that's on the screen, and each count and list.
+- Setting the status that the folders start from, that a folder has no question twice, and turning it into rows, with their order, search and pages.
 - That honest calls succeed, and that the rest are refused in plain words.
 - That one customer can't reach another's questions, and who may see a grid or an email address.
 - That nothing else a customer can call gives away a draft, and that returned wording can't be sent straight out again.
@@ -37,6 +40,7 @@ The proofs take Stet's store and sign-in on trust.
 ## Where things are
 - share/trust.stet is the rule for earning trust. Start there.
 - src/state.stet has the saved data and names its rules, which are in src/rules/. src/access.stet says who may see what, and src/secrecy.stet proves that drafts stay hidden.
+- src/filing.stet says which folder of the inbox each question belongs in, and src/inbox.stet is proved against it.
 - The other files in src/ export what the screens in site/src/ call.
 
 The page uses Stet's look, data table, diff view, tabs, menus, dialog and toasts. It leaves out panes, since the review queue has nothing worth resizing and has to fold away on a phone; the combobox, since there are few topics; and shortcuts, since passing a draft shouldn't be one stray key away.

@@ -7,7 +7,8 @@ import ../share/trust { Route }
 import ./access
 import ./account
 import ./filing
-import ./state { Question, State, Status }
+import ./rules/inside
+import ./state { Question, ReplyKey, State, Status }
 
 // A question's status, with what the user may know of its latest draft.
 pub type Stage = needs_reply | returned | in_review | answered | closed
@@ -28,8 +29,8 @@ table is_in(folder: Folder, stage: Stage, is_mine: Bool) -> Bool {
   :to_answer | :needs_reply or :returned               | _    => true
   :mine      | :needs_reply or :returned or :in_review | true => true
   :in_review | :in_review                              | _    => true
-  :answered  | _                                       | _    => true
-  :closed    | _                                       | _    => true
+  :answered  | :answered                               | _    => true
+  :closed    | :closed                                 | _    => true
   _          | _                                       | _    => false
 }
 
@@ -42,11 +43,65 @@ table Folder.status(self) -> Status {
 pub fn ids_in(db: State, user: User, folder: Folder) -> List<Text> {
   claim every id: Text { result.has(id) == filing.belongs_in(db, user, id, folder) }
 
-  status = folder.status()
-  db.questions.all_with_key(it => it.status, status.name).keys().filter(id => {
-    access.may_handle(db, user, id)
-      and is_in(folder, stage_of(db, user, id, status), db.assignees.get(id) == user.id)
-  })
+  candidates(db, folder.status()).filter(id => folders_of(db, user, id).has(folder))
+}
+
+fn folders_of(db: State, user: User, id: Text) -> List<Folder> {
+  claim every folder: Folder {
+    result.has(folder) == filing.belongs_in(db, user, id, folder)
+  }
+
+  if not access.may_handle(db, user, id) { return [] }
+  row = db.questions.get(id) else return []
+  question = access.read_question(user, row) else return []
+  (stage, is_mine) = (stage_of(db, user, id, question.status), db.assignees.get(id) == user.id)
+  Folder.all.filter(folder => is_in(folder, stage, is_mine))
+}
+
+// The questions that might be in the folders for this status. A draft leaves its question's status
+// alone, so an answered question may still be waiting for the desk.
+fn candidates(db: State, status: Status) -> List<Text> {
+  claim every user: User {
+    every id: Text {
+      every folder: Folder {
+        if folder.status() == status and filing.belongs_in(db, user, id, folder) { result.has(id) }
+      }
+    }
+  }
+
+  ids = db.questions.all_with_key(it => it.status, status.name).keys()
+  prove every id: Text {
+    if inside.question_at(db, id)?.status == status { ids.has(id) }
+  }
+
+  if status is not :waiting { return ids }
+  union(ids, ids_ending_in_a_draft(db))
+}
+
+fn union(first: [Text], second: [Text]) -> List<Text> {
+  claim every id: Text { result.has(id) == (first.has(id) or second.has(id)) }
+
+  Set.of(first).union(Set.of(second)).into_list()
+}
+
+// Every screen shows a count, so this starts from the drafts and not from all the answered
+// questions.
+fn ids_ending_in_a_draft(db: State) -> List<Text> {
+  claim every id: Text {
+    if filing.latest_outcome(db, id) is some(:held | :returned(_)) { result.has(id) }
+  }
+
+  held = db.replies.all_by(it => it.held).keys()
+  returned = db.replies.all_by(it => it.returned).keys()
+  prove every key: ReplyKey {
+    if inside.reply_at(db, key)?.outcome is some(:held) { held.has(key) }
+  }
+
+  prove every key: ReplyKey {
+    if inside.reply_at(db, key)?.outcome is some(:returned(_)) { returned.has(key) }
+  }
+
+  (held + returned).filter(key => key == db.latest_reply_key(key.0)).map(key => key.0)
 }
 
 pub data Counts { to_answer: Int, mine: Int, in_review: Int, to_review: Int }
@@ -59,10 +114,11 @@ export query counts(user: User, db: State) -> Counts {
   }
 
   access.check_agent(user)
+  filed = candidates(db, :waiting).map(id => folders_of(db, user, id))
   Counts {
-    to_answer: ids_in(db, user, :to_answer).size,
-    mine: ids_in(db, user, :mine).size,
-    in_review: ids_in(db, user, :in_review).size,
+    to_answer: filed.count(folders => folders.has(:to_answer)),
+    mine: filed.count(folders => folders.has(:mine)),
+    in_review: filed.count(folders => folders.has(:in_review)),
     to_review: access.reviewable_keys(db, user).size,
   }
 }

@@ -172,6 +172,10 @@ test "closing a question takes its returned second reply out of To answer"
     }
 
     for agent in [ann, bo, sam] { expect inbox_of(agent) == "Inbox | Closed: Closed" }
+
+    cy.send(Server.questions.follow_up(id, "Any news?"))
+    expect inbox_of(ann) == "Inbox 1 | To answer 1: Returned | Mine 1: Returned"
+    expect inbox_of(bo) == "Inbox 1 | To answer 1: Needs a reply"
   })
 }
 

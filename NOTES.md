@@ -1,15 +1,7 @@
 # Notes
 
 ## Open questions
-The brief leaves these open. Each says what the desk does today.
-
-- **Are a senior's own replies checked?** Yes. Holding depends solely on the record, so rank earns nothing. Another senior or an admin has to read them.
-- **Does a returned spot check take trust away?** Yes. Any returned draft puts its author back to no passes in that topic.
-- **Does a rewrite count as a pass?** Yes. It's a new draft, and can be the first of the next five.
-- **What's "in a row" when several drafts are waiting?** The order in which they're reviewed.
-- **Is an agent stopped while a spot check waits?** No. Their next three replies in that topic go straight out.
-- **Who are "private comments" private to?** The draft's author and the seniors. Other agents don't see them.
-- **Should an agent know that a spot check is next?** They're told, since they could count anyway.
+There are none.
 
 ## Rules that always hold
 
@@ -21,6 +13,7 @@ The brief leaves these open. Each says what the desk does today.
 
 ### Drafts
 - A customer never sees a held or returned draft or a comment, and can't tell that there is one.
+- A comment is private to the draft's author and the seniors. Other agents don't see it.
 - A reviewer can pass only the exact wording that they read, and that's what the customer gets.
 - Only a senior reviews a draft, and never their own. A draft is reviewed once, and isn't returned without a comment.
 - Only its author can reword a draft, and only while it's held.
@@ -33,9 +26,12 @@ The brief leaves these open. Each says what the desk does today.
 
 ### Trust
 - Whether a reply is held depends solely on its author's record in that topic when it's submitted.
-- Every reply is held until its author has five passes in a row in that topic.
+- Rank earns nothing. A senior's own replies are held like anyone's, and another senior or an admin has to read them.
+- Every reply is held until its author has five passes in a row in that topic, in the order in which they're reviewed.
+- A rewrite is a new draft, and its pass can be the first of the next five.
 - After that, three replies go straight out, the fourth is held, and so on.
-- A returned draft starts the count again, in that topic alone.
+- An agent is told when a spot check is next, and isn't stopped while one waits. Their next three replies in that topic go straight out.
+- Any returned draft, even a spot check, puts its author back to no passes, in that topic alone.
 - Nothing else changes a record. Nobody can hand out trust, not even an admin.
 
 ## Other rules

@@ -8,6 +8,7 @@ import ../share/trust { Route, Standing }
 import ./roles { Role }
 import ./rules/conversations
 import ./rules/drafts
+import ./rules/statuses
 
 // A form shows the message that follows each `where`.
 pub type UserName = Text
@@ -281,5 +282,29 @@ pub State is saved_state.Stored {
     kept_records =
       tx.keeps_rule("nothing else changes a record", drafts.are_all_that_is_counted(before, after))
     proved require kept_records
+
+    kept_statuses = tx.keeps_rule(
+      "a customer's message waits until a reply that was written after it goes out",
+      statuses.follow_each_message(before, after),
+    )
+    proved require kept_statuses
+
+    kept_closers = tx.keeps_rule(
+      "only a message changes a status, unless the customer or a senior closes the question",
+      statuses.otherwise_only_close(before, after, tx.user_id, is_senior),
+    )
+    proved require kept_closers
+
+    kept_dates = tx.keeps_rule(
+      "a question is dated from when its status last changed",
+      statuses.are_dated(before, after, tx.now),
+    )
+    proved require kept_dates
+
+    kept_readings = tx.keeps_rule(
+      "a reply answers the messages that were there when it was worded",
+      statuses.replies_record_what_was_read(before, after),
+    )
+    proved require kept_readings
   }
 }

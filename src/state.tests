@@ -1,6 +1,14 @@
 // These tests break each rule in `State.rules` on purpose. The mutations never do, so nothing else
 // would notice if a rule were weakened or removed. The same works for a rule that you add.
 
+// Returns the name of the first rule that the edit breaks, or "".
+pub fn rule_broken_by(before: State, user_id: Str, role: Role, make_edit: fn(edit State)) -> Text {
+  var after = copy before, tx = saved_state.fake_tx(user_id, Moment.epoch(), role.rank())
+  make_edit(edit after)
+  saved_state.run_rules(before, after, edit tx)
+  if tx.broken_rule is some(rule) { "{rule.text()}" } else { "" }
+}
+
 // Returns whether the rules let `user_id` make this edit, starting from a State in which Cy has
 // asked about billing.
 fn is_allowed(user_id: Str, role: Int = 0, make_edit: fn(edit State)) -> Bool {
@@ -8,10 +16,7 @@ fn is_allowed(user_id: Str, role: Int = 0, make_edit: fn(edit State)) -> Bool {
   before.topics.insert("billing", Topic { name: "Billing", hint: "" })
   before.questions.insert("q", question_from("cy"))
   before.messages.insert(("q", 0), message_from("cy", "Help!"))
-  var after = copy before, tx = saved_state.fake_tx(user_id, Moment.epoch(), role)
-  make_edit(edit after)
-  saved_state.run_rules(before, after, edit tx)
-  tx.broken_rule is none  // It's an Error, whose text() is the rule's message, or else its name.
+  rule_broken_by(before, user_id, roles.with_rank(role), make_edit) == ""
 }
 
 fn question_from(customer_id: Str, topic_id: Str = "billing") -> Private<Question> {

@@ -3,7 +3,7 @@ import server/private_rows { Private }
 import server/saved_state
 import ../ledger
 import ../roles { Role }
-import ../state { Message, Outcome, Question, Review }
+import ../state { Message, Outcome, Question, Review, rule_broken_by }
 
 const now = Moment.epoch()
 
@@ -33,10 +33,7 @@ fn broken_rule(user_id: Str, role: Role, make_edit: fn(edit State)) -> Text {
   var before = State {}
   for id in ["new", "held"] { before.questions.insert(id, Private("cy", question())) }
   enter(edit before, "held", anns_draft(), :submitted)
-  var after = copy before, tx = saved_state.fake_tx(user_id, now, role.rank())
-  make_edit(edit after)
-  saved_state.run_rules(before, after, edit tx)
-  if tx.broken_rule is some(rule) { "{rule.text()}" } else { "" }
+  rule_broken_by(before, user_id, role, make_edit)
 }
 
 fn enter(edit db: State, id: Str, reply: Reply, event: Event, number: Int = 0) {

@@ -5,6 +5,7 @@ import server/private_rows { Private }
 import ./access
 import ./inbox { Folder, ids_in }
 import ./roles { Role }
+import ./rules/answers
 import ./rules/inside
 import ./state { Outcome, Reply, State }
 
@@ -53,4 +54,17 @@ pub proof fn answered_hides_no_work(db: State, user: User, id: Text) {
   spec outcome = latest_outcome(db, id)
   spec is_mine_to_rewrite = outcome is some(:returned(_)) and latest_reply(db, id)?.owner == user.id
   claim if outcome is some(:held) or is_mine_to_rewrite { not ids_in(db, user, :answered).has(id) }
+}
+
+// A customer who is owed a reply is in a folder of work, unless their question was closed. This
+// goes by what was said, and not by whether the question is marked as answered.
+pub proof fn no_waiting_customer_is_lost(db: State, user: User, id: Text, position: Int) {
+  require answers.is_not_overlooked(db, (id, position))  // Every change is proved to keep this.
+
+  spec is_open = inside.question_at(db, id)?.status != :closed
+  claim if answers.awaits_a_reply(db, (id, position))
+      and is_open
+      and access.may_handle(db, user, id) {
+    ids_in(db, user, :to_answer).has(id) or ids_in(db, user, :in_review).has(id)
+  }
 }

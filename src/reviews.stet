@@ -5,6 +5,7 @@ import ../share/trust { Route }
 import ./access
 import ./account
 import ./ledger
+import ./rules/answers
 import ./rules/inside
 import ./state { Question, Reply, ReplyKey, Review, State }
 
@@ -77,9 +78,28 @@ export mutation pass(
     }
   }
 
+  // The proof of `State.rules` needs this spelled out.
+  claim if succeeds {
+    every key: (Text, Int) {
+      if answers.is_not_overlooked(old db, key) { answers.is_not_overlooked(db, key) }
+    }
+  }
+
   (question, draft) = as_it_was_read(db, user, seen)
   passed = Reply { ..draft, outcome: :passed(Review { reviewer_id: user.id, comment, at: tx.now }) }
   ledger.enter(edit db, edit tx, question, seen.value.key(), passed, :passed)
+
+  // Whatever awaits a reply now did so before, and came after this draft was worded.
+  prove every key: (Text, Int) {
+    if answers.awaits_a_reply(db, key) { answers.awaits_a_reply(old db, key) }
+  }
+
+  prove inside.reply_at(db, seen.value.key()) == passed
+  prove every position: Int {
+    if answers.awaits_a_reply(db, (seen.value.question_id, position)) {
+      passed.messages_read <= position
+    }
+  }
 }
 
 export mutation send_back(

@@ -6,6 +6,7 @@ import server/saved_state
 import server/store
 import ../share/trust { Route, Standing }
 import ./roles { Role }
+import ./rules/answers
 import ./rules/conversations
 import ./rules/drafts
 import ./rules/statuses
@@ -283,6 +284,12 @@ pub State is saved_state.Stored {
       tx.keeps_rule("nothing else changes a record", drafts.are_all_that_is_counted(before, after))
     proved require kept_records
 
+    kept_numbers = tx.keeps_rule(
+      "a new message comes at the end of its conversation, and is counted",
+      conversations.messages_are_numbered_in_turn(before, after),
+    )
+    proved require kept_numbers
+
     kept_statuses = tx.keeps_rule(
       "a customer's message waits until a reply that was written after it goes out",
       statuses.follow_each_message(before, after),
@@ -306,5 +313,12 @@ pub State is saved_state.Stored {
       statuses.replies_record_what_was_read(before, after),
     )
     proved require kept_readings
+
+    // Only the tests that break a rule on purpose skip this, as package.stet sees to.
+    if not tx.skips_proof {
+      proved require every key: (Text, Int) {
+        if answers.is_not_overlooked(before, key) { answers.is_not_overlooked(after, key) }
+      }
+    }
   }
 }

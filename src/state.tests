@@ -9,19 +9,30 @@ pub fn rule_broken_by(before: State, user_id: Str, role: Role, make_edit: fn(edi
   if tx.broken_rule is some(rule) { "{rule.text()}" } else { "" }
 }
 
-// Returns whether the rules let `user_id` make this edit, starting from a State in which Cy has
-// asked about billing.
 fn is_allowed(user_id: Str, role: Int = 0, make_edit: fn(edit State)) -> Bool {
-  var before = State {}
-  before.topics.insert("billing", Topic { name: "Billing", hint: "" })
-  before.questions.insert("q", question_from("cy"))
-  before.messages.insert(("q", 0), message_from("cy", "Help!"))
-  rule_broken_by(before, user_id, roles.with_rank(role), make_edit) == ""
+  broken_rule(user_id, role, make_edit) == ""
 }
 
-fn question_from(customer_id: Str, topic_id: Str = "billing") -> Private<Question> {
-  question = Question { customer_id, topic_id, subject: "Hi", since: Moment.epoch() }
+// This starts from a State in which Cy has asked about billing.
+fn broken_rule(user_id: Str, role: Int = 0, make_edit: fn(edit State)) -> Text {
+  var before = State {}
+  before.topics.insert("billing", Topic { name: "Billing", hint: "" })
+  add_message(edit before, 0, message_from("cy", "Help!"))
+  rule_broken_by(before, user_id, roles.with_rank(role), make_edit)
+}
+
+fn question_from(
+  customer_id: Str,
+  topic_id: Str = "billing",
+  message_count: Int = 0,
+) -> Private<Question> {
+  question = Question { customer_id, topic_id, subject: "Hi", since: Moment.epoch(), message_count }
   Private(customer_id, question)
+}
+
+fn add_message(edit db: State, position: Int, message: Private<Message>) {
+  db.messages.put(("q", position), message)
+  db.questions.put("q", question_from("cy", message_count: position + 1))
 }
 
 fn message_from(author_id: Str, text: Wording) -> Private<Message> {
@@ -46,24 +57,38 @@ test "only a senior changes the topics" {
 
 test "a question stays with the customer who asked it" {
   expect is_allowed("di", current => current.questions.put("new", question_from("di")))
-  expect not is_allowed("di", current => current.questions.put("new", question_from("cy")))
-  expect not is_allowed("di", current => current.questions.put("q", question_from("di")))
-  expect not is_allowed("cy", current => current.questions.remove("q"))
+  rules = [
+    broken_rule("di", current => current.questions.put("new", question_from("cy"))),
+    broken_rule("di", current => current.questions.put("q", question_from("di"))),
+    broken_rule("cy", current => current.questions.remove("q")),
+  ]
+  expect rules.all(rule => rule.contains("stays with the customer"))
 }
 
 test "a message is never changed or removed" {
-  expect not is_allowed("cy", current => current.messages.put(("q", 0), message_from("cy", "Hi")))
-  expect not is_allowed("cy", current => current.messages.remove(("q", 0)))
+  rules = [
+    broken_rule("cy", current => current.messages.put(("q", 0), message_from("cy", "Hi"))),
+    broken_rule("cy", current => current.messages.remove(("q", 0))),
+  ]
+  expect rules.all(rule => rule.contains("never changed or removed"))
 }
 
 test "only the customer writes a message that isn't a reply" {
-  expect is_allowed("cy", current => current.messages.put(("q", 1), message_from("cy", "Hi")))
+  expect is_allowed("cy", current => add_message(edit current, 1, message_from("cy", "Hi")))
   forged = message_from(each("cy", "di"), "Hi")
-  expect not is_allowed("di", current => current.messages.put(("q", 1), forged))
+  expect not is_allowed("di", current => add_message(edit current, 1, forged))
+}
+
+test "a new message comes at the end of its conversation, and is counted" {
+  message = message_from("cy", "Hi")
+  expect not is_allowed("cy", current => add_message(edit current, 2, message))
+  expect not is_allowed("cy", current => current.messages.put(("q", 1), message))
+  miscounted = question_from("cy", message_count: each(0, 2))
+  expect not is_allowed("cy", current => current.questions.put("q", miscounted))
 }
 
 test "only a senior moves a question to another topic" {
-  moved = question_from("cy", "delivery")
+  moved = question_from("cy", "delivery", message_count: 1)
   expect is_allowed("sam", Role.senior.rank(), current => current.questions.put("q", moved))
   expect not is_allowed("ann", Role.agent.rank(), current => current.questions.put("q", moved))
 }

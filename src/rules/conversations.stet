@@ -20,6 +20,20 @@ pub fn messages_are_final(before: State, after: State) -> Bool {
   after.messages.all_old_rows(before.messages, _ => false)
 }
 
+pub fn messages_are_numbered_in_turn(before: State, after: State) -> Bool {
+  come_next = after.messages.all_changes(before.messages, ((id, position), _, _) => {
+    position == message_count(before, id) and position.checked_add(1) == message_count(after, id)
+  })
+
+  come_next and after.questions.all_changes(before.questions, (id, _, _) => {
+    next_key = (id, message_count(before, id))
+    message_count(after, id) == next_key.1
+      or (after.messages.has(next_key) and not before.messages.has(next_key))
+  })
+}
+
+fn message_count(db: State, id: Str) -> Int { question_at(db, id)?.message_count else 0 }
+
 pub fn messages_are_accounted_for(before: State, after: State, user_id: Str) -> Bool {
   after.messages.all_changes(before.messages, (key, _, new_row) => {
     (some(row), some(message)) = (new_row, message_at(after, key)) else return true

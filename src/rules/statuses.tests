@@ -84,7 +84,7 @@ test "nobody marks a question as answered or waiting by hand" {
 }
 
 test "a new question is waiting" {
-  asked = question(desk(each(Status.answered, Status.closed)))
+  asked = question(desk(each(Status.answered, Status.closed), messages: 0))
   rule = rule_broken_by(State {}, "cy", :customer, db => conversation.save(edit db, "q", asked))
   expect rule.contains("only a message changes")
 }

@@ -49,7 +49,7 @@ export mutation submit(
 // An agent who has since earned trust may still have a returned draft in their editor.
 fn check_not_returned(db: State, user: User, question_id: Str, text: Str) {
   for (_, earlier) in access.replies(db, user, question_id) {
-    if earlier.outcome is :returned(_) and earlier.text.trim() == text.trim() {
+    if earlier.outcome is :returned(_) and state.is_same_wording(earlier.text, text) {
       fail calls.invalid(
         "That wording was returned, so change it before you send it.",
         field: "text",

@@ -127,7 +127,11 @@ test "returned wording doesn't go straight out once its author has earned trust"
     _ = submitted(ann, id, "No.")
     return_draft(sam, id)
     earn_passes(cy, ann, sam, 5)
-    expect submitted(ann, id, "No. ") fails e and e.message.contains("That wording was returned")
+    lookalikes: List<Wording> = ["No.", "No. ", "\nNo.", "No.\u{a0}", "\u{200b}No.", "No.\u{3000}"]
+    for text in lookalikes {
+      expect submitted(ann, id, text) fails e and e.message.contains("That wording was returned")
+    }
+
     expect submitted(ann, id, "I'm sorry, but we can't.") is :straight_out
   })
 }

@@ -1,5 +1,6 @@
 // What the server saves, and the rules that it follows. Rows are held in memory, and each change is
 // synced to a log on disk before the reply is sent.
+import unicode
 import server/members
 import server/private_rows { Private }
 import server/saved_state
@@ -29,6 +30,15 @@ pub type Subject = Text
 pub type Wording = Text
   where not it.is_blank() and it.char_count() <= 5_000,
     "Write something, in up to 5,000 characters."
+
+// Spaces and invisible characters at either end don't make a new wording.
+pub fn is_same_wording(first: Str, second: Str) -> Bool {
+  without_padding(first) == without_padding(second)
+}
+
+fn without_padding(text: Str) -> Str {
+  unicode.trim_where(text, char => char.is_space() or unicode.is_default_ignorable(char))
+}
 
 pub type Status = waiting | answered | closed
 

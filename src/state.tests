@@ -98,3 +98,11 @@ test "agents only assign questions to themselves" {
   expect not is_allowed("ann", Role.agent.rank(), current => current.assignees.put("q", "bo"))
   expect not is_allowed("cy", current => current.assignees.put("q", "cy"))
 }
+
+test is_same_wording {
+  "No.", " No.\r\n"                   => true
+  "\u{feff}No.\u{a0}", "No.\u{200b} " => true
+  "No.", "No!"                        => false
+  "no.", "No."                        => false
+  "No. Sorry.", "No.\n\nSorry."       => false
+}

@@ -7,7 +7,8 @@ import ./access
 import ./conversation { Bookmark }
 import ./ledger
 import ./reviews
-import ./state { Reply, State, Wording }
+import ./rules/drafts
+import ./state { Reply, ReplyKey, State, Wording }
 
 // The agent can't choose whether this is held. The result tells them what became of it.
 export mutation submit(
@@ -48,6 +49,12 @@ export mutation submit(
 
 // An agent who has since earned trust may still have a returned draft in their editor.
 fn check_not_returned(db: State, user: User, question_id: Str, text: Str) {
+  proved require access.may_handle(db, user, question_id)
+  claim succeeds == every key: ReplyKey {
+    not (key.0 == question_id
+      and drafts.saw_returned(db, key, text, user.id, access.is_senior(user)))
+  }
+
   for (_, earlier) in access.replies(db, user, question_id) {
     if earlier.outcome is :returned(_) and state.is_same_wording(earlier.text, text) {
       fail calls.invalid(

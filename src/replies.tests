@@ -6,6 +6,7 @@ import ./people { invited }
 import ./questions { asked, having_read, replies_seen, status_seen }
 import ./reviews { cast, earn_passes, pass_draft, reading, return_draft }
 import ./roles { Role }
+import ./triage
 
 // Replies to a question that has only its first message.
 pub fn submitted(agent: TestClient, id: Str, text: Wording = "Of course.") -> Route {
@@ -133,5 +134,27 @@ test "returned wording doesn't go straight out once its author has earned trust"
     }
 
     expect submitted(ann, id, "I'm sorry, but we can't.") is :straight_out
+  })
+}
+
+test "a colleague's returned wording is refused only to someone who can see it" with scenarios {
+  role = each(Role.agent, Role.senior)
+  play(() => {
+    ((cy, ann, sam), bo) = (cast(), invited("bo", role).0)
+    id = asked(cy)
+    for text in ["No.", "Never."] {
+      _ = submitted(ann, id, text)
+      return_draft(sam, id)
+    }
+
+    ann.send(Server.triage.hand_back(id))
+    earn_passes(cy, bo, sam, 5)
+    if role is :senior {
+      expect submitted(bo, id, "No.") fails e and e.message.contains("That wording was returned")
+    } else {
+      expect submitted(bo, id, "No.") is :straight_out
+    }
+
+    expect submitted(bo, asked(cy), "No.") is :straight_out
   })
 }

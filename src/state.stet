@@ -33,6 +33,9 @@ pub type Wording = Text
 
 // Spaces and invisible characters at either end don't make a new wording.
 pub fn is_same_wording(first: Str, second: Str) -> Bool {
+  // The rules and the code both call this, so only this claim would notice a mistake in it.
+  claim if first == second { result }
+
   without_padding(first) == without_padding(second)
 }
 
@@ -324,8 +327,9 @@ pub State is saved_state.Stored {
     )
     proved require kept_readings
 
-    // Only the tests that break a rule on purpose skip this, as package.stet sees to.
+    // These are proved, and never run. package.stet lets no route skip them.
     if not tx.skips_proof {
+      proved require drafts.returned_wording_stays_in(before, after, is_senior)
       proved require every key: (Text, Int) {
         if answers.is_not_overlooked(before, key) { answers.is_not_overlooked(after, key) }
       }

@@ -1,6 +1,6 @@
 // The rules about replies and records. `State.rules` holds every change to them.
 import ../../share/trust { Event }
-import ../state { Record, Reply, ReplyKey, State }
+import ../state { Record, Reply, ReplyKey, State, is_same_wording }
 import ./inside { question_at, reply_at }
 
 pub fn are_in_their_authors_name(
@@ -33,6 +33,30 @@ pub fn never_overtake_a_held_draft(before: State, after: State) -> Bool {
     count = before.replies.count_under(question_id)
     number == count and reply_at(before, (question_id, count - 1))?.outcome != :held
   })
+}
+
+pub spec fn returned_wording_stays_in(before: State, after: State, is_senior: Bool) -> Bool {
+  every key: ReplyKey {
+    if before.replies.row(key) is none and reply_at(after, key) is some(reply) and reply.is_out() {
+      every earlier: ReplyKey {
+        not (earlier.0 == key.0
+          and saw_returned(before, earlier, reply.text, reply.agent_id, is_senior))
+      }
+    }
+  }
+}
+
+// An agent can't see a colleague's draft, and refusing its words would tell them what it said.
+pub spec fn saw_returned(
+  db: State,
+  key: ReplyKey,
+  text: Str,
+  agent_id: Str,
+  is_senior: Bool,
+) -> Bool {
+  draft = reply_at(db, key) else return false
+  can_see = is_senior or db.replies.row(key)?.owner == agent_id
+  can_see and draft.outcome is :returned(_) and is_same_wording(draft.text, text)
 }
 
 // A review can't touch the wording, and a rewording can't touch the outcome.

@@ -4,6 +4,7 @@ import server/backend { Tx, User }
 import server/private_rows { Private }
 import ./access
 import ./conversation { Bookmark, Line }
+import ./rules/inside
 import ./state { Message, Question, State }
 
 pub type Subject = state.Subject
@@ -25,17 +26,55 @@ fn summarize(db: State, id: Str, question: Question) -> Summary {
 
 // The newest comes first.
 export query mine(user: User, db: State) -> List<Summary> {
+  claim if succeeds {
+    every summary in result { is_own_summary(db, user, summary) }
+  }
+
+  claim if succeeds {
+    every id: Text {
+      if db.questions.row(id)?.owner == user.id { result.any(it => it.id == id) }
+    }
+  }
+
   ids = db.questions.all_with_key(it => it.customer, user.id).reversed().keys()
   ids.map(id => summarize(db, id, access.own_question(db, user, id)))
 }
 
 export query thread(user: User, db: State, id: Text) -> Thread {
+  claim if succeeds {
+    result.summary.id == id and is_own_summary(db, user, result.summary)
+  }
+
+  claim if succeeds {
+    every line in result.lines { is_line_of(db, id, line) }
+  }
+
   question = access.own_question(db, user, id)
   Thread {
     summary: summarize(db, id, question),
     lines: access.messages(db, user, id).map(((position, message)) => Line(db, position, message)),
     bookmark: Bookmark { question_id: id, message_count: question.message_count },
   }
+}
+
+// These two name every field, so that nothing else can be slipped into one.
+spec fn is_own_summary(db: State, user: User, summary: Summary) -> Bool {
+  Summary { id, subject, topic, status, since } = summary
+  question = inside.question_at(db, id) else return false
+  db.questions.row(id)?.owner == user.id
+    and db.topics.row(question.topic_id)?.name == topic
+    and subject == question.subject
+    and status == question.status
+    and since == question.since
+}
+
+spec fn is_line_of(db: State, question_id: Text, line: Line) -> Bool {
+  Line { position, author, is_reply, text, sent_at } = line
+  message = inside.message_at(db, (question_id, position)) else return false
+  author == (db.names.row(message.author_id) else "")
+    and is_reply == (message.reply_number is not none)
+    and text == message.text
+    and sent_at == message.sent_at
 }
 
 export mutation ask(

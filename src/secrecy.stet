@@ -32,8 +32,8 @@ fn swap_secrets(edit db: State, other: State) {
 }
 
 // A refusal could give a secret away too.
-type Answer<T, E> = given(T) | refused(E)
+pub type Answer<T, E> = given(T) | refused(E)
 
-fn answer<T, E>(query: fn() -> T fails E) -> Answer<T, E> {
+pub fn answer<T, E>(query: fn() -> T fails E) -> Answer<T, E> {
   :given(query() catch refusal { return :refused(refusal) })
 }

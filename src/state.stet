@@ -194,7 +194,7 @@ pub State is saved_state.Stored {
   // This runs after every change, whichever mutation, job or sign-up made it. If a rule is broken,
   // nothing is saved.
   fn rules(before: State, after: State, edit tx: saved_state.Tx) {
-    State { names, topics, questions: _, messages: _, replies: _, records: _, assignees } = after
+    State { names, topics, questions, messages: _, replies: _, records: _, assignees } = after
     (is_agent, is_senior) = (tx.role >= Role.agent.rank(), tx.role >= Role.senior.rank())
 
     only_own_name = names.all_changes(before.names, (member_id, _, _) => member_id == tx.user_id)
@@ -219,6 +219,12 @@ pub State is saved_state.Stored {
       conversations.questions_stay_with_their_customer(before, after, tx.user_id),
     )
     proved require kept_customers
+
+    kept_apart = tx.keeps_rule(
+      "a customer changes only their own questions",
+      is_agent or questions.all_old_rows(before.questions, row => row.owner == tx.user_id),
+    )
+    proved require kept_apart
 
     kept_movers = tx.keeps_rule(
       "only a senior moves a question to another topic",

@@ -65,6 +65,19 @@ test "a question stays with the customer who asked it" {
   expect rules.all(rule => rule.contains("stays with the customer"))
 }
 
+test "a customer changes only their own questions" {
+  renamed = Private("cy", Question {
+    customer_id: "cy",
+    topic_id: "billing",
+    subject: "Mine",
+    since: Moment.epoch(),
+    message_count: 1,
+  })
+
+  expect is_allowed("cy", current => current.questions.put("q", renamed))
+  expect not is_allowed("di", current => current.questions.put("q", renamed))
+}
+
 test "a message is never changed or removed" {
   rules = [
     broken_rule("cy", current => current.messages.put(("q", 0), message_from("cy", "Hi"))),
@@ -77,6 +90,8 @@ test "only the customer writes a message that isn't a reply" {
   expect is_allowed("cy", current => add_message(edit current, 1, message_from("cy", "Hi")))
   forged = message_from(each("cy", "di"), "Hi")
   expect not is_allowed("di", current => add_message(edit current, 1, forged))
+  rule = broken_rule("di", Role.admin.rank(), current => add_message(edit current, 1, forged))
+  expect rule.contains("the customer's own")
 }
 
 test "a new message comes at the end of its conversation, and is counted" {

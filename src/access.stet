@@ -167,6 +167,9 @@ pub fn may_review(db: State, user: User, key: ReplyKey) -> Bool {
 // ## Records
 
 pub fn check_may_see_grid(db: State, user: User, agent_id: Str) {
+  spec least_role = if agent_id == user.id { Role.agent } else { Role.senior }
+  claim succeeds == (user.role >= least_role.rank() and db.names.row(agent_id) is not none)
+
   if agent_id == user.id { check_agent(user) } else { check_senior(user) }
   if not db.names.has(agent_id) { fail calls.not_found("We couldn't find that agent.") }
 }

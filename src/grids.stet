@@ -6,6 +6,7 @@ import ./access
 import ./account
 import ./reviews { Verdict }
 import ./roles { Role }
+import ./rules/inside
 import ./state { database, State, Topic }
 
 // One agent in one topic. The counts are of all their replies there, and don't start again.
@@ -27,6 +28,21 @@ const feedback_shown = 10
 
 // With no id, this gives the user's own grid.
 export query of_agent(user: User, db: State, agent_id: Text?) -> Grid {
+  spec is_own = agent_id is none or agent_id == user.id
+  claim if succeeds {
+    user.role >= Role.senior.rank() or (is_own and user.role >= Role.agent.rank())
+  }
+
+  claim if succeeds {
+    every item in result.feedback { may_read(db, user, item) }
+  }
+
+  claim if succeeds {
+    every tile in result.tiles {
+      tile.standing == db.standing(agent_id else user.id, tile.topic_id)
+    }
+  }
+
   id = agent_id else user.id
   access.check_may_see_grid(db, user, id)
   topics = access.topics(db, user)
@@ -37,6 +53,15 @@ export query of_agent(user: User, db: State, agent_id: Text?) -> Grid {
     tiles: topics.map(((topic_id, topic)) => tile(db, user, id, topic_id, topic)),
     feedback: latest_feedback(db, user, id),
   }
+}
+
+// The comment is on one of the user's own drafts, or they're a senior. They didn't ask the
+// question.
+spec fn may_read(db: State, user: User, item: Feedback) -> Bool {
+  key = (item.question_id, item.number)
+  inside.reply_at(db, key)?.review()?.comment == item.verdict.comment
+    and (db.replies.row(key)?.owner == user.id or user.role >= Role.senior.rank())
+    and db.questions.row(item.question_id)?.owner != user.id
 }
 
 fn tile(db: State, user: User, agent_id: Str, topic_id: Str, topic: Topic) -> Tile {
@@ -74,6 +99,8 @@ pub Colleague is fields.Fields
 pub data Team { agents: List<Colleague>, standings: Map<Text, Map<Text, Standing>> }
 
 export query team(user: User) -> Team {
+  claim if succeeds { user.role >= Role.senior.rank() }
+
   access.check_senior(user)
   everyone = database.members().list().items
   agents = everyone.filter(member => member.role >= Role.agent.rank() and not member.disabled)

@@ -1,11 +1,11 @@
 import test_tabs { css }
-import server/scenarios { becomes_true, wait }
+import server/scenarios { TestClient, becomes_true, wait }
 import ./account { signed_in }
 import ./main { play }
 import ./people { invited }
 import ./questions { asked }
 import ./replies { submitted }
-import ./reviews { cast, earn_passes, pass_draft, return_draft }
+import ./reviews { Comment, cast, earn_passes, pass_draft, return_draft }
 import ./topics { topic_id }
 
 test "an agent's grid shows their standing and totals in each topic" with scenarios, test_tabs {
@@ -83,4 +83,44 @@ test "a senior sees the whole team's standings, and opens one agent's grid"
     expect tab.is_visible("ann's send button") and tab.is_visible("Earned in 1 of 4 topics.")
     expect ann.open_tab("/team").is_visible("That's only for senior agents.")
   })
+}
+
+test "a grid has its own agent's latest ten comments" with scenarios {
+  play(() => {
+    ((cy, ann, sam), (bo, bo_id)) = (cast(), invited("bo", :agent))
+    id = asked(cy)
+    for number in 1..=11 {
+      _ = submitted(bo, id)
+      return_draft(sam, id, Comment.of("{number}") else panic("it's short"))
+      wait(1s)
+    }
+
+    other_id = asked(cy)
+    _ = submitted(ann, other_id)
+    return_draft(sam, other_id, "For Ann.")
+    expect comments_seen(bo, none) == "11 10 9 8 7 6 5 4 3 2"
+    expect comments_seen(sam, bo_id) == "11 10 9 8 7 6 5 4 3 2"
+    expect comments_seen(ann, none) == "For Ann." and comments_seen(sam, none) == ""
+  })
+}
+
+test "a senior sees no comment on their own question, and no grid once they're demoted"
+    with scenarios {
+  play(() => {
+    ((ann, ann_id), (sam, sam_id)) = (invited("ann", :agent), invited("sam", :senior))
+    (id, admin) = (asked(sam), signed_in("admin"))
+    _ = submitted(ann, id)
+    return_draft(admin, id, "Be kind.")
+    expect comments_seen(admin, ann_id) == "Be kind." and comments_seen(sam, ann_id) == ""
+
+    admin.send(Server.people.set_role(sam_id, :agent))
+    admin.send(Server.people.set_role(ann_id, :customer))
+    for name in ["sam", "ann"] {
+      expect comments_seen(signed_in(name), ann_id) fails e and e.kind is :forbidden
+    }
+  })
+}
+
+fn comments_seen(viewer: TestClient, agent_id: Text?) -> Text {
+  viewer.send(Server.grids.of_agent(agent_id)).feedback.map(item => item.verdict.comment).join(" ")
 }

@@ -10,6 +10,11 @@ pub table Role.rank(self) -> Int {
   :admin    => 5
 }
 
+// The claims about who may do what go by these ranks too, so only this would notice a slip in them.
+// Whoever joins has rank 0.
+claim 0 == Role.customer.rank()
+  and Role.customer.rank() < Role.agent.rank() < Role.senior.rank() < Role.admin.rank()
+
 pub fn with_rank(rank: Int) -> Role {
   Role.all.filter(role => role.rank() <= rank).max_by(role => role.rank()) else :customer
 }

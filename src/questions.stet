@@ -85,6 +85,9 @@ export mutation ask(
   subject: Subject,
   text: Wording,
 ) -> Text {
+  // secrecy.stet can't compare two runs' ids, so this says that nothing is hidden in one.
+  claim if succeeds { last Tx.new_id(_) returned drawn and result == drawn }
+
   access.check_topic_is_open(db, topic_id)
   id = tx.new_id()
   question = Question { customer_id: user.id, topic_id, subject, since: tx.now }

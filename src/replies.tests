@@ -1,9 +1,9 @@
-import tasks
 import server/scenarios { TestClient }
 import ./account { joined }
 import ./main { play }
 import ./people { invited }
 import ./questions { asked, having_read, replies_seen, status_seen }
+import ./races { Delay, race }
 import ./reviews { cast, earn_passes, pass_draft, reading, return_draft }
 import ./roles { Role }
 import ./triage
@@ -46,16 +46,15 @@ test "a reply is refused if the customer has since written or closed the questio
   })
 }
 
-test "of three agents who reply at once, one has their draft held" with scenarios {
+test "of three agents who reply at once, one has their draft held" (delays: [Delay; 3])
+    with scenarios {
   play(() => {
     id = asked(joined("cy"))
     agents = ["ann", "bo", "di"].map(name => invited(name, :agent).0)
     replying = Server.replies.submit(having_read(id, 1), "Of course.")
-    simulate(only: [], () => {
-      answers = tasks.map_index(agents.size, i => agents[i].post_call(replying))
-      expect answers.count(answer => answer.status() == 200) == 1
-      expect answers.count(answer => answer.contains("already waiting for review")) == 2
-    })
+    answers = race(agents.map(agent => agent.new_call(replying)), delays)
+    expect answers.count(answer => answer.status() == 200) == 1
+    expect answers.count(answer => answer.contains("already waiting for review")) == 2
   })
 }
 
@@ -75,24 +74,18 @@ test "a draft that's reworded has to be read again before it's decided" with sce
   })
 }
 
-test "when a pass races a rewording, the customer never gets the unread words" with scenarios {
+test "when a pass races a rewording, the customer never gets the unread words" (delays: [Delay; 2])
+    with scenarios {
   play(() => {
     (cy, ann, sam) = cast()
     id = asked(cy)
     _ = submitted(ann, id)
     passing = Server.reviews.pass(reading(sam, id), "")
     rewording = Server.replies.reword(having_read(id, 1), 0, Edit.of("Of course.", "Go away."))
-    simulate(only: [], () => {
-      answers = tasks.map_index(2, i => if i == 0 {
-        sam.post_call(passing)
-      } else {
-        ann.post_call(rewording)
-      })
-
-      expect answers.count(answer => answer.status() == 200) == 1
-      expect replies_seen(cy, id).join("")
-        == (if answers[0].status() == 200 { "Of course." } else { "" })
-    })
+    answers = race([sam.new_call(passing), ann.new_call(rewording)], delays)
+    expect answers.count(answer => answer.status() == 200) == 1
+    expect replies_seen(cy, id).join("")
+      == (if answers[0].status() == 200 { "Of course." } else { "" })
   })
 }
 

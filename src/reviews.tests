@@ -1,10 +1,10 @@
-import tasks
 import test_tabs { css }
 import server/scenarios { TestClient, kill, start, wait }
 import ./account { joined, signed_in }
 import ./main { play }
 import ./people { invited }
 import ./questions { asked, having_read, replies_seen, status_seen }
+import ./races { Delay, race }
 import ./replies { reworded, submitted }
 
 // Cy the customer, Ann the agent and Sam the senior.
@@ -109,22 +109,21 @@ test "only another senior reviews a draft, and a return needs a comment" with sc
   })
 }
 
-test "of two seniors who decide at once, the second is told what the first did" with scenarios {
+test "of two seniors who decide at once, the second is told what the first did" (delays: [Delay; 2]) with scenarios {
   play(() => {
     (cy, ann, sam) = cast()
     id = asked(cy)
     _ = submitted(ann, id)
     seen = reading(sam, id)
-    seniors = [sam, signed_in("admin")]
-    decisions = [Server.reviews.pass(seen, ""), Server.reviews.send_back(seen, "No.")]
-    simulate(only: [], () => {
-      answers = tasks.map_index(2, i => seniors[i].post_call(decisions[i]))
-      if answers[0].status() == 200 {
-        expect answers[1].contains("sam has already passed") and replies_seen(cy, id).size == 1
-      } else {
-        expect answers[0].contains("Admin has already returned") and replies_seen(cy, id).is_empty()
-      }
-    })
+    passing = sam.new_call(Server.reviews.pass(seen, ""))
+    returning = signed_in("admin").new_call(Server.reviews.send_back(seen, "No."))
+    answers = race([passing, returning], delays)
+    expect answers.count(answer => answer.status() == 200) == 1
+    if answers[0].status() == 200 {
+      expect answers[1].contains("sam has already passed") and replies_seen(cy, id).size == 1
+    } else {
+      expect answers[0].contains("Admin has already returned") and replies_seen(cy, id).is_empty()
+    }
   })
 }
 

@@ -109,7 +109,8 @@ test "only another senior reviews a draft, and a return needs a comment" with sc
   })
 }
 
-test "of two seniors who decide at once, the second is told what the first did" (delays: [Delay; 2]) with scenarios {
+test "of two seniors who decide at once, the second is told what the first did" (delays: [Delay; 2])
+    with scenarios {
   play(() => {
     (cy, ann, sam) = cast()
     id = asked(cy)

@@ -70,10 +70,12 @@ pub fn closing_hides_drafts(
   proof_only(identical(first, second) and differ_only_in_secrets(db, other))
 }
 
+// One transaction never draws the same id twice, so with only one this would compare no saved rows.
 pub fn asking_hides_drafts(
   edit db: State,
   edit other: State,
   edit tx: Tx,
+  edit other_tx: Tx,
   user: User,
   topic_id: Text,
   subject: Subject,
@@ -81,9 +83,10 @@ pub fn asking_hides_drafts(
 ) -> ProofOnly<Bool> fails nothing {
   claim result
 
+  if tx.now != other_tx.now { return proof_only(true) }
   share_all_but_secrets(db, edit other)
   first = answer(() => questions.ask(user, edit db, edit tx, topic_id, subject, text))
-  second = answer(() => questions.ask(user, edit other, edit tx, topic_id, subject, text))
+  second = answer(() => questions.ask(user, edit other, edit other_tx, topic_id, subject, text))
 
   // Each run draws its own id at random, and `ask` claims that its result is just that.
   if first is :given(id) and second is :given(other_id) and id != other_id {

@@ -3,6 +3,7 @@ import calls { Seen }
 import server/private_rows { Private }
 import ./access
 import ./account
+import ./rules/inside
 import ./state { Message, Question, State }
 
 // This leaves out a reply's number, which would show how many drafts came before it.
@@ -20,6 +21,10 @@ pub fn Line.new(db: State, position: Int, message: Message) -> Line {
 
 // How much of a conversation someone had in front of them when they acted.
 pub data Bookmark { question_id: Text, message_count: Int }
+
+pub spec fn has_read_all(db: State, bookmark: Bookmark) -> Bool {
+  inside.question_at(db, bookmark.question_id)?.message_count == bookmark.message_count
+}
 
 pub fn check_all_read(question: Question, seen: Seen<Bookmark>) {
   seen.check_unchanged(

@@ -85,6 +85,8 @@ export mutation ask(
   subject: Subject,
   text: Wording,
 ) -> Text {
+  claim succeeds == ((old db).topics.row(topic_id)?.is_retired == false)
+
   // secrecy.stet can't compare two runs' ids, so this says that nothing is hidden in one.
   claim if succeeds { last Tx.new_id(_) returned drawn and result == drawn }
 
@@ -98,11 +100,15 @@ export mutation ask(
 
 // This also reopens a question that was closed.
 export mutation follow_up(user: User, edit db: State, edit tx: Tx, id: Text, text: Wording) {
+  claim succeeds == ((old db).questions.row(id)?.owner == user.id)
+
   question = access.own_question(db, user, id).with_status(:waiting, tx.now)
   conversation.append(edit db, id, question, Message { author_id: user.id, text, sent_at: tx.now })
 }
 
 export mutation close(user: User, edit db: State, edit tx: Tx, seen: Seen<Bookmark>) {
+  claim if succeeds { conversation.has_read_all(old db, seen.value) }
+
   id = seen.value.question_id
   question = access.own_question(db, user, id)
   conversation.check_all_read(question, seen)

@@ -18,6 +18,8 @@ export mutation submit(
   seen: Seen<Bookmark>,
   text: Wording,
 ) -> Route {
+  claim if succeeds { conversation.has_read_all(old db, seen.value) }
+
   id = seen.value.question_id
   question = access.desk_question(db, user, id)
   conversation.check_all_read(question, seen)
@@ -73,6 +75,8 @@ export mutation reword(
   number: Int,
   change: Edit<Wording>,
 ) -> Wording {
+  claim if succeeds { conversation.has_read_all(old db, seen.value) }
+
   key = (copy seen.value.question_id, number)
   draft = access.own_reply(db, user, key)
   reviews.check_still_held(db, draft)

@@ -33,6 +33,8 @@ export mutation move_to(user: User, edit db: State, seen: Seen<Placement>, topic
 }
 
 export mutation close(user: User, edit db: State, edit tx: Tx, seen: Seen<Bookmark>) {
+  claim if succeeds { conversation.has_read_all(old db, seen.value) }
+
   access.check_senior(user)
   id = seen.value.question_id
   question = access.desk_question(db, user, id)

@@ -1,5 +1,12 @@
+import calls { Edit, Seen }
+import concurrency_check
 import tasks
-import server/scenarios { Call, Reply, wait }
+import server/scenarios { Call, Reply, TestClient, wait }
+import ./main { play }
+import ./questions { Status, Wording, asked, having_read }
+import ./replies { submitted }
+import ./reviews { Reading, cast, earn_passes, return_draft }
+import ./tickets
 
 // How long each caller waits before they send, in milliseconds.
 pub type Delay = Int where 0 <= it <= 15
@@ -11,4 +18,144 @@ pub fn race(calls: [Call], delays: [Delay]) -> List<Reply> {
     wait(Duration.from_ms(delays[i]))
     calls[i].send()
   }))
+}
+
+// ## Everyone at once
+// Cy, Ann and Sam act on one question from three pages. Some order of their calls has to explain
+// every result, by a plain model that's written from NOTES.md and shares no code with the desk.
+
+type Action = look | follow_up | close | reply | repeat_returned | reword | pass | send_back
+
+// `shown` is what the page had when the person acted, which may be stale by now.
+data Request { action: Action, shown: Reading, typed: Wording }
+
+data Draft { number: Int, text: Text, messages_read: Int }
+
+data Model {
+  status: Status = :waiting,
+  messages: List<Text>,
+  held: Draft?,
+  returned: List<Text>,
+  replies: Int,
+  passes: Int,
+  replies_since_trusted: Int = 0,
+}
+
+fn Model.answer(edit self, request: Request) -> Text {
+  Request { action, shown, typed } = request
+  if action is :look { return "{@status.name}: {@messages.join("|")}" }
+  if action is not :follow_up and shown.message_count != @messages.size { return "refused" }
+  match action {
+    :follow_up => {
+      @messages.push(typed)
+      @status = :waiting
+    }
+    :close => @status = :closed
+    :reply | :repeat_returned => return @submit(typed)
+    else => {
+      draft = copy @held else return "refused"
+      if draft.number != shown.number or draft.text != shown.text { return "refused" }
+      @held = none
+      if action is :reword {
+        @held = Draft { ..draft, text: typed, messages_read: @messages.size }
+      } else if action is :pass {
+        @passes += 1
+        @send(draft)
+      } else {
+        @passes = 0
+        @replies_since_trusted = 0
+        @returned.push(draft.text)
+      }
+    }
+  }
+
+  "done"
+}
+
+fn Model.submit(edit self, text: Text) -> Text {
+  is_trusted = @passes >= 5
+  goes_out = is_trusted and @replies_since_trusted % 4 != 3
+  if @status is :closed or @held is not none or (goes_out and @returned.has(text)) {
+    return "refused"
+  }
+
+  draft = Draft { number: @replies, text, messages_read: @messages.size }
+  @replies += 1
+  if is_trusted { @replies_since_trusted += 1 }
+  if goes_out { @send(draft) } else { @held = draft }
+  if goes_out { "straight_out" } else if is_trusted { "spot_check" } else { "review" }
+}
+
+fn Model.send(edit self, draft: Draft) {
+  if @status is :waiting and draft.messages_read == @messages.size { @status = :answered }
+  @messages.push(draft.text)
+}
+
+data Desk { cy: TestClient, ann: TestClient, sam: TestClient, id: Text }
+
+fn Desk.answer(self, request: Request) -> Text {
+  Request { action, shown, typed } = request
+  read = having_read(@id, shown.message_count)
+  match action {
+    :look => {
+      thread = @cy.send(Server.questions.thread(@id))
+      return "{thread.summary.status.name}: {thread.lines.map(line => line.text).join("|")}"
+    }
+    :follow_up => @cy.send(Server.questions.follow_up(@id, typed))
+    :close => @cy.send(Server.questions.close(read))
+    :reply | :repeat_returned => return @ann.send(Server.replies.submit(read, typed)).name
+    :reword => _ = @ann.send(Server.replies.reword(read, shown.number, Edit.of(shown.text, typed)))
+    :pass => @sam.send(Server.reviews.pass(Seen.of(shown), ""))
+    :send_back => @sam.send(Server.reviews.send_back(Seen.of(shown), "Say more."))
+  }
+
+  "done"
+}
+
+// Loads the page, and then acts on it. A 500 isn't a refusal, so no order would explain one.
+fn Desk.act(self, action: Action, label: Str) -> concurrency_check.Call<Request, Text> {
+  ticket = @sam.send(Server.tickets.open(@id))
+  message_count = ticket.bookmark.message_count
+  shown = ticket.held?.reading
+    else Reading { question_id: @id, number: 0, text: "No.", message_count }
+  typed =
+    Wording.of(if action is :repeat_returned { "No." } else { label }) else panic("it's short")
+  pace = concurrency_check.Timing { gaps: [0ms, 1ms, 5ms, 20ms] }
+  concurrency_check.call(Request { action, shown, typed }, pace, request => {
+    @answer(request) catch e {
+      if 400 <= (e.status else 0) < 500 { "refused" } else { e.message }
+    }
+  })
+}
+
+test "whatever people do at once, some order of their calls explains it" (pages: [[Action; 6]; 3])
+    with scenarios {
+  set_time_limit(5m)
+  play(() => {
+    // Ann's first draft was returned, and a pass of her second will earn her the send button.
+    (cy, ann, sam) = cast()
+    id = asked(cy)
+    _ = submitted(ann, id, "No.")
+    return_draft(sam, id)
+    earn_passes(cy, ann, sam, 4)
+    _ = submitted(ann, id, "Yes.")
+    held = Draft { number: 1, text: "Yes.", messages_read: 1 }
+    first = Model { messages: ["Can you help?"], held, returned: ["No."], replies: 2, passes: 4 }
+
+    desk = Desk { cy, ann, sam, id }
+    var records = tasks.map_index(pages.size, page => {
+      List.filled_by(6, turn => desk.act(pages[page][turn], "{page}.{turn}"))
+    })
+
+    wait(1s)
+    records.push([desk.act(:look, "last")])
+    history = concurrency_check.merge(records)
+    expect history.all(call => call.result is not none)
+    violation = concurrency_check.find_violation(
+      first,
+      history,
+      (edit model, call) => model.answer(call.request) == call.result,
+    )
+    expect violation is none
+  })
 }

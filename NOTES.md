@@ -23,6 +23,7 @@ There are none.
 ### The inbox
 - Each question that an agent may handle is in exactly one of To answer, In review, Answered and Closed.
 - Answered never hides a held draft, or a returned one that's waiting for that agent's rewrite.
+- A question is never marked Answered while it has a customer's message that came after every sent reply was worded.
 
 ### Trust
 - Whether a reply is held depends solely on its author's record in that topic when it's submitted.
@@ -44,7 +45,7 @@ There are none.
 - Replying, rewording, reviewing and closing are refused once if there's a message that the person hasn't seen.
 - A reworded draft stays held and keeps its place in the queue. So does a draft whose author earns trust while it waits.
 - A draft counts in the topic that it was submitted under, even if its question is then moved.
-- A trusted agent can't send wording straight out that they can see was returned on that question. They have to change it first.
+- A trusted agent can't send wording straight out that they can see was returned on that question. They have to change it first, and spaces or invisible characters at either end aren't a change.
 - If the customer writes while a draft is held, the question still needs a reply after the pass, unless the draft was reworded since.
 - A closed question takes no new replies, and reopens if the customer writes. A draft that was already held is still reviewed, and is sent if it's passed.
 - An agent who asks a question is its customer, and can't open it at the desk. A senior who does so still sees everyone's grids, and so might guess that a draft was held or returned.

@@ -18,28 +18,47 @@ For every change that the server can make:
 - A message is either the customer's own, or the exact text of a reply that has just been passed or sent straight out. Every such reply becomes a message, and no message is changed or removed.
 - Holding, rewording or returning a draft changes nothing in any conversation, and no other reply overtakes a held one.
 - Only a senior other than its author reviews a draft, only once, and without changing a word. A return has a comment.
+- Nobody sends wording straight out that they can see was returned on that question.
+- A customer changes only their own questions.
+- A customer's message leaves their question waiting. It becomes answered just when a reply goes out that was worded after all its messages, and only its customer or a senior closes it. Since moves only with the status.
+- So a customer's message that no reply has answered keeps its question in To answer or In review until it's closed, for every agent who may handle it.
 
 And also:
 - After any history of submissions, passes and returns, a record lets a reply go straight out just when the brief says so.
 - When Pass succeeds, any message that it adds has the wording that the reviewer's page sent with it.
-- A customer's list and conversations are the same whatever the drafts, comments and records are.
+- Replying, rewording and closing succeed only if the page says that it has shown every message.
+- Asking under an open topic isn't refused, and nor is adding to your own question.
+- A customer's list has just their own questions, and a conversation has only that question's messages. Reading, adding to or closing someone else's question is refused exactly as if it didn't exist.
+- The inbox, tickets, replies, reviews, triage and an agent's grid all refuse a customer, in the same words whatever is saved.
+- A customer's list, conversations, profile and topics are the same whatever the drafts, comments, records and assignees are. So are the results and refusals of asking, following up and closing, and the questions and messages that those save.
+- A grid goes only to its agent and the seniors, and the team's only to seniors. A comment in a grid is on the viewer's own draft, unless they're a senior, and is never on a question that they asked.
 - Each question that an agent may handle is in exactly one of To answer, In review, Answered and Closed. Those folders and Mine have just the questions that NOTES.md says, and their counts are their sizes.
 - A question isn't in an agent's Answered while its latest draft is held, or is theirs and was returned.
 - The one function that gives out a draft gives it only to its author and to seniors, and never to whoever asked the question. The compiler checks which functions may open a private row, and src/main.stet lists them.
 
-The proofs take Stet's store and sign-in on trust.
+### Where the proofs stop
+- They take Stet's store, sign-in and new ids on trust, and say nothing of a panic or of how long a call takes.
+- That no waiting customer is lost is proved of a new desk and of each change to it. Rows that an earlier release saved aren't checked at a start.
+- The proofs about what a customer can reach or tell cover the calls that src/privacy.stet and src/secrecy.stet list. A new call has to be added there.
+- A saved message has its reply's number, which shows how many drafts came before it. No line of a conversation shows that number, but that it leaks in no other way is only tested.
+- A senior who asks a question still sees the counts in everyone's grids, as NOTES.md says.
+
+## What's checked at run time
+Only an admin can set someone else's name. That's checked on every change, and isn't proved.
 
 ## What's only tested
 - Everything on the page, including that Pass sends the wording that's on the screen, and each count and list.
-- Setting the status that the folders start from, that a folder has no question twice, and turning it into rows, with their order, search and pages.
-- That honest calls succeed, and that the rest are refused in plain words.
-- That one customer can't reach another's questions, and who may see a grid or an email address.
-- That nothing else a customer can call gives away a draft, and that returned wording can't be sent straight out again.
-- Mail, races, lost replies, crashes and restarts.
+- That a folder has no question twice, and turning it into rows, with their order, search and pages.
+- That the other honest calls succeed, and that the rest are refused in plain words.
+- That a conversation leaves out no message, a grid's totals, and which ten comments it shows.
+- Who may see an email address, and that joining, signing in and passwords give away no draft or question.
+- Which wordings count as the same, beyond identical ones.
+- Mail, lost replies, crashes and restarts.
+- Races. With `--thorough`, each of three chosen ones runs about 200 times, with different delays and orders. So does a generated one, which src/races.tests compares with a plain model.
 
 ## Where things are
 - share/trust.stet is the rule for earning trust. Start there.
-- src/state.stet has the saved data and names its rules, which are in src/rules/. src/access.stet says who may see what, and src/secrecy.stet proves that drafts stay hidden.
+- src/state.stet has the saved data and names its rules, which are in src/rules/. src/access.stet says who may see what. src/secrecy.stet proves that drafts stay hidden, and src/privacy.stet that customers are kept apart.
 - src/filing.stet says which folder of the inbox each question belongs in, and src/inbox.stet is proved against it.
 - The other files in src/ export what the screens in site/src/ call.
 

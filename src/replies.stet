@@ -7,7 +7,9 @@ import ./access
 import ./conversation { Bookmark }
 import ./ledger
 import ./reviews
+import ./rules/answers
 import ./rules/drafts
+import ./rules/inside
 import ./state { Reply, ReplyKey, State, Wording }
 
 // The agent can't choose whether this is held. The result tells them what became of it.
@@ -19,6 +21,7 @@ export mutation submit(
   text: Wording,
 ) -> Route {
   claim if succeeds { conversation.has_read_all(old db, seen.value) }
+  claim if succeeds { answers.nothing_is_newly_overlooked(old db, db) }
 
   id = seen.value.question_id
   question = access.desk_question(db, user, id)
@@ -46,6 +49,19 @@ export mutation submit(
   key = (copy id, db.replies.count_under(id))
   if db.replies.has(key) { panic("a question's replies are numbered from 0") }
   ledger.enter(edit db, edit tx, question, key, reply, :submitted)
+
+  // Whatever awaits a reply now did so before, and came after this one if it has gone out.
+  prove every message_key: (Text, Int) {
+    if answers.awaits_a_reply(db, message_key) { answers.awaits_a_reply(old db, message_key) }
+  }
+
+  prove inside.reply_at(db, key) == reply
+  prove every position: Int {
+    if reply.is_out() and answers.awaits_a_reply(db, (id, position)) {
+      reply.messages_read <= position
+    }
+  }
+
   route
 }
 
@@ -57,14 +73,19 @@ fn check_not_returned(db: State, user: User, question_id: Str, text: Str) {
       and drafts.saw_returned(db, key, text, user.id, access.is_senior(user)))
   }
 
-  for (_, earlier) in access.replies(db, user, question_id) {
-    if earlier.outcome is :returned(_) and state.is_same_wording(earlier.text, text) {
-      fail calls.invalid(
-        "That wording was returned, so change it before you send it.",
-        field: "text",
-      )
-    }
+  keys = db.replies.all().under(question_id).keys()
+  if keys.any(key => was_returned(db, user, key, text)) {
+    fail calls.invalid("That wording was returned, so change it before you send it.", field: "text")
   }
+}
+
+fn was_returned(db: State, user: User, key: ReplyKey, text: Str) -> Bool {
+  claim result
+    == (access.may_handle(db, user, key.0)
+      and drafts.saw_returned(db, key, text, user.id, access.is_senior(user)))
+
+  earlier = access.read_reply(db, user, key) else return false
+  earlier.outcome is :returned(_) and state.is_same_wording(earlier.text, text)
 }
 
 // A reworded draft stays held, keeps its place in the queue, and isn't counted again.

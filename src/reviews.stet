@@ -78,12 +78,7 @@ export mutation pass(
     }
   }
 
-  // The proof of `State.rules` needs this spelled out.
-  claim if succeeds {
-    every key: (Text, Int) {
-      if answers.is_not_overlooked(old db, key) { answers.is_not_overlooked(db, key) }
-    }
-  }
+  claim if succeeds { answers.nothing_is_newly_overlooked(old db, db) }
 
   (question, draft) = as_it_was_read(db, user, seen)
   passed = Reply { ..draft, outcome: :passed(Review { reviewer_id: user.id, comment, at: tx.now }) }

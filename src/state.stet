@@ -336,9 +336,7 @@ pub State is saved_state.Stored {
     // These are proved, and never run. package.stet lets no route skip them.
     if not tx.skips_proof {
       proved require drafts.returned_wording_stays_in(before, after, is_senior)
-      proved require every key: (Text, Int) {
-        if answers.is_not_overlooked(before, key) { answers.is_not_overlooked(after, key) }
-      }
+      proved require answers.nothing_is_newly_overlooked(before, after)
     }
   }
 }

@@ -19,6 +19,13 @@ pub spec fn is_not_overlooked(db: State, key: (Text, Int)) -> Bool {
   key.1 < question.message_count and question.status is not :answered
 }
 
+// A mutation that sends a reply claims this itself, which keeps the proof of `State.rules` short.
+pub spec fn nothing_is_newly_overlooked(before: State, after: State) -> Bool {
+  every key: (Text, Int) {
+    if is_not_overlooked(before, key) { is_not_overlooked(after, key) }
+  }
+}
+
 pub proof fn a_new_desk_overlooks_nothing(key: (Text, Int)) {
   claim is_not_overlooked(State {}, key)
 }

@@ -108,3 +108,21 @@ test "a senior moves a question, and closes it" with scenarios, test_tabs {
     expect status_seen(cy, id) is :closed and not tab.is_visible("Your reply")
   })
 }
+
+test "a message that came before Reword was pressed stops the first save"
+    with scenarios, test_tabs {
+  set_time_limit(2m)
+  play(() => {
+    (cy, ann, sam) = cast()
+    id = asked(cy)
+    _ = submitted(ann, id)
+    tab = ann.open_tab("/inbox/{id}")
+    cy.send(Server.questions.follow_up(id, "And cancel my order."))
+    wait(2s)
+    tab.click("Reword")
+    tab.type("Your draft", "Yes, of course.")
+    tab.click("Save draft")
+    pass_draft(sam, id)
+    expect status_seen(cy, id) is :waiting and replies_seen(cy, id) == ["Of course."]
+  })
+}

@@ -42,7 +42,7 @@ There are none.
 - Mine has those of an agent's To answer and In review questions that they have taken on. The counts follow the folders.
 - Since is when the customer's status last changed, so a draft doesn't move it. To answer, Mine and In review have the earliest first, and the other folders the latest.
 - Replying to a question takes it on. Another agent has to take it over before they can reply, which any agent may do.
-- Replying, rewording, reviewing and closing are refused once if there's a message that the person hasn't seen.
+- Replying, rewording, reviewing and closing are refused once if someone else has added a message since the person opened that screen. A pass adds one, even for the draft's author.
 - A reworded draft stays held and keeps its place in the queue. So does a draft whose author earns trust while it waits.
 - A draft counts in the topic that it was submitted under, even if its question is then moved.
 - A trusted agent can't send wording straight out that they can see was returned on that question. They have to change it first, and spaces or invisible characters at either end aren't a change.

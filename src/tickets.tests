@@ -126,3 +126,20 @@ test "a message that came before Reword was pressed stops the first save"
     expect status_seen(cy, id) is :waiting and replies_seen(cy, id) == ["Of course."]
   })
 }
+
+test "an agent's own reply doesn't stop their next one" with scenarios, test_tabs {
+  set_time_limit(2m)
+  play(() => {
+    (cy, ann, sam) = cast()
+    earn_passes(cy, ann, sam, 5)
+    id = asked(cy)
+    tab = ann.open_tab("/inbox/{id}")
+    for text in ["I'll look.", "Done."] {
+      tab.type("Your reply", text)
+      tab.click("Send")
+      wait(2s)
+    }
+
+    expect replies_seen(cy, id) == ["I'll look.", "Done."]
+  })
+}

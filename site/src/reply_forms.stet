@@ -1,5 +1,5 @@
 // Where an agent writes a reply, or rewords one that's held.
-import calls
+import calls { Seen }
 import editing { Draft }
 import icons { Icon }
 import widgets/toasts
@@ -25,16 +25,15 @@ table receipt(route: Route) -> Str {
 }
 
 // This stays when a colleague gets there first, so that what's been typed isn't lost.
-pub view ReplyForm(ticket: Ticket) {
+pub view ReplyForm(ticket: Ticket, seen: Seen<Bookmark>) {
   live route = ticket.my_standing.route()
   live obstacle = obstacle_to_replying(ticket)
-  live decision = calls.deciding_on(ticket.bookmark)
 
   <form
     class="card"
     key={ticket.summary.id}
     on.submit={
-      taken = await Server.replies.submit(@decision.seen, form)
+      taken = await Server.replies.submit(seen, form)
       form.reset()
       toasts.show(receipt(taken), kind: if taken is :straight_out { :success } else { :info })
     }
@@ -70,13 +69,13 @@ fn obstacle_to_replying(ticket: Ticket) -> Text? {
 }
 
 // Whoever may read a held draft either wrote it, or may review it.
-pub view HeldCard(held: HeldDraft, bookmark: Bookmark) {
+pub view HeldCard(held: HeldDraft, seen: Seen<Bookmark>) {
   var is_editing = false
 
   <div class="message draft held" tabindex="-1">
     <Byline author={held.agent} at={held.submitted_at}><HeldBadge route={held.route}/></Byline>
     if @is_editing {
-      <RewordForm reading={held.reading} bookmark={bookmark} on.close={@is_editing = false}/>
+      <RewordForm reading={held.reading} seen={seen} on.close={@is_editing = false}/>
     } else {
       <p class="wording">{held.reading.text}</p>
       <div class="row">
@@ -93,15 +92,14 @@ pub view HeldCard(held: HeldDraft, bookmark: Bookmark) {
   </div>
 }
 
-view RewordForm(reading: Reading, bookmark: Bookmark, on.close) {
-  live decision = calls.deciding_on(bookmark)
+view RewordForm(reading: Reading, seen: Seen<Bookmark>, on.close) {
   var draft = Draft.of(reading.text)
 
   <form
     edits={edit @draft}
     key={reading.number}
     on.submit={
-      await Server.replies.reword(@decision.seen, reading.number, form)
+      await Server.replies.reword(seen, reading.number, form)
       on.close()
     }
   >

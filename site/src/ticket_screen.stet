@@ -1,4 +1,5 @@
 // One question, as the desk sees it.
+import calls
 import icons { Icon }
 import ../../src/tickets { Entry, ReturnedDraft }
 import ./badges { StageBadge }
@@ -10,6 +11,9 @@ import ./ticket_sidebar { TicketSidebar }
 view TicketScreen(id: Text) at "/inbox/{id}" in Shell {
   live ticket = await Server.tickets.open(id)
   live summary = @ticket.summary
+
+  // The forms come and go, so a decision in one of them would miss a message from before it opened.
+  live decision = calls.deciding_on(@ticket.bookmark)
 
   <title>{@summary.subject}</title>
   <main class="flow">
@@ -24,14 +28,14 @@ view TicketScreen(id: Text) at "/inbox/{id}" in Shell {
       <div class="stack">
         <Timeline entries={@ticket.entries}/>
         if @ticket.held is some(held) {
-          <HeldCard held={held} bookmark={@ticket.bookmark} key={held.reading.number}/>
+          <HeldCard held={held} seen={@decision.seen} key={held.reading.number}/>
         } else if @summary.stage is :closed {
           <p class="empty">"This question is closed. It reopens if the customer writes again."</p>
         } else {
-          <ReplyForm ticket={@ticket}/>
+          <ReplyForm ticket={@ticket} seen={@decision.seen}/>
         }
       </div>
-      <TicketSidebar ticket={@ticket}/>
+      <TicketSidebar ticket={@ticket} seen={@decision.seen}/>
     </div>
   </main>
 }

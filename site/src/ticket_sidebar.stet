@@ -1,13 +1,14 @@
 // What's beside a ticket: the agent's standing in its topic, and who is working on it.
-import calls
+import calls { Seen }
 import icons { Icon }
 import widgets/menus
+import ../../src/conversation { Bookmark }
 import ../../src/tickets { Ticket }
 import ../../src/topics
 import ../../src/triage
 import ./trust_meter { TrustBadge, TrustMeter }
 
-pub view TicketSidebar(ticket: Ticket) {
+pub view TicketSidebar(ticket: Ticket, seen: Seen<Bookmark>) {
   <aside class="stack">
     <div class="card stack">
       <div class="row">
@@ -19,7 +20,7 @@ pub view TicketSidebar(ticket: Ticket) {
     if ticket.summary.stage is not :closed {
       <div class="card stack triage">
         <Assignment ticket={ticket}/>
-        if ticket.may_triage { <SeniorsButtons ticket={ticket}/> }
+        if ticket.may_triage { <SeniorsButtons ticket={ticket} seen={seen}/> }
       </div>
     }
   </aside>
@@ -40,10 +41,9 @@ view Assignment(ticket: Ticket) {
   }
 }
 
-view SeniorsButtons(ticket: Ticket) {
+view SeniorsButtons(ticket: Ticket, seen: Seen<Bookmark>) {
   live all_topics = Server.topics.list()
   live moving = calls.deciding_on(ticket.placement)
-  live closing = calls.deciding_on(ticket.bookmark)
 
   <menus.Menu>
     view label() { "Move to a topic" <Icon name={icons.chevron_down}/> }
@@ -56,5 +56,5 @@ view SeniorsButtons(ticket: Ticket) {
       </menus.RadioItem>
     }
   </menus.Menu>
-  <button on.click={await Server.triage.close(@closing.seen)}>"Close the question"</button>
+  <button on.click={await Server.triage.close(seen)}>"Close the question"</button>
 }

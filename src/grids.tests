@@ -121,6 +121,21 @@ test "a senior sees no comment on their own question, and no grid once they're d
   })
 }
 
+test "comments on a senior's own question don't push others out of a grid" with scenarios {
+  play(() => {
+    ((cy, _, sam), (bo, bo_id)) = (cast(), invited("bo", :agent))
+    (id, own_id) = (asked(cy), asked(sam))
+    for _ in 0..10 {
+      _ = submitted(bo, id)
+      return_draft(sam, id)
+    }
+
+    _ = submitted(bo, own_id)
+    return_draft(signed_in("admin"), own_id)
+    expect sam.send(Server.grids.of_agent(bo_id)).feedback.size == 10
+  })
+}
+
 fn comments_seen(viewer: TestClient, agent_id: Text?) -> Text {
   viewer.send(Server.grids.of_agent(agent_id)).feedback.map(item => item.verdict.comment).join(" ")
 }

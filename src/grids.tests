@@ -136,6 +136,37 @@ test "comments on a senior's own question don't push others out of a grid" with 
   })
 }
 
+type Asker = customer | sam | admin
+
+test "a grid has the latest ten comments that its viewer may read" (askers: [Asker; 16])
+    with scenarios {
+  set_time_limit(5m)
+  play(() => {
+    ((cy, _, sam), (bo, bo_id), admin) = (cast(), invited("bo", :agent), signed_in("admin"))
+    ids = [asked(cy), asked(sam), asked(admin)]
+    for number, asker in askers {
+      id = ids[Int(asker)]
+      comment = Comment.of("{number}") else panic("it's short")
+      _ = submitted(bo, id)
+      if asker is :sam { return_draft(admin, id, comment) } else { return_draft(sam, id, comment) }
+      wait(1s)
+    }
+
+    expect comments_seen(bo, none) == latest_ten(askers, without: none)
+    expect comments_seen(sam, bo_id) == latest_ten(askers, without: :sam)
+    expect comments_seen(admin, bo_id) == latest_ten(askers, without: :admin)
+  })
+}
+
+fn latest_ten(askers: [Asker], without: Asker?) -> Text {
+  var comments = List<Text>()
+  for number, asker in reverse askers {
+    if asker != without and comments.size < 10 { comments.push("{number}") }
+  }
+
+  comments.join(" ")
+}
+
 fn comments_seen(viewer: TestClient, agent_id: Text?) -> Text {
   viewer.send(Server.grids.of_agent(agent_id)).feedback.map(item => item.verdict.comment).join(" ")
 }

@@ -7,7 +7,7 @@ import ./account
 import ./reviews { Verdict }
 import ./roles { Role }
 import ./rules/inside
-import ./state { database, State, Topic }
+import ./state { database, ReplyKey, State, Topic }
 
 // One agent in one topic. The counts are of all their replies there, and don't start again.
 pub data Tile {
@@ -78,8 +78,7 @@ fn tile(db: State, user: User, agent_id: Str, topic_id: Str, topic: Topic) -> Ti
 }
 
 fn latest_feedback(db: State, user: User, agent_id: Str) -> List<Feedback> {
-  latest = db.replies.all_by(it => it.commented).under(agent_id).reversed().limit(feedback_shown)
-  latest.keys().filter_map(key => {
+  latest_commented_keys(db, user, agent_id).filter_map(key => {
     reply = try access.read_reply(db, user, key)
     Feedback {
       question_id: key.0,
@@ -89,6 +88,17 @@ fn latest_feedback(db: State, user: User, agent_id: Str) -> List<Feedback> {
       verdict: try reviews.verdict_on(db, reply),
     }
   })
+}
+
+// A comment that's hidden from the user doesn't count towards the limit, or the gap would show it.
+fn latest_commented_keys(db: State, user: User, agent_id: Str) -> List<ReplyKey> {
+  var keys = List<ReplyKey>()
+  for row in db.replies.all_by(it => it.commented).under(agent_id).reversed() {
+    if access.may_handle(db, user, row.key().0) { keys.push(row.key()) }
+    if keys.size == feedback_shown { break }
+  }
+
+  keys
 }
 
 pub data Colleague { key id: Text, name: Text }

@@ -55,3 +55,14 @@ test "the last topic can't be retired, and an agent can't change any" with scena
     expect ann.send(Server.topics.add(gifts)) fails e and e.kind is :forbidden
   })
 }
+
+test "a doubled space or a pasted invisible character doesn't make a new name" with scenarios {
+  play(() => {
+    sam = invited("sam", :senior).0
+    sam.send(Server.topics.add(Details { name: "Gift cards", hint: "" }))
+    lookalikes: List<TopicName> = ["Gift  cards", "Billing\u{200b}", "Bil\u{ad}ling"]
+    for name in lookalikes {
+      expect sam.send(Server.topics.add(Details { name, hint: "" })) fails e and e.field == "name"
+    }
+  })
+}

@@ -50,5 +50,5 @@ There are none.
 - A closed question takes no new replies, and reopens if the customer writes. A draft that was already held is still reviewed, and is sent if it's passed.
 - An agent who asks a question is its customer, and can't open it at the desk. A senior who does so still sees everyone's grids, and so might guess that a draft was held or returned.
 - The customer is mailed a link when a reply goes out. The mail has none of the conversation in it.
-- A new desk has four topics. Topics are retired and never deleted, one always stays open, and no two share a name.
+- A new desk has four topics. Topics are retired and never deleted, one always stays open, and no two share a name. Case, extra spaces and invisible characters don't make a new one.
 - A grid shows the latest ten comments that its viewer may read.

@@ -61,8 +61,14 @@ export mutation set_retired(user: User, edit db: State, id: Text, is_retired: Bo
 
 fn check_name_is_free(db: State, id: Str, name: Str) {
   for row in db.topics.all() {
-    if row.key() != id and unicode.name_key(row.value().name) == unicode.name_key(name) {
+    if row.key() != id and name_key(row.value().name) == name_key(name) {
       fail calls.invalid("There's already a topic with that name.", field: "name")
     }
   }
+}
+
+// A page draws a run of spaces as one, and some characters not at all.
+fn name_key(name: Str) -> Text {
+  visible = unicode.split_where(name, unicode.is_default_ignorable).join("")
+  unicode.name_key(unicode.words(visible).join(" "))
 }

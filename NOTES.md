@@ -1,7 +1,14 @@
 # Notes
 
 ## Open questions
-There are none.
+Each says what the desk does today. Settle the first before it goes on the open internet.
+
+1. **Should there be a limit on how much one customer can write?** There's none, and nothing can be deleted. One account can fill the server in minutes, and then nobody can ask or reply. It can also bury the inbox, or make a conversation too long to open. A daily allowance for each customer would stop that, but could refuse a busy honest one.
+2. **May a senior move a question and then answer it?** Yes. So they can move it to a topic where they're trusted, reply unchecked, and move it back. The alternative is that whoever moves a question can't reply to it.
+3. **Should seniors be able to ask questions?** They can, and still see everyone's grids, whose totals and standings show when a draft on their question is returned. Hiding that would make the grids wrong for them, so the alternative is a separate customer's account.
+4. **What should happen to a draft that nobody may review?** That's one by the only senior, or by one of two on the other's question. It waits with no warning, and blocks other replies, until there's another senior. The alternatives are a warning, or refusing the draft.
+5. **How much does returned wording have to change?** Any change inside it will do, even an invisible one, and a trusted agent can then send it straight out. Holding every rewrite would be safer, but holding would no longer depend solely on the record.
+6. **Should a start check the rows that an earlier release saved?** It doesn't. A check would catch a bad upgrade, but the server would then refuse to start over one bad row.
 
 ## Rules that always hold
 

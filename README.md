@@ -26,7 +26,7 @@ For every change that the server can make:
 And also:
 - After any history of submissions, passes and returns, a record lets a reply go straight out just when the brief says so.
 - When Pass succeeds, any message that it adds has the wording that the reviewer's page sent with it.
-- Replying, rewording and closing succeed only if the page says that it has shown every message.
+- Replying, rewording and closing succeed only if the page says that it has shown every message. The same rule for passing and returning is only tested.
 - Asking under an open topic isn't refused, and nor is adding to your own question.
 - A customer's list has just their own questions, and a conversation has only that question's messages. Reading, adding to or closing someone else's question is refused exactly as if it didn't exist.
 - The inbox, tickets, replies, reviews, triage and an agent's grid all refuse a customer, in the same words whatever is saved.
@@ -37,22 +37,23 @@ And also:
 - The one function that gives out a draft gives it only to its author and to seniors, and never to whoever asked the question. The compiler checks which functions may open a private row, and src/main.stet lists them.
 
 ### Where the proofs stop
-- They take Stet's store, sign-in and new ids on trust, and say nothing of a panic or of how long a call takes.
+- They take Stet's store, sign-in and new ids on trust, and say nothing of a panic, a full server or how long a call takes.
 - That no waiting customer is lost is proved of a new desk and of each change to it. Rows that an earlier release saved aren't checked at a start.
 - The proofs about what a customer can reach or tell cover the calls that src/privacy.stet and src/secrecy.stet list. A new call has to be added there.
 - A saved message has its reply's number, which shows how many drafts came before it. No line of a conversation shows that number, but that it leaks in no other way is only tested.
-- A senior who asks a question still sees the counts in everyone's grids, as NOTES.md says.
+- A senior who asks a question can still tell from the grids when a draft on it is returned.
+- Nothing says that a held draft has anyone who may review it, or stops a senior from moving a question to a topic where they're trusted. NOTES.md asks about both.
 
 ## What's checked at run time
 Only an admin can set someone else's name. That's checked on every change, and isn't proved.
 
 ## What's only tested
-- Everything on the page, including that Pass sends the wording that's on the screen, and each count and list.
+- Everything on the page, including that Pass sends the wording that's on the screen, that a new message stops the next press, and each count and list.
 - That a folder has no question twice, and turning it into rows, with their order, search and pages.
 - That the other honest calls succeed, and that the rest are refused in plain words.
 - That a conversation leaves out no message, a grid's totals, and which ten comments it shows.
 - Who may see an email address, and that joining, signing in and passwords give away no draft or question.
-- Which wordings count as the same, beyond identical ones.
+- Which wordings count as the same, beyond identical ones, and that no two topics share a name.
 - Mail, lost replies, crashes and restarts.
 - Races. With `--thorough`, each of three chosen ones runs about 200 times, with different delays and orders. So does a generated one, which src/races.tests compares with a plain model.
 
@@ -74,4 +75,4 @@ For a hosting service, run `stet release --verify --target x86_64-linux-gnu` and
 - ADMIN_EMAIL and ADMIN_PASSWORD add an admin. Use an address that's yours, since its mail can reset the password. If no admin can sign in, a new address adds another.
 - SMTP is the mail relay's HOST:PORT, and SMTP_LOGIN is user:password@HOST if it needs a login. MAIL_FROM is the sender's address, and SITE_URL is where a mail's links lead. Without them the server starts, but nobody can join or be invited. To try a built server on your own machine, set SMTP=log.
 
-Anyone can join, and nothing limits how many questions they ask. On the open internet, set `calls_per_tenant` in src/routes.stet (`stet doc OVERLOAD`).
+Anyone can join, and nothing limits how much they write, so one account can fill the server and stop everyone from saving. Until NOTES.md's first question is settled, set `anyone_may_join` to false in share/joining.stet on the open internet. `calls_per_tenant_per_second` in src/routes.stet would only slow that down.

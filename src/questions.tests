@@ -1,5 +1,5 @@
 import test_tabs { css }
-import server/scenarios { TestClient, anonymous, kill, start, wait }
+import server/scenarios { TestClient, anonymous, kill, move_clock, start, wait }
 import ./account { joined, signed_in }
 import ./main { play }
 import ./people { invited }
@@ -8,6 +8,10 @@ import ./topics { topic_id }
 // Asks a question, and returns its id.
 pub fn asked(customer: TestClient, topic: Str = "Billing", subject: Subject = "A charge") -> Text {
   customer.send(Server.questions.ask(topic_id(customer, topic), subject, "Can you help?"))
+}
+
+pub fn add_messages(customer: TestClient, id: Str, count: Int) {
+  for _ in 0..count { customer.send(Server.questions.follow_up(id, "Hello?")) }
 }
 
 pub fn having_read(question_id: Str, message_count: Int) -> Seen<Bookmark> {
@@ -85,6 +89,28 @@ test "a retired topic takes no new questions" with scenarios, test_tabs {
     signed_in("admin").send(Server.topics.set_retired(topic_id(cy, "Billing"), true))
     expect asked(cy) fails e and e.message.contains("Choose another")
     expect not cy.open_tab("/").has_text(css(".topic-choices"), "Billing")
+  })
+}
+
+test "a customer's 51st message in a day is refused" with scenarios {
+  play(() => {
+    cy = joined("cy")
+    add_messages(cy, asked(cy), 49)
+    expect asked(cy) fails e and e.kind is :invalid
+  })
+}
+
+test "a customer's 201st message on a question is refused" with scenarios {
+  set_time_limit(2m)
+  play(() => {
+    cy = joined("cy")
+    id = asked(cy)
+    for count in [49, 50, 50, 50] {
+      add_messages(cy, id, count)
+      move_clock(24h)
+    }
+
+    expect add_messages(cy, id, 1) fails e and e.kind is :invalid
   })
 }
 

@@ -10,6 +10,7 @@ import ./roles { Role }
 import ./rules/answers
 import ./rules/conversations
 import ./rules/drafts
+import ./rules/floods
 import ./rules/statuses
 
 // A form shows the message that follows each `where`.
@@ -70,6 +71,23 @@ pub QuestionIndexes is store.Indexes<Text, Private<Question>> {
 
 // Something that the customer wrote, or else the reply with this number, once it has been sent.
 pub data Message { author_id: Text, text: Wording, sent_at: Moment, reply_number: Int? = none }
+
+// These leave out replies, which count towards neither of a customer's limits.
+pub data MessageIndexes {
+  written: store.Index<(Text, Moment)>,  // by customer, and when
+  question: store.Index<Text>,
+}
+
+pub MessageIndexes is store.Indexes<(Text, Int), Private<Message>> {
+  fn add_keys(edit self, key: (Text, Int), row: Private<Message>) {
+    message = row.read_for_index(@written)
+    if message.reply_number is not none { return }
+    @written.add((row.owner, message.sent_at))
+    @question.add(key.0)
+  }
+}
+
+pub type Messages = store.Table<(Text, Int), Private<Message>, store.InMemory, MessageIndexes>
 
 pub type Comment = Text where it.char_count() <= 2_000, "Keep the comment to 2,000 characters."
 
@@ -146,7 +164,7 @@ pub type State {
   // These belong to the customer. A message's key is its question and its position there.
   pub questions: store.Table<Text, Private<Question>, store.InMemory, QuestionIndexes> =
     store.Table(),
-  pub messages: store.Table<(Text, Int), Private<Message>> = store.Table(),
+  pub messages: Messages = store.Table(),
 
   // These belong to their authors. A customer only ever gets a copy of the text, as a message.
   pub replies: store.Table<ReplyKey, Private<Reply>, store.InMemory, ReplyIndexes> = store.Table(),
@@ -332,6 +350,18 @@ pub State is saved_state.Stored {
       statuses.replies_record_what_was_read(before, after),
     )
     proved require kept_readings
+
+    kept_length = tx.keeps_rule(
+      "a question takes at most 200 of its customer's messages",
+      floods.stop_at_a_full_question(before, after),
+    )
+    proved require kept_length
+
+    // This isn't proved, since the prover can't count a range of an index.
+    tx.guard_rule(
+      "a customer writes at most 50 messages in 24 hours",
+      floods.stop_at_the_daily_allowance(before, after, tx.now),
+    )
 
     // These are proved, and never run. package.stet lets no route skip them.
     if not tx.skips_proof {

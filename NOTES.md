@@ -1,14 +1,13 @@
 # Notes
 
 ## Open questions
-Each says what the desk does today. Settle the first before it goes on the open internet.
+Each says what the desk does today.
 
-1. **Should there be a limit on how much one customer can write?** There's none, and nothing can be deleted. One account can fill the server in minutes, and then nobody can ask or reply. It can also bury the inbox, or make a conversation too long to open. A daily allowance for each customer would stop that, but could refuse a busy honest one.
-2. **May a senior move a question and then answer it?** Yes. So they can move it to a topic where they're trusted, reply unchecked, and move it back. The alternative is that whoever moves a question can't reply to it.
-3. **Should seniors be able to ask questions?** They can, and still see everyone's grids, whose totals and standings show when a draft on their question is returned. Hiding that would make the grids wrong for them, so the alternative is a separate customer's account.
-4. **What should happen to a draft that nobody may review?** That's one by the only senior, or by one of two on the other's question. It waits with no warning, and blocks other replies, until there's another senior. The alternatives are a warning, or refusing the draft.
-5. **How much does returned wording have to change?** Any change inside it will do, even an invisible one, and a trusted agent can then send it straight out. Holding every rewrite would be safer, but holding would no longer depend solely on the record.
-6. **Should a start check the rows that an earlier release saved?** It doesn't. A check would catch a bad upgrade, but the server would then refuse to start over one bad row.
+1. **May a senior move a question and then answer it?** Yes. So they can move it to a topic where they're trusted, reply unchecked, and move it back. The alternative is that whoever moves a question can't reply to it.
+2. **Should seniors be able to ask questions?** They can, and still see everyone's grids, whose totals and standings show when a draft on their question is returned. Hiding that would make the grids wrong for them, so the alternative is a separate customer's account.
+3. **What should happen to a draft that nobody may review?** That's one by the only senior, or by one of two on the other's question. It waits with no warning, and blocks other replies, until there's another senior. The alternatives are a warning, or refusing the draft.
+4. **How much does returned wording have to change?** Any change inside it will do, even an invisible one, and a trusted agent can then send it straight out. Holding every rewrite would be safer, but holding would no longer depend solely on the record.
+5. **Should a start check the rows that an earlier release saved?** It doesn't. A check would catch a bad upgrade, but the server would then refuse to start over one bad row.
 
 ## Rules that always hold
 
@@ -17,6 +16,14 @@ Each says what the desk does today. Settle the first before it goes on the open 
 - An **agent** sees and answers customers' questions. They see their own drafts, the comments on those, and their own grid.
 - A **senior** is an agent who also sees everyone's drafts and grids, and passes or returns drafts. Seniors look after the topics, move a question to another topic, and may close one.
 - An **admin** is a senior who also invites people, gives roles and disables accounts. Only admins see email addresses.
+
+### A customer's limits
+- A person may write 50 messages as a customer in any 24 hours, over all their questions and whatever their role. Asking is one message, and each stops counting exactly 24 hours after it was saved.
+- A question holds at most 200 of its customer's messages, including the first.
+- Nobody gets past either limit, even by sending at the same moment or across a restart, and a refusal depends on nothing secret.
+- A refused message saves nothing, counts for nothing and reopens nothing.
+- Replies use up neither limit, and reading and closing always work.
+- Messages from before there were limits count, and all of them stay.
 
 ### Drafts
 - A customer never sees a held or returned draft or a comment, and can't tell that there is one.
@@ -43,6 +50,7 @@ Each says what the desk does today. Settle the first before it goes on the open 
 - Nothing else changes a record. Nobody can hand out trust, not even an admin.
 
 ## Other rules
+- A message past the daily allowance is refused with how long to wait, rounded up to a minute. One past its question's limit is refused with advice to ask a new question, which wins if both apply. What was typed stays in the form.
 - A question that isn't closed is in In review while a draft is held, even if it was answered before.
 - If its latest draft was returned, it's in To answer for that draft's author and the seniors, until another reply is submitted or it's closed. Other agents aren't told, and find it where it was before the draft.
 - If the customer reopens such a question, it's in everyone's To answer, and is still marked Returned for the author and the seniors.

@@ -2,6 +2,8 @@
 
 A help desk where agents earn the right to answer alone, one topic at a time. Customers ask, agents reply, and seniors pass or return the drafts that are held. After five passes in a row in a topic, an agent's replies go straight out, apart from every fourth. A returned draft starts the count again. NOTES.md has all the rules.
 
+A person may write 50 messages as a customer in any 24 hours, and one question holds 200 of its customer's messages. Replies use up neither limit.
+
 ## Starting it
 It's written in Stet, and needs Node 22.15 or later for these commands.
 
@@ -20,6 +22,7 @@ For every change that the server can make:
 - Only a senior other than its author reviews a draft, only once, and without changing a word. A return has a comment.
 - Nobody sends wording straight out that they can see was returned on that question.
 - A customer changes only their own questions.
+- No question takes a message from its customer once it has 200 of theirs.
 - A customer's message leaves their question waiting. It becomes answered just when a reply goes out that was worded after all its messages, and only its customer or a senior closes it. Since moves only with the status.
 - So a customer's message that no reply has answered keeps its question in To answer or In review until it's closed, for every agent who may handle it.
 
@@ -27,7 +30,7 @@ And also:
 - After any history of submissions, passes and returns, a record lets a reply go straight out just when the brief says so.
 - When Pass succeeds, any message that it adds has the wording that the reviewer's page sent with it.
 - Replying, rewording and closing succeed only if the page says that it has shown every message. The same rule for passing and returning is only tested.
-- Asking under an open topic isn't refused, and nor is adding to your own question.
+- Asking under an open topic is refused just when the daily allowance is found to be used up. So is adding to your own question, unless it has 200 of your messages, when it's always refused. Working out the allowance is only tested.
 - A customer's list has just their own questions, and a conversation has only that question's messages. Reading, adding to or closing someone else's question is refused exactly as if it didn't exist.
 - The inbox, tickets, replies, reviews, triage and an agent's grid all refuse a customer, in the same words whatever is saved.
 - A customer's list, conversations, profile and topics are the same whatever the drafts, comments, records and assignees are. So are the results and refusals of asking, following up and closing, and the questions and messages that those save.
@@ -45,11 +48,14 @@ And also:
 - Nothing says that a held draft has anyone who may review it, or stops a senior from moving a question to a topic where they're trusted. NOTES.md asks about both.
 
 ## What's checked at run time
-Only an admin can set someone else's name. That's checked on every change, and isn't proved.
+These are checked on every change, and aren't proved:
+- Only an admin can set someone else's name.
+- A customer writes at most 50 messages in any 24 hours.
 
 ## What's only tested
 - Everything on the page, including that Pass sends the wording that's on the screen, that a new message stops the next press, and each count and list.
 - That a folder has no question twice, and turning it into rows, with their order, search and pages.
+- Which messages count towards the daily allowance, and how long a refusal says to wait. src/rules/floods.tests compares both with a plain list.
 - That the other honest calls succeed, and that the rest are refused in plain words.
 - That a conversation leaves out no message, a grid's totals, and which ten comments it shows.
 - Who may see an email address, and that joining, signing in and passwords give away no draft or question.
@@ -60,6 +66,7 @@ Only an admin can set someone else's name. That's checked on every change, and i
 ## Where things are
 - share/trust.stet is the rule for earning trust. Start there.
 - src/state.stet has the saved data and names its rules, which are in src/rules/. src/access.stet says who may see what. src/secrecy.stet proves that drafts stay hidden, and src/privacy.stet that customers are kept apart.
+- src/allowance.stet has a customer's limits.
 - src/filing.stet says which folder of the inbox each question belongs in, and src/inbox.stet is proved against it.
 - The other files in src/ export what the screens in site/src/ call.
 
@@ -75,4 +82,4 @@ For a hosting service, run `stet release --verify --target x86_64-linux-gnu` and
 - ADMIN_EMAIL and ADMIN_PASSWORD add an admin. Use an address that's yours, since its mail can reset the password. If no admin can sign in, a new address adds another.
 - SMTP is the mail relay's HOST:PORT, and SMTP_LOGIN is user:password@HOST if it needs a login. MAIL_FROM is the sender's address, and SITE_URL is where a mail's links lead. Without them the server starts, but nobody can join or be invited. To try a built server on your own machine, set SMTP=log.
 
-Anyone can join, and nothing limits how much they write, so one account can fill the server and stop everyone from saving. Until NOTES.md's first question is settled, set `anyone_may_join` to false in share/joining.stet on the open internet. `calls_per_tenant_per_second` in src/routes.stet would only slow that down.
+Anyone can join, and the limits on writing are for each account, so they don't stop someone with many accounts from filling the server. If that's a risk, set `anyone_may_join` to false in share/joining.stet.

@@ -3,6 +3,7 @@ import calls { Seen }
 import server/backend { Tx, User }
 import server/private_rows { Private }
 import ./access
+import ./allowance
 import ./conversation { Bookmark, Line }
 import ./rules/inside
 import ./state { Message, Question, State }
@@ -85,25 +86,47 @@ export mutation ask(
   subject: Subject,
   text: Wording,
 ) -> Text {
-  claim succeeds == ((old db).topics.row(topic_id)?.is_retired == false)
+  claim succeeds
+    == ((old db).topics.row(topic_id)?.is_retired == false
+      and allowance.time_to_wait((old db).messages, user.id, tx.now) is none)
 
   // secrecy.stet can't compare two runs' ids, so this says that nothing is hidden in one.
   claim if succeeds { last Tx.new_id(_) returned drawn and result == drawn }
 
   access.check_topic_is_open(db, topic_id)
+  allowance.check_daily(db.messages, user.id, tx.now)
   id = tx.new_id()
   question = Question { customer_id: user.id, topic_id, subject, since: tx.now }
   db.questions.insert(id, Private(user.id, question))
   conversation.append(edit db, id, question, Message { author_id: user.id, text, sent_at: tx.now })
+
+  // The proof of `State.rules` needs to be told what was saved.
+  prove inside.question_at(db, id) == Question { ..question, message_count: 1 }
+  prove inside.message_at(db, (id, 0)) == Message { author_id: user.id, text, sent_at: tx.now }
   id
 }
 
 // This also reopens a question that was closed.
 export mutation follow_up(user: User, edit db: State, edit tx: Tx, id: Text, text: Wording) {
-  claim succeeds == ((old db).questions.row(id)?.owner == user.id)
+  claim succeeds
+    == ((old db).questions.row(id)?.owner == user.id
+      and allowance.written_on((old db).messages, id).size < 200
+      and allowance.time_to_wait((old db).messages, user.id, tx.now) is none)
 
   question = access.own_question(db, user, id).with_status(:waiting, tx.now)
+
+  // Waiting wouldn't make room in a full question, so that refusal comes first.
+  allowance.check_room(db.messages, id)
+  allowance.check_daily(db.messages, user.id, tx.now)
   conversation.append(edit db, id, question, Message { author_id: user.id, text, sent_at: tx.now })
+
+  // The proof of `State.rules` needs to be told what was saved.
+  prove inside.question_at(old db, id)?.with_status(:waiting, tx.now) == question
+  prove inside.question_at(db, id) is some(saved)
+    and saved.message_count == question.message_count + 1
+    and Question { ..saved, message_count: question.message_count } == question
+  prove inside.message_at(db, (id, question.message_count))
+    == Message { author_id: user.id, text, sent_at: tx.now }
 }
 
 export mutation close(user: User, edit db: State, edit tx: Tx, seen: Seen<Bookmark>) {

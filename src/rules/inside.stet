@@ -7,6 +7,6 @@ pub fn question_at(db: State, id: Str) -> Question? { open(try db.questions.get(
 pub fn message_at(db: State, key: (Text, Int)) -> Message? { open(try db.messages.get(key)) }
 pub fn reply_at(db: State, key: ReplyKey) -> Reply? { open(try db.replies.get(key)) }
 
-fn open<T: Copy + Owned>(row: Private<T>) -> T? {
+pub fn open<T: Copy + Owned>(row: Private<T>) -> T? {
   copy try row.read(private_rows.read_as(row.owner))
 }

@@ -1,5 +1,5 @@
 import server/scenarios { TestClient }
-import ./account { joined }
+import ./account { joined, signed_in }
 import ./main { play }
 import ./people { invited }
 import ./questions { asked, having_read, replies_seen, status_seen }
@@ -43,6 +43,15 @@ test "a reply is refused if the customer has since written or closed the questio
     cy.send(Server.questions.close(having_read(closed, 1)))
     expect submitted(ann, added_to) fails e and e.message.contains("a new message")
     expect submitted(ann, closed) fails e and e.message == "This question has been closed."
+  })
+}
+
+test "the only senior's draft doesn't block the question" with scenarios {
+  play(() => {
+    (cy, ann, admin) = (joined("cy"), invited("ann", :agent).0, signed_in("admin"))
+    id = asked(cy)
+    expect submitted(admin, id) fails e and e.message.contains("add another senior")
+    expect submitted(ann, id) is :review
   })
 }
 

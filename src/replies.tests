@@ -1,11 +1,12 @@
 import server/scenarios { TestClient }
 import ./account { joined, signed_in }
 import ./main { play }
-import ./people { invited }
+import ./people { id_of, invited }
 import ./questions { asked, having_read, replies_seen, status_seen }
 import ./races { Delay, race }
 import ./reviews { cast, earn_passes, pass_draft, reading, return_draft }
 import ./roles { Role }
+import ./tickets
 import ./triage
 
 // Replies to a question that has only its first message.
@@ -158,5 +159,52 @@ test "a colleague's returned wording is refused only to someone who can see it" 
     }
 
     expect submitted(bo, asked(cy), "No.") is :straight_out
+  })
+}
+
+// ## Every kind of desk
+
+type Account = active | not_accepted | disabled
+
+// The admin and Ann work at the desk, and Sam may or may not.
+data Roster { anns_role: Role, sams_role: Role, sams_account: Account }
+
+type Asker = cy | admin | ann | sam
+
+test "a draft is taken just when someone can then find it and pass it" (
+  roster: Roster,
+  asker: Asker,
+) with scenarios {
+  set_time_limit(5m)
+  play(() => {
+    (admin, ann) = (signed_in("admin"), invited("ann", roster.anns_role).0)
+    if roster.sams_account is :not_accepted {
+      admin.send(Server.people.invite("sam", "sam@example.com", roster.sams_role))
+    } else {
+      _ = invited("sam", roster.sams_role)
+    }
+
+    is_cy = asker is :cy or (asker is :sam and roster.sams_account is :not_accepted)
+    customer = if is_cy { joined("cy") } else { signed_in(asker.name) }
+    customers_name: Str = if is_cy { "cy" } else { asker.name }
+    ids = [asked(customer), asked(customer), asked(customer)]
+    var staff = [("admin", Role.admin, copy admin), ("ann", roster.anns_role, ann)].list()
+    match roster.sams_account {
+      :active => staff.push(("sam", roster.sams_role, signed_in("sam")))
+      :disabled => admin.send(Server.people.set_disabled(id_of(admin, "sam"), true))
+      :not_accepted => {}
+    }
+
+    staff.retain(((name, role, _)) => role is not :customer and name != customers_name)
+    for i, (name, _, author) in staff {
+      reviewers = staff.filter(((other, role, _)) => other != name and role is not :agent)
+      if reviewers.first() is some((_, _, reviewer)) {
+        expect submitted(author, ids[i]) is :review
+        pass_draft(reviewer, ids[i])
+      } else {
+        expect submitted(author, ids[i]) fails e and e.message.contains("add another senior")
+        expect author.send(Server.tickets.open(ids[i])).summary.stage is :needs_reply
+      }
+    }
   })
 }

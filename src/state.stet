@@ -366,6 +366,7 @@ pub State is saved_state.Stored {
     // These are proved, and never run. package.stet lets no route skip them.
     if not tx.skips_proof {
       proved require drafts.returned_wording_stays_in(before, after, is_senior)
+      proved require drafts.start_with_a_reviewer(before, after, tx.members)
       proved require answers.nothing_is_newly_overlooked(before, after)
     }
   }

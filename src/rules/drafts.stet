@@ -1,5 +1,7 @@
 // The rules about replies and records. `State.rules` holds every change to them.
+import server/members { Members }
 import ../../share/trust { Event }
+import ../roles { Role }
 import ../state { Record, Reply, ReplyKey, State, is_same_wording }
 import ./inside { question_at, reply_at }
 
@@ -57,6 +59,23 @@ pub spec fn saw_returned(
   draft = reply_at(db, key) else return false
   can_see = is_senior or db.replies.row(key)?.owner == agent_id
   can_see and draft.outcome is :returned(_) and is_same_wording(draft.text, text)
+}
+
+pub spec fn start_with_a_reviewer(before: State, after: State, accounts: Members) -> Bool {
+  every key: ReplyKey {
+    if before.replies.row(key) is none and reply_at(after, key)?.outcome == :held {
+      any id: Text { could_review(after, accounts, key, id) }
+    }
+  }
+}
+
+spec fn could_review(db: State, accounts: Members, key: ReplyKey, id: Text) -> Bool {
+  member = accounts.get(id) else return false
+  member.role >= Role.senior.rank()
+    and not member.invited
+    and not member.disabled
+    and db.replies.row(key)?.owner != id
+    and db.questions.row(key.0)?.owner != id
 }
 
 // A review can't touch the wording, and a rewording can't touch the outcome.

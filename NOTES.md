@@ -5,9 +5,8 @@ Each says what the desk does today.
 
 1. **May a senior move a question and then answer it?** Yes. So they can move it to a topic where they're trusted, reply unchecked, and move it back. The alternative is that whoever moves a question can't reply to it.
 2. **Should seniors be able to ask questions?** They can, and still see everyone's grids, whose totals and standings show when a draft on their question is returned. Hiding that would make the grids wrong for them, so the alternative is a separate customer's account.
-3. **What should happen to a draft that nobody may review?** That's one by the only senior, or by one of two on the other's question. It waits with no warning, and blocks other replies, until there's another senior. The alternatives are a warning, or refusing the draft.
-4. **How much does returned wording have to change?** Any change inside it will do, even an invisible one, and a trusted agent can then send it straight out. Holding every rewrite would be safer, but holding would no longer depend solely on the record.
-5. **Should a start check the rows that an earlier release saved?** It doesn't. A check would catch a bad upgrade, but the server would then refuse to start over one bad row.
+3. **How much does returned wording have to change?** Any change inside it will do, even an invisible one, and a trusted agent can then send it straight out. Holding every rewrite would be safer, but holding would no longer depend solely on the record.
+4. **Should a start check the rows that an earlier release saved?** It doesn't. A check would catch a bad upgrade, but the server would then refuse to start over one bad row.
 
 ## Rules that always hold
 
@@ -30,6 +29,9 @@ Each says what the desk does today.
 - A comment is private to the draft's author and the seniors. Other agents don't see it.
 - A reviewer can pass only the exact wording that they read, and that's what the customer gets.
 - Only a senior reviews a draft, and never their own. A draft is reviewed once, and isn't returned without a comment.
+- A draft's possible reviewers are the seniors and admins who have accepted their invitation, aren't disabled, didn't write it and didn't ask the question.
+- A reply that would be held, even as a spot check, is refused if it would have no possible reviewer. That changes no record, and doesn't take the question on.
+- Lacking a reviewer never sends a draft out, and doesn't stop a reply that would go straight out.
 - Only its author can reword a draft, and only while it's held.
 - A held draft can't be withdrawn, and nobody can send another reply past it, so a check can't be dodged.
 - What's been said in a conversation is never changed or removed.

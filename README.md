@@ -19,6 +19,7 @@ For every change that the server can make:
 - Each submission, pass and return is counted once in that record, and nothing else changes it.
 - A message is either the customer's own, or the exact text of a reply that has just been passed or sent straight out. Every such reply becomes a message, and no message is changed or removed.
 - Holding, rewording or returning a draft changes nothing in any conversation, and no other reply overtakes a held one.
+- A draft is accepted only if someone could then review it: a senior or an admin who has accepted their invitation, isn't disabled, didn't write it and didn't ask the question.
 - Only a senior other than its author reviews a draft, only once, and without changing a word. A return has a comment.
 - Nobody sends wording straight out that they can see was returned on that question.
 - A customer changes only their own questions.
@@ -45,7 +46,8 @@ And also:
 - The proofs about what a customer can reach or tell cover the calls that src/privacy.stet and src/secrecy.stet list. A new call has to be added there.
 - A saved message has its reply's number, which shows how many drafts came before it. No line of a conversation shows that number, but that it leaks in no other way is only tested.
 - A senior who asks a question can still tell from the grids when a draft on it is returned.
-- Nothing says that a held draft has anyone who may review it, or stops a senior from moving a question to a topic where they're trusted. NOTES.md asks about both.
+- Nothing stops a senior from moving a question to a topic where they're trusted. NOTES.md asks about that.
+- A draft can lose its last reviewer while it waits, as after a demotion. It then stays held until it has another.
 
 ## What's checked at run time
 These are checked on every change, and aren't proved:
@@ -56,6 +58,7 @@ These are checked on every change, and aren't proved:
 - Everything on the page, including that Pass sends the wording that's on the screen, that a new message stops the next press, and each count and list.
 - That a folder has no question twice, and turning it into rows, with their order, search and pages.
 - Which messages count towards the daily allowance, and how long a refusal says to wait. src/rules/floods.tests compares both with a plain list.
+- That a draft which does have a reviewer isn't refused.
 - That the other honest calls succeed, and that the rest are refused in plain words.
 - That a conversation leaves out no message, a grid's totals, and which ten comments it shows.
 - Who may see an email address, and that joining, signing in and passwords give away no draft or question.

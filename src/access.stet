@@ -2,6 +2,7 @@
 // test the user themselves.
 import calls
 import server/backend { User }
+import server/members { Member, Members }
 import server/private_rows { Private }
 import ./account
 import ./roles { Role }
@@ -162,6 +163,24 @@ pub fn reviewable_keys(db: State, user: User) -> List<ReplyKey> {
 
 pub fn may_review(db: State, user: User, key: ReplyKey) -> Bool {
   is_senior(user) and read_reply(db, user, key) is some(found) and found.agent_id != user.id
+}
+
+// Whether anyone could review a draft by this author, on a question of this customer's.
+pub fn has_reviewer(db: State, accounts: Members, author_id: Str, customer_id: Str) -> Bool {
+  // Every account has a name. Listing the accounts would copy them all, but this usually stops at
+  // the first, who is an admin.
+  for row in db.names.all() {
+    id = row.key()
+    if id != author_id and id != customer_id and accounts.get(id) is some(member) {
+      if is_active_senior(member) { return true }
+    }
+  }
+
+  false
+}
+
+fn is_active_senior(member: Member) -> Bool {
+  member.role >= Role.senior.rank() and not member.invited and not member.disabled
 }
 
 // ## Records

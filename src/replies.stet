@@ -12,6 +12,8 @@ import ./rules/drafts
 import ./rules/inside
 import ./state { Reply, ReplyKey, State, Wording }
 
+const no_reviewer = "Nobody can review this reply. An admin has to add another senior."
+
 // The agent can't choose whether this is held. The result tells them what became of it.
 export mutation submit(
   user: User,
@@ -35,7 +37,12 @@ export mutation submit(
   db.assignees.put(id, user.id)
 
   route = db.standing(user.id, question.topic_id).route()
-  if route is :straight_out { check_not_returned(db, user, id, text) }
+  if route is :straight_out {
+    check_not_returned(db, user, id, text)
+  } else if not access.has_reviewer(db, tx.members, user.id, question.customer_id) {
+    fail calls.invalid(no_reviewer)
+  }
+
   reply = Reply {
     agent_id: user.id,
     topic_id: question.topic_id,

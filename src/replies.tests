@@ -1,9 +1,10 @@
-import server/scenarios { TestClient }
-import ./account { joined, signed_in }
+import server/scenarios { TestClient, anonymous, checkpoint }
+import ./account { joined, mailed_code, signed_in }
 import ./main { play }
 import ./people { id_of, invited }
 import ./questions { asked, having_read, replies_seen, status_seen }
 import ./races { Delay, race }
+import ./reset
 import ./reviews { cast, earn_passes, pass_draft, reading, return_draft }
 import ./roles { Role }
 import ./tickets
@@ -159,6 +160,53 @@ test "a colleague's returned wording is refused only to someone who can see it" 
     }
 
     expect submitted(bo, asked(cy), "No.") is :straight_out
+  })
+}
+
+test "a senior counts as a reviewer once they've accepted, and not on their own question"
+    with scenarios {
+  play(() => {
+    (cy, ann, admin) = (joined("cy"), invited("ann", :agent).0, signed_in("admin"))
+    (id, since) = (asked(cy), checkpoint())
+    admin.send(Server.people.invite("sam", "sam@example.com", :senior))
+    expect submitted(admin, id) fails e and e.message == no_reviewer
+    anonymous().send(Server.reset.set_password(mailed_code("sam", since), "a-password"))
+    expect submitted(admin, id) is :review
+
+    sams_id = asked(signed_in("sam"))
+    expect submitted(admin, sams_id) fails e and e.message == no_reviewer
+    expect submitted(ann, sams_id) is :review
+  })
+}
+
+test "with no reviewer, a trusted agent's replies go out until a spot check is due" with scenarios {
+  play(() => {
+    (cy, admin, (sam, sam_id)) = (joined("cy"), signed_in("admin"), invited("sam", :senior))
+    earn_passes(cy, admin, sam, 5)
+    admin.send(Server.people.set_role(sam_id, :agent))
+    for _ in 0..3 { expect submitted(admin, asked(cy)) is :straight_out }
+    id = asked(cy)
+    for _ in 0..5 {
+      expect submitted(admin, id) fails e and e.message == no_reviewer
+    }
+
+    admin.send(Server.people.set_role(sam_id, :senior))
+    expect submitted(admin, id) is :spot_check
+    expect replies_seen(cy, id).is_empty()
+  })
+}
+
+test "a reply that races its only reviewer's demotion is held or refused, and never sent" (
+  delays: [Delay; 2],
+) with scenarios {
+  play(() => {
+    (cy, admin, (_, sam_id)) = (joined("cy"), signed_in("admin"), invited("sam", :senior))
+    id = asked(cy)
+    replying = admin.new_call(Server.replies.submit(having_read(id, 1), "Of course."))
+    answers = race([replying, admin.new_call(Server.people.set_role(sam_id, :agent))], delays)
+    is_held = admin.send(Server.tickets.open(id)).held is not none
+    expect if is_held { answers[0].status() == 200 } else { answers[0].contains(no_reviewer) }
+    expect answers[1].status() == 200 and replies_seen(cy, id).is_empty()
   })
 }
 

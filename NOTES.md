@@ -60,6 +60,8 @@ Each says what the desk does today.
 - Since is when the customer's status last changed, so a draft doesn't move it. To answer, Mine and In review have the earliest first, and the other folders the latest.
 - Replying to a question takes it on. Another agent has to take it over before they can reply, which any agent may do.
 - Replying, rewording, reviewing and closing are refused once if someone else has added a message since the person opened that screen. A pass adds one, even for the draft's author.
+- If an agent's reply would be refused for lack of a reviewer, the reply form warns that an admin has to add another senior. So does the refusal, and what was typed stays.
+- A held draft that has lost its last reviewer stays held, and can still be reworded. Its ticket gives the same warning to those who may read the draft, until it has one.
 - A reworded draft stays held and keeps its place in the queue. So does a draft whose author earns trust while it waits.
 - A draft counts in the topic that it was submitted under, even if its question is then moved.
 - A trusted agent can't send wording straight out that they can see was returned on that question. They have to change it first, and spaces or invisible characters at either end aren't a change.

@@ -33,7 +33,7 @@ And also:
 - Replying, rewording and closing succeed only if the page says that it has shown every message. The same rule for passing and returning is only tested.
 - Asking under an open topic is refused just when the daily allowance is found to be used up. So is adding to your own question, unless it has 200 of your messages, when it's always refused. Working out the allowance is only tested.
 - A customer's list has just their own questions, and a conversation has only that question's messages. Reading, adding to or closing someone else's question is refused exactly as if it didn't exist.
-- The inbox, tickets, replies, reviews, triage and an agent's grid all refuse a customer, in the same words whatever is saved.
+- The inbox, tickets and their warnings, replies, reviews, triage and an agent's grid all refuse a customer, in the same words whatever is saved.
 - A customer's list, conversations, profile and topics are the same whatever the drafts, comments, records and assignees are. So are the results and refusals of asking, following up and closing, and the questions and messages that those save.
 - A grid goes only to its agent and the seniors, and the team's only to seniors. A comment in a grid is on the viewer's own draft, unless they're a senior, and is never on a question that they asked.
 - Each question that an agent may handle is in exactly one of To answer, In review, Answered and Closed. Those folders and Mine have just the questions that NOTES.md says, and their counts are their sizes.
@@ -58,7 +58,7 @@ These are checked on every change, and aren't proved:
 - Everything on the page, including that Pass sends the wording that's on the screen, that a new message stops the next press, and each count and list.
 - That a folder has no question twice, and turning it into rows, with their order, search and pages.
 - Which messages count towards the daily allowance, and how long a refusal says to wait. src/rules/floods.tests compares both with a plain list.
-- That a draft which does have a reviewer isn't refused.
+- That a draft which does have a reviewer isn't refused, and which agents are warned that there's none.
 - That the other honest calls succeed, and that the rest are refused in plain words.
 - That a conversation leaves out no message, a grid's totals, and which ten comments it shows.
 - Who may see an email address, and that joining, signing in and passwords give away no draft or question.

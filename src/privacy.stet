@@ -59,6 +59,7 @@ pub type DeskCall =
   | queue
   | grid(agent_id: Text?)
   | submit(Seen<Bookmark>, Wording)
+  | warning(id: Text)
   | reword(Seen<Bookmark>, Int, Edit<Wording>)
   | pass(Seen<Reading>, Comment)
   | send_back(Seen<Reading>, Comment)
@@ -90,6 +91,7 @@ fn call_desk(edit db: State, edit tx: Tx, user: User, call: DeskCall) {
     :queue => _ = reviews.queue(user, db)
     :grid(agent_id) => _ = grids.of_agent(user, db, agent_id)
     :submit(seen, text) => _ = replies.submit(user, edit db, edit tx, seen, text)
+    :warning(id) => _ = replies.warning(user, id)
     :reword(seen, number, change) => _ = replies.reword(user, edit db, seen, number, change)
     :pass(seen, comment) => reviews.pass(user, edit db, edit tx, seen, comment)
     :send_back(seen, comment) => reviews.send_back(user, edit db, edit tx, seen, comment)

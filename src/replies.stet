@@ -1,6 +1,7 @@
 // Writing replies.
 import calls { Edit, Seen }
 import server/backend { Tx, User }
+import server/members { Members }
 import server/private_rows { Private }
 import ../share/trust { Route }
 import ./access
@@ -10,7 +11,7 @@ import ./reviews
 import ./rules/answers
 import ./rules/drafts
 import ./rules/inside
-import ./state { Reply, ReplyKey, State, Wording }
+import ./state { database, Reply, ReplyKey, State, Wording }
 
 const no_reviewer = "Nobody can review this reply. An admin has to add another senior."
 
@@ -93,6 +94,24 @@ fn was_returned(db: State, user: User, key: ReplyKey, text: Str) -> Bool {
 
   earlier = access.read_reply(db, user, key) else return false
   earlier.outcome is :returned(_) and state.is_same_wording(earlier.text, text)
+}
+
+// Warns if the held draft has no reviewer, or else if the user's next reply would have none. This
+// isn't part of the ticket, since a query that takes `db` can't read the accounts.
+export query warning(user: User, id: Text) -> Text? {
+  if lacks_reviewer(database.state(), database.members(), user, id) { no_reviewer } else { none }
+}
+
+fn lacks_reviewer(db: State, accounts: Members, user: User, id: Str) -> Bool {
+  question = access.desk_question(db, user, id)
+  if access.has_held_draft(db, user, id) {
+    draft = access.read_reply(db, user, db.latest_reply_key(id)) else return false
+    return not access.has_reviewer(db, accounts, draft.agent_id, question.customer_id)
+  }
+
+  question.status is not :closed
+    and db.standing(user.id, question.topic_id).route() is not :straight_out
+    and not access.has_reviewer(db, accounts, user.id, question.customer_id)
 }
 
 // A reworded draft stays held, keeps its place in the queue, and isn't counted again.

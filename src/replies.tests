@@ -184,8 +184,10 @@ test "with no reviewer, a trusted agent's replies go out until a spot check is d
     (cy, admin, (sam, sam_id)) = (joined("cy"), signed_in("admin"), invited("sam", :senior))
     earn_passes(cy, admin, sam, 5)
     admin.send(Server.people.set_role(sam_id, :agent))
-    for _ in 0..3 { expect submitted(admin, asked(cy)) is :straight_out }
     id = asked(cy)
+    expect admin.send(Server.replies.warning(id)) is none
+    for _ in 0..3 { expect submitted(admin, asked(cy)) is :straight_out }
+    expect admin.send(Server.replies.warning(id)) == no_reviewer
     for _ in 0..5 {
       expect submitted(admin, id) fails e and e.message == no_reviewer
     }
@@ -246,6 +248,7 @@ test "a draft is taken just when someone can then find it and pass it" (
     staff.retain(((name, role, _)) => role is not :customer and name != customers_name)
     for i, (name, _, author) in staff {
       reviewers = staff.filter(((other, role, _)) => other != name and role is not :agent)
+      expect (author.send(Server.replies.warning(ids[i])) is not none) == reviewers.is_empty()
       if reviewers.first() is some((_, _, reviewer)) {
         expect submitted(author, ids[i]) is :review
         pass_draft(reviewer, ids[i])

@@ -1,8 +1,10 @@
 import test_tabs { css }
 import server/scenarios { becomes_true, wait }
+import ./account { joined, signed_in }
+import ./grids
 import ./main { play }
 import ./people { invited }
-import ./questions { asked, replies_seen, status_seen }
+import ./questions { asked, having_read, replies_seen, status_seen }
 import ./replies { submitted }
 import ./reviews { cast, earn_passes, pass_draft, return_draft }
 
@@ -141,5 +143,71 @@ test "an agent's own reply doesn't stop their next one" with scenarios, test_tab
     }
 
     expect replies_seen(cy, id) == ["I'll look.", "Done."]
+  })
+}
+
+const warning = "Nobody can review this reply. An admin has to add another senior."
+
+test "the only senior is warned before they type, and their reply changes nothing"
+    with scenarios, test_tabs {
+  set_time_limit(2m)
+  play(() => {
+    (cy, ann, admin) = (joined("cy"), invited("ann", :agent).0, signed_in("admin"))
+    id = asked(cy)
+    grid = admin.send(Server.grids.of_agent(none))
+    tab = admin.open_tab("/inbox/{id}")
+    expect tab.texts(css("form .warning")) == [warning]
+    tab.type("Your reply", "Done.")
+    tab.click("Submit for review")
+    expect tab.texts(css("form [role=alert]")) == [warning] and tab.value("Your reply") == "Done."
+    expect tab.is_visible("Needs a reply") and tab.is_visible("Nobody has this yet")
+    expect tab.is_visible("Inbox 1") and admin.send(Server.grids.of_agent(none)) == grid
+
+    expect not ann.open_tab("/inbox/{id}").is_visible(warning)
+    expect submitted(ann, id) is :review
+    expect becomes_true(
+      5s,
+      () => tab.count(css(".held")) == 1 and tab.count(css(".held .alert")) == 0,
+    )
+    pass_draft(admin, id)
+    expect replies_seen(cy, id) == ["Of course."]
+  })
+}
+
+test "a draft that loses its reviewer stays held, and only those who may read it are warned"
+    with scenarios, test_tabs {
+  set_time_limit(2m)
+  play(() => {
+    (cy, ann, admin) = (joined("cy"), invited("ann", :agent).0, signed_in("admin"))
+    (id, (_, sam_id)) = (asked(cy), invited("sam", :senior))
+    _ = submitted(admin, id)
+    (tab, thread) = (admin.open_tab("/inbox/{id}"), cy.send(Server.questions.thread(id)))
+    expect not tab.is_visible(warning)
+
+    admin.send(Server.people.set_disabled(sam_id, true))
+    expect becomes_true(5s, () => tab.is_visible(warning))
+    expect tab.texts(css(".held .wording")) == ["Of course."]
+    anns_tab = ann.open_tab("/inbox/{id}")
+    expect anns_tab.texts(css(".alert")) == ["A colleague's draft is waiting for review."]
+    expect anns_tab.texts(css(".wording")) == ["Can you help?"]
+    expect cy.send(Server.questions.thread(id)) == thread
+
+    admin.send(Server.people.set_disabled(sam_id, false))
+    expect becomes_true(5s, () => not tab.is_visible(warning))
+    pass_draft(signed_in("sam"), id)
+    expect replies_seen(cy, id) == ["Of course."]
+  })
+}
+
+test "a closed question has a warning only while a draft is held" with scenarios, test_tabs {
+  set_time_limit(2m)
+  play(() => {
+    (cy, admin, (_, sam_id)) = (joined("cy"), signed_in("admin"), invited("sam", :senior))
+    (with_draft, without) = (asked(cy), asked(cy))
+    _ = submitted(admin, with_draft)
+    admin.send(Server.people.set_role(sam_id, :agent))
+    for id in [with_draft, without] { cy.send(Server.questions.close(having_read(id, 1))) }
+    expect admin.open_tab("/inbox/{with_draft}").is_visible(warning)
+    expect not admin.open_tab("/inbox/{without}").is_visible(warning)
   })
 }

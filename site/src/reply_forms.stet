@@ -25,7 +25,7 @@ table receipt(route: Route) -> Str {
 }
 
 // This stays when a colleague gets there first, so that what's been typed isn't lost.
-pub view ReplyForm(ticket: Ticket, seen: Seen<Bookmark>) {
+pub view ReplyForm(ticket: Ticket, warning: Text?, seen: Seen<Bookmark>) {
   live route = ticket.my_standing.route()
   live obstacle = obstacle_to_replying(ticket)
 
@@ -39,6 +39,7 @@ pub view ReplyForm(ticket: Ticket, seen: Seen<Bookmark>) {
     }
   >
     if @obstacle is some(reason) { <p class="alert warning">{reason}</p> }
+    if warning is some(text) { <p class="alert warning">{text}</p> }
     <div>
       <label>
         "Your reply"
@@ -46,7 +47,7 @@ pub view ReplyForm(ticket: Ticket, seen: Seen<Bookmark>) {
       </label>
     </div>
     <div class="row">
-      <small class="muted">{forecast(@route)}</small>
+      if warning is none { <small class="muted">{forecast(@route)}</small> }
       <button
         class="primary end"
         class.send={@route is :straight_out}
@@ -69,11 +70,12 @@ fn obstacle_to_replying(ticket: Ticket) -> Text? {
 }
 
 // Whoever may read a held draft either wrote it, or may review it.
-pub view HeldCard(held: HeldDraft, seen: Seen<Bookmark>) {
+pub view HeldCard(held: HeldDraft, warning: Text?, seen: Seen<Bookmark>) {
   var is_editing = false
 
   <div class="message draft held" tabindex="-1">
     <Byline author={held.agent} at={held.submitted_at}><HeldBadge route={held.route}/></Byline>
+    if warning is some(text) { <p class="alert warning">{text}</p> }
     if @is_editing {
       <RewordForm reading={held.reading} seen={seen} on.close={@is_editing = false}/>
     } else {

@@ -1,6 +1,7 @@
 // One question, as the desk sees it.
 import calls
 import icons { Icon }
+import ../../src/replies
 import ../../src/tickets { Entry, ReturnedDraft }
 import ./badges { StageBadge }
 import ./message_parts { Byline, MessageCard, VerdictNote }
@@ -10,6 +11,7 @@ import ./ticket_sidebar { TicketSidebar }
 
 view TicketScreen(id: Text) at "/inbox/{id}" in Shell {
   live ticket = await Server.tickets.open(id)
+  live warning = await Server.replies.warning(id)
   live summary = @ticket.summary
 
   // The forms come and go, so a decision in one of them would miss a message from before it opened.
@@ -28,11 +30,11 @@ view TicketScreen(id: Text) at "/inbox/{id}" in Shell {
       <div class="stack">
         <Timeline entries={@ticket.entries}/>
         if @ticket.held is some(held) {
-          <HeldCard held={held} seen={@decision.seen} key={held.reading.number}/>
+          <HeldCard held={held} warning={@warning} seen={@decision.seen} key={held.reading.number}/>
         } else if @summary.stage is :closed {
           <p class="empty">"This question is closed. It reopens if the customer writes again."</p>
         } else {
-          <ReplyForm ticket={@ticket} seen={@decision.seen}/>
+          <ReplyForm ticket={@ticket} warning={@warning} seen={@decision.seen}/>
         }
       </div>
       <TicketSidebar ticket={@ticket} seen={@decision.seen}/>

@@ -141,6 +141,29 @@ test "returned wording doesn't go straight out once its author has earned trust"
   })
 }
 
+test "returned wording doesn't go straight out with a change that nobody can see" with scenarios {
+  play(() => {
+    (cy, ann, sam) = cast()
+    id = asked(cy)
+    _ = submitted(ann, id, "We never give refunds.")
+    return_draft(sam, id)
+    earn_passes(cy, ann, sam, 5)
+    lookalikes: List<Wording> = [
+      "We never\u{200b} give refunds.",
+      "We never give re\u{ad}funds.",
+      "We never  give refunds.",
+      "We never\ngive refunds.",
+    ]
+    for text in lookalikes {
+      expect submitted(ann, id, text) fails e and e.message.contains("That wording was returned")
+      expect ann.send(Server.tickets.open(id)).my_standing is :trusted(0)
+    }
+
+    expect submitted(ann, id, "We rarely  give refunds.") is :straight_out
+    expect replies_seen(cy, id) == ["We rarely  give refunds."]
+  })
+}
+
 test "a colleague's returned wording is refused only to someone who can see it" with scenarios {
   role = each(Role.agent, Role.senior)
   play(() => {

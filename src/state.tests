@@ -121,3 +121,62 @@ test is_same_wording {
   "no.", "No."                        => false
   "No. Sorry.", "No.\n\nSorry."       => false
 }
+
+// Ways to spell the gap between two words, and what may come before or after any character.
+table Gap    | text: Str {
+  space      | " "
+  doubled    | "  "
+  tab        | "\t"
+  line_break | "\r\n"
+  no_break   | "\u{a0}"
+  wide       | "\u{3000}"
+  with_mark  | " \u{200e} "
+}
+
+table Filler  | text: Str {
+  nothing     | ""
+  zero_width  | "\u{200b}"
+  soft_hyphen | "\u{ad}"
+  joiner      | "\u{2060}"
+  order_mark  | "\u{feff}"
+  selector    | "\u{fe0f}"
+  tag         | "\u{e0041}"
+  anchor      | "\u{fff9}"
+  placeholder | "\u{fffc}"
+}
+
+data Spelling { gaps: [Gap; 3], fillers: [Filler; 5], start: Gap?, end: Gap? }
+
+fn Spelling.spell(self, plain: Str) -> Text {
+  var text = Text(@start?.text else "")
+  for (i, char) in unicode.char_indices(plain) {
+    text.add(@fillers[i % 5].text)
+    if char == ' ' { text.add(@gaps[i % 3].text) } else { text.push_char(char) }
+  }
+
+  "{text}{@end?.text else ""}{@fillers[0].text}"
+}
+
+// Each of these reads differently from the others.
+const wordings: List<Text> = [
+  "We never do.",
+  "we never do.",
+  "We never do",
+  "We never do .",
+  "Wenever do.",
+  "We ne ver do.",
+  "We néver do.",
+  "We ne\u{301}ver do!",
+  "We do never.",
+]
+
+test "two wordings are the same just when they read the same" (
+  returned: Spelling,
+  typed: Spelling,
+) {
+  for first in wordings {
+    for second in wordings {
+      expect is_same_wording(returned.spell(first), typed.spell(second)) == (first == second)
+    }
+  }
+}

@@ -5,8 +5,7 @@ Each says what the desk does today.
 
 1. **May a senior move a question and then answer it?** Yes. So they can move it to a topic where they're trusted, reply unchecked, and move it back. The alternative is that whoever moves a question can't reply to it.
 2. **Should seniors be able to ask questions?** They can, and still see everyone's grids, whose totals and standings show when a draft on their question is returned. Hiding that would make the grids wrong for them, so the alternative is a separate customer's account.
-3. **How much does returned wording have to change?** Any change inside it will do, even an invisible one, and a trusted agent can then send it straight out. Holding every rewrite would be safer, but holding would no longer depend solely on the record.
-4. **Should a start check the rows that an earlier release saved?** It doesn't. A check would catch a bad upgrade, but the server would then refuse to start over one bad row.
+3. **Should a start check the rows that an earlier release saved?** It doesn't. A check would catch a bad upgrade, but the server would then refuse to start over one bad row.
 
 ## Rules that always hold
 
@@ -34,6 +33,7 @@ Each says what the desk does today.
 - Lacking a reviewer never sends a draft out, and doesn't stop a reply that would go straight out.
 - Only its author can reword a draft, and only while it's held.
 - A held draft can't be withdrawn, and nobody can send another reply past it, so a check can't be dodged.
+- Nobody sends straight out what they can see was returned on that question, however it's spaced.
 - What's been said in a conversation is never changed or removed.
 
 ### The inbox
@@ -64,7 +64,8 @@ Each says what the desk does today.
 - A held draft that has lost its last reviewer stays held, and can still be reworded. Its ticket gives the same warning to those who may read the draft, until it has one.
 - A reworded draft stays held and keeps its place in the queue. So does a draft whose author earns trust while it waits.
 - A draft counts in the topic that it was submitted under, even if its question is then moved.
-- A trusted agent can't send wording straight out that they can see was returned on that question. They have to change it first, and spaces or invisible characters at either end aren't a change.
+- Two wordings are the same if they match once invisible characters are dropped, each run of white space is read as one space, and both ends are trimmed. Any other change makes a new one, even of case. That's only for comparing with returned drafts, so a pass needs the exact text, and the customer gets it as it was typed.
+- The invisible characters are those that Unicode calls default ignorable, and U+FFF9 to U+FFFC.
 - If the customer writes while a draft is held, the question still needs a reply after the pass, unless the draft was reworded since.
 - A closed question takes no new replies, and reopens if the customer writes. A draft that was already held is still reviewed, and is sent if it's passed.
 - An agent who asks a question is its customer, and can't open it at the desk. A senior who does so still sees everyone's grids, and so might guess that a draft was held or returned.

@@ -21,7 +21,7 @@ For every change that the server can make:
 - Holding, rewording or returning a draft changes nothing in any conversation, and no other reply overtakes a held one.
 - A draft is accepted only if someone could then review it: a senior or an admin who has accepted their invitation, isn't disabled, didn't write it and didn't ask the question.
 - Only a senior other than its author reviews a draft, only once, and without changing a word. A return has a comment.
-- Nobody sends wording straight out that they can see was returned on that question.
+- Nobody sends wording straight out that they can see was returned on that question. That a change of spacing or an invisible character leaves it the same wording is only tested.
 - A customer changes only their own questions.
 - No question takes a message from its customer once it has 200 of theirs.
 - A customer's message leaves their question waiting. It becomes answered just when a reply goes out that was worded after all its messages, and only its customer or a senior closes it. Since moves only with the status.

@@ -32,16 +32,23 @@ pub type Wording = Text
   where not it.is_blank() and it.char_count() <= 5_000,
     "Write something, in up to 5,000 characters."
 
-// Spaces and invisible characters at either end don't make a new wording.
+// Spacing and invisible characters don't make a new wording.
 pub fn is_same_wording(first: Str, second: Str) -> Bool {
   // The rules and the code both call this, so only this claim would notice a mistake in it.
   claim if first == second { result }
 
-  without_padding(first) == without_padding(second)
+  as_read(first) == as_read(second)
 }
 
-fn without_padding(text: Str) -> Str {
-  unicode.trim_where(text, char => char.is_space() or unicode.is_default_ignorable(char))
+// The words that a reader sees, with one space between each.
+pub fn as_read(text: Str) -> Text {
+  visible = unicode.split_where(text, is_invisible).join("")
+  unicode.words(visible).join(" ")
+}
+
+// Unicode's list leaves out its marks for annotations and objects, which Chromium doesn't draw.
+fn is_invisible(char: Char) -> Bool {
+  unicode.is_default_ignorable(char) or char is '\u{fff9}'..='\u{fffc}'
 }
 
 pub type Status = waiting | answered | closed

@@ -119,7 +119,7 @@ test is_same_wording {
   "\u{feff}No.\u{a0}", "No.\u{200b} " => true
   "No.", "No!"                        => false
   "no.", "No."                        => false
-  "No. Sorry.", "No.\n\nSorry."       => false
+  "No. Sorry.", "No.\n\nSorry."       => true
 }
 
 // Ways to spell the gap between two words, and what may come before or after any character.

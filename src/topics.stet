@@ -67,8 +67,4 @@ fn check_name_is_free(db: State, id: Str, name: Str) {
   }
 }
 
-// A page draws a run of spaces as one, and some characters not at all.
-fn name_key(name: Str) -> Text {
-  visible = unicode.split_where(name, unicode.is_default_ignorable).join("")
-  unicode.name_key(unicode.words(visible).join(" "))
-}
+fn name_key(name: Str) -> Text { unicode.name_key(state.as_read(name)) }

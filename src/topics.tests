@@ -60,7 +60,12 @@ test "a doubled space or a pasted invisible character doesn't make a new name" w
   play(() => {
     sam = invited("sam", :senior).0
     sam.send(Server.topics.add(Details { name: "Gift cards", hint: "" }))
-    lookalikes: List<TopicName> = ["Gift  cards", "Billing\u{200b}", "Bil\u{ad}ling"]
+    lookalikes: List<TopicName> = [
+      "Gift  cards",
+      "Billing\u{200b}",
+      "Bil\u{ad}ling",
+      "Bil\u{fffc}ling",
+    ]
     for name in lookalikes {
       expect sam.send(Server.topics.add(Details { name, hint: "" })) fails e and e.field == "name"
     }

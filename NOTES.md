@@ -1,12 +1,5 @@
 # Notes
 
-## Open questions
-Each says what the desk does today.
-
-1. **May a senior move a question and then answer it?** Yes. So they can move it to a topic where they're trusted, reply unchecked, and move it back. The alternative is that whoever moves a question can't reply to it.
-2. **Should seniors be able to ask questions?** They can, and still see everyone's grids, whose totals and standings show when a draft on their question is returned. Hiding that would make the grids wrong for them, so the alternative is a separate customer's account.
-3. **Should a start check the rows that an earlier release saved?** It doesn't. A check would catch a bad upgrade, but the server would then refuse to start over one bad row.
-
 ## Rules that always hold
 
 ### Who may see and do what

@@ -42,12 +42,15 @@ And also:
 
 ### Where the proofs stop
 - They take Stet's store, sign-in and new ids on trust, and say nothing of a panic, a full server or how long a call takes.
-- That no waiting customer is lost is proved of a new desk and of each change to it. Rows that an earlier release saved aren't checked at a start.
+- That no waiting customer is lost is proved of a new desk and of each change to it.
 - The proofs about what a customer can reach or tell cover the calls that src/privacy.stet and src/secrecy.stet list. A new call has to be added there.
 - A saved message has its reply's number, which shows how many drafts came before it. No line of a conversation shows that number, but that it leaks in no other way is only tested.
-- A senior who asks a question can still tell from the grids when a draft on it is returned.
-- Nothing stops a senior from moving a question to a topic where they're trusted. NOTES.md asks about that.
 - A draft can lose its last reviewer while it waits, as after a demotion. It then stays held until it has another.
+
+## What it doesn't stop
+- A senior may move a question and then answer it, since customers often pick the wrong topic. So they can move it to a topic where they're trusted, reply unchecked, and move it back.
+- Seniors may ask questions, and still see the grids. So they can tell when a draft on their own question is returned.
+- A start doesn't check the rows that an earlier release saved.
 
 ## What's checked at run time
 These are checked on every change, and aren't proved:

@@ -58,6 +58,19 @@ export mutation submit(
   if db.replies.has(key) { panic("a question's replies are numbered from 0") }
   ledger.enter(edit db, edit tx, question, key, reply, :submitted)
 
+  // This adds no customer's message, and changes no earlier reply.
+  prove every message_key: (Text, Int) {
+    if inside.message_at(db, message_key) is some(message) and message.reply_number is none {
+      inside.message_at(old db, message_key) == message
+    }
+  }
+
+  prove every earlier_key: ReplyKey {
+    if inside.reply_at(old db, earlier_key) is some(earlier) {
+      inside.reply_at(db, earlier_key) == earlier
+    }
+  }
+
   // Whatever awaits a reply now did so before, and came after this one if it has gone out.
   prove every message_key: (Text, Int) {
     if answers.awaits_a_reply(db, message_key) { answers.awaits_a_reply(old db, message_key) }

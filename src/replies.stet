@@ -110,7 +110,7 @@ fn was_returned(db: State, user: User, key: ReplyKey, text: Str) -> Bool {
 }
 
 // Warns if the held draft has no reviewer, or else if the user's next reply would have none. This
-// isn't part of the ticket, since a query that takes `db` can't read the accounts.
+// isn't part of `tickets.open`, since a query that takes `db` can't read the accounts.
 export query warning(user: User, id: Text) -> Text? {
   if lacks_reviewer(database.state(), database.members(), user, id) { no_reviewer } else { none }
 }

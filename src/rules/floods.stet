@@ -3,6 +3,7 @@
 import ../state { State }
 import ./inside { message_at }
 
+// A first message is let off, since a proof can't tell that a new question has no others.
 pub fn stop_at_a_full_question(before: State, after: State) -> Bool {
   after.messages.all_changes(before.messages, ((id, position), _, _) => {
     message = message_at(after, (id, position)) else return true

@@ -52,7 +52,7 @@ textarea { min-height: 7rem }
 .byline { --gap: 0.5rem }
 .wording { margin: 0; white-space: pre-wrap; overflow-wrap: anywhere; line-height: 1.6 }
 .verdict { --tone: var(--success); display: grid; gap: 0.35rem; padding: 0.6rem 0.8rem; border-radius: 0.5rem; background: var(--success-soft) }
-.verdict.returned { --tone: var(--destructive); background: var(--destructive-soft) }
+.verdict.faulted { --tone: var(--destructive); background: var(--destructive-soft) }
 .verdict .byline > :is(svg, strong) { color: var(--tone) }
 
 /* The inbox */

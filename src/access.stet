@@ -156,6 +156,16 @@ pub fn reply_to_review(db: State, user: User, key: ReplyKey) -> Reply {
   found
 }
 
+pub fn reply_to_check(db: State, user: User, key: ReplyKey) -> Reply {
+  check_senior(user)
+  found = reply(db, user, key)
+  if found.agent_id == user.id {
+    fail calls.forbidden("Another senior has to check your reply.")
+  }
+
+  found
+}
+
 // The keys of the held drafts that the user may review, oldest first.
 pub fn reviewable_keys(db: State, user: User) -> List<ReplyKey> {
   db.replies.all_by(it => it.held_since).keys().filter(key => may_review(db, user, key))

@@ -6,7 +6,6 @@ import ./questions { asked, having_read }
 import ./replies { submitted }
 import ./reviews { cast, return_draft }
 import ./tickets
-import ./triage
 
 // Every way that the desk's screens let someone act on a conversation. Add a case for each new one.
 type Task = reply | take_over | rewrite | reword | reword_again | pass | send_back | close

@@ -18,6 +18,7 @@ pub data Tile {
   passed: Int,
   returned: Int,
   sent: Int,
+  flagged: Int,  // of those that were sent
 }
 
 pub data Feedback { question_id: Text, number: Int, subject: Text, topic: Text, verdict: Verdict }
@@ -55,7 +56,7 @@ export query of_agent(user: User, db: State, agent_id: Text?) -> Grid {
   }
 }
 
-// The comment is on one of the user's own drafts, or they're a senior. They didn't ask the
+// The comment is on one of the user's own replies, or they're a senior. They didn't ask the
 // question.
 spec fn may_read(db: State, user: User, item: Feedback) -> Bool {
   key = (item.question_id, item.number)
@@ -74,6 +75,7 @@ fn tile(db: State, user: User, agent_id: Str, topic_id: Str, topic: Topic) -> Ti
     passed: db.replies.count_by(it => it.passed, (agent_id, topic_id)),
     returned: db.replies.count_by(it => it.returned, (agent_id, topic_id)),
     sent: db.replies.count_by(it => it.sent, (agent_id, topic_id)),
+    flagged: db.replies.count_by(it => it.flagged, (agent_id, topic_id)),
   }
 }
 

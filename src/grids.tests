@@ -37,8 +37,8 @@ test "an agent's grid shows their standing and totals in each topic" with scenar
     ]
     expect tab.count(css(".earned .done")) == 2 and tab.count(css(".tile:nth-child(2) .done")) == 3
 
-    // Each tile has what's held, passed, returned and sent alone.
-    expect tab.texts(css(".tile dd")).join("") == "0502" + "1300" + "0410" + "0000"
+    // Each tile has what's held, passed, returned, sent alone and flagged.
+    expect tab.texts(css(".tile dd")).join("") == "05020" + "13000" + "04100" + "00000"
     expect tab.texts(css(".feedback .wording")) == ["Much better.", "Give the size."]
     expect tab.texts(css(".verdict strong")) == ["Passed by sam", "Returned by sam"]
 

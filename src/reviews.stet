@@ -25,12 +25,22 @@ pub fn Reading.new(key: ReplyKey, question: Question, draft: Reply) -> Reading {
 
 fn Reading.key(self) -> ReplyKey { (@question_id, @number) }
 
-pub data Verdict { is_pass: Bool, reviewer: Text, comment: Text, at: Moment }
+pub type VerdictKind = passed | returned | fine | flagged
+
+// What a senior made of a draft, or of a reply that went straight out.
+pub data Verdict { kind: VerdictKind, reviewer: Text, comment: Text, at: Moment }
 
 pub fn verdict_on(db: State, reply: Reply) -> Verdict? {
-  review = try reply.review()
+  (kind, review) = match reply.outcome {
+    :sent | :held => return none
+    :passed(review) => (VerdictKind.passed, review)
+    :returned(review) => (VerdictKind.returned, review)
+    :fine(review) => (VerdictKind.fine, review)
+    :flagged(review) => (VerdictKind.flagged, review)
+  }
+
   Verdict {
-    is_pass: reply.outcome is :passed(_),
+    kind,
     reviewer: account.name_of(db, review.reviewer_id),
     comment: review.comment,
     at: review.at,
@@ -133,7 +143,8 @@ fn as_it_was_read(db: State, user: User, seen: Seen<Reading>) -> (Question, Repl
 pub fn check_still_held(db: State, reply: Reply) {
   match reply.outcome {
     :held => {}
-    :sent => fail calls.invalid("That reply has already gone to the customer.")
+    :sent | :fine(_) | :flagged(_) =>
+      fail calls.invalid("That reply has already gone to the customer.")
     :passed(review) => fail already(db, review, "passed")
     :returned(review) => fail already(db, review, "returned")
   }

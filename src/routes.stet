@@ -3,6 +3,7 @@ import server/backend
 import server/http
 import ./account
 import ./account_mail
+import ./checks
 import ./grids
 import ./inbox
 import ./people
@@ -25,6 +26,7 @@ pub fn config() -> http.Config {
 // A file's add_routes serves its queries and mutations.
 pub fn add(edit router: backend.Router) {
   account.add_routes(edit router)
+  checks.add_routes(edit router)
   grids.add_routes(edit router)
   inbox.add_routes(edit router)
   people.add_routes(edit router)

@@ -10,6 +10,7 @@ import ./roles { Role }
 import ./rules/answers
 import ./rules/conversations
 import ./rules/drafts
+import ./rules/flags
 import ./rules/floods
 import ./rules/statuses
 
@@ -100,8 +101,8 @@ pub type Comment = Text where it.char_count() <= 2_000, "Keep the comment to 2,0
 
 pub data Review { reviewer_id: Text, comment: Comment, at: Moment }
 
-// A reply is `sent` if it went straight out.
-pub type Outcome = sent | held | passed(Review) | returned(Review)
+// A reply is `sent` if it went straight out, until a senior checks it. It's then fine or flagged.
+pub type Outcome = sent | held | passed(Review) | returned(Review) | fine(Review) | flagged(Review)
 
 // A question's id, and the reply's number there. The first is 0.
 pub type ReplyKey = (Text, Int)
@@ -121,12 +122,12 @@ pub fn Reply.is_out(self) -> Bool {
   // The rules and the code both call this, so only this claim would notice a mistake in it.
   claim result == (@outcome is not :held and @outcome is not :returned(_))
 
-  @outcome is :sent | :passed(_)
+  @outcome is :sent | :passed(_) | :fine(_) | :flagged(_)
 }
 
 pub fn Reply.review(self) -> Review? {
   match @outcome {
-    :passed(review) | :returned(review) => review
+    :passed(review) | :returned(review) | :fine(review) | :flagged(review) => review
     :sent | :held => none
   }
 }
@@ -136,10 +137,11 @@ pub data ReplyIndexes {
   commented: store.Index<(Text, Moment)>,  // by agent, and the time of the review
 
   // These are by agent and topic.
-  sent: store.Index<(Text, Text)>,
+  sent: store.Index<(Text, Text)>,  // whether or not it has been checked
   held: store.Index<(Text, Text)>,
   passed: store.Index<(Text, Text)>,
   returned: store.Index<(Text, Text)>,
+  flagged: store.Index<(Text, Text)>,
 }
 
 pub ReplyIndexes is store.Indexes<ReplyKey, Private<Reply>> {
@@ -152,11 +154,13 @@ pub ReplyIndexes is store.Indexes<ReplyKey, Private<Reply>> {
 
     tile = (reply.agent_id, reply.topic_id)
     match reply.outcome {
-      :sent => @sent.add(tile)
+      :sent | :fine(_) | :flagged(_) => @sent.add(tile)
       :held => @held.add(tile)
       :passed(_) => @passed.add(tile)
       :returned(_) => @returned.add(tile)
     }
+
+    if reply.outcome is :flagged(_) { @flagged.add(tile) }
   }
 }
 
@@ -317,6 +321,12 @@ pub State is saved_state.Stored {
       drafts.are_reviewed_by_another_senior(before, after, tx.user_id, is_senior),
     )
     proved require kept_reviewers
+
+    kept_checkers = tx.keeps_rule(
+      "only a senior who neither wrote a reply nor asked for it checks it, and a flag says why",
+      flags.are_by_another_senior(before, after, tx.user_id, is_senior),
+    )
+    proved require kept_checkers
 
     kept_counts = tx.keeps_rule(
       "each submission, pass and return is counted once",

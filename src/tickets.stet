@@ -21,7 +21,7 @@ pub data Ticket {
   text_to_rewrite: Text?,
 }
 
-// A message, with the review that passed it, and the answers to it that were returned.
+// A message, with the review that passed it or its check, and the answers to it that were returned.
 pub data Entry { line: Line, verdict: Verdict?, returned: List<ReturnedDraft> }
 
 pub data ReturnedDraft {
@@ -76,7 +76,7 @@ fn entries(db: State, user: User, id: Str) -> List<Entry> {
 
 fn returned_draft(db: State, number: Int, reply: Reply) -> ReturnedDraft? {
   verdict = try reviews.verdict_on(db, reply)
-  if verdict.is_pass { return none }
+  if verdict.kind is not :returned { return none }
   agent = account.name_of(db, reply.agent_id)
   ReturnedDraft { number, agent, text: reply.text, submitted_at: reply.submitted_at, verdict }
 }

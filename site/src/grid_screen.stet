@@ -1,4 +1,4 @@
-// The grid of topics where an agent is trusted, with the latest comments on their drafts.
+// The grid of topics where an agent is trusted, with the latest comments on their replies.
 import ../../share/trust { passes_needed }
 import ../../src/grids { Feedback, Grid, Tile }
 import ./message_parts { VerdictNote }
@@ -46,6 +46,7 @@ view TopicTile(tile: Tile) {
       <div><dt>"Passed"</dt><dd>"{tile.passed}"</dd></div>
       <div><dt>"Returned"</dt><dd>"{tile.returned}"</dd></div>
       <div><dt>"Sent alone"</dt><dd>"{tile.sent}"</dd></div>
+      <div><dt>"Flagged"</dt><dd>"{tile.flagged}"</dd></div>
     </dl>
   </li>
 }

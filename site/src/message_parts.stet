@@ -3,7 +3,7 @@ import avatar { Avatar }
 import icons { Icon }
 import widgets/relative_time { RelativeTime }
 import ../../src/conversation { Line }
-import ../../src/reviews { Verdict }
+import ../../src/reviews { Verdict, VerdictKind }
 
 // `children` is drawn below the text.
 pub view MessageCard(line: Line, children: view()) {
@@ -23,14 +23,22 @@ pub view Byline(author: Str, at: Moment, children: view()) {
   </div>
 }
 
+table heading(kind: VerdictKind) -> Str {
+  :passed   => "Passed by"
+  :returned => "Returned by"
+  :fine     => "Marked Fine by"
+  :flagged  => "Flagged by"
+}
+
 pub view VerdictNote(verdict: Verdict) {
-  <div class="verdict" class.returned={not verdict.is_pass}>
+  <div class="verdict" class.faulted={verdict.kind is :returned | :flagged}>
     <div class="row byline">
-      <Icon name={if verdict.is_pass { icons.check } else { icons.undo_2 }}/>
-      <strong>
-        if verdict.is_pass { "Passed by " } else { "Returned by " }
-        {verdict.reviewer}
-      </strong>
+      match verdict.kind {
+        :passed | :fine => <Icon name={icons.check}/>
+        :returned => <Icon name={icons.undo_2}/>
+        :flagged => <Icon name={icons.flag}/>
+      }
+      <strong>"{heading(verdict.kind)} {verdict.reviewer}"</strong>
       <RelativeTime class="muted" at={verdict.at} is_past={true}/>
       <small class="route muted end"><Icon name={icons.eye_off}/>"Private"</small>
     </div>

@@ -82,15 +82,18 @@ spec fn could_review(db: State, accounts: Members, key: ReplyKey, id: Text) -> B
     and db.questions.row(key.0)?.owner != id
 }
 
-// A review can't touch the wording, and a rewording can't touch the outcome.
+// A review or a check can't touch the wording, and a rewording can't touch the outcome.
 pub fn change_only_while_held(before: State, after: State, user_id: Str) -> Bool {
   after.replies.all_changes(before.replies, (key, _, _) => {
     previous = reply_at(before, key) else return true
     reply = reply_at(after, key) else return false
     reviewed = Reply { ..previous, outcome: reply.outcome }
     reworded = Reply { ..previous, text: reply.text, messages_read: reply.messages_read }
-    previous.outcome is :held
-      and (reply == reviewed or (reply == reworded and reply.agent_id == user_id))
+    match (previous.outcome, reply.outcome) {
+      (_, :fine(_) | :flagged(_)) => previous.outcome is :sent and reply == reviewed
+      (:held, _) => reply == reviewed or (reply == reworded and reply.agent_id == user_id)
+      else => false
+    }
   })
 }
 
@@ -105,7 +108,7 @@ pub fn are_reviewed_by_another_senior(
     reply = reply_at(after, key) else return true
     may_review = is_senior and reply.agent_id != user_id
     match reply.outcome {
-      :held => true
+      :held | :fine(_) | :flagged(_) => true
       :sent => false
       :passed(review) => may_review and review.reviewer_id == user_id
       :returned(review) =>

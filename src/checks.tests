@@ -1,0 +1,149 @@
+import test_tabs { css }
+import server/scenarios { TestClient, checkpoint, wait }
+import ./grids { Tile }
+import ./main { play }
+import ./people { invited }
+import ./questions { Subject, Wording, asked, having_read }
+import ./races { Delay, race }
+import ./replies { submitted }
+import ./reviews { cast, earn_passes, pass_draft, return_draft }
+
+// The usual cast, just after Ann has earned her fifth pass in Billing.
+pub fn trusted_cast() -> (TestClient, TestClient, TestClient) {
+  (cy, ann, sam) = cast()
+  earn_passes(cy, ann, sam, 5)
+  (cy, ann, sam)
+}
+
+// Returns the id of a new question, whose reply has gone straight out.
+pub fn sent_alone(
+  customer: TestClient,
+  agent: TestClient,
+  subject: Subject = "A charge",
+  text: Wording = "Of course.",
+  topic: Str = "Billing",
+) -> Text {
+  id = asked(customer, topic, subject)
+  expect submitted(agent, id, text) is :straight_out
+  id
+}
+
+// These check the first reply to a question that has had nothing since.
+pub fn mark_reply_fine(senior: TestClient, id: Str, comment: Comment = "") {
+  senior.send(Server.checks.mark_fine(having_read(id, 2), 0, comment))
+}
+
+pub fn flag_reply(senior: TestClient, id: Str, comment: Comment = "That's untrue.") {
+  senior.send(Server.checks.flag(having_read(id, 2), 0, comment))
+}
+
+pub fn billing_tile(agent: TestClient) -> Tile {
+  copy agent.send(Server.grids.of_agent(none)).tiles[0]
+}
+
+test "a reply that's marked Fine says so to its author, and changes no standing"
+    with scenarios, test_tabs {
+  set_time_limit(2m)
+  play(() => {
+    ((cy, ann, sam), bo) = (trusted_cast(), invited("bo", :agent).0)
+    (a, _, _) = (sent_alone(cy, ann), sent_alone(cy, ann), sent_alone(cy, ann))
+    expect submitted(ann, asked(cy)) is :spot_check
+    mark_reply_fine(sam, a, "Nicely put.")
+
+    tab = ann.open_tab("/inbox/{a}")
+    for screen in ["/inbox/{a}", "/trust"] {
+      tab.visit(screen)
+      expect tab.texts(css(".verdict strong")) == ["Marked Fine by sam"]
+      expect tab.texts(css(".verdict .wording")) == ["Nicely put."]
+      expect tab.is_visible("3 replies before the next spot check")
+    }
+
+    expect bo.open_tab("/inbox/{a}").count(css(".verdict")) == 0
+  })
+}
+
+test "a flag needs a comment, shows in the tile, and is hidden from the customer"
+    with scenarios, test_tabs {
+  set_time_limit(2m)
+  play(() => {
+    (cy, ann, sam) = trusted_cast()
+    (a, b, _) = (sent_alone(cy, ann), sent_alone(cy, ann), sent_alone(cy, ann))
+    wait(1m)
+    (thread, since) = (cy.send(Server.questions.thread(b)), checkpoint())
+    mark_reply_fine(sam, a)
+    expect flag_reply(sam, b, " ") fails e and e.field == "comment"
+    flag_reply(sam, b)
+
+    tab = ann.open_tab("/trust")
+    expect tab.texts(css(".tile:first-child dt"))[3..] == ["Sent alone", "Flagged"]
+    expect tab.texts(css(".tile:first-child dd")) == ["0", "5", "0", "3", "1"]
+    expect tab.texts(css(".verdict strong")) == ["Flagged by sam"]
+    tab.visit("/inbox/{b}")
+    expect tab.texts(css(".wording")) == ["Can you help?", "Of course.", "That's untrue."]
+    wait(1m)
+    expect cy.send(Server.questions.thread(b)) == thread
+    expect since.outgoing_calls("MAIL cy@example.com").is_empty()
+  })
+}
+
+test "only a senior who neither wrote a reply nor asked the question checks it" with scenarios {
+  play(() => {
+    ((cy, ann, sam), tess) = (trusted_cast(), invited("tess", :senior).0)
+    earn_passes(cy, sam, tess, 5)
+    (his_reply, his_question) = (sent_alone(cy, sam), sent_alone(sam, ann))
+    for person in [cy, ann, copy sam] {
+      expect mark_reply_fine(person, his_reply) fails e and e.kind is :forbidden
+      expect flag_reply(person, his_reply) fails e and e.kind is :forbidden
+    }
+
+    expect mark_reply_fine(sam, his_question) fails e and e.kind is :not_found
+    expect flag_reply(sam, his_question) fails e and e.kind is :not_found
+    mark_reply_fine(tess, his_reply)
+    flag_reply(tess, his_question)
+  })
+}
+
+test "a draft can't be checked, whether it's held, passed or returned" with scenarios {
+  play(() => {
+    (cy, ann, sam) = cast()
+    (held, passed, returned) = (asked(cy), asked(cy), asked(cy))
+    for id in [held, passed, returned] { _ = submitted(ann, id) }
+    pass_draft(sam, passed)
+    return_draft(sam, returned)
+    for id in [held, passed, returned] {
+      expect mark_reply_fine(sam, id) fails e and e.message.contains("went straight out")
+      expect flag_reply(sam, id) fails e and e.message.contains("went straight out")
+    }
+  })
+}
+
+test "a reply on a closed question can be checked, once every message has been seen"
+    with scenarios {
+  play(() => {
+    (cy, ann, sam) = trusted_cast()
+    id = sent_alone(cy, ann)
+    cy.send(Server.questions.follow_up(id, "Thanks."))
+    cy.send(Server.questions.close(having_read(id, 3)))
+    expect mark_reply_fine(sam, id) fails e and e.message.contains("a new message")
+    expect flag_reply(sam, id) fails e and e.message.contains("a new message")
+    expect sam.send(Server.checks.mark_fine(having_read(id, 3), 0, "")) succeeds
+  })
+}
+
+test "of two seniors who check at once, the second is told who was first" (delays: [Delay; 2])
+    with scenarios {
+  set_time_limit(5m)
+  play(() => {
+    ((cy, ann, sam), tess) = (trusted_cast(), invited("tess", :senior).0)
+    seen = having_read(sent_alone(cy, ann), 2)
+    flagging = sam.new_call(Server.checks.flag(seen, 0, "No."))
+    answers = race([flagging, tess.new_call(Server.checks.mark_fine(seen, 0, ""))], delays)
+    expect answers.count(answer => answer.status() == 200) == 1
+    tile = billing_tile(ann)
+    if answers[0].status() == 200 {
+      expect answers[1].contains("sam has already flagged") and tile.flagged == 1
+    } else {
+      expect answers[0].contains("tess has already marked") and tile.flagged == 0
+    }
+  })
+}

@@ -16,8 +16,9 @@ pub const beginner: Standing = :learning(0)
 // What happens to a reply when it's submitted.
 pub type Route = review | spot_check | straight_out
 
-// What can happen to one of the agent's replies in that topic.
-pub type Event = submitted | passed | returned
+// What can happen to one of the agent's replies in that topic. A flag is only an event if they've
+// been trusted without a break since the reply was sent.
+pub type Event = submitted | passed | returned | flagged
 
 pub fn Standing.route(self) -> Route {
   match self {
@@ -28,7 +29,7 @@ pub fn Standing.route(self) -> Route {
 
 pub fn Standing.after(self, event: Event) -> Standing {
   match (self, event) {
-    (_, :returned) => beginner
+    (_, :returned | :flagged) => beginner
     (:learning(passes), :passed) if passes + 1 < passes_needed => :learning(passes + 1)
     (:learning(_), :passed) => :trusted(0)
     (:trusted(sends), :submitted) if sends < sends_between_checks => :trusted(sends + 1)
@@ -48,7 +49,7 @@ spec fn passes_in_a_row(history: [Event]) -> Int {
   match last {
     :submitted => earlier
     :passed => earlier + 1
-    :returned => 0
+    :returned | :flagged => 0
   }
 }
 
@@ -87,6 +88,10 @@ pub proof fn follows_the_brief(history: [Event]) {
 // Nobody answers alone straight after a draft of theirs has been returned.
 pub proof fn a_return_stops_the_next_reply(standing: Standing) {
   claim standing.after(:returned).route() is not :straight_out
+}
+
+pub proof fn a_flag_gives_no_trust(standing: Standing) {
+  claim standing.after(:flagged) is :learning(0)
 }
 
 // Nobody earns the send button just by writing a lot, or loses it by doing well.

@@ -1,6 +1,6 @@
-// Plays a history, in which s is a submission, p is a pass and r is a return. Returns what became
-// of each submission: H if it was held, C if it was held as a spot check, and > if it went straight
-// out.
+// Plays a history, in which s is a submission, p is a pass, r is a return and f is a flag.
+// Returns what became of each submission: H if it was held, C if it was held as a spot check, and >
+// if it went straight out.
 fn routes(history: Str) -> Text {
   var standing = beginner, shown = ""
   for letter in history.bytes {
@@ -11,6 +11,7 @@ fn routes(history: Str) -> Text {
       }
       'p' => standing = standing.after(:passed)
       'r' => standing = standing.after(:returned)
+      'f' => standing = standing.after(:flagged)
       else => shown.add(" ")
     }
   }
@@ -38,4 +39,8 @@ test "a returned spot check takes trust away, and the next cycle starts from the
 
 test "drafts that are still waiting earn nothing, and a late pass doesn't put off a check" {
   expect routes("ssssssspppp sp sspppss") == "HHHHHHH H >>>C"
+}
+
+test "a flag takes trust away, as a return does" {
+  expect routes("spspspspsp ssf spspspspsp ssss") == "HHHHH >> HHHHH >>>C"
 }

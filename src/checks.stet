@@ -5,6 +5,7 @@ import server/private_rows { Private }
 import ./access
 import ./account
 import ./conversation { Bookmark }
+import ./ledger
 import ./state { Reply, ReplyKey, Review, State }
 
 pub type Comment = state.Comment
@@ -35,6 +36,7 @@ export mutation flag(
     fail calls.invalid("Say what was wrong, so that they can put it right.", field: "comment")
   }
 
+  if db.is_trusted_since(reply) { ledger.count(edit db, key, reply, :flagged) }
   review = Review { reviewer_id: user.id, comment, at: tx.now }
   db.replies.put(key, Private(reply.agent_id, Reply { ..reply, outcome: :flagged(review) }))
 }

@@ -1,5 +1,6 @@
 import test_tabs { css }
-import server/scenarios { TestClient, checkpoint, wait }
+import server/scenarios { TestClient, checkpoint, move_clock, wait }
+import ../share/trust { Standing }
 import ./grids { Tile }
 import ./main { play }
 import ./people { invited }
@@ -7,6 +8,9 @@ import ./questions { Subject, Wording, asked, having_read }
 import ./races { Delay, race }
 import ./replies { submitted }
 import ./reviews { cast, earn_passes, pass_draft, return_draft }
+import ./tickets
+import ./topics { topic_id }
+import ./triage
 
 // The usual cast, just after Ann has earned her fifth pass in Billing.
 pub fn trusted_cast() -> (TestClient, TestClient, TestClient) {
@@ -140,10 +144,62 @@ test "of two seniors who check at once, the second is told who was first" (delay
     answers = race([flagging, tess.new_call(Server.checks.mark_fine(seen, 0, ""))], delays)
     expect answers.count(answer => answer.status() == 200) == 1
     tile = billing_tile(ann)
+    expect tile.standing
+      == if answers[0].status() == 200 { Standing.learning(0) } else { :trusted(1) }
     if answers[0].status() == 200 {
       expect answers[1].contains("sam has already flagged") and tile.flagged == 1
     } else {
       expect answers[0].contains("tess has already marked") and tile.flagged == 0
     }
   })
+}
+
+// ## Trust
+
+test "one bad afternoon costs one restart, and a held draft counts as usual" with scenarios {
+  play(() => {
+    (cy, ann, sam) = trusted_cast()
+    (a, b, c, d) = (sent_alone(cy, ann), sent_alone(cy, ann), sent_alone(cy, ann), asked(cy))
+    expect submitted(ann, d) is :spot_check
+    flag_reply(sam, b)
+    expect billing_tile(ann).standing is :learning(0) and billing_tile(ann).held == 1
+    pass_draft(sam, d)
+    expect billing_tile(ann).standing is :learning(1)
+    flag_reply(sam, c)
+    expect billing_tile(ann).standing is :learning(1)
+    earn_passes(cy, ann, sam, 4)
+    flag_reply(sam, a)
+    expect billing_tile(ann).standing is :trusted(0)
+  })
+}
+
+test "a flag ends only the spell of trust in which its reply was sent, whatever the clock does"
+    with scenarios {
+  set_time_limit(2m)
+  (jump_before_return, jump_after) = (each(0h, -2h, 2h), each(0h, -3h))
+  play(() => {
+    (cy, ann, sam) = trusted_cast()
+    earn_passes(cy, ann, sam, 2, "Delivery")
+    (e, _, _, spot_check) =
+      (sent_alone(cy, ann), sent_alone(cy, ann), sent_alone(cy, ann), asked(cy))
+    _ = submitted(ann, spot_check)
+    move_clock(jump_before_return)
+    return_draft(sam, spot_check)
+    move_clock(jump_after)
+    earn_passes(cy, ann, sam, 5)
+    f = sent_alone(cy, ann)
+    flag_reply(sam, e)
+    expect billing_tile(ann).standing is :trusted(1)
+
+    delivery = copy ann.send(Server.grids.of_agent(none)).tiles[1]
+    move_question(sam, f, "Delivery")
+    flag_reply(sam, f)
+    expect billing_tile(ann).standing is :learning(0) and billing_tile(ann).flagged == 2
+    expect ann.send(Server.grids.of_agent(none)).tiles[1] == delivery
+  })
+}
+
+pub fn move_question(senior: TestClient, id: Str, topic: Str) {
+  placement = senior.send(Server.tickets.open(id)).placement
+  senior.send(Server.triage.move_to(Seen.of(placement), topic_id(senior, topic)))
 }

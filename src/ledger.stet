@@ -15,13 +15,19 @@ pub fn enter(
   reply: Reply,
   event: Event,
 ) {
-  standing = db.standing(reply.agent_id, reply.topic_id).after(event)
-  db.records.put((reply.agent_id, reply.topic_id), Record { standing, last_counted: key })
+  count(edit db, key, reply, event)
   db.replies.put(key, Private(reply.agent_id, reply))
   if reply.is_out() {
     send(edit db, question, key, reply, tx.now)
     reply_mail.queue(edit tx, question.customer_id, key.0)
   }
+}
+
+pub fn count(edit db: State, key: ReplyKey, reply: Reply, event: Event) {
+  standing = db.standing(reply.agent_id, reply.topic_id).after(event)
+  var restarts = db.restarts(reply.agent_id, reply.topic_id)
+  if event is :returned | :flagged { restarts += 1 }
+  db.records.put((reply.agent_id, reply.topic_id), Record { standing, last_counted: key, restarts })
 }
 
 fn send(edit db: State, question: Question, key: ReplyKey, reply: Reply, now: Moment) {

@@ -52,6 +52,7 @@ export mutation submit(
     submitted_at: tx.now,
     route,
     outcome: if route is :straight_out { :sent } else { :held },
+    restarts: db.restarts(user.id, question.topic_id),
   }
 
   key = (copy id, db.replies.count_under(id))

@@ -116,6 +116,7 @@ pub data Reply {
   submitted_at: Moment,
   route: Route,
   outcome: Outcome,
+  restarts: Int? = none,  // from its author's record at the time, or none if that had no such count
 }
 
 pub fn Reply.is_out(self) -> Bool {
@@ -135,6 +136,7 @@ pub fn Reply.review(self) -> Review? {
 pub data ReplyIndexes {
   held_since: store.Index<Moment>,
   commented: store.Index<(Text, Moment)>,  // by agent, and the time of the review
+  returned_at: store.Index<(Text, Text, Moment)>,  // by agent, topic and the time of the review
 
   // These are by agent and topic.
   sent: store.Index<(Text, Text)>,  // whether or not it has been checked
@@ -152,6 +154,10 @@ pub ReplyIndexes is store.Indexes<ReplyKey, Private<Reply>> {
       @commented.add((reply.agent_id, review.at))
     }
 
+    if reply.outcome is :returned(review) {
+      @returned_at.add((reply.agent_id, reply.topic_id, review.at))
+    }
+
     tile = (reply.agent_id, reply.topic_id)
     match reply.outcome {
       :sent | :fine(_) | :flagged(_) => @sent.add(tile)
@@ -165,7 +171,9 @@ pub ReplyIndexes is store.Indexes<ReplyKey, Private<Reply>> {
 }
 
 // `last_counted` lets the rules tie each change in a record to exactly one reply.
-pub data Record { standing: Standing, last_counted: ReplyKey }
+// `restarts` counts the times that it has been put back to no passes, which tells one spell of trust
+// from the next even if the clock is set back.
+pub data Record { standing: Standing, last_counted: ReplyKey, restarts: Int = 0 }
 
 pub type State {
   // By user id. Show these to others, and not email addresses.
@@ -196,6 +204,22 @@ pub fn State.standing(self, agent_id: Str, topic_id: Str) -> Standing {
   }
 
   @records.get((agent_id, topic_id))?.standing else trust.beginner
+}
+
+pub fn State.restarts(self, agent_id: Str, topic_id: Str) -> Int {
+  @records.get((agent_id, topic_id))?.restarts else 0
+}
+
+// Whether the author of a reply that went straight out has been trusted in its topic ever since.
+pub fn State.is_trusted_since(self, reply: Reply) -> Bool {
+  (agent_id, topic_id) = (reply.agent_id, reply.topic_id)
+  if @standing(agent_id, topic_id) is not :trusted(_) { return false }
+  if reply.restarts is some(restarts) { return restarts == @restarts(agent_id, topic_id) }
+
+  // This is from before restarts were counted, and only their dates tell of those from back then.
+  returns = @replies.all_by(it => it.returned_at).under((agent_id, topic_id))
+  @restarts(agent_id, topic_id) == 0
+    and returns.from((agent_id, topic_id, reply.submitted_at)).count() == 0
 }
 
 // No reply has this key if the question has none.
@@ -328,8 +352,14 @@ pub State is saved_state.Stored {
     )
     proved require kept_checkers
 
+    kept_spells = tx.keeps_rule(
+      "a new reply says which spell of trust it belongs to",
+      flags.replies_record_their_spell(before, after),
+    )
+    proved require kept_spells
+
     kept_counts = tx.keeps_rule(
-      "each submission, pass and return is counted once",
+      "each submission, pass and return is counted once, and so is a flag that ends trust",
       drafts.are_each_counted(before, after),
     )
     proved require kept_counts

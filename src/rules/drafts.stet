@@ -2,7 +2,7 @@
 import server/members { Members }
 import ../../share/trust { Event }
 import ../roles { Role }
-import ../state { Record, Reply, ReplyKey, State, is_same_wording }
+import ../state { Reply, ReplyKey, State, is_same_wording }
 import ./inside { question_at, reply_at }
 
 pub fn are_in_their_authors_name(
@@ -120,9 +120,12 @@ pub fn are_reviewed_by_another_senior(
 pub fn are_each_counted(before: State, after: State) -> Bool {
   after.replies.all_changes(before.replies, (key, _, _) => {
     reply = reply_at(after, key) else return true
-    event = event_between(reply_at(before, key), reply) else return true
-    standing = before.standing(reply.agent_id, reply.topic_id).after(event)
-    after.records.get((reply.agent_id, reply.topic_id)) == Record { standing, last_counted: key }
+    event = event_for(before, key, reply) else return true
+    record = after.records.get((reply.agent_id, reply.topic_id)) else return false
+    restarts = before.restarts(reply.agent_id, reply.topic_id)
+    record.standing == before.standing(reply.agent_id, reply.topic_id).after(event)
+      and record.last_counted == key
+      and restarts.checked_add(if event is :returned | :flagged { 1 } else { 0 }) == record.restarts
   })
 }
 
@@ -132,15 +135,16 @@ pub fn are_all_that_is_counted(before: State, after: State) -> Bool {
     reply = reply_at(after, record.last_counted) else return false
     reply.agent_id == agent_id
       and reply.topic_id == topic_id
-      and event_between(reply_at(before, record.last_counted), reply) is not none
+      and event_for(before, record.last_counted, reply) is not none
   })
 }
 
-fn event_between(old_reply: Reply?, reply: Reply) -> Event? {
-  previous = old_reply else return :submitted
+fn event_for(before: State, key: ReplyKey, reply: Reply) -> Event? {
+  previous = reply_at(before, key) else return :submitted
   match (previous.outcome, reply.outcome) {
     (:held, :passed(_)) => :passed
     (:held, :returned(_)) => :returned
+    (:sent, :flagged(_)) if before.is_trusted_since(previous) => :flagged
     else => none
   }
 }

@@ -3,7 +3,7 @@ import server/private_rows { Private }
 import server/saved_state
 import ../ledger
 import ../roles { Role }
-import ../state { Message, Outcome, Question, Review, rule_broken_by }
+import ../state { Message, Outcome, Question, Record, Review, rule_broken_by }
 
 const now = Moment.epoch()
 
@@ -20,6 +20,7 @@ fn anns_draft() -> Reply {
     submitted_at: now,
     route: :review,
     outcome: :held,
+    restarts: 0,
   }
 }
 
@@ -69,6 +70,10 @@ test "a beginner's reply is held, under the question's own topic" {
     passed_by("sam"),
   )
   expect submitting(reply, role: each(Role.agent, Role.admin)).contains("whether a reply is held")
+}
+
+test "a new reply says which spell of trust it belongs to" {
+  expect submitting(Reply { ..anns_draft(), restarts: each(none, some(1)) }).contains("which spell")
 }
 
 test "no reply overtakes a held draft" {

@@ -16,6 +16,14 @@ pub fn are_by_another_senior(before: State, after: State, user_id: Str, is_senio
   })
 }
 
+pub fn replies_record_their_spell(before: State, after: State) -> Bool {
+  after.replies.all_changes(before.replies, (key, old_row, _) => {
+    if old_row is not none { return true }
+    reply = reply_at(after, key) else return true
+    reply.restarts == before.restarts(reply.agent_id, reply.topic_id)
+  })
+}
+
 fn is_another_senior(db: State, key: ReplyKey, user_id: Str, is_senior: Bool) -> Bool {
   is_senior and reply_at(db, key)?.agent_id != user_id and db.questions.get(key.0)?.owner != user_id
 }

@@ -1,6 +1,8 @@
 // These tests make the changes that a faulty mutation might, and check which rule stops each one.
 import server/private_rows { Private }
+import ../../share/trust { Standing }
 import ../conversation
+import ../ledger
 import ../roles { Role }
 import ../state { Outcome, Question, Record, Reply, Review, rule_broken_by }
 
@@ -66,4 +68,69 @@ test "only a reply that went straight out is checked, once, and without changing
 
   expect checking(desk(checked.outcome), anns_reply(:sent)).contains("rewords")
   expect checking(desk(), Reply { ..checked, text: "Goodbye" }).contains("rewords")
+}
+
+// ## Trust
+
+fn set_record(edit db: State, standing: Standing, restarts: Int) {
+  db.records.put(("ann", "billing"), Record { standing, last_counted: first, restarts })
+}
+
+test "a flag ends the spell of trust in which its reply was sent, and no other" {
+  (standing, restarts) = (each(Standing.trusted(1), Standing.learning(3)), each(4, 5))
+  var before = desk()
+  save_first(edit before, Reply { ..anns_reply(:sent), restarts: 4 })
+  set_record(edit before, standing, restarts)
+  flagged = Reply { ..anns_reply(:flagged(review_by("sam"))), restarts: 4 }
+  counted = rule_broken_by(before, "sam", :senior, db => {
+    ledger.count(edit db, first, flagged, :flagged)
+    save_first(edit db, flagged)
+  })
+
+  if standing is :trusted(_) and restarts == 4 {
+    expect counted == "" and checking(before, flagged).contains("counted once")
+  } else {
+    expect counted.contains("nothing else") and checking(before, flagged) == ""
+  }
+}
+
+test "Fine changes no record, and a flag can't give trust or hide its restart" {
+  var before = desk()
+  set_record(edit before, :trusted(1), 0)
+  (outcome, standing, restarts) = each(
+    (Outcome.fine(review_by("sam")), Standing.learning(0), 1),
+    (Outcome.flagged(review_by("sam")), Standing.trusted(0), 1),
+    (Outcome.flagged(review_by("sam")), Standing.learning(0), 0),
+  )
+  rule = rule_broken_by(before, "sam", :senior, db => {
+    save_first(edit db, anns_reply(outcome))
+    set_record(edit db, standing, restarts)
+  })
+
+  expect rule.contains(if outcome is :fine(_) { "nothing else" } else { "counted once" })
+}
+
+// Ann sent E at one o'clock and F at three, and had a draft returned at two. An earlier release
+// saved all that, so nothing has a count of restarts.
+test "a reply from before restarts were counted goes by the dates of the returns" {
+  var db = State {}
+  (e, f) = (
+    Reply { ..anns_reply(:sent), submitted_at: now + 1h },
+    Reply { ..anns_reply(:sent), submitted_at: now + 3h },
+  )
+  set_record(edit db, :trusted(1), 0)
+  expect db.is_trusted_since(e) and db.is_trusted_since(f)
+
+  returned = anns_reply(:returned(Review { ..review_by("sam"), at: now + 2h }))
+  db.replies.put(("other topic", 0), Private("ann", Reply { ..returned, topic_id: "delivery" }))
+  db.replies.put(("other agent", 0), Private("bo", Reply { ..returned, agent_id: "bo" }))
+  expect db.is_trusted_since(e)
+
+  db.replies.put(("spot check", 0), Private("ann", returned))
+  expect not db.is_trusted_since(e) and db.is_trusted_since(f)
+  expect not db.is_trusted_since(Reply { ..e, submitted_at: now + 2h })
+
+  // She has since lost her trust again, and earned it back.
+  set_record(edit db, :trusted(1), 1)
+  expect not db.is_trusted_since(f)
 }

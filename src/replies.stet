@@ -96,9 +96,10 @@ fn check_not_returned(db: State, user: User, question_id: Str, text: Str) {
   }
 
   keys = db.replies.all().under(question_id).keys()
-  if keys.any(key => was_returned(db, user, key, text)) {
-    fail calls.invalid("That wording was returned, so change it before you send it.", field: "text")
-  }
+  found = keys.first_where(key => was_returned(db, user, key, text)) else return
+  is_flagged = access.read_reply(db, user, found)?.outcome is some(:flagged(_))
+  verb: Str = if is_flagged { "flagged" } else { "returned" }
+  fail calls.invalid("That wording was {verb}, so change it before you send it.", field: "text")
 }
 
 fn was_returned(db: State, user: User, key: ReplyKey, text: Str) -> Bool {
@@ -107,7 +108,7 @@ fn was_returned(db: State, user: User, key: ReplyKey, text: Str) -> Bool {
       and drafts.saw_returned(db, key, text, user.id, access.is_senior(user)))
 
   earlier = access.read_reply(db, user, key) else return false
-  earlier.outcome is :returned(_) and state.is_same_wording(earlier.text, text)
+  earlier.outcome is :returned(_) | :flagged(_) and state.is_same_wording(earlier.text, text)
 }
 
 // Warns if the held draft has no reviewer, or else if the user's next reply would have none. This

@@ -1,5 +1,6 @@
 import server/scenarios { TestClient, anonymous, checkpoint }
 import ./account { joined, mailed_code, signed_in }
+import ./checks { flag_reply, sent_alone, trusted_cast }
 import ./main { play }
 import ./people { id_of, invited }
 import ./questions { asked, having_read, replies_seen, status_seen }
@@ -183,6 +184,32 @@ test "a colleague's returned wording is refused only to someone who can see it" 
     }
 
     expect submitted(bo, asked(cy), "No.") is :straight_out
+  })
+}
+
+test "flagged wording is refused only to someone who can see the flag, and only on its question"
+    with scenarios {
+  set_time_limit(2m)
+  name = each("ann", "bo", "tess")
+  play(() => {
+    (cy, ann, sam) = trusted_cast()
+    if name != "ann" {
+      _ = invited(name, if name == "tess" { Role.senior } else { :agent })
+    }
+
+    writer = signed_in(name)
+    id = sent_alone(cy, ann, text: "We never give refunds.")
+    flag_reply(sam, id)
+    ann.send(Server.triage.hand_back(id))
+    earn_passes(cy, writer, sam, 5)
+    repeating = Server.replies.submit(having_read(id, 2), "We never  give refunds.")
+    if name == "bo" {
+      expect writer.send(repeating) is :straight_out
+    } else {
+      expect writer.send(repeating) fails e and e.message.contains("That wording was flagged")
+    }
+
+    expect submitted(writer, asked(cy), "We never give refunds.") is :straight_out
   })
 }
 

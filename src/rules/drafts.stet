@@ -48,7 +48,8 @@ pub spec fn returned_wording_stays_in(before: State, after: State, is_senior: Bo
   }
 }
 
-// An agent can't see a colleague's draft, and refusing its words would tell them what it said.
+// Flagged wording counts as returned. An agent can't see a colleague's draft or flag, and refusing
+// its words would tell them of it.
 pub spec fn saw_returned(
   db: State,
   key: ReplyKey,
@@ -61,7 +62,7 @@ pub spec fn saw_returned(
 
   // A proof can't tell that comparing never runs out of memory, so one that did counts as a match.
   can_see
-    and draft.outcome is :returned(_)
+    and draft.outcome is :returned(_) | :flagged(_)
     and if is_same_wording(draft.text, text) returns is_same { is_same }
 }
 

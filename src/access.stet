@@ -6,7 +6,7 @@ import server/members { Member, Members }
 import server/private_rows { Private }
 import ./account
 import ./roles { Role }
-import ./state { Message, Question, Reply, ReplyKey, State, Topic }
+import ./state { Message, Question, Reply, ReplyKey, State, Status, Topic }
 
 // Each role includes the ones below it, so a senior is an agent too.
 pub fn is_agent(user: User) -> Bool { user.role >= Role.agent.rank() }
@@ -191,6 +191,19 @@ pub fn has_reviewer(db: State, accounts: Members, author_id: Str, customer_id: S
 
 fn is_active_senior(member: Member) -> Bool {
   member.role >= Role.senior.rank() and not member.invited and not member.disabled
+}
+
+// ## Corrections
+
+// Whether the user has to know that a correction is owed on this question. Other agents aren't told.
+pub fn owes_correction(db: State, user: User, question_id: Str) -> Bool {
+  owed = db.corrections.all().under(question_id).values()
+  owed.any(it => it.agent_id == user.id or is_senior(user)) and may_handle(db, user, question_id)
+}
+
+// A closed question takes a reply only from someone who could correct it.
+pub fn is_closed_to(db: State, user: User, question_id: Str, status: Status) -> Bool {
+  status is :closed and not owes_correction(db, user, question_id)
 }
 
 // ## Records

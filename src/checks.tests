@@ -4,7 +4,7 @@ import ../share/trust { Standing }
 import ./grids { Tile }
 import ./main { play }
 import ./people { invited }
-import ./questions { Subject, Wording, asked, having_read }
+import ./questions { Subject, Wording, asked, having_read, replies_seen, status_seen }
 import ./races { Delay, race }
 import ./replies { submitted }
 import ./reviews { cast, earn_passes, pass_draft, return_draft }
@@ -37,8 +37,17 @@ pub fn mark_reply_fine(senior: TestClient, id: Str, comment: Comment = "") {
   senior.send(Server.checks.mark_fine(having_read(id, 2), 0, comment))
 }
 
-pub fn flag_reply(senior: TestClient, id: Str, comment: Comment = "That's untrue.") {
-  senior.send(Server.checks.flag(having_read(id, 2), 0, comment))
+pub fn flag_reply(
+  senior: TestClient,
+  id: Str,
+  comment: Comment = "That's untrue.",
+  is_owed: Bool = true,
+) {
+  senior.send(Server.checks.flag(having_read(id, 2), 0, comment, is_owed))
+}
+
+pub fn drop_first_correction(senior: TestClient, id: Str) {
+  senior.send(Server.checks.drop_correction(having_read(id, 2), 0))
 }
 
 pub fn billing_tile(agent: TestClient) -> Tile {
@@ -140,7 +149,7 @@ test "of two seniors who check at once, the second is told who was first" (delay
   play(() => {
     ((cy, ann, sam), tess) = (trusted_cast(), invited("tess", :senior).0)
     seen = having_read(sent_alone(cy, ann), 2)
-    flagging = sam.new_call(Server.checks.flag(seen, 0, "No."))
+    flagging = sam.new_call(Server.checks.flag(seen, 0, "No.", true))
     answers = race([flagging, tess.new_call(Server.checks.mark_fine(seen, 0, ""))], delays)
     expect answers.count(answer => answer.status() == 200) == 1
     tile = billing_tile(ann)
@@ -202,4 +211,55 @@ test "a flag ends only the spell of trust in which its reply was sent, whatever 
 pub fn move_question(senior: TestClient, id: Str, topic: Str) {
   placement = senior.send(Server.tickets.open(id)).placement
   senior.send(Server.triage.move_to(Seen.of(placement), topic_id(senior, topic)))
+}
+
+// ## Corrections
+
+const closed = "This question has been closed."
+
+test "a closed question takes a correction from its author or a senior, and then no more"
+    with scenarios {
+  set_time_limit(2m)
+  is_by_senior = each(false, true)
+  play(() => {
+    ((cy, ann, sam), bo) = (trusted_cast(), invited("bo", :agent).0)
+    id = sent_alone(cy, ann)
+    ann.send(Server.triage.hand_back(id))
+    cy.send(Server.questions.close(having_read(id, 2)))
+    flag_reply(sam, id)
+    correcting = Server.replies.submit(having_read(id, 2), "I was wrong.")
+    expect bo.send(correcting) fails e and e.message == closed
+
+    wait(1m)
+    (writer, since) =
+      (if is_by_senior { invited("tess", :senior).0 } else { copy ann }, checkpoint())
+    expect writer.send(correcting) is :review
+    expect bo.send(correcting) fails e and e.message == closed
+    pass_draft(sam, id)
+    wait(1m)
+    expect replies_seen(cy, id) == ["Of course.", "I was wrong."] and status_seen(cy, id) is :closed
+    expect since.outgoing_calls("MAIL cy@example.com").size == 1
+    for person in [ann, sam, writer] {
+      expect person.send(Server.replies.submit(having_read(id, 3), "More.")) fails e
+        and e.message == closed
+    }
+  })
+}
+
+test "only a senior who could have flagged a reply drops its correction, and the flag stays"
+    with scenarios {
+  play(() => {
+    ((cy, ann, sam), tess) = (trusted_cast(), invited("tess", :senior).0)
+    earn_passes(cy, sam, tess, 5)
+    (his_reply, his_question) = (sent_alone(cy, sam), sent_alone(sam, ann))
+    for id in [his_reply, his_question] { flag_reply(tess, id) }
+    expect drop_first_correction(sam, his_reply) fails e and e.kind is :forbidden
+    expect drop_first_correction(sam, his_question) fails e and e.kind is :not_found
+    expect drop_first_correction(ann, his_question) fails e and e.kind is :forbidden
+
+    grid = ann.send(Server.grids.of_agent(none))
+    drop_first_correction(tess, his_question)
+    expect ann.send(Server.grids.of_agent(none)) == grid
+    expect drop_first_correction(tess, his_question) fails e and e.message.contains("No correction")
+  })
 }

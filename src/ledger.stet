@@ -1,10 +1,10 @@
-// What follows from submitting or reviewing a reply.
+// What follows from submitting, reviewing or flagging a reply.
 import server/backend { Tx }
 import server/private_rows { Private }
 import ../share/trust { Event }
 import ./conversation
 import ./reply_mail
-import ./state { Message, Question, Record, Reply, ReplyKey, State }
+import ./state { Corrections, Message, Question, Record, Reply, ReplyKey, State }
 
 // Saves the reply, counts the event in its author's record, and sends it if it may go out.
 pub fn enter(
@@ -19,6 +19,7 @@ pub fn enter(
   db.replies.put(key, Private(reply.agent_id, reply))
   if reply.is_out() {
     send(edit db, question, key, reply, tx.now)
+    end_corrections(edit db.corrections, key, reply)
     reply_mail.queue(edit tx, question.customer_id, key.0)
   }
 }
@@ -42,4 +43,14 @@ fn send(edit db: State, question: Question, key: ReplyKey, reply: Reply, now: Mo
   }
 
   conversation.append(edit db, key.0, question.with_status(status, now), message)
+}
+
+// Removes the corrections that this reply makes, now that it has gone out.
+fn end_corrections(edit corrections: Corrections, key: ReplyKey, reply: Reply) {
+  for flagged_key in corrections.keys_in(:under(key.0)) {
+    owed = corrections.get(flagged_key) else continue
+    if key.1 >= owed.first_number and (reply.agent_id == owed.agent_id or reply.is_by_senior) {
+      corrections.remove(flagged_key)
+    }
+  }
 }

@@ -29,7 +29,7 @@ export mutation submit(
   id = seen.value.question_id
   question = access.desk_question(db, user, id)
   conversation.check_all_read(question, seen)
-  if question.status is :closed { fail calls.invalid("This question has been closed.") }
+  if access.is_closed_to(db, user, id, question.status) { fail calls.invalid("This question has been closed.") }
   if access.has_held_draft(db, user, id) {
     fail calls.invalid("A draft for this question is already waiting for review.")
   }
@@ -53,6 +53,7 @@ export mutation submit(
     route,
     outcome: if route is :straight_out { :sent } else { :held },
     restarts: db.restarts(user.id, question.topic_id),
+    is_by_senior: access.is_senior(user),
   }
 
   key = (copy id, db.replies.count_under(id))
@@ -124,7 +125,7 @@ fn lacks_reviewer(db: State, accounts: Members, user: User, id: Str) -> Bool {
     return not access.has_reviewer(db, accounts, draft.agent_id, question.customer_id)
   }
 
-  question.status is not :closed
+  not access.is_closed_to(db, user, id, question.status)
     and db.standing(user.id, question.topic_id).route() is not :straight_out
     and not access.has_reviewer(db, accounts, user.id, question.customer_id)
 }

@@ -110,6 +110,7 @@ spec fn differ_only_in_secrets(db: State, other: State) -> Bool {
     messages,
     replies: _,
     records: _,
+    corrections: _,
     assignees: _,
   } = db
 
@@ -122,6 +123,7 @@ spec fn differ_only_in_secrets(db: State, other: State) -> Bool {
 fn swap_secrets(edit db: State, other: State) {
   db.replies = copy other.replies
   db.records = copy other.records
+  db.corrections = copy other.corrections
   db.assignees = copy other.assignees
 }
 

@@ -117,6 +117,7 @@ pub data Reply {
   route: Route,
   outcome: Outcome,
   restarts: Int? = none,  // from its author's record at the time, or none if that had no such count
+  is_by_senior: Bool = false,  // at the time. Only corrections go by this, so older replies omit it.
 }
 
 pub fn Reply.is_out(self) -> Bool {
@@ -175,6 +176,12 @@ pub ReplyIndexes is store.Indexes<ReplyKey, Private<Reply>> {
 // from the next even if the clock is set back.
 pub data Record { standing: Standing, last_counted: ReplyKey, restarts: Int = 0 }
 
+// A correction that's owed for a flagged reply. The question's replies from `first_number` on were
+// submitted after the flag.
+pub data Correction { agent_id: Text, first_number: Int }
+
+pub type Corrections = store.Table<ReplyKey, Correction>
+
 pub type State {
   // By user id. Show these to others, and not email addresses.
   pub names: store.Table<Text, UserName> = store.Table(),
@@ -188,6 +195,9 @@ pub type State {
   // These belong to their authors. A customer only ever gets a copy of the text, as a message.
   pub replies: store.Table<ReplyKey, Private<Reply>, store.InMemory, ReplyIndexes> = store.Table(),
   pub records: store.Table<(Text, Text), Record> = store.Table(),  // by agent and topic
+
+  // By the flagged reply. Each is removed once it's been made or dropped.
+  pub corrections: Corrections = store.Table(),
 
   // The id of the agent who is working on each question.
   pub assignees: store.Table<Text, Text> = store.Table(),
@@ -247,7 +257,7 @@ pub State is saved_state.Stored {
   // This runs after every change, whichever mutation, job or sign-up made it. If a rule is broken,
   // nothing is saved.
   fn rules(before: State, after: State, edit tx: saved_state.Tx) {
-    State { names, topics, questions, messages: _, replies: _, records: _, assignees } = after
+    State { names, topics, questions, messages: _, replies: _, records: _, corrections: _, assignees } = after
     (is_agent, is_senior) = (tx.role >= Role.agent.rank(), tx.role >= Role.senior.rank())
 
     only_own_name = names.all_changes(before.names, (member_id, _, _) => member_id == tx.user_id)
@@ -367,6 +377,18 @@ pub State is saved_state.Stored {
     kept_records =
       tx.keeps_rule("nothing else changes a record", drafts.are_all_that_is_counted(before, after))
     proved require kept_records
+
+    kept_ranks = tx.keeps_rule(
+      "a new reply says whether a senior submitted it",
+      flags.replies_record_their_rank(before, after, is_senior),
+    )
+    proved require kept_ranks
+
+    kept_corrections = tx.keeps_rule(
+      "a correction begins with a flag, and is owed until it's made or another senior drops it",
+      flags.corrections_last_until_made_or_dropped(before, after, tx.user_id, is_senior),
+    )
+    proved require kept_corrections
 
     kept_numbers = tx.keeps_rule(
       "a new message comes at the end of its conversation, and is counted",

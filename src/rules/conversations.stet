@@ -66,6 +66,6 @@ pub fn drafts_leave_no_trace(before: State, after: State) -> Bool {
       and after.messages.all_changes(before.messages, (_, _, _) => false))
 }
 
-fn has_just_gone_out(before: State, after: State, key: ReplyKey) -> Bool {
+pub fn has_just_gone_out(before: State, after: State, key: ReplyKey) -> Bool {
   reply_at(after, key)?.is_out() == true and reply_at(before, key)?.is_out() != true
 }

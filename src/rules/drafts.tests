@@ -76,6 +76,16 @@ test "a new reply says which spell of trust it belongs to" {
   expect submitting(Reply { ..anns_draft(), restarts: each(none, some(1)) }).contains("which spell")
 }
 
+test "a new reply says whether a senior submitted it" {
+  (role, is_by_senior) = (each(Role.agent, Role.senior), each(false, true))
+  rule = submitting(Reply { ..anns_draft(), is_by_senior }, role: role)
+  expect if is_by_senior == (role is :senior) {
+    rule == ""
+  } else {
+    rule.contains("whether a senior")
+  }
+}
+
 test "no reply overtakes a held draft" {
   number = each(1, 7)
   rule = broken_rule("ann", :agent, db => enter(edit db, "held", anns_draft(), :submitted, number))

@@ -1,7 +1,8 @@
-// The rules about checking replies that went straight out. `State.rules` holds every change to
-// them.
-import ../state { ReplyKey, State }
-import ./inside { reply_at }
+// The rules about checking replies that went straight out, and about correcting them. `State.rules`
+// holds every change to them.
+import ../state { Correction, ReplyKey, State }
+import ./conversations { has_just_gone_out }
+import ./inside { message_at, question_at, reply_at }
 
 pub fn are_by_another_senior(before: State, after: State, user_id: Str, is_senior: Bool) -> Bool {
   after.replies.all_changes(before.replies, (key, _, _) => {
@@ -22,6 +23,46 @@ pub fn replies_record_their_spell(before: State, after: State) -> Bool {
     reply = reply_at(after, key) else return true
     reply.restarts == before.restarts(reply.agent_id, reply.topic_id)
   })
+}
+
+pub fn replies_record_their_rank(before: State, after: State, is_senior: Bool) -> Bool {
+  after.replies.all_changes(before.replies, (key, old_row, _) => {
+    old_row is not none or reply_at(after, key)?.is_by_senior == is_senior
+  })
+}
+
+pub fn corrections_last_until_made_or_dropped(
+  before: State,
+  after: State,
+  user_id: Str,
+  is_senior: Bool,
+) -> Bool {
+  after.corrections.all_changes(before.corrections, (key, old_row, new_row) => {
+    if new_row is some(correction) { return comes_with_its_flag(before, after, key, correction) }
+    correction = old_row else return true
+
+    // A senior who sends or passes a reply isn't dropping anything.
+    is_dropped = is_another_senior(before, key, user_id, is_senior)
+      and after.replies.all_changes(before.replies, (_, _, _) => false)
+    is_dropped or has_just_been_made(before, after, key.0, correction)
+  })
+}
+
+fn comes_with_its_flag(before: State, after: State, key: ReplyKey, correction: Correction) -> Bool {
+  reply = reply_at(after, key) else return false
+  reply_at(before, key)?.outcome == :sent
+    and reply.outcome is :flagged(_)
+    and correction.agent_id == reply.agent_id
+    and correction.first_number == before.replies.count_under(key.0)
+}
+
+fn has_just_been_made(before: State, after: State, id: Str, correction: Correction) -> Bool {
+  question = question_at(before, id) else return false
+  number = message_at(after, (id, question.message_count))?.reply_number else return false
+  reply = reply_at(after, (id, number)) else return false
+  has_just_gone_out(before, after, (id, number))
+    and number >= correction.first_number
+    and (reply.agent_id == correction.agent_id or reply.is_by_senior)
 }
 
 fn is_another_senior(db: State, key: ReplyKey, user_id: Str, is_senior: Bool) -> Bool {

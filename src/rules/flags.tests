@@ -1,5 +1,6 @@
 // These tests make the changes that a faulty mutation might, and check which rule stops each one.
 import server/private_rows { Private }
+import server/saved_state
 import ../../share/trust { Standing }
 import ../conversation
 import ../ledger
@@ -133,4 +134,54 @@ test "a reply from before restarts were counted goes by the dates of the returns
   // She has since lost her trust again, and earned it back.
   set_record(edit db, :trusted(1), 1)
   expect not db.is_trusted_since(f)
+}
+
+// ## Corrections
+
+const anns_correction = Correction { agent_id: "ann", first_number: 1 }
+
+test "a correction begins only with its flag, and waits for the replies after that" {
+  correction = each(
+    anns_correction,
+    Correction { ..anns_correction, agent_id: "bo" },
+    Correction { ..anns_correction, first_number: 0 },
+  )
+  outcome = each(Outcome.sent, Outcome.fine(review_by("sam")), Outcome.flagged(review_by("sam")))
+  rule = rule_broken_by(desk(), "sam", :senior, db => {
+    save_first(edit db, anns_reply(outcome))
+    db.corrections.put(first, correction)
+  })
+
+  is_right = correction == anns_correction and outcome is :flagged(_)
+  expect if is_right { rule == "" } else { rule.contains("begins with a flag") }
+}
+
+test "only a senior who could have flagged a reply drops its correction" {
+  var before = desk(:flagged(review_by("tess")))
+  before.corrections.put(first, anns_correction)
+  (user_id, role) = (each("sam", "ann", "cy"), each(Role.agent, Role.senior))
+  rule = rule_broken_by(before, user_id, role, db => db.corrections.remove(first))
+  expect if user_id == "sam" and role is :senior { rule == "" } else { rule.contains("drops it") }
+}
+
+test "a pass ends a correction only if its author or a senior submitted the draft after the flag" {
+  (agent_id, is_by_senior) = each(("ann", false), ("bo", false), ("tess", true))
+  first_number = each(1, 2)
+  draft = Reply { ..anns_reply(:held), agent_id, is_by_senior }
+  var before = desk(:flagged(review_by("sam")))
+  before.replies.put(("q", 1), Private(agent_id, draft))
+  before.corrections.put(first, Correction { ..anns_correction, first_number })
+  rule = rule_broken_by(before, "sam", :senior, db => {
+    var tx = saved_state.fake_tx("", now)
+    question = question_at(db, "q") else panic("it has been asked")
+    passed = Reply { ..draft, outcome: :passed(review_by("sam")) }
+    ledger.enter(edit db, edit tx, question, ("q", 1), passed, :passed)
+    db.corrections.remove(first)
+  })
+
+  expect if agent_id != "bo" and first_number == 1 {
+    rule == ""
+  } else {
+    rule.contains("it's made")
+  }
 }

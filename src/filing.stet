@@ -7,18 +7,19 @@ import ./inbox { Folder, ids_in }
 import ./roles { Role }
 import ./rules/answers
 import ./rules/inside
-import ./state { Outcome, Reply, State }
+import ./state { Outcome, Reply, ReplyKey, State }
 
 // This goes by the saved rows alone, and not by the stages or the indexes that the inbox uses.
 pub spec fn belongs_in(db: State, user: User, id: Text, folder: Folder) -> Bool {
   question = inside.question_at(db, id) else return false
   if not access.may_handle(db, user, id) { return false }
-  if question.status is :closed { return folder is :closed }
+  is_owed = any key: ReplyKey { key.0 == id and must_correct(db, user, key) }
+  if question.status is :closed and not is_owed { return folder is :closed }
 
   outcome = latest_outcome(db, id)
   is_held = outcome is some(:held)
   is_told = latest_reply(db, id)?.owner == user.id or user.role >= Role.senior.rank()
-  needs_reply = question.status is :waiting or (outcome is some(:returned(_)) and is_told)
+  needs_reply = question.status is :waiting or is_owed or (outcome is some(:returned(_)) and is_told)
   match folder {
     :to_answer => needs_reply and not is_held
     :mine => (needs_reply or is_held) and db.assignees.row(id) == user.id
@@ -26,6 +27,12 @@ pub spec fn belongs_in(db: State, user: User, id: Text, folder: Folder) -> Bool 
     :answered => not needs_reply and not is_held
     :closed => false
   }
+}
+
+// A correction is owed for this reply, and the user wrote it or is a senior.
+pub spec fn must_correct(db: State, user: User, key: ReplyKey) -> Bool {
+  db.corrections.row(key) is some(owed)
+    and (owed.agent_id == user.id or user.role >= Role.senior.rank())
 }
 
 // A question's replies are numbered from 0.
@@ -66,5 +73,11 @@ pub proof fn no_waiting_customer_is_lost(db: State, user: User, id: Text, positi
       and is_open
       and access.may_handle(db, user, id) {
     ids_in(db, user, :to_answer).has(id) or ids_in(db, user, :in_review).has(id)
+  }
+}
+
+pub proof fn no_correction_is_lost(db: State, user: User, key: ReplyKey) {
+  claim if must_correct(db, user, key) and access.may_handle(db, user, key.0) {
+    ids_in(db, user, :to_answer).has(key.0) or ids_in(db, user, :in_review).has(key.0)
   }
 }

@@ -10,28 +10,30 @@ import ./filing
 import ./rules/inside
 import ./state { Question, ReplyKey, State, Status }
 
-// A question's status, with what the user may know of its latest draft.
-pub type Stage = needs_reply | returned | in_review | answered | closed
+// A question's status, with what the user may know of its latest draft and its corrections.
+pub type Stage = needs_reply | returned | correction_owed | in_review | answered | closed
 
 pub fn stage_of(db: State, user: User, id: Str, status: Status) -> Stage {
-  if status is :closed { return :closed }
+  is_owed = access.owes_correction(db, user, id)
+  if status is :closed and not is_owed { return :closed }
   if access.has_held_draft(db, user, id) { return :in_review }
   if access.read_reply(db, user, db.latest_reply_key(id))?.outcome is some(:returned(_)) {
     return :returned
   }
 
+  if is_owed { return :correction_owed }
   if status is :waiting { :needs_reply } else { :answered }
 }
 
 pub type Folder = to_answer | mine | in_review | answered | closed
 
 table is_in(folder: Folder, stage: Stage, is_mine: Bool) -> Bool {
-  :to_answer | :needs_reply or :returned               | _    => true
-  :mine      | :needs_reply or :returned or :in_review | true => true
-  :in_review | :in_review                              | _    => true
-  :answered  | :answered                               | _    => true
-  :closed    | :closed                                 | _    => true
-  _          | _                                       | _    => false
+  :to_answer | :needs_reply or :returned or :correction_owed | _ => true
+  :mine      | :needs_reply or :returned or :correction_owed or :in_review | true => true
+  :in_review | :in_review | _                                    => true
+  :answered  | :answered  | _                                    => true
+  :closed    | :closed    | _                                    => true
+  _          | _          | _                                    => false
 }
 
 table Folder.status(self) -> Status {
@@ -58,8 +60,8 @@ fn folders_of(db: State, user: User, id: Text) -> List<Folder> {
   Folder.all.filter(folder => is_in(folder, stage, is_mine))
 }
 
-// The questions that might be in the folders for this status. A draft leaves its question's status
-// alone, so an answered question may still be waiting for the desk.
+// The questions that might be in the folders for this status. A draft or a flag leaves its
+// question's status alone, so an answered or closed question may still be waiting for the desk.
 fn candidates(db: State, status: Status) -> List<Text> {
   claim every user: User {
     every id: Text {
@@ -75,7 +77,7 @@ fn candidates(db: State, status: Status) -> List<Text> {
   }
 
   if status is not :waiting { return ids }
-  union(ids, ids_ending_in_a_draft(db))
+  union(ids, ids_ending_in_a_draft(db) + db.corrections.all().keys().map(key => key.0))
 }
 
 fn union(first: [Text], second: [Text]) -> List<Text> {

@@ -1,11 +1,14 @@
-import calls { Seen }
+import calls { Edit, Seen }
 import test_tabs { BrowserTab, css }
-import server/scenarios { TestClient, becomes_true, checkpoint, wait }
+import server/scenarios { TestClient, becomes_true, checkpoint, kill, start, wait }
+import ./account { signed_in }
+import ./checks { billing_tile, drop_first_correction, flag_reply, sent_alone, trusted_cast }
 import ./main { play }
 import ./people { invited }
-import ./questions { asked, having_read }
+import ./questions { asked, having_read, replies_seen }
 import ./replies { submitted }
 import ./reviews { cast, earn_passes, pass_draft, return_draft }
+import ./roles { Role }
 import ./triage
 import ./tickets
 
@@ -102,6 +105,10 @@ fn hold_second_reply(agent: TestClient, id: Str, text: state.Wording = "It comes
   expect agent.send(Server.replies.submit(having_read(id, 2), text)) is :review
 }
 
+pub fn take_over(agent: TestClient, id: Str) {
+  agent.send(Server.triage.take_on(Seen.of(agent.send(Server.tickets.open(id)).placement)))
+}
+
 // Reads the link to the inbox, and then each folder that has a count or a row, with its badges.
 fn inbox_of(agent: TestClient) -> Text {
   tab = agent.open_tab("/inbox")
@@ -187,7 +194,7 @@ test "a returned second reply stays in its author's To answer until a colleague 
     id = promised(cy, ann, sam)
     hold_second_reply(ann, id)
     return_draft(sam, id, "Give the date.")
-    bo.send(Server.triage.take_on(Seen.of(bo.send(Server.tickets.open(id)).placement)))
+    take_over(bo, id)
     expect inbox_of(ann) == "Inbox 1 | To answer 1: Returned"
     expect inbox_of(bo) == only_answered
 
@@ -216,5 +223,146 @@ test "a question with a second draft is listed by the time that it was answered"
       rows = ann.send(Server.inbox.list(folder, Query {})).rows
       expect rows.map(row => row.id) == [earlier, id, later] and rows[1].since == answered_at
     }
+  })
+}
+
+// ## Corrections
+
+// The folders that the agent finds a question in, each with the question's mark there.
+pub fn filed(agent: TestClient, id: Str) -> Text {
+  places = Folder.all.filter_map(folder => {
+    rows = agent.send(Server.inbox.list(folder, Query { page_size: 100 })).rows
+    "{folder.name}: {(try rows.first_where(row => row.id == id)).stage.name}"
+  })
+
+  places.join(", ")
+}
+
+const owed = "to_answer: correction_owed"
+const mine_and_owed = "to_answer: correction_owed, mine: correction_owed"
+
+test "a correction is in To answer for its author and the seniors until it goes out"
+    with scenarios, test_tabs {
+  set_time_limit(2m)
+  play(() => {
+    ((cy, ann, sam), bo, tess) =
+      (trusted_cast(), invited("bo", :agent).0, invited("tess", :senior).0)
+    everyone = [ann, bo, sam, tess]
+    (b, c, d) = (sent_alone(cy, ann), sent_alone(cy, ann), asked(cy))
+    _ = sent_alone(cy, ann)
+    expect submitted(ann, d) is :spot_check
+    flag_reply(sam, b)
+    pass_draft(sam, d)
+    flag_reply(sam, c, is_owed: false)
+    for agent in everyone { expect filed(agent, c) == "answered: answered" }
+
+    kill()
+    start([])
+    expect inbox_of(ann)
+      .starts_with("Inbox 1 | To answer 1: Correction owed | Mine 1: Correction owed | Answered")
+    expect filed(ann, b) == mine_and_owed and filed(bo, b) == "answered: answered"
+    for senior in [sam, tess] { expect filed(senior, b) == owed }
+
+    hold_second_reply(ann, b, "Oops.")
+    expect filed(ann, b) == "mine: in_review, in_review: in_review"
+    for other in [bo, sam, tess] { expect filed(other, b) == "in_review: in_review" }
+    return_draft(sam, b)
+    expect filed(ann, b) == "to_answer: returned, mine: returned"
+    expect filed(tess, b) == "to_answer: returned" and filed(bo, b) == "answered: answered"
+
+    hold_second_reply(ann, b, "I was wrong.")
+    pass_draft(sam, b)
+    expect replies_seen(cy, b) == ["Of course.", "I was wrong."]
+    for agent in everyone { expect filed(agent, b) == "answered: answered" }
+    expect billing_tile(ann).standing is :learning(1)
+  })
+}
+
+test "a correction takes its question out of Closed, but only for its author and the seniors"
+    with scenarios, test_tabs {
+  set_time_limit(2m)
+  play(() => {
+    ((cy, ann, sam), bo, tess) =
+      (trusted_cast(), invited("bo", :agent).0, invited("tess", :senior).0)
+    everyone = [ann, bo, sam, tess]
+    (first, second) = (sent_alone(cy, ann), sent_alone(cy, ann))
+    for id in [first, second] {
+      cy.send(Server.questions.close(having_read(id, 2)))
+      flag_reply(sam, id)
+      expect filed(ann, id) == mine_and_owed and filed(bo, id) == "closed: closed"
+      for senior in [sam, tess] { expect filed(senior, id) == owed }
+    }
+
+    expect not bo.open_tab("/inbox/{first}").is_visible("Your reply")
+    seniors_tab = tess.open_tab("/inbox/{first}")
+    expect seniors_tab.is_visible("Take it over")
+      and not seniors_tab.is_visible("Close the question")
+    tab = ann.open_tab("/inbox/{first}")
+    expect tab.is_visible("This question stays closed, but the customer will get your correction.")
+    tab.type("Your reply", "I was wrong.")
+    tab.click("Submit for review")
+    expect filed(ann, first) == "mine: in_review, in_review: in_review"
+    expect filed(bo, first) == "closed: closed"
+    pass_draft(sam, first)
+    for agent in everyone { expect filed(agent, first) == "closed: closed" }
+    expect filed(tess, second) == owed
+
+    drop_first_correction(tess, second)
+    for agent in everyone { expect filed(agent, second) == "closed: closed" }
+    expect billing_tile(ann).standing is :learning(1) and billing_tile(ann).flagged == 2
+  })
+}
+
+test "another agent's reply doesn't make a correction, and a senior's does" with scenarios {
+  set_time_limit(2m)
+  play(() => {
+    ((cy, ann, sam), bo, tess) =
+      (trusted_cast(), invited("bo", :agent).0, invited("tess", :senior).0)
+    for agent in [bo, tess] { earn_passes(cy, agent, sam, 5) }
+    id = sent_alone(cy, ann, text: "We never give refunds.")
+    flag_reply(sam, id)
+    cy.send(Server.questions.follow_up(id, "Never?"))
+    expect filed(ann, id) == mine_and_owed and filed(bo, id) == "to_answer: needs_reply"
+    take_over(bo, id)
+    expect bo.send(Server.replies.submit(having_read(id, 3), "Let me see.")) is :straight_out
+    expect filed(bo, id) == "answered: answered"
+    for agent in [ann, sam, tess] { expect filed(agent, id) == owed }
+
+    take_over(tess, id)
+    seen = having_read(id, 4)
+    expect tess.send(Server.replies.submit(seen, "We never  give refunds.")) fails e
+      and e.message.contains("That wording was flagged")
+    expect tess.send(Server.replies.submit(seen, "We do give refunds.")) is :straight_out
+    for agent in [ann, bo, sam, tess] { expect filed(agent, id) == "answered: answered" }
+  })
+}
+
+test "a draft that was held before the flag isn't its correction, even if it's reworded"
+    with scenarios {
+  play(() => {
+    (cy, ann, sam) = trusted_cast()
+    (id, _, _) = (sent_alone(cy, ann), sent_alone(cy, ann), sent_alone(cy, ann))
+    expect ann.send(Server.replies.submit(having_read(id, 2), "And so on.")) is :spot_check
+    flag_reply(sam, id)
+    expect filed(sam, id) == "in_review: in_review"
+    _ = ann.send(Server.replies.reword(having_read(id, 2), 1, Edit.of("And so on.", "Sorry.")))
+    pass_draft(sam, id)
+    expect filed(sam, id) == owed
+  })
+}
+
+test "a draft counts as a senior's by the role that its author had when they submitted it"
+    with scenarios {
+  set_time_limit(2m)
+  (role, later_role) = each((Role.senior, Role.agent), (Role.agent, Role.senior))
+  play(() => {
+    ((cy, ann, sam), (bo, bo_id)) = (trusted_cast(), invited("bo", role))
+    id = sent_alone(cy, ann)
+    flag_reply(sam, id)
+    take_over(bo, id)
+    hold_second_reply(bo, id)
+    signed_in("admin").send(Server.people.set_role(bo_id, later_role))
+    pass_draft(sam, id)
+    expect (filed(sam, id) == owed) == (role is :agent)
   })
 }

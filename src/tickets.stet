@@ -13,6 +13,7 @@ pub data Ticket {
   summary: inbox.Row,
   placement: Placement,
   is_mine: Bool,
+  is_closed: Bool,  // for its customer, even if a correction is owed
   my_standing: Standing,
   may_triage: Bool,
   entries: List<Entry>,
@@ -49,6 +50,7 @@ export query open(user: User, db: State, id: Text) -> Ticket {
     summary: inbox.Row(db, user, id, question),
     placement: Placement(db, id, question),
     is_mine: db.assignees.get(id) == user.id,
+    is_closed: question.status is :closed,
     my_standing: db.standing(user.id, question.topic_id),
     may_triage: access.is_senior(user),
     entries: entries(db, user, id),

@@ -7,6 +7,7 @@ pub view StageBadge(stage: Stage) {
   match stage {
     :needs_reply => <span class="stage badge primary">"Needs a reply"</span>
     :returned => <span class="stage badge danger">"Returned"</span>
+    :correction_owed => <span class="stage badge danger">"Correction owed"</span>
     :in_review => <span class="stage badge warning">"In review"</span>
     :answered => <span class="stage badge success">"Answered"</span>
     :closed => <span class="stage badge">"Closed"</span>

@@ -38,6 +38,9 @@ pub view ReplyForm(ticket: Ticket, warning: Text?, seen: Seen<Bookmark>) {
       toasts.show(receipt(taken), kind: if taken is :straight_out { :success } else { :info })
     }
   >
+    if ticket.is_closed {
+      <p class="muted">"This question stays closed, but the customer will get your correction."</p>
+    }
     if @obstacle is some(reason) { <p class="alert warning">{reason}</p> }
     if warning is some(text) { <p class="alert warning">{text}</p> }
     <div>

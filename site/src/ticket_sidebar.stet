@@ -20,7 +20,7 @@ pub view TicketSidebar(ticket: Ticket, seen: Seen<Bookmark>) {
     if ticket.summary.stage is not :closed {
       <div class="card stack triage">
         <Assignment ticket={ticket}/>
-        if ticket.may_triage { <SeniorsButtons ticket={ticket} seen={seen}/> }
+        if ticket.may_triage and not ticket.is_closed { <SeniorsButtons ticket={ticket} seen={seen}/> }
       </div>
     }
   </aside>

@@ -263,3 +263,66 @@ test "only a senior who could have flagged a reply drops its correction, and the
     expect drop_first_correction(tess, his_question) fails e and e.message.contains("No correction")
   })
 }
+
+// ## Through the page
+
+test "a senior flags replies on their tickets, and is told what each flag will do"
+    with scenarios, test_tabs {
+  set_time_limit(2m)
+  play(() => {
+    (cy, ann, sam) = trusted_cast()
+    (a, b, c) = (sent_alone(cy, ann), sent_alone(cy, ann), sent_alone(cy, ann))
+    expect not ann.open_tab("/inbox/{b}").is_visible("Check this reply")
+    tab = sam.open_tab("/inbox/{b}")
+    tab.click("Check this reply")
+    expect tab.texts(css(".stakes")) == ["A flag puts ann back to 0 of 5 in Billing."]
+    tab.click("Flag")
+    expect tab.is_visible("Say what was wrong, so that they can put it right.")
+    tab.type("Private comment", "x".repeat(2_001))
+    tab.click("Flag")
+    expect tab.is_visible("Keep the comment to 2,000 characters.")
+    tab.type("Private comment", "Untrue.")
+    tab.click("Flag")
+    expect tab.is_visible("Flagged by sam") and tab.texts(css(".stage")) == ["Correction owed"]
+    expect tab.count(css(".conversation .alert")) == 0
+
+    anns_tab = ann.open_tab("/inbox/{b}")
+    expect anns_tab.is_visible("The customer is owed a correction of this.")
+    expect not anns_tab.is_visible("Drop the correction")
+    tab.click("Drop the correction")
+    expect tab.is_visible("Flagged by sam") and tab.texts(css(".stage")) == ["Answered"]
+    expect tab.count(css(".owed")) == 0
+
+    tab.visit("/inbox/{c}")
+    tab.click("Check this reply")
+    expect tab.has_text(css(".stakes"), "ann's standing in Billing stays")
+    tab.type("Private comment", "Curt.")
+    tab.click("If it's flagged, the customer is owed a correction")
+    tab.click("Flag")
+    expect tab.is_visible("Flagged by sam") and tab.texts(css(".stage")) == ["Answered"]
+
+    tab.visit("/inbox/{a}")
+    tab.click("Check this reply")
+    tab.click("Mark Fine")
+    expect tab.is_visible("Marked Fine by sam") and tab.texts(css(".stage")) == ["Answered"]
+  })
+}
+
+test "a senior whose form is open is told who checked first" with scenarios, test_tabs {
+  set_time_limit(2m)
+  is_pressed = each(false, true)
+  play(() => {
+    ((cy, ann, sam), tess) = (trusted_cast(), invited("tess", :senior).0)
+    id = sent_alone(cy, ann)
+    tab = tess.open_tab("/inbox/{id}")
+    tab.click("Check this reply")
+    if is_pressed {
+      tab.set_network(:late_request(2s))
+      tab.click("Mark Fine")
+    }
+
+    flag_reply(sam, id)
+    wait(10s)
+    expect tab.is_visible("sam checked this reply first.") and tab.is_visible("Flagged by sam")
+  })
+}

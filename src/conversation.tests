@@ -1,26 +1,39 @@
 import test_tabs { BrowserTab }
 import server/scenarios { wait }
 import ./account { signed_in }
+import ./checks { flag_reply }
 import ./main { play }
 import ./questions { asked, having_read }
 import ./replies { submitted }
-import ./reviews { cast, return_draft }
+import ./reviews { cast, earn_passes, return_draft }
 import ./tickets
 
 // Every way that the desk's screens let someone act on a conversation. Add a case for each new one.
-type Task = reply | take_over | rewrite | reword | reword_again | pass | send_back | close
+type Task =
+  | reply
+  | take_over
+  | rewrite
+  | reword
+  | reword_again
+  | pass
+  | send_back
+  | close
+  | mark_fine
+  | flag
+  | drop_correction
 
 type Step = click(Text) | type_in(Text) | draft_is_returned
 
 // What happens between opening the screen and pressing the button that saves.
 table steps_of(task: Task) -> List<Step> {
-  :reply              => [:type_in("Your reply")]
-  :take_over          => [:draft_is_returned, :click("Take it over"), :type_in("Your reply")]
-  :rewrite            => [:draft_is_returned, :type_in("Your reply")]
-  :reword             => [:click("Reword"), :type_in("Your draft")]
-  :reword_again       => [:click("Reword"), :click("Cancel"), :click("Reword"), :type_in("Your draft")]
-  :pass or :send_back => [:type_in("Private comment")]
-  :close              => []
+  :reply                     => [:type_in("Your reply")]
+  :take_over                 => [:draft_is_returned, :click("Take it over"), :type_in("Your reply")]
+  :rewrite                   => [:draft_is_returned, :type_in("Your reply")]
+  :reword                    => [:click("Reword"), :type_in("Your draft")]
+  :reword_again              => [:click("Reword"), :click("Cancel"), :click("Reword"), :type_in("Your draft")]
+  :pass or :send_back        => [:type_in("Private comment")]
+  :mark_fine or :flag        => [:click("Check this reply"), :type_in("Private comment")]
+  :close or :drop_correction => []
 }
 
 table button_for(task: Task) -> Str {
@@ -29,6 +42,9 @@ table button_for(task: Task) -> Str {
   :pass                            => "Pass and send"
   :send_back                       => "Return"
   :close                           => "Close the question"
+  :mark_fine                       => "Mark Fine"
+  :flag                            => "Flag"
+  :drop_correction                 => "Drop the correction"
 }
 
 test "a message that comes at any point after a screen opens stops the first press, and no other"
@@ -40,10 +56,12 @@ test "a message that comes at any point after a screen opens stops the first pre
   play(() => {
     ((cy, ann, sam), admin) = (cast(), signed_in("admin"))
     id = asked(cy)
+    if task is :mark_fine | :flag | :drop_correction { earn_passes(cy, ann, sam, 5) }
     if task is not :reply { _ = submitted(ann, id) }
+    if task is :drop_correction { flag_reply(admin, id) }
     tab = match task {
       :reply | :rewrite | :reword | :reword_again => ann.open_tab("/inbox/{id}")
-      :take_over | :close => sam.open_tab("/inbox/{id}")
+      :take_over | :close | :mark_fine | :flag | :drop_correction => sam.open_tab("/inbox/{id}")
       :pass | :send_back => sam.open_tab("/review/{id}/0")
     }
 

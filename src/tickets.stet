@@ -6,7 +6,7 @@ import ./account
 import ./conversation { Bookmark, Line }
 import ./inbox
 import ./reviews { Reading, Verdict }
-import ./state { Question, Reply, State }
+import ./state { Question, Reply, ReplyKey, State }
 import ./triage { Placement }
 
 pub data Ticket {
@@ -23,7 +23,16 @@ pub data Ticket {
 }
 
 // A message, with the review that passed it or its check, and the answers to it that were returned.
-pub data Entry { line: Line, verdict: Verdict?, returned: List<ReturnedDraft> }
+pub data Entry { line: Line, verdict: Verdict?, sent: SentReply?, returned: List<ReturnedDraft> }
+
+// What its author and the seniors know of a reply that went straight out.
+pub data SentReply {
+  number: Int,
+  topic: Text,
+  may_check: Bool,  // or drop its correction
+  would_flag_end_trust: Bool,
+  is_correction_owed: Bool,
+}
 
 pub data ReturnedDraft {
   key number: Int,
@@ -71,9 +80,21 @@ fn entries(db: State, user: User, id: Str) -> List<Entry> {
     Entry {
       line: Line(db, position, message),
       verdict: if source is some((_, reply)) { reviews.verdict_on(db, reply) } else { none },
+      sent: if source is some((number, reply)) { sent_reply(db, user, (id, number), reply) } else { none },
       returned: answers.filter_map(((number, reply)) => returned_draft(db, number, reply)),
     }
   })
+}
+
+fn sent_reply(db: State, user: User, key: ReplyKey, reply: Reply) -> SentReply? {
+  if reply.route is not :straight_out { return none }
+  SentReply {
+    number: key.1,
+    topic: access.topic(db, reply.topic_id).name,
+    may_check: access.may_review(db, user, key),
+    would_flag_end_trust: db.is_trusted_since(reply),
+    is_correction_owed: db.corrections.has(key),
+  }
 }
 
 fn returned_draft(db: State, number: Int, reply: Reply) -> ReturnedDraft? {

@@ -4,6 +4,7 @@ import icons { Icon }
 import ../../src/replies
 import ../../src/tickets { Entry, ReturnedDraft }
 import ./badges { StageBadge }
+import ./check_form { CheckPanel }
 import ./message_parts { Byline, MessageCard, VerdictNote }
 import ./layout { Shell }
 import ./reply_forms { HeldCard, ReplyForm }
@@ -28,7 +29,9 @@ view TicketScreen(id: Text) at "/inbox/{id}" in Shell {
     </hgroup>
     <div class="ticket">
       <div class="stack">
-        <Timeline entries={@ticket.entries}/>
+        <Timeline entries={@ticket.entries}>
+          view actions(entry) { <CheckPanel entry={entry} seen={@decision.seen}/> }
+        </Timeline>
         if @ticket.held is some(held) {
           <HeldCard held={held} warning={@warning} seen={@decision.seen} key={held.reading.number}/>
         } else if @summary.stage is :closed {
@@ -42,11 +45,16 @@ view TicketScreen(id: Text) at "/inbox/{id}" in Shell {
   </main>
 }
 
-pub view Timeline(entries: List<Entry>) {
+// `actions` is drawn at the foot of each message.
+pub view Timeline(entries: List<Entry>, actions: view(Entry) = view(_entry) {}) {
   <ol class="conversation">
     for entry in entries key entry.line.position {
       <MessageCard line={entry.line}>
         if entry.verdict is some(verdict) { <VerdictNote verdict={verdict}/> }
+        if entry.sent?.is_correction_owed == true {
+          <small class="owed danger">"The customer is owed a correction of this."</small>
+        }
+        actions(entry)
       </MessageCard>
       for draft in entry.returned { <ReturnedCard draft={draft}/> }
     }

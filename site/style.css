@@ -88,6 +88,12 @@ button.send:enabled { border-color: transparent; background: var(--success); col
   .review-desk.reading > section { display: none }
 }
 
+/* Checking */
+#chosen { border-color: var(--ring); scroll-margin-top: 6rem }
+.message > form.card { max-width: none }
+.message textarea[name=comment] { min-height: 4.5rem }
+h1 > a { color: inherit; text-decoration: none }
+
 /* Grids */
 .tiles { display: grid; grid-template-columns: repeat(auto-fill, minmax(15rem, 1fr)); gap: 1rem; padding: 0; list-style: none }
 .tile { display: grid; grid-template-rows: auto 1fr auto; margin: 0 }

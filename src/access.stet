@@ -6,7 +6,7 @@ import server/members { Member, Members }
 import server/private_rows { Private }
 import ./account
 import ./roles { Role }
-import ./state { Message, Question, Reply, ReplyKey, State, Status, Topic }
+import ./state { CheckStatus, Message, Question, Reply, ReplyKey, State, Status, Topic }
 
 // Each role includes the ones below it, so a senior is an agent too.
 pub fn is_agent(user: User) -> Bool { user.role >= Role.agent.rank() }
@@ -166,6 +166,27 @@ pub fn reply_to_check(db: State, user: User, key: ReplyKey) -> Reply {
   found
 }
 
+// The keys of the replies that went straight out, latest first, apart from the user's own and those
+// on their questions. `is_wanted` is given each one's agent and topic.
+pub fn sent_alone_keys(
+  db: State,
+  user: User,
+  status: CheckStatus,
+  is_wanted: fn(Text, Text) -> Bool,
+) -> List<ReplyKey> {
+  check_senior(user)
+  own_ids = Set.of(db.questions.all_with_key(it => it.customer, user.id).keys())
+  var keys = List<ReplyKey>()
+  for row in db.replies.all_by(it => it.sent_at).under(status.name).reversed() {
+    (_, _, agent_id, topic_id) = row.walk_key()
+    if agent_id == user.id or not is_wanted(agent_id, topic_id) { continue }
+    key = row.key()
+    if not own_ids.has(key.0) { keys.push(key) }
+  }
+
+  keys
+}
+
 // The keys of the held drafts that the user may review, oldest first.
 pub fn reviewable_keys(db: State, user: User) -> List<ReplyKey> {
   db.replies.all_by(it => it.held_since).keys().filter(key => may_review(db, user, key))
@@ -195,7 +216,8 @@ fn is_active_senior(member: Member) -> Bool {
 
 // ## Corrections
 
-// Whether the user has to know that a correction is owed on this question. Other agents aren't told.
+// Whether the user has to know that a correction is owed on this question. Other agents aren't
+// told.
 pub fn owes_correction(db: State, user: User, question_id: Str) -> Bool {
   owed = db.corrections.all().under(question_id).values()
   owed.any(it => it.agent_id == user.id or is_senior(user)) and may_handle(db, user, question_id)

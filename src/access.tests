@@ -50,7 +50,7 @@ const only_for_the_desk = """
 
 const not_for_agents = """
   /_calls/people/* /_calls/reviews/* /_calls/topics/* /_calls/triage/* /_calls/grids/team
-  /_calls/checks/*
+  /_calls/checks/* /_calls/sent_alone/*
   except /_calls/topics/list /_calls/triage/take_on /_calls/triage/hand_back
   """
 

@@ -20,7 +20,7 @@ pub fn trusted_cast() -> (TestClient, TestClient, TestClient) {
 }
 
 // Returns the id of a new question, whose reply has gone straight out.
-pub fn sent_alone(
+pub fn sent_straight(
   customer: TestClient,
   agent: TestClient,
   subject: Subject = "A charge",
@@ -59,7 +59,7 @@ test "a reply that's marked Fine says so to its author, and changes no standing"
   set_time_limit(2m)
   play(() => {
     ((cy, ann, sam), bo) = (trusted_cast(), invited("bo", :agent).0)
-    (a, _, _) = (sent_alone(cy, ann), sent_alone(cy, ann), sent_alone(cy, ann))
+    (a, _, _) = (sent_straight(cy, ann), sent_straight(cy, ann), sent_straight(cy, ann))
     expect submitted(ann, asked(cy)) is :spot_check
     mark_reply_fine(sam, a, "Nicely put.")
 
@@ -80,7 +80,7 @@ test "a flag needs a comment, shows in the tile, and is hidden from the customer
   set_time_limit(2m)
   play(() => {
     (cy, ann, sam) = trusted_cast()
-    (a, b, _) = (sent_alone(cy, ann), sent_alone(cy, ann), sent_alone(cy, ann))
+    (a, b, _) = (sent_straight(cy, ann), sent_straight(cy, ann), sent_straight(cy, ann))
     wait(1m)
     (thread, since) = (cy.send(Server.questions.thread(b)), checkpoint())
     mark_reply_fine(sam, a)
@@ -103,7 +103,7 @@ test "only a senior who neither wrote a reply nor asked the question checks it" 
   play(() => {
     ((cy, ann, sam), tess) = (trusted_cast(), invited("tess", :senior).0)
     earn_passes(cy, sam, tess, 5)
-    (his_reply, his_question) = (sent_alone(cy, sam), sent_alone(sam, ann))
+    (his_reply, his_question) = (sent_straight(cy, sam), sent_straight(sam, ann))
     for person in [cy, ann, copy sam] {
       expect mark_reply_fine(person, his_reply) fails e and e.kind is :forbidden
       expect flag_reply(person, his_reply) fails e and e.kind is :forbidden
@@ -134,7 +134,7 @@ test "a reply on a closed question can be checked, once every message has been s
     with scenarios {
   play(() => {
     (cy, ann, sam) = trusted_cast()
-    id = sent_alone(cy, ann)
+    id = sent_straight(cy, ann)
     cy.send(Server.questions.follow_up(id, "Thanks."))
     cy.send(Server.questions.close(having_read(id, 3)))
     expect mark_reply_fine(sam, id) fails e and e.message.contains("a new message")
@@ -148,7 +148,7 @@ test "of two seniors who check at once, the second is told who was first" (delay
   set_time_limit(5m)
   play(() => {
     ((cy, ann, sam), tess) = (trusted_cast(), invited("tess", :senior).0)
-    seen = having_read(sent_alone(cy, ann), 2)
+    seen = having_read(sent_straight(cy, ann), 2)
     flagging = sam.new_call(Server.checks.flag(seen, 0, "No.", true))
     answers = race([flagging, tess.new_call(Server.checks.mark_fine(seen, 0, ""))], delays)
     expect answers.count(answer => answer.status() == 200) == 1
@@ -168,7 +168,8 @@ test "of two seniors who check at once, the second is told who was first" (delay
 test "one bad afternoon costs one restart, and a held draft counts as usual" with scenarios {
   play(() => {
     (cy, ann, sam) = trusted_cast()
-    (a, b, c, d) = (sent_alone(cy, ann), sent_alone(cy, ann), sent_alone(cy, ann), asked(cy))
+    (a, b, c, d) =
+      (sent_straight(cy, ann), sent_straight(cy, ann), sent_straight(cy, ann), asked(cy))
     expect submitted(ann, d) is :spot_check
     flag_reply(sam, b)
     expect billing_tile(ann).standing is :learning(0) and billing_tile(ann).held == 1
@@ -190,13 +191,13 @@ test "a flag ends only the spell of trust in which its reply was sent, whatever 
     (cy, ann, sam) = trusted_cast()
     earn_passes(cy, ann, sam, 2, "Delivery")
     (e, _, _, spot_check) =
-      (sent_alone(cy, ann), sent_alone(cy, ann), sent_alone(cy, ann), asked(cy))
+      (sent_straight(cy, ann), sent_straight(cy, ann), sent_straight(cy, ann), asked(cy))
     _ = submitted(ann, spot_check)
     move_clock(jump_before_return)
     return_draft(sam, spot_check)
     move_clock(jump_after)
     earn_passes(cy, ann, sam, 5)
-    f = sent_alone(cy, ann)
+    f = sent_straight(cy, ann)
     flag_reply(sam, e)
     expect billing_tile(ann).standing is :trusted(1)
 
@@ -223,7 +224,7 @@ test "a closed question takes a correction from its author or a senior, and then
   is_by_senior = each(false, true)
   play(() => {
     ((cy, ann, sam), bo) = (trusted_cast(), invited("bo", :agent).0)
-    id = sent_alone(cy, ann)
+    id = sent_straight(cy, ann)
     ann.send(Server.triage.hand_back(id))
     cy.send(Server.questions.close(having_read(id, 2)))
     flag_reply(sam, id)
@@ -251,7 +252,7 @@ test "only a senior who could have flagged a reply drops its correction, and the
   play(() => {
     ((cy, ann, sam), tess) = (trusted_cast(), invited("tess", :senior).0)
     earn_passes(cy, sam, tess, 5)
-    (his_reply, his_question) = (sent_alone(cy, sam), sent_alone(sam, ann))
+    (his_reply, his_question) = (sent_straight(cy, sam), sent_straight(sam, ann))
     for id in [his_reply, his_question] { flag_reply(tess, id) }
     expect drop_first_correction(sam, his_reply) fails e and e.kind is :forbidden
     expect drop_first_correction(sam, his_question) fails e and e.kind is :not_found
@@ -271,7 +272,7 @@ test "a senior flags replies on their tickets, and is told what each flag will d
   set_time_limit(2m)
   play(() => {
     (cy, ann, sam) = trusted_cast()
-    (a, b, c) = (sent_alone(cy, ann), sent_alone(cy, ann), sent_alone(cy, ann))
+    (a, b, c) = (sent_straight(cy, ann), sent_straight(cy, ann), sent_straight(cy, ann))
     expect not ann.open_tab("/inbox/{b}").is_visible("Check this reply")
     tab = sam.open_tab("/inbox/{b}")
     tab.click("Check this reply")
@@ -313,7 +314,7 @@ test "a senior whose form is open is told who checked first" with scenarios, tes
   is_pressed = each(false, true)
   play(() => {
     ((cy, ann, sam), tess) = (trusted_cast(), invited("tess", :senior).0)
-    id = sent_alone(cy, ann)
+    id = sent_straight(cy, ann)
     tab = tess.open_tab("/inbox/{id}")
     tab.click("Check this reply")
     if is_pressed {

@@ -19,7 +19,8 @@ pub spec fn belongs_in(db: State, user: User, id: Text, folder: Folder) -> Bool 
   outcome = latest_outcome(db, id)
   is_held = outcome is some(:held)
   is_told = latest_reply(db, id)?.owner == user.id or user.role >= Role.senior.rank()
-  needs_reply = question.status is :waiting or is_owed or (outcome is some(:returned(_)) and is_told)
+  needs_reply =
+    question.status is :waiting or is_owed or (outcome is some(:returned(_)) and is_told)
   match folder {
     :to_answer => needs_reply and not is_held
     :mine => (needs_reply or is_held) and db.assignees.row(id) == user.id

@@ -2,7 +2,7 @@ import calls { Edit, Seen }
 import test_tabs { BrowserTab, css }
 import server/scenarios { TestClient, becomes_true, checkpoint, kill, start, wait }
 import ./account { signed_in }
-import ./checks { billing_tile, drop_first_correction, flag_reply, sent_alone, trusted_cast }
+import ./checks { billing_tile, drop_first_correction, flag_reply, sent_straight, trusted_cast }
 import ./main { play }
 import ./people { invited }
 import ./questions { asked, having_read, replies_seen }
@@ -248,8 +248,8 @@ test "a correction is in To answer for its author and the seniors until it goes 
     ((cy, ann, sam), bo, tess) =
       (trusted_cast(), invited("bo", :agent).0, invited("tess", :senior).0)
     everyone = [ann, bo, sam, tess]
-    (b, c, d) = (sent_alone(cy, ann), sent_alone(cy, ann), asked(cy))
-    _ = sent_alone(cy, ann)
+    (b, c, d) = (sent_straight(cy, ann), sent_straight(cy, ann), asked(cy))
+    _ = sent_straight(cy, ann)
     expect submitted(ann, d) is :spot_check
     flag_reply(sam, b)
     pass_draft(sam, d)
@@ -285,7 +285,7 @@ test "a correction takes its question out of Closed, but only for its author and
     ((cy, ann, sam), bo, tess) =
       (trusted_cast(), invited("bo", :agent).0, invited("tess", :senior).0)
     everyone = [ann, bo, sam, tess]
-    (first, second) = (sent_alone(cy, ann), sent_alone(cy, ann))
+    (first, second) = (sent_straight(cy, ann), sent_straight(cy, ann))
     for id in [first, second] {
       cy.send(Server.questions.close(having_read(id, 2)))
       flag_reply(sam, id)
@@ -319,7 +319,7 @@ test "another agent's reply doesn't make a correction, and a senior's does" with
     ((cy, ann, sam), bo, tess) =
       (trusted_cast(), invited("bo", :agent).0, invited("tess", :senior).0)
     for agent in [bo, tess] { earn_passes(cy, agent, sam, 5) }
-    id = sent_alone(cy, ann, text: "We never give refunds.")
+    id = sent_straight(cy, ann, text: "We never give refunds.")
     flag_reply(sam, id)
     cy.send(Server.questions.follow_up(id, "Never?"))
     expect filed(ann, id) == mine_and_owed and filed(bo, id) == "to_answer: needs_reply"
@@ -341,7 +341,7 @@ test "a draft that was held before the flag isn't its correction, even if it's r
     with scenarios {
   play(() => {
     (cy, ann, sam) = trusted_cast()
-    (id, _, _) = (sent_alone(cy, ann), sent_alone(cy, ann), sent_alone(cy, ann))
+    (id, _, _) = (sent_straight(cy, ann), sent_straight(cy, ann), sent_straight(cy, ann))
     expect ann.send(Server.replies.submit(having_read(id, 2), "And so on.")) is :spot_check
     flag_reply(sam, id)
     expect filed(sam, id) == "in_review: in_review"
@@ -357,7 +357,7 @@ test "a draft counts as a senior's by the role that its author had when they sub
   (role, later_role) = each((Role.senior, Role.agent), (Role.agent, Role.senior))
   play(() => {
     ((cy, ann, sam), (bo, bo_id)) = (trusted_cast(), invited("bo", role))
-    id = sent_alone(cy, ann)
+    id = sent_straight(cy, ann)
     flag_reply(sam, id)
     take_over(bo, id)
     hold_second_reply(bo, id)

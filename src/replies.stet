@@ -29,7 +29,10 @@ export mutation submit(
   id = seen.value.question_id
   question = access.desk_question(db, user, id)
   conversation.check_all_read(question, seen)
-  if access.is_closed_to(db, user, id, question.status) { fail calls.invalid("This question has been closed.") }
+  if access.is_closed_to(db, user, id, question.status) {
+    fail calls.invalid("This question has been closed.")
+  }
+
   if access.has_held_draft(db, user, id) {
     fail calls.invalid("A draft for this question is already waiting for review.")
   }

@@ -1,6 +1,6 @@
 import server/scenarios { TestClient, anonymous, checkpoint }
 import ./account { joined, mailed_code, signed_in }
-import ./checks { flag_reply, sent_alone, trusted_cast }
+import ./checks { flag_reply, sent_straight, trusted_cast }
 import ./main { play }
 import ./people { id_of, invited }
 import ./questions { asked, having_read, replies_seen, status_seen }
@@ -198,7 +198,7 @@ test "flagged wording is refused only to someone who can see the flag, and only 
     }
 
     writer = signed_in(name)
-    id = sent_alone(cy, ann, text: "We never give refunds.")
+    id = sent_straight(cy, ann, text: "We never give refunds.")
     flag_reply(sam, id)
     ann.send(Server.triage.hand_back(id))
     earn_passes(cy, writer, sam, 5)

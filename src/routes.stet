@@ -12,6 +12,7 @@ import ./replies
 import ./reply_mail
 import ./reset
 import ./reviews
+import ./sent_alone
 import ./state { database }
 import ./tickets
 import ./topics
@@ -34,6 +35,7 @@ pub fn add(edit router: backend.Router) {
   replies.add_routes(edit router)
   reset.add_routes(edit router)
   reviews.add_routes(edit router)
+  sent_alone.add_routes(edit router)
   tickets.add_routes(edit router)
   topics.add_routes(edit router)
   triage.add_routes(edit router)

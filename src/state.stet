@@ -117,7 +117,8 @@ pub data Reply {
   route: Route,
   outcome: Outcome,
   restarts: Int? = none,  // from its author's record at the time, or none if that had no such count
-  is_by_senior: Bool = false,  // at the time. Only corrections go by this, so older replies omit it.
+  // at the time. Only corrections go by this, so older replies omit it.
+  is_by_senior: Bool = false,
 }
 
 pub fn Reply.is_out(self) -> Bool {
@@ -134,10 +135,25 @@ pub fn Reply.review(self) -> Review? {
   }
 }
 
+pub type CheckStatus = unchecked | fine | flagged
+
+// This is none for a draft, even if it was passed.
+pub fn Reply.check_status(self) -> CheckStatus? {
+  match @outcome {
+    :sent => :unchecked
+    :fine(_) => :fine
+    :flagged(_) => :flagged
+    :held | :passed(_) | :returned(_) => none
+  }
+}
+
 pub data ReplyIndexes {
   held_since: store.Index<Moment>,
-  commented: store.Index<(Text, Moment)>,  // by agent, and the time of the review
+  commented: store.Index<(Text, Moment)>,          // by agent, and the time of the review
   returned_at: store.Index<(Text, Text, Moment)>,  // by agent, topic and the time of the review
+
+  // By check status and time. The agent and topic follow, so that a filter needn't open any row.
+  sent_at: store.Index<(Text, Moment, Text, Text)>,
 
   // These are by agent and topic.
   sent: store.Index<(Text, Text)>,  // whether or not it has been checked
@@ -159,6 +175,10 @@ pub ReplyIndexes is store.Indexes<ReplyKey, Private<Reply>> {
       @returned_at.add((reply.agent_id, reply.topic_id, review.at))
     }
 
+    if reply.check_status() is some(status) {
+      @sent_at.add((status.name, reply.submitted_at, reply.agent_id, reply.topic_id))
+    }
+
     tile = (reply.agent_id, reply.topic_id)
     match reply.outcome {
       :sent | :fine(_) | :flagged(_) => @sent.add(tile)
@@ -172,8 +192,8 @@ pub ReplyIndexes is store.Indexes<ReplyKey, Private<Reply>> {
 }
 
 // `last_counted` lets the rules tie each change in a record to exactly one reply.
-// `restarts` counts the times that it has been put back to no passes, which tells one spell of trust
-// from the next even if the clock is set back.
+// `restarts` counts the times that it has been put back to no passes, which tells one spell of
+// trust from the next even if the clock is set back.
 pub data Record { standing: Standing, last_counted: ReplyKey, restarts: Int = 0 }
 
 // A correction that's owed for a flagged reply. The question's replies from `first_number` on were
@@ -257,7 +277,17 @@ pub State is saved_state.Stored {
   // This runs after every change, whichever mutation, job or sign-up made it. If a rule is broken,
   // nothing is saved.
   fn rules(before: State, after: State, edit tx: saved_state.Tx) {
-    State { names, topics, questions, messages: _, replies: _, records: _, corrections: _, assignees } = after
+    State {
+      names,
+      topics,
+      questions,
+      messages: _,
+      replies: _,
+      records: _,
+      corrections: _,
+      assignees,
+    } = after
+
     (is_agent, is_senior) = (tx.role >= Role.agent.rank(), tx.role >= Role.senior.rank())
 
     only_own_name = names.all_changes(before.names, (member_id, _, _) => member_id == tx.user_id)

@@ -80,7 +80,11 @@ fn entries(db: State, user: User, id: Str) -> List<Entry> {
     Entry {
       line: Line(db, position, message),
       verdict: if source is some((_, reply)) { reviews.verdict_on(db, reply) } else { none },
-      sent: if source is some((number, reply)) { sent_reply(db, user, (id, number), reply) } else { none },
+      sent: if source is some((number, reply)) {
+        sent_reply(db, user, (id, number), reply)
+      } else {
+        none
+      },
       returned: answers.filter_map(((number, reply)) => returned_draft(db, number, reply)),
     }
   })

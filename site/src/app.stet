@@ -13,6 +13,7 @@ import ./people_screen
 import ./question_screen
 import ./reset_screens
 import ./review_screens
+import ./sent_alone_screens
 import ./sign_in { SignInForm }
 import ./team_screens
 import ./ticket_screen

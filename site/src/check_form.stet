@@ -8,8 +8,8 @@ import ../../src/conversation { Bookmark }
 import ../../src/tickets { Entry, SentReply }
 
 // This goes below a message, and draws nothing unless the user may check that.
-pub view CheckPanel(entry: Entry, seen: Seen<Bookmark>) {
-  var is_open = false
+pub view CheckPanel(entry: Entry, seen: Seen<Bookmark>, is_chosen: Bool = false) {
+  var is_open = is_chosen and entry.verdict is none
   var comment = ""
   var is_correction_owed = true
 
@@ -28,9 +28,12 @@ pub view CheckPanel(entry: Entry, seen: Seen<Bookmark>) {
   }
 
   sent = entry.sent else return
+
   if not sent.may_check { return }
   if entry.verdict is some(verdict) {
-    if @is_open { <p class="alert warning">"{verdict.reviewer} checked this reply first."</p> }
+    if @is_open {
+      <p class="alert warning">"{verdict.reviewer} checked this reply first."</p>
+    }
     if sent.is_correction_owed {
       <div class="row">
         <button class="small end" on.click={await Server.checks.drop_correction(seen, sent.number)}>

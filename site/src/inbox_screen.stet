@@ -83,7 +83,9 @@ view Cell(row: Row, field: Str) {
       <small class="muted">{row.customer}</small>
     </div>
     "topic" => "{row.topic}"
-    "route" => if row.stage is :needs_reply | :returned | :correction_owed { <RouteLabel route={row.route}/> }
+    "route" => if row.stage is :needs_reply | :returned | :correction_owed {
+      <RouteLabel route={row.route}/>
+    }
     "stage" => <StageBadge stage={row.stage}/>
     "assignee" => "{row.assignee}"
     else => <RelativeTime class="muted" at={row.since} is_past={true}/>

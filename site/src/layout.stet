@@ -78,6 +78,7 @@ view Navigation(me: Profile) {
         "Review "
         <Count number={@counts?.to_review else 0}/>
       </NavLink>
+      <NavLink section="sent"><Icon name={icons.mail_check}/>"Sent alone"</NavLink>
     }
     <NavLink section="trust"><Icon name={icons.layout_grid}/>"My trust"</NavLink>
     if me.is_senior {

@@ -6,8 +6,8 @@ import ../../src/conversation { Line }
 import ../../src/reviews { Verdict, VerdictKind }
 
 // `children` is drawn below the text.
-pub view MessageCard(line: Line, children: view()) {
-  <li class="message" class.reply={line.is_reply}>
+pub view MessageCard(line: Line, children: view(), ...li) {
+  <li class="message" class.reply={line.is_reply} ...>
     <Byline author={line.author} at={line.sent_at}/>
     <p class="wording">{line.text}</p>
     children()

@@ -45,11 +45,16 @@ view TicketScreen(id: Text) at "/inbox/{id}" in Shell {
   </main>
 }
 
-// `actions` is drawn at the foot of each message.
-pub view Timeline(entries: List<Entry>, actions: view(Entry) = view(_entry) {}) {
+// `actions` is drawn at the foot of each message. The reply with `chosen_number` stands out.
+pub view Timeline(
+  entries: List<Entry>,
+  chosen_number: Int? = none,
+  actions: view(Entry) = view(_entry) {},
+) {
   <ol class="conversation">
     for entry in entries key entry.line.position {
-      <MessageCard line={entry.line}>
+      is_chosen = entry.sent is some(sent) and sent.number == chosen_number
+      <MessageCard line={entry.line} id={if is_chosen { "chosen" }}>
         if entry.verdict is some(verdict) { <VerdictNote verdict={verdict}/> }
         if entry.sent?.is_correction_owed == true {
           <small class="owed danger">"The customer is owed a correction of this."</small>

@@ -20,7 +20,9 @@ pub view TicketSidebar(ticket: Ticket, seen: Seen<Bookmark>) {
     if ticket.summary.stage is not :closed {
       <div class="card stack triage">
         <Assignment ticket={ticket}/>
-        if ticket.may_triage and not ticket.is_closed { <SeniorsButtons ticket={ticket} seen={seen}/> }
+        if ticket.may_triage and not ticket.is_closed {
+          <SeniorsButtons ticket={ticket} seen={seen}/>
+        }
       </div>
     }
   </aside>

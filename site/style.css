@@ -95,7 +95,7 @@ button.send:enabled { border-color: transparent; background: var(--success); col
 h1 > a { color: inherit; text-decoration: none }
 
 /* Grids */
-.tiles { display: grid; grid-template-columns: repeat(auto-fill, minmax(15rem, 1fr)); gap: 1rem; padding: 0; list-style: none }
+.tiles { display: grid; grid-template-columns: repeat(auto-fill, minmax(min(18rem, 100%), 1fr)); gap: 1rem; padding: 0; list-style: none }
 .tile { display: grid; grid-template-rows: auto 1fr auto; margin: 0 }
 .tile.earned { border-color: var(--success-mark); background: var(--success-soft) }
 .tile.earned .badge { background: var(--success); color: var(--background) }

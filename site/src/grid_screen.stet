@@ -19,7 +19,7 @@ pub view GridView(title: Str, grid: Grid) {
     <h1>{title}</h1>
     <p>
       <strong>"Earned in {@earned} of {grid.tiles.size.with_noun("topic", "topics")}."</strong>
-      " After {passes_needed} passes in a row, replies go straight out, apart from every fourth. A returned draft starts the count again."
+      " After {passes_needed} passes in a row, replies go straight out, apart from every fourth. A returned draft starts the count again, and a flagged reply can too."
     </p>
   </hgroup>
   <ul class="tiles">

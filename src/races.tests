@@ -2,6 +2,7 @@ import calls { Edit, Seen }
 import concurrency_check
 import tasks
 import server/scenarios { Call, Reply, TestClient, wait }
+import ./checks
 import ./main { play }
 import ./questions { Status, Wording, asked, having_read }
 import ./replies { submitted }
@@ -24,10 +25,20 @@ pub fn race(calls: [Call], delays: [Delay]) -> List<Reply> {
 // Cy, Ann and Sam act on one question from three pages. Some order of their calls has to explain
 // every result, by a plain model that's written from NOTES.md and shares no code with the desk.
 
-type Action = look | follow_up | close | reply | repeat_returned | reword | pass | send_back
+type Action =
+  | look
+  | follow_up
+  | close
+  | reply
+  | repeat_returned
+  | reword
+  | pass
+  | send_back
+  | flag
+  | drop_correction
 
 // `shown` is what the page had when the person acted, which may be stale by now.
-data Request { action: Action, shown: Reading, typed: Wording }
+data Request { action: Action, shown: Reading, last_sent_alone: Int, typed: Wording }
 
 data Draft { number: Int, text: Text, messages_read: Int }
 
@@ -39,10 +50,13 @@ data Model {
   replies: Int,
   passes: Int,
   replies_since_trusted: Int = 0,
+  unchecked: List<Draft> = [],         // These went straight out.
+  sent_while_trusted: List<Int> = [],  // since Ann last earned it
+  corrections: List<(Int, Int)> = [],  // the flagged reply, and how many replies there were by then
 }
 
 fn Model.answer(edit self, request: Request) -> Text {
-  Request { action, shown, typed } = request
+  Request { action, shown, last_sent_alone, typed } = request
   if action is :look { return "{@status.name}: {@messages.join("|")}" }
   if action is not :follow_up and shown.message_count != @messages.size { return "refused" }
   match action {
@@ -52,6 +66,19 @@ fn Model.answer(edit self, request: Request) -> Text {
     }
     :close => @status = :closed
     :reply | :repeat_returned => return @submit(typed)
+    :flag => {
+      reply = @unchecked.remove(
+        @unchecked.find_where(it => it.number == last_sent_alone) else return "refused"
+      )
+      @returned.push(reply.text)
+      @corrections.push((reply.number, @replies))
+      if @sent_while_trusted.has(reply.number) { @start_again() }
+    }
+    :drop_correction => {
+      _ = @corrections.remove(
+        @corrections.find_where(it => it.0 == last_sent_alone) else return "refused"
+      )
+    }
     else => {
       draft = copy @held else return "refused"
       if draft.number != shown.number or draft.text != shown.text { return "refused" }
@@ -62,8 +89,7 @@ fn Model.answer(edit self, request: Request) -> Text {
         @passes += 1
         @send(draft)
       } else {
-        @passes = 0
-        @replies_since_trusted = 0
+        @start_again()
         @returned.push(draft.text)
       }
     }
@@ -72,29 +98,42 @@ fn Model.answer(edit self, request: Request) -> Text {
   "done"
 }
 
+fn Model.start_again(edit self) {
+  @passes = 0
+  @replies_since_trusted = 0
+  @sent_while_trusted.clear()
+}
+
 fn Model.submit(edit self, text: Text) -> Text {
   is_trusted = @passes >= 5
   goes_out = is_trusted and @replies_since_trusted % 4 != 3
-  if @status is :closed or @held is not none or (goes_out and @returned.has(text)) {
-    return "refused"
-  }
+  is_shut = @status is :closed and @corrections.is_empty()
+  if is_shut or @held is not none or (goes_out and @returned.has(text)) { return "refused" }
 
   draft = Draft { number: @replies, text, messages_read: @messages.size }
   @replies += 1
   if is_trusted { @replies_since_trusted += 1 }
-  if goes_out { @send(draft) } else { @held = draft }
+  if goes_out {
+    @unchecked.push(draft)
+    @sent_while_trusted.push(draft.number)
+    @send(draft)
+  } else {
+    @held = draft
+  }
+
   if goes_out { "straight_out" } else if is_trusted { "spot_check" } else { "review" }
 }
 
 fn Model.send(edit self, draft: Draft) {
   if @status is :waiting and draft.messages_read == @messages.size { @status = :answered }
   @messages.push(draft.text)
+  @corrections.retain(((_, replies_by_then)) => draft.number < replies_by_then)
 }
 
 data Desk { cy: TestClient, ann: TestClient, sam: TestClient, id: Text }
 
 fn Desk.answer(self, request: Request) -> Text {
-  Request { action, shown, typed } = request
+  Request { action, shown, last_sent_alone, typed } = request
   read = having_read(@id, shown.message_count)
   match action {
     :look => {
@@ -107,6 +146,8 @@ fn Desk.answer(self, request: Request) -> Text {
     :reword => _ = @ann.send(Server.replies.reword(read, shown.number, Edit.of(shown.text, typed)))
     :pass => @sam.send(Server.reviews.pass(Seen.of(shown), ""))
     :send_back => @sam.send(Server.reviews.send_back(Seen.of(shown), "Say more."))
+    :flag => @sam.send(Server.checks.flag(read, last_sent_alone, "Untrue.", true))
+    :drop_correction => @sam.send(Server.checks.drop_correction(read, last_sent_alone))
   }
 
   "done"
@@ -120,8 +161,9 @@ fn Desk.act(self, action: Action, label: Str) -> concurrency_check.Call<Request,
     else Reading { question_id: @id, number: 0, text: "No.", message_count }
   typed =
     Wording.of(if action is :repeat_returned { "No." } else { label }) else panic("it's short")
+  last_sent_alone = ticket.entries.filter_map(entry => entry.sent?.number).last() else 0
   pace = concurrency_check.Timing { gaps: [0ms, 1ms, 5ms, 20ms] }
-  concurrency_check.call(Request { action, shown, typed }, pace, request => {
+  concurrency_check.call(Request { action, shown, last_sent_alone, typed }, pace, request => {
     @answer(request) catch e {
       if 400 <= (e.status else 0) < 500 { "refused" } else { e.message }
     }

@@ -3,9 +3,11 @@ import server/request_search
 import server/scenarios { anonymous }
 import server/two_worlds
 import ./account { joined, signed_in }
+import ./checks { drop_first_correction, flag_reply, mark_reply_fine, sent_straight }
 import ./main { play }
 import ./people { invited }
 import ./replies { reworded, submitted }
+import ./reviews { earn_passes }
 import ./topics { topic_id }
 import ./questions
 import ./grids
@@ -67,6 +69,12 @@ fn set_up_users(name: Str) -> Customer {
   (held_id, _) = (user.send(asking), user.send(asking))
   _ = submitted(agent, held_id)
   _ = reworded(agent, held_id, "Hello, {name}.")
+  earn_passes(user, agent, senior, 5)
+  (fine_id, flagged_id) = (sent_straight(user, agent), sent_straight(user, agent))
+  _ = sent_straight(user, agent)
+  mark_reply_fine(senior, fine_id)
+  flag_reply(senior, flagged_id)
+  drop_first_correction(senior, flagged_id)
   _ = senior.send(Server.grids.of_agent(agent_id))
   Customer {
     people: [user],

@@ -2,7 +2,8 @@
 // outsider something different.
 import server/scenarios { Reply, TestClient, anonymous }
 import server/two_worlds
-import ./account { signed_in }
+import ./account { joined, signed_in }
+import ./checks { flag_reply, sent_straight, trusted_cast }
 import ./main { play }
 import ./people { invited }
 import ./questions { asked, having_read }
@@ -68,4 +69,67 @@ fn return_and_rewrite(agent: TestClient, senior: TestClient, id: Str, secret: St
   _ = submitted(agent, id, "{secret}?")
   return_draft(senior, id, "Not {secret}.")
   agent.post_call(Server.replies.submit(having_read(id, 1), "{secret}!"))
+}
+
+test "neither the customer nor another agent can tell that a reply was checked" with scenarios {
+  set_time_limit(10m)
+  (is_flag, is_closed) = each((false, false), (true, false), (true, true))
+  two_worlds.run(play, worlds => {
+    ((cy, ann, sam), bo) = (trusted_cast(), invited("bo", :agent).0)
+    id = sent_straight(cy, ann)
+    seen = having_read(id, 2)
+    if is_closed { cy.send(Server.questions.close(seen)) }
+    _ = worlds.secretly(owner: sam, outsiders: [cy, bo], () => {
+      if is_flag {
+        sam.post_call(Server.checks.flag(seen, 0, "Untrue.", true))
+      } else {
+        sam.post_call(Server.checks.mark_fine(seen, 0, "Good."))
+      }
+    })
+
+    for outsider in [cy, bo] { try_to_check(outsider, id) }
+  })
+}
+
+test "neither the customer nor another agent can tell that a correction was dropped"
+    with scenarios {
+  set_time_limit(5m)
+  two_worlds.run(play, worlds => {
+    ((cy, ann, sam), bo) = (trusted_cast(), invited("bo", :agent).0)
+    id = sent_straight(cy, ann)
+    flag_reply(sam, id)
+    _ = worlds.secretly(owner: sam, outsiders: [cy, bo], () => {
+      sam.post_call(Server.checks.drop_correction(having_read(id, 2), 0))
+    })
+
+    for outsider in [cy, bo] { try_to_check(outsider, id) }
+  })
+}
+
+test "a senior who asked the question can tell nothing of a flag that the grids don't show"
+    with scenarios {
+  set_time_limit(5m)
+  two_worlds.run(play, worlds => {
+    ((_, ann, sam), admin) = (trusted_cast(), signed_in("admin"))
+    seen = having_read(sent_straight(sam, ann), 2)
+    _ = worlds.secretly_either(
+      owner: admin,
+      outsiders: [sam],
+      () => admin.post_call(Server.checks.flag(seen, 0, "Apples.", true)),
+      () => admin.post_call(Server.checks.flag(seen, 0, "Pears.", false)),
+    )
+    try_to_check(sam, seen.value.question_id)
+
+    // This shows the test how to call the reviews' routes.
+    id = asked(joined("di"))
+    _ = submitted(ann, id)
+    return_draft(sam, id)
+  })
+}
+
+fn try_to_check(outsider: TestClient, id: Str) {
+  seen = having_read(id, 2)
+  _ = outsider.post_call(Server.checks.mark_fine(seen, 0, ""))
+  _ = outsider.post_call(Server.checks.flag(seen, 0, "No.", true))
+  _ = outsider.post_call(Server.checks.drop_correction(seen, 0))
 }

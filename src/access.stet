@@ -5,6 +5,7 @@ import server/backend { User }
 import server/members { Member, Members }
 import server/private_rows { Private }
 import ./account
+import ./filing
 import ./roles { Role }
 import ./state { CheckStatus, Message, Question, Reply, ReplyKey, State, Status, Topic }
 
@@ -219,6 +220,10 @@ fn is_active_senior(member: Member) -> Bool {
 // Whether the user has to know that a correction is owed on this question. Other agents aren't
 // told.
 pub fn owes_correction(db: State, user: User, question_id: Str) -> Bool {
+  claim result
+    == (may_handle(db, user, question_id)
+      and any key: ReplyKey { key.0 == question_id and filing.must_correct(db, user, key) })
+
   owed = db.corrections.all().under(question_id).values()
   owed.any(it => it.agent_id == user.id or is_senior(user)) and may_handle(db, user, question_id)
 }

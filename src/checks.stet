@@ -6,6 +6,8 @@ import ./access
 import ./account
 import ./conversation { Bookmark }
 import ./ledger
+import ./rules/answers
+import ./rules/inside
 import ./state { Correction, Reply, ReplyKey, Review, State }
 
 pub type Comment = state.Comment
@@ -18,6 +20,8 @@ export mutation mark_fine(
   number: Int,
   comment: Comment,
 ) {
+  claim if succeeds { conversation.has_read_all(old db, seen.value) }
+
   (key, reply) = unchecked_reply(db, user, seen, number)
   review = Review { reviewer_id: user.id, comment, at: tx.now }
   db.replies.put(key, Private(reply.agent_id, Reply { ..reply, outcome: :fine(review) }))
@@ -32,23 +36,66 @@ export mutation flag(
   comment: Comment,
   is_correction_owed: Bool,
 ) {
+  spec flagged_key = (seen.value.question_id, number)
+  claim if succeeds { conversation.has_read_all(old db, seen.value) }
+  claim if succeeds { answers.nothing_is_newly_overlooked(old db, db) }
+  claim if succeeds and is_correction_owed { db.corrections.row(flagged_key) is not none }
+  claim if not is_correction_owed {
+    identical(db.corrections.contents(), (old db).corrections.contents())
+  }
+
+  // A flag never gives trust. It can only end the spell of trust in which its reply was sent.
+  claim every agent_id: Text {
+    every topic_id: Text {
+      if db.standing(agent_id, topic_id) != (old db).standing(agent_id, topic_id) {
+        db.standing(agent_id, topic_id) is :learning(0)
+          and inside.reply_at(old db, flagged_key) is some(sent)
+          and (sent.agent_id, sent.topic_id) == (agent_id, topic_id)
+          and (old db).standing(agent_id, topic_id) is :trusted(_)
+          and (old db).restarts(agent_id, topic_id) == (sent.restarts else 0)
+      }
+    }
+  }
+
   (key, reply) = unchecked_reply(db, user, seen, number)
   if comment.is_blank() {
     fail calls.invalid("Say what was wrong, so that they can put it right.", field: "comment")
   }
 
+  if db.is_trusted_since(reply) { ledger.count(edit db, key, reply, :flagged) }
   if is_correction_owed {
     first_number = db.replies.count_under(key.0)
     db.corrections.put(key, Correction { agent_id: reply.agent_id, first_number })
   }
 
-  if db.is_trusted_since(reply) { ledger.count(edit db, key, reply, :flagged) }
   review = Review { reviewer_id: user.id, comment, at: tx.now }
-  db.replies.put(key, Private(reply.agent_id, Reply { ..reply, outcome: :flagged(review) }))
+  spec unchecked = reply
+  flagged = Reply { ..reply, outcome: :flagged(review) }
+  spec saved_reply = flagged
+  db.replies.put(key, Private(reply.agent_id, flagged))
+
+  // The proof of `State.rules` needs to be told what was saved.
+  prove inside.reply_at(old db, key) == unchecked
+  prove inside.reply_at(db, key) == saved_reply
+
+  // Each reply that was out still is, and answers the same messages.
+  prove every reply_key: ReplyKey {
+    if inside.reply_at(old db, reply_key) is some(earlier) and earlier.is_out() {
+      inside.reply_at(db, reply_key) is some(saved)
+        and saved.is_out()
+        and saved.messages_read == earlier.messages_read
+    }
+  }
+
+  prove every message_key: (Text, Int) {
+    if answers.awaits_a_reply(db, message_key) { answers.awaits_a_reply(old db, message_key) }
+  }
 }
 
 // The flag stays, and so does whatever it did to its author's record.
 export mutation drop_correction(user: User, edit db: State, seen: Seen<Bookmark>, number: Int) {
+  claim if succeeds { conversation.has_read_all(old db, seen.value) }
+
   key = (copy seen.value.question_id, number)
   _ = access.reply_to_check(db, user, key)
   if not db.corrections.has(key) { fail calls.invalid("No correction is owed for that reply.") }

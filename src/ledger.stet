@@ -47,10 +47,29 @@ fn send(edit db: State, question: Question, key: ReplyKey, reply: Reply, now: Mo
 
 // Removes the corrections that this reply makes, now that it has gone out.
 fn end_corrections(edit corrections: Corrections, key: ReplyKey, reply: Reply) {
-  for flagged_key in corrections.keys_in(:under(key.0)) {
-    owed = corrections.get(flagged_key) else continue
-    if key.1 >= owed.first_number and (reply.agent_id == owed.agent_id or reply.is_by_senior) {
-      corrections.remove(flagged_key)
-    }
+  claim every flagged_key: ReplyKey {
+    corrections.row(flagged_key)
+      == if is_made(old corrections, flagged_key, key, reply) {
+        none
+      } else {
+        (old corrections).row(flagged_key)
+      }
   }
+
+  made = corrections.keys_in(:under(key.0)).filter(it => is_made(corrections, it, key, reply))
+  for done, made_key in made {
+    invariant every flagged_key: ReplyKey {
+      corrections.row(flagged_key)
+        == if made[..done].has(flagged_key) { none } else { (old corrections).row(flagged_key) }
+    }
+
+    corrections.remove(made_key)
+  }
+}
+
+fn is_made(corrections: Corrections, flagged_key: ReplyKey, key: ReplyKey, reply: Reply) -> Bool {
+  owed = corrections.get(flagged_key) else return false
+  flagged_key.0 == key.0
+    and key.1 >= owed.first_number
+    and (reply.agent_id == owed.agent_id or reply.is_by_senior)
 }

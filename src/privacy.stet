@@ -4,6 +4,7 @@
 import calls { Edit, Seen }
 import extra/data_table { Query }
 import server/backend { Tx, User }
+import ./checks
 import ./conversation { Bookmark }
 import ./grids
 import ./inbox { Folder }
@@ -12,7 +13,8 @@ import ./replies
 import ./reviews { Reading }
 import ./roles { Role }
 import ./secrecy { answer }
-import ./state { Comment, State, Wording }
+import ./sent_alone
+import ./state { CheckStatus, Comment, State, Wording }
 import ./tickets
 import ./triage { Placement }
 
@@ -51,7 +53,8 @@ fn call_as_customer(edit db: State, edit tx: Tx, user: User, call: QuestionCall)
   }
 }
 
-// Every export of the desk's that reads or changes a question. Add a case for each new one.
+// This and CheckCall have every export of the desk's that reads or changes a question. Add a case
+// for each new one. They're apart because one proof can't follow so many calls.
 pub type DeskCall =
   | counts
   | list(Folder, Query)
@@ -99,5 +102,40 @@ fn call_desk(edit db: State, edit tx: Tx, user: User, call: DeskCall) {
     :hand_back(id) => triage.hand_back(user, edit db, id)
     :move_to(seen, topic_id) => triage.move_to(user, edit db, seen, topic_id)
     :close(seen) => triage.close(user, edit db, edit tx, seen)
+  }
+}
+
+pub type CheckCall =
+  | list(CheckStatus, Query)
+  | agents
+  | mark_fine(Seen<Bookmark>, Int, Comment)
+  | flag(Seen<Bookmark>, Int, Comment, Bool)
+  | drop_correction(Seen<Bookmark>, Int)
+
+// This goes for agents as well as customers.
+pub fn checks_refuse_all_but_seniors(
+  edit db: State,
+  edit other: State,
+  edit tx: Tx,
+  user: User,
+  call: CheckCall,
+) -> ProofOnly<Bool> fails nothing {
+  claim result
+
+  if user.role >= Role.senior.rank() { return proof_only(true) }
+  real = answer(() => call_checks(edit db, edit tx, user, call))
+  imagined = answer(() => call_checks(edit other, edit tx, user, call))
+  proof_only(real is :refused(_) and identical(real, imagined))
+}
+
+fn call_checks(edit db: State, edit tx: Tx, user: User, call: CheckCall) {
+  match call {
+    :list(status, query) => _ = sent_alone.list(user, db, status, query)
+    :agents => _ = sent_alone.agents(user, db)
+    :mark_fine(seen, number, comment) =>
+      checks.mark_fine(user, edit db, edit tx, seen, number, comment)
+    :flag(seen, number, comment, is_owed) =>
+      checks.flag(user, edit db, edit tx, seen, number, comment, is_owed)
+    :drop_correction(seen, number) => checks.drop_correction(user, edit db, seen, number)
   }
 }

@@ -25,6 +25,9 @@ export mutation submit(
 ) -> Route {
   claim if succeeds { conversation.has_read_all(old db, seen.value) }
   claim if succeeds { answers.nothing_is_newly_overlooked(old db, db) }
+  claim if succeeds and inside.question_at(old db, seen.value.question_id)?.status == :closed {
+    access.owes_correction(old db, user, seen.value.question_id)
+  }
 
   id = seen.value.question_id
   question = access.desk_question(db, user, id)
@@ -86,6 +89,17 @@ export mutation submit(
     if reply.is_out() and answers.awaits_a_reply(db, (id, position)) {
       reply.messages_read <= position
     }
+  }
+
+  // The proof of `State.rules` needs to be told what was saved.
+  prove inside.question_at(old db, id) == question
+  prove if reply.is_out() {
+    inside.message_at(db, (id, question.message_count))?.reply_number == key.1
+  }
+
+  prove if reply.is_out() {
+    inside.question_at(db, id)?.status
+      == if question.status is :waiting { state.Status.answered } else { question.status }
   }
 
   route

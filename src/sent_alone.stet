@@ -4,6 +4,7 @@ import extra/data_table { FilterOption, Query, ServerPage }
 import server/backend { User }
 import ./access
 import ./account
+import ./roles { Role }
 import ./state { ReplyKey, State }
 
 pub type CheckStatus = state.CheckStatus
@@ -21,6 +22,10 @@ pub Row is fields.Fields
 
 // The latest comes first. The filters "agent" and "topic" take ids.
 export query list(user: User, db: State, status: CheckStatus, query: Query) -> ServerPage<Row> {
+  claim if succeeds {
+    user.role >= Role.senior.rank() and every item in result.rows { is_anothers(db, user, item) }
+  }
+
   access.check_senior(user)
   agent_ids = Set.of(query.filter_values("agent"))
   topic_ids = Set.of(query.filter_values("topic"))
@@ -35,6 +40,14 @@ export query list(user: User, db: State, status: CheckStatus, query: Query) -> S
     total: page.total,
     query: page.query,
   }
+}
+
+// The user neither wrote the reply nor asked the question.
+spec fn is_anothers(db: State, user: User, item: Row) -> Bool {
+  db.replies.row((item.question_id, item.number)) is some(reply)
+    and db.questions.row(item.question_id) is some(question)
+    and reply.owner != user.id
+    and question.owner != user.id
 }
 
 fn row(db: State, user: User, key: ReplyKey) -> Row {

@@ -237,6 +237,9 @@ pub fn State.standing(self, agent_id: Str, topic_id: Str) -> Standing {
 }
 
 pub fn State.restarts(self, agent_id: Str, topic_id: Str) -> Int {
+  // The rules and the code both call this, so only this claim would notice a mistake in it.
+  claim result == (@records.row((agent_id, topic_id))?.restarts else 0)
+
   @records.get((agent_id, topic_id))?.restarts else 0
 }
 
@@ -420,6 +423,12 @@ pub State is saved_state.Stored {
     )
     proved require kept_corrections
 
+    kept_discretion = tx.keeps_rule(
+      "a check or a dropped correction changes nothing in any conversation",
+      flags.leave_no_trace(before, after),
+    )
+    proved require kept_discretion
+
     kept_numbers = tx.keeps_rule(
       "a new message comes at the end of its conversation, and is counted",
       conversations.messages_are_numbered_in_turn(before, after),
@@ -456,16 +465,22 @@ pub State is saved_state.Stored {
     )
     proved require kept_length
 
-    // This isn't proved, since the prover can't count a range of an index.
+    // These two aren't proved, since the prover can't count a range of an index.
     tx.guard_rule(
       "a customer writes at most 50 messages in 24 hours",
       floods.stop_at_the_daily_allowance(before, after, tx.now),
+    )
+
+    tx.guard_rule(
+      "a flag on an older reply ends trust just if no draft has been returned since",
+      flags.go_by_the_dates_of_older_replies(before, after),
     )
 
     // These are proved, and never run. package.stet lets no route skip them.
     if not tx.skips_proof {
       proved require drafts.returned_wording_stays_in(before, after, is_senior)
       proved require drafts.start_with_a_reviewer(before, after, tx.members)
+      proved require flags.corrections_end_when_made(before, after)
       proved require answers.nothing_is_newly_overlooked(before, after)
     }
   }

@@ -121,7 +121,7 @@ pub fn are_reviewed_by_another_senior(
 pub fn are_each_counted(before: State, after: State) -> Bool {
   after.replies.all_changes(before.replies, (key, _, _) => {
     reply = reply_at(after, key) else return true
-    event = event_for(before, key, reply) else return true
+    event = event_between(before, after, key, reply) else return true
     record = after.records.get((reply.agent_id, reply.topic_id)) else return false
     restarts = before.restarts(reply.agent_id, reply.topic_id)
     record.standing == before.standing(reply.agent_id, reply.topic_id).after(event)
@@ -136,16 +136,25 @@ pub fn are_all_that_is_counted(before: State, after: State) -> Bool {
     reply = reply_at(after, record.last_counted) else return false
     reply.agent_id == agent_id
       and reply.topic_id == topic_id
-      and event_for(before, record.last_counted, reply) is not none
+      and event_between(before, after, record.last_counted, reply) is not none
   })
 }
 
-fn event_for(before: State, key: ReplyKey, reply: Reply) -> Event? {
+fn event_between(before: State, after: State, key: ReplyKey, reply: Reply) -> Event? {
   previous = reply_at(before, key) else return :submitted
   match (previous.outcome, reply.outcome) {
     (:held, :passed(_)) => :passed
     (:held, :returned(_)) => :returned
-    (:sent, :flagged(_)) if before.is_trusted_since(previous) => :flagged
+    (:sent, :flagged(_)) if ends_its_spell(before, after, reply) => :flagged
     else => none
   }
+}
+
+// A reply with no count of restarts may be from an earlier spell too. A rule in flags.stet says
+// when.
+fn ends_its_spell(before: State, after: State, reply: Reply) -> Bool {
+  restarts = before.restarts(reply.agent_id, reply.topic_id)
+  before.standing(reply.agent_id, reply.topic_id) is :trusted(_)
+    and (reply.restarts else 0) == restarts
+    and (reply.restarts is not none or after.restarts(reply.agent_id, reply.topic_id) != restarts)
 }

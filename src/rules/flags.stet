@@ -25,6 +25,16 @@ pub fn replies_record_their_spell(before: State, after: State) -> Bool {
   })
 }
 
+pub fn go_by_the_dates_of_older_replies(before: State, after: State) -> Bool {
+  after.replies.all_changes(before.replies, (key, _, _) => {
+    reply = reply_at(after, key) else return true
+    if reply.restarts is not none or reply.outcome is not :flagged(_) { return true }
+    (agent_id, topic_id) = (reply.agent_id, reply.topic_id)
+    is_restarted = after.restarts(agent_id, topic_id) != before.restarts(agent_id, topic_id)
+    is_restarted == before.is_trusted_since(reply)
+  })
+}
+
 pub fn replies_record_their_rank(before: State, after: State, is_senior: Bool) -> Bool {
   after.replies.all_changes(before.replies, (key, old_row, _) => {
     old_row is not none or reply_at(after, key)?.is_by_senior == is_senior
@@ -48,6 +58,33 @@ pub fn corrections_last_until_made_or_dropped(
   })
 }
 
+pub spec fn corrections_end_when_made(before: State, after: State) -> Bool {
+  every key: ReplyKey {
+    every flagged_key: ReplyKey {
+      if key.0 == flagged_key.0
+          and has_just_gone_out(before, after, key)
+          and after.corrections.row(flagged_key) is some(correction) {
+        not makes(after, key, correction)
+      }
+    }
+  }
+}
+
+// A correction also ends when a reply goes out, which does change the conversation.
+pub fn leave_no_trace(before: State, after: State) -> Bool {
+  checks_nothing = after.replies.all_changes(before.replies, (key, _, _) => {
+    reply_at(after, key)?.outcome is not some(:fine(_) | :flagged(_))
+  })
+
+  drops_nothing = after.corrections.all_changes(before.corrections, (key, old_row, _) => {
+    old_row is some(correction) and has_just_been_made(before, after, key.0, correction)
+  })
+
+  (checks_nothing and drops_nothing)
+    or (after.questions.all_changes(before.questions, (_, _, _) => false)
+      and after.messages.all_changes(before.messages, (_, _, _) => false))
+}
+
 fn comes_with_its_flag(before: State, after: State, key: ReplyKey, correction: Correction) -> Bool {
   reply = reply_at(after, key) else return false
   reply_at(before, key)?.outcome == :sent
@@ -59,10 +96,13 @@ fn comes_with_its_flag(before: State, after: State, key: ReplyKey, correction: C
 fn has_just_been_made(before: State, after: State, id: Str, correction: Correction) -> Bool {
   question = question_at(before, id) else return false
   number = message_at(after, (id, question.message_count))?.reply_number else return false
-  reply = reply_at(after, (id, number)) else return false
-  has_just_gone_out(before, after, (id, number))
-    and number >= correction.first_number
-    and (reply.agent_id == correction.agent_id or reply.is_by_senior)
+  has_just_gone_out(before, after, (id, number)) and makes(after, (id, number), correction)
+}
+
+// The flagged reply's author or a senior submitted this one, after the flag.
+fn makes(db: State, key: ReplyKey, correction: Correction) -> Bool {
+  reply = reply_at(db, key) else return false
+  key.1 >= correction.first_number and (reply.agent_id == correction.agent_id or reply.is_by_senior)
 }
 
 fn is_another_senior(db: State, key: ReplyKey, user_id: Str, is_senior: Bool) -> Bool {

@@ -97,6 +97,7 @@ test "a flag ends the spell of trust in which its reply was sent, and no other" 
 
 test "Fine changes no record, and a flag can't give trust or hide its restart" {
   var before = desk()
+  save_first(edit before, Reply { ..anns_reply(:sent), restarts: 0 })
   set_record(edit before, :trusted(1), 0)
   (outcome, standing, restarts) = each(
     (Outcome.fine(review_by("sam")), Standing.learning(0), 1),
@@ -104,7 +105,7 @@ test "Fine changes no record, and a flag can't give trust or hide its restart" {
     (Outcome.flagged(review_by("sam")), Standing.learning(0), 0),
   )
   rule = rule_broken_by(before, "sam", :senior, db => {
-    save_first(edit db, anns_reply(outcome))
+    save_first(edit db, Reply { ..anns_reply(outcome), restarts: 0 })
     set_record(edit db, standing, restarts)
   })
 
@@ -134,6 +135,21 @@ test "a reply from before restarts were counted goes by the dates of the returns
   // She has since lost her trust again, and earned it back.
   set_record(edit db, :trusted(1), 1)
   expect not db.is_trusted_since(f)
+}
+
+test "a flag on such a reply ends trust just if no draft has been returned since" {
+  returned_at = each(now - 1h, now + 1h)
+  var before = desk()
+  set_record(edit before, :trusted(1), 0)
+  returned = anns_reply(:returned(Review { ..review_by("sam"), at: returned_at }))
+  before.replies.put(("spot check", 0), Private("ann", returned))
+  is_counted = each(false, true)
+  rule = rule_broken_by(before, "sam", :senior, db => {
+    if is_counted { ledger.count(edit db, first, anns_reply(:sent), :flagged) }
+    save_first(edit db, anns_reply(:flagged(review_by("sam"))))
+  })
+
+  expect if is_counted == (returned_at < now) { rule == "" } else { rule.contains("older reply") }
 }
 
 // ## Corrections
@@ -184,4 +200,22 @@ test "a pass ends a correction only if its author or a senior submitted the draf
   } else {
     rule.contains("it's made")
   }
+}
+
+test "a check or a dropped correction changes nothing in any conversation" {
+  is_drop = each(false, true)
+  var before = desk(if is_drop { Outcome.flagged(review_by("sam")) } else { :sent })
+  if is_drop { before.corrections.put(first, anns_correction) }
+  rule = rule_broken_by(before, "sam", :senior, db => {
+    if is_drop {
+      db.corrections.remove(first)
+    } else {
+      save_first(edit db, anns_reply(:fine(review_by("sam"))))
+    }
+
+    question = question_at(db, "q") else panic("it has been asked")
+    conversation.save(edit db, "q", question.with_status(:closed, now))
+  })
+
+  expect rule.contains("a check or a dropped correction changes nothing")
 }

@@ -8,7 +8,7 @@ import ./conversation { Bookmark }
 import ./ledger
 import ./rules/answers
 import ./rules/inside
-import ./state { Correction, Reply, ReplyKey, Review, State }
+import ./state { Correction, Outcome, Reply, ReplyKey, Review, State }
 
 pub type Comment = state.Comment
 
@@ -70,13 +70,12 @@ export mutation flag(
 
   review = Review { reviewer_id: user.id, comment, at: tx.now }
   spec unchecked = reply
-  flagged = Reply { ..reply, outcome: :flagged(review) }
-  spec saved_reply = flagged
-  db.replies.put(key, Private(reply.agent_id, flagged))
+  spec outcome = Outcome.flagged(review)
+  db.replies.put(key, Private(reply.agent_id, Reply { ..reply, outcome: :flagged(review) }))
 
   // The proof of `State.rules` needs to be told what was saved.
   prove inside.reply_at(old db, key) == unchecked
-  prove inside.reply_at(db, key) == saved_reply
+  prove inside.reply_at(db, key) == Reply { ..unchecked, outcome }
 
   // Each reply that was out still is, and answers the same messages.
   prove every reply_key: ReplyKey {

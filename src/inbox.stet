@@ -28,12 +28,13 @@ pub fn stage_of(db: State, user: User, id: Str, status: Status) -> Stage {
 pub type Folder = to_answer | mine | in_review | answered | closed
 
 table is_in(folder: Folder, stage: Stage, is_mine: Bool) -> Bool {
-  :to_answer | :needs_reply or :returned or :correction_owed | _ => true
-  :mine      | :needs_reply or :returned or :correction_owed or :in_review | true => true
-  :in_review | :in_review | _                                    => true
-  :answered  | :answered  | _                                    => true
-  :closed    | :closed    | _                                    => true
-  _          | _          | _                                    => false
+  :to_answer | :needs_reply or :returned or :correction_owed | _    => true
+  :mine      | :needs_reply or :returned or :correction_owed | true => true
+  :mine      | :in_review | true                                    => true
+  :in_review | :in_review | _                                       => true
+  :answered  | :answered  | _                                       => true
+  :closed    | :closed    | _                                       => true
+  _          | _          | _                                       => false
 }
 
 table Folder.status(self) -> Status {

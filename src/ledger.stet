@@ -4,6 +4,7 @@ import server/private_rows { Private }
 import ../share/trust { Event }
 import ./conversation
 import ./reply_mail
+import ./rules/inside
 import ./state { Corrections, Message, Question, Record, Reply, ReplyKey, State }
 
 // Saves the reply, counts the event in its author's record, and sends it if it may go out.
@@ -15,6 +16,25 @@ pub fn enter(
   reply: Reply,
   event: Event,
 ) {
+  // The proof of `State.rules` needs to be told what was saved.
+  spec message_key = (key.0, question.message_count)
+  claim db.questions.differs_only_at((old db).questions, key.0)
+  claim db.messages.differs_only_at((old db).messages, message_key)
+  claim if succeeds and reply.is_out() {
+    inside.message_at(db, message_key)?.reply_number == key.1
+      and inside.question_at(db, key.0) is some(saved)
+      and saved.topic_id == question.topic_id
+      and saved.message_count == question.message_count + 1
+      and saved.since
+        == (if saved.status == question.status { question.since } else { (old tx).now })
+      and saved.status
+        == if question.status is :waiting and reply.messages_read == question.message_count {
+          state.Status.answered
+        } else {
+          question.status
+        }
+  }
+
   count(edit db, key, reply, event)
   db.replies.put(key, Private(reply.agent_id, reply))
   if reply.is_out() {

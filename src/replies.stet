@@ -91,17 +91,7 @@ export mutation submit(
     }
   }
 
-  // The proof of `State.rules` needs to be told what was saved.
-  prove inside.question_at(old db, id) == question
-  prove if reply.is_out() {
-    inside.message_at(db, (id, question.message_count))?.reply_number == key.1
-  }
-
-  prove if reply.is_out() {
-    inside.question_at(db, id)?.status
-      == if question.status is :waiting { state.Status.answered } else { question.status }
-  }
-
+  prove inside.question_at(old db, id) == question  // for the proof of `State.rules`
   route
 }
 

@@ -94,6 +94,19 @@ export mutation pass(
   passed = Reply { ..draft, outcome: :passed(Review { reviewer_id: user.id, comment, at: tx.now }) }
   ledger.enter(edit db, edit tx, question, seen.value.key(), passed, :passed)
 
+  // This adds no customer's message, and changes no reply that was out.
+  prove every key: (Text, Int) {
+    if inside.message_at(db, key) is some(message) and message.reply_number is none {
+      inside.message_at(old db, key) == message
+    }
+  }
+
+  prove every key: ReplyKey {
+    if inside.reply_at(old db, key) is some(earlier) and earlier.is_out() {
+      inside.reply_at(db, key) == earlier
+    }
+  }
+
   // Whatever awaits a reply now did so before, and came after this draft was worded.
   prove every key: (Text, Int) {
     if answers.awaits_a_reply(db, key) { answers.awaits_a_reply(old db, key) }

@@ -1,6 +1,8 @@
 # Earning the Send Button
 
-A help desk where agents earn the right to answer alone, one topic at a time. Customers ask, agents reply, and seniors pass or return the drafts that are held. After five passes in a row in a topic, an agent's replies go straight out, apart from every fourth. A returned draft starts the count again. NOTES.md has all the rules.
+A help desk where agents earn the right to answer alone, one topic at a time. Customers ask, agents reply, and seniors pass or return the drafts that are held. After five passes in a row in a topic, an agent's replies go straight out, apart from every fourth. A returned draft starts the count again.
+
+Seniors can also check the replies that went straight out, from Sent alone or on the ticket. A flag ends the spell of trust in which that reply was sent, and can leave the customer owed a correction, which stays in the inbox until it's made or dropped. NOTES.md has all the rules.
 
 A person may write 50 messages as a customer in any 24 hours, and one question holds 200 of its customer's messages. Replies use up neither limit.
 
@@ -16,29 +18,36 @@ Sign in as the admin, and invite agents and seniors from People. Customers creat
 ## What's proved
 For every change that the server can make:
 - Whether a reply is held depends only on its author's record in the question's topic, as it was when they submitted it.
-- Each submission, pass and return is counted once in that record, and nothing else changes it.
+- Each submission, pass and return is counted once in that record. Nothing else changes it but a flag, which can only put a trusted author back to no passes.
+- A flag does that just when they've been trusted in the reply's topic without a break since it was sent. For a reply from before there were checks, finding a break from back then is only tested.
+- Only a reply that went straight out is checked, only once, without changing a word, and by a senior who neither wrote it nor asked the question. A flag has a comment.
+- A correction begins only with a flag. It ends just when a reply goes out that the flagged reply's author or a senior submitted after the flag, or when a senior who could have flagged it drops it.
+- Checking a reply or dropping its correction changes nothing in any conversation.
 - A message is either the customer's own, or the exact text of a reply that has just been passed or sent straight out. Every such reply becomes a message, and no message is changed or removed.
 - Holding, rewording or returning a draft changes nothing in any conversation, and no other reply overtakes a held one.
 - A draft is accepted only if someone could then review it: a senior or an admin who has accepted their invitation, isn't disabled, didn't write it and didn't ask the question.
 - Only a senior other than its author reviews a draft, only once, and without changing a word. A return has a comment.
-- Nobody sends wording straight out that they can see was returned on that question. That a change of spacing or an invisible character leaves it the same wording is only tested.
+- Nobody sends wording straight out that they can see was returned or flagged on that question. That a change of spacing or an invisible character leaves it the same wording is only tested.
 - A customer changes only their own questions.
 - No question takes a message from its customer once it has 200 of theirs.
 - A customer's message leaves their question waiting. It becomes answered just when a reply goes out that was worded after all its messages, and only its customer or a senior closes it. Since moves only with the status.
 - So a customer's message that no reply has answered keeps its question in To answer or In review until it's closed, for every agent who may handle it.
 
 And also:
-- After any history of submissions, passes and returns, a record lets a reply go straight out just when the brief says so.
+- After any history of submissions, passes, returns and flags that end trust, a record lets a reply go straight out just when the brief says so, counting such a flag as a return.
 - When Pass succeeds, any message that it adds has the wording that the reviewer's page sent with it.
-- Replying, rewording and closing succeed only if the page says that it has shown every message. The same rule for passing and returning is only tested.
+- A flag leaves a correction owed just if its senior says so. A reply to a closed question succeeds only while one is owed there, and only for the flagged reply's author or a senior.
+- Replying, rewording, checking, dropping a correction and closing succeed only if the page says that it has shown every message. The same rule for passing and returning is only tested.
 - Asking under an open topic is refused just when the daily allowance is found to be used up. So is adding to your own question, unless it has 200 of your messages, when it's always refused. Working out the allowance is only tested.
 - A customer's list has just their own questions, and a conversation has only that question's messages. Reading, adding to or closing someone else's question is refused exactly as if it didn't exist.
 - The inbox, tickets and their warnings, replies, reviews, triage and an agent's grid all refuse a customer, in the same words whatever is saved.
-- A customer's list, conversations, profile and topics are the same whatever the drafts, comments, records and assignees are. So are the results and refusals of asking, following up and closing, and the questions and messages that those save.
-- A grid goes only to its agent and the seniors, and the team's only to seniors. A comment in a grid is on the viewer's own draft, unless they're a senior, and is never on a question that they asked.
+- Sent alone, checking and dropping refuse everyone but a senior in the same way. No row of Sent alone is the viewer's own reply, or on a question that they asked.
+- A customer's list, conversations, profile and topics are the same whatever the drafts, checks, comments, corrections, records and assignees are. So are the results and refusals of asking, following up and closing, and the questions and messages that those save.
+- A grid goes only to its agent and the seniors, and the team's only to seniors. A comment in a grid is on the viewer's own reply, unless they're a senior, and is never on a question that they asked.
 - Each question that an agent may handle is in exactly one of To answer, In review, Answered and Closed. Those folders and Mine have just the questions that NOTES.md says, and their counts are their sizes.
 - A question isn't in an agent's Answered while its latest draft is held, or is theirs and was returned.
-- The one function that gives out a draft gives it only to its author and to seniors, and never to whoever asked the question. The compiler checks which functions may open a private row, and src/main.stet lists them.
+- An owed correction is in To answer or In review for its author and every senior, if they may handle the question. It doesn't move the question for any other agent.
+- The one function that gives out a draft or a check gives it only to its author and to seniors, and never to whoever asked the question. The compiler checks which functions may open a private row, and src/main.stet lists them.
 
 ### Where the proofs stop
 - They take Stet's store, sign-in and new ids on trust, and say nothing of a panic, a full server or how long a call takes.
@@ -49,29 +58,36 @@ And also:
 
 ## What it doesn't stop
 - A senior may move a question and then answer it, since customers often pick the wrong topic. So they can move it to a topic where they're trusted, reply unchecked, and move it back.
-- Seniors may ask questions, and still see the grids. So they can tell when a draft on their own question is returned.
+- Seniors may ask questions, and still see the grids. So they can tell when a draft on their own question is returned, or a reply there is flagged.
+- An agent who can't see a flag may send the flagged wording again, since refusing it would tell them.
+- Any reply that its author or a senior submits after the flag counts as the correction, whatever it says.
+- A reply from before there were checks is compared with the returns from back then by their dates. If the server's clock was set back between the two, a flag can cost a restart that it shouldn't, or miss one.
 - A start doesn't check the rows that an earlier release saved.
 
 ## What's checked at run time
 These are checked on every change, and aren't proved:
 - Only an admin can set someone else's name.
 - A customer writes at most 50 messages in any 24 hours.
+- A flag on a reply from before there were checks ends trust just when no break is found. That check shares its search with the code.
 
 ## What's only tested
 - Everything on the page, including that Pass sends the wording that's on the screen, that a new message stops the next press, and each count and list.
 - That a folder has no question twice, and turning it into rows, with their order, search and pages.
 - Which messages count towards the daily allowance, and how long a refusal says to wait. src/rules/floods.tests compares both with a plain list.
 - That a draft which does have a reviewer isn't refused, and which agents are warned that there's none.
+- Which replies each tab and filter of Sent alone has, and their order. test/sent_alone.py times a page with 20,000 replies on the built server.
+- That another agent's tickets and refusals say nothing of a check or a correction. src/ledger.tests compares trust, corrections and the inbox's marks with a plain model.
 - That the other honest calls succeed, and that the rest are refused in plain words.
 - That a conversation leaves out no message, a grid's totals, and which ten comments it shows.
 - Who may see an email address, and that joining, signing in and passwords give away no draft or question.
 - Which wordings count as the same, beyond identical ones, and that no two topics share a name.
 - Mail, lost replies, crashes and restarts.
-- Races. With `--thorough`, each of three chosen ones runs about 200 times, with different delays and orders. So does a generated one, which src/races.tests compares with a plain model.
+- Races. With `--thorough`, each of the chosen ones runs about 200 times, with different delays and orders. So does a generated one, which src/races.tests compares with a plain model.
 
 ## Where things are
 - share/trust.stet is the rule for earning trust. Start there.
 - src/state.stet has the saved data and names its rules, which are in src/rules/. src/access.stet says who may see what. src/secrecy.stet proves that drafts stay hidden, and src/privacy.stet that customers are kept apart.
+- src/checks.stet marks, flags and drops, and src/ledger.stet counts each event in a record and ends the corrections that a reply makes.
 - src/allowance.stet has a customer's limits.
 - src/filing.stet says which folder of the inbox each question belongs in, and src/inbox.stet is proved against it.
 - The other files in src/ export what the screens in site/src/ call.
@@ -87,5 +103,7 @@ For a hosting service, run `stet release --verify --target x86_64-linux-gnu` and
 - DATA is the folder that it saves in, which has to be on a disk that lasts. After the first start, set DATA_THERE=1, so that it won't start empty if that disk is missing. Back it up with `out/backup --from FOLDER --to NEW_FOLDER`, and never with cp.
 - ADMIN_EMAIL and ADMIN_PASSWORD add an admin. Use an address that's yours, since its mail can reset the password. If no admin can sign in, a new address adds another.
 - SMTP is the mail relay's HOST:PORT, and SMTP_LOGIN is user:password@HOST if it needs a login. MAIL_FROM is the sender's address, and SITE_URL is where a mail's links lead. Without them the server starts, but nobody can join or be invited. To try a built server on your own machine, set SMTP=log.
+
+A build from before there were checks won't start on data that this one has saved a reply or a review in, so take a backup before you upgrade.
 
 Anyone can join, and the limits on writing are for each account, so they don't stop someone with many accounts from filling the server. If that's a risk, set `anyone_may_join` to false in share/joining.stet.

@@ -104,6 +104,6 @@ For a hosting service, run `stet release --verify --target x86_64-linux-gnu` and
 - ADMIN_EMAIL and ADMIN_PASSWORD add an admin. Use an address that's yours, since its mail can reset the password. If no admin can sign in, a new address adds another.
 - SMTP is the mail relay's HOST:PORT, and SMTP_LOGIN is user:password@HOST if it needs a login. MAIL_FROM is the sender's address, and SITE_URL is where a mail's links lead. Without them the server starts, but nobody can join or be invited. To try a built server on your own machine, set SMTP=log.
 
-A build from before there were checks won't start on data that this one has saved a reply or a review in, so take a backup before you upgrade.
+Once this build has saved a new reply or a check, one from before there were checks won't start on the data. So take a backup before you upgrade.
 
 Anyone can join, and the limits on writing are for each account, so they don't stop someone with many accounts from filling the server. If that's a risk, set `anyone_may_join` to false in share/joining.stet.

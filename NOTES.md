@@ -1,5 +1,8 @@
 # Notes
 
+## Open questions
+- Should a new signature reach drafts that are already held? Saving "takes effect at once", but a reviewer passes only what they read. For now a held draft keeps the signature that it had, and rewording it brings in the current one.
+
 ## Rules that always hold
 
 ### Who may see and do what
@@ -19,15 +22,20 @@
 ### Drafts
 - A customer never sees a held or returned draft or a comment, and can't tell that there is one.
 - A comment is private to the draft's author and the seniors. Other agents don't see it.
-- A reviewer can pass only the exact wording that they read, and that's what the customer gets.
+- A reviewer can pass only the exact wording that they read, with its signature, and that's what the customer gets.
 - Only a senior reviews a draft, and never their own. A draft is reviewed once, and isn't returned without a comment.
 - A draft's possible reviewers are the seniors and admins who have accepted their invitation, aren't disabled, didn't write it and didn't ask the question.
 - A reply that would be held, even as a spot check, is refused if it would have no possible reviewer. That changes no record, and doesn't take the question on.
 - Lacking a reviewer never sends a draft out, and doesn't stop a reply that would go straight out.
 - Only its author can reword a draft, and only while it's held.
 - A held draft can't be withdrawn, and nobody can send another reply past it, so a check can't be dodged.
-- Nobody sends straight out what they can see was returned or flagged on that question, however it's spaced.
+- Nobody sends straight out what they can see was returned or flagged on that question, however it's spaced or signed.
 - What's been said in a conversation is never changed or removed.
+
+### Signatures
+- Only its owner sets or removes a signature, and not even an admin can do it for them. Customers have none, and are refused if they try.
+- The desk adds at most one signature to a reply, and never anyone's but its author's.
+- Corrections are signed like any reply. Comments aren't, and nor is what anyone writes as a customer.
 
 ### Checks
 - Only a reply that went straight out can be checked, only once, and only by a senior who neither wrote it nor asked the question. They mark it Fine or flag it, even if the question is closed, and a flag has a comment.
@@ -71,6 +79,11 @@
 - A held draft that has lost its last reviewer stays held, and can still be reworded. Its ticket gives the same warning to those who may read the draft, until it has one.
 - A reworded draft stays held and keeps its place in the queue. So does a draft whose author earns trust while it waits.
 - A draft counts in the topic that it was submitted under, even if its question is then moved.
+- A signature has up to 200 characters, on any number of lines, once white space is trimmed from both ends. Saving a blank one removes it. Someone who is made a customer can't see or change theirs, and has it back if they return to the desk.
+- A reply gets the signature that its author has when they submit or reword it. The desk sees it as part of a held or returned draft too.
+- The signature comes after one blank line, which takes the place of any spaces or line breaks at the end of what was typed.
+- The box for a reply, a rewording or a rewrite has only what's typed, with the author's current signature under it. The limit of 5,000 characters is for what's typed, and an empty box is refused.
+- A reply repeats a returned or flagged one if they have the same wording, taking each with or without its signature. So changing a signature doesn't make a new wording, and nor does moving words into or out of it.
 - Two wordings are the same if they match once invisible characters are dropped, each run of white space is read as one space, and both ends are trimmed. Any other change makes a new one, even of case. That's only for comparing with returned drafts and flagged replies, so a pass needs the exact text, and the customer gets it as it was typed.
 - The invisible characters are those that Unicode calls default ignorable, and U+FFF9 to U+FFFC.
 - If the customer writes while a draft is held, the question still needs a reply after the pass, unless the draft was reworded since.

@@ -7,7 +7,7 @@ import server/private_rows { Private }
 import ./account
 import ./filing
 import ./roles { Role }
-import ./state { CheckStatus, Message, Question, Reply, ReplyKey, State, Status, Topic }
+import ./state { CheckStatus, Message, Question, Reply, ReplyKey, Signature, State, Status, Topic }
 
 // Each role includes the ones below it, so a senior is an agent too.
 pub fn is_agent(user: User) -> Bool { user.role >= Role.agent.rank() }
@@ -231,6 +231,13 @@ pub fn owes_correction(db: State, user: User, question_id: Str) -> Bool {
 // A closed question takes a reply only from someone who could correct it.
 pub fn is_closed_to(db: State, user: User, question_id: Str, status: Status) -> Bool {
   status is :closed and not owes_correction(db, user, question_id)
+}
+
+// ## Signatures
+
+// A customer has none, even if they saved one while they worked at the desk.
+pub fn own_signature(db: State, user: User) -> Signature? {
+  if is_agent(user) { db.signatures.get(user.id) } else { none }
 }
 
 // ## Records

@@ -8,6 +8,7 @@ import ./main { play }
 import ./people { invited }
 import ./replies { reworded, submitted }
 import ./reviews { earn_passes }
+import ./signatures { save_signature }
 import ./topics { topic_id }
 import ./questions
 import ./grids
@@ -67,6 +68,7 @@ fn set_up_users(name: Str) -> Customer {
 
   asking = Server.questions.ask(topic_id(user, "Billing"), "From {name}", "I am {name}.")
   (held_id, _) = (user.send(asking), user.send(asking))
+  save_signature(agent, "Agent {name}")
   _ = submitted(agent, held_id)
   _ = reworded(agent, held_id, "Hello, {name}.")
   earn_passes(user, agent, senior, 5)

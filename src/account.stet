@@ -12,7 +12,7 @@ pub type UserName = state.UserName
 pub fn name_of(db: State, user_id: Str) -> Text { db.names.get(user_id) else "" }
 
 // The user, and which parts of the desk they may use.
-pub data Profile { name: Text, role: Role, is_agent: Bool, is_senior: Bool }
+pub data Profile { name: Text, role: Role, is_agent: Bool, is_senior: Bool, signature: Text }
 
 export query me(user: User, db: State) -> Profile {
   Profile {
@@ -20,6 +20,7 @@ export query me(user: User, db: State) -> Profile {
     role: roles.with_rank(user.role),
     is_agent: access.is_agent(user),
     is_senior: access.is_senior(user),
+    signature: access.own_signature(db, user) else "",
   }
 }
 

@@ -14,6 +14,7 @@ import ./reviews { Reading }
 import ./roles { Role }
 import ./secrecy { answer }
 import ./sent_alone
+import ./signatures
 import ./state { CheckStatus, Comment, State, Wording }
 import ./tickets
 import ./triage { Placement }
@@ -53,8 +54,8 @@ fn call_as_customer(edit db: State, edit tx: Tx, user: User, call: QuestionCall)
   }
 }
 
-// This and CheckCall have every export of the desk's that reads or changes a question. Add a case
-// for each new one. They're apart because one proof can't follow so many calls.
+// This and CheckCall have every export of the desk's that reads or changes a question or a
+// signature. Add a case for each new one. They're apart because one proof can't follow so many calls.
 pub type DeskCall =
   | counts
   | list(Folder, Query)
@@ -70,6 +71,7 @@ pub type DeskCall =
   | hand_back(id: Text)
   | move_to(Seen<Placement>, Text)
   | close(Seen<Bookmark>)
+  | save_signature(Edit<Text>)
 
 pub fn the_desk_refuses_customers(
   edit db: State,
@@ -102,6 +104,7 @@ fn call_desk(edit db: State, edit tx: Tx, user: User, call: DeskCall) {
     :hand_back(id) => triage.hand_back(user, edit db, id)
     :move_to(seen, topic_id) => triage.move_to(user, edit db, seen, topic_id)
     :close(seen) => triage.close(user, edit db, edit tx, seen)
+    :save_signature(change) => _ = signatures.save(user, edit db, change)
   }
 }
 

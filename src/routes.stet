@@ -13,6 +13,7 @@ import ./reply_mail
 import ./reset
 import ./reviews
 import ./sent_alone
+import ./signatures
 import ./state { database }
 import ./tickets
 import ./topics
@@ -36,6 +37,7 @@ pub fn add(edit router: backend.Router) {
   reset.add_routes(edit router)
   reviews.add_routes(edit router)
   sent_alone.add_routes(edit router)
+  signatures.add_routes(edit router)
   tickets.add_routes(edit router)
   topics.add_routes(edit router)
   triage.add_routes(edit router)

@@ -112,12 +112,14 @@ spec fn differ_only_in_secrets(db: State, other: State) -> Bool {
     records: _,
     corrections: _,
     assignees: _,
+    signatures,
   } = db
 
   identical(names.contents(), other.names.contents())
     and identical(topic_rows.contents(), other.topics.contents())
     and identical(question_rows.contents(), other.questions.contents())
     and identical(messages.contents(), other.messages.contents())
+    and identical(signatures.contents(), other.signatures.contents())
 }
 
 fn swap_secrets(edit db: State, other: State) {

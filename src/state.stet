@@ -52,6 +52,8 @@ fn is_invisible(char: Char) -> Bool {
   unicode.is_default_ignorable(char) or char is '\u{fff9}'..='\u{fffc}'
 }
 
+pub type Signature = Text where not it.is_blank() and it.char_count() <= 200
+
 pub type Status = waiting | answered | closed
 
 // Its customer may know all of this, so nothing about a draft belongs here.
@@ -221,6 +223,8 @@ pub type State {
 
   // The id of the agent who is working on each question.
   pub assignees: store.Table<Text, Text> = store.Table(),
+
+  pub signatures: store.Table<Text, Signature> = store.Table(),  // by agent
 }
 
 pub State is store.Tables
@@ -289,6 +293,7 @@ pub State is saved_state.Stored {
       records: _,
       corrections: _,
       assignees,
+      signatures,
     } = after
 
     (is_agent, is_senior) = (tx.role >= Role.agent.rank(), tx.role >= Role.senior.rank())
@@ -334,6 +339,12 @@ pub State is saved_state.Stored {
 
     kept_assignees = tx.keeps_rule("agents only assign questions to themselves", only_volunteers)
     proved require kept_assignees
+
+    kept_signatures = tx.keeps_rule(
+      "only its owner sets or removes a signature, and never a customer",
+      signatures.all_changes(before.signatures, (id, _, _) => is_agent and id == tx.user_id),
+    )
+    proved require kept_signatures
 
     kept_messages = tx.keeps_rule(
       "a message is never changed or removed",

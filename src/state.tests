@@ -114,6 +114,21 @@ test "agents only assign questions to themselves" {
   expect not is_allowed("cy", current => current.assignees.put("q", "cy"))
 }
 
+test "only its owner sets or removes a signature, and never a customer" {
+  var before = State {}
+  before.signatures.put("ann", "Ann Lee")
+  (user_id, role, is_removed) = (each("ann", "bo"), each(Role.all), each(false, true))
+  rule = rule_broken_by(before, user_id, role, db => {
+    if is_removed { db.signatures.remove("ann") } else { db.signatures.put("ann", "Ann") }
+  })
+
+  expect if user_id == "ann" and role is not :customer {
+    rule == ""
+  } else {
+    rule.contains("only its owner")
+  }
+}
+
 test is_same_wording {
   "No.", " No.\r\n"                   => true
   "\u{feff}No.\u{a0}", "No.\u{200b} " => true

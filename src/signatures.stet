@@ -1,0 +1,21 @@
+// What an agent saves once, to go under each of their replies.
+import calls { Edit }
+import unicode
+import server/backend { User }
+import ./access
+import ./state { Signature, State }
+
+// This takes any text, since the limit is for what's left after trimming. A blank one removes it.
+export mutation save(user: User, edit db: State, change: Edit<Text>) -> Text {
+  access.check_agent(user)
+  typed = change.over(access.own_signature(db, user) else "")
+  if typed.is_blank() {
+    db.signatures.remove(user.id)
+    return ""
+  }
+
+  signature = Signature.of(unicode.trim(typed))
+    else fail calls.invalid("Keep your signature to 200 characters.")
+  db.signatures.put(user.id, signature)
+  signature
+}

@@ -57,7 +57,7 @@ fn send(edit db: State, question: Question, key: ReplyKey, reply: Reply, now: Mo
   status = if is_answered { state.Status.answered } else { question.status }
   message = Message {
     author_id: reply.agent_id,
-    text: reply.text,
+    text: reply.signed_text(),
     sent_at: now,
     reply_number: key.1,
   }

@@ -143,7 +143,10 @@ fn Desk.answer(self, request: Request) -> Text {
     :follow_up => @cy.send(Server.questions.follow_up(@id, typed))
     :close => @cy.send(Server.questions.close(read))
     :reply | :repeat_returned => return @ann.send(Server.replies.submit(read, typed)).name
-    :reword => _ = @ann.send(Server.replies.reword(read, shown.number, Edit.of(shown.text, typed)))
+    :reword => {
+      was = Wording.of(shown.text) else panic("it's short")
+      _ = @ann.send(Server.replies.reword(read, shown.number, Edit.of(was, typed)))
+    }
     :pass => @sam.send(Server.reviews.pass(Seen.of(shown), ""))
     :send_back => @sam.send(Server.reviews.send_back(Seen.of(shown), "Say more."))
     :flag => @sam.send(Server.checks.flag(read, last_sent_alone, "Untrue.", true))

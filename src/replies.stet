@@ -60,6 +60,7 @@ export mutation submit(
     outcome: if route is :straight_out { :sent } else { :held },
     restarts: db.restarts(user.id, question.topic_id),
     is_by_senior: access.is_senior(user),
+    signature: access.own_signature(db, user),
   }
 
   key = (copy id, db.replies.count_under(id))
@@ -156,6 +157,7 @@ export mutation reword(
   db.replies.put(key, Private(user.id, Reply {
     ..draft,
     text,
+    signature: access.own_signature(db, user),
     messages_read: question.message_count,
   }))
 

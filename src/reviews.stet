@@ -11,14 +11,15 @@ import ./state { Question, Reply, ReplyKey, Review, State }
 
 pub type Comment = state.Comment
 
-// What a reviewer's decision rests on, which is the wording and the conversation that it answers.
-pub data Reading { question_id: Text, number: Int, text: state.Wording, message_count: Int }
+// What a reviewer's decision rests on, which is the wording with its signature, and the
+// conversation that it answers.
+pub data Reading { question_id: Text, number: Int, text: state.MessageText, message_count: Int }
 
 pub fn Reading.new(key: ReplyKey, question: Question, draft: Reply) -> Reading {
   Reading {
     question_id: key.0,
     number: key.1,
-    text: draft.text,
+    text: draft.signed_text(),
     message_count: question.message_count,
   }
 }
@@ -143,7 +144,7 @@ fn as_it_was_read(db: State, user: User, seen: Seen<Reading>) -> (Question, Repl
   draft = access.reply_to_review(db, user, key)
   check_still_held(db, draft)
   question = access.desk_question(db, user, key.0)
-  message = if draft.text == seen.value.text {
+  message = if draft.signed_text() == seen.value.text {
     "The customer has written again. Read their message before you decide."
   } else {
     "This draft has been reworded since you read it. Read it again before you decide."

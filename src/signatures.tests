@@ -1,11 +1,17 @@
 import test_tabs { css }
-import server/scenarios { TestClient, kill, start, wait }
+import server/scenarios { TestClient, checkpoint, kill, last_as_reply, start, wait }
 import ./account { joined, signed_in }
+import ./checks { flag_reply, sent_straight, trusted_cast }
 import ./main { play }
 import ./people { invited }
+import ./questions { Wording, asked, having_read, replies_seen }
+import ./replies { reworded, submitted }
+import ./reviews { cast, pass_draft, reading, return_draft }
 import ./roles { Role }
+import ./tickets
 
 const anns = "Ann Lee\nWeekdays, 9 to 5"
+const anns_in_a_line = "Ann Lee Weekdays, 9 to 5"  // as a tab's `texts` gives it
 
 fn signature_of(user: TestClient) -> Text { user.send(Server.account.me()).signature }
 
@@ -90,5 +96,190 @@ test "a change of role hides a signature, and doesn't remove it" with scenarios 
     expect save_signature(ann, "") fails e and e.kind is :forbidden
     admin.send(Server.people.set_role(ann_id, :agent))
     expect signature_of(ann) == anns
+  })
+}
+
+// ## Signed replies
+
+// Ann has just earned her fifth pass in Billing, and has saved her signature.
+fn signed_cast() -> (TestClient, TestClient, TestClient) {
+  (cy, ann, sam) = trusted_cast()
+  save_signature(ann, anns)
+  (cy, ann, sam)
+}
+
+test "a reply that goes straight out is signed for the customer and the desk, and its mail isn't"
+    with scenarios, test_tabs {
+  set_time_limit(2m)
+  play(() => {
+    ((cy, ann, _), bo) = (signed_cast(), invited("bo", :agent).0)
+    wait(1m)
+    (id, since) = (asked(cy), checkpoint())
+    tab = ann.open_tab("/inbox/{id}")
+    expect tab.value("Your reply") == ""
+    tab.type("Your reply", "It's refunded.")
+    tab.click("Send")
+
+    signed = "It's refunded.\n\nAnn Lee\nWeekdays, 9 to 5"
+    expect replies_seen(cy, id) == [signed]
+    expect bo.send(Server.tickets.open(id)).entries[1].line.text == signed
+    for readers_tab in [cy.open_tab("/questions/{id}"), bo.open_tab("/inbox/{id}")] {
+      expect readers_tab.texts(css(".reply .wording")) == ["It's refunded. {anns_in_a_line}"]
+    }
+
+    wait(1m)
+    mail = last_as_reply(since.outgoing_calls("MAIL cy@example.com"))
+    expect mail.contains("https://app.example/questions/{id}")
+    expect not ["refunded", "Ann Lee", "Weekdays"].any(words => mail.contains(words))
+  })
+}
+
+test "a reworded draft has its author's signature once, and a comment has none"
+    with scenarios, test_tabs {
+  set_time_limit(2m)
+  play(() => {
+    ((cy, ann, sam), bo) = (signed_cast(), invited("bo", :agent).0)
+    save_signature(sam, "Sam, team lead")
+    (id, bos_id) = (asked(cy, "Delivery"), asked(cy, "Delivery"))
+    expect submitted(ann, id, "It's on its way.") is :review
+    tab = ann.open_tab("/inbox/{id}")
+    expect tab.texts(css(".held .wording")) == ["It's on its way. {anns_in_a_line}"]
+    tab.click("Reword")
+    expect tab.value("Your draft") == "It's on its way."
+    tab.type("Your draft", "It left today.")
+    tab.click("Save draft")
+
+    sams_tab = sam.open_tab("/review/{id}/0")
+    expect sams_tab.texts(css(".held .wording")) == ["It left today. {anns_in_a_line}"]
+    sams_tab.type("Private comment", "Good.")
+    sams_tab.click("Pass and send")
+    expect replies_seen(cy, id) == ["It left today.\n\n{anns}"]
+    expect sams_tab.texts(css(".verdict .wording")) == ["Good."]
+
+    _ = submitted(bo, bos_id, "Yes.")
+    pass_draft(sam, bos_id)
+    expect replies_seen(cy, bos_id) == ["Yes."]
+  })
+}
+
+test "a rewrite starts from what was typed, and is signed once" with scenarios, test_tabs {
+  set_time_limit(2m)
+  play(() => {
+    (cy, ann, sam) = signed_cast()
+    id = asked(cy, "Delivery")
+    _ = submitted(ann, id, "Ask next door.")
+    return_draft(sam, id)
+    tab = ann.open_tab("/inbox/{id}")
+    expect tab.texts(css(".draft > .wording")) == ["Ask next door. {anns_in_a_line}"]
+    expect tab.value("Your reply") == "Ask next door."
+    tab.type("Your reply", "We'll trace it.")
+    tab.click("Submit for review")
+    expect sam.send(Server.tickets.open(id)).held?.returned_text == "Ask next door.\n\n{anns}"
+    pass_draft(sam, id)
+    wait(2s)
+    expect replies_seen(cy, id) == ["We'll trace it.\n\n{anns}"]
+    expect tab.is_visible("1 of 5 passes in a row")
+  })
+}
+
+test "a signature outlasts a crash, and removing it changes no earlier reply"
+    with scenarios, test_tabs {
+  set_time_limit(2m)
+  play(() => {
+    (cy, ann, _) = signed_cast()
+    save_signature(ann, "  Ann\n")
+    kill()
+    start([])
+    expect ann.open_tab("/account").value("Signature") == "Ann"
+    first = sent_straight(cy, ann)
+    save_signature(ann, "   ")
+    second = sent_straight(cy, ann, text: " Of course.\n")
+    expect replies_seen(cy, first) == ["Of course.\n\nAnn"]
+    expect replies_seen(cy, second) == [" Of course.\n"]
+  })
+}
+
+test "just one blank line comes before the signature" with scenarios {
+  play(() => {
+    (cy, ann, _) = signed_cast()
+    endings: List<Wording> = [" Yes,\n\nyes.\n", " Yes,\n\nyes. \r\n\n\t\n"]
+    for text in endings {
+      expect replies_seen(cy, sent_straight(cy, ann, text: text)) == [" Yes,\n\nyes.\n\n{anns}"]
+    }
+  })
+}
+
+test "the limit of 5,000 characters is for what's typed, which can't be nothing"
+    with scenarios, test_tabs {
+  set_time_limit(2m)
+  topic = each("Billing", "Delivery")
+  play(() => {
+    (cy, ann, sam) = signed_cast()
+    save_signature(ann, "s".repeat(200))
+    id = asked(cy, topic)
+    tab = ann.open_tab("/inbox/{id}")
+    button: Str = if topic == "Billing" { "Send" } else { "Submit for review" }
+    for refused in ["a".repeat(5_001), "", " \n"] {
+      tab.paste("Your reply", refused)
+      tab.click(button)
+      expect tab.count(css(".field-error")) == 1 and tab.count(css(".reply, .held")) == 0
+      expect tab.value("Your reply") == refused
+      tab.type("Your reply", "")
+    }
+
+    tab.paste("Your reply", "a".repeat(5_000))
+    tab.click(button)
+    if topic == "Delivery" { sam.open_tab("/review/{id}/0").click("Pass and send") }
+    kill()
+    start([])
+    expect replies_seen(cy, id) == ["{"a".repeat(5_000)}\n\n{"s".repeat(200)}"]
+  })
+}
+
+test "what an agent writes as a customer isn't signed" with scenarios {
+  play(() => {
+    ann = invited("ann", :agent).0
+    save_signature(ann, anns)
+    id = asked(ann)
+    ann.send(Server.questions.follow_up(id, "Hello?"))
+    lines = ann.send(Server.questions.thread(id)).lines
+    expect lines.map(line => line.text) == ["Can you help?", "Hello?"]
+  })
+}
+
+test "a correction on a closed question is signed" with scenarios {
+  play(() => {
+    (cy, ann, sam) = signed_cast()
+    id = sent_straight(cy, ann, text: "We never give refunds.")
+    cy.send(Server.questions.close(having_read(id, 2)))
+    flag_reply(sam, id)
+    expect ann.send(Server.replies.submit(having_read(id, 2), "We do, within 30 days.")) is :review
+    pass_draft(sam, id)
+    expect replies_seen(cy, id)
+      == ["We never give refunds.\n\n{anns}", "We do, within 30 days.\n\n{anns}"]
+  })
+}
+
+test "a new signature reaches a held draft only by rewording, and then it has to be read again"
+    with scenarios {
+  (first, second) = each(("Ann", "Go away"), ("", "Go away"), ("Ann", ""))
+  is_reworded = each(false, true)
+  play(() => {
+    (cy, ann, sam) = cast()
+    save_signature(ann, first)
+    id = asked(cy)
+    _ = submitted(ann, id)
+    passing = Server.reviews.pass(reading(sam, id), "")
+    save_signature(ann, second)
+    if is_reworded {
+      _ = reworded(ann, id, "Of course.")
+      expect sam.send(passing) fails e and e.message.contains("reworded")
+      pass_draft(sam, id)
+    } else {
+      sam.send(passing)
+    }
+
+    signature = if is_reworded { second } else { first }
+    expect replies_seen(cy, id) == ["Of course.\n\n{signature}".trim()]
   })
 }

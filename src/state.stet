@@ -54,6 +54,9 @@ fn is_invisible(char: Char) -> Bool {
 
 pub type Signature = Text where not it.is_blank() and it.char_count() <= 200
 
+// This has room for a Wording, two line breaks and a Signature.
+pub type MessageText = Text where not it.is_blank() and it.char_count() <= 5_202
+
 pub type Status = waiting | answered | closed
 
 // Its customer may know all of this, so nothing about a draft belongs here.
@@ -80,7 +83,7 @@ pub QuestionIndexes is store.Indexes<Text, Private<Question>> {
 }
 
 // Something that the customer wrote, or else the reply with this number, once it has been sent.
-pub data Message { author_id: Text, text: Wording, sent_at: Moment, reply_number: Int? = none }
+pub data Message { author_id: Text, text: MessageText, sent_at: Moment, reply_number: Int? = none }
 
 // These leave out replies, which count towards neither of a customer's limits.
 pub data MessageIndexes {
@@ -113,7 +116,7 @@ pub type ReplyKey = (Text, Int)
 pub data Reply {
   agent_id: Text,
   topic_id: Text,  // the question's topic at the time, which is where this counts
-  text: Wording,
+  text: Wording,  // what was typed
   messages_read: Int,  // how much of the conversation it answers
   submitted_at: Moment,
   route: Route,
@@ -121,6 +124,20 @@ pub data Reply {
   restarts: Int? = none,  // from its author's record at the time, or none if that had no such count
   // at the time. Only corrections go by this, so older replies omit it.
   is_by_senior: Bool = false,
+  signature: Signature? = none,  // its author's, when it was last worded
+}
+
+// What a reviewer reads, and the customer gets.
+pub fn Reply.signed_text(self) -> MessageText {
+  // The rules and the code both call this, so only this claim would notice a mistake in it.
+  claim if @signature is some(ending) {
+    result == @text.trim_end() + "\n\n" + ending
+  } else {
+    result == @text
+  }
+
+  signature = @signature else return @text
+  MessageText.of("{@text.trim_end()}\n\n{signature}") else panic("a message has room for both")
 }
 
 pub fn Reply.is_out(self) -> Bool {
@@ -393,6 +410,12 @@ pub State is saved_state.Stored {
       drafts.change_only_while_held(before, after, tx.user_id),
     )
     proved require kept_wording
+
+    kept_signing = tx.keeps_rule(
+      "a reply has the signature that its author had when they worded it",
+      drafts.are_signed_by_their_author(before, after),
+    )
+    proved require kept_signing
 
     kept_reviewers = tx.keeps_rule(
       "only another senior reviews a draft, and a return says why",

@@ -6,7 +6,7 @@ import ./account
 import ./conversation { Bookmark, Line }
 import ./inbox
 import ./reviews { Reading, Verdict }
-import ./state { Question, Reply, ReplyKey, State }
+import ./state { Question, Reply, ReplyKey, State, Wording }
 import ./triage { Placement }
 
 pub data Ticket {
@@ -44,6 +44,7 @@ pub data ReturnedDraft {
 
 pub data HeldDraft {
   reading: Reading,
+  typed: Wording,  // without its signature
   agent: Text,
   topic: Text,
   standing: Standing,
@@ -55,6 +56,7 @@ pub data HeldDraft {
 
 export query open(user: User, db: State, id: Text) -> Ticket {
   question = access.desk_question(db, user, id)
+  latest = access.read_reply(db, user, db.latest_reply_key(id))
   Ticket {
     summary: inbox.Row(db, user, id, question),
     placement: Placement(db, id, question),
@@ -65,10 +67,7 @@ export query open(user: User, db: State, id: Text) -> Ticket {
     entries: entries(db, user, id),
     bookmark: Bookmark { question_id: id, message_count: question.message_count },
     held: held_draft(db, user, id, question),
-    text_to_rewrite: text_returned_to(
-      user.id,
-      access.read_reply(db, user, db.latest_reply_key(id)),
-    ),
+    text_to_rewrite: returned_to(user.id, latest)?.text,
   }
 }
 
@@ -105,26 +104,34 @@ fn returned_draft(db: State, number: Int, reply: Reply) -> ReturnedDraft? {
   verdict = try reviews.verdict_on(db, reply)
   if verdict.kind is not :returned { return none }
   agent = account.name_of(db, reply.agent_id)
-  ReturnedDraft { number, agent, text: reply.text, submitted_at: reply.submitted_at, verdict }
+  ReturnedDraft {
+    number,
+    agent,
+    text: reply.signed_text(),
+    submitted_at: reply.submitted_at,
+    verdict,
+  }
 }
 
 fn held_draft(db: State, user: User, id: Str, question: Question) -> HeldDraft? {
   key = db.latest_reply_key(id)
   draft = try access.read_reply(db, user, key)
   if draft.outcome is not :held { return none }
+  earlier = returned_to(draft.agent_id, access.read_reply(db, user, (id, key.1 - 1)))
   HeldDraft {
     reading: Reading(key, question, draft),
+    typed: draft.text,
     agent: account.name_of(db, draft.agent_id),
     topic: access.topic(db, draft.topic_id).name,
     standing: db.standing(draft.agent_id, draft.topic_id),
     route: draft.route,
     submitted_at: draft.submitted_at,
-    returned_text: text_returned_to(draft.agent_id, access.read_reply(db, user, (id, key.1 - 1))),
+    returned_text: earlier?.signed_text(),
     may_review: access.may_review(db, user, key),
   }
 }
 
-fn text_returned_to(agent_id: Str, reply: Reply?) -> Text? {
+fn returned_to(agent_id: Str, reply: Reply?) -> Reply? {
   draft = try reply
-  if draft.agent_id == agent_id and draft.outcome is :returned(_) { draft.text } else { none }
+  if draft.agent_id == agent_id and draft.outcome is :returned(_) { draft } else { none }
 }

@@ -6,7 +6,6 @@ import widgets/toasts
 import ../../share/trust { Route }
 import ../../src/conversation { Bookmark }
 import ../../src/replies
-import ../../src/reviews { Reading }
 import ../../src/tickets { HeldDraft, Ticket }
 import ./badges { HeldBadge }
 import ./message_parts { Byline }
@@ -80,7 +79,7 @@ pub view HeldCard(held: HeldDraft, warning: Text?, seen: Seen<Bookmark>) {
     <Byline author={held.agent} at={held.submitted_at}><HeldBadge route={held.route}/></Byline>
     if warning is some(text) { <p class="alert warning">{text}</p> }
     if @is_editing {
-      <RewordForm reading={held.reading} seen={seen} on.close={@is_editing = false}/>
+      <RewordForm held={held} seen={seen} on.close={@is_editing = false}/>
     } else {
       <p class="wording">{held.reading.text}</p>
       <div class="row">
@@ -97,14 +96,14 @@ pub view HeldCard(held: HeldDraft, warning: Text?, seen: Seen<Bookmark>) {
   </div>
 }
 
-view RewordForm(reading: Reading, seen: Seen<Bookmark>, on.close) {
-  var draft = Draft.of(reading.text)
+view RewordForm(held: HeldDraft, seen: Seen<Bookmark>, on.close) {
+  var draft = Draft.of(held.typed)
 
   <form
     edits={edit @draft}
-    key={reading.number}
+    key={held.reading.number}
     on.submit={
-      await Server.replies.reword(seen, reading.number, form)
+      await Server.replies.reword(seen, held.reading.number, form)
       on.close()
     }
   >

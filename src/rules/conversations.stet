@@ -41,7 +41,7 @@ pub fn messages_are_accounted_for(before: State, after: State, user_id: Str) -> 
     number = message.reply_number else return row.owner == user_id and message.author_id == user_id
     reply = reply_at(after, (key.0, number)) else return false
     has_just_gone_out(before, after, (key.0, number))
-      and message.text == reply.text
+      and message.text == reply.signed_text()
       and message.author_id == reply.agent_id
       and question_at(before, key.0)?.message_count == key.1
   })

@@ -83,18 +83,33 @@ spec fn could_review(db: State, accounts: Members, key: ReplyKey, id: Text) -> B
     and db.questions.row(key.0)?.owner != id
 }
 
-// A review or a check can't touch the wording, and a rewording can't touch the outcome.
+// A review or a check can't touch the wording or the signature, and a rewording can't touch the
+// outcome.
 pub fn change_only_while_held(before: State, after: State, user_id: Str) -> Bool {
   after.replies.all_changes(before.replies, (key, _, _) => {
     previous = reply_at(before, key) else return true
     reply = reply_at(after, key) else return false
     reviewed = Reply { ..previous, outcome: reply.outcome }
-    reworded = Reply { ..previous, text: reply.text, messages_read: reply.messages_read }
+    reworded = Reply {
+      ..previous,
+      text: reply.text,
+      signature: reply.signature,
+      messages_read: reply.messages_read,
+    }
+
     match (previous.outcome, reply.outcome) {
       (_, :fine(_) | :flagged(_)) => previous.outcome is :sent and reply == reviewed
       (:held, _) => reply == reviewed or (reply == reworded and reply.agent_id == user_id)
       else => false
     }
+  })
+}
+
+pub fn are_signed_by_their_author(before: State, after: State) -> Bool {
+  after.replies.all_changes(before.replies, (key, _, _) => {
+    reply = reply_at(after, key) else return true
+    is_decided = reply_at(before, key) is some(previous) and previous.outcome != reply.outcome
+    is_decided or reply.signature == before.signatures.get(reply.agent_id)
   })
 }
 

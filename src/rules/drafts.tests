@@ -3,7 +3,7 @@ import server/private_rows { Private }
 import server/saved_state
 import ../ledger
 import ../roles { Role }
-import ../state { Message, Outcome, Question, Record, Review, rule_broken_by }
+import ../state { Message, Outcome, Question, Record, Review, Signature, rule_broken_by }
 
 const now = Moment.epoch()
 
@@ -109,6 +109,40 @@ test "a reviewer can't change the wording" {
   expect broken_rule("sam", :senior, db => db.replies.put(("held", 0), reworded))
     .contains("rewords")
   expect reviewing(Reply { ..passed_by("sam"), text: "Goodbye" }).contains("rewords")
+}
+
+test "a reply has its author's signature, and nobody else's" {
+  var before = State {}
+  before.questions.insert("q", Private("cy", question()))
+  before.signatures.put("ann", "Ann")
+  before.signatures.put("sam", "Sam")
+  is_rewording = each(false, true)
+  if is_rewording {
+    enter(edit before, "q", Reply { ..anns_draft(), text: "Hi" }, :submitted)
+  }
+
+  signature: Signature? = each(none, some("Ann"), some("Sam"))
+  reply = Reply { ..anns_draft(), signature }
+  rule = rule_broken_by(before, "ann", :agent, db => {
+    if is_rewording {
+      db.replies.put(("q", 0), Private("ann", reply))
+    } else {
+      enter(edit db, "q", reply, :submitted)
+    }
+  })
+
+  expect if signature == "Ann" { rule == "" } else { rule.contains("that its author had") }
+}
+
+test "a pass doesn't sign a draft, and its message gets no signature of its own" {
+  expect reviewing(Reply { ..passed_by("sam"), signature: "Sam" }).contains("rewords")
+  message = Message { author_id: "ann", text: "Hello\n\nAnn", sent_at: now, reply_number: 0 }
+  rule = broken_rule("sam", :senior, db => {
+    enter(edit db, "held", passed_by("sam"), :passed)
+    db.messages.put(("held", 0), Private("cy", message))
+  })
+
+  expect rule.contains("has just gone out")
 }
 
 test "a record follows each event once, and nothing else" {

@@ -44,12 +44,6 @@ export mutation submit(
   db.assignees.put(id, user.id)
 
   route = db.standing(user.id, question.topic_id).route()
-  if route is :straight_out {
-    check_not_returned(db, user, id, text)
-  } else if not access.has_reviewer(db, tx.members, user.id, question.customer_id) {
-    fail calls.invalid(no_reviewer)
-  }
-
   reply = Reply {
     agent_id: user.id,
     topic_id: question.topic_id,
@@ -61,6 +55,12 @@ export mutation submit(
     restarts: db.restarts(user.id, question.topic_id),
     is_by_senior: access.is_senior(user),
     signature: access.own_signature(db, user),
+  }
+
+  if route is :straight_out {
+    check_not_returned(db, user, id, reply)
+  } else if not access.has_reviewer(db, tx.members, user.id, question.customer_id) {
+    fail calls.invalid(no_reviewer)
   }
 
   key = (copy id, db.replies.count_under(id))
@@ -97,27 +97,27 @@ export mutation submit(
 }
 
 // An agent who has since earned trust may still have a returned draft in their editor.
-fn check_not_returned(db: State, user: User, question_id: Str, text: Str) {
-  proved require access.may_handle(db, user, question_id)
+fn check_not_returned(db: State, user: User, question_id: Str, reply: Reply) {
+  proved require access.may_handle(db, user, question_id) and reply.agent_id == user.id
   claim succeeds == every key: ReplyKey {
-    not (key.0 == question_id
-      and drafts.saw_returned(db, key, text, user.id, access.is_senior(user)))
+    not (key.0 == question_id and drafts.saw_returned(db, key, reply, access.is_senior(user)))
   }
 
   keys = db.replies.all().under(question_id).keys()
-  found = keys.first_where(key => was_returned(db, user, key, text)) else return
+  found = keys.first_where(key => was_returned(db, user, key, reply)) else return
   is_flagged = access.read_reply(db, user, found)?.outcome is some(:flagged(_))
   verb: Str = if is_flagged { "flagged" } else { "returned" }
   fail calls.invalid("That wording was {verb}, so change it before you send it.", field: "text")
 }
 
-fn was_returned(db: State, user: User, key: ReplyKey, text: Str) -> Bool {
+fn was_returned(db: State, user: User, key: ReplyKey, reply: Reply) -> Bool {
+  proved require reply.agent_id == user.id
   claim result
     == (access.may_handle(db, user, key.0)
-      and drafts.saw_returned(db, key, text, user.id, access.is_senior(user)))
+      and drafts.saw_returned(db, key, reply, access.is_senior(user)))
 
   earlier = access.read_reply(db, user, key) else return false
-  earlier.outcome is :returned(_) | :flagged(_) and state.is_same_wording(earlier.text, text)
+  earlier.outcome is :returned(_) | :flagged(_) and reply.repeats(earlier)
 }
 
 // Warns if the held draft has no reviewer, or else if the user's next reply would have none. This

@@ -6,9 +6,10 @@ import ./main { play }
 import ./people { invited }
 import ./questions { Wording, asked, having_read, replies_seen }
 import ./replies { reworded, submitted }
-import ./reviews { cast, pass_draft, reading, return_draft }
+import ./reviews { cast, earn_passes, pass_draft, reading, return_draft }
 import ./roles { Role }
 import ./tickets
+import ./triage
 
 const anns = "Ann Lee\nWeekdays, 9 to 5"
 const anns_in_a_line = "Ann Lee Weekdays, 9 to 5"  // as a tab's `texts` gives it
@@ -281,5 +282,53 @@ test "a new signature reaches a held draft only by rewording, and then it has to
 
     signature = if is_reworded { second } else { first }
     expect replies_seen(cy, id) == ["Of course.\n\n{signature}".trim()]
+  })
+}
+
+// Each has what was typed and its signature, and then the same for the next try.
+const repeats: List<(Wording, Text, Wording, Text)> = [
+  ("No.", "Ann", "No.", "Ann"),
+  ("No.", "Ann", "No.", "Ann Lee"),
+  ("No.", "Ann", "No.", ""),
+  ("No.", "", "No. ", "Ann"),
+  ("No.", "Ann", "No. Ann", ""),
+  ("No.", "Ann", "No.\n\nAnn", "Ann"),
+  ("No.\nAnn", "", "No.", "Ann"),
+  ("No.\nAnn", "Ann", "No.", "Ann"),
+  ("No. Go away.", "Ann", "No.", "Go away.\nAnn"),
+]
+
+test "returned or flagged wording doesn't go straight out, however it's signed" with scenarios {
+  set_time_limit(5m)
+  ((old_text, old_signature, text, signature), is_flagged) = (each(repeats), each(false, true))
+  play(() => {
+    (cy, ann, sam) = if is_flagged { trusted_cast() } else { cast() }
+    save_signature(ann, old_signature)
+    id = asked(cy)
+    _ = submitted(ann, id, old_text)
+    if is_flagged { flag_reply(sam, id) } else { return_draft(sam, id) }
+    earn_passes(cy, ann, sam, 5)
+
+    save_signature(ann, signature)
+    seen = having_read(id, if is_flagged { 2 } else { 1 })
+    expect ann.send(Server.replies.submit(seen, text)) fails e
+      and e.message.contains("That wording was")
+    expect ann.send(Server.replies.submit(seen, "Yes.")) is :straight_out
+  })
+}
+
+test "a senior can't send a colleague's returned wording under their own signature" with scenarios {
+  play(() => {
+    (cy, ann, sam) = cast()
+    save_signature(ann, anns)
+    save_signature(sam, "Sam, team lead")
+    id = asked(cy)
+    _ = submitted(ann, id, "No.")
+    return_draft(sam, id)
+    ann.send(Server.triage.hand_back(id))
+    earn_passes(cy, sam, signed_in("admin"), 5)
+    expect submitted(sam, id, "No.") fails e and e.message.contains("That wording was returned")
+    expect submitted(sam, id, "Yes.") is :straight_out
+    expect replies_seen(cy, id) == ["Yes.\n\nSam, team lead"]
   })
 }

@@ -140,6 +140,18 @@ pub fn Reply.signed_text(self) -> MessageText {
   MessageText.of("{@text.trim_end()}\n\n{signature}") else panic("a message has room for both")
 }
 
+// Changing a signature doesn't make a new wording, and nor does moving words into or out of it.
+pub fn Reply.repeats(self, earlier: Reply) -> Bool {
+  // The rules and the code both call this, so only this claim would notice a mistake in it.
+  claim if @text == earlier.text or @signed_text() == earlier.signed_text() { result }
+
+  earlier.has_wording(@text) or (@signature is not none and earlier.has_wording(@signed_text()))
+}
+
+fn Reply.has_wording(self, text: Str) -> Bool {
+  is_same_wording(@text, text) or (@signature is not none and is_same_wording(@signed_text(), text))
+}
+
 pub fn Reply.is_out(self) -> Bool {
   // The rules and the code both call this, so only this claim would notice a mistake in it.
   claim result == (@outcome is not :held and @outcome is not :returned(_))

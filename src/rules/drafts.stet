@@ -2,7 +2,7 @@
 import server/members { Members }
 import ../../share/trust { Event }
 import ../roles { Role }
-import ../state { Reply, ReplyKey, State, is_same_wording }
+import ../state { Reply, ReplyKey, State }
 import ./inside { question_at, reply_at }
 
 pub fn are_in_their_authors_name(
@@ -42,7 +42,7 @@ pub spec fn returned_wording_stays_in(before: State, after: State, is_senior: Bo
     if before.replies.row(key) is none and reply_at(after, key) is some(reply) and reply.is_out() {
       every earlier: ReplyKey {
         not (earlier.0 == key.0
-          and saw_returned(before, earlier, reply.text, reply.agent_id, is_senior))
+          and saw_returned(before, earlier, reply, is_senior))
       }
     }
   }
@@ -53,17 +53,16 @@ pub spec fn returned_wording_stays_in(before: State, after: State, is_senior: Bo
 pub spec fn saw_returned(
   db: State,
   key: ReplyKey,
-  text: Str,
-  agent_id: Str,
+  reply: Reply,
   is_senior: Bool,
 ) -> Bool {
   draft = reply_at(db, key) else return false
-  can_see = is_senior or db.replies.row(key)?.owner == agent_id
+  can_see = is_senior or db.replies.row(key)?.owner == reply.agent_id
 
   // A proof can't tell that comparing never runs out of memory, so one that did counts as a match.
   can_see
     and draft.outcome is :returned(_) | :flagged(_)
-    and if is_same_wording(draft.text, text) returns is_same { is_same }
+    and if reply.repeats(draft) returns is_same { is_same }
 }
 
 pub spec fn start_with_a_reviewer(before: State, after: State, accounts: Members) -> Bool {

@@ -118,6 +118,7 @@ test "a reply that goes straight out is signed for the customer and the desk, an
     (id, since) = (asked(cy), checkpoint())
     tab = ann.open_tab("/inbox/{id}")
     expect tab.value("Your reply") == ""
+    expect tab.texts(css("form .signature .wording")) == [anns_in_a_line]
     tab.type("Your reply", "It's refunded.")
     tab.click("Send")
 
@@ -163,6 +164,42 @@ test "a reworded draft has its author's signature once, and a comment has none"
   })
 }
 
+test "the reply form links to its signature, and what was typed is still there afterwards"
+    with scenarios, test_tabs {
+  set_time_limit(2m)
+  play(() => {
+    (cy, ann, _) = signed_cast()
+    id = asked(cy)
+    tab = ann.open_tab("/inbox/{id}")
+    tab.type("Your reply", "Done.")
+    tab.click("Change your signature")
+    tab.type("Signature", "Ann")
+    tab.click("Save signature")
+    tab.back()
+    expect tab.value("Your reply") == "Done." and tab.texts(css(".signature .wording")) == ["Ann"]
+    tab.click("Send")
+    expect replies_seen(cy, id) == ["Done.\n\nAnn"]
+  })
+}
+
+test "Reword shows the signature that saving will bring in, even with the same words"
+    with scenarios, test_tabs {
+  set_time_limit(2m)
+  play(() => {
+    (cy, ann, _) = cast()
+    save_signature(ann, "Ann")
+    id = asked(cy)
+    _ = submitted(ann, id)
+    save_signature(ann, "Ann Lee")
+    tab = ann.open_tab("/inbox/{id}")
+    expect tab.texts(css(".held .wording")) == ["Of course. Ann"]
+    tab.click("Reword")
+    expect tab.texts(css(".signature .wording")) == ["Ann Lee"]
+    tab.click("Save draft")
+    expect tab.texts(css(".held .wording")) == ["Of course. Ann Lee"]
+  })
+}
+
 test "a rewrite starts from what was typed, and is signed once" with scenarios, test_tabs {
   set_time_limit(2m)
   play(() => {
@@ -194,6 +231,8 @@ test "a signature outlasts a crash, and removing it changes no earlier reply"
     expect ann.open_tab("/account").value("Signature") == "Ann"
     first = sent_straight(cy, ann)
     save_signature(ann, "   ")
+    tab = ann.open_tab("/inbox/{first}")
+    expect tab.is_visible("Your reply") and tab.count(css(".signature")) == 0
     second = sent_straight(cy, ann, text: " Of course.\n")
     expect replies_seen(cy, first) == ["Of course.\n\nAnn"]
     expect replies_seen(cy, second) == [" Of course.\n"]

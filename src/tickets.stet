@@ -15,6 +15,7 @@ pub data Ticket {
   is_mine: Bool,
   is_closed: Bool,  // for its customer, even if a correction is owed
   my_standing: Standing,
+  my_signature: Text?,
   may_triage: Bool,
   entries: List<Entry>,
   bookmark: Bookmark,
@@ -63,6 +64,7 @@ export query open(user: User, db: State, id: Text) -> Ticket {
     is_mine: db.assignees.get(id) == user.id,
     is_closed: question.status is :closed,
     my_standing: db.standing(user.id, question.topic_id),
+    my_signature: access.own_signature(db, user),
     may_triage: access.is_senior(user),
     entries: entries(db, user, id),
     bookmark: Bookmark { question_id: id, message_count: question.message_count },

@@ -48,6 +48,7 @@ pub view ReplyForm(ticket: Ticket, warning: Text?, seen: Seen<Bookmark>) {
         <textarea name="text" value={ticket.text_to_rewrite else ""} required></textarea>
       </label>
     </div>
+    <SignatureNote signature={ticket.my_signature}/>
     <div class="row">
       if warning is none { <small class="muted">{forecast(@route)}</small> }
       <button
@@ -72,14 +73,14 @@ fn obstacle_to_replying(ticket: Ticket) -> Text? {
 }
 
 // Whoever may read a held draft either wrote it, or may review it.
-pub view HeldCard(held: HeldDraft, warning: Text?, seen: Seen<Bookmark>) {
+pub view HeldCard(held: HeldDraft, my_signature: Text?, warning: Text?, seen: Seen<Bookmark>) {
   var is_editing = false
 
   <div class="message draft held" tabindex="-1">
     <Byline author={held.agent} at={held.submitted_at}><HeldBadge route={held.route}/></Byline>
     if warning is some(text) { <p class="alert warning">{text}</p> }
     if @is_editing {
-      <RewordForm held={held} seen={seen} on.close={@is_editing = false}/>
+      <RewordForm held={held} signature={my_signature} seen={seen} on.close={@is_editing = false}/>
     } else {
       <p class="wording">{held.reading.text}</p>
       <div class="row">
@@ -96,7 +97,7 @@ pub view HeldCard(held: HeldDraft, warning: Text?, seen: Seen<Bookmark>) {
   </div>
 }
 
-view RewordForm(held: HeldDraft, seen: Seen<Bookmark>, on.close) {
+view RewordForm(held: HeldDraft, signature: Text?, seen: Seen<Bookmark>, on.close) {
   var draft = Draft.of(held.typed)
 
   <form
@@ -108,9 +109,20 @@ view RewordForm(held: HeldDraft, seen: Seen<Bookmark>, on.close) {
     }
   >
     <div><textarea aria-label="Your draft" value={edit @draft} required autofocus></textarea></div>
+    <SignatureNote signature={signature}/>
     <footer>
       <button type="button" on.click={on.close()}>"Cancel"</button>
       <button class="primary">"Save draft"</button>
     </footer>
   </form>
+}
+
+// What the desk will add to the words in the box above.
+view SignatureNote(signature: Text?) {
+  text = signature else return
+
+  <div class="signature">
+    <p class="wording muted">{text}</p>
+    <small><a href="/account">"Change your signature"</a></small>
+  </div>
 }

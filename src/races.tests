@@ -2,11 +2,13 @@ import calls { Edit, Seen }
 import concurrency_check
 import tasks
 import server/scenarios { Call, Reply, TestClient, wait }
+import ./account
 import ./checks
 import ./main { play }
 import ./questions { Status, Wording, asked, having_read }
 import ./replies { submitted }
 import ./reviews { Reading, cast, earn_passes, return_draft }
+import ./signatures { save_signature }
 import ./tickets
 
 // How long each caller waits before they send, in milliseconds.
@@ -36,11 +38,24 @@ type Action =
   | send_back
   | flag
   | drop_correction
+  | sign
+  | unsign
 
-// `shown` is what the page had when the person acted, which may be stale by now.
-data Request { action: Action, shown: Reading, last_sent_alone: Int, typed: Wording }
+// What's shown is what the page had when the person acted, which may be stale by now.
+data Request {
+  action: Action,
+  shown: Reading,
+  shown_in_box: Wording,
+  shown_signature: Text,
+  last_sent_alone: Int,
+  typed: Wording,
+}
 
-data Draft { number: Int, text: Text, messages_read: Int }
+data Draft { number: Int, text: Text, signature: Text, messages_read: Int }
+
+fn Draft.in_full(self) -> Text {
+  if @signature == "" { @text } else { "{@text}\n\n{@signature}" }
+}
 
 data Model {
   status: Status = :waiting,
@@ -49,6 +64,7 @@ data Model {
   returned: List<Text>,
   replies: Int,
   passes: Int,
+  signature: Text = "Ann",
   replies_since_trusted: Int = 0,
   unchecked: List<Draft> = [],         // These went straight out.
   sent_while_trusted: List<Int> = [],  // since Ann last earned it
@@ -56,8 +72,14 @@ data Model {
 }
 
 fn Model.answer(edit self, request: Request) -> Text {
-  Request { action, shown, last_sent_alone, typed } = request
+  Request { action, shown, shown_in_box, shown_signature, last_sent_alone, typed } = request
   if action is :look { return "{@status.name}: {@messages.join("|")}" }
+  if action is :sign | :unsign {
+    if shown_signature != @signature { return "refused" }
+    @signature = if action is :sign { "Ann {typed}" } else { "" }
+    return "done"
+  }
+
   if action is not :follow_up and shown.message_count != @messages.size { return "refused" }
   match action {
     :follow_up => {
@@ -81,10 +103,16 @@ fn Model.answer(edit self, request: Request) -> Text {
     }
     else => {
       draft = copy @held else return "refused"
-      if draft.number != shown.number or draft.text != shown.text { return "refused" }
+      is_as_shown = if action is :reword {
+        draft.text == shown_in_box
+      } else {
+        draft.in_full() == shown.text
+      }
+
+      if draft.number != shown.number or not is_as_shown { return "refused" }
       @held = none
       if action is :reword {
-        @held = Draft { ..draft, text: typed, messages_read: @messages.size }
+        @held = Draft { ..draft, text: typed, signature: @signature, messages_read: @messages.size }
       } else if action is :pass {
         @passes += 1
         @send(draft)
@@ -110,7 +138,7 @@ fn Model.submit(edit self, text: Text) -> Text {
   is_shut = @status is :closed and @corrections.is_empty()
   if is_shut or @held is not none or (goes_out and @returned.has(text)) { return "refused" }
 
-  draft = Draft { number: @replies, text, messages_read: @messages.size }
+  draft = Draft { number: @replies, text, signature: @signature, messages_read: @messages.size }
   @replies += 1
   if is_trusted { @replies_since_trusted += 1 }
   if goes_out {
@@ -126,14 +154,14 @@ fn Model.submit(edit self, text: Text) -> Text {
 
 fn Model.send(edit self, draft: Draft) {
   if @status is :waiting and draft.messages_read == @messages.size { @status = :answered }
-  @messages.push(draft.text)
+  @messages.push(draft.in_full())
   @corrections.retain(((_, replies_by_then)) => draft.number < replies_by_then)
 }
 
 data Desk { cy: TestClient, ann: TestClient, sam: TestClient, id: Text }
 
 fn Desk.answer(self, request: Request) -> Text {
-  Request { action, shown, last_sent_alone, typed } = request
+  Request { action, shown, shown_in_box, shown_signature, last_sent_alone, typed } = request
   read = having_read(@id, shown.message_count)
   match action {
     :look => {
@@ -143,14 +171,14 @@ fn Desk.answer(self, request: Request) -> Text {
     :follow_up => @cy.send(Server.questions.follow_up(@id, typed))
     :close => @cy.send(Server.questions.close(read))
     :reply | :repeat_returned => return @ann.send(Server.replies.submit(read, typed)).name
-    :reword => {
-      was = Wording.of(shown.text) else panic("it's short")
-      _ = @ann.send(Server.replies.reword(read, shown.number, Edit.of(was, typed)))
-    }
+    :reword =>
+      _ = @ann.send(Server.replies.reword(read, shown.number, Edit.of(shown_in_box, typed)))
     :pass => @sam.send(Server.reviews.pass(Seen.of(shown), ""))
     :send_back => @sam.send(Server.reviews.send_back(Seen.of(shown), "Say more."))
     :flag => @sam.send(Server.checks.flag(read, last_sent_alone, "Untrue.", true))
     :drop_correction => @sam.send(Server.checks.drop_correction(read, last_sent_alone))
+    :sign => _ = @ann.send(Server.signatures.save(Edit.of(shown_signature, "Ann {typed}")))
+    :unsign => _ = @ann.send(Server.signatures.save(Edit.of(shown_signature, "")))
   }
 
   "done"
@@ -162,11 +190,14 @@ fn Desk.act(self, action: Action, label: Str) -> concurrency_check.Call<Request,
   message_count = ticket.bookmark.message_count
   shown = ticket.held?.reading
     else Reading { question_id: @id, number: 0, text: "No.", message_count }
+  shown_in_box = ticket.held?.typed else "No."
+  shown_signature = @ann.send(Server.account.me()).signature
   typed =
     Wording.of(if action is :repeat_returned { "No." } else { label }) else panic("it's short")
   last_sent_alone = ticket.entries.filter_map(entry => entry.sent?.number).last() else 0
   pace = concurrency_check.Timing { gaps: [0ms, 1ms, 5ms, 20ms] }
-  concurrency_check.call(Request { action, shown, last_sent_alone, typed }, pace, request => {
+  wanted = Request { action, shown, shown_in_box, shown_signature, last_sent_alone, typed }
+  concurrency_check.call(wanted, pace, request => {
     @answer(request) catch e {
       if 400 <= (e.status else 0) < 500 { "refused" } else { e.message }
     }
@@ -179,12 +210,13 @@ test "whatever people do at once, some order of their calls explains it" (pages:
   play(() => {
     // Ann's first draft was returned, and a pass of her second will earn her the send button.
     (cy, ann, sam) = cast()
+    save_signature(ann, "Ann")
     id = asked(cy)
     _ = submitted(ann, id, "No.")
     return_draft(sam, id)
     earn_passes(cy, ann, sam, 4)
     _ = submitted(ann, id, "Yes.")
-    held = Draft { number: 1, text: "Yes.", messages_read: 1 }
+    held = Draft { number: 1, text: "Yes.", signature: "Ann", messages_read: 1 }
     first = Model { messages: ["Can you help?"], held, returned: ["No."], replies: 2, passes: 4 }
 
     desk = Desk { cy, ann, sam, id }

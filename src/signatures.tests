@@ -5,6 +5,7 @@ import ./checks { flag_reply, sent_straight, trusted_cast }
 import ./main { play }
 import ./people { invited }
 import ./questions { Wording, asked, having_read, replies_seen }
+import ./races { Delay, race }
 import ./replies { reworded, submitted }
 import ./reviews { cast, earn_passes, pass_draft, reading, return_draft }
 import ./roles { Role }
@@ -321,6 +322,28 @@ test "a new signature reaches a held draft only by rewording, and then it has to
 
     signature = if is_reworded { second } else { first }
     expect replies_seen(cy, id) == ["Of course.\n\n{signature}".trim()]
+  })
+}
+
+test "when a pass races a new signature and a rewording, the customer gets only what was read" (
+  delays: [Delay; 3],
+) with scenarios {
+  play(() => {
+    (cy, ann, sam) = cast()
+    save_signature(ann, "Ann")
+    id = asked(cy)
+    _ = submitted(ann, id)
+    passing = Server.reviews.pass(reading(sam, id), "")
+    signing = Server.signatures.save(Edit.of("Ann", "Go away"))
+    rewording = Server.replies.reword(having_read(id, 1), 0, Edit.of("Of course.", "Of course."))
+    answers = race([sam.new_call(passing), ann.new_call(signing), ann.new_call(rewording)], delays)
+    expect answers[1].status() == 200
+    if answers[0].status() == 200 {
+      expect replies_seen(cy, id) == ["Of course.\n\nAnn"]
+    } else {
+      expect answers[0].contains("reworded") and replies_seen(cy, id).is_empty()
+      expect reading(sam, id).value.text == "Of course.\n\nGo away"
+    }
   })
 }
 

@@ -55,7 +55,8 @@ fn call_as_customer(edit db: State, edit tx: Tx, user: User, call: QuestionCall)
 }
 
 // This and CheckCall have every export of the desk's that reads or changes a question or a
-// signature. Add a case for each new one. They're apart because one proof can't follow so many calls.
+// signature. Add a case for each new one. They're apart because one proof can't follow so many
+// calls.
 pub type DeskCall =
   | counts
   | list(Folder, Query)

@@ -90,6 +90,9 @@ export mutation ask(
     == ((old db).topics.row(topic_id)?.is_retired == false
       and allowance.time_to_wait((old db).messages, user.id, tx.now) is none)
 
+  // Even an agent's question is saved as it was typed, with no signature.
+  claim if succeeds { inside.message_at(db, (result, 0))?.text == text }
+
   // secrecy.stet can't compare two runs' ids, so this says that nothing is hidden in one.
   claim if succeeds { last Tx.new_id(_) returned drawn and result == drawn }
 
@@ -112,6 +115,11 @@ export mutation follow_up(user: User, edit db: State, edit tx: Tx, id: Text, tex
     == ((old db).questions.row(id)?.owner == user.id
       and allowance.written_on((old db).messages, id).size < 200
       and allowance.time_to_wait((old db).messages, user.id, tx.now) is none)
+
+  claim if succeeds {
+    inside.question_at(old db, id) is some(asked)
+      and inside.message_at(db, (id, asked.message_count))?.text == text
+  }
 
   question = access.own_question(db, user, id).with_status(:waiting, tx.now)
 

@@ -29,6 +29,10 @@ export mutation submit(
     access.owes_correction(old db, user, seen.value.question_id)
   }
 
+  // The signature is kept apart from what was typed, so that it's only added once.
+  spec new_key = (seen.value.question_id, (old db).replies.count_under(seen.value.question_id))
+  claim if succeeds { inside.reply_at(db, new_key)?.text == text }
+
   id = seen.value.question_id
   question = access.desk_question(db, user, id)
   conversation.check_all_read(question, seen)

@@ -115,8 +115,8 @@ pub type ReplyKey = (Text, Int)
 // Anything that an agent has submitted. It's called a draft while it's held, or if it's returned.
 pub data Reply {
   agent_id: Text,
-  topic_id: Text,  // the question's topic at the time, which is where this counts
-  text: Wording,  // what was typed
+  topic_id: Text,      // the question's topic at the time, which is where this counts
+  text: Wording,       // what was typed
   messages_read: Int,  // how much of the conversation it answers
   submitted_at: Moment,
   route: Route,

@@ -63,13 +63,21 @@ view SignatureForm(saved: Text) {
     <div>
       <label>
         "Signature"
-        <textarea aria-describedby="signature-hint" value={edit @draft} on.input={@is_saved = false}></textarea>
+        <textarea
+          aria-describedby="signature-hint"
+          value={edit @draft}
+          on.input={@is_saved = false}
+        ></textarea>
       </label>
-      <small id="signature-hint" class="muted">"Up to 200 characters, to go under each of your replies."</small>
+      <small id="signature-hint" class="muted">
+        "Up to 200 characters, to go under each of your replies."
+      </small>
     </div>
     <button class="primary">"Save signature"</button>
     <p role="status">
-      if @is_saved { "Your signature has been {if saved == "" { "removed" } else { "saved" }}." }
+      if @is_saved {
+        "Your signature has been {if saved == "" { "removed" } else { "saved" }}."
+      }
     </p>
   </form>
 }

@@ -33,7 +33,13 @@ view TicketScreen(id: Text) at "/inbox/{id}" in Shell {
           view actions(entry) { <CheckPanel entry={entry} seen={@decision.seen}/> }
         </Timeline>
         if @ticket.held is some(held) {
-          <HeldCard held={held} my_signature={@ticket.my_signature} warning={@warning} seen={@decision.seen} key={held.reading.number}/>
+          <HeldCard
+            held={held}
+            my_signature={@ticket.my_signature}
+            warning={@warning}
+            seen={@decision.seen}
+            key={held.reading.number}
+          />
         } else if @summary.stage is :closed {
           <p class="empty">"This question is closed. It reopens if the customer writes again."</p>
         } else {

@@ -41,8 +41,7 @@ pub spec fn returned_wording_stays_in(before: State, after: State, is_senior: Bo
   every key: ReplyKey {
     if before.replies.row(key) is none and reply_at(after, key) is some(reply) and reply.is_out() {
       every earlier: ReplyKey {
-        not (earlier.0 == key.0
-          and saw_returned(before, earlier, reply, is_senior))
+        not (earlier.0 == key.0 and saw_returned(before, earlier, reply, is_senior))
       }
     }
   }
@@ -50,12 +49,7 @@ pub spec fn returned_wording_stays_in(before: State, after: State, is_senior: Bo
 
 // Flagged wording counts as returned. An agent can't see a colleague's draft or flag, and refusing
 // its words would tell them of it.
-pub spec fn saw_returned(
-  db: State,
-  key: ReplyKey,
-  reply: Reply,
-  is_senior: Bool,
-) -> Bool {
+pub spec fn saw_returned(db: State, key: ReplyKey, reply: Reply, is_senior: Bool) -> Bool {
   draft = reply_at(db, key) else return false
   can_see = is_senior or db.replies.row(key)?.owner == reply.agent_id
 

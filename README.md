@@ -4,6 +4,8 @@ A help desk where agents earn the right to answer alone, one topic at a time. Cu
 
 Seniors can also check the replies that went straight out, from Sent alone or on the ticket. A flag ends the spell of trust in which that reply was sent, and can leave the customer owed a correction, which stays in the inbox until it's made or dropped. NOTES.md has all the rules.
 
+Agents, seniors and admins can save a signature in Your account. It goes under each of their replies, and a reviewer reads it as part of the draft.
+
 A person may write 50 messages as a customer in any 24 hours, and one question holds 200 of its customer's messages. Replies use up neither limit.
 
 ## Starting it
@@ -23,11 +25,13 @@ For every change that the server can make:
 - Only a reply that went straight out is checked, only once, without changing a word, and by a senior who neither wrote it nor asked the question. A flag has a comment.
 - A correction begins only with a flag. It ends just when a reply goes out that the flagged reply's author or a senior submitted after the flag, or when a senior who could have flagged it drops it.
 - Checking a reply or dropping its correction changes nothing in any conversation.
-- A message is either the customer's own, or the exact text of a reply that has just been passed or sent straight out. Every such reply becomes a message, and no message is changed or removed.
+- A message is either the customer's own, or the exact text of a reply that has just been passed or sent straight out. If that reply has a signature, it follows once, after a blank line that replaces any spaces or line breaks at the text's end. Every such reply becomes a message, and no message is changed or removed.
+- Only its owner sets or removes a signature, and never a customer.
+- A reply has the signature that its author had when they last worded it, or none if they had none. A review or a check never changes it.
 - Holding, rewording or returning a draft changes nothing in any conversation, and no other reply overtakes a held one.
 - A draft is accepted only if someone could then review it: a senior or an admin who has accepted their invitation, isn't disabled, didn't write it and didn't ask the question.
 - Only a senior other than its author reviews a draft, only once, and without changing a word. A return has a comment.
-- Nobody sends wording straight out that they can see was returned or flagged on that question. That a change of spacing or an invisible character leaves it the same wording is only tested.
+- Nobody sends wording straight out that they can see was returned or flagged on that question, whether what was typed is identical or the whole signed reply is. That it's still the same wording after a change of spacing or an invisible character, or when one reply's typed words match the other's signed text, is only tested.
 - A customer changes only their own questions.
 - No question takes a message from its customer once it has 200 of theirs.
 - A customer's message leaves their question waiting. It becomes answered just when a reply goes out that was worded after all its messages, and only its customer or a senior closes it. Since moves only with the status.
@@ -35,12 +39,13 @@ For every change that the server can make:
 
 And also:
 - After any history of submissions, passes, returns and flags that end trust, a record lets a reply go straight out just when the brief says so, counting such a flag as a return.
-- When Pass succeeds, any message that it adds has the wording that the reviewer's page sent with it.
+- When Pass succeeds, any message that it adds has the wording that the reviewer's page sent with it, including the signature.
+- Asking and adding to a question save just what was typed, with no signature. Submitting a reply saves what was typed apart from its signature. The same for rewording is only tested.
 - A flag leaves a correction owed just if its senior says so. A reply to a closed question succeeds only while one is owed there, and only for the flagged reply's author or a senior.
 - Replying, rewording, checking, dropping a correction and closing succeed only if the page says that it has shown every message. The same rule for passing and returning is only tested.
 - Asking under an open topic is refused just when the daily allowance is found to be used up. So is adding to your own question, unless it has 200 of your messages, when it's always refused. Working out the allowance is only tested.
 - A customer's list has just their own questions, and a conversation has only that question's messages. Reading, adding to or closing someone else's question is refused exactly as if it didn't exist.
-- The inbox, tickets and their warnings, replies, reviews, triage and an agent's grid all refuse a customer, in the same words whatever is saved.
+- The inbox, tickets and their warnings, replies, reviews, triage, an agent's grid and saving a signature all refuse a customer, in the same words whatever is saved.
 - Sent alone, checking and dropping refuse everyone but a senior in the same way. No row of Sent alone is the viewer's own reply, or on a question that they asked.
 - A customer's list, conversations, profile and topics are the same whatever the drafts, checks, comments, corrections, records and assignees are. So are the results and refusals of asking, following up and closing, and the questions and messages that those save.
 - A grid goes only to its agent and the seniors, and the team's only to seniors. A comment in a grid is on the viewer's own reply, unless they're a senior, and is never on a question that they asked.
@@ -61,6 +66,7 @@ And also:
 - Seniors may ask questions, and still see the grids. So they can tell when a draft on their own question is returned, or a reply there is flagged.
 - An agent who can't see a flag may send the flagged wording again, since refusing it would tell them.
 - Any reply that its author or a senior submits after the flag counts as the correction, whatever it says.
+- An agent who also types their name under a reply has it twice.
 - A reply from before there were checks is compared with the returns from back then by their dates. If the server's clock was set back between the two, a flag can cost a restart that it shouldn't, or miss one.
 - A start doesn't check the rows that an earlier release saved.
 
@@ -79,6 +85,7 @@ These are checked on every change, and aren't proved:
 - That another agent's tickets and refusals say nothing of a check or a correction. src/ledger.tests compares trust, corrections and the inbox's marks with a plain model.
 - That the other honest calls succeed, and that the rest are refused in plain words.
 - That a conversation leaves out no message, a grid's totals, and which ten comments it shows.
+- How a signature is trimmed and counted, that a blank one removes it, and that comments and mail aren't signed.
 - Who may see an email address, and that joining, signing in and passwords give away no draft or question.
 - Which wordings count as the same, beyond identical ones, and that no two topics share a name.
 - Mail, lost replies, crashes and restarts.
@@ -88,6 +95,7 @@ These are checked on every change, and aren't proved:
 - share/trust.stet is the rule for earning trust. Start there.
 - src/state.stet has the saved data and names its rules, which are in src/rules/. src/access.stet says who may see what. src/secrecy.stet proves that drafts stay hidden, and src/privacy.stet that customers are kept apart.
 - src/checks.stet marks, flags and drops, and src/ledger.stet counts each event in a record and ends the corrections that a reply makes.
+- src/signatures.stet saves a signature, and `Reply.signed_text` in src/state.stet adds it to a reply.
 - src/allowance.stet has a customer's limits.
 - src/filing.stet says which folder of the inbox each question belongs in, and src/inbox.stet is proved against it.
 - The other files in src/ export what the screens in site/src/ call.
@@ -104,6 +112,6 @@ For a hosting service, run `stet release --verify --target x86_64-linux-gnu` and
 - ADMIN_EMAIL and ADMIN_PASSWORD add an admin. Use an address that's yours, since its mail can reset the password. If no admin can sign in, a new address adds another.
 - SMTP is the mail relay's HOST:PORT, and SMTP_LOGIN is user:password@HOST if it needs a login. MAIL_FROM is the sender's address, and SITE_URL is where a mail's links lead. Without them the server starts, but nobody can join or be invited. To try a built server on your own machine, set SMTP=log.
 
-Once this build has saved a new reply or a check, one from before there were checks won't start on the data. So take a backup before you upgrade.
+Once this build has saved a message, a reply or a signature, one from before there were signatures may refuse to start on the data. So take a backup before you upgrade.
 
 Anyone can join, and the limits on writing are for each account, so they don't stop someone with many accounts from filling the server. If that's a risk, set `anyone_may_join` to false in share/joining.stet.

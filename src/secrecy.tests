@@ -9,11 +9,13 @@ import ./people { invited }
 import ./questions { asked, having_read }
 import ./replies { submitted }
 import ./reviews { cast, pass_draft, reading, return_draft }
+import ./signatures { save_signature }
 
 test "a customer can't tell that a draft is held" with scenarios {
   set_time_limit(5m)
   two_worlds.run(play, worlds => {
     (cy, ann, sam) = cast()
+    save_signature(ann, "Ann Lee")
     id = asked(cy)
     _ = worlds.secretly(owner: sam, outsiders: [cy, anonymous()], () => {
       ann.post_call(Server.replies.submit(having_read(id, 1), "Go away."))
@@ -28,6 +30,7 @@ test "a customer who gets a reply can't tell what was returned before it" with s
   set_time_limit(5m)
   two_worlds.run(play, worlds => {
     (cy, ann, sam) = cast()
+    save_signature(ann, "Ann Lee")
     id = asked(cy)
     _ = worlds.secretly(owner: sam, outsiders: [cy], () => {
       _ = submitted(ann, id, "Go away.")
@@ -44,6 +47,7 @@ test "a senior can't read the draft that's held for their own question" with sce
   set_time_limit(5m)
   two_worlds.run(play, worlds => {
     (_, ann, sam) = cast()
+    save_signature(ann, "Ann Lee")
     id = asked(sam)
     _ = worlds.secretly(owner: signed_in("admin"), outsiders: [sam], () => {
       ann.post_call(Server.replies.submit(having_read(id, 1), "Go away."))
@@ -55,6 +59,7 @@ test "an agent can't read a colleague's drafts, or the comments on them" with sc
   set_time_limit(5m)
   two_worlds.run(play, worlds => {
     ((cy, ann, sam), bo) = (cast(), invited("bo", :agent).0)
+    save_signature(ann, "Ann Lee")
     id = asked(cy)
     _ = worlds.secretly_either(
       owner: ann,
@@ -76,6 +81,7 @@ test "neither the customer nor another agent can tell that a reply was checked" 
   (is_flag, is_closed) = each((false, false), (true, false), (true, true))
   two_worlds.run(play, worlds => {
     ((cy, ann, sam), bo) = (trusted_cast(), invited("bo", :agent).0)
+    save_signature(ann, "Ann Lee")
     id = sent_straight(cy, ann)
     seen = having_read(id, 2)
     if is_closed { cy.send(Server.questions.close(seen)) }
@@ -96,6 +102,7 @@ test "neither the customer nor another agent can tell that a correction was drop
   set_time_limit(5m)
   two_worlds.run(play, worlds => {
     ((cy, ann, sam), bo) = (trusted_cast(), invited("bo", :agent).0)
+    save_signature(ann, "Ann Lee")
     id = sent_straight(cy, ann)
     flag_reply(sam, id)
     _ = worlds.secretly(owner: sam, outsiders: [cy, bo], () => {
@@ -111,6 +118,7 @@ test "a senior who asked the question can tell nothing of a flag that the grids 
   set_time_limit(5m)
   two_worlds.run(play, worlds => {
     ((_, ann, sam), admin) = (trusted_cast(), signed_in("admin"))
+    save_signature(ann, "Ann Lee")
     seen = having_read(sent_straight(sam, ann), 2)
     _ = worlds.secretly_either(
       owner: admin,

@@ -8,6 +8,7 @@ import ./main { play }
 import ./people { invited }
 import ./replies { reworded, submitted }
 import ./reviews { earn_passes }
+import ./secrecy { try_to_edit }
 import ./signatures { save_signature }
 import ./topics { topic_id }
 import ./questions
@@ -36,7 +37,7 @@ test "only an admin can tell what a customer's email address is" with scenarios 
   set_time_limit(5m)
   two_worlds.run(play, worlds => {
     (admin, (bo, _)) = (signed_in("admin"), invited("bo", :senior))
-    save_signature(bo, "Bo")
+    try_to_edit(bo, "none")
     _ = worlds.secretly_either(
       owner: admin,
       outsiders: [bo, anonymous()],
@@ -69,6 +70,11 @@ fn set_up_users(name: Str) -> Customer {
 
   asking = Server.questions.ask(topic_id(user, "Billing"), "From {name}", "I am {name}.")
   (held_id, _) = (user.send(asking), user.send(asking))
+
+  // The agent has no signature, since a replay of the passes below would fail once it had changed.
+  save_signature(senior, "Senior {name}")
+  _ = submitted(senior, user.send(asking))
+
   _ = submitted(agent, held_id)
   _ = reworded(agent, held_id, "Hello, {name}.")
   earn_passes(user, agent, senior, 5)
@@ -77,10 +83,6 @@ fn set_up_users(name: Str) -> Customer {
   mark_reply_fine(senior, fine_id)
   flag_reply(senior, flagged_id)
   drop_first_correction(senior, flagged_id)
-
-  // This comes last, since a replay of the passes above would fail once the signature had changed.
-  save_signature(agent, "Agent {name}")
-  _ = submitted(agent, user.send(asking))
   _ = senior.send(Server.grids.of_agent(agent_id))
   Customer {
     people: [user],

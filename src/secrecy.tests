@@ -23,6 +23,7 @@ test "a customer can't tell that a draft is held" with scenarios {
 
     cy.send(Server.questions.close(having_read(id, 1)))
     cy.send(Server.questions.follow_up(id, "Hello?"))
+    try_to_edit(cy, id)
   })
 }
 
@@ -40,6 +41,7 @@ test "a customer who gets a reply can't tell what was returned before it" with s
     _ = submitted(ann, id)
     pass_draft(sam, id)
     _ = ann.send(Server.replies.submit(having_read(id, 2), "And another thing."))
+    try_to_edit(cy, id)
   })
 }
 
@@ -52,6 +54,8 @@ test "a senior can't read the draft that's held for their own question" with sce
     _ = worlds.secretly(owner: signed_in("admin"), outsiders: [sam], () => {
       ann.post_call(Server.replies.submit(having_read(id, 1), "Go away."))
     })
+
+    try_to_edit(sam, id)
   })
 }
 
@@ -67,6 +71,7 @@ test "an agent can't read a colleague's drafts, or the comments on them" with sc
       () => return_and_rewrite(ann, sam, id, "Apples"),
       () => return_and_rewrite(ann, sam, id, "Pears"),
     )
+    try_to_edit(bo, id)
   })
 }
 
@@ -140,4 +145,13 @@ fn try_to_check(outsider: TestClient, id: Str) {
   _ = outsider.post_call(Server.checks.mark_fine(seen, 0, ""))
   _ = outsider.post_call(Server.checks.flag(seen, 0, "No.", true))
   _ = outsider.post_call(Server.checks.drop_correction(seen, 0))
+  try_to_edit(outsider, id)
+}
+
+// two_worlds can't make up the arguments for both of the routes that take an Edit of some text.
+pub fn try_to_edit(outsider: TestClient, id: Str) {
+  _ = outsider.post_call(Server.signatures.save(calls.Edit.of("", "Mine")))
+  _ = outsider.post_call(
+    Server.replies.reword(having_read(id, 1), 0, calls.Edit.of("Go away.", "Yes."))
+  )
 }

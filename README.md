@@ -18,38 +18,41 @@ It's written in Stet, and needs Node 22.15 or later for these commands.
 Sign in as the admin, and invite agents and seniors from People. Customers create their own accounts. `stet run` prints the codes and links that it would mail. Any admin can demote or disable another.
 
 ## What's proved
+The proofs are about the server, which goes by what the page says it has shown. That the person has really seen it is only tested, and isn't always so after Back or a reload. REVIEWS.md has those bugs.
+
 For every change that the server can make:
 - Whether a reply is held depends only on its author's record in the question's topic, as it was when they submitted it.
 - Each submission, pass and return is counted once in that record. Nothing else changes it but a flag, which can only put a trusted author back to no passes.
-- A flag does that just when they've been trusted in the reply's topic without a break since it was sent. For a reply from before there were checks, finding a break from back then is only tested.
+- A flag does that if, and only if, its reply's author has been trusted in that topic ever since the reply was sent. For a reply from before the desk had checks, finding an earlier break in trust is only tested.
 - Only a reply that went straight out is checked, only once, without changing a word, and by a senior who neither wrote it nor asked the question. A flag has a comment.
-- A correction begins only with a flag. It ends just when a reply goes out that the flagged reply's author or a senior submitted after the flag, or when a senior who could have flagged it drops it.
+- Only a flag makes a correction owed. It stays owed until the flagged reply's author or a senior submits a new reply and that goes out, or until a senior who could have flagged it drops it.
 - Checking a reply or dropping its correction changes nothing in any conversation.
-- A message is either the customer's own, or the exact text of a reply that has just been passed or sent straight out. If that reply has a signature, it follows once, after a blank line that replaces any spaces or line breaks at the text's end. Every such reply becomes a message, and no message is changed or removed.
+- A message is either the customer's own, or a reply that has just been passed or sent straight out. Every such reply becomes a message, and no message is changed or removed.
+- That message is the reply's exact text, followed once by its signature if it has one. A blank line comes between them, in place of any plain spaces or line breaks at the text's end. Other spaces, such as a no-break space, stay.
 - Only its owner sets or removes a signature, and never a customer.
-- A reply has the signature that its author had when they last worded it, or none if they had none. A review or a check never changes it.
+- A reply has the signature that its author had when they submitted or last reworded it, or none if they had none. A review or a check never changes it.
 - Holding, rewording or returning a draft changes nothing in any conversation, and no other reply overtakes a held one.
 - A draft is accepted only if someone could then review it: a senior or an admin who has accepted their invitation, isn't disabled, didn't write it and didn't ask the question.
 - Only a senior other than its author reviews a draft, only once, and without changing a word. A return has a comment.
-- Nobody sends wording straight out that they can see was returned or flagged on that question, whether what was typed is identical or the whole signed reply is. That it's still the same wording after a change of spacing or an invisible character, or when one reply's typed words match the other's signed text, is only tested.
+- Nobody sends straight out wording that they can see was returned or flagged on that question. That's proved for an exact copy, of what was typed or of the whole signed reply. Catching other spacing, invisible characters, or words moved into or out of the signature is only tested.
 - A customer changes only their own questions.
 - No question takes a message from its customer once it has 200 of theirs.
-- A customer's message leaves their question waiting. It becomes answered just when a reply goes out that was worded after all its messages, and only its customer or a senior closes it. Since moves only with the status.
-- So a customer's message that no reply has answered keeps its question in To answer or In review until it's closed, for every agent who may handle it.
+- A customer's message leaves their question waiting. A waiting question becomes answered when, and only when, a reply goes out that was submitted or reworded after all its messages. Only its customer or a senior closes it, and its date under Since changes only with its status.
+- So a customer's message that no reply has answered keeps its question in To answer or In review until it's closed, for every agent but one who asked it.
 
 And also:
-- After any history of submissions, passes, returns and flags that end trust, a record lets a reply go straight out just when the brief says so, counting such a flag as a return.
+- Whatever an agent's history in a topic, their replies are held until they have five passes in a row, and then go straight out apart from every fourth. A return, or a flag that ends trust, starts the count again.
 - When Pass succeeds, any message that it adds has the wording that the reviewer's page sent with it, including the signature.
-- Asking and adding to a question save just what was typed, with no signature. Submitting a reply saves what was typed apart from its signature. The same for rewording is only tested.
-- A flag leaves a correction owed just if its senior says so. A reply to a closed question succeeds only while one is owed there, and only for the flagged reply's author or a senior.
+- A customer's message is saved as it was typed, with no signature. A submitted reply is saved as it was typed too, with its signature kept separately. The same for rewording is only tested.
+- A flag leaves a correction owed if, and only if, its senior says so. A reply to a closed question succeeds only while one is owed there, and only for the flagged reply's author or a senior.
 - Replying, rewording, checking, dropping a correction and closing succeed only if the page says that it has shown every message. The same rule for passing and returning is only tested.
-- Asking under an open topic is refused just when the daily allowance is found to be used up. So is adding to your own question, unless it has 200 of your messages, when it's always refused. Working out the allowance is only tested.
+- Asking under an open topic, or adding to your own question, is refused if your daily allowance is used up or the question has 200 of your messages, and for no other reason. Working out the allowance is only tested.
 - A customer's list has just their own questions, and a conversation has only that question's messages. Reading, adding to or closing someone else's question is refused exactly as if it didn't exist.
 - The inbox, tickets and their warnings, replies, reviews, triage, an agent's grid and saving a signature all refuse a customer, in the same words whatever is saved.
 - Sent alone, checking and dropping refuse everyone but a senior in the same way. No row of Sent alone is the viewer's own reply, or on a question that they asked.
 - A customer's list, conversations, profile and topics are the same whatever the drafts, checks, comments, corrections, records and assignees are. So are the results and refusals of asking, following up and closing, and the questions and messages that those save.
 - A grid goes only to its agent and the seniors, and the team's only to seniors. A comment in a grid is on the viewer's own reply, unless they're a senior, and is never on a question that they asked.
-- Each question that an agent may handle is in exactly one of To answer, In review, Answered and Closed. Those folders and Mine have just the questions that NOTES.md says, and their counts are their sizes.
+- An agent may handle any question that they didn't ask. Each of those is in exactly one of To answer, In review, Answered and Closed. Those folders and Mine have just the questions that NOTES.md says, and their counts are their sizes.
 - A question isn't in an agent's Answered while its latest draft is held, or is theirs and was returned.
 - An owed correction is in To answer or In review for its author and every senior, if they may handle the question. It doesn't move the question for any other agent.
 - The one function that gives out a draft or a check gives it only to its author and to seniors, and never to whoever asked the question. The compiler checks which functions may open a private row, and src/main.stet lists them.

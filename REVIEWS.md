@@ -43,3 +43,44 @@ I saw each of these. They look deliberate, but could hurt someone.
 - A senior can move a question to a topic where they're trusted, reply unchecked, and move it back. One who asks a question can tell from the grids that a draft on it was returned.
 - A draft that loses its last reviewer blocks every other reply. Its author is warned, but other agents are only told that it's waiting for review.
 - Following Change your signature from Reword closes the editor. After Back, the unsaved words are only quoted in a notice.
+
+## 2027-01-08, a second look
+The code is the same as in the review above, so its bugs are still open. These are new.
+
+### What I tried
+I read the exports, the saved state and the screens, and then used scenes, the built server and Chromium. Only what's under Bugs went wrong.
+- Other ways past the stop for a new wording or message: a session that ends, a long wait, a double click, a hidden tab, an outage, a script that loads late, and a button whose label changes.
+- Data from two earlier builds, c7ddd7d and 4c6b801, with held and returned drafts, flags on older replies, and a question of 231 customer's messages.
+- The daily allowance and a customer's list, with the clock set back three hours, or ten days ahead and then back.
+- A local SMTP relay that defers one customer, refuses another, and is down when the server is killed. Addresses with accents, an apostrophe or a plus.
+- Two admins demoting each other at once, inviting twice, ADMIN_EMAIL set to a customer's address, and joining with a member's address.
+- What a customer's browser receives while a draft is held and returned (nothing), Back after someone else signs in, and a demotion with a ticket open.
+- The last page of a list emptying, one topic edited by two seniors, a topic retired under the form, control characters, and the comparison of two 5,000-character drafts (0.7 s at worst).
+- 55,000 questions, 1,000 held drafts and ten agents' inboxes open. Opening a ticket and closing its question took at most 10 ms.
+- The main screens at a phone's width. Some scroll sideways with a name of 100 letters and no space, but a 47-character address as a name fits a ticket.
+
+I didn't try a relay with TLS or a login, a backup, or a clock set back between an older reply and a return.
+
+### Bugs, worst first
+**1. After signing in again, Pass sends wording that the reviewer didn't read.**
+- Input: Sam opens Ann's held "Of course." in Review, and types the comment "Good.". His session ends, because its 30 days are up or he changes his password on another device. While the sign-in dialog hides the screen, Ann rewords the draft to "Go away.". Sam signs in, finds the screen with his comment still there, and presses Pass and send.
+- Right: that press is stopped, as it is if his session lasts. SPEC.md says that a reviewer can pass only the exact wording they read.
+- Seen: the first press sent "Go away." to Cy, and counted as a pass. The new wording was on the screen, but nothing said that it had changed. It happened in 3 of 3 tries in Chromium after a password change, and in a scene after 30 days. It needs no Back, reload or slow line.
+- Replying does the same. Ann types "Refunded.", her session ends, and Cy adds "Don't refund!". She signs in, and her first press of Send goes out and marks the question Answered.
+
+**2. Ten minutes after a new message, taking the question on cancels the warning about it.**
+- Input: Ann is trusted, opens a question, and types "Refunded.". Cy adds "Don't refund!". She stays on the ticket, and a little over ten minutes later presses Take it on and then Send.
+- Right: Send is refused once. NOTES.md says so of any message that someone else has added since the screen was opened, and that a question isn't marked Answered while it has a message that came after every sent reply was worded.
+- Seen: in Chromium the first press sent "Refunded.", with no warning, and marked the question Answered. It was stopped if she didn't press Take it on, or pressed it after only a few seconds.
+- In scenes, Take it over does the same, and Ann has to press that if a colleague has the question. So does Sam's Move to a topic, followed by Close the question. Both get through after 11 minutes, and are stopped after 9.
+
+**3. A comment, a subject or a topic's name can be wholly invisible.** This is the earlier review's third bug, in other fields.
+- Input: just one U+200E, as the comment on a return, as a question's subject, or as a new topic's name.
+- Right: each is refused, as a blank one is. NOTES.md says that a draft isn't returned without a comment, and calls that character invisible.
+- Seen: the server accepted all three. The question's link in Cy's own list has no width, so he can't click it to open the question.
+
+### For the owner to decide
+I saw each of these. They look deliberate, but could hurt someone.
+- An agent can keep every real reply out of the spot checks. Anyone can join, and she's told when a check is next. So Ann asked her own questions from a second account, earned five passes on those, and answered one of them at every fourth reply. All nine of her replies to Cy went straight out. Only Sent alone would show them to a senior.
+- Five passes can all come from one question. Ann submitted "Thanks." five times under Cy's one message, and was trusted once they were passed.
+- The review screen doesn't say that the customer has closed the question, or that the draft's author has been disabled. Sam passed "I will refund it." after both, and it went to Cy in Ann's name.

@@ -1,0 +1,203 @@
+// A change that comes during a visit to a screen stops the next press there, once.
+import test_tabs { BrowserTab, css, role }
+import server/scenarios { TestClient, wait }
+import ../share/trust { Standing }
+import ./account { sign_in_by_form, signed_in }
+import ./checks { billing_tile, trusted_cast }
+import ./grids
+import ./main { play }
+import ./questions { asked, replies_seen, status_seen }
+import ./replies { reworded, submitted }
+import ./signatures { save_signature }
+import ./tickets
+
+pub const about_a_message = "There's a new message"
+pub const about_the_wording = "This draft has changed since you opened it"
+
+pub fn is_told(tab: BrowserTab, reason: Str) -> Bool { tab.has_text(role(:alert), reason) }
+
+// Ann has just earned her fifth pass in Billing, and has the signature "Ann".
+fn visitors() -> (TestClient, TestClient, TestClient) {
+  (cy, ann, sam) = trusted_cast()
+  save_signature(ann, "Ann")
+  (cy, ann, sam)
+}
+
+// They change their password on another device, and the tab asks them to sign in.
+pub fn end_session(tab: BrowserTab, name: Str) {
+  signed_in(name).send(Server.account.change_password("a-password", "a-password"))
+  wait(1m)
+  expect tab.is_visible("Sign in")
+}
+
+fn delivery_standing(agent: TestClient) -> Standing {
+  agent.send(Server.grids.of_agent(none)).tiles[1].standing
+}
+
+test "Pass is stopped once if the draft is reworded while its reviewer signs in again"
+    with scenarios, test_tabs {
+  set_time_limit(2m)
+  play(() => {
+    (cy, ann, sam) = visitors()
+    id = asked(cy, "Delivery")
+    _ = submitted(ann, id)
+    tab = sam.open_tab("/review")
+    tab.click("Read the next draft")
+    tab.type("Private comment", "Good.")
+    end_session(tab, "sam")
+    _ = reworded(ann, id, "Go away.")
+    sign_in_by_form(tab, "sam", "a-password")
+    wait(2s)
+
+    tab.click("Pass and send")
+    expect replies_seen(cy, id).is_empty() and delivery_standing(ann) == :learning(0)
+    expect is_told(tab, about_the_wording) and tab.value("Private comment") == "Good."
+    tab.click("Pass and send")
+    expect replies_seen(cy, id) == ["Go away.\n\nAnn"] and delivery_standing(ann) == :learning(1)
+  })
+}
+
+type Connection = fast | slow | down
+
+fn go_back(tab: BrowserTab, connection: Connection) {
+  match connection {
+    :fast => {}
+    :slow => tab.set_network(:late_reply(3s), only: "/_calls/", optional: true)
+    :down => tab.set_network(:offline)
+  }
+
+  tab.back()
+  wait(20s)
+  tab.set_network(:ok)
+  wait(20s)
+}
+
+test "a review is stopped once if the draft was reworded before Back or a reload"
+    with scenarios, test_tabs {
+  set_time_limit(5m)
+  links: List<Text> = ["Review 1", "Inbox", "Team", "A charge"]
+  detours = links.flat_map(link => Connection.all.map(line => some((copy link, line))))
+  (detour, button) = (each(detours + [none]), each("Pass and send", "Return"))
+  play(() => {
+    (cy, ann, sam) = visitors()
+    id = asked(cy, "Delivery")
+    _ = submitted(ann, id)
+    tab = sam.open_tab("/review")
+    tab.click("Read the next draft")
+    if detour is some((link, _)) { tab.click(role(:link, link)) }
+    _ = reworded(ann, id, "Go away.")
+    if detour is some((_, connection)) { go_back(tab, connection) } else { tab.reload() }
+    expect tab.texts(css(".held > .wording")) == ["Go away. Ann"]
+
+    if button == "Return" { tab.type("Private comment", "No.") }
+    tab.click(button)
+    expect sam.send(Server.tickets.open(id)).held is not none
+    expect is_told(tab, about_the_wording)
+    tab.click(button)
+    expect sam.send(Server.tickets.open(id)).held is none
+    expect replies_seen(cy, id).join("")
+      == (if button == "Return" { "" } else { "Go away.\n\nAnn" })
+  })
+}
+
+type Arrival = while_away | before_leaving | before_a_reload | while_signing_in
+
+test "Send is stopped once if the customer wrote after the reply was typed"
+    with scenarios, test_tabs {
+  set_time_limit(3m)
+  arrival = each(Arrival.all)
+  play(() => {
+    (cy, ann, _) = visitors()
+    id = asked(cy)
+    tab = ann.open_tab("/inbox/{id}")
+    tab.type("Your reply", "Refunded.")
+    if arrival is :while_away { tab.click("Change your signature") }
+    if arrival is :while_signing_in { end_session(tab, "ann") }
+    cy.send(Server.questions.follow_up(id, "Don't refund!"))
+    wait(2s)
+    match arrival {
+      :while_away => tab.back()
+      :before_leaving => {
+        tab.click("Change your signature")
+        tab.back()
+      }
+      :before_a_reload => tab.reload()
+      :while_signing_in => sign_in_by_form(tab, "ann", "a-password")
+    }
+
+    wait(2s)
+    tab.click("Send")
+    expect replies_seen(cy, id).is_empty() and status_seen(cy, id) is :waiting
+    expect is_told(tab, about_a_message) and tab.value("Your reply") == "Refunded."
+    expect billing_tile(signed_in("ann")).standing == :trusted(0)
+    tab.click("Send")
+    expect replies_seen(cy, id) == ["Refunded.\n\nAnn"] and status_seen(cy, id) is :answered
+  })
+}
+
+test "taking a question on or over doesn't cancel the stop, however much later it is"
+    with scenarios, test_tabs {
+  set_time_limit(5m)
+  (delay, button) = (each(11m, 3h, 9m), each("Take it on", "Take it over"))
+  play(() => {
+    (cy, ann, sam) = visitors()
+    id = asked(cy)
+    if button == "Take it over" { sam.open_tab("/inbox/{id}").click("Take it on") }
+    tab = ann.open_tab("/inbox/{id}")
+    tab.type("Your reply", "Refunded.")
+    cy.send(Server.questions.follow_up(id, "Don't refund!"))
+    wait(delay)
+    tab.click(button)
+    expect tab.is_visible("You're working on this")
+
+    tab.click("Send")
+    expect replies_seen(cy, id).is_empty() and is_told(tab, about_a_message)
+    tab.click("Send")
+    expect replies_seen(cy, id) == ["Refunded.\n\nAnn"]
+  })
+}
+
+test "moving a question doesn't cancel the stop on closing it" with scenarios, test_tabs {
+  set_time_limit(2m)
+  play(() => {
+    (cy, _, sam) = visitors()
+    id = asked(cy)
+    tab = sam.open_tab("/inbox/{id}")
+    cy.send(Server.questions.follow_up(id, "Don't refund!"))
+    wait(11m)
+    tab.click("Move to a topic")
+    tab.click("Delivery")
+    expect cy.send(Server.questions.thread(id)).summary.topic == "Delivery"
+
+    tab.click("Close the question")
+    expect status_seen(cy, id) is :waiting and is_told(tab, about_a_message)
+    tab.click("Close the question")
+    expect status_seen(cy, id) is :closed
+  })
+}
+
+test "nothing is stopped if nobody else has changed anything" with scenarios, test_tabs {
+  set_time_limit(2m)
+  play(() => {
+    (cy, ann, sam) = visitors()
+    id = asked(cy)
+    tab = ann.open_tab("/inbox/{id}")
+    tab.type("Your reply", "Refunded.")
+    tab.click("Change your signature")
+    tab.back()
+    tab.reload()
+    tab.click("Send")
+    tab.reload()
+    tab.type("Your reply", "Anything else?")
+    tab.click("Send")
+    expect replies_seen(cy, id) == ["Refunded.\n\nAnn", "Anything else?\n\nAnn"]
+
+    held_id = asked(cy, "Delivery")
+    _ = submitted(ann, held_id)
+    _ = reworded(ann, held_id, "Yes.")
+    sams_tab = sam.open_tab("/review/{held_id}/0")
+    sams_tab.reload()
+    sams_tab.click("Pass and send")
+    expect replies_seen(cy, held_id) == ["Yes.\n\nAnn"]
+  })
+}

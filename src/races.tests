@@ -51,7 +51,7 @@ data Request {
   typed: Wording,
 }
 
-data Draft { number: Int, text: Text, signature: Text, messages_read: Int }
+data Draft { number: Int, text: Text, signature: Text, messages_read: Int, rewordings: Int = 0 }
 
 fn Draft.in_full(self) -> Text {
   if @signature == "" { @text } else { "{@text}\n\n{@signature}" }
@@ -106,13 +106,21 @@ fn Model.answer(edit self, request: Request) -> Text {
       is_as_shown = if action is :reword {
         draft.text == shown_in_box
       } else {
-        draft.in_full() == shown.text
+        draft.in_full() == shown.text and draft.rewordings == shown.rewordings
       }
 
       if draft.number != shown.number or not is_as_shown { return "refused" }
       @held = none
       if action is :reword {
-        @held = Draft { ..draft, text: typed, signature: @signature, messages_read: @messages.size }
+        var saved = Draft {
+          ..draft,
+          text: typed,
+          signature: @signature,
+          messages_read: @messages.size,
+        }
+
+        if saved.in_full() != draft.in_full() { saved.rewordings += 1 }
+        @held = saved
       } else if action is :pass {
         @passes += 1
         @send(draft)

@@ -158,10 +158,14 @@ export mutation reword(
   question = access.desk_question(db, user, key.0)
   conversation.check_all_read(question, seen)
   text = change.over(draft.text)
+  signature = access.own_signature(db, user)
+  var rewordings = draft.rewordings
+  if text != draft.text or signature != draft.signature { rewordings += 1 }
   db.replies.put(key, Private(user.id, Reply {
     ..draft,
     text,
-    signature: access.own_signature(db, user),
+    signature,
+    rewordings,
     messages_read: question.message_count,
   }))
 

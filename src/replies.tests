@@ -86,6 +86,27 @@ test "a draft that's reworded has to be read again before it's decided" with sce
   })
 }
 
+test "a draft has to be read again if it's changed and changed back, but not if it's only saved"
+    with scenarios {
+  is_changed = each(false, true)
+  play(() => {
+    (cy, ann, sam) = cast()
+    id = asked(cy)
+    _ = submitted(ann, id)
+    passing = Server.reviews.pass(reading(sam, id), "")
+    text = reworded(ann, id, if is_changed { "Go away." } else { "Of course." })
+    _ = ann.send(Server.replies.reword(having_read(id, 1), 0, Edit.of(text, "Of course.")))
+    if is_changed {
+      expect sam.send(passing) fails e and e.message.contains("reworded")
+      pass_draft(sam, id)
+    } else {
+      sam.send(passing)
+    }
+
+    expect replies_seen(cy, id) == ["Of course."]
+  })
+}
+
 test "when a pass races a rewording, the customer never gets the unread words" (delays: [Delay; 2])
     with scenarios {
   play(() => {

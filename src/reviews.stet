@@ -12,19 +12,32 @@ import ./state { Question, Reply, ReplyKey, Review, State }
 pub type Comment = state.Comment
 
 // What a reviewer's decision rests on, which is the wording with its signature, and the
-// conversation that it answers.
-pub data Reading { question_id: Text, number: Int, text: state.MessageText, message_count: Int }
+// conversation that it answers. `rewordings` tells of a wording that was changed and changed back.
+pub data Reading {
+  question_id: Text,
+  number: Int,
+  text: state.MessageText,
+  rewordings: Int = 0,
+  message_count: Int,
+}
 
 pub fn Reading.new(key: ReplyKey, question: Question, draft: Reply) -> Reading {
   Reading {
     question_id: key.0,
     number: key.1,
     text: draft.signed_text(),
+    rewordings: draft.rewordings,
     message_count: question.message_count,
   }
 }
 
 fn Reading.key(self) -> ReplyKey { (@question_id, @number) }
+
+// No message has been added since, and the draft hasn't been reworded.
+spec fn is_up_to_date(db: State, reading: Reading) -> Bool {
+  inside.question_at(db, reading.question_id)?.message_count == reading.message_count
+    and inside.reply_at(db, reading.key())?.rewordings == reading.rewordings
+}
 
 pub type VerdictKind = passed | returned | fine | flagged
 
@@ -89,6 +102,7 @@ export mutation pass(
     }
   }
 
+  claim if succeeds { is_up_to_date(old db, seen.value) }
   claim if succeeds { answers.nothing_is_newly_overlooked(old db, db) }
 
   (question, draft) = as_it_was_read(db, user, seen)
@@ -128,6 +142,8 @@ export mutation send_back(
   seen: Seen<Reading>,
   comment: Comment,
 ) {
+  claim if succeeds { is_up_to_date(old db, seen.value) }
+
   (question, draft) = as_it_was_read(db, user, seen)
   if comment.is_blank() {
     fail calls.invalid("Say what should change, so that they can put it right.", field: "comment")
@@ -144,7 +160,8 @@ fn as_it_was_read(db: State, user: User, seen: Seen<Reading>) -> (Question, Repl
   draft = access.reply_to_review(db, user, key)
   check_still_held(db, draft)
   question = access.desk_question(db, user, key.0)
-  message = if draft.signed_text() == seen.value.text {
+  message = if draft.signed_text() == seen.value.text
+      and draft.rewordings == seen.value.rewordings {
     "The customer has written again. Read their message before you decide."
   } else {
     "This draft has been reworded since you read it. Read it again before you decide."

@@ -125,6 +125,7 @@ pub data Reply {
   // at the time. Only corrections go by this, so older replies omit it.
   is_by_senior: Bool = false,
   signature: Signature? = none,  // its author's, when it was last worded
+  rewordings: Int = 0,  // how often its text or signature has changed
 }
 
 // What a reviewer reads, and the customer gets.
@@ -422,6 +423,12 @@ pub State is saved_state.Stored {
       drafts.change_only_while_held(before, after, tx.user_id),
     )
     proved require kept_wording
+
+    kept_rewordings = tx.keeps_rule(
+      "each change to a draft's text or signature is counted",
+      drafts.count_their_rewordings(before, after),
+    )
+    proved require kept_rewordings
 
     kept_signing = tx.keeps_rule(
       "a reply has the signature that its author had when they worded it",

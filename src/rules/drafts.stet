@@ -88,6 +88,7 @@ pub fn change_only_while_held(before: State, after: State, user_id: Str) -> Bool
       text: reply.text,
       signature: reply.signature,
       messages_read: reply.messages_read,
+      rewordings: reply.rewordings,
     }
 
     match (previous.outcome, reply.outcome) {
@@ -95,6 +96,14 @@ pub fn change_only_while_held(before: State, after: State, user_id: Str) -> Bool
       (:held, _) => reply == reviewed or (reply == reworded and reply.agent_id == user_id)
       else => false
     }
+  })
+}
+
+pub fn count_their_rewordings(before: State, after: State) -> Bool {
+  after.replies.all_changes(before.replies, (key, _, _) => {
+    (some(previous), some(reply)) = (reply_at(before, key), reply_at(after, key)) else return true
+    is_same = reply.text == previous.text and reply.signature == previous.signature
+    previous.rewordings.checked_add(if is_same { 0 } else { 1 }) == reply.rewordings
   })
 }
 

@@ -104,11 +104,20 @@ test "only another senior reviews, and a return says why" {
 }
 
 test "a reviewer can't change the wording" {
-  reworded = Private("ann", Reply { ..anns_draft(), text: "Goodbye" })
+  reworded = Private("ann", Reply { ..anns_draft(), text: "Goodbye", rewordings: 1 })
   expect broken_rule("ann", :agent, db => db.replies.put(("held", 0), reworded)) == ""
   expect broken_rule("sam", :senior, db => db.replies.put(("held", 0), reworded))
     .contains("rewords")
   expect reviewing(Reply { ..passed_by("sam"), text: "Goodbye" }).contains("rewords")
+}
+
+test "a rewording is counted just if it changes something" {
+  text: state.Wording = each("Hello", "Goodbye")
+  rewordings = each(0, 1, 2)
+  reworded = Private("ann", Reply { ..anns_draft(), text, rewordings })
+  rule = broken_rule("ann", :agent, db => db.replies.put(("held", 0), reworded))
+  is_right = rewordings == (if text == "Hello" { 0 } else { 1 })
+  expect if is_right { rule == "" } else { rule.contains("text or signature is counted") }
 }
 
 test "a reply has its author's signature, and nobody else's" {
@@ -125,7 +134,7 @@ test "a reply has its author's signature, and nobody else's" {
   reply = Reply { ..anns_draft(), signature }
   rule = rule_broken_by(before, "ann", :agent, db => {
     if is_rewording {
-      db.replies.put(("q", 0), Private("ann", reply))
+      db.replies.put(("q", 0), Private("ann", Reply { ..reply, rewordings: 1 }))
     } else {
       enter(edit db, "q", reply, :submitted)
     }

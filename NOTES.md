@@ -32,6 +32,10 @@
 - Nobody sends straight out what they can see was returned or flagged on that question, however it's spaced or signed.
 - What's been said in a conversation is never changed or removed.
 
+### Visits
+- A reviewer's first press never passes wording that changed during their visit.
+- Nobody's first press answers or closes a question past a message that someone else added during their visit.
+
 ### Signatures
 - Only its owner sets or removes a signature, and not even an admin can do it for them. Customers have none, and are refused if they try.
 - The desk adds at most one signature to a reply, and never anyone's but its author's.
@@ -74,7 +78,10 @@
 - Mine has those of an agent's To answer and In review questions that they have taken on. The counts follow the folders.
 - Since is when the customer's status last changed, so a draft doesn't move it. To answer, Mine and In review have the earliest first, and the other folders the latest.
 - Replying to a question takes it on. Another agent has to take it over before they can reply, which any agent may do.
-- Replying, rewording, reviewing, checking, dropping a correction and closing are refused once if someone else has added a message since the person opened that screen. A pass adds one, even for the draft's author.
+- A visit to a screen goes on through Back, Forward, a reload, signing in again, and opening its address in the same tab. Following a link to the screen starts a new visit, unless words that were typed there are still unsaved.
+- If someone else adds a message during a visit, the next press to reply, reword, review, check, drop a correction or close is stopped once. That includes a customer's This is solved, but not their own next message. A passed draft is added by its reviewer, so it stops its author.
+- A review is also stopped once if the draft's words or signature change during the visit, even if they're changed back. Saving a draft as it was stops nothing.
+- A stop says why, saves nothing and keeps what's typed. Neither time nor another button cancels it, and nor does a press that's refused for another reason.
 - If an agent's reply would be refused for lack of a reviewer, the reply form warns that an admin has to add another senior. So does the refusal, and what was typed stays.
 - A held draft that has lost its last reviewer stays held, and can still be reworded. Its ticket gives the same warning to those who may read the draft, until it has one.
 - A reworded draft stays held and keeps its place in the queue. So does a draft whose author earns trust while it waits.

@@ -18,7 +18,7 @@ It's written in Stet, and needs Node 22.15 or later for these commands.
 Sign in as the admin, and invite agents and seniors from People. Customers create their own accounts. `stet run` prints the codes and links that it would mail. Any admin can demote or disable another.
 
 ## What's proved
-The proofs are about the server, which goes by what the page says it has shown. That the person has really seen it is only tested, and isn't always so after Back or a reload. REVIEWS.md has those bugs.
+The proofs are about the server, which goes by what the page says has been read. That the page leaves out whatever came during a visit is only tested.
 
 For every change that the server can make:
 - Whether a reply is held depends only on its author's record in the question's topic, as it was when they submitted it.
@@ -69,6 +69,7 @@ And also:
 - Seniors may ask questions, and still see the grids. So they can tell when a draft on their own question is returned, or a reply there is flagged.
 - An agent who can't see a flag may send the flagged wording again, since refusing it would tell them.
 - Any reply that its author or a senior submits after the flag counts as the correction, whatever it says.
+- A new tab starts a new visit, even if it brings back words that were typed in a closed one. So its first press isn't stopped for a change from before it opened. A reload does the same in a browser that won't store anything.
 - An agent who also types their name under a reply has it twice.
 - A reply from before there were checks is compared with the returns from back then by their dates. If the server's clock was set back between the two, a flag can cost a restart that it shouldn't, or miss one.
 - A start doesn't check the rows that an earlier release saved.
@@ -80,7 +81,8 @@ These are checked on every change, and aren't proved:
 - A flag on a reply from before there were checks ends trust just when no break is found. That check shares its search with the code.
 
 ## What's only tested
-- Everything on the page, including that Pass sends the wording that's on the screen, that a new message stops the next press, and each count and list.
+- Everything on the page, including that Pass sends the wording that's on the screen, and each count and list.
+- That a new message or wording stops the next press, once. src/conversation.tests draws whole visits, and compares them with a plain model.
 - That a folder has no question twice, and turning it into rows, with their order, search and pages.
 - Which messages count towards the daily allowance, and how long a refusal says to wait. src/rules/floods.tests compares both with a plain list.
 - That a draft which does have a reviewer isn't refused, and which agents are warned that there's none.
@@ -99,6 +101,7 @@ These are checked on every change, and aren't proved:
 - src/state.stet has the saved data and names its rules, which are in src/rules/. src/access.stet says who may see what. src/secrecy.stet proves that drafts stay hidden, and src/privacy.stet that customers are kept apart.
 - src/checks.stet marks, flags and drops, and src/ledger.stet counts each event in a record and ends the corrections that a reply makes.
 - src/signatures.stet saves a signature, and `Reply.signed_text` in src/state.stet adds it to a reply.
+- site/src/visits.stet remembers what had been read when a visit began.
 - src/allowance.stet has a customer's limits.
 - src/filing.stet says which folder of the inbox each question belongs in, and src/inbox.stet is proved against it.
 - The other files in src/ export what the screens in site/src/ call.
@@ -115,6 +118,6 @@ For a hosting service, run `stet release --verify --target x86_64-linux-gnu` and
 - ADMIN_EMAIL and ADMIN_PASSWORD add an admin. Use an address that's yours, since its mail can reset the password. If no admin can sign in, a new address adds another.
 - SMTP is the mail relay's HOST:PORT, and SMTP_LOGIN is user:password@HOST if it needs a login. MAIL_FROM is the sender's address, and SITE_URL is where a mail's links lead. Without them the server starts, but nobody can join or be invited. To try a built server on your own machine, set SMTP=log.
 
-Once this build has saved a message, a reply or a signature, one from before there were signatures may refuse to start on the data. So take a backup before you upgrade.
+Once this build has saved a message, a reply or a signature, an earlier one may refuse to start on the data. So take a backup before you upgrade.
 
 Anyone can join, and the limits on writing are for each account, so they don't stop someone with many accounts from filling the server. If that's a risk, set `anyone_may_join` to false in share/joining.stet.

@@ -188,6 +188,8 @@ fn Scene.take_detour(self, detour: Detour, change: Change) {
       for label in ["Take it on", "Take it over", "Hand it back"] {
         if @tab.is_visible(label) { @tab.click(label) }
       }
+
+      if @task is :pass | :send_back { @tab.click(css(".queue [aria-current]")) }
     }
     :reload => @tab.reload()
     :back => @tab.back()
@@ -208,7 +210,7 @@ fn Scene.return_by_links(self) {
   }
 
   @tab.click(css("a[href='{section}']"))
-  link = css("main a[href^='{section}/{@id}']")
+  link = css("a[href^='{section}/{@id}']:not(.button)")
   for folder in @tab.texts(role(:tab)) {
     if @tab.count(link) == 0 { @tab.click(css("[role=tab]", text: folder)) }
   }

@@ -13,7 +13,7 @@ pub type Wording = state.Wording
 pub type Status = state.Status
 
 pub data Summary { key id: Text, subject: Text, topic: Text, status: Status, since: Moment }
-pub data Thread { summary: Summary, lines: List<Line>, bookmark: Bookmark }
+pub data Thread { summary: Summary, lines: List<Line>, bookmark: Bookmark, my_id: Text }
 
 fn summarize(db: State, id: Str, question: Question) -> Summary {
   Summary {
@@ -55,6 +55,7 @@ export query thread(user: User, db: State, id: Text) -> Thread {
     summary: summarize(db, id, question),
     lines: access.messages(db, user, id).map(((position, message)) => Line(db, position, message)),
     bookmark: Bookmark { question_id: id, message_count: question.message_count },
+    my_id: user.id,
   }
 }
 

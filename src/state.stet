@@ -125,7 +125,7 @@ pub data Reply {
   // at the time. Only corrections go by this, so older replies omit it.
   is_by_senior: Bool = false,
   signature: Signature? = none,  // its author's, when it was last worded
-  rewordings: Int = 0,  // how often its text or signature has changed
+  rewordings: Int = 0,           // how often its text or signature has changed
 }
 
 // What a reviewer reads, and the customer gets.

@@ -12,6 +12,7 @@ import ./triage { Placement }
 pub data Ticket {
   summary: inbox.Row,
   placement: Placement,
+  my_id: Text,
   is_mine: Bool,
   is_closed: Bool,  // for its customer, even if a correction is owed
   my_standing: Standing,
@@ -24,7 +25,13 @@ pub data Ticket {
 }
 
 // A message, with the review that passed it or its check, and the answers to it that were returned.
-pub data Entry { line: Line, verdict: Verdict?, sent: SentReply?, returned: List<ReturnedDraft> }
+pub data Entry {
+  line: Line,
+  is_from_me: Bool,
+  verdict: Verdict?,
+  sent: SentReply?,
+  returned: List<ReturnedDraft>,
+}
 
 // What its author and the seniors know of a reply that went straight out.
 pub data SentReply {
@@ -61,6 +68,7 @@ export query open(user: User, db: State, id: Text) -> Ticket {
   Ticket {
     summary: inbox.Row(db, user, id, question),
     placement: Placement(db, id, question),
+    my_id: user.id,
     is_mine: db.assignees.get(id) == user.id,
     is_closed: question.status is :closed,
     my_standing: db.standing(user.id, question.topic_id),
@@ -73,6 +81,15 @@ export query open(user: User, db: State, id: Text) -> Ticket {
   }
 }
 
+// It's the reviewer who adds a passed draft to the conversation, and not its author.
+fn was_sent_by(user_id: Str, reply: Reply) -> Bool {
+  match reply.outcome {
+    :sent | :fine(_) | :flagged(_) => reply.agent_id == user_id
+    :passed(review) => review.reviewer_id == user_id
+    :held | :returned(_) => false
+  }
+}
+
 fn entries(db: State, user: User, id: Str) -> List<Entry> {
   replies = access.replies(db, user, id)
   access.messages(db, user, id).map(((position, message)) => {
@@ -80,6 +97,7 @@ fn entries(db: State, user: User, id: Str) -> List<Entry> {
     answers = replies.filter(((_, reply)) => reply.messages_read == position + 1)
     Entry {
       line: Line(db, position, message),
+      is_from_me: source is some((_, reply)) and was_sent_by(user.id, reply),
       verdict: if source is some((_, reply)) { reviews.verdict_on(db, reply) } else { none },
       sent: if source is some((number, reply)) {
         sent_reply(db, user, (id, number), reply)

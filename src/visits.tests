@@ -12,7 +12,7 @@ import ./signatures { save_signature }
 import ./tickets
 
 pub const about_a_message = "There's a new message"
-pub const about_the_wording = "This draft has changed since you opened it"
+pub const about_the_wording = "draft has changed since you opened it"
 
 pub fn is_told(tab: BrowserTab, reason: Str) -> Bool { tab.has_text(role(:alert), reason) }
 
@@ -62,7 +62,7 @@ type Connection = fast | slow | down
 fn go_back(tab: BrowserTab, connection: Connection) {
   match connection {
     :fast => {}
-    :slow => tab.set_network(:late_reply(3s), only: "/_calls/", optional: true)
+    :slow => tab.set_network(:late_reply(3s), only: "/_calls/tickets/open")
     :down => tab.set_network(:offline)
   }
 
@@ -199,5 +199,178 @@ test "nothing is stopped if nobody else has changed anything" with scenarios, te
     sams_tab.reload()
     sams_tab.click("Pass and send")
     expect replies_seen(cy, held_id) == ["Yes.\n\nAnn"]
+  })
+}
+
+// ## Around the stop
+
+// Ann has typed "Refunded." in a question in Billing.
+fn about_to_refund(
+  cy: TestClient,
+  ann: TestClient,
+  is_storage_full: Bool = false,
+) -> (Text, BrowserTab) {
+  id = asked(cy)
+  tab = ann.open_tab("/inbox")
+  tab.set_storage_full(is_storage_full)
+  tab.click("A charge")
+  tab.type("Your reply", "Refunded.")
+  (id, tab)
+}
+
+type Mishap = double_click | lost_refusal | outage | blank_box | full_storage | sign_out
+
+test "no mishap lets a reply past the stop, or has it stopped twice" with scenarios, test_tabs {
+  set_time_limit(5m)
+  mishap = each(Mishap.all)
+  play(() => {
+    (cy, ann, _) = visitors()
+    (id, tab) = about_to_refund(cy, ann, is_storage_full: mishap is :full_storage)
+    cy.send(Server.questions.follow_up(id, "Don't refund!"))
+    wait(2s)
+    match mishap {
+      :double_click => {}
+      :lost_refusal => tab.set_network(:lost_reply(1))
+      :outage => {
+        tab.set_network(:offline)
+        tab.click("Send")
+        wait(1m)
+        tab.set_network(:ok)
+        wait(1m)
+      }
+      :blank_box => {
+        tab.type("Your reply", " ")
+        tab.click("Send")
+        tab.type("Your reply", "Refunded.")
+      }
+      :full_storage => {
+        tab.click("Change your signature")
+        tab.back()
+      }
+      :sign_out => {
+        tab.click("Change your signature")
+        tab.click("Sign out")
+        sign_in_by_form(tab, "ann", "a-password")
+        tab.back()
+        wait(2s)
+        tab.type("Your reply", "Refunded.")
+      }
+    }
+
+    if mishap is :double_click { tab.double_click("Send") } else { tab.click("Send") }
+    wait(5s)
+    expect replies_seen(cy, id).is_empty()
+    expect is_told(tab, about_a_message) and tab.is_visible("Don't refund!")
+    if mishap is not :full_storage { tab.reload() }
+    tab.click("Send")
+    expect replies_seen(cy, id) == ["Refunded.\n\nAnn"]
+  })
+}
+
+test "a press on the old wording that Back shows is the one that's stopped"
+    with scenarios, test_tabs {
+  set_time_limit(2m)
+  play(() => {
+    (cy, ann, sam) = visitors()
+    id = asked(cy, "Delivery")
+    _ = submitted(ann, id)
+    tab = sam.open_tab("/review")
+    tab.click("Read the next draft")
+    tab.click("Review 1")
+    tab.set_network(:offline)
+    _ = reworded(ann, id, "Go away.")
+    tab.back()
+    wait(1s)
+    expect tab.texts(css(".held > .wording")) == ["Of course. Ann"]
+    tab.click("Pass and send")
+    tab.set_network(:ok)
+    wait(20s)
+    expect replies_seen(cy, id).is_empty() and is_told(tab, about_the_wording)
+    tab.click("Pass and send")
+    expect replies_seen(cy, id) == ["Go away.\n\nAnn"]
+  })
+}
+
+test "a message that overtakes a press stops that one, and not the next" with scenarios, test_tabs {
+  set_time_limit(2m)
+  play(() => {
+    (cy, ann, _) = visitors()
+    (id, tab) = about_to_refund(cy, ann)
+    tab.set_network(:lost_request(1))
+    tab.click("Send")
+    cy.send(Server.questions.follow_up(id, "Don't refund!"))
+    wait(5s)
+    expect replies_seen(cy, id).is_empty() and is_told(tab, about_a_message)
+    tab.click("Send")
+    expect replies_seen(cy, id) == ["Refunded.\n\nAnn"]
+  })
+}
+
+test "another message after a stop stops the next press too" with scenarios, test_tabs {
+  set_time_limit(2m)
+  play(() => {
+    (cy, ann, _) = visitors()
+    (id, tab) = about_to_refund(cy, ann)
+    for _ in 0..2 {
+      cy.send(Server.questions.follow_up(id, "Don't refund!"))
+      wait(2s)
+      tab.click("Send")
+      expect replies_seen(cy, id).is_empty() and is_told(tab, about_a_message)
+    }
+
+    tab.click("Send")
+    expect replies_seen(cy, id) == ["Refunded.\n\nAnn"]
+  })
+}
+
+test "words that were sent or erased don't keep a visit going" with scenarios, test_tabs {
+  set_time_limit(2m)
+  is_sent = each(false, true)
+  play(() => {
+    (cy, ann, _) = visitors()
+    (id, tab) = about_to_refund(cy, ann)
+    if is_sent { tab.click("Send") } else { tab.type("Your reply", "") }
+    tab.click("Back to the inbox")
+    cy.send(Server.questions.follow_up(id, "And this."))
+    wait(2s)
+    tab.click("A charge")
+    tab.type("Your reply", "That too.")
+    tab.click("Send")
+    expect replies_seen(cy, id).last() == "That too.\n\nAnn"
+  })
+}
+
+test "a pass is a new message for the draft's author, and not for its reviewer"
+    with scenarios, test_tabs {
+  set_time_limit(2m)
+  play(() => {
+    (cy, ann, sam) = visitors()
+    id = asked(cy, "Delivery")
+    _ = submitted(ann, id)
+    (anns_tab, sams_tab) = (ann.open_tab("/inbox/{id}"), sam.open_tab("/inbox/{id}"))
+    sams_tab.click("Review this draft")
+    sams_tab.click("Pass and send")
+    wait(2s)
+    anns_tab.type("Your reply", "Anything else?")
+    anns_tab.click("Submit for review")
+    expect is_told(anns_tab, about_a_message)
+
+    sams_tab.back()
+    sams_tab.click("Close the question")
+    expect status_seen(cy, id) is :closed
+  })
+}
+
+test "whoever uses the tab next has a visit of their own" with scenarios, test_tabs {
+  set_time_limit(2m)
+  play(() => {
+    (cy, ann, _) = visitors()
+    (id, tab) = about_to_refund(cy, ann)
+    tab.click("Send")
+    tab.click("Sign out")
+    sign_in_by_form(tab, "sam", "a-password")
+    tab.visit("/inbox/{id}")
+    tab.click("Close the question")
+    expect status_seen(cy, id) is :closed
   })
 }

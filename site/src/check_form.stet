@@ -1,30 +1,36 @@
 // Where a senior checks a reply that went straight out, or drops its correction.
-import calls { Seen }
+import calls
 import icons { Icon }
 import widgets/toasts
 import ../../share/trust { passes_needed }
 import ../../src/checks { Comment }
-import ../../src/conversation { Bookmark }
 import ../../src/tickets { Entry, SentReply }
+import ./visits { visiting }
 
 // This goes below a message, and draws nothing unless the user may check that.
-pub view CheckPanel(entry: Entry, seen: Seen<Bookmark>, is_chosen: Bool = false) {
+pub view CheckPanel(entry: Entry, visit: visiting, is_chosen: Bool = false) {
   var is_open = is_chosen and entry.verdict is none
   var comment = ""
   var is_correction_owed = true
+  live box = "comment {entry.line.position}"
+
+  fn close() {
+    visit.note_typing(@box, "")
+    @is_open = false
+  }
 
   fn decide(number: Int, is_fine: Bool) {
     note = Comment.of(@comment)
       else fail calls.invalid("Keep the comment to 2,000 characters.", field: "comment")
     if is_fine {
-      await Server.checks.mark_fine(seen, number, note)
+      await visit.act(seen => await Server.checks.mark_fine(seen, number, note))
       toasts.show("Marked Fine.", kind: :success)
     } else {
-      await Server.checks.flag(seen, number, note, @is_correction_owed)
+      await visit.act(seen => await Server.checks.flag(seen, number, note, @is_correction_owed))
       toasts.show("Flagged with your comment.")
     }
 
-    @is_open = false
+    close()
   }
 
   sent = entry.sent else return
@@ -36,7 +42,10 @@ pub view CheckPanel(entry: Entry, seen: Seen<Bookmark>, is_chosen: Bool = false)
     }
     if sent.is_correction_owed {
       <div class="row">
-        <button class="small end" on.click={await Server.checks.drop_correction(seen, sent.number)}>
+        <button
+          class="small end"
+          on.click={await visit.act(seen => await Server.checks.drop_correction(seen, sent.number))}
+        >
           "Drop the correction"
         </button>
       </div>
@@ -51,6 +60,7 @@ pub view CheckPanel(entry: Entry, seen: Seen<Bookmark>, is_chosen: Bool = false)
             name="comment"
             placeholder="Needed for a flag, and welcome with Fine. The customer never sees it."
             value={edit @comment}
+            on.input={visit.note_typing(@box, value)}
             autofocus
           ></textarea>
         </label>
@@ -60,7 +70,7 @@ pub view CheckPanel(entry: Entry, seen: Seen<Bookmark>, is_chosen: Bool = false)
         "If it's flagged, the customer is owed a correction"
       </label>
       <footer>
-        <button type="button" class="ghost" on.click={@is_open = false}>"Cancel"</button>
+        <button type="button" class="ghost" on.click={close()}>"Cancel"</button>
         <button><Icon name={icons.flag}/>"Flag"</button>
         <button type="button" class="primary" on.click={await decide(sent.number, is_fine: true)}>
           <Icon name={icons.check}/>

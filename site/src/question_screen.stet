@@ -1,14 +1,14 @@
 // One question, as its customer sees it.
-import calls
 import icons { Icon }
 import ../../src/questions { Status }
 import ./message_parts { MessageCard }
 import ./layout { Shell }
+import ./visits { visiting }
 
 view QuestionScreen(id: Text) at "/questions/{id}" in Shell {
   live thread = await Server.questions.thread(id)
   live summary = @thread.summary
-  live decision = calls.deciding_on(@thread.bookmark)
+  live visit = visiting("/questions/{id}", visits.of_thread(@thread))
 
   <title>{@summary.subject}</title>
   <main class="flow narrow">
@@ -25,13 +25,22 @@ view QuestionScreen(id: Text) at "/questions/{id}" in Shell {
       key={id}
       on.submit={
         await Server.questions.follow_up(id, form)
+        @visit.note_typing("message", "")
         form.reset()
       }
     >
-      <div><label>"Add a message" <textarea name="text" required></textarea></label></div>
+      <div>
+        <label>
+          "Add a message"
+          <textarea name="text" required on.input={@visit.note_typing("message", value)}></textarea>
+        </label>
+      </div>
       <footer>
         if @summary.status is not :closed {
-          <button type="button" on.click={await Server.questions.close(@decision.seen)}>
+          <button
+            type="button"
+            on.click={await @visit.act(seen => await Server.questions.close(seen))}
+          >
             <Icon name={icons.check}/>
             "This is solved"
           </button>

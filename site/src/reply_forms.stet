@@ -1,15 +1,16 @@
 // Where an agent writes a reply, or rewords one that's held.
-import calls { Seen }
+import calls { Edit }
 import editing { Draft }
 import icons { Icon }
 import widgets/toasts
 import ../../share/trust { Route }
-import ../../src/conversation { Bookmark }
+import ../../src/questions { Wording }
 import ../../src/replies
 import ../../src/tickets { HeldDraft, Ticket }
 import ./badges { HeldBadge }
 import ./message_parts { Byline }
 import ./review_screens { review_link }
+import ./visits { visiting }
 
 table forecast(route: Route) -> Str {
   :review       => "A senior will read this before the customer does."
@@ -24,17 +25,23 @@ table receipt(route: Route) -> Str {
 }
 
 // This stays when a colleague gets there first, so that what's been typed isn't lost.
-pub view ReplyForm(ticket: Ticket, warning: Text?, seen: Seen<Bookmark>) {
+pub view ReplyForm(ticket: Ticket, warning: Text?, visit: visiting) {
   live route = ticket.my_standing.route()
   live obstacle = obstacle_to_replying(ticket)
 
+  fn send(text: Wording) {
+    taken = await visit.act(seen => await Server.replies.submit(seen, text))
+    visit.note_typing("reply", "")
+    toasts.show(receipt(taken), kind: if taken is :straight_out { :success } else { :info })
+  }
+
+  // allow(unchecked-edit): a rewrite starts from the returned text, and doesn't replace it
   <form
     class="card"
     key={ticket.summary.id}
     on.submit={
-      taken = await Server.replies.submit(seen, form)
+      await send(form)
       form.reset()
-      toasts.show(receipt(taken), kind: if taken is :straight_out { :success } else { :info })
     }
   >
     if ticket.is_closed {
@@ -45,7 +52,12 @@ pub view ReplyForm(ticket: Ticket, warning: Text?, seen: Seen<Bookmark>) {
     <div>
       <label>
         "Your reply"
-        <textarea name="text" value={ticket.text_to_rewrite else ""} required></textarea>
+        <textarea
+          name="text"
+          value={ticket.text_to_rewrite else ""}
+          required
+          on.input={visit.note_typing("reply", value)}
+        ></textarea>
       </label>
     </div>
     <SignatureNote signature={ticket.my_signature}/>
@@ -73,14 +85,19 @@ fn obstacle_to_replying(ticket: Ticket) -> Text? {
 }
 
 // Whoever may read a held draft either wrote it, or may review it.
-pub view HeldCard(held: HeldDraft, my_signature: Text?, warning: Text?, seen: Seen<Bookmark>) {
+pub view HeldCard(held: HeldDraft, my_signature: Text?, warning: Text?, visit: visiting) {
   var is_editing = false
 
   <div class="message draft held" tabindex="-1">
     <Byline author={held.agent} at={held.submitted_at}><HeldBadge route={held.route}/></Byline>
     if warning is some(text) { <p class="alert warning">{text}</p> }
     if @is_editing {
-      <RewordForm held={held} signature={my_signature} seen={seen} on.close={@is_editing = false}/>
+      <RewordForm
+        held={held}
+        signature={my_signature}
+        visit={visit}
+        on.close={@is_editing = false}
+      />
     } else {
       <p class="wording">{held.reading.text}</p>
       <div class="row">
@@ -97,21 +114,32 @@ pub view HeldCard(held: HeldDraft, my_signature: Text?, warning: Text?, seen: Se
   </div>
 }
 
-view RewordForm(held: HeldDraft, signature: Text?, seen: Seen<Bookmark>, on.close) {
+view RewordForm(held: HeldDraft, signature: Text?, visit: visiting, on.close) {
   var draft = Draft.of(held.typed)
 
-  <form
-    edits={edit @draft}
-    key={held.reading.number}
-    on.submit={
-      await Server.replies.reword(seen, held.reading.number, form)
-      on.close()
-    }
-  >
-    <div><textarea aria-label="Your draft" value={edit @draft} required autofocus></textarea></div>
+  fn save(change: Edit<Wording>) {
+    await visit.act(seen => await Server.replies.reword(seen, held.reading.number, change))
+    close()
+  }
+
+  fn close() {
+    visit.note_typing("draft", "")
+    on.close()
+  }
+
+  <form edits={edit @draft} key={held.reading.number} on.submit={await save(form)}>
+    <div>
+      <textarea
+        aria-label="Your draft"
+        value={edit @draft}
+        required
+        autofocus
+        on.input={visit.note_typing("draft", value)}
+      ></textarea>
+    </div>
     <SignatureNote signature={signature}/>
     <footer>
-      <button type="button" on.click={on.close()}>"Cancel"</button>
+      <button type="button" on.click={close()}>"Cancel"</button>
       <button class="primary">"Save draft"</button>
     </footer>
   </form>

@@ -10,20 +10,19 @@ import ../../src/tickets { HeldDraft }
 import ./badges { HeldBadge }
 import ./message_parts { Byline }
 import ./trust_meter { TrustMeter }
+import ./visits { visiting }
 
-pub view ReviewForm(held: HeldDraft) {
-  // If the wording changes while this is open, the next press is stopped.
-  live decision = calls.deciding_on(held.reading)
+pub view ReviewForm(held: HeldDraft, visit: visiting) {
   var comment = ""
 
   fn decide(is_pass: Bool) {
     note = Comment.of(@comment)
       else fail calls.invalid("Keep the comment to 2,000 characters.", field: "comment")
     if is_pass {
-      await Server.reviews.pass(@decision.seen, note)
+      await visit.review(held.reading, seen => await Server.reviews.pass(seen, note))
       toasts.show("Passed, and sent to the customer.", kind: :success)
     } else {
-      await Server.reviews.send_back(@decision.seen, note)
+      await visit.review(held.reading, seen => await Server.reviews.send_back(seen, note))
       toasts.show("Returned with your comment.")
     }
   }
@@ -45,6 +44,7 @@ pub view ReviewForm(held: HeldDraft) {
           name="comment"
           placeholder="Needed for a return, and welcome with a pass. The customer never sees it."
           value={edit @comment}
+          on.input={visit.note_typing("comment", value)}
         ></textarea>
       </label>
     </div>

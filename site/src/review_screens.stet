@@ -7,6 +7,7 @@ import ../../src/tickets
 import ./layout { Shell }
 import ./review_form { ReviewForm }
 import ./ticket_screen { Timeline }
+import ./visits { visiting }
 
 pub fn review_link(reading: Reading) -> Href { "/review/{reading.question_id}/{reading.number}" }
 
@@ -49,6 +50,7 @@ view ReviewStart() at "/review" in ReviewDesk { <WhatsNext/> }
 // The address names one draft, so a later rewrite never takes its place under the Pass button.
 view ReviewScreen(id: Text, number: Int) at "/review/{id}/{number}" in ReviewDesk {
   live ticket = await Server.tickets.open(id)
+  live visit = visiting("/review/{id}/{number}", visits.of_ticket(@ticket))
 
   <hgroup>
     <h2><a href="/inbox/{id}">{@ticket.summary.subject}</a></h2>
@@ -56,7 +58,7 @@ view ReviewScreen(id: Text, number: Int) at "/review/{id}/{number}" in ReviewDes
   </hgroup>
   <Timeline entries={@ticket.entries}/>
   if @ticket.held is some(held) and held.may_review and held.reading.number == number {
-    <ReviewForm held={held}/>
+    <ReviewForm held={held} visit={@visit}/>
   } else {
     <WhatsNext/>
   }

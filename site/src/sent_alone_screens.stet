@@ -1,5 +1,4 @@
 // The seniors' lists of the replies that went straight out, and each of those in its conversation.
-import calls
 import icons { Icon }
 import extra/data_table { FilterOption, Query }
 import widgets/relative_time { RelativeTime }
@@ -10,6 +9,7 @@ import ../../src/topics
 import ./check_form { CheckPanel }
 import ./layout { Shell }
 import ./ticket_screen { Timeline }
+import ./visits { visiting }
 
 table title(status: CheckStatus) -> Str {
   :unchecked => "Unchecked"
@@ -125,7 +125,7 @@ view SentReplyScreen(
   page_size: Int = 25,
 ) at "/sent/{id}/{number}" in Shell {
   live ticket = await Server.tickets.open(id)
-  live decision = calls.deciding_on(@ticket.bookmark)
+  live visit = visiting("/sent/{id}/{number}", visits.of_ticket(@ticket))
 
   <title>{@ticket.summary.subject}</title>
   <main class="flow narrow">
@@ -141,7 +141,7 @@ view SentReplyScreen(
     </hgroup>
     <Timeline entries={@ticket.entries} chosen_number={number}>
       view actions(entry) {
-        <CheckPanel entry={entry} seen={@decision.seen} is_chosen={entry.sent?.number == number}/>
+        <CheckPanel entry={entry} visit={@visit} is_chosen={entry.sent?.number == number}/>
       }
     </Timeline>
   </main>

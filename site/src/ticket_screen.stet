@@ -1,5 +1,4 @@
 // One question, as the desk sees it.
-import calls
 import icons { Icon }
 import ../../src/replies
 import ../../src/tickets { Entry, ReturnedDraft }
@@ -9,14 +8,13 @@ import ./message_parts { Byline, MessageCard, VerdictNote }
 import ./layout { Shell }
 import ./reply_forms { HeldCard, ReplyForm }
 import ./ticket_sidebar { TicketSidebar }
+import ./visits { visiting }
 
 view TicketScreen(id: Text) at "/inbox/{id}" in Shell {
   live ticket = await Server.tickets.open(id)
   live warning = await Server.replies.warning(id)
   live summary = @ticket.summary
-
-  // The forms come and go, so a decision in one of them would miss a message from before it opened.
-  live decision = calls.deciding_on(@ticket.bookmark)
+  live visit = visiting("/inbox/{id}", visits.of_ticket(@ticket))
 
   <title>{@summary.subject}</title>
   <main class="flow">
@@ -30,23 +28,23 @@ view TicketScreen(id: Text) at "/inbox/{id}" in Shell {
     <div class="ticket">
       <div class="stack">
         <Timeline entries={@ticket.entries}>
-          view actions(entry) { <CheckPanel entry={entry} seen={@decision.seen}/> }
+          view actions(entry) { <CheckPanel entry={entry} visit={@visit}/> }
         </Timeline>
         if @ticket.held is some(held) {
           <HeldCard
             held={held}
             my_signature={@ticket.my_signature}
             warning={@warning}
-            seen={@decision.seen}
+            visit={@visit}
             key={held.reading.number}
           />
         } else if @summary.stage is :closed {
           <p class="empty">"This question is closed. It reopens if the customer writes again."</p>
         } else {
-          <ReplyForm ticket={@ticket} warning={@warning} seen={@decision.seen}/>
+          <ReplyForm ticket={@ticket} warning={@warning} visit={@visit}/>
         }
       </div>
-      <TicketSidebar ticket={@ticket} seen={@decision.seen}/>
+      <TicketSidebar ticket={@ticket} visit={@visit}/>
     </div>
   </main>
 }

@@ -1,14 +1,14 @@
 // What's beside a ticket: the agent's standing in its topic, and who is working on it.
-import calls { Seen }
+import calls
 import icons { Icon }
 import widgets/menus
-import ../../src/conversation { Bookmark }
 import ../../src/tickets { Ticket }
 import ../../src/topics
 import ../../src/triage
 import ./trust_meter { TrustBadge, TrustMeter }
+import ./visits { visiting }
 
-pub view TicketSidebar(ticket: Ticket, seen: Seen<Bookmark>) {
+pub view TicketSidebar(ticket: Ticket, visit: visiting) {
   <aside class="stack">
     <div class="card stack">
       <div class="row">
@@ -21,7 +21,7 @@ pub view TicketSidebar(ticket: Ticket, seen: Seen<Bookmark>) {
       <div class="card stack triage">
         <Assignment ticket={ticket}/>
         if ticket.may_triage and not ticket.is_closed {
-          <SeniorsButtons ticket={ticket} seen={seen}/>
+          <SeniorsButtons ticket={ticket} visit={visit}/>
         }
       </div>
     }
@@ -43,7 +43,7 @@ view Assignment(ticket: Ticket) {
   }
 }
 
-view SeniorsButtons(ticket: Ticket, seen: Seen<Bookmark>) {
+view SeniorsButtons(ticket: Ticket, visit: visiting) {
   live all_topics = Server.topics.list()
   live moving = calls.deciding_on(ticket.placement)
 
@@ -58,5 +58,7 @@ view SeniorsButtons(ticket: Ticket, seen: Seen<Bookmark>) {
       </menus.RadioItem>
     }
   </menus.Menu>
-  <button on.click={await Server.triage.close(seen)}>"Close the question"</button>
+  <button on.click={await visit.act(seen => await Server.triage.close(seen))}>
+    "Close the question"
+  </button>
 }

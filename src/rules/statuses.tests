@@ -110,7 +110,12 @@ test "a question's date moves with its status, and only then" {
 test "a reworded draft answers the messages that are there, and no more" {
   messages_read = each(1, 2, 3)
   rule = rule_broken_by(desk(:waiting, 2), "ann", :agent, db => {
-    db.replies.put(("q", 0), Private("ann", Reply { ..draft(db), text: "Goodbye", messages_read }))
+    db.replies.put(("q", 0), Private("ann", Reply {
+      ..draft(db),
+      text: "Goodbye",
+      messages_read,
+      rewordings: 1,
+    }))
   })
 
   expect if messages_read == 2 { rule == "" } else { rule.contains("when it was worded") }

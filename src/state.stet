@@ -5,6 +5,7 @@ import server/members
 import server/private_rows { Private }
 import server/saved_state
 import server/store
+import ../share/blanks
 import ../share/trust { Route, Standing }
 import ./roles { Role }
 import ./rules/answers
@@ -13,6 +14,7 @@ import ./rules/drafts
 import ./rules/flags
 import ./rules/floods
 import ./rules/statuses
+import ./rules/texts
 
 // A form shows the message that follows each `where`.
 pub type UserName = Text
@@ -43,13 +45,8 @@ pub fn is_same_wording(first: Str, second: Str) -> Bool {
 
 // The words that a reader sees, with one space between each.
 pub fn as_read(text: Str) -> Text {
-  visible = unicode.split_where(text, is_invisible).join("")
+  visible = unicode.split_where(text, blanks.is_invisible).join("")
   unicode.words(visible).join(" ")
-}
-
-// Unicode's list leaves out its marks for annotations and objects, which Chromium doesn't draw.
-fn is_invisible(char: Char) -> Bool {
-  unicode.is_default_ignorable(char) or char is '\u{fff9}'..='\u{fffc}'
 }
 
 pub type Signature = Text where not it.is_blank() and it.char_count() <= 200
@@ -517,6 +514,24 @@ pub State is saved_state.Stored {
       floods.stop_at_a_full_question(before, after),
     )
     proved require kept_length
+
+    kept_names = tx.keeps_rule("a new name can be seen", texts.new_names_can_be_seen(before, after))
+    proved require kept_names
+
+    kept_topic_names = tx.keeps_rule("a topic's new name can be seen", texts.new_topics_can_be_seen(before, after))
+    proved require kept_topic_names
+
+    kept_questions = tx.keeps_rule(
+      "a new subject or customer's message can be seen",
+      texts.what_customers_write_can_be_seen(before, after),
+    )
+    proved require kept_questions
+
+    kept_answers = tx.keeps_rule(
+      "a new wording, comment or signature can be seen",
+      texts.what_the_desk_writes_can_be_seen(before, after),
+    )
+    proved require kept_answers
 
     // These two aren't proved, since the prover can't count a range of an index.
     tx.guard_rule(

@@ -36,6 +36,9 @@
 - A reviewer's first press never passes wording that changed during their visit.
 - Nobody's first press answers or closes a question past a message that someone else added during their visit.
 
+### Blank text
+- Nobody can submit a message, a name, a subject or a required comment that has only white space and invisible characters.
+
 ### Signatures
 - Only its owner sets or removes a signature, and not even an admin can do it for them. Customers have none, and are refused if they try.
 - The desk adds at most one signature to a reply, and never anyone's but its author's.
@@ -93,6 +96,8 @@
 - A reply repeats a returned or flagged one if they have the same wording, taking each with or without its signature. So changing a signature doesn't make a new wording, and nor does moving words into or out of it.
 - Two wordings are the same if they match once invisible characters are dropped, each run of white space is read as one space, and both ends are trimmed. Any other change makes a new one, even of case. That's only for comparing with returned drafts and flagged replies, so a pass needs the exact text, and the customer gets it as it was typed.
 - The invisible characters are those that Unicode calls default ignorable, and U+FFF9 to U+FFFC.
+- Text with only white space and invisible characters is blank. It removes a signature, is no comment with a pass or Fine, and as a search it finds everything. Text with anything visible is saved as it was typed.
+- Such text that an earlier build saved stays as it is, and a held draft of it can still be passed or returned. Rewording that draft, or editing a topic with such a name, needs something visible.
 - If the customer writes while a draft is held, the question still needs a reply after the pass, unless the draft was reworded since.
 - A closed question reopens if the customer writes. It takes no new replies, except from the flagged reply's author and the seniors while a correction is owed. It then stays closed for its customer, who gets the reply and the usual mail. A draft that was already held is still reviewed, and is sent if it's passed.
 - A draft that was held before a flag isn't its correction, even if it's reworded afterwards. Whether a senior submitted a reply goes by their role when they submitted it.

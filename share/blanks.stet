@@ -8,6 +8,9 @@ pub fn is_invisible(char: Char) -> Bool {
 
 // Use this for what someone has typed, since `is_blank` misses most invisible characters.
 pub fn looks_blank(text: Str) -> Bool {
+  claim if text.is_blank() { result }
+
+  if text.is_blank() { return true }
   for char in text.chars {
     if not char.is_space() and not is_invisible(char) { return false }
   }

@@ -1,6 +1,7 @@
 // Joining, signing in, and a user's own account.
 import calls
 import server/backend { Password, Session, User }
+import ../share/blanks { looks_blank }
 import ../share/joining { anyone_may_join }
 import ./access
 import ./account_mail
@@ -8,6 +9,7 @@ import ./roles { Role }
 import ./state { database, State }
 
 pub type UserName = state.UserName
+  where not looks_blank(it), "Enter a name of up to 100 characters."
 
 pub fn name_of(db: State, user_id: Str) -> Text { db.names.get(user_id) else "" }
 

@@ -2,6 +2,7 @@
 import calls { Seen }
 import server/backend { Tx, User }
 import server/private_rows { Private }
+import ../share/blanks { looks_blank }
 import ./access
 import ./account
 import ./conversation { Bookmark }
@@ -23,7 +24,7 @@ export mutation mark_fine(
   claim if succeeds { conversation.has_read_all(old db, seen.value) }
 
   (key, reply) = unchecked_reply(db, user, seen, number)
-  review = Review { reviewer_id: user.id, comment, at: tx.now }
+  review = Review(user.id, comment, tx.now)
   db.replies.put(key, Private(reply.agent_id, Reply { ..reply, outcome: :fine(review) }))
 }
 
@@ -58,7 +59,7 @@ export mutation flag(
   }
 
   (key, reply) = unchecked_reply(db, user, seen, number)
-  if comment.is_blank() {
+  if looks_blank(comment) {
     fail calls.invalid("Say what was wrong, so that they can put it right.", field: "comment")
   }
 
@@ -68,7 +69,7 @@ export mutation flag(
     db.corrections.put(key, Correction { agent_id: reply.agent_id, first_number })
   }
 
-  review = Review { reviewer_id: user.id, comment, at: tx.now }
+  review = Review(user.id, comment, tx.now)
   spec unchecked = reply
   spec outcome = Outcome.flagged(review)
   db.replies.put(key, Private(reply.agent_id, Reply { ..reply, outcome: :flagged(review) }))

@@ -3,6 +3,7 @@ import fields
 import text_search
 import extra/data_table { Query, ServerPage }
 import server/backend { User }
+import ../share/blanks { looks_blank }
 import ../share/trust { Route }
 import ./access
 import ./account
@@ -155,7 +156,7 @@ pub fn Row.new(db: State, user: User, id: Str, question: Question) -> Row {
 // Whoever has waited longest comes first. In the folders of finished work, the latest does.
 export query list(user: User, db: State, folder: Folder, query: Query) -> ServerPage<Row> {
   access.check_agent(user)
-  words = query.search_words()
+  words = if looks_blank(query.search) { [] } else { query.search_words() }
   var rows =
     ids_in(db, user, folder).map(id => Row(db, user, id, access.desk_question(db, user, id)))
   rows.retain(row => words.all(word => {

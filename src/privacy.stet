@@ -8,14 +8,14 @@ import ./checks
 import ./conversation { Bookmark }
 import ./grids
 import ./inbox { Folder }
-import ./questions
+import ./questions { Wording }
 import ./replies
 import ./reviews { Reading }
 import ./roles { Role }
 import ./secrecy { answer }
 import ./sent_alone
 import ./signatures
-import ./state { CheckStatus, Comment, State, Wording }
+import ./state { CheckStatus, Comment, State }
 import ./tickets
 import ./triage { Placement }
 
@@ -65,7 +65,7 @@ pub type DeskCall =
   | grid(agent_id: Text?)
   | submit(Seen<Bookmark>, Wording)
   | warning(id: Text)
-  | reword(Seen<Bookmark>, Int, Edit<Wording>)
+  | reword(Seen<Bookmark>, Int, Edit<replies.SavedWording>)
   | pass(Seen<Reading>, Comment)
   | send_back(Seen<Reading>, Comment)
   | take_on(Seen<Placement>)

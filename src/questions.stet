@@ -2,14 +2,21 @@
 import calls { Seen }
 import server/backend { Tx, User }
 import server/private_rows { Private }
+import ../share/blanks { looks_blank }
 import ./access
 import ./allowance
 import ./conversation { Bookmark, Line }
 import ./rules/inside
 import ./state { Message, Question, State }
 
+// What can be typed. The saved types are looser, since earlier builds accepted text that looks
+// blank.
 pub type Subject = state.Subject
+  where not looks_blank(it), "Enter a subject of up to 120 characters."
+
 pub type Wording = state.Wording
+  where not looks_blank(it), "Write something, in up to 5,000 characters."
+
 pub type Status = state.Status
 
 pub data Summary { key id: Text, subject: Text, topic: Text, status: Status, since: Moment }

@@ -7,11 +7,15 @@ import ../share/trust { Route }
 import ./access
 import ./conversation { Bookmark }
 import ./ledger
+import ./questions { Wording }
 import ./reviews
 import ./rules/answers
 import ./rules/drafts
 import ./rules/inside
-import ./state { database, Reply, ReplyKey, State, Wording }
+import ./state { database, Reply, ReplyKey, State }
+
+// A rewording starts from this, since an earlier build's draft may look blank.
+pub type SavedWording = state.Wording
 
 const no_reviewer = "Nobody can review this reply. An admin has to add another senior."
 
@@ -148,16 +152,17 @@ export mutation reword(
   edit db: State,
   seen: Seen<Bookmark>,
   number: Int,
-  change: Edit<Wording>,
-) -> Wording {
+  change: Edit<SavedWording>,
+) -> SavedWording {
   claim if succeeds { conversation.has_read_all(old db, seen.value) }
 
   key = (copy seen.value.question_id, number)
   draft = access.own_reply(db, user, key)
   reviews.check_still_held(db, draft)
   question = access.desk_question(db, user, key.0)
+  text = Wording.of(change.over(draft.text))
+    else fail calls.invalid("Write something, in up to 5,000 characters.", field: "text")
   conversation.check_all_read(question, seen)
-  text = change.over(draft.text)
   signature = access.own_signature(db, user)
   var rewordings = draft.rewordings
   if text != draft.text or signature != draft.signature { rewordings += 1 }

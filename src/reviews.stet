@@ -1,6 +1,7 @@
 // Passing and returning held drafts.
 import calls { Seen }
 import server/backend { Tx, User }
+import ../share/blanks { looks_blank }
 import ../share/trust { Route }
 import ./access
 import ./account
@@ -106,7 +107,7 @@ export mutation pass(
   claim if succeeds { answers.nothing_is_newly_overlooked(old db, db) }
 
   (question, draft) = as_it_was_read(db, user, seen)
-  passed = Reply { ..draft, outcome: :passed(Review { reviewer_id: user.id, comment, at: tx.now }) }
+  passed = Reply { ..draft, outcome: :passed(Review(user.id, comment, tx.now)) }
   ledger.enter(edit db, edit tx, question, seen.value.key(), passed, :passed)
 
   // This adds no customer's message, and changes no reply that was out.
@@ -145,11 +146,11 @@ export mutation send_back(
   claim if succeeds { is_up_to_date(old db, seen.value) }
 
   (question, draft) = as_it_was_read(db, user, seen)
-  if comment.is_blank() {
+  if looks_blank(comment) {
     fail calls.invalid("Say what should change, so that they can put it right.", field: "comment")
   }
 
-  review = Review { reviewer_id: user.id, comment, at: tx.now }
+  review = Review(user.id, comment, tx.now)
   returned = Reply { ..draft, outcome: :returned(review) }
   ledger.enter(edit db, edit tx, question, seen.value.key(), returned, :returned)
 }

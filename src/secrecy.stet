@@ -5,8 +5,8 @@ import calls { Seen }
 import server/backend { Tx, User }
 import ./account
 import ./conversation { Bookmark }
-import ./questions
-import ./state { State, Subject, Wording }
+import ./questions { Subject, Wording }
+import ./state { State }
 import ./topics
 
 pub fn thread_hides_drafts(edit db: State, other: State, user: User, id: Text) -> ProofOnly<Bool>

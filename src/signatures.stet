@@ -2,6 +2,7 @@
 import calls { Edit }
 import unicode
 import server/backend { User }
+import ../share/blanks { looks_blank }
 import ./access
 import ./state { Signature, State }
 
@@ -9,13 +10,14 @@ import ./state { Signature, State }
 export mutation save(user: User, edit db: State, change: Edit<Text>) -> Text {
   access.check_agent(user)
   typed = change.over(access.own_signature(db, user) else "")
-  if typed.is_blank() {
+  trimmed = unicode.trim(typed)
+  if looks_blank(trimmed) {
     db.signatures.remove(user.id)
     return ""
   }
 
-  signature = Signature.of(unicode.trim(typed))
-    else fail calls.invalid("Keep your signature to 200 characters.")
+  signature =
+    Signature.of(trimmed) else fail calls.invalid("Keep your signature to 200 characters.")
   db.signatures.put(user.id, signature)
   signature
 }

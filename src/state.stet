@@ -103,6 +103,11 @@ pub type Comment = Text where it.char_count() <= 2_000, "Keep the comment to 2,0
 
 pub data Review { reviewer_id: Text, comment: Comment, at: Moment }
 
+// A comment that looks blank is no comment.
+pub fn Review.new(reviewer_id: Str, comment: Comment, at: Moment) -> Review {
+  Review { reviewer_id, comment: if blanks.looks_blank(comment) { "" } else { comment }, at }
+}
+
 // A reply is `sent` if it went straight out, until a senior checks it. It's then fine or flagged.
 pub type Outcome = sent | held | passed(Review) | returned(Review) | fine(Review) | flagged(Review)
 
@@ -518,7 +523,8 @@ pub State is saved_state.Stored {
     kept_names = tx.keeps_rule("a new name can be seen", texts.new_names_can_be_seen(before, after))
     proved require kept_names
 
-    kept_topic_names = tx.keeps_rule("a topic's new name can be seen", texts.new_topics_can_be_seen(before, after))
+    kept_topic_names =
+      tx.keeps_rule("a topic's new name can be seen", texts.new_topics_can_be_seen(before, after))
     proved require kept_topic_names
 
     kept_questions = tx.keeps_rule(

@@ -3,6 +3,7 @@ import calls { Edit }
 import unicode
 import server/backend { Tx, User }
 import server/rules
+import ../share/blanks { looks_blank }
 import ./access
 import ./state { database, State }
 
@@ -38,7 +39,7 @@ export query list(user: User, db: State) -> List<Topic> {
 export mutation add(user: User, edit db: State, edit tx: Tx, details: Details) {
   access.check_senior(user)
   id = tx.new_id()
-  check_name_is_free(db, id, details.name)
+  check_name(db, id, details.name)
   db.topics.insert(id, state.Topic { name: details.name, hint: details.hint })
 }
 
@@ -46,7 +47,7 @@ export mutation update(user: User, edit db: State, id: Text, change: Edit<Detail
   access.check_senior(user)
   topic = access.topic(db, id)
   details = change.over(Details { name: topic.name, hint: topic.hint })
-  check_name_is_free(db, id, details.name)
+  check_name(db, id, details.name)
   db.topics.put(id, state.Topic { ..topic, name: details.name, hint: details.hint })
   details
 }
@@ -59,7 +60,14 @@ export mutation set_retired(user: User, edit db: State, id: Text, is_retired: Bo
   }
 }
 
-fn check_name_is_free(db: State, id: Str, name: Str) {
+fn check_name(db: State, id: Str, name: Str) {
+  claim if succeeds { not looks_blank(name) }
+
+  // Details can't rule this out, since it also shows the names that earlier builds accepted.
+  if looks_blank(name) {
+    fail calls.invalid("Enter a name of up to 30 characters.", field: "name")
+  }
+
   for row in db.topics.all() {
     if row.key() != id and name_key(row.value().name) == name_key(name) {
       fail calls.invalid("There's already a topic with that name.", field: "name")

@@ -1,12 +1,13 @@
 // The admins' list of accounts. For anyone else the query is refused, and they get the error page.
 import icons { Icon }
-import extra/data_table { DataTable }
+import extra/data_table { DataTable, Query }
 import widgets/dialog
 import widgets/menus
 import widgets/toasts
 import ../../src/people { Person }
 import ../../src/roles { Role }
 import ./layout { Field, Shell }
+import ./searches { without_blank_search }
 
 table role_label(role: Role) -> Str {
   :customer => "Customer"
@@ -23,7 +24,15 @@ view PeopleScreen() at "/people" in Shell {
     data_table.column("role", "Role", filter: true),
     data_table.actions_column("Actions"),
   ]
-  live table = data_table.table(@everyone, person => person.id, @columns, default_sort: "-role")
+  var query = Query {}
+  live table = data_table.table(
+    @everyone,
+    person => person.id,
+    @columns,
+    @query,
+    default_sort: "-role",
+    on.query: @query = without_blank_search(value),
+  )
   var is_inviting = false
 
   <title>"People"</title>

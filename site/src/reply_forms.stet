@@ -5,7 +5,7 @@ import icons { Icon }
 import widgets/toasts
 import ../../share/trust { Route }
 import ../../src/questions { Wording }
-import ../../src/replies
+import ../../src/replies { SavedWording }
 import ../../src/tickets { HeldDraft, Ticket }
 import ./badges { HeldBadge }
 import ./message_parts { Byline }
@@ -117,7 +117,7 @@ pub view HeldCard(held: HeldDraft, my_signature: Text?, warning: Text?, visit: v
 view RewordForm(held: HeldDraft, signature: Text?, visit: visiting, on.close) {
   var draft = Draft.of(held.typed)
 
-  fn save(change: Edit<Wording>) {
+  fn save(change: Edit<SavedWording>) {
     await visit.act(seen => await Server.replies.reword(seen, held.reading.number, change))
     close()
   }
@@ -128,7 +128,7 @@ view RewordForm(held: HeldDraft, signature: Text?, visit: visiting, on.close) {
   }
 
   <form edits={edit @draft} key={held.reading.number} on.submit={await save(form)}>
-    <div>
+    <fieldset name="text">
       <textarea
         aria-label="Your draft"
         value={edit @draft}
@@ -136,7 +136,7 @@ view RewordForm(held: HeldDraft, signature: Text?, visit: visiting, on.close) {
         autofocus
         on.input={visit.note_typing("draft", value)}
       ></textarea>
-    </div>
+    </fieldset>
     <SignatureNote signature={signature}/>
     <footer>
       <button type="button" on.click={close()}>"Cancel"</button>

@@ -1,11 +1,12 @@
 // What seniors see of everyone's progress.
 import avatar { Avatar }
 import icons { Icon }
-import extra/data_table
+import extra/data_table { Query }
 import ../../src/grids { Colleague, Team }
 import ../../src/topics
 import ./grid_screen { GridView }
 import ./layout { Shell }
+import ./searches { without_blank_search }
 import ./trust_meter { SmallMeter }
 
 view TeamScreen() at "/team" in Shell {
@@ -15,7 +16,15 @@ view TeamScreen() at "/team" in Shell {
     .filter(topic => not topic.is_retired)
     .map(topic => data_table.column(topic.id, topic.details.name, has_data: false))
   live columns = [data_table.column("name", "Agent")] + @topic_columns
-  live table = data_table.table(@team.agents, agent => agent.id, @columns, default_sort: "name")
+  var query = Query {}
+  live table = data_table.table(
+    @team.agents,
+    agent => agent.id,
+    @columns,
+    @query,
+    default_sort: "name",
+    on.query: @query = without_blank_search(value),
+  )
 
   <title>"Team"</title>
   <main class="flow">

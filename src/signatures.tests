@@ -250,6 +250,33 @@ test "just one blank line comes before the signature" with scenarios {
   })
 }
 
+test "the blank line replaces any kind of white space, for the reviewer as for the customer"
+    with scenarios {
+  set_time_limit(2m)
+  cases: List<(Wording, Text)> = [
+    ("Yes.\n\u{a0}\n\u{a0}", "Yes.\n\nAnn"),
+    ("Yes.\n\u{3000}\n", "Yes.\n\nAnn"),
+    ("Yes.\u{a0}", "Yes.\n\nAnn"),
+    ("Thanks \u{2764}\u{fe0f}", "Thanks \u{2764}\u{fe0f}\n\nAnn"),
+  ]
+
+  (typed, signed) = each(cases)
+  play(() => {
+    (cy, ann, sam) = trusted_cast()
+    save_signature(ann, "Ann")
+    expect replies_seen(cy, sent_straight(cy, ann, text: typed)) == [signed]
+
+    id = asked(cy, "Delivery")
+    _ = submitted(ann, id, typed)
+    expect reading(sam, id).value.text == signed
+    pass_draft(sam, id)
+    expect replies_seen(cy, id) == [signed]
+
+    save_signature(ann, "")
+    expect replies_seen(cy, sent_straight(cy, ann, text: typed)) == [Text(typed)]
+  })
+}
+
 test "the limit of 5,000 characters is for what's typed, which can't be nothing"
     with scenarios, test_tabs {
   set_time_limit(2m)

@@ -195,3 +195,30 @@ test "two wordings are the same just when they read the same" (
     }
   }
 }
+
+// Each character that's white space or invisible, and one that's neither.
+fn odd_chars() -> List<Char> {
+  codes = List.filled_by(0x10000, code => code).filter_map(code => Char.of(code))
+  codes.filter(char => char.is_space() or blanks.is_invisible(char) or char == 'é')
+}
+
+test "a signature's blank line replaces just what would be trimmed from a signature" {
+  set_time_limit(2m)
+  for last in odd_chars() {
+    for ending in ["{last}", "\n{last}\n", "{last}\u{a0} {last}", "\u{3000}\u{200e}{last}"] {
+      reply = Reply {
+        agent_id: "ann",
+        topic_id: "billing",
+        text: Wording.of("\u{a0}Yes.{ending}") else panic("it's short"),
+        messages_read: 1,
+        submitted_at: Moment.epoch(),
+        route: :review,
+        outcome: :held,
+      }
+
+      expect reply.signed_text() == reply.text
+      signed = Reply { ..reply, signature: "Ann" }.signed_text()
+      expect signed == "\u{a0}{unicode.trim(reply.text)}\n\nAnn"
+    }
+  }
+}

@@ -1,7 +1,8 @@
 # Notes
 
 ## Open questions
-- Should a new signature reach drafts that are already held? Saving "takes effect at once", but a reviewer passes only what they read. For now a held draft keeps the signature that it had, and rewording it brings in the current one.
+- Should U+FEFF stay at the end of a signed reply? It's invisible, and those stay, but it's also trimmed from a signature. For now it's trimmed from both.
+- Should a senior be able to pass a draft that an earlier build saved with only invisible text? For now they can, and the customer gets what the senior saw.
 
 ## Rules that always hold
 
@@ -90,8 +91,8 @@
 - A reworded draft stays held and keeps its place in the queue. So does a draft whose author earns trust while it waits.
 - A draft counts in the topic that it was submitted under, even if its question is then moved.
 - A signature has up to 200 characters, on any number of lines, once white space is trimmed from both ends. Saving a blank one removes it. Someone who is made a customer can't see or change theirs, and has it back if they return to the desk.
-- A reply gets the signature that its author has when they submit or reword it. The desk sees it as part of a held or returned draft too.
-- The signature comes after one blank line, which takes the place of any spaces or line breaks at the end of what was typed.
+- A reply gets the signature that its author has when they submit or reword it, so a new signature reaches a held draft only by rewording. The desk sees it as part of a held or returned draft too.
+- The signature comes after one blank line, which takes the place of every kind of white space at the end of what was typed, as trimmed from a signature. Other invisible characters stay, and a reply with no signature goes out as typed.
 - The box for a reply, a rewording or a rewrite has only what's typed, with the author's current signature under it. The limit of 5,000 characters is for what's typed, and an empty box is refused.
 - A reply repeats a returned or flagged one if they have the same wording, taking each with or without its signature. So changing a signature doesn't make a new wording, and nor does moving words into or out of it.
 - Two wordings are the same if they match once invisible characters are dropped, each run of white space is read as one space, and both ends are trimmed. Any other change makes a new one, even of case. That's only for comparing with returned drafts and flagged replies, so a pass needs the exact text, and the customer gets it as it was typed.

@@ -28,7 +28,7 @@ For every change that the server can make:
 - Only a flag makes a correction owed. It stays owed until the flagged reply's author or a senior submits a new reply and that goes out, or until a senior who could have flagged it drops it.
 - Checking a reply or dropping its correction changes nothing in any conversation.
 - A message is either the customer's own, or a reply that has just been passed or sent straight out. Every such reply becomes a message, and no message is changed or removed.
-- That message is the reply's exact text, followed once by its signature if it has one. A blank line comes between them, in place of any plain spaces or line breaks at the text's end. Other spaces, such as a no-break space, stay.
+- That message is the reply's exact text, followed once by its signature if it has one. A blank line comes between them, and only white space or a byte order mark is dropped from the text's end. That includes all its plain spaces and line breaks. That no other kind is left, such as a no-break space, is only tested.
 - Only its owner sets or removes a signature, and never a customer.
 - A reply has the signature that its author had when they submitted or last reworded it, or none if they had none. A review or a check never changes it.
 - Holding, rewording or returning a draft changes nothing in any conversation, and no other reply overtakes a held one.

@@ -17,3 +17,18 @@ pub fn looks_blank(text: Str) -> Bool {
 
   true
 }
+
+// Drops what `unicode.trim` would, but only at the end.
+pub fn trim_end(text: Str) -> Str {
+  from text
+  claim text.starts_with(result)
+  claim every n in utf8_chars(text.bytes[result.size..]) { is_trimmed(n) }
+  claim result.size <= text.trim_end().size
+
+  unicode.split_suffix_where(text, char => char.is_space() or char == '\u{feff}').0
+}
+
+// Unicode's white space, and the byte order mark.
+spec fn is_trimmed(code: Int) -> Bool {
+  is_blank_char(code) and code is not 0x200b..=0x200d and code != 0x2060
+}

@@ -134,13 +134,14 @@ pub data Reply {
 pub fn Reply.signed_text(self) -> MessageText {
   // The rules and the code both call this, so only this claim would notice a mistake in it.
   claim if @signature is some(ending) {
-    result == @text.trim_end() + "\n\n" + ending
+    result == blanks.trim_end(@text) + "\n\n" + ending
   } else {
     result == @text
   }
 
   signature = @signature else return @text
-  MessageText.of("{@text.trim_end()}\n\n{signature}") else panic("a message has room for both")
+  MessageText.of("{blanks.trim_end(@text)}\n\n{signature}")
+    else panic("a message has room for both")
 }
 
 // Changing a signature doesn't make a new wording, and nor does moving words into or out of it.

@@ -199,6 +199,15 @@ pub fn may_review(db: State, user: User, key: ReplyKey) -> Bool {
 
 // Whether anyone could review a draft by this author, on a question of this customer's.
 pub fn has_reviewer(db: State, accounts: Members, author_id: Str, customer_id: Str) -> Bool {
+  claim if result {
+    any id: Text {
+      id != author_id
+        and id != customer_id
+        and accounts.get(id) is some(member)
+        and is_active_senior(member)
+    }
+  }
+
   // Every account has a name. Listing the accounts would copy them all, but this usually stops at
   // the first, who is an admin.
   for row in db.names.all() {

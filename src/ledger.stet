@@ -24,6 +24,7 @@ pub fn enter(
     inside.message_at(db, message_key)?.reply_number == key.1
       and inside.question_at(db, key.0) is some(saved)
       and saved.topic_id == question.topic_id
+      and saved.subject == question.subject
       and saved.message_count == question.message_count + 1
       and saved.since
         == (if saved.status == question.status { question.since } else { (old tx).now })

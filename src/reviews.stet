@@ -107,6 +107,7 @@ export mutation pass(
   claim if succeeds { answers.nothing_is_newly_overlooked(old db, db) }
 
   (question, draft) = as_it_was_read(db, user, seen)
+  spec held = draft
   passed = Reply { ..draft, outcome: :passed(Review(user.id, comment, tx.now)) }
   ledger.enter(edit db, edit tx, question, seen.value.key(), passed, :passed)
 
@@ -134,6 +135,10 @@ export mutation pass(
       passed.messages_read <= position
     }
   }
+
+  // The proof of `State.rules` needs to be told what was there before.
+  prove inside.question_at(old db, seen.value.question_id) == question
+  prove inside.reply_at(old db, seen.value.key()) == held
 }
 
 export mutation send_back(
@@ -151,8 +156,13 @@ export mutation send_back(
   }
 
   review = Review(user.id, comment, tx.now)
+  spec held = draft
   returned = Reply { ..draft, outcome: :returned(review) }
   ledger.enter(edit db, edit tx, question, seen.value.key(), returned, :returned)
+
+  // The proof of `State.rules` needs to be told what was saved.
+  prove inside.reply_at(old db, seen.value.key()) == held
+  prove inside.reply_at(db, seen.value.key()) == returned
 }
 
 // Refuses unless the draft is still held, and nothing has changed since the reviewer read it.

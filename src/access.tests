@@ -7,7 +7,7 @@ import ./checks { drop_first_correction, flag_reply, mark_reply_fine, sent_strai
 import ./main { play }
 import ./people { invited }
 import ./replies { reworded, submitted }
-import ./reviews { earn_passes }
+import ./reviews { earn_passes, pass_draft }
 import ./secrecy { try_to_edit }
 import ./signatures { save_signature }
 import ./topics { topic_id }
@@ -65,21 +65,28 @@ fn set_up_users(name: Str) -> Customer {
   (user, signed_out, admin) = (joined(name), joined("old-{name}"), signed_in("admin"))
   expect signed_out.post("/_calls/sign_out", "").status() == 204
   (agent, agent_id) = invited("agent-{name}", :agent)
+  (colleague, _) = invited("colleague-{name}", :agent)
   (senior, _) = invited("senior-{name}", :senior)
   (leaver, leaver_id) = invited("left-{name}", :senior)
 
   asking = Server.questions.ask(topic_id(user, "Billing"), "From {name}", "I am {name}.")
   (held_id, _) = (user.send(asking), user.send(asking))
 
-  // The agent has no signature, since a replay of the passes below would fail once it had changed.
+  // The agents have no signature, since a replay of the passes below would fail once it had
+  // changed.
   save_signature(senior, "Senior {name}")
   _ = submitted(senior, user.send(asking))
 
   _ = submitted(agent, held_id)
   _ = reworded(agent, held_id, "Hello, {name}.")
-  earn_passes(user, agent, senior, 5)
-  (fine_id, flagged_id) = (sent_straight(user, agent), sent_straight(user, agent))
-  _ = sent_straight(user, agent)
+  passed_id = user.send(asking)
+  _ = submitted(agent, passed_id)
+
+  // A pass only works once, so the first comes after the agent's last request.
+  pass_draft(senior, passed_id, "Good, {name}.")
+  earn_passes(user, colleague, senior, 5)
+  (fine_id, flagged_id) = (sent_straight(user, colleague), sent_straight(user, colleague))
+  _ = sent_straight(user, colleague)
   mark_reply_fine(senior, fine_id)
   flag_reply(senior, flagged_id)
   drop_first_correction(senior, flagged_id)

@@ -29,6 +29,8 @@ For every change that the server can make:
 - Checking a reply or dropping its correction changes nothing in any conversation.
 - A message is either the customer's own, or a reply that has just been passed or sent straight out. Every such reply becomes a message, and no message is changed or removed.
 - That message is the reply's exact text, followed once by its signature if it has one. A blank line comes between them, and only white space or a byte order mark is dropped from the text's end. That includes all its plain spaces and line breaks. That no other kind is left, such as a no-break space, is only tested.
+- No new name, topic's name, subject, customer's message, wording, signature, or comment on a return or a flag looks blank. Which characters that test takes for white space or invisible is only tested. Text that an earlier build saved is left as it is, and its held draft can still be passed.
+- Each change to a draft's words or signature is counted.
 - Only its owner sets or removes a signature, and never a customer.
 - A reply has the signature that its author had when they submitted or last reworded it, or none if they had none. A review or a check never changes it.
 - Holding, rewording or returning a draft changes nothing in any conversation, and no other reply overtakes a held one.
@@ -45,8 +47,8 @@ And also:
 - When Pass succeeds, any message that it adds has the wording that the reviewer's page sent with it, including the signature.
 - A customer's message is saved as it was typed, with no signature. A submitted reply is saved as it was typed too, with its signature kept separately. The same for rewording is only tested.
 - A flag leaves a correction owed if, and only if, its senior says so. A reply to a closed question succeeds only while one is owed there, and only for the flagged reply's author or a senior.
-- Replying, rewording, checking, dropping a correction and closing succeed only if the page says that it has shown every message. The same rule for passing and returning is only tested.
-- Asking under an open topic, or adding to your own question, is refused if your daily allowance is used up or the question has 200 of your messages, and for no other reason. Working out the allowance is only tested.
+- Replying, rewording, reviewing, checking, dropping a correction and closing succeed only if the page says that every message has been read. A review also needs it to say so of every rewording.
+- Given text that isn't blank or too long, asking under an open topic, or adding to your own question, is refused if your daily allowance is used up or the question has 200 of your messages, and for no other reason. Working out the allowance is only tested.
 - A customer's list has just their own questions, and a conversation has only that question's messages. Reading, adding to or closing someone else's question is refused exactly as if it didn't exist.
 - The inbox, tickets and their warnings, replies, reviews, triage, an agent's grid and saving a signature all refuse a customer, in the same words whatever is saved.
 - Sent alone, checking and dropping refuse everyone but a senior in the same way. No row of Sent alone is the viewer's own reply, or on a question that they asked.
@@ -72,6 +74,7 @@ And also:
 - A new tab starts a new visit, even if it brings back words that were typed in a closed one. So its first press isn't stopped for a change from before it opened. A reload does the same in a browser that won't store anything.
 - An agent who also types their name under a reply has it twice.
 - A reply from before there were checks is compared with the returns from back then by their dates. If the server's clock was set back between the two, a flag can cost a restart that it shouldn't, or miss one.
+- A subject that an earlier build saved with only invisible text stays so. The desk can open that question, but its customer has no words to click in their list, and needs the keyboard or a reply's mail.
 - A start doesn't check the rows that an earlier release saved.
 
 ## What's checked at run time
@@ -93,6 +96,7 @@ These are checked on every change, and aren't proved:
 - How a signature is trimmed and counted, that a blank one removes it, and that comments and mail aren't signed.
 - Who may see an email address, and that joining, signing in and passwords give away no draft or question.
 - Which wordings count as the same, beyond identical ones, and that no two topics share a name.
+- That text which looks blank is refused in the same words as a blank, and finds every row as a search. test/old_data.py starts the built server on such text from an earlier build.
 - Mail, lost replies, crashes and restarts.
 - Races. With `--thorough`, each of the chosen ones runs about 200 times, with different delays and orders. So does a generated one, which src/races.tests compares with a plain model.
 
@@ -101,6 +105,7 @@ These are checked on every change, and aren't proved:
 - src/state.stet has the saved data and names its rules, which are in src/rules/. src/access.stet says who may see what. src/secrecy.stet proves that drafts stay hidden, and src/privacy.stet that customers are kept apart.
 - src/checks.stet marks, flags and drops, and src/ledger.stet counts each event in a record and ends the corrections that a reply makes.
 - src/signatures.stet saves a signature, and `Reply.signed_text` in src/state.stet adds it to a reply.
+- share/blanks.stet says which text looks blank.
 - site/src/visits.stet remembers what had been read when a visit began.
 - src/allowance.stet has a customer's limits.
 - src/filing.stet says which folder of the inbox each question belongs in, and src/inbox.stet is proved against it.

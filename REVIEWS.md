@@ -1,4 +1,5 @@
 # Reviews
+The bugs in both reviews below have since been fixed, and the owner has decided that a held draft keeps its signature. The other points for the owner are still open.
 
 ## 2027-01-08, after signatures
 Cy is a customer, Ann is an agent and Sam is a senior.

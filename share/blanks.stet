@@ -10,6 +10,7 @@ pub fn is_invisible(char: Char) -> Bool {
 pub fn looks_blank(text: Str) -> Bool {
   claim if text.is_blank() { result }
 
+  // The loop would say the same, but the claim is then plain to the prover.
   if text.is_blank() { return true }
   for char in text.chars {
     if not char.is_space() and not is_invisible(char) { return false }

@@ -65,7 +65,8 @@ fn set_up_users(name: Str) -> Customer {
   (user, signed_out, admin) = (joined(name), joined("old-{name}"), signed_in("admin"))
   expect signed_out.post("/_calls/sign_out", "").status() == 204
   (agent, agent_id) = invited("agent-{name}", :agent)
-  (colleague, _) = invited("colleague-{name}", :agent)
+  (colleague, colleague_id) = invited("colleague-{name}")
+  admin.send(Server.people.set_role(colleague_id, :agent))
   (senior, _) = invited("senior-{name}", :senior)
   (leaver, leaver_id) = invited("left-{name}", :senior)
 
@@ -93,7 +94,7 @@ fn set_up_users(name: Str) -> Customer {
   _ = senior.send(Server.grids.of_agent(agent_id))
   Customer {
     people: [user],
-    staff: [copy admin, copy senior, copy agent],
+    staff: [copy admin, copy senior, copy agent, colleague],
     staff_only: [only_for_the_desk],
     refused: [
       (signed_out, "/_calls/account/me"),

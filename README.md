@@ -69,6 +69,11 @@ And also:
 ## What it doesn't stop
 - A senior may move a question and then answer it, since customers often pick the wrong topic. So they can move it to a topic where they're trusted, reply unchecked, and move it back.
 - Seniors may ask questions, and still see the grids. So they can tell when a draft on their own question is returned, or a reply there is flagged.
+- An agent with a second account can spend her passes and spot checks on her own questions. Five passes can all come from one question.
+- A full stop or a change of case makes returned wording new. Words that were flagged only for their signature stay refused.
+- A reply goes straight out if its question is moved to a trusted topic just as Submit for review is pressed.
+- The review screen doesn't say that the question is closed, or that the draft's author is disabled.
+- Leaving Reword for Change your signature closes the editor, and the unsaved words are then only quoted.
 - An agent who can't see a flag may send the flagged wording again, since refusing it would tell them.
 - Any reply that its author or a senior submits after the flag counts as the correction, whatever it says.
 - A new tab starts a new visit, even if it brings back words that were typed in a closed one. So its first press isn't stopped for a change from before it opened. A reload does the same in a browser that won't store anything.

@@ -90,7 +90,7 @@ These are checked on every change, and aren't proved:
 
 ## What's only tested
 - Everything on the page, including that Pass sends the wording that's on the screen, and each count and list.
-- That a new message or wording stops the next press, once. src/conversation.tests draws whole visits, and compares them with a plain model.
+- That a new message or wording stops the next press, once. src/whole_visits.tests draws whole visits, and compares them with a plain model.
 - That a folder has no question twice, and turning it into rows, with their order, search and pages.
 - Which messages count towards the daily allowance, and how long a refusal says to wait. src/rules/floods.tests compares both with a plain list.
 - That a draft which does have a reviewer isn't refused, and which agents are warned that there's none.

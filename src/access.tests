@@ -3,14 +3,12 @@ import server/request_search
 import server/scenarios { anonymous }
 import server/two_worlds
 import ./account { joined, signed_in }
-import ./checks { drop_first_correction, flag_reply, mark_reply_fine, sent_straight }
 import ./main { play }
 import ./people { invited }
-import ./replies { reworded, submitted }
-import ./reviews { earn_passes, pass_draft }
-import ./secrecy { try_to_edit }
-import ./signatures { save_signature }
-import ./topics { topic_id }
+import ./scenes {
+  drop_first_correction, earn_passes, flag_reply, mark_reply_fine, pass_draft, reworded,
+  save_signature, sent_straight, submitted, topic_id, try_to_edit,
+}
 import ./questions
 import ./grids
 

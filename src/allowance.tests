@@ -3,12 +3,12 @@ import server/scenarios { TestClient, checkpoint, kill, move_clock, start }
 import ./account { joined }
 import ./main { play }
 import ./people { invited }
-import ./questions { add_messages, asked, having_read, status_seen }
-import ./races { Delay, race }
-import ./replies { submitted }
-import ./reviews { cast, pass_draft }
+import ./questions
+import ./replies
 import ./roles { Role }
-import ./topics { topic_id }
+import ./scenes {
+  Delay, add_messages, asked, cast, having_read, pass_draft, race, status_seen, submitted, topic_id,
+}
 
 fn set_clock(to: Moment) { move_clock(to - Moment.from_ms(checkpoint().at)) }
 

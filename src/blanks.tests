@@ -2,13 +2,12 @@
 import test_tabs { BrowserTab, css, open_tab }
 import server/scenarios { stored_rows, wait }
 import ./account { signed_in }
-import ./checks { mark_reply_fine, sent_straight, trusted_cast }
 import ./grids
 import ./main { play }
-import ./questions { Wording, asked }
-import ./replies { submitted }
-import ./reviews { cast, pass_draft }
-import ./signatures { save_signature }
+import ./questions { Wording }
+import ./scenes {
+  asked, cast, mark_reply_fine, pass_draft, save_signature, sent_straight, submitted, trusted_cast,
+}
 import ./state
 
 const unseen: List<Text> = ["\u{200e}", "\u{ad}", "\u{200b} \u{200b}"]

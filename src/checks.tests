@@ -4,55 +4,14 @@ import ../share/trust { Standing }
 import ./grids { Tile }
 import ./main { play }
 import ./people { invited }
-import ./questions { Subject, Wording, asked, having_read, replies_seen, status_seen }
-import ./races { Delay, race }
-import ./replies { submitted }
-import ./reviews { cast, earn_passes, pass_draft, return_draft }
-import ./tickets
-import ./topics { topic_id }
+import ./questions { Subject, Wording }
+import ./replies
+import ./scenes {
+  Delay, asked, billing_tile, cast, drop_first_correction, earn_passes, flag_reply, having_read,
+  mark_reply_fine, move_question, pass_draft, race, replies_seen, return_draft, sent_straight,
+  status_seen, submitted, trusted_cast,
+}
 import ./triage
-
-// The usual cast, just after Ann has earned her fifth pass in Billing.
-pub fn trusted_cast() -> (TestClient, TestClient, TestClient) {
-  (cy, ann, sam) = cast()
-  earn_passes(cy, ann, sam, 5)
-  (cy, ann, sam)
-}
-
-// Returns the id of a new question, whose reply has gone straight out.
-pub fn sent_straight(
-  customer: TestClient,
-  agent: TestClient,
-  subject: Subject = "A charge",
-  text: Wording = "Of course.",
-  topic: Str = "Billing",
-) -> Text {
-  id = asked(customer, topic, subject)
-  expect submitted(agent, id, text) is :straight_out
-  id
-}
-
-// These check the first reply to a question that has had nothing since.
-pub fn mark_reply_fine(senior: TestClient, id: Str, comment: Comment = "") {
-  senior.send(Server.checks.mark_fine(having_read(id, 2), 0, comment))
-}
-
-pub fn flag_reply(
-  senior: TestClient,
-  id: Str,
-  comment: Comment = "That's untrue.",
-  is_owed: Bool = true,
-) {
-  senior.send(Server.checks.flag(having_read(id, 2), 0, comment, is_owed))
-}
-
-pub fn drop_first_correction(senior: TestClient, id: Str) {
-  senior.send(Server.checks.drop_correction(having_read(id, 2), 0))
-}
-
-pub fn billing_tile(agent: TestClient) -> Tile {
-  copy agent.send(Server.grids.of_agent(none)).tiles[0]
-}
 
 test "a reply that's marked Fine says so to its author, and changes no standing"
     with scenarios, test_tabs {
@@ -207,11 +166,6 @@ test "a flag ends only the spell of trust in which its reply was sent, whatever 
     expect billing_tile(ann).standing is :learning(0) and billing_tile(ann).flagged == 2
     expect ann.send(Server.grids.of_agent(none)).tiles[1] == delivery
   })
-}
-
-pub fn move_question(senior: TestClient, id: Str, topic: Str) {
-  placement = senior.send(Server.tickets.open(id)).placement
-  senior.send(Server.triage.move_to(Seen.of(placement), topic_id(senior, topic)))
 }
 
 // ## Corrections

@@ -3,10 +3,9 @@ import server/scenarios { TestClient, becomes_true, wait }
 import ./account { signed_in }
 import ./main { play }
 import ./people { invited }
-import ./questions { asked }
-import ./replies { submitted }
-import ./reviews { Comment, cast, earn_passes, pass_draft, return_draft }
-import ./topics { topic_id }
+import ./reviews { Comment }
+import ./scenes { asked, cast, earn_passes, pass_draft, return_draft, submitted, topic_id }
+import ./topics
 
 test "an agent's grid shows their standing and totals in each topic" with scenarios, test_tabs {
   set_time_limit(2m)

@@ -2,20 +2,17 @@ import calls { Edit, Seen }
 import test_tabs { BrowserTab, css }
 import server/scenarios { TestClient, becomes_true, checkpoint, kill, start, wait }
 import ./account { signed_in }
-import ./checks { billing_tile, drop_first_correction, flag_reply, sent_straight, trusted_cast }
 import ./main { play }
 import ./people { invited }
-import ./questions { asked, having_read, replies_seen }
-import ./replies { submitted }
-import ./reviews { cast, earn_passes, pass_draft, return_draft }
+import ./questions
+import ./replies
 import ./roles { Role }
-import ./triage
-import ./tickets
-
-fn subjects_in(tab: BrowserTab, folder: Str) -> List<Text> {
-  tab.click(css("[role=tab]", text: folder))
-  tab.texts(css(".row-link"))
+import ./scenes {
+  asked, billing_tile, cast, drop_first_correction, earn_passes, filed, flag_reply, having_read,
+  pass_draft, replies_seen, return_draft, sent_straight, subjects_in, submitted, take_over,
+  trusted_cast,
 }
+import ./triage
 
 test "each folder lists and counts its own questions, longest wait first"
     with scenarios, test_tabs {
@@ -103,10 +100,6 @@ fn promised(customer: TestClient, agent: TestClient, senior: TestClient) -> Text
 
 fn hold_second_reply(agent: TestClient, id: Str, text: state.Wording = "It comes on Tuesday.") {
   expect agent.send(Server.replies.submit(having_read(id, 2), text)) is :review
-}
-
-pub fn take_over(agent: TestClient, id: Str) {
-  agent.send(Server.triage.take_on(Seen.of(agent.send(Server.tickets.open(id)).placement)))
 }
 
 // Reads the link to the inbox, and then each folder that has a count or a row, with its badges.
@@ -227,16 +220,6 @@ test "a question with a second draft is listed by the time that it was answered"
 }
 
 // ## Corrections
-
-// The folders that the agent finds a question in, each with the question's mark there.
-pub fn filed(agent: TestClient, id: Str) -> Text {
-  places = Folder.all.filter_map(folder => {
-    rows = agent.send(Server.inbox.list(folder, Query { page_size: 100 })).rows
-    "{folder.name}: {(try rows.first_where(row => row.id == id)).stage.name}"
-  })
-
-  places.join(", ")
-}
 
 const owed = "to_answer: correction_owed"
 const mine_and_owed = "to_answer: correction_owed, mine: correction_owed"

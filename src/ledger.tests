@@ -3,12 +3,13 @@
 // and corrections from that alone.
 import server/scenarios { TestClient }
 import ./account { signed_in }
-import ./checks { trusted_cast }
-import ./inbox { filed, take_over }
+import ./checks
 import ./main { play }
 import ./people { invited }
-import ./questions { Wording, asked, having_read }
-import ./reviews { earn_passes, pass_draft, return_draft }
+import ./questions { Wording }
+import ./scenes {
+  asked, earn_passes, filed, having_read, pass_draft, return_draft, take_over, trusted_cast,
+}
 import ./tickets
 import ./replies
 

@@ -3,30 +3,8 @@ import server/scenarios { TestClient, anonymous, kill, move_clock, start, wait }
 import ./account { joined, signed_in }
 import ./main { play }
 import ./people { invited }
-import ./topics { topic_id }
-
-// Asks a question, and returns its id.
-pub fn asked(customer: TestClient, topic: Str = "Billing", subject: Subject = "A charge") -> Text {
-  customer.send(Server.questions.ask(topic_id(customer, topic), subject, "Can you help?"))
-}
-
-pub fn add_messages(customer: TestClient, id: Str, count: Int) {
-  for _ in 0..count { customer.send(Server.questions.follow_up(id, "Hello?")) }
-}
-
-pub fn having_read(question_id: Str, message_count: Int) -> Seen<Bookmark> {
-  Seen.of(Bookmark { question_id, message_count })
-}
-
-// The replies that the customer can read.
-pub fn replies_seen(customer: TestClient, id: Str) -> List<Text> {
-  lines = customer.send(Server.questions.thread(id)).lines
-  lines.filter(line => line.is_reply).map(line => line.text)
-}
-
-pub fn status_seen(customer: TestClient, id: Str) -> Status {
-  customer.send(Server.questions.thread(id)).summary.status
-}
+import ./scenes { add_messages, asked, having_read, status_seen, topic_id }
+import ./topics
 
 test "a question is asked once, even if it's sent again after a crash" with scenarios {
   play(() => {

@@ -1,3 +1,5 @@
+// Cy, Ann and Sam act on one question from three pages. Some order of their calls has to explain
+// every result, by a plain model that's written from NOTES.md and shares no code with the desk.
 import calls { Edit, Seen }
 import concurrency_check
 import tasks
@@ -5,27 +7,12 @@ import server/scenarios { Call, Reply, TestClient, wait }
 import ./account
 import ./checks
 import ./main { play }
-import ./questions { Status, Wording, asked, having_read }
-import ./replies { submitted }
-import ./reviews { Reading, cast, earn_passes, return_draft }
-import ./signatures { save_signature }
+import ./questions { Status, Wording }
+import ./replies
+import ./reviews { Reading }
+import ./scenes { asked, cast, earn_passes, having_read, return_draft, save_signature, submitted }
+import ./signatures
 import ./tickets
-
-// How long each caller waits before they send, in milliseconds.
-pub type Delay = Int where 0 <= it <= 15
-
-// A scene is too long for `simulate` to try more than a few orders of its tasks. So a race takes
-// its delays as the test's parameters, and each set of them is run in another order.
-pub fn race(calls: [Call], delays: [Delay]) -> List<Reply> {
-  simulate(only: [], () => tasks.map_index(calls.size, i => {
-    wait(Duration.from_ms(delays[i]))
-    calls[i].send()
-  }))
-}
-
-// ## Everyone at once
-// Cy, Ann and Sam act on one question from three pages. Some order of their calls has to explain
-// every result, by a plain model that's written from NOTES.md and shares no code with the desk.
 
 type Action =
   | look

@@ -1,24 +1,17 @@
 import server/scenarios { TestClient, anonymous, checkpoint }
 import ./account { joined, mailed_code, signed_in }
-import ./checks { flag_reply, sent_straight, trusted_cast }
 import ./main { play }
 import ./people { id_of, invited }
-import ./questions { asked, having_read, replies_seen, status_seen }
-import ./races { Delay, race }
+import ./questions
 import ./reset
-import ./reviews { cast, earn_passes, pass_draft, reading, return_draft }
+import ./reviews
 import ./roles { Role }
+import ./scenes {
+  Delay, asked, cast, earn_passes, flag_reply, having_read, pass_draft, race, reading, replies_seen,
+  return_draft, reworded, sent_straight, status_seen, submitted, trusted_cast,
+}
 import ./tickets
 import ./triage
-
-// Replies to a question that has only its first message.
-pub fn submitted(agent: TestClient, id: Str, text: Wording = "Of course.") -> Route {
-  agent.send(Server.replies.submit(having_read(id, 1), text))
-}
-
-pub fn reworded(agent: TestClient, id: Str, text: Wording, messages_read: Int = 1) -> Wording {
-  agent.send(Server.replies.reword(having_read(id, messages_read), 0, Edit.of("Of course.", text)))
-}
 
 test "a first reply is held, whatever its author's rank" with scenarios {
   role = each(Role.agent, Role.senior, Role.admin)

@@ -1,8 +1,6 @@
 import server/scenarios { checkpoint, last_as_reply, wait }
 import ./main { play }
-import ./questions { asked }
-import ./replies { submitted }
-import ./reviews { cast, pass_draft, return_draft }
+import ./scenes { asked, cast, pass_draft, return_draft, submitted }
 
 test "a customer is mailed when a reply goes out, and not while it's a draft" with scenarios {
   play(() => {

@@ -3,42 +3,10 @@ import server/scenarios { TestClient, kill, start, wait }
 import ./account { joined, signed_in }
 import ./main { play }
 import ./people { invited }
-import ./questions { asked, having_read, replies_seen, status_seen }
-import ./races { Delay, race }
-import ./replies { reworded, submitted }
-
-// Cy the customer, Ann the agent and Sam the senior.
-pub fn cast() -> (TestClient, TestClient, TestClient) {
-  (joined("cy"), invited("ann", :agent).0, invited("sam", :senior).0)
-}
-
-// The draft that's held for this question, as the senior reads it now.
-pub fn reading(senior: TestClient, id: Str) -> Seen<Reading> {
-  entries = senior.send(Server.reviews.queue())
-  Seen.of(entries.first_where(it => it.reading.question_id == id)?.reading else panic("not held"))
-}
-
-pub fn pass_draft(senior: TestClient, id: Str, comment: Comment = "") {
-  senior.send(Server.reviews.pass(reading(senior, id), comment))
-}
-
-pub fn return_draft(senior: TestClient, id: Str, comment: Comment = "Say more.") {
-  senior.send(Server.reviews.send_back(reading(senior, id), comment))
-}
-
-// Has the agent answer some new questions. Each reply has to be held, and is then passed.
-pub fn earn_passes(
-  customer: TestClient,
-  agent: TestClient,
-  senior: TestClient,
-  count: Int,
-  topic: Str = "Billing",
-) {
-  for _ in 0..count {
-    id = asked(customer, topic)
-    expect submitted(agent, id) is :review
-    pass_draft(senior, id)
-  }
+import ./questions
+import ./scenes {
+  Delay, asked, cast, earn_passes, having_read, pass_draft, race, reading, replies_seen,
+  return_draft, reworded, status_seen, submitted,
 }
 
 test "five passes earn one agent the send button in one topic, and it outlasts a crash"

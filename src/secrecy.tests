@@ -3,13 +3,16 @@
 import server/scenarios { Reply, TestClient, anonymous }
 import server/two_worlds
 import ./account { joined, signed_in }
-import ./checks { flag_reply, sent_straight, trusted_cast }
+import ./checks
 import ./main { play }
 import ./people { invited }
-import ./questions { asked, having_read }
-import ./replies { submitted }
-import ./reviews { cast, pass_draft, reading, return_draft }
-import ./signatures { save_signature }
+import ./questions
+import ./replies
+import ./reviews
+import ./scenes {
+  asked, cast, flag_reply, having_read, pass_draft, reading, return_draft, save_signature,
+  sent_straight, signed_cast, submitted, try_to_edit,
+}
 
 test "a customer can't tell that a draft is held" with scenarios {
   set_time_limit(5m)
@@ -85,8 +88,7 @@ test "neither the customer nor another agent can tell that a reply was checked" 
   set_time_limit(10m)
   (is_flag, is_closed) = each((false, false), (true, false), (true, true))
   two_worlds.run(play, worlds => {
-    ((cy, ann, sam), bo) = (trusted_cast(), invited("bo", :agent).0)
-    save_signature(ann, "Ann Lee")
+    ((cy, ann, sam), bo) = (signed_cast("Ann Lee"), invited("bo", :agent).0)
     id = sent_straight(cy, ann)
     seen = having_read(id, 2)
     if is_closed { cy.send(Server.questions.close(seen)) }
@@ -106,8 +108,7 @@ test "neither the customer nor another agent can tell that a correction was drop
     with scenarios {
   set_time_limit(5m)
   two_worlds.run(play, worlds => {
-    ((cy, ann, sam), bo) = (trusted_cast(), invited("bo", :agent).0)
-    save_signature(ann, "Ann Lee")
+    ((cy, ann, sam), bo) = (signed_cast("Ann Lee"), invited("bo", :agent).0)
     id = sent_straight(cy, ann)
     flag_reply(sam, id)
     _ = worlds.secretly(owner: sam, outsiders: [cy, bo], () => {
@@ -122,8 +123,7 @@ test "a senior who asked the question can tell nothing of a flag that the grids 
     with scenarios {
   set_time_limit(5m)
   two_worlds.run(play, worlds => {
-    ((_, ann, sam), admin) = (trusted_cast(), signed_in("admin"))
-    save_signature(ann, "Ann Lee")
+    ((_, ann, sam), admin) = (signed_cast("Ann Lee"), signed_in("admin"))
     seen = having_read(sent_straight(sam, ann), 2)
     _ = worlds.secretly_either(
       owner: admin,
@@ -146,12 +146,4 @@ fn try_to_check(outsider: TestClient, id: Str) {
   _ = outsider.post_call(Server.checks.flag(seen, 0, "No.", true))
   _ = outsider.post_call(Server.checks.drop_correction(seen, 0))
   try_to_edit(outsider, id)
-}
-
-// two_worlds can't make up the arguments for both of the routes that take an Edit of some text.
-pub fn try_to_edit(outsider: TestClient, id: Str) {
-  _ = outsider.post_call(Server.signatures.save(calls.Edit.of("", "Mine")))
-  _ = outsider.post_call(
-    Server.replies.reword(having_read(id, 1), 0, calls.Edit.of("Go away.", "Yes."))
-  )
 }

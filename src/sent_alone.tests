@@ -1,16 +1,12 @@
 import test_tabs { BrowserTab, css }
 import server/scenarios { TestClient, wait }
 import ./account { joined, signed_in }
-import ./checks { flag_reply, mark_reply_fine, move_question, sent_straight, trusted_cast }
 import ./main { play }
 import ./people { id_of, invited }
-import ./questions { asked }
-import ./replies { submitted }
-import ./reviews { earn_passes, pass_draft }
-
-fn subjects_in(tab: BrowserTab, title: Str) -> List<Text> {
-  tab.click(css("[role=tab]", text: title))
-  tab.texts(css(".row-link"))
+import ./questions
+import ./scenes {
+  asked, earn_passes, flag_reply, mark_reply_fine, move_question, pass_draft, sent_straight,
+  subjects_in, submitted, trusted_cast,
 }
 
 fn listed(senior: TestClient, status: CheckStatus = :unchecked) -> List<Text> {

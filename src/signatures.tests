@@ -1,25 +1,22 @@
 import test_tabs { css }
 import server/scenarios { TestClient, checkpoint, kill, last_as_reply, start, wait }
 import ./account { joined, signed_in }
-import ./checks { flag_reply, sent_straight, trusted_cast }
 import ./main { play }
 import ./people { invited }
-import ./questions { Wording, asked, having_read, replies_seen }
-import ./races { Delay, race }
-import ./replies { reworded, submitted }
-import ./reviews { cast, earn_passes, pass_draft, reading, return_draft }
+import ./questions { Wording }
+import ./replies
+import ./reviews
 import ./roles { Role }
+import ./scenes {
+  Delay, asked, cast, earn_passes, flag_reply, having_read, pass_draft, race, reading, replies_seen,
+  return_draft, reworded, save_signature, sent_straight, signature_of, signed_cast, submitted,
+  trusted_cast,
+}
 import ./tickets
 import ./triage
 
 const anns = "Ann Lee\nWeekdays, 9 to 5"
 const anns_in_a_line = "Ann Lee Weekdays, 9 to 5"  // as a tab's `texts` gives it
-
-fn signature_of(user: TestClient) -> Text { user.send(Server.account.me()).signature }
-
-pub fn save_signature(agent: TestClient, text: Str) {
-  _ = agent.send(Server.signatures.save(Edit.of(signature_of(agent), Text(text))))
-}
 
 test "everyone at the desk can save a signature, and a blank one removes it"
     with scenarios, test_tabs {
@@ -103,18 +100,11 @@ test "a change of role hides a signature, and doesn't remove it" with scenarios 
 
 // ## Signed replies
 
-// Ann has just earned her fifth pass in Billing, and has saved her signature.
-fn signed_cast() -> (TestClient, TestClient, TestClient) {
-  (cy, ann, sam) = trusted_cast()
-  save_signature(ann, anns)
-  (cy, ann, sam)
-}
-
 test "a reply that goes straight out is signed for the customer and the desk, and its mail isn't"
     with scenarios, test_tabs {
   set_time_limit(2m)
   play(() => {
-    ((cy, ann, _), bo) = (signed_cast(), invited("bo", :agent).0)
+    ((cy, ann, _), bo) = (signed_cast(anns), invited("bo", :agent).0)
     wait(1m)
     (id, since) = (asked(cy), checkpoint())
     tab = ann.open_tab("/inbox/{id}")
@@ -141,7 +131,7 @@ test "a reworded draft has its author's signature once, and a comment has none"
     with scenarios, test_tabs {
   set_time_limit(2m)
   play(() => {
-    ((cy, ann, sam), bo) = (signed_cast(), invited("bo", :agent).0)
+    ((cy, ann, sam), bo) = (signed_cast(anns), invited("bo", :agent).0)
     save_signature(sam, "Sam, team lead")
     (id, bos_id) = (asked(cy, "Delivery"), asked(cy, "Delivery"))
     expect submitted(ann, id, "It's on its way.") is :review
@@ -169,7 +159,7 @@ test "the reply form links to its signature, and what was typed is still there a
     with scenarios, test_tabs {
   set_time_limit(2m)
   play(() => {
-    (cy, ann, _) = signed_cast()
+    (cy, ann, _) = signed_cast(anns)
     id = asked(cy)
     tab = ann.open_tab("/inbox/{id}")
     tab.type("Your reply", "Done.")
@@ -204,7 +194,7 @@ test "Reword shows the signature that saving will bring in, even with the same w
 test "a rewrite starts from what was typed, and is signed once" with scenarios, test_tabs {
   set_time_limit(2m)
   play(() => {
-    (cy, ann, sam) = signed_cast()
+    (cy, ann, sam) = signed_cast(anns)
     id = asked(cy, "Delivery")
     _ = submitted(ann, id, "Ask next door.")
     return_draft(sam, id)
@@ -225,7 +215,7 @@ test "a signature outlasts a crash, and removing it changes no earlier reply"
     with scenarios, test_tabs {
   set_time_limit(2m)
   play(() => {
-    (cy, ann, _) = signed_cast()
+    (cy, ann, _) = signed_cast(anns)
     save_signature(ann, "  Ann\n")
     kill()
     start([])
@@ -242,7 +232,7 @@ test "a signature outlasts a crash, and removing it changes no earlier reply"
 
 test "just one blank line comes before the signature" with scenarios {
   play(() => {
-    (cy, ann, _) = signed_cast()
+    (cy, ann, _) = signed_cast(anns)
     endings: List<Wording> = [" Yes,\n\nyes.\n", " Yes,\n\nyes. \r\n\n\t\n"]
     for text in endings {
       expect replies_seen(cy, sent_straight(cy, ann, text: text)) == [" Yes,\n\nyes.\n\n{anns}"]
@@ -262,8 +252,7 @@ test "the blank line replaces any kind of white space, for the reviewer as for t
 
   (typed, signed) = each(cases)
   play(() => {
-    (cy, ann, sam) = trusted_cast()
-    save_signature(ann, "Ann")
+    (cy, ann, sam) = signed_cast()
     expect replies_seen(cy, sent_straight(cy, ann, text: typed)) == [signed]
 
     id = asked(cy, "Delivery")
@@ -282,7 +271,7 @@ test "the limit of 5,000 characters is for what's typed, which can't be nothing"
   set_time_limit(2m)
   topic = each("Billing", "Delivery")
   play(() => {
-    (cy, ann, sam) = signed_cast()
+    (cy, ann, sam) = signed_cast(anns)
     save_signature(ann, "s".repeat(200))
     id = asked(cy, topic)
     tab = ann.open_tab("/inbox/{id}")
@@ -317,7 +306,7 @@ test "what an agent writes as a customer isn't signed" with scenarios {
 
 test "a correction on a closed question is signed" with scenarios {
   play(() => {
-    (cy, ann, sam) = signed_cast()
+    (cy, ann, sam) = signed_cast(anns)
     id = sent_straight(cy, ann, text: "We never give refunds.")
     cy.send(Server.questions.close(having_read(id, 2)))
     flag_reply(sam, id)

@@ -4,9 +4,11 @@ import ./account { joined, signed_in }
 import ./grids
 import ./main { play }
 import ./people { invited }
-import ./questions { asked, having_read, replies_seen, status_seen }
-import ./replies { submitted }
-import ./reviews { cast, earn_passes, pass_draft, return_draft }
+import ./questions
+import ./scenes {
+  asked, cast, earn_passes, having_read, pass_draft, replies_seen, return_draft, status_seen,
+  submitted,
+}
 
 test "an agent submits a draft, rewords it, and rewrites it once it's returned"
     with scenarios, test_tabs {

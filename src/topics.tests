@@ -3,11 +3,7 @@ import server/scenarios { TestClient, kill, start }
 import ./account { joined }
 import ./main { play }
 import ./people { invited }
-
-pub fn topic_id(client: TestClient, name: Str) -> Text {
-  listed = client.send(Server.topics.list())
-  listed.first_where(topic => topic.details.name == name)?.id else panic("no such topic")
-}
+import ./scenes { topic_id }
 
 test "a new desk has four topics, and a restart doesn't add them again" with scenarios {
   play(() => {

@@ -1,10 +1,11 @@
 import server/scenarios { TestClient }
 import ./main { play }
 import ./people { invited }
-import ./questions { asked, having_read, status_seen }
-import ./replies { submitted }
-import ./reviews { cast, earn_passes, pass_draft }
-import ./topics { topic_id }
+import ./questions
+import ./replies
+import ./scenes {
+  asked, cast, earn_passes, having_read, pass_draft, status_seen, submitted, topic_id,
+}
 
 fn in_billing(client: TestClient, question_id: Str, assignee_id: Text? = none) -> Seen<Placement> {
   Seen.of(Placement { question_id, topic_id: topic_id(client, "Billing"), assignee_id })

@@ -3,32 +3,14 @@ import test_tabs { BrowserTab, css, role }
 import server/scenarios { TestClient, wait }
 import ../share/trust { Standing }
 import ./account { sign_in_by_form, signed_in }
-import ./checks { billing_tile, trusted_cast }
 import ./grids
 import ./main { play }
-import ./questions { asked, replies_seen, status_seen }
-import ./replies { reworded, submitted }
-import ./signatures { save_signature }
+import ./questions
+import ./scenes {
+  about_a_message, about_the_wording, asked, billing_tile, end_session, is_told, replies_seen,
+  reworded, signed_cast, status_seen, submitted,
+}
 import ./tickets
-
-pub const about_a_message = "There's a new message"
-pub const about_the_wording = "draft has changed since you opened it"
-
-pub fn is_told(tab: BrowserTab, reason: Str) -> Bool { tab.has_text(role(:alert), reason) }
-
-// Ann has just earned her fifth pass in Billing, and has the signature "Ann".
-fn visitors() -> (TestClient, TestClient, TestClient) {
-  (cy, ann, sam) = trusted_cast()
-  save_signature(ann, "Ann")
-  (cy, ann, sam)
-}
-
-// They change their password on another device, and the tab asks them to sign in.
-pub fn end_session(tab: BrowserTab, name: Str) {
-  signed_in(name).send(Server.account.change_password("a-password", "a-password"))
-  wait(1m)
-  expect tab.is_visible("Sign in")
-}
 
 fn delivery_standing(agent: TestClient) -> Standing {
   agent.send(Server.grids.of_agent(none)).tiles[1].standing
@@ -38,7 +20,7 @@ test "Pass is stopped once if the draft is reworded while its reviewer signs in 
     with scenarios, test_tabs {
   set_time_limit(2m)
   play(() => {
-    (cy, ann, sam) = visitors()
+    (cy, ann, sam) = signed_cast()
     id = asked(cy, "Delivery")
     _ = submitted(ann, id)
     tab = sam.open_tab("/review")
@@ -79,7 +61,7 @@ test "a review is stopped once if the draft was reworded before Back or a reload
   detours = links.flat_map(link => Connection.all.map(line => some((copy link, line))))
   (detour, button) = (each(detours + [none]), each("Pass and send", "Return"))
   play(() => {
-    (cy, ann, sam) = visitors()
+    (cy, ann, sam) = signed_cast()
     id = asked(cy, "Delivery")
     _ = submitted(ann, id)
     tab = sam.open_tab("/review")
@@ -107,7 +89,7 @@ test "Send is stopped once if the customer wrote after the reply was typed"
   set_time_limit(3m)
   arrival = each(Arrival.all)
   play(() => {
-    (cy, ann, _) = visitors()
+    (cy, ann, _) = signed_cast()
     id = asked(cy)
     tab = ann.open_tab("/inbox/{id}")
     tab.type("Your reply", "Refunded.")
@@ -140,7 +122,7 @@ test "taking a question on or over doesn't cancel the stop, however much later i
   set_time_limit(5m)
   (delay, button) = (each(11m, 3h, 9m), each("Take it on", "Take it over"))
   play(() => {
-    (cy, ann, sam) = visitors()
+    (cy, ann, sam) = signed_cast()
     id = asked(cy)
     if button == "Take it over" { sam.open_tab("/inbox/{id}").click("Take it on") }
     tab = ann.open_tab("/inbox/{id}")
@@ -160,7 +142,7 @@ test "taking a question on or over doesn't cancel the stop, however much later i
 test "moving a question doesn't cancel the stop on closing it" with scenarios, test_tabs {
   set_time_limit(2m)
   play(() => {
-    (cy, _, sam) = visitors()
+    (cy, _, sam) = signed_cast()
     id = asked(cy)
     tab = sam.open_tab("/inbox/{id}")
     cy.send(Server.questions.follow_up(id, "Don't refund!"))
@@ -179,7 +161,7 @@ test "moving a question doesn't cancel the stop on closing it" with scenarios, t
 test "nothing is stopped if nobody else has changed anything" with scenarios, test_tabs {
   set_time_limit(2m)
   play(() => {
-    (cy, ann, sam) = visitors()
+    (cy, ann, sam) = signed_cast()
     id = asked(cy)
     tab = ann.open_tab("/inbox/{id}")
     tab.type("Your reply", "Refunded.")
@@ -224,7 +206,7 @@ test "no mishap lets a reply past the stop, or has it stopped twice" with scenar
   set_time_limit(5m)
   mishap = each(Mishap.all)
   play(() => {
-    (cy, ann, _) = visitors()
+    (cy, ann, _) = signed_cast()
     (id, tab) = about_to_refund(cy, ann, is_storage_full: mishap is :full_storage)
     cy.send(Server.questions.follow_up(id, "Don't refund!"))
     wait(2s)
@@ -271,7 +253,7 @@ test "a press on the old wording that Back shows is the one that's stopped"
     with scenarios, test_tabs {
   set_time_limit(2m)
   play(() => {
-    (cy, ann, sam) = visitors()
+    (cy, ann, sam) = signed_cast()
     id = asked(cy, "Delivery")
     _ = submitted(ann, id)
     tab = sam.open_tab("/review")
@@ -294,7 +276,7 @@ test "a press on the old wording that Back shows is the one that's stopped"
 test "a message that overtakes a press stops that one, and not the next" with scenarios, test_tabs {
   set_time_limit(2m)
   play(() => {
-    (cy, ann, _) = visitors()
+    (cy, ann, _) = signed_cast()
     (id, tab) = about_to_refund(cy, ann)
     tab.set_network(:lost_request(1))
     tab.click("Send")
@@ -309,7 +291,7 @@ test "a message that overtakes a press stops that one, and not the next" with sc
 test "another message after a stop stops the next press too" with scenarios, test_tabs {
   set_time_limit(2m)
   play(() => {
-    (cy, ann, _) = visitors()
+    (cy, ann, _) = signed_cast()
     (id, tab) = about_to_refund(cy, ann)
     for _ in 0..2 {
       cy.send(Server.questions.follow_up(id, "Don't refund!"))
@@ -327,7 +309,7 @@ test "words that were sent or erased don't keep a visit going" with scenarios, t
   set_time_limit(2m)
   is_sent = each(false, true)
   play(() => {
-    (cy, ann, _) = visitors()
+    (cy, ann, _) = signed_cast()
     (id, tab) = about_to_refund(cy, ann)
     if is_sent { tab.click("Send") } else { tab.type("Your reply", "") }
     tab.click("Back to the inbox")
@@ -344,7 +326,7 @@ test "a pass is a new message for the draft's author, and not for its reviewer"
     with scenarios, test_tabs {
   set_time_limit(2m)
   play(() => {
-    (cy, ann, sam) = visitors()
+    (cy, ann, sam) = signed_cast()
     id = asked(cy, "Delivery")
     _ = submitted(ann, id)
     (anns_tab, sams_tab) = (ann.open_tab("/inbox/{id}"), sam.open_tab("/inbox/{id}"))
@@ -364,7 +346,7 @@ test "a pass is a new message for the draft's author, and not for its reviewer"
 test "whoever uses the tab next has a visit of their own" with scenarios, test_tabs {
   set_time_limit(2m)
   play(() => {
-    (cy, ann, _) = visitors()
+    (cy, ann, _) = signed_cast()
     (id, tab) = about_to_refund(cy, ann)
     tab.click("Send")
     tab.click("Sign out")

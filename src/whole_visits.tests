@@ -2,13 +2,15 @@ import calls { Edit }
 import test_tabs { BrowserTab, css, role }
 import server/scenarios { TestClient, wait }
 import ./account { sign_in_by_form, signed_in }
-import ./checks { flag_reply }
 import ./main { play }
-import ./questions { asked, having_read }
-import ./replies { submitted }
-import ./reviews { cast, earn_passes, pass_draft, return_draft }
+import ./questions
+import ./replies
+import ./scenes {
+  about_a_message, about_the_wording, asked, cast, earn_passes, end_session, flag_reply,
+  having_read, is_told, pass_draft, return_draft, submitted,
+}
 import ./tickets
-import ./visits { about_a_message, about_the_wording, end_session, is_told }
+import ./state
 
 // Every way that the screens let someone act on a conversation. Add a case for each new one.
 type Task =

@@ -1,0 +1,220 @@
+// What the scenes share. `play` is in main.tests, and the ways to get a single user are in
+// account.tests and people.tests, where Stet's guide has them.
+import calls { Edit, Seen }
+import tasks
+import test_tabs { BrowserTab, css, role }
+import extra/data_table { Query }
+import server/scenarios { Call, Reply, TestClient, wait }
+import ../share/trust { Route }
+import ./account { joined, signed_in }
+import ./checks
+import ./conversation { Bookmark }
+import ./grids { Tile }
+import ./inbox { Folder }
+import ./people { invited }
+import ./questions { Status, Subject, Wording }
+import ./replies
+import ./reviews { Comment, Reading }
+import ./signatures
+import ./tickets
+import ./topics
+import ./triage
+
+// ## The cast
+
+// Cy the customer, Ann the agent and Sam the senior.
+pub fn cast() -> (TestClient, TestClient, TestClient) {
+  (joined("cy"), invited("ann", :agent).0, invited("sam", :senior).0)
+}
+
+// The usual cast, just after Ann has earned her fifth pass in Billing.
+pub fn trusted_cast() -> (TestClient, TestClient, TestClient) {
+  (cy, ann, sam) = cast()
+  earn_passes(cy, ann, sam, 5)
+  (cy, ann, sam)
+}
+
+// The same, once she has also saved a signature.
+pub fn signed_cast(signature: Str = "Ann") -> (TestClient, TestClient, TestClient) {
+  (cy, ann, sam) = trusted_cast()
+  save_signature(ann, signature)
+  (cy, ann, sam)
+}
+
+pub fn signature_of(user: TestClient) -> Text { user.send(Server.account.me()).signature }
+
+pub fn save_signature(agent: TestClient, text: Str) {
+  _ = agent.send(Server.signatures.save(Edit.of(signature_of(agent), Text(text))))
+}
+
+// ## Asking
+
+pub fn topic_id(client: TestClient, name: Str) -> Text {
+  listed = client.send(Server.topics.list())
+  listed.first_where(topic => topic.details.name == name)?.id else panic("no such topic")
+}
+
+// Asks a question, and returns its id.
+pub fn asked(customer: TestClient, topic: Str = "Billing", subject: Subject = "A charge") -> Text {
+  customer.send(Server.questions.ask(topic_id(customer, topic), subject, "Can you help?"))
+}
+
+pub fn add_messages(customer: TestClient, id: Str, count: Int) {
+  for _ in 0..count { customer.send(Server.questions.follow_up(id, "Hello?")) }
+}
+
+pub fn having_read(question_id: Str, message_count: Int) -> Seen<Bookmark> {
+  Seen.of(Bookmark { question_id, message_count })
+}
+
+// The replies that the customer can read.
+pub fn replies_seen(customer: TestClient, id: Str) -> List<Text> {
+  lines = customer.send(Server.questions.thread(id)).lines
+  lines.filter(line => line.is_reply).map(line => line.text)
+}
+
+pub fn status_seen(customer: TestClient, id: Str) -> Status {
+  customer.send(Server.questions.thread(id)).summary.status
+}
+
+// ## Replying
+
+// Replies to a question that has only its first message.
+pub fn submitted(agent: TestClient, id: Str, text: Wording = "Of course.") -> Route {
+  agent.send(Server.replies.submit(having_read(id, 1), text))
+}
+
+pub fn reworded(agent: TestClient, id: Str, text: Wording, messages_read: Int = 1) -> Wording {
+  agent.send(Server.replies.reword(having_read(id, messages_read), 0, Edit.of("Of course.", text)))
+}
+
+// Returns the id of a new question, whose reply has gone straight out.
+pub fn sent_straight(
+  customer: TestClient,
+  agent: TestClient,
+  subject: Subject = "A charge",
+  text: Wording = "Of course.",
+  topic: Str = "Billing",
+) -> Text {
+  id = asked(customer, topic, subject)
+  expect submitted(agent, id, text) is :straight_out
+  id
+}
+
+pub fn take_over(agent: TestClient, id: Str) {
+  agent.send(Server.triage.take_on(Seen.of(agent.send(Server.tickets.open(id)).placement)))
+}
+
+pub fn move_question(senior: TestClient, id: Str, topic: Str) {
+  placement = senior.send(Server.tickets.open(id)).placement
+  senior.send(Server.triage.move_to(Seen.of(placement), topic_id(senior, topic)))
+}
+
+// ## Reviewing
+
+// The draft that's held for this question, as the senior reads it now.
+pub fn reading(senior: TestClient, id: Str) -> Seen<Reading> {
+  entries = senior.send(Server.reviews.queue())
+  Seen.of(entries.first_where(it => it.reading.question_id == id)?.reading else panic("not held"))
+}
+
+pub fn pass_draft(senior: TestClient, id: Str, comment: Comment = "") {
+  senior.send(Server.reviews.pass(reading(senior, id), comment))
+}
+
+pub fn return_draft(senior: TestClient, id: Str, comment: Comment = "Say more.") {
+  senior.send(Server.reviews.send_back(reading(senior, id), comment))
+}
+
+// Has the agent answer some new questions. Each reply has to be held, and is then passed.
+pub fn earn_passes(
+  customer: TestClient,
+  agent: TestClient,
+  senior: TestClient,
+  count: Int,
+  topic: Str = "Billing",
+) {
+  for _ in 0..count {
+    id = asked(customer, topic)
+    expect submitted(agent, id) is :review
+    pass_draft(senior, id)
+  }
+}
+
+// ## Checking
+
+// These check the first reply to a question that has had nothing since.
+pub fn mark_reply_fine(senior: TestClient, id: Str, comment: Comment = "") {
+  senior.send(Server.checks.mark_fine(having_read(id, 2), 0, comment))
+}
+
+pub fn flag_reply(
+  senior: TestClient,
+  id: Str,
+  comment: Comment = "That's untrue.",
+  is_owed: Bool = true,
+) {
+  senior.send(Server.checks.flag(having_read(id, 2), 0, comment, is_owed))
+}
+
+pub fn drop_first_correction(senior: TestClient, id: Str) {
+  senior.send(Server.checks.drop_correction(having_read(id, 2), 0))
+}
+
+// ## What the desk sees
+
+pub fn billing_tile(agent: TestClient) -> Tile {
+  copy agent.send(Server.grids.of_agent(none)).tiles[0]
+}
+
+// The folders that the agent finds a question in, each with the question's mark there.
+pub fn filed(agent: TestClient, id: Str) -> Text {
+  places = Folder.all.filter_map(folder => {
+    rows = agent.send(Server.inbox.list(folder, Query { page_size: 100 })).rows
+    "{folder.name}: {(try rows.first_where(row => row.id == id)).stage.name}"
+  })
+
+  places.join(", ")
+}
+
+// ## In a tab
+
+// Opens the folder or list with this title, and reads its rows.
+pub fn subjects_in(tab: BrowserTab, title: Str) -> List<Text> {
+  tab.click(css("[role=tab]", text: title))
+  tab.texts(css(".row-link"))
+}
+
+pub const about_a_message = "There's a new message"
+pub const about_the_wording = "draft has changed since you opened it"
+
+pub fn is_told(tab: BrowserTab, reason: Str) -> Bool { tab.has_text(role(:alert), reason) }
+
+// They change their password on another device, and the tab asks them to sign in.
+pub fn end_session(tab: BrowserTab, name: Str) {
+  signed_in(name).send(Server.account.change_password("a-password", "a-password"))
+  wait(1m)
+  expect tab.is_visible("Sign in")
+}
+
+// ## Races
+
+// How long each caller waits before they send, in milliseconds.
+pub type Delay = Int where 0 <= it <= 15
+
+// A scene is too long for `simulate` to try more than a few orders of its tasks. So a race takes
+// its delays as the test's parameters, and each set of them is run in another order.
+pub fn race(racers: [Call], delays: [Delay]) -> List<Reply> {
+  simulate(only: [], () => tasks.map_index(racers.size, i => {
+    wait(Duration.from_ms(delays[i]))
+    racers[i].send()
+  }))
+}
+
+// ## Secrets
+
+// two_worlds can't make up the arguments for both of the routes that take an Edit of some text.
+pub fn try_to_edit(outsider: TestClient, id: Str) {
+  _ = outsider.post_call(Server.signatures.save(Edit.of("", "Mine")))
+  _ = outsider.post_call(Server.replies.reword(having_read(id, 1), 0, Edit.of("Go away.", "Yes.")))
+}

@@ -6,7 +6,7 @@ import ./account { joined, signed_in }
 import ./main { play }
 import ./people { invited }
 import ./scenes {
-  drop_first_correction, earn_passes, flag_reply, mark_reply_fine, pass_draft, reworded,
+  drop_reply_correction, earn_passes, flag_reply, mark_reply_fine, pass_draft, reword_draft,
   save_signature, sent_straight, submitted, topic_id, try_to_edit,
 }
 import ./questions
@@ -77,7 +77,7 @@ fn set_up_users(name: Str) -> Customer {
   _ = submitted(senior, user.send(asking))
 
   _ = submitted(agent, held_id)
-  _ = reworded(agent, held_id, "Hello, {name}.")
+  reword_draft(agent, held_id, "Hello, {name}.")
   passed_id = user.send(asking)
   _ = submitted(agent, passed_id)
 
@@ -88,7 +88,7 @@ fn set_up_users(name: Str) -> Customer {
   _ = sent_straight(user, colleague)
   mark_reply_fine(senior, fine_id)
   flag_reply(senior, flagged_id)
-  drop_first_correction(senior, flagged_id)
+  drop_reply_correction(senior, flagged_id)
   _ = senior.send(Server.grids.of_agent(agent_id))
   Customer {
     people: [user],

@@ -4,7 +4,6 @@ import ./account { joined }
 import ./main { play }
 import ./people { invited }
 import ./questions
-import ./replies
 import ./roles { Role }
 import ./scenes {
   Delay, add_messages, asked, cast, having_read, pass_draft, race, status_seen, submitted, topic_id,
@@ -117,7 +116,7 @@ test "a full question sends its customer to a new one, and still takes replies"
 }
 
 fn reply(customer: TestClient, agent: TestClient, senior: TestClient, id: Str) {
-  _ = agent.send(Server.replies.submit(having_read(id, message_count(customer, id)), "Of course."))
+  _ = submitted(agent, id, messages_read: message_count(customer, id))
   pass_draft(senior, id)
 }
 

@@ -1,13 +1,12 @@
 import test_tabs { css }
-import server/scenarios { TestClient, checkpoint, move_clock, wait }
+import server/scenarios { checkpoint, move_clock, wait }
 import ../share/trust { Standing }
-import ./grids { Tile }
+import ./grids
 import ./main { play }
 import ./people { invited }
-import ./questions { Subject, Wording }
-import ./replies
+import ./questions
 import ./scenes {
-  Delay, asked, billing_tile, cast, drop_first_correction, earn_passes, flag_reply, having_read,
+  Delay, asked, billing_tile, cast, drop_reply_correction, earn_passes, flag_reply, having_read,
   mark_reply_fine, move_question, pass_draft, race, replies_seen, return_draft, sent_straight,
   status_seen, submitted, trusted_cast,
 }
@@ -98,7 +97,7 @@ test "a reply on a closed question can be checked, once every message has been s
     cy.send(Server.questions.close(having_read(id, 3)))
     expect mark_reply_fine(sam, id) fails e and e.message.contains("a new message")
     expect flag_reply(sam, id) fails e and e.message.contains("a new message")
-    expect sam.send(Server.checks.mark_fine(having_read(id, 3), 0, "")) succeeds
+    expect mark_reply_fine(sam, id, messages_read: 3) succeeds
   })
 }
 
@@ -182,21 +181,19 @@ test "a closed question takes a correction from its author or a senior, and then
     ann.send(Server.triage.hand_back(id))
     cy.send(Server.questions.close(having_read(id, 2)))
     flag_reply(sam, id)
-    correcting = Server.replies.submit(having_read(id, 2), "I was wrong.")
-    expect bo.send(correcting) fails e and e.message == closed
+    expect submitted(bo, id, "I was wrong.", messages_read: 2) fails e and e.message == closed
 
     wait(1m)
     (writer, since) =
       (if is_by_senior { invited("tess", :senior).0 } else { copy ann }, checkpoint())
-    expect writer.send(correcting) is :review
-    expect bo.send(correcting) fails e and e.message == closed
+    expect submitted(writer, id, "I was wrong.", messages_read: 2) is :review
+    expect submitted(bo, id, "I was wrong.", messages_read: 2) fails e and e.message == closed
     pass_draft(sam, id)
     wait(1m)
     expect replies_seen(cy, id) == ["Of course.", "I was wrong."] and status_seen(cy, id) is :closed
     expect since.outgoing_calls("MAIL cy@example.com").size == 1
     for person in [ann, sam, writer] {
-      expect person.send(Server.replies.submit(having_read(id, 3), "More.")) fails e
-        and e.message == closed
+      expect submitted(person, id, "More.", messages_read: 3) fails e and e.message == closed
     }
   })
 }
@@ -208,14 +205,14 @@ test "only a senior who could have flagged a reply drops its correction, and the
     earn_passes(cy, sam, tess, 5)
     (his_reply, his_question) = (sent_straight(cy, sam), sent_straight(sam, ann))
     for id in [his_reply, his_question] { flag_reply(tess, id) }
-    expect drop_first_correction(sam, his_reply) fails e and e.kind is :forbidden
-    expect drop_first_correction(sam, his_question) fails e and e.kind is :not_found
-    expect drop_first_correction(ann, his_question) fails e and e.kind is :forbidden
+    expect drop_reply_correction(sam, his_reply) fails e and e.kind is :forbidden
+    expect drop_reply_correction(sam, his_question) fails e and e.kind is :not_found
+    expect drop_reply_correction(ann, his_question) fails e and e.kind is :forbidden
 
     grid = ann.send(Server.grids.of_agent(none))
-    drop_first_correction(tess, his_question)
+    drop_reply_correction(tess, his_question)
     expect ann.send(Server.grids.of_agent(none)) == grid
-    expect drop_first_correction(tess, his_question) fails e and e.message.contains("No correction")
+    expect drop_reply_correction(tess, his_question) fails e and e.message.contains("No correction")
   })
 }
 

@@ -1,16 +1,15 @@
-import calls { Edit, Seen }
-import test_tabs { BrowserTab, css }
+import calls
+import test_tabs { css }
 import server/scenarios { TestClient, becomes_true, checkpoint, kill, start, wait }
 import ./account { signed_in }
 import ./main { play }
 import ./people { invited }
-import ./questions
-import ./replies
+import ./questions { Wording }
 import ./roles { Role }
 import ./scenes {
-  asked, billing_tile, cast, drop_first_correction, earn_passes, filed, flag_reply, having_read,
-  pass_draft, replies_seen, return_draft, sent_straight, subjects_in, submitted, take_over,
-  trusted_cast,
+  asked, billing_tile, cast, drop_reply_correction, earn_passes, filed, flag_reply, having_read,
+  pass_draft, replies_seen, return_draft, reword_draft, sent_straight, subjects_in, submitted,
+  take_over, trusted_cast,
 }
 import ./triage
 
@@ -98,8 +97,8 @@ fn promised(customer: TestClient, agent: TestClient, senior: TestClient) -> Text
   id
 }
 
-fn hold_second_reply(agent: TestClient, id: Str, text: state.Wording = "It comes on Tuesday.") {
-  expect agent.send(Server.replies.submit(having_read(id, 2), text)) is :review
+fn hold_second_reply(agent: TestClient, id: Str, text: Wording = "It comes on Tuesday.") {
+  expect submitted(agent, id, text, messages_read: 2) is :review
 }
 
 // Reads the link to the inbox, and then each folder that has a count or a row, with its badges.
@@ -290,7 +289,7 @@ test "a correction takes its question out of Closed, but only for its author and
     for agent in everyone { expect filed(agent, first) == "closed: closed" }
     expect filed(tess, second) == owed
 
-    drop_first_correction(tess, second)
+    drop_reply_correction(tess, second)
     for agent in everyone { expect filed(agent, second) == "closed: closed" }
     expect billing_tile(ann).standing is :learning(1) and billing_tile(ann).flagged == 2
   })
@@ -307,15 +306,14 @@ test "another agent's reply doesn't make a correction, and a senior's does" with
     cy.send(Server.questions.follow_up(id, "Never?"))
     expect filed(ann, id) == mine_and_owed and filed(bo, id) == "to_answer: needs_reply"
     take_over(bo, id)
-    expect bo.send(Server.replies.submit(having_read(id, 3), "Let me see.")) is :straight_out
+    expect submitted(bo, id, "Let me see.", messages_read: 3) is :straight_out
     expect filed(bo, id) == "answered: answered"
     for agent in [ann, sam, tess] { expect filed(agent, id) == owed }
 
     take_over(tess, id)
-    seen = having_read(id, 4)
-    expect tess.send(Server.replies.submit(seen, "We never  give refunds.")) fails e
+    expect submitted(tess, id, "We never  give refunds.", messages_read: 4) fails e
       and e.message.contains("That wording was flagged")
-    expect tess.send(Server.replies.submit(seen, "We do give refunds.")) is :straight_out
+    expect submitted(tess, id, "We do give refunds.", messages_read: 4) is :straight_out
     for agent in [ann, bo, sam, tess] { expect filed(agent, id) == "answered: answered" }
   })
 }
@@ -325,10 +323,10 @@ test "a draft that was held before the flag isn't its correction, even if it's r
   play(() => {
     (cy, ann, sam) = trusted_cast()
     (id, _, _) = (sent_straight(cy, ann), sent_straight(cy, ann), sent_straight(cy, ann))
-    expect ann.send(Server.replies.submit(having_read(id, 2), "And so on.")) is :spot_check
+    expect submitted(ann, id, "And so on.", messages_read: 2) is :spot_check
     flag_reply(sam, id)
     expect filed(sam, id) == "in_review: in_review"
-    _ = ann.send(Server.replies.reword(having_read(id, 2), 1, Edit.of("And so on.", "Sorry.")))
+    reword_draft(ann, id, "Sorry.", was: "And so on.", number: 1, messages_read: 2)
     pass_draft(sam, id)
     expect filed(sam, id) == owed
   })

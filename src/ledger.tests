@@ -8,7 +8,8 @@ import ./main { play }
 import ./people { invited }
 import ./questions { Wording }
 import ./scenes {
-  asked, earn_passes, filed, having_read, pass_draft, return_draft, take_over, trusted_cast,
+  asked, earn_passes, filed, flag_reply, having_read, mark_reply_fine, pass_draft, return_draft,
+  take_over, trusted_cast,
 }
 import ./tickets
 import ./replies
@@ -121,11 +122,11 @@ fn Desk.take_step(self, edit model: Model, step: Step) {
       model.start_again(model.replies[number].writer)
     }
     :mark_fine(pick) => if model.pick(pick, it => it.fate is :unchecked) is some(number) {
-      @sam.send(Server.checks.mark_fine(seen, number, ""))
+      mark_reply_fine(@sam, @id, number: number, messages_read: model.messages)
       model.replies[number].fate = :fine
     }
     :flag(pick, is_owed) => if model.pick(pick, it => it.fate is :unchecked) is some(number) {
-      @sam.send(Server.checks.flag(seen, number, "Untrue.", is_owed))
+      flag_reply(@sam, @id, is_owed: is_owed, number: number, messages_read: model.messages)
       story = copy model.replies[number]
       model.replies[number] = Story {
         ..story,

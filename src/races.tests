@@ -3,14 +3,15 @@
 import calls { Edit, Seen }
 import concurrency_check
 import tasks
-import server/scenarios { Call, Reply, TestClient, wait }
+import server/scenarios { TestClient, wait }
 import ./account
-import ./checks
 import ./main { play }
 import ./questions { Status, Wording }
-import ./replies
 import ./reviews { Reading }
-import ./scenes { asked, cast, earn_passes, having_read, return_draft, save_signature, submitted }
+import ./scenes {
+  asked, cast, drop_reply_correction, earn_passes, flag_reply, having_read, return_draft,
+  reword_draft, save_signature, submitted,
+}
 import ./signatures
 import ./tickets
 
@@ -157,21 +158,22 @@ data Desk { cy: TestClient, ann: TestClient, sam: TestClient, id: Text }
 
 fn Desk.answer(self, request: Request) -> Text {
   Request { action, shown, shown_in_box, shown_signature, last_sent_alone, typed } = request
-  read = having_read(@id, shown.message_count)
+  read = shown.message_count
   match action {
     :look => {
       thread = @cy.send(Server.questions.thread(@id))
       return "{thread.summary.status.name}: {thread.lines.map(line => line.text).join("|")}"
     }
     :follow_up => @cy.send(Server.questions.follow_up(@id, typed))
-    :close => @cy.send(Server.questions.close(read))
-    :reply | :repeat_returned => return @ann.send(Server.replies.submit(read, typed)).name
+    :close => @cy.send(Server.questions.close(having_read(@id, read)))
+    :reply | :repeat_returned => return submitted(@ann, @id, typed, messages_read: read).name
     :reword =>
-      _ = @ann.send(Server.replies.reword(read, shown.number, Edit.of(shown_in_box, typed)))
+      reword_draft(@ann, @id, typed, was: shown_in_box, number: shown.number, messages_read: read)
     :pass => @sam.send(Server.reviews.pass(Seen.of(shown), ""))
     :send_back => @sam.send(Server.reviews.send_back(Seen.of(shown), "Say more."))
-    :flag => @sam.send(Server.checks.flag(read, last_sent_alone, "Untrue.", true))
-    :drop_correction => @sam.send(Server.checks.drop_correction(read, last_sent_alone))
+    :flag => flag_reply(@sam, @id, number: last_sent_alone, messages_read: read)
+    :drop_correction =>
+      drop_reply_correction(@sam, @id, number: last_sent_alone, messages_read: read)
     :sign => _ = @ann.send(Server.signatures.save(Edit.of(shown_signature, "Ann {typed}")))
     :unsign => _ = @ann.send(Server.signatures.save(Edit.of(shown_signature, "")))
   }

@@ -1,4 +1,4 @@
-import server/scenarios { TestClient, anonymous, checkpoint }
+import server/scenarios { anonymous, checkpoint }
 import ./account { joined, mailed_code, signed_in }
 import ./main { play }
 import ./people { id_of, invited }
@@ -8,7 +8,7 @@ import ./reviews
 import ./roles { Role }
 import ./scenes {
   Delay, asked, cast, earn_passes, flag_reply, having_read, pass_draft, race, reading, replies_seen,
-  return_draft, reworded, sent_straight, status_seen, submitted, trusted_cast,
+  return_draft, reword_draft, sent_straight, status_seen, submitted, trusted_cast,
 }
 import ./tickets
 import ./triage
@@ -69,7 +69,7 @@ test "a draft that's reworded has to be read again before it's decided" with sce
     id = asked(cy)
     _ = submitted(ann, id)
     seen = reading(sam, id)
-    _ = reworded(ann, id, "Of course not.")
+    reword_draft(ann, id, "Of course not.")
     expect sam.send(Server.reviews.pass(seen, "")) fails e and e.message.contains("reworded")
     expect sam.send(Server.reviews.send_back(seen, "No.")) fails e
       and e.message.contains("reworded")
@@ -87,8 +87,9 @@ test "a draft has to be read again if it's changed and changed back, but not if 
     id = asked(cy)
     _ = submitted(ann, id)
     passing = Server.reviews.pass(reading(sam, id), "")
-    text = reworded(ann, id, if is_changed { "Go away." } else { "Of course." })
-    _ = ann.send(Server.replies.reword(having_read(id, 1), 0, Edit.of(text, "Of course.")))
+    text: Wording = if is_changed { "Go away." } else { "Of course." }
+    reword_draft(ann, id, text)
+    reword_draft(ann, id, "Of course.", was: text)
     if is_changed {
       expect sam.send(passing) fails e and e.message.contains("reworded")
       pass_draft(sam, id)
@@ -120,10 +121,11 @@ test "only its author rewords a draft, and not once it's been reviewed" with sce
     (cy, ann, sam) = cast()
     id = asked(cy)
     _ = submitted(ann, id)
-    expect reworded(sam, id, "Yes.") fails e and e.kind is :forbidden
-    expect reworded(invited("bo", :agent).0, id, "Yes.") fails e and e.kind is :not_found
+    expect reword_draft(sam, id, "Yes.") fails e and e.kind is :forbidden
+    expect reword_draft(invited("bo", :agent).0, id, "Yes.") fails e and e.kind is :not_found
     return_draft(sam, id)
-    expect reworded(ann, id, "Yes.") fails e and e.message == "sam has already returned this draft."
+    expect reword_draft(ann, id, "Yes.") fails e
+      and e.message == "sam has already returned this draft."
   })
 }
 
@@ -133,8 +135,8 @@ test "a draft that's reworded after a new message answers that too" with scenari
     id = asked(cy)
     _ = submitted(ann, id)
     cy.send(Server.questions.follow_up(id, "One more thing."))
-    expect reworded(ann, id, "Yes.") fails e and e.message.contains("a new message")
-    _ = reworded(ann, id, "Yes to both.", messages_read: 2)
+    expect reword_draft(ann, id, "Yes.") fails e and e.message.contains("a new message")
+    reword_draft(ann, id, "Yes to both.", messages_read: 2)
     pass_draft(sam, id)
     expect status_seen(cy, id) is :answered
   })
@@ -216,11 +218,12 @@ test "flagged wording is refused only to someone who can see the flag, and only 
     flag_reply(sam, id)
     ann.send(Server.triage.hand_back(id))
     earn_passes(cy, writer, sam, 5)
-    repeating = Server.replies.submit(having_read(id, 2), "We never  give refunds.")
+    repeated: Wording = "We never  give refunds."
     if name == "bo" {
-      expect writer.send(repeating) is :straight_out
+      expect submitted(writer, id, repeated, messages_read: 2) is :straight_out
     } else {
-      expect writer.send(repeating) fails e and e.message.contains("That wording was flagged")
+      expect submitted(writer, id, repeated, messages_read: 2) fails e
+        and e.message.contains("That wording was flagged")
     }
 
     expect submitted(writer, asked(cy), "We never give refunds.") is :straight_out

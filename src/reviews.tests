@@ -1,12 +1,12 @@
 import test_tabs { css }
-import server/scenarios { TestClient, kill, start, wait }
-import ./account { joined, signed_in }
+import server/scenarios { kill, start, wait }
+import ./account { signed_in }
 import ./main { play }
 import ./people { invited }
 import ./questions
 import ./scenes {
   Delay, asked, cast, earn_passes, having_read, pass_draft, race, reading, replies_seen,
-  return_draft, reworded, status_seen, submitted,
+  return_draft, reword_draft, status_seen, submitted,
 }
 
 test "five passes earn one agent the send button in one topic, and it outlasts a crash"
@@ -194,7 +194,7 @@ test "Pass is stopped once if the wording changes under the reviewer's eyes"
     _ = submitted(ann, id)
     tab = sam.open_tab("/inbox/{id}")
     tab.click("Review this draft")
-    _ = reworded(ann, id, "Of course not.")
+    reword_draft(ann, id, "Of course not.")
     wait(5s)
     expect tab.texts(css(".held > .wording")) == ["Of course not."]
     tab.click("Pass and send")

@@ -13,7 +13,7 @@ import ./grids { Tile }
 import ./inbox { Folder }
 import ./people { invited }
 import ./questions { Status, Subject, Wording }
-import ./replies
+import ./replies { SavedWording }
 import ./reviews { Comment, Reading }
 import ./signatures
 import ./tickets
@@ -79,13 +79,27 @@ pub fn status_seen(customer: TestClient, id: Str) -> Status {
 
 // ## Replying
 
-// Replies to a question that has only its first message.
-pub fn submitted(agent: TestClient, id: Str, text: Wording = "Of course.") -> Route {
-  agent.send(Server.replies.submit(having_read(id, 1), text))
+// `messages_read` is how many messages the sender's page shows, and `number` is the reply's number
+// on its question. The helpers don't look those up, since a test of a refusal would then be refused
+// for looking. Their defaults suit a question's first reply.
+pub fn submitted(
+  agent: TestClient,
+  id: Str,
+  text: Wording = "Of course.",
+  messages_read: Int = 1,
+) -> Route {
+  agent.send(Server.replies.submit(having_read(id, messages_read), text))
 }
 
-pub fn reworded(agent: TestClient, id: Str, text: Wording, messages_read: Int = 1) -> Wording {
-  agent.send(Server.replies.reword(having_read(id, messages_read), 0, Edit.of("Of course.", text)))
+pub fn reword_draft(
+  agent: TestClient,
+  id: Str,
+  text: SavedWording,
+  was: SavedWording = "Of course.",
+  number: Int = 0,
+  messages_read: Int = 1,
+) {
+  _ = agent.send(Server.replies.reword(having_read(id, messages_read), number, Edit.of(was, text)))
 }
 
 // Returns the id of a new question, whose reply has gone straight out.
@@ -143,9 +157,14 @@ pub fn earn_passes(
 
 // ## Checking
 
-// These check the first reply to a question that has had nothing since.
-pub fn mark_reply_fine(senior: TestClient, id: Str, comment: Comment = "") {
-  senior.send(Server.checks.mark_fine(having_read(id, 2), 0, comment))
+pub fn mark_reply_fine(
+  senior: TestClient,
+  id: Str,
+  comment: Comment = "",
+  number: Int = 0,
+  messages_read: Int = 2,
+) {
+  senior.send(Server.checks.mark_fine(having_read(id, messages_read), number, comment))
 }
 
 pub fn flag_reply(
@@ -153,12 +172,14 @@ pub fn flag_reply(
   id: Str,
   comment: Comment = "That's untrue.",
   is_owed: Bool = true,
+  number: Int = 0,
+  messages_read: Int = 2,
 ) {
-  senior.send(Server.checks.flag(having_read(id, 2), 0, comment, is_owed))
+  senior.send(Server.checks.flag(having_read(id, messages_read), number, comment, is_owed))
 }
 
-pub fn drop_first_correction(senior: TestClient, id: Str) {
-  senior.send(Server.checks.drop_correction(having_read(id, 2), 0))
+pub fn drop_reply_correction(senior: TestClient, id: Str, number: Int = 0, messages_read: Int = 2) {
+  senior.send(Server.checks.drop_correction(having_read(id, messages_read), number))
 }
 
 // ## What the desk sees

@@ -43,7 +43,7 @@ test "a customer who gets a reply can't tell what was returned before it" with s
 
     _ = submitted(ann, id)
     pass_draft(sam, id)
-    _ = ann.send(Server.replies.submit(having_read(id, 2), "And another thing."))
+    _ = submitted(ann, id, "And another thing.", messages_read: 2)
     try_to_edit(cy, id)
   })
 }

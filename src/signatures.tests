@@ -1,5 +1,5 @@
 import test_tabs { css }
-import server/scenarios { TestClient, checkpoint, kill, last_as_reply, start, wait }
+import server/scenarios { checkpoint, kill, last_as_reply, start, wait }
 import ./account { joined, signed_in }
 import ./main { play }
 import ./people { invited }
@@ -9,7 +9,7 @@ import ./reviews
 import ./roles { Role }
 import ./scenes {
   Delay, asked, cast, earn_passes, flag_reply, having_read, pass_draft, race, reading, replies_seen,
-  return_draft, reworded, save_signature, sent_straight, signature_of, signed_cast, submitted,
+  return_draft, reword_draft, save_signature, sent_straight, signature_of, signed_cast, submitted,
   trusted_cast,
 }
 import ./tickets
@@ -310,7 +310,7 @@ test "a correction on a closed question is signed" with scenarios {
     id = sent_straight(cy, ann, text: "We never give refunds.")
     cy.send(Server.questions.close(having_read(id, 2)))
     flag_reply(sam, id)
-    expect ann.send(Server.replies.submit(having_read(id, 2), "We do, within 30 days.")) is :review
+    expect submitted(ann, id, "We do, within 30 days.", messages_read: 2) is :review
     pass_draft(sam, id)
     expect replies_seen(cy, id)
       == ["We never give refunds.\n\n{anns}", "We do, within 30 days.\n\n{anns}"]
@@ -329,7 +329,7 @@ test "a new signature reaches a held draft only by rewording, and then it has to
     passing = Server.reviews.pass(reading(sam, id), "")
     save_signature(ann, second)
     if is_reworded {
-      _ = reworded(ann, id, "Of course.")
+      reword_draft(ann, id, "Of course.")
       expect sam.send(passing) fails e and e.message.contains("reworded")
       pass_draft(sam, id)
     } else {
@@ -388,10 +388,10 @@ test "returned or flagged wording doesn't go straight out, however it's signed" 
     earn_passes(cy, ann, sam, 5)
 
     save_signature(ann, signature)
-    seen = having_read(id, if is_flagged { 2 } else { 1 })
-    expect ann.send(Server.replies.submit(seen, text)) fails e
+    read = if is_flagged { 2 } else { 1 }
+    expect submitted(ann, id, text, messages_read: read) fails e
       and e.message.contains("That wording was")
-    expect ann.send(Server.replies.submit(seen, "Yes.")) is :straight_out
+    expect submitted(ann, id, "Yes.", messages_read: read) is :straight_out
   })
 }
 

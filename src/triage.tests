@@ -2,7 +2,6 @@ import server/scenarios { TestClient }
 import ./main { play }
 import ./people { invited }
 import ./questions
-import ./replies
 import ./scenes {
   asked, cast, earn_passes, having_read, pass_draft, status_seen, submitted, topic_id,
 }
@@ -55,6 +54,6 @@ test "a draft counts in the topic that it was submitted under" with scenarios {
     sam.send(Server.triage.move_to(in_billing(sam, id, bo_id), topic_id(sam, "Delivery")))
     pass_draft(sam, id)
     expect submitted(bo, asked(cy)) is :straight_out
-    expect bo.send(Server.replies.submit(having_read(id, 2), "And another thing.")) is :review
+    expect submitted(bo, id, "And another thing.", messages_read: 2) is :review
   })
 }

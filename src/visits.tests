@@ -8,7 +8,7 @@ import ./main { play }
 import ./questions
 import ./scenes {
   about_a_message, about_the_wording, asked, billing_tile, end_session, is_told, replies_seen,
-  reworded, signed_cast, status_seen, submitted,
+  reword_draft, signed_cast, status_seen, submitted,
 }
 import ./tickets
 
@@ -27,7 +27,7 @@ test "Pass is stopped once if the draft is reworded while its reviewer signs in 
     tab.click("Read the next draft")
     tab.type("Private comment", "Good.")
     end_session(tab, "sam")
-    _ = reworded(ann, id, "Go away.")
+    reword_draft(ann, id, "Go away.")
     sign_in_by_form(tab, "sam", "a-password")
     wait(2s)
 
@@ -67,7 +67,7 @@ test "a review is stopped once if the draft was reworded before Back or a reload
     tab = sam.open_tab("/review")
     tab.click("Read the next draft")
     if detour is some((link, _)) { tab.click(role(:link, link)) }
-    _ = reworded(ann, id, "Go away.")
+    reword_draft(ann, id, "Go away.")
     if detour is some((_, connection)) { go_back(tab, connection) } else { tab.reload() }
     expect tab.texts(css(".held > .wording")) == ["Go away. Ann"]
 
@@ -176,7 +176,7 @@ test "nothing is stopped if nobody else has changed anything" with scenarios, te
 
     held_id = asked(cy, "Delivery")
     _ = submitted(ann, held_id)
-    _ = reworded(ann, held_id, "Yes.")
+    reword_draft(ann, held_id, "Yes.")
     sams_tab = sam.open_tab("/review/{held_id}/0")
     sams_tab.reload()
     sams_tab.click("Pass and send")
@@ -260,7 +260,7 @@ test "a press on the old wording that Back shows is the one that's stopped"
     tab.click("Read the next draft")
     tab.click("Review 1")
     tab.set_network(:offline)
-    _ = reworded(ann, id, "Go away.")
+    reword_draft(ann, id, "Go away.")
     tab.back()
     wait(1s)
     expect tab.texts(css(".held > .wording")) == ["Of course. Ann"]

@@ -1,13 +1,12 @@
-import calls { Edit }
+import calls
 import test_tabs { BrowserTab, css, role }
 import server/scenarios { TestClient, wait }
 import ./account { sign_in_by_form, signed_in }
 import ./main { play }
 import ./questions
-import ./replies
 import ./scenes {
-  about_a_message, about_the_wording, asked, cast, earn_passes, end_session, flag_reply,
-  having_read, is_told, pass_draft, return_draft, submitted,
+  about_a_message, about_the_wording, asked, cast, earn_passes, end_session, flag_reply, is_told,
+  pass_draft, return_draft, reword_draft, submitted,
 }
 import ./tickets
 import ./state
@@ -95,10 +94,8 @@ fn Scene.add_message(self) {
     return signed_in("cy").send(Server.questions.follow_up(@id, "And this."))
   }
 
-  seen = having_read(@id, @ticket().entries.size)
-  if signed_in("ann").send(Server.replies.submit(seen, "Try this.")) is not :straight_out {
-    pass_draft(@admin, @id)
-  }
+  route = submitted(signed_in("ann"), @id, "Try this.", messages_read: @ticket().entries.size)
+  if route is not :straight_out { pass_draft(@admin, @id) }
 }
 
 // Presses the task's button, and says whether that saved anything.
@@ -157,8 +154,8 @@ fn Scene.get_ready(self) -> Bool {
 
 fn Scene.reword(self, text: state.Wording) {
   ticket = @ticket()
-  change = Edit.of(ticket.held?.typed else panic("not held"), text)
-  _ = signed_in("ann").send(Server.replies.reword(having_read(@id, ticket.entries.size), 0, change))
+  was = ticket.held?.typed else panic("not held")
+  reword_draft(signed_in("ann"), @id, text, was: was, messages_read: ticket.entries.size)
 }
 
 fn Scene.make(self, change: Change) {

@@ -1,13 +1,6 @@
-// These tests break each rule in `State.rules` on purpose. The mutations never do, so nothing else
-// would notice if a rule were weakened or removed. The same works for a rule that you add.
-
-// Returns the name of the first rule that the edit breaks, or "".
-pub fn rule_broken_by(before: State, user_id: Str, role: Role, make_edit: fn(edit State)) -> Text {
-  var after = copy before, tx = saved_state.fake_tx(user_id, Moment.epoch(), role.rank())
-  make_edit(edit after)
-  saved_state.run_rules(before, after, edit tx)
-  if tx.broken_rule is some(rule) { "{rule.text()}" } else { "" }
-}
+// These tests break each rule in `State.rules` on purpose.
+import ../share/spellings { Filler, Gap }
+import ./rules/samples { anns_draft, rule_broken_by }
 
 fn is_allowed(user_id: Str, role: Int = 0, make_edit: fn(edit State)) -> Bool {
   broken_rule(user_id, role, make_edit) == ""
@@ -137,29 +130,6 @@ test is_same_wording {
   "No. Sorry.", "No.\n\nSorry."       => true
 }
 
-// Ways to spell the gap between two words, and what may come before or after any character.
-table Gap    | text: Str {
-  space      | " "
-  doubled    | "  "
-  tab        | "\t"
-  line_break | "\r\n"
-  no_break   | "\u{a0}"
-  wide       | "\u{3000}"
-  with_mark  | " \u{200e} "
-}
-
-table Filler  | text: Str {
-  nothing     | ""
-  zero_width  | "\u{200b}"
-  soft_hyphen | "\u{ad}"
-  joiner      | "\u{2060}"
-  order_mark  | "\u{feff}"
-  selector    | "\u{fe0f}"
-  tag         | "\u{e0041}"
-  anchor      | "\u{fff9}"
-  placeholder | "\u{fffc}"
-}
-
 data Spelling { gaps: [Gap; 3], fillers: [Filler; 5], start: Gap?, end: Gap? }
 
 fn Spelling.spell(self, plain: Str) -> Text {
@@ -206,16 +176,8 @@ test "a signature's blank line replaces just what would be trimmed from a signat
   set_time_limit(2m)
   for last in odd_chars() {
     for ending in ["{last}", "\n{last}\n", "{last}\u{a0} {last}", "\u{3000}\u{200e}{last}"] {
-      reply = Reply {
-        agent_id: "ann",
-        topic_id: "billing",
-        text: Wording.of("\u{a0}Yes.{ending}") else panic("it's short"),
-        messages_read: 1,
-        submitted_at: Moment.epoch(),
-        route: :review,
-        outcome: :held,
-      }
-
+      text = Wording.of("\u{a0}Yes.{ending}") else panic("it's short")
+      reply = Reply { ..anns_draft, text }
       expect reply.signed_text() == reply.text
       signed = Reply { ..reply, signature: "Ann" }.signed_text()
       expect signed == "\u{a0}{unicode.trim(reply.text)}\n\nAnn"

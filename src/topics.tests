@@ -1,5 +1,6 @@
 import test_tabs { css }
 import server/scenarios { kill, start }
+import ../share/spellings { Filler, Gap }
 import ./account { joined }
 import ./main { play }
 import ./people { invited }
@@ -68,34 +69,19 @@ test "a doubled space or a pasted invisible character doesn't make a new name" w
   })
 }
 
-// Ways to spell the gap between two words, and what may come before, inside or after a word.
-table Gap   | text: Str {
-  space     | " "
-  doubled   | "  "
-  no_break  | "\u{a0}"
-  tab       | "\t"
-  with_mark | " \u{200e} "
-}
+data NameSpelling { gap: Gap, fillers: [Filler; 3], is_padded: Bool }
 
-table Filler     | text: Str {
-  nothing        | ""
-  zero_width     | "\u{200b}"
-  soft_hyphen    | "\u{ad}"
-  direction_mark | "\u{200e}"
-  order_mark     | "\u{feff}"
-}
-
-data Spelling { gap: Gap, fillers: [Filler; 3], is_padded: Bool }
-
-fn Spelling.details(self, first: Str, second: Str) -> Details {
+fn NameSpelling.details(self, first: Str, second: Str) -> Details {
   (before, inside, after) = (@fillers[0].text, @fillers[1].text, @fillers[2].text)
   padding: Str = if @is_padded { @gap.text } else { "" }
   name = "{before}{padding}{first}{@gap.text}{second[..1]}{inside}{second[1..]}{padding}{after}"
   Details { name: TopicName.of(name) else panic("it's short"), hint: "" }
 }
 
-test "a name is taken just when it reads the same as another" (saved: Spelling, typed: Spelling)
-    with scenarios {
+test "a name is taken just when it reads the same as another" (
+  saved: NameSpelling,
+  typed: NameSpelling,
+) with scenarios {
   play(() => {
     sam = invited("sam", :senior).0
     sam.send(Server.topics.add(saved.details("Gift", "cards")))

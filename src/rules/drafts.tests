@@ -1,49 +1,23 @@
-// These tests make the changes that a faulty mutation might, and check which rule stops each one.
 import server/private_rows { Private }
-import server/saved_state
-import ../ledger
 import ../roles { Role }
-import ../state { Message, Outcome, Question, Record, Review, Signature, rule_broken_by }
-
-const now = Moment.epoch()
-
-fn question() -> Question {
-  Question { customer_id: "cy", topic_id: "billing", subject: "Hi", since: now }
-}
-
-fn anns_draft() -> Reply {
-  Reply {
-    agent_id: "ann",
-    topic_id: "billing",
-    text: "Hello",
-    messages_read: 0,
-    submitted_at: now,
-    route: :review,
-    outcome: :held,
-    restarts: 0,
-  }
-}
+import ../state { Message, Outcome, Record, Signature }
+import ./samples { anns_draft, cys_question, enter, now, review_by, rule_broken_by }
 
 fn passed_by(reviewer_id: Str) -> Reply {
-  Reply { ..anns_draft(), outcome: :passed(Review { reviewer_id, comment: "", at: now }) }
+  Reply { ..anns_draft, outcome: :passed(review_by(reviewer_id, "")) }
 }
 
 // Cy has asked the questions "new" and "held", and Ann has a draft waiting on the second. Returns
 // the name of the first rule that the edit breaks, or "".
 fn broken_rule(user_id: Str, role: Role, make_edit: fn(edit State)) -> Text {
   var before = State {}
-  for id in ["new", "held"] { before.questions.insert(id, Private("cy", question())) }
-  enter(edit before, "held", anns_draft(), :submitted)
+  for id in ["new", "held"] { before.questions.insert(id, Private("cy", cys_question)) }
+  enter(edit before, ("held", 0), anns_draft, :submitted)
   rule_broken_by(before, user_id, role, make_edit)
 }
 
-fn enter(edit db: State, id: Str, reply: Reply, event: Event, number: Int = 0) {
-  var tx = saved_state.fake_tx("", now)
-  ledger.enter(edit db, edit tx, question(), (id, number), reply, event)
-}
-
 fn submitting(reply: Reply, user_id: Str = "ann", role: Role = :agent) -> Text {
-  broken_rule(user_id, role, db => enter(edit db, "new", reply, :submitted))
+  broken_rule(user_id, role, db => enter(edit db, ("new", 0), reply, :submitted))
 }
 
 fn reviewing(
@@ -52,33 +26,33 @@ fn reviewing(
   user_id: Str = "sam",
   role: Role = :senior,
 ) -> Text {
-  broken_rule(user_id, role, db => enter(edit db, "held", reply, event))
+  broken_rule(user_id, role, db => enter(edit db, ("held", 0), reply, event))
 }
 
 test "only an agent submits a reply, in their own name" {
-  expect submitting(anns_draft()) == ""
-  expect submitting(anns_draft(), role: :customer).contains("only an agent")
-  expect submitting(anns_draft(), user_id: "bo").contains("in their name")
+  expect submitting(anns_draft) == ""
+  expect submitting(anns_draft, role: :customer).contains("only an agent")
+  expect submitting(anns_draft, user_id: "bo").contains("in their name")
   expect broken_rule("ann", :agent, db => db.replies.remove(("held", 0))).contains("it stays")
 }
 
 test "a beginner's reply is held, under the question's own topic" {
   reply = each(
-    Reply { ..anns_draft(), outcome: :sent },
-    Reply { ..anns_draft(), outcome: :sent, route: :straight_out },
-    Reply { ..anns_draft(), topic_id: "delivery" },
+    Reply { ..anns_draft, outcome: :sent },
+    Reply { ..anns_draft, outcome: :sent, route: :straight_out },
+    Reply { ..anns_draft, topic_id: "delivery" },
     passed_by("sam"),
   )
   expect submitting(reply, role: each(Role.agent, Role.admin)).contains("whether a reply is held")
 }
 
 test "a new reply says which spell of trust it belongs to" {
-  expect submitting(Reply { ..anns_draft(), restarts: each(none, some(1)) }).contains("which spell")
+  expect submitting(Reply { ..anns_draft, restarts: each(none, some(1)) }).contains("which spell")
 }
 
 test "a new reply says whether a senior submitted it" {
   (role, is_by_senior) = (each(Role.agent, Role.senior), each(false, true))
-  rule = submitting(Reply { ..anns_draft(), is_by_senior }, role: role)
+  rule = submitting(Reply { ..anns_draft, is_by_senior }, role: role)
   expect if is_by_senior == (role is :senior) {
     rule == ""
   } else {
@@ -88,7 +62,7 @@ test "a new reply says whether a senior submitted it" {
 
 test "no reply overtakes a held draft" {
   number = each(1, 7)
-  rule = broken_rule("ann", :agent, db => enter(edit db, "held", anns_draft(), :submitted, number))
+  rule = broken_rule("ann", :agent, db => enter(edit db, ("held", number), anns_draft, :submitted))
   expect rule.contains("overtakes")
 }
 
@@ -97,14 +71,14 @@ test "only another senior reviews, and a return says why" {
   expect reviewing(passed_by("sam"), role: :agent).contains("another senior")
   expect reviewing(passed_by("ann"), user_id: "ann").contains("another senior")
   expect reviewing(passed_by("tess")).contains("another senior")
-  expect reviewing(Reply { ..anns_draft(), outcome: :sent }).contains("another senior")
+  expect reviewing(Reply { ..anns_draft, outcome: :sent }).contains("another senior")
 
-  outcome = Outcome.returned(Review { reviewer_id: "sam", comment: " ", at: now })
-  expect reviewing(Reply { ..anns_draft(), outcome }, :returned).contains("says why")
+  outcome = Outcome.returned(review_by("sam", " "))
+  expect reviewing(Reply { ..anns_draft, outcome }, :returned).contains("says why")
 }
 
 test "a reviewer can't change the wording" {
-  reworded = Private("ann", Reply { ..anns_draft(), text: "Goodbye", rewordings: 1 })
+  reworded = Private("ann", Reply { ..anns_draft, text: "Goodbye", rewordings: 1 })
   expect broken_rule("ann", :agent, db => db.replies.put(("held", 0), reworded)) == ""
   expect broken_rule("sam", :senior, db => db.replies.put(("held", 0), reworded))
     .contains("rewords")
@@ -114,7 +88,7 @@ test "a reviewer can't change the wording" {
 test "a rewording is counted just if it changes something" {
   text: state.Wording = each("Hello", "Goodbye")
   rewordings = each(0, 1, 2)
-  reworded = Private("ann", Reply { ..anns_draft(), text, rewordings })
+  reworded = Private("ann", Reply { ..anns_draft, text, rewordings })
   rule = broken_rule("ann", :agent, db => db.replies.put(("held", 0), reworded))
   is_right = rewordings == (if text == "Hello" { 0 } else { 1 })
   expect if is_right { rule == "" } else { rule.contains("text or signature is counted") }
@@ -122,21 +96,21 @@ test "a rewording is counted just if it changes something" {
 
 test "a reply has its author's signature, and nobody else's" {
   var before = State {}
-  before.questions.insert("q", Private("cy", question()))
+  before.questions.insert("q", Private("cy", cys_question))
   before.signatures.put("ann", "Ann")
   before.signatures.put("sam", "Sam")
   is_rewording = each(false, true)
   if is_rewording {
-    enter(edit before, "q", Reply { ..anns_draft(), text: "Hi" }, :submitted)
+    enter(edit before, ("q", 0), Reply { ..anns_draft, text: "Hi" }, :submitted)
   }
 
   signature: Signature? = each(none, some("Ann"), some("Sam"))
-  reply = Reply { ..anns_draft(), signature }
+  reply = Reply { ..anns_draft, signature }
   rule = rule_broken_by(before, "ann", :agent, db => {
     if is_rewording {
       db.replies.put(("q", 0), Private("ann", Reply { ..reply, rewordings: 1 }))
     } else {
-      enter(edit db, "q", reply, :submitted)
+      enter(edit db, ("q", 0), reply, :submitted)
     }
   })
 
@@ -147,7 +121,7 @@ test "a pass doesn't sign a draft, and its message gets no signature of its own"
   expect reviewing(Reply { ..passed_by("sam"), signature: "Sam" }).contains("rewords")
   message = Message { author_id: "ann", text: "Hello\n\nAnn", sent_at: now, reply_number: 0 }
   rule = broken_rule("sam", :senior, db => {
-    enter(edit db, "held", passed_by("sam"), :passed)
+    enter(edit db, ("held", 0), passed_by("sam"), :passed)
     db.messages.put(("held", 0), Private("cy", message))
   })
 
@@ -169,14 +143,14 @@ test "the customer gets a reply only when it's passed, and in its own words" {
   expect too_soon.contains("has just gone out")
 
   other_words = broken_rule("sam", :senior, db => {
-    enter(edit db, "held", passed_by("sam"), :passed)
+    enter(edit db, ("held", 0), passed_by("sam"), :passed)
     db.messages.put(("held", 0), Private("cy", Message { ..message, text: "Goodbye" }))
   })
 
   expect other_words.contains("has just gone out")
 
   lost = broken_rule("sam", :senior, db => {
-    enter(edit db, "held", passed_by("sam"), :passed)
+    enter(edit db, ("held", 0), passed_by("sam"), :passed)
     db.messages.remove(("held", 0))
   })
 
@@ -185,8 +159,8 @@ test "the customer gets a reply only when it's passed, and in its own words" {
 
 test "a held draft doesn't show in the question's status" {
   rule = broken_rule("ann", :agent, db => {
-    enter(edit db, "new", anns_draft(), :submitted)
-    db.questions.put("new", Private("cy", question().with_status(:answered, now)))
+    enter(edit db, ("new", 0), anns_draft, :submitted)
+    db.questions.put("new", Private("cy", cys_question.with_status(:answered, now)))
   })
 
   expect rule.contains("a draft changes nothing")

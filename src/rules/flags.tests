@@ -1,38 +1,19 @@
-// These tests make the changes that a faulty mutation might, and check which rule stops each one.
 import server/private_rows { Private }
-import server/saved_state
 import ../../share/trust { Standing }
 import ../conversation
 import ../ledger
 import ../roles { Role }
-import ../state { Outcome, Question, Record, Reply, Review, rule_broken_by }
+import ../state { Outcome, Record, Reply, Review }
+import ./samples { anns_reply, cys_question, enter, now, review_by, rule_broken_by }
 
-const now = Moment.epoch()
 const first: ReplyKey = ("q", 0)
-
-fn review_by(reviewer_id: Str, comment: state.Comment = "No.") -> Review {
-  Review { reviewer_id, comment, at: now }
-}
-
-fn anns_reply(outcome: Outcome) -> Reply {
-  Reply {
-    agent_id: "ann",
-    topic_id: "billing",
-    text: "Hello",
-    messages_read: 0,
-    submitted_at: now,
-    route: :straight_out,
-    outcome,
-  }
-}
 
 fn save_first(edit db: State, reply: Reply) { db.replies.put(first, Private("ann", reply)) }
 
 // Cy has asked a question, and Ann has replied.
 fn desk(outcome: Outcome = :sent) -> State {
   var db = State {}
-  asked = Question { customer_id: "cy", topic_id: "billing", subject: "Hi", since: now }
-  conversation.save(edit db, "q", asked)
+  conversation.save(edit db, "q", cys_question)
   save_first(edit db, anns_reply(outcome))
   db
 }
@@ -188,10 +169,7 @@ test "a pass ends a correction only if its author or a senior submitted the draf
   before.replies.put(("q", 1), Private(agent_id, draft))
   before.corrections.put(first, Correction { ..anns_correction, first_number })
   rule = rule_broken_by(before, "sam", :senior, db => {
-    var tx = saved_state.fake_tx("", now)
-    question = question_at(db, "q") else panic("it has been asked")
-    passed = Reply { ..draft, outcome: :passed(review_by("sam")) }
-    ledger.enter(edit db, edit tx, question, ("q", 1), passed, :passed)
+    enter(edit db, ("q", 1), Reply { ..draft, outcome: :passed(review_by("sam")) }, :passed)
     db.corrections.remove(first)
   })
 
@@ -213,8 +191,7 @@ test "a check or a dropped correction changes nothing in any conversation" {
       save_first(edit db, anns_reply(:fine(review_by("sam"))))
     }
 
-    question = question_at(db, "q") else panic("it has been asked")
-    conversation.save(edit db, "q", question.with_status(:closed, now))
+    conversation.save(edit db, "q", cys_question.with_status(:closed, now))
   })
 
   expect rule.contains("a check or a dropped correction changes nothing")

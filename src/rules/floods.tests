@@ -3,8 +3,9 @@ import server/backend
 import server/saved_state
 import ../conversation
 import ../questions
-import ../state { Message, Question, Topic, rule_broken_by }
+import ../state { Message, Question, Topic }
 import ./inside { question_at }
+import ./samples { cys_question, rule_broken_by }
 
 const epoch = Moment.epoch()
 
@@ -12,8 +13,7 @@ const epoch = Moment.epoch()
 fn desk(count: Int, sent_at: Moment) -> State {
   var db = State {}
   db.topics.insert("billing", Topic { name: "Billing", hint: "" })
-  asked = Question { customer_id: "cy", topic_id: "billing", subject: "Hi", since: sent_at }
-  conversation.save(edit db, "q", asked)
+  conversation.save(edit db, "q", Question { ..cys_question, since: sent_at })
   for _ in 0..count { append(edit db, "q", sent_at) }
   db
 }

@@ -1,12 +1,8 @@
-// These tests make the changes that a faulty mutation might, and check which rule stops each one.
 import server/private_rows { Private }
-import server/saved_state
 import ../conversation
-import ../ledger
 import ../roles { Role }
-import ../state { Message, Question, Reply, Review, rule_broken_by }
-
-const now = Moment.epoch()
+import ../state { Message, Question, Reply }
+import ./samples { anns_draft, cys_question, enter, now, review_by, rule_broken_by }
 
 fn question(db: State) -> Question { question_at(db, "q") else panic("it has been asked") }
 fn draft(db: State) -> Reply { reply_at(db, ("q", 0)) else panic("it has been submitted") }
@@ -21,31 +17,16 @@ fn add_customers_message(edit db: State) {
 }
 
 fn pass_the_draft(edit db: State) {
-  var tx = saved_state.fake_tx("", now)
-  passed = Reply {
-    ..draft(db),
-    outcome: :passed(Review { reviewer_id: "sam", comment: "", at: now }),
-  }
-
-  ledger.enter(edit db, edit tx, question(db), ("q", 0), passed, :passed)
+  passed = Reply { ..draft(db), outcome: :passed(review_by("sam", "")) }
+  enter(edit db, ("q", 0), passed, :passed, question(db))
 }
 
 // Cy has written this many messages, and Ann's answer to the first is held.
 fn desk(status: Status, messages: Int = 1) -> State {
   var db = State {}
-  asked = Question { customer_id: "cy", topic_id: "billing", subject: "Hi", status, since: now }
-  conversation.save(edit db, "q", asked)
+  conversation.save(edit db, "q", Question { ..cys_question, status })
   for _ in 0..messages { add_customers_message(edit db) }
-  db.replies.insert(("q", 0), Private("ann", Reply {
-    agent_id: "ann",
-    topic_id: "billing",
-    text: "Hello",
-    messages_read: 1,
-    submitted_at: now,
-    route: :review,
-    outcome: :held,
-  }))
-
+  db.replies.insert(("q", 0), Private("ann", Reply { ..anns_draft, messages_read: 1 }))
   db
 }
 

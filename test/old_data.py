@@ -5,7 +5,7 @@
 import os
 import tarfile
 
-from sent_alone import eventually, is_up, signed_in, start
+from desk import running_server, signed_in
 
 UNSEEN = "\u200e"
 
@@ -54,13 +54,8 @@ def main():
         archive.extractall()
 
     os.chmod("data", 0o700)
-    server = start(os.environ["PROGRAM"])
-    try:
-        eventually(is_up)
+    with running_server():
         use_desk()
-    finally:
-        server.terminate()
-        server.wait()
 
 
 if __name__ == "__main__":

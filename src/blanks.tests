@@ -1,77 +1,17 @@
 // Text with only white space and invisible characters is blank, wherever it's typed.
-import test_tabs { BrowserTab, css, open_tab }
-import server/scenarios { stored_rows, wait }
+import test_tabs { css, open_tab }
+import server/scenarios { wait }
 import ./account { signed_in }
 import ./grids
 import ./main { play }
 import ./questions { Wording }
 import ./scenes {
-  asked, cast, mark_reply_fine, pass_draft, save_signature, sent_straight, submitted, trusted_cast,
+  Box, asked, cast, desks_rows, mark_reply_fine, open_form, pass_draft, save_signature,
+  sent_straight, submitted, trusted_cast,
 }
 import ./state
 
 const unseen: List<Text> = ["\u{200e}", "\u{ad}", "\u{200b} \u{200b}"]
-
-table Box        | label: Str        | button: Str {
-  reply          | "Your reply"      | "Send"
-  rewording      | "Your draft"      | "Save draft"
-  first_message  | "Your question"   | "Send question"
-  later_message  | "Add a message"   | "Send"
-  subject        | "Subject"         | "Send question"
-  new_topic      | "New topic"       | "Add topic"
-  edited_topic   | "Name"            | "Save"
-  own_name       | "Name"            | "Join"
-  invited_name   | "Their name"      | "Invite"
-  return_comment | "Private comment" | "Return"
-  flag_comment   | "Private comment" | "Flag"
-}
-
-// Returns a tab in which the rest of the box's form is filled in.
-fn open_form(box: Box) -> BrowserTab {
-  (cy, ann, sam) = if box is :reply | :flag_comment { trusted_cast() } else { cast() }
-  save_signature(ann, "Ann")
-  id = asked(cy)
-  if box is :rewording | :return_comment | :flag_comment { _ = submitted(ann, id) }
-  tab = match box {
-    :reply | :rewording => ann.open_tab("/inbox/{id}")
-    :first_message | :subject => cy.open_tab("/questions")
-    :later_message => cy.open_tab("/questions/{id}")
-    :new_topic | :edited_topic => sam.open_tab("/topics")
-    :own_name => open_tab("/")
-    :invited_name => signed_in("admin").open_tab("/people")
-    :return_comment => sam.open_tab("/review/{id}/0")
-    :flag_comment => sam.open_tab("/sent/{id}/0")
-  }
-
-  match box {
-    :rewording => tab.click("Reword")
-    :first_message | :subject => {
-      tab.click(css(".topic-choices label:nth-of-type(1) input"))
-      tab.type("Subject", "A charge")
-      tab.type("Your question", "Why?")
-    }
-    :edited_topic => tab.click("Edit Billing")
-    :own_name => {
-      tab.click("Create an account")
-      tab.type("Email", "di@example.com")
-      tab.type("Password", "a-password")
-    }
-    :invited_name => {
-      tab.click("Invite someone")
-      tab.type("Their email", "di@example.com")
-    }
-    else => {}
-  }
-
-  tab
-}
-
-fn desks_rows() -> List<Text> {
-  tables: List<Text> = [
-    "names", "topics", "questions", "messages", "replies", "records", "assignees",
-  ]
-  tables.flat_map(name => stored_rows(name).map(row => "{row.key} {row.value}"))
-}
 
 test "text that nobody can see is refused just as a blank is" with scenarios, test_tabs {
   set_time_limit(5m)

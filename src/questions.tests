@@ -3,7 +3,7 @@ import server/scenarios { anonymous, kill, move_clock, start, wait }
 import ./account { joined, signed_in }
 import ./main { play }
 import ./people { invited }
-import ./scenes { add_messages, asked, having_read, status_seen, topic_id }
+import ./scenes { add_messages, asked, having_read, signed_cast, status_seen, topic_id }
 import ./topics
 
 test "a question is asked once, even if it's sent again after a crash" with scenarios {
@@ -117,5 +117,20 @@ test "a customer asks, adds to and closes a question" with scenarios, test_tabs 
     tab.click("Your questions")
     expect tab.texts(css("li a")) == ["A charge", "A late parcel"]
     expect tab.texts(css("li .badge")) == ["With our team", "Closed"]
+  })
+}
+
+test "a customer at the wrong address is told why, and is led back" with scenarios, test_tabs {
+  set_time_limit(2m)
+  (address, reason) = each(
+    ("/nowhere", "There's nothing at this address."),
+    ("/inbox", "That's only for the help desk's agents."),
+    ("/questions/none", "We couldn't find that question."),
+  )
+  play(() => {
+    tab = signed_cast().0.open_tab(address)
+    expect tab.texts(css("h1")) == [reason]
+    tab.click("Back to the help desk")
+    expect tab.texts(css("h1")) == ["How can we help?"] and tab.address() == "/questions"
   })
 }

@@ -2,9 +2,9 @@
 // account.tests and people.tests, where Stet's guide has them.
 import calls { Edit, Seen }
 import tasks
-import test_tabs { BrowserTab, css, role }
+import test_tabs { BrowserTab, css, open_tab, role }
 import extra/data_table { Query }
-import server/scenarios { Call, Reply, TestClient, wait }
+import server/scenarios { Call, Reply, TestClient, stored_rows, wait }
 import ../share/trust { Route }
 import ./account { joined, signed_in }
 import ./checks
@@ -198,6 +198,14 @@ pub fn filed(agent: TestClient, id: Str) -> Text {
   places.join(", ")
 }
 
+// Compare two of these to see that nothing was saved.
+pub fn desks_rows() -> List<Text> {
+  tables: List<Text> = [
+    "names", "topics", "questions", "messages", "replies", "records", "corrections", "assignees",
+  ]
+  tables.flat_map(name => stored_rows(name).map(row => "{row.key} {row.value}"))
+}
+
 // ## In a tab
 
 // Opens the folder or list with this title, and reads its rows.
@@ -216,6 +224,61 @@ pub fn end_session(tab: BrowserTab, name: Str) {
   signed_in(name).send(Server.account.change_password("a-password", "a-password"))
   wait(1m)
   expect tab.is_visible("Sign in")
+}
+
+// The boxes that text is typed in.
+pub table Box    | label: Str        | button: Str {
+  reply          | "Your reply"      | "Send"
+  rewording      | "Your draft"      | "Save draft"
+  first_message  | "Your question"   | "Send question"
+  later_message  | "Add a message"   | "Send"
+  subject        | "Subject"         | "Send question"
+  new_topic      | "New topic"       | "Add topic"
+  edited_topic   | "Name"            | "Save"
+  own_name       | "Name"            | "Join"
+  invited_name   | "Their name"      | "Invite"
+  return_comment | "Private comment" | "Return"
+  flag_comment   | "Private comment" | "Flag"
+}
+
+// Returns a tab in which the rest of the box's form is filled in.
+pub fn open_form(box: Box) -> BrowserTab {
+  (cy, ann, sam) = if box is :reply | :flag_comment { trusted_cast() } else { cast() }
+  save_signature(ann, "Ann")
+  id = asked(cy)
+  if box is :rewording | :return_comment | :flag_comment { _ = submitted(ann, id) }
+  tab = match box {
+    :reply | :rewording => ann.open_tab("/inbox/{id}")
+    :first_message | :subject => cy.open_tab("/questions")
+    :later_message => cy.open_tab("/questions/{id}")
+    :new_topic | :edited_topic => sam.open_tab("/topics")
+    :own_name => open_tab("/")
+    :invited_name => signed_in("admin").open_tab("/people")
+    :return_comment => sam.open_tab("/review/{id}/0")
+    :flag_comment => sam.open_tab("/sent/{id}/0")
+  }
+
+  match box {
+    :rewording => tab.click("Reword")
+    :first_message | :subject => {
+      tab.click(css(".topic-choices label:nth-of-type(1) input"))
+      tab.type("Subject", "A charge")
+      tab.type("Your question", "Why?")
+    }
+    :edited_topic => tab.click("Edit Billing")
+    :own_name => {
+      tab.click("Create an account")
+      tab.type("Email", "di@example.com")
+      tab.type("Password", "a-password")
+    }
+    :invited_name => {
+      tab.click("Invite someone")
+      tab.type("Their email", "di@example.com")
+    }
+    else => {}
+  }
+
+  tab
 }
 
 // ## Races

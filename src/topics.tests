@@ -4,7 +4,7 @@ import ../share/spellings { Filler, Gap }
 import ./account { joined }
 import ./main { play }
 import ./people { invited }
-import ./scenes { topic_id }
+import ./scenes { asked, move_question, signed_cast, submitted, topic_id }
 
 test "a new desk has four topics, and a restart doesn't add them again" with scenarios {
   play(() => {
@@ -31,6 +31,33 @@ test "a senior adds, renames and retires a topic" with scenarios, test_tabs {
     expect tab.texts(css("li strong"))
       == ["Billing", "Delivery", "Products", "Account", "Gift cards"]
     expect tab.is_visible("Bring back Delivery") and tab.count(css("li .badge")) == 1
+  })
+}
+
+test "a topic keeps its questions and its trust while it's retired, brought back and renamed"
+    with scenarios, test_tabs {
+  set_time_limit(2m)
+  play(() => {
+    (cy, ann, sam) = signed_cast()
+    (first, second) = (asked(cy, "Billing"), asked(cy, "Delivery"))
+    tab = sam.open_tab("/topics")
+    tab.click("Retire Billing")
+    expect move_question(sam, second, "Billing") fails e
+      and e.message == "That topic has been retired. Choose another."
+    expect submitted(ann, first) is :straight_out
+    two_left = "2 replies before the next spot check"
+    expect ann.open_tab("/trust").texts(css(".earned h2, .earned .progress"))
+      == ["Billing", two_left]
+
+    tab.click("Bring back Billing")
+    tab.click("Edit Billing")
+    tab.type("Name", "Payments")
+    tab.click("Save")
+    expect ann.open_tab("/trust").texts(css(".earned h2, .earned .badge, .earned .progress"))
+      == ["Payments", "Trusted", two_left]
+    for id in [first, asked(cy, "Payments")] {
+      expect cy.open_tab("/questions/{id}").has_text(css("hgroup"), "Payments")
+    }
   })
 }
 

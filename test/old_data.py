@@ -7,6 +7,7 @@ import tarfile
 
 from desk import running_server, signed_in
 
+ARCHIVE = os.path.join(os.path.dirname(os.path.abspath(__file__)), "old_data.tar.gz")
 UNSEEN = "\u200e"
 
 
@@ -14,9 +15,13 @@ def texts(customer, question_id):
     return [line["text"] for line in customer.call("questions/thread", id=question_id)["lines"]]
 
 
+def ids_by_subject(customer):
+    return {question["subject"]: question["id"] for question in customer.call("questions/mine")}
+
+
 def use_desk():
     cy, ann, sam = signed_in("cy"), signed_in("ann"), signed_in("sam")
-    ids = {question["subject"]: question["id"] for question in cy.call("questions/mine")}
+    ids = ids_by_subject(cy)
     sent = ["Can you help?", "Yes.\n\u00a0\n\u00a0\n\nAnn"]
     assert texts(cy, ids["To flag"]) == sent
 
@@ -49,13 +54,28 @@ def use_desk():
     assert UNSEEN in [person["name"] for person in signed_in("admin").call("people/list")]
 
 
-def main():
-    with tarfile.open(os.path.join(os.path.dirname(__file__), "old_data.tar.gz")) as archive:
-        archive.extractall()
+def pass_the_unseen_draft():
+    cy, sam = signed_in("cy"), signed_in("sam")
+    question_id = ids_by_subject(cy)["To return"]
+    reading = sam.call("tickets/open", id=question_id)["held"]["reading"]
+    sam.call("reviews/pass", seen=reading, comment="")
+    assert texts(cy, question_id) == ["Can you help?", f"{UNSEEN}\n\nAnn"]
+    assert cy.call("questions/thread", id=question_id)["summary"]["status"] == "answered"
 
-    os.chmod("data", 0o700)
-    with running_server():
-        use_desk()
+
+# Each scene starts on a fresh copy of the data, in a folder of its own.
+def main():
+    for scene in [use_desk, pass_the_unseen_draft]:
+        os.mkdir(scene.__name__)
+        os.chdir(scene.__name__)
+        with tarfile.open(ARCHIVE) as archive:
+            archive.extractall()
+
+        os.chmod("data", 0o700)
+        with running_server():
+            scene()
+
+        os.chdir("..")
 
 
 if __name__ == "__main__":

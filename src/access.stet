@@ -4,10 +4,11 @@ import calls
 import server/backend { User }
 import server/members { Member, Members }
 import server/private_rows { Private }
+import ../share/text_limits { Signature }
 import ./account
 import ./filing
 import ./roles { Role }
-import ./state { CheckStatus, Message, Question, Reply, ReplyKey, Signature, State, Status, Topic }
+import ./state { CheckStatus, Message, Question, Reply, ReplyKey, State, Status, Topic }
 
 // Each role includes the ones below it, so a senior is an agent too.
 pub fn is_agent(user: User) -> Bool { user.role >= Role.agent.rank() }

@@ -1,15 +1,12 @@
 // Joining, signing in, and a user's own account.
 import calls
 import server/backend { Password, Session, User }
-import ../share/blanks { looks_blank }
 import ../share/joining { anyone_may_join }
+import ../share/text_limits { NewUserName }
 import ./access
 import ./account_mail
 import ./roles { Role }
 import ./state { database, State }
-
-pub type UserName = state.UserName
-  where not looks_blank(it), "Enter a name of up to 100 characters."
 
 pub fn name_of(db: State, user_id: Str) -> Text { db.names.get(user_id) else "" }
 
@@ -32,7 +29,7 @@ export query me(user: User, db: State) -> Profile {
 // save rows.
 export mutation join(
   edit session: Session,
-  name: UserName,
+  name: NewUserName,
   email: Text,
   password: Password,
   code: Text?,

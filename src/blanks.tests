@@ -1,15 +1,15 @@
 // Text with only white space and invisible characters is blank, wherever it's typed.
 import test_tabs { css, open_tab }
 import server/scenarios { wait }
+import ../share/text_limits { Comment, NewWording }
 import ./account { signed_in }
 import ./grids
 import ./main { play }
-import ./questions { Wording }
+import ./questions
 import ./scenes {
   Box, asked, cast, desks_rows, mark_reply_fine, open_form, pass_draft, save_signature,
   sent_straight, submitted, trusted_cast,
 }
-import ./state
 
 const unseen: List<Text> = ["\u{200e}", "\u{ad}", "\u{200b} \u{200b}"]
 
@@ -43,7 +43,7 @@ test "saving it as a signature removes that" with scenarios {
 }
 
 test "with a pass or Fine it's no comment" with scenarios {
-  comment = state.Comment.of(each(unseen)) else panic("it's short")
+  comment = Comment.of(each(unseen)) else panic("it's short")
   play(() => {
     (cy, ann, sam) = trusted_cast()
     id = asked(cy, "Delivery")
@@ -73,7 +73,7 @@ test "a search for it finds everything" with scenarios, test_tabs {
 }
 
 test "text with anything visible is saved as it was typed" with scenarios {
-  text: Wording = each("\u{200e}Thanks", "\u{2764}\u{fe0f}")
+  text: NewWording = each("\u{200e}Thanks", "\u{2764}\u{fe0f}")
   play(() => {
     (cy, _, _) = cast()
     id = asked(cy)

@@ -3,6 +3,7 @@ import calls { Seen }
 import server/backend { Tx, User }
 import server/private_rows { Private }
 import ../share/blanks { looks_blank }
+import ../share/text_limits { Comment }
 import ./access
 import ./account
 import ./conversation { Bookmark }
@@ -10,8 +11,6 @@ import ./ledger
 import ./rules/answers
 import ./rules/inside
 import ./state { Correction, Outcome, Reply, ReplyKey, Review, State }
-
-pub type Comment = state.Comment
 
 export mutation mark_fine(
   user: User,

@@ -1,9 +1,9 @@
 import test_tabs { css }
 import server/scenarios { TestClient, becomes_true, wait }
+import ../share/text_limits { Comment }
 import ./account { signed_in }
 import ./main { play }
 import ./people { invited }
-import ./reviews { Comment }
 import ./scenes { asked, cast, earn_passes, pass_draft, return_draft, submitted, topic_id }
 import ./topics
 

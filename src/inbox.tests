@@ -1,10 +1,11 @@
 import calls
 import test_tabs { css }
 import server/scenarios { TestClient, becomes_true, checkpoint, kill, start, wait }
+import ../share/text_limits { NewWording }
 import ./account { signed_in }
 import ./main { play }
 import ./people { invited }
-import ./questions { Wording }
+import ./questions
 import ./roles { Role }
 import ./scenes {
   asked, billing_tile, cast, drop_reply_correction, earn_passes, filed, flag_reply, having_read,
@@ -97,7 +98,7 @@ fn promised(customer: TestClient, agent: TestClient, senior: TestClient) -> Text
   id
 }
 
-fn hold_second_reply(agent: TestClient, id: Str, text: Wording = "It comes on Tuesday.") {
+fn hold_second_reply(agent: TestClient, id: Str, text: NewWording = "It comes on Tuesday.") {
   expect submitted(agent, id, text, messages_read: 2) is :review
 }
 

@@ -2,11 +2,12 @@
 // shares no code with the desk. The model keeps everything that has happened, and works out trust
 // and corrections from that alone.
 import server/scenarios { TestClient }
+import ../share/text_limits { NewWording }
 import ./account { signed_in }
 import ./checks
 import ./main { play }
 import ./people { invited }
-import ./questions { Wording }
+import ./questions
 import ./scenes {
   asked, earn_passes, filed, flag_reply, having_read, mark_reply_fine, pass_draft, return_draft,
   take_over, trusted_cast,
@@ -162,7 +163,7 @@ fn Desk.take_step(self, edit model: Model, step: Step) {
 fn Desk.reply(self, edit model: Model, writer: Writer) {
   client = @writers[Int(writer)]
   take_over(client, @id)
-  text = Wording.of("Reply {model.time}") else panic("it's short")
+  text = NewWording.of("Reply {model.time}") else panic("it's short")
   answer = client.post_call(Server.replies.submit(having_read(@id, model.messages), text))
   is_refused = model.stage(writer) == "closed" or model.is_held()
   expect answer.status() == if is_refused { 400 } else { 200 }

@@ -4,25 +4,26 @@
 import calls { Edit, Seen }
 import extra/data_table { Query }
 import server/backend { Tx, User }
+import ../share/text_limits { Comment, NewWording, SavedWording }
 import ./checks
 import ./conversation { Bookmark }
 import ./grids
 import ./inbox { Folder }
-import ./questions { Wording }
+import ./questions
 import ./replies
 import ./reviews { Reading }
 import ./roles { Role }
 import ./secrecy { answer }
 import ./sent_alone
 import ./signatures
-import ./state { CheckStatus, Comment, State }
+import ./state { CheckStatus, State }
 import ./tickets
 import ./triage { Placement }
 
 // Every customer's export that names a question. Add a case for each new one.
 pub type QuestionCall =
   | thread(id: Text)
-  | follow_up(id: Text, text: Wording)
+  | follow_up(id: Text, text: NewWording)
   | close(Seen<Bookmark>)
 
 pub fn strangers_are_refused(
@@ -63,9 +64,9 @@ pub type DeskCall =
   | open(id: Text)
   | queue
   | grid(agent_id: Text?)
-  | submit(Seen<Bookmark>, Wording)
+  | submit(Seen<Bookmark>, NewWording)
   | warning(id: Text)
-  | reword(Seen<Bookmark>, Int, Edit<replies.SavedWording>)
+  | reword(Seen<Bookmark>, Int, Edit<SavedWording>)
   | pass(Seen<Reading>, Comment)
   | send_back(Seen<Reading>, Comment)
   | take_on(Seen<Placement>)

@@ -2,20 +2,12 @@
 import calls { Seen }
 import server/backend { Tx, User }
 import server/private_rows { Private }
-import ../share/blanks { looks_blank }
+import ../share/text_limits { NewSubject, NewWording }
 import ./access
 import ./allowance
 import ./conversation { Bookmark, Line }
 import ./rules/inside
 import ./state { Message, Question, State }
-
-// What can be typed. The saved types are looser, since earlier builds accepted text that looks
-// blank.
-pub type Subject = state.Subject
-  where not looks_blank(it), "Enter a subject of up to 120 characters."
-
-pub type Wording = state.Wording
-  where not looks_blank(it), "Write something, in up to 5,000 characters."
 
 pub type Status = state.Status
 
@@ -91,8 +83,8 @@ export mutation ask(
   edit db: State,
   edit tx: Tx,
   topic_id: Text,
-  subject: Subject,
-  text: Wording,
+  subject: NewSubject,
+  text: NewWording,
 ) -> Text {
   claim succeeds
     == ((old db).topics.row(topic_id)?.is_retired == false
@@ -118,7 +110,7 @@ export mutation ask(
 }
 
 // This also reopens a question that was closed.
-export mutation follow_up(user: User, edit db: State, edit tx: Tx, id: Text, text: Wording) {
+export mutation follow_up(user: User, edit db: State, edit tx: Tx, id: Text, text: NewWording) {
   claim succeeds
     == ((old db).questions.row(id)?.owner == user.id
       and allowance.written_on((old db).messages, id).size < 200

@@ -4,9 +4,10 @@ import calls { Edit, Seen }
 import concurrency_check
 import tasks
 import server/scenarios { TestClient, wait }
+import ../share/text_limits { NewWording }
 import ./account
 import ./main { play }
-import ./questions { Status, Wording }
+import ./questions { Status }
 import ./reviews { Reading }
 import ./scenes {
   asked, cast, drop_reply_correction, earn_passes, flag_reply, having_read, return_draft,
@@ -33,10 +34,10 @@ type Action =
 data Request {
   action: Action,
   shown: Reading,
-  shown_in_box: Wording,
+  shown_in_box: NewWording,
   shown_signature: Text,
   last_sent_alone: Int,
-  typed: Wording,
+  typed: NewWording,
 }
 
 data Draft { number: Int, text: Text, signature: Text, messages_read: Int, rewordings: Int = 0 }
@@ -190,7 +191,7 @@ fn Desk.act(self, action: Action, label: Str) -> concurrency_check.Call<Request,
   shown_in_box = ticket.held?.typed else "No."
   shown_signature = @ann.send(Server.account.me()).signature
   typed =
-    Wording.of(if action is :repeat_returned { "No." } else { label }) else panic("it's short")
+    NewWording.of(if action is :repeat_returned { "No." } else { label }) else panic("it's short")
   last_sent_alone = ticket.entries.filter_map(entry => entry.sent?.number).last() else 0
   pace = concurrency_check.Timing { gaps: [0ms, 1ms, 5ms, 20ms] }
   wanted = Request { action, shown, shown_in_box, shown_signature, last_sent_alone, typed }

@@ -3,19 +3,17 @@ import calls { Edit, Seen }
 import server/backend { Tx, User }
 import server/members { Members }
 import server/private_rows { Private }
+import ../share/text_limits { NewWording, SavedWording, wording_refusal }
 import ../share/trust { Route }
 import ./access
 import ./conversation { Bookmark }
 import ./ledger
-import ./questions { Wording }
+import ./questions
 import ./reviews
 import ./rules/answers
 import ./rules/drafts
 import ./rules/inside
 import ./state { database, Reply, ReplyKey, State }
-
-// A rewording starts from this, since an earlier build's draft may look blank.
-pub type SavedWording = state.Wording
 
 const no_reviewer = "Nobody can review this reply. An admin has to add another senior."
 
@@ -25,7 +23,7 @@ export mutation submit(
   edit db: State,
   edit tx: Tx,
   seen: Seen<Bookmark>,
-  text: Wording,
+  text: NewWording,
 ) -> Route {
   claim if succeeds { conversation.has_read_all(old db, seen.value) }
   claim if succeeds { answers.nothing_is_newly_overlooked(old db, db) }
@@ -146,7 +144,8 @@ fn lacks_reviewer(db: State, accounts: Members, user: User, id: Str) -> Bool {
     and not access.has_reviewer(db, accounts, user.id, question.customer_id)
 }
 
-// A reworded draft stays held, keeps its place in the queue, and isn't counted again.
+// A reworded draft stays held, keeps its place in the queue, and isn't counted again. The Edit is
+// of a SavedWording, since it starts from a draft that an earlier build may have saved.
 export mutation reword(
   user: User,
   edit db: State,
@@ -160,8 +159,8 @@ export mutation reword(
   draft = access.own_reply(db, user, key)
   reviews.check_still_held(db, draft)
   question = access.desk_question(db, user, key.0)
-  text = Wording.of(change.over(draft.text))
-    else fail calls.invalid("Write something, in up to 5,000 characters.", field: "text")
+  text =
+    NewWording.of(change.over(draft.text)) else fail calls.invalid(wording_refusal, field: "text")
   conversation.check_all_read(question, seen)
   signature = access.own_signature(db, user)
   var rewordings = draft.rewordings

@@ -1,4 +1,5 @@
 import server/scenarios { anonymous, checkpoint }
+import ../share/text_limits { NewWording }
 import ./account { joined, mailed_code, signed_in }
 import ./main { play }
 import ./people { id_of, invited }
@@ -87,7 +88,7 @@ test "a draft has to be read again if it's changed and changed back, but not if 
     id = asked(cy)
     _ = submitted(ann, id)
     passing = Server.reviews.pass(reading(sam, id), "")
-    text: Wording = if is_changed { "Go away." } else { "Of course." }
+    text: NewWording = if is_changed { "Go away." } else { "Of course." }
     reword_draft(ann, id, text)
     reword_draft(ann, id, "Of course.", was: text)
     if is_changed {
@@ -149,7 +150,14 @@ test "returned wording doesn't go straight out once its author has earned trust"
     _ = submitted(ann, id, "No.")
     return_draft(sam, id)
     earn_passes(cy, ann, sam, 5)
-    lookalikes: List<Wording> = ["No.", "No. ", "\nNo.", "No.\u{a0}", "\u{200b}No.", "No.\u{3000}"]
+    lookalikes: List<NewWording> = [
+      "No.",
+      "No. ",
+      "\nNo.",
+      "No.\u{a0}",
+      "\u{200b}No.",
+      "No.\u{3000}",
+    ]
     for text in lookalikes {
       expect submitted(ann, id, text) fails e and e.message.contains("That wording was returned")
     }
@@ -165,7 +173,7 @@ test "returned wording doesn't go straight out with a change that nobody can see
     _ = submitted(ann, id, "We never give refunds.")
     return_draft(sam, id)
     earn_passes(cy, ann, sam, 5)
-    lookalikes: List<Wording> = [
+    lookalikes: List<NewWording> = [
       "We never\u{200b} give refunds.",
       "We never give re\u{ad}funds.",
       "We never  give refunds.",
@@ -218,7 +226,7 @@ test "flagged wording is refused only to someone who can see the flag, and only 
     flag_reply(sam, id)
     ann.send(Server.triage.hand_back(id))
     earn_passes(cy, writer, sam, 5)
-    repeated: Wording = "We never  give refunds."
+    repeated: NewWording = "We never  give refunds."
     if name == "bo" {
       expect submitted(writer, id, repeated, messages_read: 2) is :straight_out
     } else {

@@ -2,6 +2,7 @@
 import calls { Seen }
 import server/backend { Tx, User }
 import ../share/blanks { looks_blank }
+import ../share/text_limits { Comment, MessageText }
 import ../share/trust { Route }
 import ./access
 import ./account
@@ -10,14 +11,12 @@ import ./rules/answers
 import ./rules/inside
 import ./state { Question, Reply, ReplyKey, Review, State }
 
-pub type Comment = state.Comment
-
 // What a reviewer's decision rests on, which is the wording with its signature, and the
 // conversation that it answers. `rewordings` tells of a wording that was changed and changed back.
 pub data Reading {
   question_id: Text,
   number: Int,
-  text: state.MessageText,
+  text: MessageText,
   rewordings: Int = 0,
   message_count: Int,
 }

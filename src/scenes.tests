@@ -5,6 +5,7 @@ import tasks
 import test_tabs { BrowserTab, css, open_tab, role }
 import extra/data_table { Query }
 import server/scenarios { Call, Reply, TestClient, stored_rows, wait }
+import ../share/text_limits { Comment, NewSubject, NewWording, SavedWording }
 import ../share/trust { Route }
 import ./account { joined, signed_in }
 import ./checks
@@ -12,9 +13,9 @@ import ./conversation { Bookmark }
 import ./grids { Tile }
 import ./inbox { Folder }
 import ./people { invited }
-import ./questions { Status, Subject, Wording }
-import ./replies { SavedWording }
-import ./reviews { Comment, Reading }
+import ./questions { Status }
+import ./replies
+import ./reviews { Reading }
 import ./signatures
 import ./tickets
 import ./topics
@@ -55,7 +56,11 @@ pub fn topic_id(client: TestClient, name: Str) -> Text {
 }
 
 // Asks a question, and returns its id.
-pub fn asked(customer: TestClient, topic: Str = "Billing", subject: Subject = "A charge") -> Text {
+pub fn asked(
+  customer: TestClient,
+  topic: Str = "Billing",
+  subject: NewSubject = "A charge",
+) -> Text {
   customer.send(Server.questions.ask(topic_id(customer, topic), subject, "Can you help?"))
 }
 
@@ -85,7 +90,7 @@ pub fn status_seen(customer: TestClient, id: Str) -> Status {
 pub fn submitted(
   agent: TestClient,
   id: Str,
-  text: Wording = "Of course.",
+  text: NewWording = "Of course.",
   messages_read: Int = 1,
 ) -> Route {
   agent.send(Server.replies.submit(having_read(id, messages_read), text))
@@ -106,8 +111,8 @@ pub fn reword_draft(
 pub fn sent_straight(
   customer: TestClient,
   agent: TestClient,
-  subject: Subject = "A charge",
-  text: Wording = "Of course.",
+  subject: NewSubject = "A charge",
+  text: NewWording = "Of course.",
   topic: Str = "Billing",
 ) -> Text {
   id = asked(customer, topic, subject)

@@ -3,9 +3,10 @@
 // save the same rows both times, or a later query could tell. Nothing has to call them.
 import calls { Seen }
 import server/backend { Tx, User }
+import ../share/text_limits { NewSubject, NewWording }
 import ./account
 import ./conversation { Bookmark }
-import ./questions { Subject, Wording }
+import ./questions
 import ./state { State }
 import ./topics
 
@@ -45,7 +46,7 @@ pub fn following_up_hides_drafts(
   edit tx: Tx,
   user: User,
   id: Text,
-  text: Wording,
+  text: NewWording,
 ) -> ProofOnly<Bool> fails nothing {
   claim result
 
@@ -78,8 +79,8 @@ pub fn asking_hides_drafts(
   edit other_tx: Tx,
   user: User,
   topic_id: Text,
-  subject: Subject,
-  text: Wording,
+  subject: NewSubject,
+  text: NewWording,
 ) -> ProofOnly<Bool> fails nothing {
   claim result
 

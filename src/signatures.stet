@@ -3,8 +3,9 @@ import calls { Edit }
 import unicode
 import server/backend { User }
 import ../share/blanks { looks_blank }
+import ../share/text_limits { Signature }
 import ./access
-import ./state { Signature, State }
+import ./state { State }
 
 // This takes any text, since the limit is for what's left after trimming. A blank one removes it.
 export mutation save(user: User, edit db: State, change: Edit<Text>) -> Text {

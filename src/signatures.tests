@@ -1,9 +1,10 @@
 import test_tabs { css }
 import server/scenarios { checkpoint, kill, last_as_reply, start, wait }
+import ../share/text_limits { NewWording }
 import ./account { joined, signed_in }
 import ./main { play }
 import ./people { invited }
-import ./questions { Wording }
+import ./questions
 import ./replies
 import ./reviews
 import ./roles { Role }
@@ -233,7 +234,7 @@ test "a signature outlasts a crash, and removing it changes no earlier reply"
 test "just one blank line comes before the signature" with scenarios {
   play(() => {
     (cy, ann, _) = signed_cast(anns)
-    endings: List<Wording> = [" Yes,\n\nyes.\n", " Yes,\n\nyes. \r\n\n\t\n"]
+    endings: List<NewWording> = [" Yes,\n\nyes.\n", " Yes,\n\nyes. \r\n\n\t\n"]
     for text in endings {
       expect replies_seen(cy, sent_straight(cy, ann, text: text)) == [" Yes,\n\nyes.\n\n{anns}"]
     }
@@ -243,7 +244,7 @@ test "just one blank line comes before the signature" with scenarios {
 test "the blank line replaces any kind of white space, for the reviewer as for the customer"
     with scenarios {
   set_time_limit(2m)
-  cases: List<(Wording, Text)> = [
+  cases: List<(NewWording, Text)> = [
     ("Yes.\n\u{a0}\n\u{a0}", "Yes.\n\nAnn"),
     ("Yes.\n\u{3000}\n", "Yes.\n\nAnn"),
     ("Yes.\u{a0}", "Yes.\n\nAnn"),
@@ -364,7 +365,7 @@ test "when a pass races a new signature and a rewording, the customer gets only 
 }
 
 // Each has what was typed and its signature, and then the same for the next try.
-const repeats: List<(Wording, Text, Wording, Text)> = [
+const repeats: List<(NewWording, Text, NewWording, Text)> = [
   ("No.", "Ann", "No.", "Ann"),
   ("No.", "Ann", "No.", "Ann Lee"),
   ("No.", "Ann", "No.", ""),

@@ -6,6 +6,9 @@ import server/private_rows { Private }
 import server/saved_state
 import server/store
 import ../share/blanks
+import ../share/text_limits {
+  Comment, MessageText, SavedSubject, SavedUserName, SavedWording, Signature, TopicHint, TopicName,
+}
 import ../share/trust { Route, Standing }
 import ./roles { Role }
 import ./rules/answers
@@ -16,24 +19,8 @@ import ./rules/floods
 import ./rules/statuses
 import ./rules/texts
 
-// A form shows the message that follows each `where`.
-pub type UserName = Text
-  where not it.is_blank() and it.char_count() <= 100, "Enter a name of up to 100 characters."
-
-pub type TopicName = Text
-  where not it.is_blank() and it.char_count() <= 30, "Enter a name of up to 30 characters."
-
-pub type TopicHint = Text where it.char_count() <= 100, "Keep this to 100 characters."
-
 // A retired topic takes no new questions. It's kept, since questions and records refer to it.
 pub data Topic { name: TopicName, hint: TopicHint, is_retired: Bool = false }
-
-pub type Subject = Text
-  where not it.is_blank() and it.char_count() <= 120, "Enter a subject of up to 120 characters."
-
-pub type Wording = Text
-  where not it.is_blank() and it.char_count() <= 5_000,
-    "Write something, in up to 5,000 characters."
 
 // Spacing and invisible characters don't make a new wording.
 pub fn is_same_wording(first: Str, second: Str) -> Bool {
@@ -49,18 +36,13 @@ pub fn as_read(text: Str) -> Text {
   unicode.words(visible).join(" ")
 }
 
-pub type Signature = Text where not it.is_blank() and it.char_count() <= 200
-
-// This has room for a Wording, two line breaks and a Signature.
-pub type MessageText = Text where not it.is_blank() and it.char_count() <= 5_202
-
 pub type Status = waiting | answered | closed
 
 // Its customer may know all of this, so nothing about a draft belongs here.
 pub data Question {
   customer_id: Text,
   topic_id: Text,
-  subject: Subject,
+  subject: SavedSubject,
   status: Status = :waiting,
   since: Moment,  // when it got that status
   message_count: Int = 0,
@@ -99,8 +81,6 @@ pub MessageIndexes is store.Indexes<(Text, Int), Private<Message>> {
 
 pub type Messages = store.Table<(Text, Int), Private<Message>, store.InMemory, MessageIndexes>
 
-pub type Comment = Text where it.char_count() <= 2_000, "Keep the comment to 2,000 characters."
-
 pub data Review { reviewer_id: Text, comment: Comment, at: Moment }
 
 // A comment that looks blank is no comment.
@@ -118,7 +98,7 @@ pub type ReplyKey = (Text, Int)
 pub data Reply {
   agent_id: Text,
   topic_id: Text,      // the question's topic at the time, which is where this counts
-  text: Wording,       // what was typed
+  text: SavedWording,  // what was typed
   messages_read: Int,  // how much of the conversation it answers
   submitted_at: Moment,
   route: Route,
@@ -239,7 +219,7 @@ pub type Corrections = store.Table<ReplyKey, Correction>
 
 pub type State {
   // By user id. Show these to others, and not email addresses.
-  pub names: store.Table<Text, UserName> = store.Table(),
+  pub names: store.Table<Text, SavedUserName> = store.Table(),
   pub topics: store.Table<Text, Topic> = store.Table(),  // by id
 
   // These belong to the customer. A message's key is its question and its position there.

@@ -1,5 +1,6 @@
 // These tests break each rule in `State.rules` on purpose.
 import ../share/spellings { Filler, Gap }
+import ../share/text_limits { SavedWording }
 import ./rules/samples { anns_draft, rule_broken_by }
 
 fn is_allowed(user_id: Str, role: Int = 0, make_edit: fn(edit State)) -> Bool {
@@ -28,7 +29,7 @@ fn add_message(edit db: State, position: Int, message: Private<Message>) {
   db.questions.put("q", question_from("cy", message_count: position + 1))
 }
 
-fn message_from(author_id: Str, text: Wording) -> Private<Message> {
+fn message_from(author_id: Str, text: SavedWording) -> Private<Message> {
   Private(author_id, Message { author_id, text, sent_at: Moment.epoch() })
 }
 
@@ -176,7 +177,7 @@ test "a signature's blank line replaces just what would be trimmed from a signat
   set_time_limit(2m)
   for last in odd_chars() {
     for ending in ["{last}", "\n{last}\n", "{last}\u{a0} {last}", "\u{3000}\u{200e}{last}"] {
-      text = Wording.of("\u{a0}Yes.{ending}") else panic("it's short")
+      text = SavedWording.of("\u{a0}Yes.{ending}") else panic("it's short")
       reply = Reply { ..anns_draft, text }
       expect reply.signed_text() == reply.text
       signed = Reply { ..reply, signature: "Ann" }.signed_text()

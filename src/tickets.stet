@@ -1,12 +1,13 @@
 // A ticket is a question as the desk sees it, with the drafts and comments that the user may read.
 import server/backend { User }
+import ../share/text_limits { SavedWording }
 import ../share/trust { Route, Standing }
 import ./access
 import ./account
 import ./conversation { Bookmark, Line }
 import ./inbox
 import ./reviews { Reading, Verdict }
-import ./state { Question, Reply, ReplyKey, State, Wording }
+import ./state { Question, Reply, ReplyKey, State }
 import ./triage { Placement }
 
 pub data Ticket {
@@ -52,7 +53,7 @@ pub data ReturnedDraft {
 
 pub data HeldDraft {
   reading: Reading,
-  typed: Wording,  // without its signature
+  typed: SavedWording,  // without its signature
   agent: Text,
   topic: Text,
   standing: Standing,

@@ -4,11 +4,9 @@ import unicode
 import server/backend { Tx, User }
 import server/rules
 import ../share/blanks { looks_blank }
+import ../share/text_limits { TopicHint, TopicName, topic_name_refusal }
 import ./access
 import ./state { database, State }
-
-pub type TopicName = state.TopicName
-pub type TopicHint = state.TopicHint
 
 pub data Details { name: TopicName, hint: TopicHint }
 pub data Topic { key id: Text, details: Details, is_retired: Bool }
@@ -64,9 +62,7 @@ fn check_name(db: State, id: Str, name: Str) {
   claim if succeeds { not looks_blank(name) }
 
   // Details can't rule this out, since it also shows the names that earlier builds accepted.
-  if looks_blank(name) {
-    fail calls.invalid("Enter a name of up to 30 characters.", field: "name")
-  }
+  if looks_blank(name) { fail calls.invalid(topic_name_refusal, field: "name") }
 
   for row in db.topics.all() {
     if row.key() != id and name_key(row.value().name) == name_key(name) {

@@ -1,6 +1,7 @@
 import test_tabs { css }
 import server/scenarios { kill, start }
 import ../share/spellings { Filler, Gap }
+import ../share/text_limits { TopicName }
 import ./account { joined }
 import ./main { play }
 import ./people { invited }

@@ -1,6 +1,7 @@
 import calls
 import test_tabs { BrowserTab, css, role }
 import server/scenarios { TestClient, wait }
+import ../share/text_limits { SavedWording }
 import ./account { sign_in_by_form, signed_in }
 import ./main { play }
 import ./questions
@@ -9,7 +10,6 @@ import ./scenes {
   pass_draft, return_draft, reword_draft, submitted,
 }
 import ./tickets
-import ./state
 
 // Every way that the screens let someone act on a conversation. Add a case for each new one.
 type Task =
@@ -152,7 +152,7 @@ fn Scene.get_ready(self) -> Bool {
   steps_of(@task).any(step => step is :type_in(_))
 }
 
-fn Scene.reword(self, text: state.Wording) {
+fn Scene.reword(self, text: SavedWording) {
   ticket = @ticket()
   was = ticket.held?.typed else panic("not held")
   reword_draft(signed_in("ann"), @id, text, was: was, messages_read: ticket.entries.size)
@@ -162,7 +162,7 @@ fn Scene.make(self, change: Change) {
   if change is :message { @add_message() }
   if change is :rewording | :rewording_and_back and @task is :pass | :send_back | :close {
     typed = @ticket().held?.typed else panic("not held")
-    @reword(state.Wording.of("{typed} No.") else panic("too long"))
+    @reword(SavedWording.of("{typed} No.") else panic("too long"))
     wait(2s)
     if change is :rewording_and_back { @reword(typed) }
   }

@@ -2,8 +2,9 @@
 import calls
 import icons { Icon }
 import widgets/toasts
+import ../../share/text_limits { Comment, comment_refusal }
 import ../../share/trust { passes_needed }
-import ../../src/checks { Comment }
+import ../../src/checks
 import ../../src/tickets { Entry, SentReply }
 import ./visits { visiting }
 
@@ -20,8 +21,7 @@ pub view CheckPanel(entry: Entry, visit: visiting, is_chosen: Bool = false) {
   }
 
   fn decide(number: Int, is_fine: Bool) {
-    note = Comment.of(@comment)
-      else fail calls.invalid("Keep the comment to 2,000 characters.", field: "comment")
+    note = Comment.of(@comment) else fail calls.invalid(comment_refusal, field: "comment")
     if is_fine {
       await visit.act(seen => await Server.checks.mark_fine(seen, number, note))
       toasts.show("Marked Fine.", kind: :success)

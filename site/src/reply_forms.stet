@@ -3,9 +3,10 @@ import calls { Edit }
 import editing { Draft }
 import icons { Icon }
 import widgets/toasts
+import ../../share/text_limits { NewWording, SavedWording }
 import ../../share/trust { Route }
-import ../../src/questions { Wording }
-import ../../src/replies { SavedWording }
+import ../../src/questions
+import ../../src/replies
 import ../../src/tickets { HeldDraft, Ticket }
 import ./badges { HeldBadge }
 import ./message_parts { Byline }
@@ -29,7 +30,7 @@ pub view ReplyForm(ticket: Ticket, warning: Text?, visit: visiting) {
   live route = ticket.my_standing.route()
   live obstacle = obstacle_to_replying(ticket)
 
-  fn send(text: Wording) {
+  fn send(text: NewWording) {
     taken = await visit.act(seen => await Server.replies.submit(seen, text))
     visit.note_typing("reply", "")
     toasts.show(receipt(taken), kind: if taken is :straight_out { :success } else { :info })

@@ -4,8 +4,9 @@ import icons { Icon }
 import extra/diff_view
 import extra/prose_diff
 import widgets/toasts
+import ../../share/text_limits { Comment, comment_refusal }
 import ../../share/trust { passes_needed }
-import ../../src/reviews { Comment }
+import ../../src/reviews
 import ../../src/tickets { HeldDraft }
 import ./badges { HeldBadge }
 import ./message_parts { Byline }
@@ -16,8 +17,7 @@ pub view ReviewForm(held: HeldDraft, visit: visiting) {
   var comment = ""
 
   fn decide(is_pass: Bool) {
-    note = Comment.of(@comment)
-      else fail calls.invalid("Keep the comment to 2,000 characters.", field: "comment")
+    note = Comment.of(@comment) else fail calls.invalid(comment_refusal, field: "comment")
     if is_pass {
       await visit.review(held.reading, seen => await Server.reviews.pass(seen, note))
       toasts.show("Passed, and sent to the customer.", kind: :success)

@@ -1,6 +1,7 @@
 import server/private_rows { Private }
+import ../../share/text_limits { SavedWording, Signature }
 import ../roles { Role }
-import ../state { Message, Outcome, Record, Signature }
+import ../state { Message, Outcome, Record }
 import ./samples { anns_draft, cys_question, enter, now, review_by, rule_broken_by }
 
 fn passed_by(reviewer_id: Str) -> Reply {
@@ -86,7 +87,7 @@ test "a reviewer can't change the wording" {
 }
 
 test "a rewording is counted just if it changes something" {
-  text: state.Wording = each("Hello", "Goodbye")
+  text: SavedWording = each("Hello", "Goodbye")
   rewordings = each(0, 1, 2)
   reworded = Private("ann", Reply { ..anns_draft, text, rewordings })
   rule = broken_rule("ann", :agent, db => db.replies.put(("held", 0), reworded))

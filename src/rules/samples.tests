@@ -2,10 +2,11 @@
 // which rule stops each one. The mutations never break a rule, so nothing else would notice if one
 // were weakened or removed.
 import server/saved_state
+import ../../share/text_limits { Comment }
 import ../../share/trust { Event }
 import ../ledger
 import ../roles { Role }
-import ../state { Comment, Outcome, Question, Reply, ReplyKey, Review, State }
+import ../state { Outcome, Question, Reply, ReplyKey, Review, State }
 
 pub const now = Moment.epoch()
 

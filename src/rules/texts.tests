@@ -1,4 +1,5 @@
 import server/private_rows { Private }
+import ../../share/text_limits { TopicName }
 import ../conversation
 import ../state { Message, Outcome, Question, Reply, Topic }
 import ./samples { anns_draft, cys_question, enter, now, review_by, rule_broken_by }
@@ -20,7 +21,7 @@ fn draft(outcome: Outcome) -> Reply { Reply { ..anns_draft, outcome, is_by_senio
 
 test "wherever new text is saved, it has something that can be seen" {
   (place, is_seen) = (each(Place.all), each(false, true))
-  text: state.TopicName = if is_seen { "\u{200e}a" } else { "\u{200e} \u{ad}" }
+  text: TopicName = if is_seen { "\u{200e}a" } else { "\u{200e} \u{ad}" }
   review = review_by("sam", text)
   var before = State {}
   conversation.save(edit before, "q", cys_question)

@@ -1,4 +1,5 @@
-// What a reader can't see. The page and the server both go by this.
+// What a reader can't see, and so which text looks blank or reads the same as another. The page and
+// the server both go by this.
 import unicode
 
 // Unicode's list leaves out its marks for annotations and objects, which Chromium doesn't draw.
@@ -17,6 +18,20 @@ pub fn looks_blank(text: Str) -> Bool {
   }
 
   true
+}
+
+// The words that a reader sees, with one space between each.
+pub fn as_read(text: Str) -> Text {
+  visible = unicode.split_where(text, is_invisible).join("")
+  unicode.words(visible).join(" ")
+}
+
+// Spacing and invisible characters don't make a new wording.
+pub fn is_same_wording(first: Str, second: Str) -> Bool {
+  // The rules and the code both call this, so only this claim would notice a mistake in it.
+  claim if first == second { result }
+
+  as_read(first) == as_read(second)
 }
 
 // Drops what `unicode.trim` would, but only at the end.

@@ -9,9 +9,7 @@ import server/members
 import server/password_reset
 import ../share/text_limits { NewUserName }
 import ./account
-import ./account
 import ./account_mail
-import ./roles
 import ./roles { Role }
 import ./state { database, State }
 

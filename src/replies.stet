@@ -8,7 +8,6 @@ import ../share/trust { Route }
 import ./access
 import ./conversation { Bookmark }
 import ./ledger
-import ./questions
 import ./reviews
 import ./rules/answers
 import ./rules/drafts

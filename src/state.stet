@@ -1,11 +1,10 @@
 // What the server saves, and the rules that it follows. Rows are held in memory, and each change is
 // synced to a log on disk before the reply is sent.
-import unicode
 import server/members
 import server/private_rows { Private }
 import server/saved_state
 import server/store
-import ../share/blanks
+import ../share/blanks { is_same_wording }
 import ../share/text_limits {
   Comment, MessageText, SavedSubject, SavedUserName, SavedWording, Signature, TopicHint, TopicName,
 }
@@ -21,20 +20,6 @@ import ./rules/texts
 
 // A retired topic takes no new questions. It's kept, since questions and records refer to it.
 pub data Topic { name: TopicName, hint: TopicHint, is_retired: Bool = false }
-
-// Spacing and invisible characters don't make a new wording.
-pub fn is_same_wording(first: Str, second: Str) -> Bool {
-  // The rules and the code both call this, so only this claim would notice a mistake in it.
-  claim if first == second { result }
-
-  as_read(first) == as_read(second)
-}
-
-// The words that a reader sees, with one space between each.
-pub fn as_read(text: Str) -> Text {
-  visible = unicode.split_where(text, blanks.is_invisible).join("")
-  unicode.words(visible).join(" ")
-}
 
 pub type Status = waiting | answered | closed
 

@@ -1,5 +1,5 @@
 // These tests break each rule in `State.rules` on purpose.
-import ../share/spellings { Filler, Gap }
+import unicode
 import ../share/text_limits { SavedWording }
 import ./rules/samples { anns_draft, rule_broken_by }
 
@@ -120,50 +120,6 @@ test "only its owner sets or removes a signature, and never a customer" {
     rule == ""
   } else {
     rule.contains("only its owner")
-  }
-}
-
-test is_same_wording {
-  "No.", " No.\r\n"                   => true
-  "\u{feff}No.\u{a0}", "No.\u{200b} " => true
-  "No.", "No!"                        => false
-  "no.", "No."                        => false
-  "No. Sorry.", "No.\n\nSorry."       => true
-}
-
-data Spelling { gaps: [Gap; 3], fillers: [Filler; 5], start: Gap?, end: Gap? }
-
-fn Spelling.spell(self, plain: Str) -> Text {
-  var text = Text(@start?.text else "")
-  for (i, char) in unicode.char_indices(plain) {
-    text.add(@fillers[i % 5].text)
-    if char == ' ' { text.add(@gaps[i % 3].text) } else { text.push_char(char) }
-  }
-
-  "{text}{@end?.text else ""}{@fillers[0].text}"
-}
-
-// Each of these reads differently from the others.
-const wordings: List<Text> = [
-  "We never do.",
-  "we never do.",
-  "We never do",
-  "We never do .",
-  "Wenever do.",
-  "We ne ver do.",
-  "We néver do.",
-  "We ne\u{301}ver do!",
-  "We do never.",
-]
-
-test "two wordings are the same just when they read the same" (
-  returned: Spelling,
-  typed: Spelling,
-) {
-  for first in wordings {
-    for second in wordings {
-      expect is_same_wording(returned.spell(first), typed.spell(second)) == (first == second)
-    }
   }
 }
 

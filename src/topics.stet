@@ -3,7 +3,7 @@ import calls { Edit }
 import unicode
 import server/backend { Tx, User }
 import server/rules
-import ../share/blanks { looks_blank }
+import ../share/blanks { as_read, looks_blank }
 import ../share/text_limits { TopicHint, TopicName, topic_name_refusal }
 import ./access
 import ./state { database, State }
@@ -71,4 +71,4 @@ fn check_name(db: State, id: Str, name: Str) {
   }
 }
 
-fn name_key(name: Str) -> Text { unicode.name_key(state.as_read(name)) }
+fn name_key(name: Str) -> Text { unicode.name_key(as_read(name)) }

@@ -405,13 +405,13 @@ pub State is saved_state.Stored {
     proved require kept_signing
 
     kept_reviewers = tx.keeps_rule(
-      "only another senior reviews a draft, and a return says why",
+      "only another senior reviews a draft",
       drafts.are_reviewed_by_another_senior(before, after, tx.user_id, is_senior),
     )
     proved require kept_reviewers
 
     kept_checkers = tx.keeps_rule(
-      "only a senior who neither wrote a reply nor asked for it checks it, and a flag says why",
+      "only a senior who neither wrote a reply nor asked for it checks it",
       flags.are_by_another_senior(before, after, tx.user_id, is_senior),
     )
     proved require kept_checkers
@@ -500,7 +500,7 @@ pub State is saved_state.Stored {
     proved require kept_questions
 
     kept_answers = tx.keeps_rule(
-      "a new wording, comment or signature can be seen",
+      "a new wording, comment or signature can be seen, and a return or a flag says why",
       texts.what_the_desk_writes_can_be_seen(before, after),
     )
     proved require kept_answers

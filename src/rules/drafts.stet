@@ -128,9 +128,7 @@ pub fn are_reviewed_by_another_senior(
     match reply.outcome {
       :held | :fine(_) | :flagged(_) => true
       :sent => false
-      :passed(review) => may_review and review.reviewer_id == user_id
-      :returned(review) =>
-        may_review and review.reviewer_id == user_id and not review.comment.is_blank()
+      :passed(review) | :returned(review) => may_review and review.reviewer_id == user_id
     }
   })
 }

@@ -9,9 +9,7 @@ pub fn are_by_another_senior(before: State, after: State, user_id: Str, is_senio
     reply = reply_at(after, key) else return true
     may_check = is_another_senior(before, key, user_id, is_senior)
     match reply.outcome {
-      :fine(review) => may_check and review.reviewer_id == user_id
-      :flagged(review) =>
-        may_check and review.reviewer_id == user_id and not review.comment.is_blank()
+      :fine(review) | :flagged(review) => may_check and review.reviewer_id == user_id
       else => true
     }
   })

@@ -15,6 +15,7 @@ import ./rules/conversations
 import ./rules/drafts
 import ./rules/flags
 import ./rules/floods
+import ./rules/permissions
 import ./rules/statuses
 import ./rules/texts
 
@@ -280,247 +281,31 @@ pub State is saved_state.Stored {
   staff_role = Role.admin.rank()  // The lowest rank for an export that takes `Staff`.
 
   // This runs after every change, whichever mutation, job or sign-up made it. If a rule is broken,
-  // nothing is saved.
+  // nothing is saved. Each file in rules/ begins with a list of its own rules, in `enforce`.
   fn rules(before: State, after: State, edit tx: saved_state.Tx) {
+    // A new table won't compile until it's listed here, so that it gets its rules too.
     State {
-      names,
-      topics,
-      questions,
+      names: _,
+      topics: _,
+      questions: _,
       messages: _,
       replies: _,
       records: _,
       corrections: _,
-      assignees,
-      signatures,
+      assignees: _,
+      signatures: _,
     } = after
 
-    (is_agent, is_senior) = (tx.role >= Role.agent.rank(), tx.role >= Role.senior.rank())
+    permissions.enforce(before, after, edit tx)    // names, topics, assignees and signatures
+    conversations.enforce(before, after, edit tx)  // questions and their messages
+    drafts.enforce(before, after, edit tx)         // submitting, rewording and reviewing
+    flags.enforce(before, after, edit tx)          // checks and corrections
+    statuses.enforce(before, after, edit tx)       // waiting, answered and closed
+    floods.enforce(before, after, edit tx)         // how much a customer writes
+    texts.enforce(before, after, edit tx)          // text that looks blank
 
-    only_own_name = names.all_changes(before.names, (member_id, _, _) => member_id == tx.user_id)
-    tx.guard_rule(
-      "only an admin can set someone else's name",
-      only_own_name or tx.role >= Role.admin.rank(),
-    )
-
-    topics_stay = topics.all_changes(before.topics, (_, _, topic) => topic is not none)
-    kept_topics = tx.keeps_rule("a topic is never removed", topics_stay)
-    proved require kept_topics
-
-    // The server adds the first topics itself, before it takes any requests.
-    may_edit_topics = is_senior
-      or before.topics.size() == 0
-      or topics.all_changes(before.topics, (_, _, _) => false)
-    kept_topic_editors = tx.keeps_rule("only a senior changes the topics", may_edit_topics)
-    proved require kept_topic_editors
-
-    kept_customers = tx.keeps_rule(
-      "a question stays with the customer who asked it",
-      conversations.questions_stay_with_their_customer(before, after, tx.user_id),
-    )
-    proved require kept_customers
-
-    kept_apart = tx.keeps_rule(
-      "a customer changes only their own questions",
-      is_agent or questions.all_old_rows(before.questions, row => row.owner == tx.user_id),
-    )
-    proved require kept_apart
-
-    kept_movers = tx.keeps_rule(
-      "only a senior moves a question to another topic",
-      is_senior or conversations.questions_keep_their_topic(before, after),
-    )
-    proved require kept_movers
-
-    only_volunteers = assignees.all_changes(before.assignees, (_, _, agent_id) => {
-      is_agent and (agent_id is none or agent_id == tx.user_id)
-    })
-
-    kept_assignees = tx.keeps_rule("agents only assign questions to themselves", only_volunteers)
-    proved require kept_assignees
-
-    kept_signatures = tx.keeps_rule(
-      "only its owner sets or removes a signature, and never a customer",
-      signatures.all_changes(before.signatures, (id, _, _) => is_agent and id == tx.user_id),
-    )
-    proved require kept_signatures
-
-    kept_messages = tx.keeps_rule(
-      "a message is never changed or removed",
-      conversations.messages_are_final(before, after),
-    )
-    proved require kept_messages
-
-    kept_sources = tx.keeps_rule(
-      "a message is the customer's own, or a reply that has just gone out",
-      conversations.messages_are_accounted_for(before, after, tx.user_id),
-    )
-    proved require kept_sources
-
-    kept_delivery = tx.keeps_rule(
-      "a reply that goes out reaches the customer",
-      conversations.replies_are_delivered(before, after),
-    )
-    proved require kept_delivery
-
-    kept_silence = tx.keeps_rule(
-      "a draft changes nothing in any conversation",
-      conversations.drafts_leave_no_trace(before, after),
-    )
-    proved require kept_silence
-
-    kept_authors = tx.keeps_rule(
-      "only an agent submits a reply, and it stays in their name",
-      drafts.are_in_their_authors_name(before, after, tx.user_id, is_agent),
-    )
-    proved require kept_authors
-
-    kept_holds = tx.keeps_rule(
-      "only its author's record in the topic decides whether a reply is held",
-      drafts.are_held_by_the_record_alone(before, after),
-    )
-    proved require kept_holds
-
-    kept_order = tx.keeps_rule(
-      "no reply overtakes a held draft",
-      drafts.never_overtake_a_held_draft(before, after),
-    )
-    proved require kept_order
-
-    kept_wording = tx.keeps_rule(
-      "only its author rewords a draft, and only while it stays held",
-      drafts.change_only_while_held(before, after, tx.user_id),
-    )
-    proved require kept_wording
-
-    kept_rewordings = tx.keeps_rule(
-      "each change to a draft's text or signature is counted",
-      drafts.count_their_rewordings(before, after),
-    )
-    proved require kept_rewordings
-
-    kept_signing = tx.keeps_rule(
-      "a reply has the signature that its author had when they worded it",
-      drafts.are_signed_by_their_author(before, after),
-    )
-    proved require kept_signing
-
-    kept_reviewers = tx.keeps_rule(
-      "only another senior reviews a draft",
-      drafts.are_reviewed_by_another_senior(before, after, tx.user_id, is_senior),
-    )
-    proved require kept_reviewers
-
-    kept_checkers = tx.keeps_rule(
-      "only a senior who neither wrote a reply nor asked for it checks it",
-      flags.are_by_another_senior(before, after, tx.user_id, is_senior),
-    )
-    proved require kept_checkers
-
-    kept_spells = tx.keeps_rule(
-      "a new reply says which spell of trust it belongs to",
-      flags.replies_record_their_spell(before, after),
-    )
-    proved require kept_spells
-
-    kept_counts = tx.keeps_rule(
-      "each submission, pass and return is counted once, and so is a flag that ends trust",
-      drafts.are_each_counted(before, after),
-    )
-    proved require kept_counts
-
-    kept_records =
-      tx.keeps_rule("nothing else changes a record", drafts.are_all_that_is_counted(before, after))
-    proved require kept_records
-
-    kept_ranks = tx.keeps_rule(
-      "a new reply says whether a senior submitted it",
-      flags.replies_record_their_rank(before, after, is_senior),
-    )
-    proved require kept_ranks
-
-    kept_corrections = tx.keeps_rule(
-      "a correction begins with a flag, and is owed until it's made or another senior drops it",
-      flags.corrections_last_until_made_or_dropped(before, after, tx.user_id, is_senior),
-    )
-    proved require kept_corrections
-
-    kept_discretion = tx.keeps_rule(
-      "a check or a dropped correction changes nothing in any conversation",
-      flags.leave_no_trace(before, after),
-    )
-    proved require kept_discretion
-
-    kept_numbers = tx.keeps_rule(
-      "a new message comes at the end of its conversation, and is counted",
-      conversations.messages_are_numbered_in_turn(before, after),
-    )
-    proved require kept_numbers
-
-    kept_statuses = tx.keeps_rule(
-      "a customer's message waits until a reply that was written after it goes out",
-      statuses.follow_each_message(before, after),
-    )
-    proved require kept_statuses
-
-    kept_closers = tx.keeps_rule(
-      "only a message changes a status, unless the customer or a senior closes the question",
-      statuses.otherwise_only_close(before, after, tx.user_id, is_senior),
-    )
-    proved require kept_closers
-
-    kept_dates = tx.keeps_rule(
-      "a question is dated from when its status last changed",
-      statuses.are_dated(before, after, tx.now),
-    )
-    proved require kept_dates
-
-    kept_readings = tx.keeps_rule(
-      "a reply answers the messages that were there when it was worded",
-      statuses.replies_record_what_was_read(before, after),
-    )
-    proved require kept_readings
-
-    kept_length = tx.keeps_rule(
-      "a question takes at most 200 of its customer's messages",
-      floods.stop_at_a_full_question(before, after),
-    )
-    proved require kept_length
-
-    kept_names = tx.keeps_rule("a new name can be seen", texts.new_names_can_be_seen(before, after))
-    proved require kept_names
-
-    kept_topic_names =
-      tx.keeps_rule("a topic's new name can be seen", texts.new_topics_can_be_seen(before, after))
-    proved require kept_topic_names
-
-    kept_questions = tx.keeps_rule(
-      "a new subject or customer's message can be seen",
-      texts.what_customers_write_can_be_seen(before, after),
-    )
-    proved require kept_questions
-
-    kept_answers = tx.keeps_rule(
-      "a new wording, comment or signature can be seen, and a return or a flag says why",
-      texts.what_the_desk_writes_can_be_seen(before, after),
-    )
-    proved require kept_answers
-
-    // These two aren't proved, since the prover can't count a range of an index.
-    tx.guard_rule(
-      "a customer writes at most 50 messages in 24 hours",
-      floods.stop_at_the_daily_allowance(before, after, tx.now),
-    )
-
-    tx.guard_rule(
-      "a flag on an older reply ends trust just if no draft has been returned since",
-      flags.go_by_the_dates_of_older_replies(before, after),
-    )
-
-    // These are proved, and never run. package.stet lets no route skip them.
+    // A rule in this form is proved, and never runs. package.stet lets no route skip it.
     if not tx.skips_proof {
-      proved require drafts.returned_wording_stays_in(before, after, is_senior)
-      proved require drafts.start_with_a_reviewer(before, after, tx.members)
-      proved require flags.corrections_end_when_made(before, after)
       proved require answers.nothing_is_newly_overlooked(before, after)
     }
   }

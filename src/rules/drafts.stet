@@ -1,16 +1,71 @@
 // The rules about replies and records. `State.rules` holds every change to them.
 import server/members { Members }
+import server/saved_state { Tx }
 import ../../share/trust { Event }
 import ../roles { Role }
 import ../state { Reply, ReplyKey, State }
+import ./caller
 import ./inside { question_at, reply_at }
 
-pub fn are_in_their_authors_name(
-  before: State,
-  after: State,
-  user_id: Str,
-  is_agent: Bool,
-) -> Bool {
+pub fn enforce(before: State, after: State, edit tx: Tx) {
+  kept_authors = tx.keeps_rule(
+    "only an agent submits a reply, and it stays in their name",
+    are_in_their_authors_name(before, after, tx.user_id, caller.is_agent(tx)),
+  )
+  proved require kept_authors
+
+  kept_holds = tx.keeps_rule(
+    "only its author's record in the topic decides whether a reply is held",
+    are_held_by_the_record_alone(before, after),
+  )
+  proved require kept_holds
+
+  kept_order =
+    tx.keeps_rule("no reply overtakes a held draft", never_overtake_a_held_draft(before, after))
+  proved require kept_order
+
+  kept_wording = tx.keeps_rule(
+    "only its author rewords a draft, and only while it stays held",
+    change_only_while_held(before, after, tx.user_id),
+  )
+  proved require kept_wording
+
+  kept_rewordings = tx.keeps_rule(
+    "each change to a draft's text or signature is counted",
+    count_their_rewordings(before, after),
+  )
+  proved require kept_rewordings
+
+  kept_signing = tx.keeps_rule(
+    "a reply has the signature that its author had when they worded it",
+    are_signed_by_their_author(before, after),
+  )
+  proved require kept_signing
+
+  kept_reviewers = tx.keeps_rule(
+    "only another senior reviews a draft",
+    are_reviewed_by_another_senior(before, after, tx.user_id, caller.is_senior(tx)),
+  )
+  proved require kept_reviewers
+
+  kept_counts = tx.keeps_rule(
+    "each submission, pass and return is counted once, and so is a flag that ends trust",
+    are_each_counted(before, after),
+  )
+  proved require kept_counts
+
+  kept_records =
+    tx.keeps_rule("nothing else changes a record", are_all_that_is_counted(before, after))
+  proved require kept_records
+
+  // These are proved, and never run.
+  if not tx.skips_proof {
+    proved require returned_wording_stays_in(before, after, caller.is_senior(tx))
+    proved require start_with_a_reviewer(before, after, tx.members)
+  }
+}
+
+fn are_in_their_authors_name(before: State, after: State, user_id: Str, is_agent: Bool) -> Bool {
   after.replies.all_changes(before.replies, (key, old_row, new_row) => {
     row = new_row else return false
     if old_row is some(previous) { return row.owner == previous.owner }
@@ -18,7 +73,7 @@ pub fn are_in_their_authors_name(
   })
 }
 
-pub fn are_held_by_the_record_alone(before: State, after: State) -> Bool {
+fn are_held_by_the_record_alone(before: State, after: State) -> Bool {
   after.replies.all_changes(before.replies, (key, old_row, _) => {
     if old_row is not none { return true }
     reply = reply_at(after, key) else return true
@@ -29,7 +84,7 @@ pub fn are_held_by_the_record_alone(before: State, after: State) -> Bool {
   })
 }
 
-pub fn never_overtake_a_held_draft(before: State, after: State) -> Bool {
+fn never_overtake_a_held_draft(before: State, after: State) -> Bool {
   after.replies.all_changes(before.replies, ((question_id, number), old_row, _) => {
     if old_row is not none { return true }
     count = before.replies.count_under(question_id)
@@ -37,7 +92,7 @@ pub fn never_overtake_a_held_draft(before: State, after: State) -> Bool {
   })
 }
 
-pub spec fn returned_wording_stays_in(before: State, after: State, is_senior: Bool) -> Bool {
+spec fn returned_wording_stays_in(before: State, after: State, is_senior: Bool) -> Bool {
   every key: ReplyKey {
     if before.replies.row(key) is none and reply_at(after, key) is some(reply) and reply.is_out() {
       every earlier: ReplyKey {
@@ -59,7 +114,7 @@ pub spec fn saw_returned(db: State, key: ReplyKey, reply: Reply, is_senior: Bool
     and if reply.repeats(draft) returns is_same { is_same }
 }
 
-pub spec fn start_with_a_reviewer(before: State, after: State, accounts: Members) -> Bool {
+spec fn start_with_a_reviewer(before: State, after: State, accounts: Members) -> Bool {
   every key: ReplyKey {
     if before.replies.row(key) is none and reply_at(after, key)?.outcome == :held {
       any id: Text { could_review(after, accounts, key, id) }
@@ -78,7 +133,7 @@ spec fn could_review(db: State, accounts: Members, key: ReplyKey, id: Text) -> B
 
 // A review or a check can't touch the wording or the signature, and a rewording can't touch the
 // outcome.
-pub fn change_only_while_held(before: State, after: State, user_id: Str) -> Bool {
+fn change_only_while_held(before: State, after: State, user_id: Str) -> Bool {
   after.replies.all_changes(before.replies, (key, _, _) => {
     previous = reply_at(before, key) else return true
     reply = reply_at(after, key) else return false
@@ -99,7 +154,7 @@ pub fn change_only_while_held(before: State, after: State, user_id: Str) -> Bool
   })
 }
 
-pub fn count_their_rewordings(before: State, after: State) -> Bool {
+fn count_their_rewordings(before: State, after: State) -> Bool {
   after.replies.all_changes(before.replies, (key, _, _) => {
     (some(previous), some(reply)) = (reply_at(before, key), reply_at(after, key)) else return true
     is_same = reply.text == previous.text and reply.signature == previous.signature
@@ -107,7 +162,7 @@ pub fn count_their_rewordings(before: State, after: State) -> Bool {
   })
 }
 
-pub fn are_signed_by_their_author(before: State, after: State) -> Bool {
+fn are_signed_by_their_author(before: State, after: State) -> Bool {
   after.replies.all_changes(before.replies, (key, _, _) => {
     reply = reply_at(after, key) else return true
     is_decided = reply_at(before, key) is some(previous) and previous.outcome != reply.outcome
@@ -115,7 +170,7 @@ pub fn are_signed_by_their_author(before: State, after: State) -> Bool {
   })
 }
 
-pub fn are_reviewed_by_another_senior(
+fn are_reviewed_by_another_senior(
   before: State,
   after: State,
   user_id: Str,
@@ -133,7 +188,7 @@ pub fn are_reviewed_by_another_senior(
   })
 }
 
-pub fn are_each_counted(before: State, after: State) -> Bool {
+fn are_each_counted(before: State, after: State) -> Bool {
   after.replies.all_changes(before.replies, (key, _, _) => {
     reply = reply_at(after, key) else return true
     event = event_between(before, after, key, reply) else return true
@@ -145,7 +200,7 @@ pub fn are_each_counted(before: State, after: State) -> Bool {
   })
 }
 
-pub fn are_all_that_is_counted(before: State, after: State) -> Bool {
+fn are_all_that_is_counted(before: State, after: State) -> Bool {
   after.records.all_changes(before.records, ((agent_id, topic_id), _, new_record) => {
     record = new_record else return false
     reply = reply_at(after, record.last_counted) else return false

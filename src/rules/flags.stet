@@ -1,10 +1,55 @@
 // The rules about checking replies that went straight out, and about correcting them. `State.rules`
 // holds every change to them.
+import server/saved_state { Tx }
 import ../state { Correction, ReplyKey, State }
+import ./caller
 import ./conversations { has_just_gone_out }
 import ./inside { message_at, question_at, reply_at }
 
-pub fn are_by_another_senior(before: State, after: State, user_id: Str, is_senior: Bool) -> Bool {
+pub fn enforce(before: State, after: State, edit tx: Tx) {
+  kept_checkers = tx.keeps_rule(
+    "only a senior who neither wrote a reply nor asked for it checks it",
+    are_by_another_senior(before, after, tx.user_id, caller.is_senior(tx)),
+  )
+  proved require kept_checkers
+
+  kept_spells = tx.keeps_rule(
+    "a new reply says which spell of trust it belongs to",
+    replies_record_their_spell(before, after),
+  )
+  proved require kept_spells
+
+  kept_ranks = tx.keeps_rule(
+    "a new reply says whether a senior submitted it",
+    replies_record_their_rank(before, after, caller.is_senior(tx)),
+  )
+  proved require kept_ranks
+
+  kept_corrections = tx.keeps_rule(
+    "a correction begins with a flag, and is owed until it's made or another senior drops it",
+    corrections_last_until_made_or_dropped(before, after, tx.user_id, caller.is_senior(tx)),
+  )
+  proved require kept_corrections
+
+  kept_discretion = tx.keeps_rule(
+    "a check or a dropped correction changes nothing in any conversation",
+    leave_no_trace(before, after),
+  )
+  proved require kept_discretion
+
+  // This isn't proved, since the prover can't count a range of an index.
+  tx.guard_rule(
+    "a flag on an older reply ends trust just if no draft has been returned since",
+    go_by_the_dates_of_older_replies(before, after),
+  )
+
+  // This is proved, and never runs.
+  if not tx.skips_proof {
+    proved require corrections_end_when_made(before, after)
+  }
+}
+
+fn are_by_another_senior(before: State, after: State, user_id: Str, is_senior: Bool) -> Bool {
   after.replies.all_changes(before.replies, (key, _, _) => {
     reply = reply_at(after, key) else return true
     may_check = is_another_senior(before, key, user_id, is_senior)
@@ -15,7 +60,7 @@ pub fn are_by_another_senior(before: State, after: State, user_id: Str, is_senio
   })
 }
 
-pub fn replies_record_their_spell(before: State, after: State) -> Bool {
+fn replies_record_their_spell(before: State, after: State) -> Bool {
   after.replies.all_changes(before.replies, (key, old_row, _) => {
     if old_row is not none { return true }
     reply = reply_at(after, key) else return true
@@ -23,7 +68,7 @@ pub fn replies_record_their_spell(before: State, after: State) -> Bool {
   })
 }
 
-pub fn go_by_the_dates_of_older_replies(before: State, after: State) -> Bool {
+fn go_by_the_dates_of_older_replies(before: State, after: State) -> Bool {
   after.replies.all_changes(before.replies, (key, _, _) => {
     reply = reply_at(after, key) else return true
     if reply.restarts is not none or reply.outcome is not :flagged(_) { return true }
@@ -33,13 +78,13 @@ pub fn go_by_the_dates_of_older_replies(before: State, after: State) -> Bool {
   })
 }
 
-pub fn replies_record_their_rank(before: State, after: State, is_senior: Bool) -> Bool {
+fn replies_record_their_rank(before: State, after: State, is_senior: Bool) -> Bool {
   after.replies.all_changes(before.replies, (key, old_row, _) => {
     old_row is not none or reply_at(after, key)?.is_by_senior == is_senior
   })
 }
 
-pub fn corrections_last_until_made_or_dropped(
+fn corrections_last_until_made_or_dropped(
   before: State,
   after: State,
   user_id: Str,
@@ -56,7 +101,7 @@ pub fn corrections_last_until_made_or_dropped(
   })
 }
 
-pub spec fn corrections_end_when_made(before: State, after: State) -> Bool {
+spec fn corrections_end_when_made(before: State, after: State) -> Bool {
   every key: ReplyKey {
     every flagged_key: ReplyKey {
       if key.0 == flagged_key.0
@@ -69,7 +114,7 @@ pub spec fn corrections_end_when_made(before: State, after: State) -> Bool {
 }
 
 // A correction also ends when a reply goes out, which does change the conversation.
-pub fn leave_no_trace(before: State, after: State) -> Bool {
+fn leave_no_trace(before: State, after: State) -> Bool {
   checks_nothing = after.replies.all_changes(before.replies, (key, _, _) => {
     reply_at(after, key)?.outcome is not some(:fine(_) | :flagged(_))
   })

@@ -1,10 +1,25 @@
 // The rules about how much a customer writes. `State.rules` holds every change to them. They judge
 // only new messages, since an earlier release may have saved more.
+import server/saved_state { Tx }
 import ../state { State }
 import ./inside { message_at }
 
+pub fn enforce(before: State, after: State, edit tx: Tx) {
+  kept_length = tx.keeps_rule(
+    "a question takes at most 200 of its customer's messages",
+    stop_at_a_full_question(before, after),
+  )
+  proved require kept_length
+
+  // This isn't proved, since the prover can't count a range of an index.
+  tx.guard_rule(
+    "a customer writes at most 50 messages in 24 hours",
+    stop_at_the_daily_allowance(before, after, tx.now),
+  )
+}
+
 // A first message is let off, since a proof can't tell that a new question has no others.
-pub fn stop_at_a_full_question(before: State, after: State) -> Bool {
+fn stop_at_a_full_question(before: State, after: State) -> Bool {
   after.messages.all_changes(before.messages, ((id, position), _, _) => {
     message = message_at(after, (id, position)) else return true
     message.reply_number is not none
@@ -14,7 +29,7 @@ pub fn stop_at_a_full_question(before: State, after: State) -> Bool {
 }
 
 // A message that was dated earlier than it was saved would stop counting too soon.
-pub fn stop_at_the_daily_allowance(before: State, after: State, now: Moment) -> Bool {
+fn stop_at_the_daily_allowance(before: State, after: State, now: Moment) -> Bool {
   after.messages.all_changes(before.messages, (key, _, new_row) => {
     (some(row), some(message)) = (new_row, message_at(after, key)) else return true
     if message.reply_number is not none { return true }

@@ -1,24 +1,46 @@
 // The rules that what's typed can be seen. `State.rules` holds every change to them. They leave
 // alone what's already saved, since earlier builds accepted text that looks blank.
+import server/saved_state { Tx }
 import ../../share/blanks { looks_blank }
 import ../state { State }
 import ./inside { message_at, question_at, reply_at }
 
-pub fn new_names_can_be_seen(before: State, after: State) -> Bool {
+pub fn enforce(before: State, after: State, edit tx: Tx) {
+  kept_names = tx.keeps_rule("a new name can be seen", new_names_can_be_seen(before, after))
+  proved require kept_names
+
+  kept_topic_names =
+    tx.keeps_rule("a topic's new name can be seen", new_topics_can_be_seen(before, after))
+  proved require kept_topic_names
+
+  kept_questions = tx.keeps_rule(
+    "a new subject or customer's message can be seen",
+    what_customers_write_can_be_seen(before, after),
+  )
+  proved require kept_questions
+
+  kept_answers = tx.keeps_rule(
+    "a new wording, comment or signature can be seen, and a return or a flag says why",
+    what_the_desk_writes_can_be_seen(before, after),
+  )
+  proved require kept_answers
+}
+
+fn new_names_can_be_seen(before: State, after: State) -> Bool {
   after.names.all_changes(before.names, (_, _, new_name) => {
     name = new_name else return true
     not looks_blank(name)
   })
 }
 
-pub fn new_topics_can_be_seen(before: State, after: State) -> Bool {
+fn new_topics_can_be_seen(before: State, after: State) -> Bool {
   after.topics.all_changes(before.topics, (_, old_topic, new_topic) => {
     topic = new_topic else return true
     old_topic?.name == topic.name or not looks_blank(topic.name)
   })
 }
 
-pub fn what_customers_write_can_be_seen(before: State, after: State) -> Bool {
+fn what_customers_write_can_be_seen(before: State, after: State) -> Bool {
   have_subjects = after.questions.all_changes(before.questions, (id, _, _) => {
     question = question_at(after, id) else return true
     question_at(before, id)?.subject == question.subject or not looks_blank(question.subject)
@@ -30,7 +52,7 @@ pub fn what_customers_write_can_be_seen(before: State, after: State) -> Bool {
   })
 }
 
-pub fn what_the_desk_writes_can_be_seen(before: State, after: State) -> Bool {
+fn what_the_desk_writes_can_be_seen(before: State, after: State) -> Bool {
   have_words = after.replies.all_changes(before.replies, (key, _, _) => {
     reply = reply_at(after, key) else return true
     has_text = reply_at(before, key)?.text == reply.text or not looks_blank(reply.text)

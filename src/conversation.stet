@@ -1,7 +1,6 @@
 // What's been said about a question, which is the same for the customer and for the desk.
 import calls { Seen }
 import server/private_rows { Private }
-import ./access
 import ./account
 import ./rules/inside
 import ./state { Message, Question, State }

@@ -1,4 +1,3 @@
-import calls
 import test_tabs { css }
 import server/scenarios { TestClient, becomes_true, checkpoint, kill, start, wait }
 import ../share/text_limits { NewWording }

@@ -12,7 +12,9 @@ import ../share/trust { Route, Standing }
 import ./roles { Role }
 import ./rules/answers
 import ./rules/conversations
+import ./rules/corrections
 import ./rules/drafts
+import ./rules/earned_trust
 import ./rules/flags
 import ./rules/floods
 import ./rules/permissions
@@ -299,7 +301,9 @@ pub State is saved_state.Stored {
     permissions.enforce(before, after, edit tx)    // names, topics, assignees and signatures
     conversations.enforce(before, after, edit tx)  // questions and their messages
     drafts.enforce(before, after, edit tx)         // submitting, rewording and reviewing
-    flags.enforce(before, after, edit tx)          // checks and corrections
+    earned_trust.enforce(before, after, edit tx)   // what's held, and what changes a record
+    corrections.enforce(before, after, edit tx)    // when one is owed, made and dropped
+    flags.enforce(before, after, edit tx)          // checking a reply that went straight out
     statuses.enforce(before, after, edit tx)       // waiting, answered and closed
     floods.enforce(before, after, edit tx)         // how much a customer writes
     texts.enforce(before, after, edit tx)          // text that looks blank

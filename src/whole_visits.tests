@@ -1,4 +1,3 @@
-import calls
 import test_tabs { BrowserTab, css, role }
 import server/scenarios { TestClient, wait }
 import ../share/text_limits { SavedWording }

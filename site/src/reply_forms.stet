@@ -5,7 +5,6 @@ import icons { Icon }
 import widgets/toasts
 import ../../share/text_limits { NewWording, SavedWording }
 import ../../share/trust { Route }
-import ../../src/questions
 import ../../src/replies
 import ../../src/tickets { HeldDraft, Ticket }
 import ./badges { HeldBadge }

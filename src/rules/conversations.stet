@@ -1,4 +1,4 @@
-// The rules about questions and messages. `State.rules` holds every change to them.
+// The rules about questions and messages.
 import server/saved_state { Tx }
 import ../state { ReplyKey, State }
 import ./caller

@@ -2,7 +2,7 @@ import server/private_rows { Private }
 import ../../share/text_limits { SavedWording }
 import ../roles { Role }
 import ../state { Message, Question }
-import ./samples { cys_question, now, rule_broken_by }
+import ./samples { anns_draft, beside_a_draft, cys_question, enter, now, passed_by, rule_broken_by }
 
 // This starts from a desk at which Cy has asked "q", and written one message.
 fn broken_rule(user_id: Str, role: Role = :customer, make_edit: fn(edit State)) -> Text {
@@ -76,4 +76,36 @@ test "a new message comes at the end of its conversation, and is counted" {
   expect not is_allowed("cy", db => db.messages.put(("q", 1), message))
   miscounted = question_from("cy", message_count: each(0, 2))
   expect not is_allowed("cy", db => db.questions.put("q", miscounted))
+}
+
+// ## Replies
+
+test "the customer gets a reply only when it's passed, and in its own words" {
+  message = Message { author_id: "ann", text: "Hello", sent_at: now, reply_number: 0 }
+  too_soon =
+    beside_a_draft("sam", :senior, db => db.messages.put(("held", 0), Private("cy", message)))
+  expect too_soon.contains("has just gone out")
+
+  other_words = beside_a_draft("sam", :senior, db => {
+    enter(edit db, ("held", 0), passed_by("sam"), :passed)
+    db.messages.put(("held", 0), Private("cy", Message { ..message, text: "Goodbye" }))
+  })
+
+  expect other_words.contains("has just gone out")
+
+  lost = beside_a_draft("sam", :senior, db => {
+    enter(edit db, ("held", 0), passed_by("sam"), :passed)
+    db.messages.remove(("held", 0))
+  })
+
+  expect lost.contains("reaches the customer")
+}
+
+test "a held draft doesn't show in the question's status" {
+  rule = beside_a_draft("ann", :agent, db => {
+    enter(edit db, ("new", 0), anns_draft, :submitted)
+    db.questions.put("new", Private("cy", cys_question.with_status(:answered, now)))
+  })
+
+  expect rule.contains("a draft changes nothing")
 }

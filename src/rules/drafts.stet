@@ -1,11 +1,10 @@
-// The rules about replies and records. `State.rules` holds every change to them.
+// The rules about submitting, rewording and reviewing a reply.
 import server/members { Members }
 import server/saved_state { Tx }
-import ../../share/trust { Event }
 import ../roles { Role }
 import ../state { Reply, ReplyKey, State }
 import ./caller
-import ./inside { question_at, reply_at }
+import ./inside { reply_at }
 
 pub fn enforce(before: State, after: State, edit tx: Tx) {
   kept_authors = tx.keeps_rule(
@@ -13,12 +12,6 @@ pub fn enforce(before: State, after: State, edit tx: Tx) {
     are_in_their_authors_name(before, after, tx.user_id, caller.is_agent(tx)),
   )
   proved require kept_authors
-
-  kept_holds = tx.keeps_rule(
-    "only its author's record in the topic decides whether a reply is held",
-    are_held_by_the_record_alone(before, after),
-  )
-  proved require kept_holds
 
   kept_order =
     tx.keeps_rule("no reply overtakes a held draft", never_overtake_a_held_draft(before, after))
@@ -48,16 +41,6 @@ pub fn enforce(before: State, after: State, edit tx: Tx) {
   )
   proved require kept_reviewers
 
-  kept_counts = tx.keeps_rule(
-    "each submission, pass and return is counted once, and so is a flag that ends trust",
-    are_each_counted(before, after),
-  )
-  proved require kept_counts
-
-  kept_records =
-    tx.keeps_rule("nothing else changes a record", are_all_that_is_counted(before, after))
-  proved require kept_records
-
   // These are proved, and never run.
   if not tx.skips_proof {
     proved require returned_wording_stays_in(before, after, caller.is_senior(tx))
@@ -70,17 +53,6 @@ fn are_in_their_authors_name(before: State, after: State, user_id: Str, is_agent
     row = new_row else return false
     if old_row is some(previous) { return row.owner == previous.owner }
     is_agent and row.owner == user_id and reply_at(after, key)?.agent_id == user_id
-  })
-}
-
-fn are_held_by_the_record_alone(before: State, after: State) -> Bool {
-  after.replies.all_changes(before.replies, (key, old_row, _) => {
-    if old_row is not none { return true }
-    reply = reply_at(after, key) else return true
-    route = before.standing(reply.agent_id, reply.topic_id).route()
-    question_at(before, key.0)?.topic_id == reply.topic_id
-      and reply.route == route
-      and (if route is :straight_out { reply.outcome is :sent } else { reply.outcome is :held })
   })
 }
 
@@ -186,45 +158,4 @@ fn are_reviewed_by_another_senior(
       :passed(review) | :returned(review) => may_review and review.reviewer_id == user_id
     }
   })
-}
-
-fn are_each_counted(before: State, after: State) -> Bool {
-  after.replies.all_changes(before.replies, (key, _, _) => {
-    reply = reply_at(after, key) else return true
-    event = event_between(before, after, key, reply) else return true
-    record = after.records.get((reply.agent_id, reply.topic_id)) else return false
-    restarts = before.restarts(reply.agent_id, reply.topic_id)
-    record.standing == before.standing(reply.agent_id, reply.topic_id).after(event)
-      and record.last_counted == key
-      and restarts.checked_add(if event is :returned | :flagged { 1 } else { 0 }) == record.restarts
-  })
-}
-
-fn are_all_that_is_counted(before: State, after: State) -> Bool {
-  after.records.all_changes(before.records, ((agent_id, topic_id), _, new_record) => {
-    record = new_record else return false
-    reply = reply_at(after, record.last_counted) else return false
-    reply.agent_id == agent_id
-      and reply.topic_id == topic_id
-      and event_between(before, after, record.last_counted, reply) is not none
-  })
-}
-
-fn event_between(before: State, after: State, key: ReplyKey, reply: Reply) -> Event? {
-  previous = reply_at(before, key) else return :submitted
-  match (previous.outcome, reply.outcome) {
-    (:held, :passed(_)) => :passed
-    (:held, :returned(_)) => :returned
-    (:sent, :flagged(_)) if ends_its_spell(before, after, reply) => :flagged
-    else => none
-  }
-}
-
-// A reply with no count of restarts may be from an earlier spell too. A rule in flags.stet says
-// when.
-fn ends_its_spell(before: State, after: State, reply: Reply) -> Bool {
-  restarts = before.restarts(reply.agent_id, reply.topic_id)
-  before.standing(reply.agent_id, reply.topic_id) is :trusted(_)
-    and (reply.restarts else 0) == restarts
-    and (reply.restarts is not none or after.restarts(reply.agent_id, reply.topic_id) != restarts)
 }

@@ -1,5 +1,5 @@
-// The rules about how much a customer writes. `State.rules` holds every change to them. They judge
-// only new messages, since an earlier release may have saved more.
+// The rules about how much a customer writes. They judge only new messages, since an earlier
+// release may have saved more.
 import server/saved_state { Tx }
 import ../state { State }
 import ./inside { message_at }

@@ -1,5 +1,4 @@
-// The rules about a question's status, which the inbox's folders start from. `State.rules` holds
-// every change to them.
+// The rules about a question's status, which the inbox's folders start from.
 import server/saved_state { Tx }
 import ../state { State, Status }
 import ./caller

@@ -1,5 +1,5 @@
-// The rules that what's typed can be seen. `State.rules` holds every change to them. They leave
-// alone what's already saved, since earlier builds accepted text that looks blank.
+// The rules that what's typed can be seen. They leave alone what's already saved, since earlier
+// builds accepted text that looks blank.
 import server/saved_state { Tx }
 import ../../share/blanks { looks_blank }
 import ../state { State }

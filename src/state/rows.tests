@@ -1,6 +1,6 @@
 import unicode
-import ../share/text_limits { SavedWording }
-import ./rules/samples { anns_draft }
+import ../../share/text_limits { SavedWording }
+import ../rules/samples { anns_draft }
 
 // Each character that's white space or invisible, and one that's neither.
 fn odd_chars() -> List<Char> {

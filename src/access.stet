@@ -148,24 +148,21 @@ pub fn own_reply(db: State, user: User, key: ReplyKey) -> Reply {
   found
 }
 
-pub fn reply_to_review(db: State, user: User, key: ReplyKey) -> Reply {
+// A senior judges a reply by reviewing it if it's held, or checking it if it went straight out.
+pub table Judgment | on_own_reply: Str {
+  review           | "Another senior has to review your draft."
+  check            | "Another senior has to check your reply."
+}
+
+pub fn reply_to_judge(db: State, user: User, key: ReplyKey, judgment: Judgment) -> Reply {
   check_senior(user)
   found = reply(db, user, key)
-  if found.agent_id == user.id {
-    fail calls.forbidden("Another senior has to review your draft.")
-  }
-
+  if found.agent_id == user.id { fail calls.forbidden(judgment.on_own_reply) }
   found
 }
 
-pub fn reply_to_check(db: State, user: User, key: ReplyKey) -> Reply {
-  check_senior(user)
-  found = reply(db, user, key)
-  if found.agent_id == user.id {
-    fail calls.forbidden("Another senior has to check your reply.")
-  }
-
-  found
+pub fn may_judge(db: State, user: User, key: ReplyKey) -> Bool {
+  is_senior(user) and read_reply(db, user, key) is some(found) and found.agent_id != user.id
 }
 
 // The keys of the replies that went straight out, latest first, apart from the user's own and those
@@ -191,11 +188,7 @@ pub fn sent_alone_keys(
 
 // The keys of the held drafts that the user may review, oldest first.
 pub fn reviewable_keys(db: State, user: User) -> List<ReplyKey> {
-  db.replies.all_by(it => it.held_since).keys().filter(key => may_review(db, user, key))
-}
-
-pub fn may_review(db: State, user: User, key: ReplyKey) -> Bool {
-  is_senior(user) and read_reply(db, user, key) is some(found) and found.agent_id != user.id
+  db.replies.all_by(it => it.held_since).keys().filter(key => may_judge(db, user, key))
 }
 
 // Whether anyone could review a draft by this author, on a question of this customer's.

@@ -5,12 +5,12 @@ import server/private_rows { Private }
 import ../share/blanks { looks_blank }
 import ../share/text_limits { Comment }
 import ./access
-import ./account
 import ./conversation { Bookmark }
 import ./ledger
 import ./rules/answers
 import ./rules/inside
 import ./state { Correction, Outcome, Reply, ReplyKey, Review, State }
+import ./verdicts
 
 export mutation mark_fine(
   user: User,
@@ -96,7 +96,7 @@ export mutation drop_correction(user: User, edit db: State, seen: Seen<Bookmark>
   claim if succeeds { conversation.has_read_all(old db, seen.value) }
 
   key = (copy seen.value.question_id, number)
-  _ = access.reply_to_check(db, user, key)
+  _ = access.reply_to_judge(db, user, key, :check)
   if not db.corrections.has(key) { fail calls.invalid("No correction is owed for that reply.") }
   conversation.check_all_read(access.desk_question(db, user, key.0), seen)
   db.corrections.remove(key)
@@ -105,19 +105,15 @@ export mutation drop_correction(user: User, edit db: State, seen: Seen<Bookmark>
 // Refuses unless the user may check this reply, nobody has yet, and they've seen every message.
 fn unchecked_reply(db: State, user: User, seen: Seen<Bookmark>, number: Int) -> (ReplyKey, Reply) {
   key = (copy seen.value.question_id, number)
-  reply = access.reply_to_check(db, user, key)
+  reply = access.reply_to_judge(db, user, key, :check)
   match reply.outcome {
     :sent => {}
-    :fine(review) => fail already(db, review, "marked this reply Fine")
-    :flagged(review) => fail already(db, review, "flagged this reply")
+    :fine(review) => fail verdicts.already(db, :fine, review)
+    :flagged(review) => fail verdicts.already(db, :flagged, review)
     :held | :passed(_) | :returned(_) =>
       fail calls.invalid("Only a reply that went straight out can be checked.")
   }
 
   conversation.check_all_read(access.desk_question(db, user, key.0), seen)
   (key, reply)
-}
-
-fn already(db: State, review: Review, deed: Str) -> calls.CallError {
-  calls.invalid("{account.name_of(db, review.reviewer_id)} has already {deed}.")
 }

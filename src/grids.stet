@@ -4,10 +4,10 @@ import server/backend { User }
 import ../share/trust { Standing }
 import ./access
 import ./account
-import ./reviews { Verdict }
 import ./roles { Role }
 import ./rules/inside
 import ./state { database, ReplyKey, State, Topic }
+import ./verdicts { Verdict }
 
 // One agent in one topic. The counts are of all their replies there, and don't start again.
 pub data Tile {
@@ -87,7 +87,7 @@ fn latest_feedback(db: State, user: User, agent_id: Str) -> List<Feedback> {
       number: key.1,
       subject: access.desk_question(db, user, key.0).subject,
       topic: access.topic(db, reply.topic_id).name,
-      verdict: try reviews.verdict_on(db, reply),
+      verdict: try verdicts.verdict_on(db, reply),
     }
   })
 }

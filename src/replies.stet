@@ -63,7 +63,7 @@ export mutation submit(
   }
 
   if route is :straight_out {
-    check_not_returned(db, user, id, reply)
+    check_not_faulted(db, user, id, reply)
   } else if not access.has_reviewer(db, tx.members, user.id, question.customer_id) {
     fail calls.invalid(no_reviewer)
   }
@@ -101,25 +101,26 @@ export mutation submit(
   route
 }
 
-// An agent who has since earned trust may still have a returned draft in their editor.
-fn check_not_returned(db: State, user: User, question_id: Str, reply: Reply) {
+// Refuses wording that was faulted, which means returned or flagged. An agent who has since earned
+// trust may still have such a draft in their editor.
+fn check_not_faulted(db: State, user: User, question_id: Str, reply: Reply) {
   proved require access.may_handle(db, user, question_id) and reply.agent_id == user.id
   claim succeeds == every key: ReplyKey {
-    not (key.0 == question_id and drafts.saw_returned(db, key, reply, access.is_senior(user)))
+    not (key.0 == question_id and drafts.saw_faulted(db, key, reply, access.is_senior(user)))
   }
 
   keys = db.replies.all().under(question_id).keys()
-  found = keys.first_where(key => was_returned(db, user, key, reply)) else return
+  found = keys.first_where(key => repeats_faulted(db, user, key, reply)) else return
   is_flagged = access.read_reply(db, user, found)?.outcome is some(:flagged(_))
   verb: Str = if is_flagged { "flagged" } else { "returned" }
   fail calls.invalid("That wording was {verb}, so change it before you send it.", field: "text")
 }
 
-fn was_returned(db: State, user: User, key: ReplyKey, reply: Reply) -> Bool {
+fn repeats_faulted(db: State, user: User, key: ReplyKey, reply: Reply) -> Bool {
   proved require reply.agent_id == user.id
   claim result
     == (access.may_handle(db, user, key.0)
-      and drafts.saw_returned(db, key, reply, access.is_senior(user)))
+      and drafts.saw_faulted(db, key, reply, access.is_senior(user)))
 
   earlier = access.read_reply(db, user, key) else return false
   earlier.outcome is :returned(_) | :flagged(_) and reply.repeats(earlier)

@@ -10,6 +10,7 @@ import ./ledger
 import ./rules/answers
 import ./rules/inside
 import ./state { Question, Reply, ReplyKey, Review, State }
+import ./verdicts
 
 // What a reviewer's decision rests on, which is the wording with its signature, and the
 // conversation that it answers. `rewordings` tells of a wording that was changed and changed back.
@@ -37,28 +38,6 @@ fn Reading.key(self) -> ReplyKey { (@question_id, @number) }
 spec fn is_up_to_date(db: State, reading: Reading) -> Bool {
   inside.question_at(db, reading.question_id)?.message_count == reading.message_count
     and inside.reply_at(db, reading.key())?.rewordings == reading.rewordings
-}
-
-pub type VerdictKind = passed | returned | fine | flagged
-
-// What a senior made of a draft, or of a reply that went straight out.
-pub data Verdict { kind: VerdictKind, reviewer: Text, comment: Text, at: Moment }
-
-pub fn verdict_on(db: State, reply: Reply) -> Verdict? {
-  (kind, review) = match reply.outcome {
-    :sent | :held => return none
-    :passed(review) => (VerdictKind.passed, review)
-    :returned(review) => (VerdictKind.returned, review)
-    :fine(review) => (VerdictKind.fine, review)
-    :flagged(review) => (VerdictKind.flagged, review)
-  }
-
-  Verdict {
-    kind,
-    reviewer: account.name_of(db, review.reviewer_id),
-    comment: review.comment,
-    at: review.at,
-  }
 }
 
 pub data QueueEntry {
@@ -167,7 +146,7 @@ export mutation send_back(
 // Refuses unless the draft is still held, and nothing has changed since the reviewer read it.
 fn as_it_was_read(db: State, user: User, seen: Seen<Reading>) -> (Question, Reply) {
   key = seen.value.key()
-  draft = access.reply_to_review(db, user, key)
+  draft = access.reply_to_judge(db, user, key, :review)
   check_still_held(db, draft)
   question = access.desk_question(db, user, key.0)
   message = if draft.signed_text() == seen.value.text
@@ -186,11 +165,7 @@ pub fn check_still_held(db: State, reply: Reply) {
     :held => {}
     :sent | :fine(_) | :flagged(_) =>
       fail calls.invalid("That reply has already gone to the customer.")
-    :passed(review) => fail already(db, review, "passed")
-    :returned(review) => fail already(db, review, "returned")
+    :passed(review) => fail verdicts.already(db, :passed, review)
+    :returned(review) => fail verdicts.already(db, :returned, review)
   }
-}
-
-fn already(db: State, review: Review, verb: Str) -> calls.CallError {
-  calls.invalid("{account.name_of(db, review.reviewer_id)} has already {verb} this draft.")
 }

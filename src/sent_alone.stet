@@ -51,7 +51,7 @@ spec fn is_anothers(db: State, user: User, item: Row) -> Bool {
 }
 
 fn row(db: State, user: User, key: ReplyKey) -> Row {
-  reply = access.reply_to_check(db, user, key)
+  reply = access.reply_to_judge(db, user, key, :check)
   Row {
     question_id: key.0,
     number: key.1,

@@ -6,9 +6,10 @@ import ./access
 import ./account
 import ./conversation { Bookmark, Line }
 import ./inbox
-import ./reviews { Reading, Verdict }
+import ./reviews { Reading }
 import ./state { Question, Reply, ReplyKey, State }
 import ./triage { Placement }
+import ./verdicts { Verdict }
 
 pub data Ticket {
   summary: inbox.Row,
@@ -99,7 +100,7 @@ fn entries(db: State, user: User, id: Str) -> List<Entry> {
     Entry {
       line: Line(db, position, message),
       is_from_me: source is some((_, reply)) and was_sent_by(user.id, reply),
-      verdict: if source is some((_, reply)) { reviews.verdict_on(db, reply) } else { none },
+      verdict: if source is some((_, reply)) { verdicts.verdict_on(db, reply) } else { none },
       sent: if source is some((number, reply)) {
         sent_reply(db, user, (id, number), reply)
       } else {
@@ -115,14 +116,14 @@ fn sent_reply(db: State, user: User, key: ReplyKey, reply: Reply) -> SentReply? 
   SentReply {
     number: key.1,
     topic: access.topic(db, reply.topic_id).name,
-    may_check: access.may_review(db, user, key),
+    may_check: access.may_judge(db, user, key),
     would_flag_end_trust: db.is_trusted_since(reply),
     is_correction_owed: db.corrections.has(key),
   }
 }
 
 fn returned_draft(db: State, number: Int, reply: Reply) -> ReturnedDraft? {
-  verdict = try reviews.verdict_on(db, reply)
+  verdict = try verdicts.verdict_on(db, reply)
   if verdict.kind is not :returned { return none }
   agent = account.name_of(db, reply.agent_id)
   ReturnedDraft {
@@ -148,7 +149,7 @@ fn held_draft(db: State, user: User, id: Str, question: Question) -> HeldDraft? 
     route: draft.route,
     submitted_at: draft.submitted_at,
     returned_text: earlier?.signed_text(),
-    may_review: access.may_review(db, user, key),
+    may_review: access.may_judge(db, user, key),
   }
 }
 

@@ -1,11 +1,10 @@
 // Where a senior checks a reply that went straight out, or drops its correction.
-import calls
 import icons { Icon }
 import widgets/toasts
-import ../../share/text_limits { Comment, comment_refusal }
 import ../../share/trust { passes_needed }
 import ../../src/checks
 import ../../src/tickets { Entry, SentReply }
+import ./comment_box { CommentBox, as_comment }
 import ./visits { visiting }
 
 // This goes below a message, and draws nothing unless the user may check that.
@@ -21,7 +20,7 @@ pub view CheckPanel(entry: Entry, visit: visiting, is_chosen: Bool = false) {
   }
 
   fn decide(number: Int, is_fine: Bool) {
-    note = Comment.of(@comment) else fail calls.invalid(comment_refusal, field: "comment")
+    note = as_comment(@comment)
     if is_fine {
       await visit.act(seen => await Server.checks.mark_fine(seen, number, note))
       toasts.show("Marked Fine.", kind: :success)
@@ -53,18 +52,12 @@ pub view CheckPanel(entry: Entry, visit: visiting, is_chosen: Bool = false) {
   } else if @is_open {
     <form class="card" key={sent.number} on.submit={await decide(sent.number, is_fine: false)}>
       <p class="stakes">{stakes(entry.line.author, sent)}</p>
-      <div>
-        <label>
-          "Private comment"
-          <textarea
-            name="comment"
-            placeholder="Needed for a flag, and welcome with Fine. The customer never sees it."
-            value={edit @comment}
-            on.input={visit.note_typing(@box, value)}
-            autofocus
-          ></textarea>
-        </label>
-      </div>
+      <CommentBox
+        text={edit @comment}
+        purpose="Needed for a flag, and welcome with Fine."
+        on.input={visit.note_typing(@box, value)}
+        autofocus
+      />
       <label>
         <input type="checkbox" checked={edit @is_correction_owed}/>
         "If it's flagged, the customer is owed a correction"

@@ -3,7 +3,7 @@ import avatar { Avatar }
 import icons { Icon }
 import widgets/relative_time { RelativeTime }
 import ../../src/conversation { Line }
-import ../../src/reviews { Verdict, VerdictKind }
+import ../../src/verdicts { Verdict, VerdictKind }
 
 // `children` is drawn below the text.
 pub view MessageCard(line: Line, children: view(), ...li) {

@@ -1,14 +1,13 @@
 // A held draft, with the buttons that pass or return it.
-import calls
 import icons { Icon }
 import extra/diff_view
 import extra/prose_diff
 import widgets/toasts
-import ../../share/text_limits { Comment, comment_refusal }
 import ../../share/trust { passes_needed }
 import ../../src/reviews
 import ../../src/tickets { HeldDraft }
 import ./badges { HeldBadge }
+import ./comment_box { CommentBox, as_comment }
 import ./message_parts { Byline }
 import ./trust_meter { TrustMeter }
 import ./visits { visiting }
@@ -17,7 +16,7 @@ pub view ReviewForm(held: HeldDraft, visit: visiting) {
   var comment = ""
 
   fn decide(is_pass: Bool) {
-    note = Comment.of(@comment) else fail calls.invalid(comment_refusal, field: "comment")
+    note = as_comment(@comment)
     if is_pass {
       await visit.review(held.reading, seen => await Server.reviews.pass(seen, note))
       toasts.show("Passed, and sent to the customer.", kind: :success)
@@ -37,17 +36,11 @@ pub view ReviewForm(held: HeldDraft, visit: visiting) {
       <TrustMeter standing={held.standing}/>
       <p>{stakes(held)}</p>
     </div>
-    <div>
-      <label>
-        "Private comment"
-        <textarea
-          name="comment"
-          placeholder="Needed for a return, and welcome with a pass. The customer never sees it."
-          value={edit @comment}
-          on.input={visit.note_typing("comment", value)}
-        ></textarea>
-      </label>
-    </div>
+    <CommentBox
+      text={edit @comment}
+      purpose="Needed for a return, and welcome with a pass."
+      on.input={visit.note_typing("comment", value)}
+    />
     <footer>
       <button><Icon name={icons.undo_2}/>"Return"</button>
       <button type="button" class="primary send" on.click={await decide(is_pass: true)}>

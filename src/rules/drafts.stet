@@ -43,7 +43,7 @@ pub fn enforce(before: State, after: State, edit tx: Tx) {
 
   // These are proved, and never run.
   if not tx.skips_proof {
-    proved require returned_wording_stays_in(before, after, caller.is_senior(tx))
+    proved require faulted_wording_stays_in(before, after, caller.is_senior(tx))
     proved require start_with_a_reviewer(before, after, tx.members)
   }
 }
@@ -64,19 +64,20 @@ fn never_overtake_a_held_draft(before: State, after: State) -> Bool {
   })
 }
 
-spec fn returned_wording_stays_in(before: State, after: State, is_senior: Bool) -> Bool {
+// A reply is faulted if it was returned or flagged.
+spec fn faulted_wording_stays_in(before: State, after: State, is_senior: Bool) -> Bool {
   every key: ReplyKey {
     if before.replies.row(key) is none and reply_at(after, key) is some(reply) and reply.is_out() {
       every earlier: ReplyKey {
-        not (earlier.0 == key.0 and saw_returned(before, earlier, reply, is_senior))
+        not (earlier.0 == key.0 and saw_faulted(before, earlier, reply, is_senior))
       }
     }
   }
 }
 
-// Flagged wording counts as returned. An agent can't see a colleague's draft or flag, and refusing
+// An agent can't see a colleague's draft or flag, and refusing
 // its words would tell them of it.
-pub spec fn saw_returned(db: State, key: ReplyKey, reply: Reply, is_senior: Bool) -> Bool {
+pub spec fn saw_faulted(db: State, key: ReplyKey, reply: Reply, is_senior: Bool) -> Bool {
   draft = reply_at(db, key) else return false
   can_see = is_senior or db.replies.row(key)?.owner == reply.agent_id
 

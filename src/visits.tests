@@ -7,8 +7,8 @@ import ./grids
 import ./main { play }
 import ./questions
 import ./scenes {
-  about_a_message, about_the_wording, asked, billing_tile, end_session, is_told, replies_seen,
-  reword_draft, signed_cast, status_seen, submitted,
+  about_a_message, about_the_wording, add_messages, asked, billing_tile, end_session, is_told,
+  replies_seen, reword_draft, signed_cast, status_seen, submitted,
 }
 import ./tickets
 
@@ -270,6 +270,26 @@ test "a press on the old wording that Back shows is the one that's stopped"
     expect replies_seen(cy, id).is_empty() and is_told(tab, about_the_wording)
     tab.click("Pass and send")
     expect replies_seen(cy, id) == ["Go away.\n\nAnn"]
+  })
+}
+
+test "a stop has the server's own words if the page can't find out what has changed"
+    with scenarios, test_tabs {
+  set_time_limit(2m)
+  (is_reworded, words) = each(
+    (true, "This draft has been reworded since you read it. Read it again before you decide."),
+    (false, "The customer has written again. Read their message before you decide."),
+  )
+  play(() => {
+    (cy, ann, sam) = signed_cast()
+    id = asked(cy, "Delivery")
+    _ = submitted(ann, id)
+    tab = sam.open_tab("/review/{id}/0")
+    tab.set_network(:lost_request(100), only: "/_calls/tickets/open")
+    if is_reworded { reword_draft(ann, id, "Go away.") } else { add_messages(cy, id, 1) }
+    tab.click("Pass and send")
+    wait(40s)
+    expect is_told(tab, words) and replies_seen(cy, id).is_empty()
   })
 }
 

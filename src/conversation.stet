@@ -1,6 +1,7 @@
 // What's been said about a question, which is the same for the customer and for the desk.
 import calls { Seen }
 import server/private_rows { Private }
+import ../share/stops
 import ./account
 import ./rules/inside
 import ./state { Message, Question, State }
@@ -28,7 +29,7 @@ pub spec fn has_read_all(db: State, bookmark: Bookmark) -> Bool {
 pub fn check_all_read(question: Question, seen: Seen<Bookmark>) {
   seen.check_unchanged(
     Bookmark { ..seen.value, message_count: question.message_count },
-    message: "There's a new message in this conversation. Read it, and then try again.",
+    message: stops.new_message,
   )
 }
 

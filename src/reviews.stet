@@ -2,6 +2,7 @@
 import calls { Seen }
 import server/backend { Tx, User }
 import ../share/blanks { looks_blank }
+import ../share/stops
 import ../share/text_limits { Comment, MessageText }
 import ../share/trust { Route }
 import ./access
@@ -149,14 +150,8 @@ fn as_it_was_read(db: State, user: User, seen: Seen<Reading>) -> (Question, Repl
   draft = access.reply_to_judge(db, user, key, :review)
   check_still_held(db, draft)
   question = access.desk_question(db, user, key.0)
-  message = if draft.signed_text() == seen.value.text
-      and draft.rewordings == seen.value.rewordings {
-    "The customer has written again. Read their message before you decide."
-  } else {
-    "This draft has been reworded since you read it. Read it again before you decide."
-  }
-
-  seen.check_unchanged(Reading(key, question, draft), message: message)
+  is_reworded = draft.signed_text() != seen.value.text or draft.rewordings != seen.value.rewordings
+  seen.check_unchanged(Reading(key, question, draft), message: stops.review_refusal(is_reworded))
   (question, draft)
 }
 

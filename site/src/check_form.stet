@@ -5,17 +5,17 @@ import ../../share/trust { passes_needed }
 import ../../src/checks
 import ../../src/tickets { Entry, SentReply }
 import ./comment_box { CommentBox, as_comment }
-import ./visits { visiting }
+import ./visits { TextBox, visiting }
 
 // This goes below a message, and draws nothing unless the user may check that.
 pub view CheckPanel(entry: Entry, visit: visiting, is_chosen: Bool = false) {
   var is_open = is_chosen and entry.verdict is none
   var comment = ""
   var is_correction_owed = true
-  live box = "comment {entry.line.position}"
+  live box = TextBox.check_comment(entry.line.position)
 
   fn close() {
-    visit.note_typing(@box, "")
+    visit.forget_typing(@box)
     @is_open = false
   }
 

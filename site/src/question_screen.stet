@@ -25,14 +25,18 @@ view QuestionScreen(id: Text) at "/questions/{id}" in Shell {
       key={id}
       on.submit={
         await Server.questions.follow_up(id, form)
-        @visit.note_typing("message", "")
+        @visit.forget_typing(:follow_up)
         form.reset()
       }
     >
       <div>
         <label>
           "Add a message"
-          <textarea name="text" required on.input={@visit.note_typing("message", value)}></textarea>
+          <textarea
+            name="text"
+            required
+            on.input={@visit.note_typing(:follow_up, value)}
+          ></textarea>
         </label>
       </div>
       <footer>

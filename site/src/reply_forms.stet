@@ -31,7 +31,7 @@ pub view ReplyForm(ticket: Ticket, warning: Text?, visit: visiting) {
 
   fn send(text: NewWording) {
     taken = await visit.act(seen => await Server.replies.submit(seen, text))
-    visit.note_typing("reply", "")
+    visit.forget_typing(:reply)
     toasts.show(receipt(taken), kind: if taken is :straight_out { :success } else { :info })
   }
 
@@ -56,7 +56,7 @@ pub view ReplyForm(ticket: Ticket, warning: Text?, visit: visiting) {
           name="text"
           value={ticket.text_to_rewrite else ""}
           required
-          on.input={visit.note_typing("reply", value)}
+          on.input={visit.note_typing(:reply, value)}
         ></textarea>
       </label>
     </div>
@@ -123,7 +123,7 @@ view RewordForm(held: HeldDraft, signature: Text?, visit: visiting, on.close) {
   }
 
   fn close() {
-    visit.note_typing("draft", "")
+    visit.forget_typing(:rewording)
     on.close()
   }
 
@@ -134,7 +134,7 @@ view RewordForm(held: HeldDraft, signature: Text?, visit: visiting, on.close) {
         value={edit @draft}
         required
         autofocus
-        on.input={visit.note_typing("draft", value)}
+        on.input={visit.note_typing(:rewording, value)}
       ></textarea>
     </fieldset>
     <SignatureNote signature={signature}/>

@@ -24,6 +24,8 @@ pub view ReviewForm(held: HeldDraft, visit: visiting) {
       await visit.review(held.reading, seen => await Server.reviews.send_back(seen, note))
       toasts.show("Returned with your comment.")
     }
+
+    visit.forget_typing(:review_comment)
   }
 
   <div class="message draft held">
@@ -39,7 +41,7 @@ pub view ReviewForm(held: HeldDraft, visit: visiting) {
     <CommentBox
       text={edit @comment}
       purpose="Needed for a return, and welcome with a pass."
-      on.input={visit.note_typing("comment", value)}
+      on.input={visit.note_typing(:review_comment, value)}
     />
     <footer>
       <button><Icon name={icons.undo_2}/>"Return"</button>

@@ -1,12 +1,13 @@
 // A visit to a screen that shows a conversation. The page can't tell what has been read, so a press
 // tells the server only of what was there when the visit began, or when it was last stopped. The
-// server then refuses the first press after a change.
+// server then refuses the first press after a change, and share/stops.stet has the words for that.
 //
 // `calls.deciding_on` won't do for this, since it forgets a change at Back, a reload, a sign-in or
 // a later press of another button.
 import calls { CallError, Seen }
 import json { Json }
 import router
+import ../../share/stops
 import ../../src/conversation { Bookmark }
 import ../../src/questions { Thread }
 import ../../src/reviews { Reading }
@@ -50,8 +51,15 @@ pub fn of_thread(thread: Thread) -> Shown {
 }
 
 // The user's own messages stop nothing.
-fn Shown.has_message_after(self, read: Mark) -> Bool {
-  @last_from_others is some(position) and position >= read.message_count
+fn Shown.has_message_after(self, mark: Mark) -> Bool {
+  @last_from_others is some(position) and position >= mark.message_count
+}
+
+fn Shown.is_reworded_after(self, mark: Mark) -> Bool { @mark.rewordings > mark.rewordings }
+
+// How many messages a press says have been read, by someone who had got as far as this mark.
+fn Shown.messages_read(self, mark: Mark) -> Int {
+  if @has_message_after(mark) { mark.message_count } else { @mark.message_count }
 }
 
 fn fetch_again(shown: Shown) -> Shown {
@@ -62,73 +70,81 @@ fn fetch_again(shown: Shown) -> Shown {
   of_thread(await Server.questions.thread(shown.question_id))
 }
 
+// The boxes that are typed in during a visit. A ticket has a check's box under each sent reply.
+pub type TextBox = reply | rewording | review_comment | check_comment(position: Int) | follow_up
+
 pub helper visiting(path: Text, shown: Shown) {
   live key = "visit {shown.user_id} {path}"
 
   // A load never starts a new visit, since the page can't tell it from a reload or Back.
   task arrive {
     is_new = router.arrival is :pushed | :replaced and not may_have_typing(@key)
-    store(@key, if is_new { shown.mark } else { last_read() })
+    store(@key, if is_new { shown.mark } else { read_so_far() })
   }
 
   // Back may show an older result than was last read, and then the newer one is a change again.
-  fn last_read() -> Mark {
-    read = stored(@key) else return shown.mark
+  fn read_so_far() -> Mark {
+    mark = stored(@key) else return shown.mark
     Mark {
-      message_count: min(read.message_count, shown.mark.message_count),
-      rewordings: min(read.rewordings, shown.mark.rewordings),
+      message_count: min(mark.message_count, shown.mark.message_count),
+      rewordings: min(mark.rewordings, shown.mark.rewordings),
     }
   }
 
-  fn messages_read() -> Int {
-    read = last_read()
-    if shown.has_message_after(read) { read.message_count } else { shown.mark.message_count }
-  }
-
-  // Unsaved words come back even after a link, so they keep the visit going. Call this with "" once
-  // they've been saved or canceled.
-  pub fn note_typing(box: Str, text: Str) {
-    _ = Storage.set(:tab, "{@key} typing {box}", if text.is_empty() { none } else { some("yes") })
-  }
-
+  // Makes a call that a new message should stop.
   pub fn act<T: Owned>(call: fn(Seen<Bookmark>) -> T fails CallError) -> T {
-    read = Bookmark { question_id: shown.question_id, message_count: messages_read() }
-    await press(read, call, is_review: false)
-  }
+    mark = read_so_far()
+    bookmark = Bookmark { question_id: shown.question_id, message_count: shown.messages_read(mark) }
 
-  pub fn review(reading: Reading, call: fn(Seen<Reading>) fails CallError) {
-    read = Reading { ..reading, message_count: messages_read(), rewordings: last_read().rewordings }
-    await press(read, call, is_review: true)
-  }
-
-  // A change counts as read once a stop has told of it.
-  fn press<R: Copy + Owned, T: Owned>(
-    value: R,
-    call: fn(Seen<R>) -> T fails CallError,
-    is_review: Bool,
-  ) -> T {
-    read = last_read()
-
-    // allow(unchecked-edit): the value leaves out whatever has come during the visit
-    await call(Seen.of(value)) catch refusal {
-      if refusal.code != "changed_elsewhere" { fail refusal }
-
-      // The screen may not have the change yet, and mustn't stop them again when it does.
-      latest = await fetch_again(shown) catch _ { fail refusal }
-      is_reworded = is_review and latest.mark.rewordings > read.rewordings
-      message = reason(latest.has_message_after(read), is_reworded) else fail refusal
-      store(@key, latest.mark)
-      fail CallError { ..refusal, message }
+    // allow(unchecked-edit): the bookmark leaves out whatever has come during the visit
+    await call(Seen.of(bookmark)) catch refusal {
+      fail await explained(refusal, latest => {
+        stops.explanation(latest.has_message_after(mark), false)
+      })
     }
   }
+
+  // Makes a call that a new message or a rewording should stop.
+  pub fn review(on_screen: Reading, call: fn(Seen<Reading>) fails CallError) {
+    mark = read_so_far()
+    reading = Reading {
+      ..on_screen,
+      message_count: shown.messages_read(mark),
+      rewordings: mark.rewordings,
+    }
+
+    // allow(unchecked-edit): the reading leaves out whatever has come during the visit
+    await call(Seen.of(reading)) catch refusal {
+      fail await explained(refusal, latest => {
+        stops.explanation(latest.has_message_after(mark), latest.is_reworded_after(mark))
+      })
+    }
+  }
+
+  // Puts a stop in the page's words, and the change then counts as read. Any other refusal is
+  // returned as it is, and so is a stop that the page can't explain.
+  fn explained(refusal: CallError, explain: fn(Shown) -> Str?) -> CallError {
+    if refusal.code != "changed_elsewhere" { return refusal }
+
+    // The screen may not have the change yet, and mustn't stop them again when it does.
+    latest = await fetch_again(shown) catch _ { return refusal }
+    message = explain(latest) else return refusal
+    store(@key, latest.mark)
+    CallError { ..refusal, message }
+  }
+
+  // Unsaved words come back even after a link, so they keep the visit going. Call this whenever a
+  // box's text changes.
+  pub fn note_typing(box: TextBox, text: Str) {
+    if text.is_empty() { return forget_typing(box) }
+    _ = Storage.set(:tab, typing_key(@key, box), "yes")
+  }
+
+  // Call this once a box's words have been saved or canceled.
+  pub fn forget_typing(box: TextBox) { _ = Storage.set(:tab, typing_key(@key, box), none) }
 }
 
-table reason(has_new_message: Bool, is_reworded: Bool) -> Str? {
-  false | false => none
-  true  | false => "There's a new message in this conversation. Read it, and then try again."
-  false | true  => "This draft has changed since you opened it. Read it again before you decide."
-  true  | true  => "There's a new message, and the draft has changed since you opened it. Read both."
-}
+// ## What the tab stores
 
 // The marks that the browser had no room for. They last until a reload.
 var unstored = Map<Text, Mark>()
@@ -140,6 +156,17 @@ fn stored(key: Str) -> Mark? {
 
 fn store(key: Str, mark: Mark) {
   if @unstored.has(key) or not Storage.set(:tab, key, json.encode(mark)) { @unstored[key] = mark }
+}
+
+// A tab that was open before an upgrade may still have these keys, so they shouldn't change.
+fn typing_key(key: Str, box: TextBox) -> Text {
+  match box {
+    :reply => "{key} typing reply"
+    :rewording => "{key} typing draft"
+    :review_comment => "{key} typing comment"
+    :check_comment(position) => "{key} typing comment {position}"
+    :follow_up => "{key} typing message"
+  }
 }
 
 fn may_have_typing(key: Str) -> Bool {

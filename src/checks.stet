@@ -1,7 +1,6 @@
 // Checking replies that went straight out, and dropping the corrections that flags have asked for.
 import calls { Seen }
 import server/backend { Tx, User }
-import server/private_rows { Private }
 import ../share/blanks { looks_blank }
 import ../share/text_limits { Comment }
 import ./access
@@ -9,9 +8,10 @@ import ./conversation { Bookmark }
 import ./ledger
 import ./rules/answers
 import ./rules/inside
-import ./state { Correction, Outcome, Reply, ReplyKey, Review, State }
+import ./state { Correction, Reply, ReplyKey, Review, State }
 import ./verdicts
 
+// Saves the verdict, and changes nothing else.
 export mutation mark_fine(
   user: User,
   edit db: State,
@@ -21,12 +21,18 @@ export mutation mark_fine(
   comment: Comment,
 ) {
   claim if succeeds { conversation.has_read_all(old db, seen.value) }
+  claim if succeeds { answers.nothing_is_newly_overlooked(old db, db) }
 
   (key, reply) = unchecked_reply(db, user, seen, number)
   review = Review(user.id, comment, tx.now)
-  db.replies.put(key, Private(reply.agent_id, Reply { ..reply, outcome: :fine(review) }))
+  ledger.save(edit db, key, Reply { ..reply, outcome: :fine(review) })
+
+  // The prover needs this to see that no customer's message is overlooked.
+  proof answers.saving_a_reply_overlooks_nothing(old db, db, key)
 }
 
+// Saves the verdict, ends the spell of trust in which the reply was sent if that's still going, and
+// leaves a correction owed if the senior asks for one.
 export mutation flag(
   user: User,
   edit db: State,
@@ -39,22 +45,10 @@ export mutation flag(
   spec flagged_key = (seen.value.question_id, number)
   claim if succeeds { conversation.has_read_all(old db, seen.value) }
   claim if succeeds { answers.nothing_is_newly_overlooked(old db, db) }
+  claim only_ends_its_spell(old db, db, flagged_key)
   claim if succeeds and is_correction_owed { db.corrections.row(flagged_key) is not none }
   claim if not is_correction_owed {
     identical(db.corrections.contents(), (old db).corrections.contents())
-  }
-
-  // A flag never gives trust. It can only end the spell of trust in which its reply was sent.
-  claim every agent_id: Text {
-    every topic_id: Text {
-      if db.standing(agent_id, topic_id) != (old db).standing(agent_id, topic_id) {
-        db.standing(agent_id, topic_id) is :learning(0)
-          and inside.reply_at(old db, flagged_key) is some(sent)
-          and (sent.agent_id, sent.topic_id) == (agent_id, topic_id)
-          and (old db).standing(agent_id, topic_id) is :trusted(_)
-          and (old db).restarts(agent_id, topic_id) == (sent.restarts else 0)
-      }
-    }
   }
 
   (key, reply) = unchecked_reply(db, user, seen, number)
@@ -69,25 +63,24 @@ export mutation flag(
   }
 
   review = Review(user.id, comment, tx.now)
-  spec unchecked = reply
-  spec outcome = Outcome.flagged(review)
-  db.replies.put(key, Private(reply.agent_id, Reply { ..reply, outcome: :flagged(review) }))
+  ledger.save(edit db, key, Reply { ..reply, outcome: :flagged(review) })
 
-  // The proof of `State.rules` needs to be told what was saved.
-  prove inside.reply_at(old db, key) == unchecked
-  prove inside.reply_at(db, key) == Reply { ..unchecked, outcome }
+  // The prover needs this to see that no customer's message is overlooked.
+  proof answers.saving_a_reply_overlooks_nothing(old db, db, key)
+}
 
-  // Each reply that was out still is, and answers the same messages.
-  prove every reply_key: ReplyKey {
-    if inside.reply_at(old db, reply_key) is some(earlier) and earlier.is_out() {
-      inside.reply_at(db, reply_key) is some(saved)
-        and saved.is_out()
-        and saved.messages_read == earlier.messages_read
+// A flag never gives trust. It can only end the spell of trust in which its reply was sent.
+spec fn only_ends_its_spell(before: State, after: State, flagged_key: ReplyKey) -> Bool {
+  every agent_id: Text {
+    every topic_id: Text {
+      if after.standing(agent_id, topic_id) != before.standing(agent_id, topic_id) {
+        after.standing(agent_id, topic_id) is :learning(0)
+          and inside.reply_at(before, flagged_key) is some(sent)
+          and (sent.agent_id, sent.topic_id) == (agent_id, topic_id)
+          and before.standing(agent_id, topic_id) is :trusted(_)
+          and before.restarts(agent_id, topic_id) == (sent.restarts else 0)
+      }
     }
-  }
-
-  prove every message_key: (Text, Int) {
-    if answers.awaits_a_reply(db, message_key) { answers.awaits_a_reply(old db, message_key) }
   }
 }
 
@@ -104,6 +97,9 @@ export mutation drop_correction(user: User, edit db: State, seen: Seen<Bookmark>
 
 // Refuses unless the user may check this reply, nobody has yet, and they've seen every message.
 fn unchecked_reply(db: State, user: User, seen: Seen<Bookmark>, number: Int) -> (ReplyKey, Reply) {
+  // The proof of `State.rules` needs to be told what was there before.
+  claim if succeeds { inside.reply_at(db, result.0) == result.1 }
+
   key = (copy seen.value.question_id, number)
   reply = access.reply_to_judge(db, user, key, :check)
   match reply.outcome {

@@ -1,4 +1,4 @@
-// What follows from submitting, reviewing or flagging a reply.
+// What follows from submitting, reviewing or checking a reply.
 import server/backend { Tx }
 import server/private_rows { Private }
 import ../share/trust { Event }
@@ -16,12 +16,17 @@ pub fn enter(
   reply: Reply,
   event: Event,
 ) {
-  // The proof of `State.rules` needs to be told what was saved.
+  // The proof of `State.rules` needs to be told what was saved, so this says it for each caller.
   spec message_key = (key.0, question.message_count)
+  claim if succeeds { inside.reply_at(db, key) == reply }
+  claim db.replies.differs_only_at((old db).replies, key)
   claim db.questions.differs_only_at((old db).questions, key.0)
   claim db.messages.differs_only_at((old db).messages, message_key)
   claim if succeeds and reply.is_out() {
-    inside.message_at(db, message_key)?.reply_number == key.1
+    inside.message_at(db, message_key) is some(message)
+      and message.reply_number == key.1
+      and message.author_id == reply.agent_id
+      and message.text == reply.signed_text()
       and inside.question_at(db, key.0) is some(saved)
       and saved.topic_id == question.topic_id
       and saved.subject == question.subject
@@ -37,12 +42,19 @@ pub fn enter(
   }
 
   count(edit db, key, reply, event)
-  db.replies.put(key, Private(reply.agent_id, reply))
+  save(edit db, key, reply)
   if reply.is_out() {
     send(edit db, question, key, reply, tx.now)
     end_corrections(edit db.corrections, key, reply)
     reply_mail.queue(edit tx, question.customer_id, key.0)
   }
+}
+
+pub fn save(edit db: State, key: ReplyKey, reply: Reply) {
+  // The proof of `State.rules` needs to be told what was saved.
+  claim inside.reply_at(db, key) == reply
+
+  db.replies.put(key, Private(reply.agent_id, reply))
 }
 
 pub fn count(edit db: State, key: ReplyKey, reply: Reply, event: Event) {

@@ -16,7 +16,8 @@ import ./state { database, Reply, ReplyKey, State }
 
 const no_reviewer = "Nobody can review this reply. An admin has to add another senior."
 
-// The agent can't choose whether this is held. The result tells them what became of it.
+// Sends a reply or holds it, as its author's record says, and takes the question on. The agent
+// can't choose which, so the result tells them what became of it.
 export mutation submit(
   user: User,
   edit db: State,
@@ -72,32 +73,8 @@ export mutation submit(
   if db.replies.has(key) { panic("a question's replies are numbered from 0") }
   ledger.enter(edit db, edit tx, question, key, reply, :submitted)
 
-  // This adds no customer's message, and changes no earlier reply.
-  prove every message_key: (Text, Int) {
-    if inside.message_at(db, message_key) is some(message) and message.reply_number is none {
-      inside.message_at(old db, message_key) == message
-    }
-  }
-
-  prove every earlier_key: ReplyKey {
-    if inside.reply_at(old db, earlier_key) is some(earlier) {
-      inside.reply_at(db, earlier_key) == earlier
-    }
-  }
-
-  // Whatever awaits a reply now did so before, and came after this one if it has gone out.
-  prove every message_key: (Text, Int) {
-    if answers.awaits_a_reply(db, message_key) { answers.awaits_a_reply(old db, message_key) }
-  }
-
-  prove inside.reply_at(db, key) == reply
-  prove every position: Int {
-    if reply.is_out() and answers.awaits_a_reply(db, (id, position)) {
-      reply.messages_read <= position
-    }
-  }
-
-  prove inside.question_at(old db, id) == question  // for the proof of `State.rules`
+  // The prover needs this to see that no customer's message is overlooked.
+  proof answers.saving_a_reply_overlooks_nothing(old db, db, key)
   route
 }
 

@@ -66,6 +66,7 @@ export query queue(user: User, db: State) -> List<QueueEntry> {
   })
 }
 
+// Sends a held draft to the customer, and counts a pass for its author.
 export mutation pass(
   user: User,
   edit db: State,
@@ -86,40 +87,14 @@ export mutation pass(
   claim if succeeds { answers.nothing_is_newly_overlooked(old db, db) }
 
   (question, draft) = as_it_was_read(db, user, seen)
-  spec held = draft
   passed = Reply { ..draft, outcome: :passed(Review(user.id, comment, tx.now)) }
   ledger.enter(edit db, edit tx, question, seen.value.key(), passed, :passed)
 
-  // This adds no customer's message, and changes no reply that was out.
-  prove every key: (Text, Int) {
-    if inside.message_at(db, key) is some(message) and message.reply_number is none {
-      inside.message_at(old db, key) == message
-    }
-  }
-
-  prove every key: ReplyKey {
-    if inside.reply_at(old db, key) is some(earlier) and earlier.is_out() {
-      inside.reply_at(db, key) == earlier
-    }
-  }
-
-  // Whatever awaits a reply now did so before, and came after this draft was worded.
-  prove every key: (Text, Int) {
-    if answers.awaits_a_reply(db, key) { answers.awaits_a_reply(old db, key) }
-  }
-
-  prove inside.reply_at(db, seen.value.key()) == passed
-  prove every position: Int {
-    if answers.awaits_a_reply(db, (seen.value.question_id, position)) {
-      passed.messages_read <= position
-    }
-  }
-
-  // The proof of `State.rules` needs to be told what was there before.
-  prove inside.question_at(old db, seen.value.question_id) == question
-  prove inside.reply_at(old db, seen.value.key()) == held
+  // The prover needs this to see that no customer's message is overlooked.
+  proof answers.saving_a_reply_overlooks_nothing(old db, db, seen.value.key())
 }
 
+// Returns a held draft with a comment, and starts its author's count again.
 export mutation send_back(
   user: User,
   edit db: State,
@@ -135,17 +110,18 @@ export mutation send_back(
   }
 
   review = Review(user.id, comment, tx.now)
-  spec held = draft
   returned = Reply { ..draft, outcome: :returned(review) }
   ledger.enter(edit db, edit tx, question, seen.value.key(), returned, :returned)
-
-  // The proof of `State.rules` needs to be told what was saved.
-  prove inside.reply_at(old db, seen.value.key()) == held
-  prove inside.reply_at(db, seen.value.key()) == returned
 }
 
 // Refuses unless the draft is still held, and nothing has changed since the reviewer read it.
 fn as_it_was_read(db: State, user: User, seen: Seen<Reading>) -> (Question, Reply) {
+  // The proof of `State.rules` needs to be told what was there before.
+  claim if succeeds {
+    inside.question_at(db, seen.value.question_id) == result.0
+      and inside.reply_at(db, seen.value.key()) == result.1
+  }
+
   key = seen.value.key()
   draft = access.reply_to_judge(db, user, key, :review)
   check_still_held(db, draft)

@@ -47,7 +47,7 @@
 ### Checks and corrections
 - Only a reply that went straight out can be checked, only once, and only by a senior who neither wrote it nor asked the question. They mark it Fine or flag it, even if the question is closed. A flag has a comment, and says whether the customer is owed a correction.
 - A correction is owed until a reply goes out on that question that the flagged reply's author or a senior submitted after the flag, or until a senior who could have flagged the reply drops it. Closing doesn't end it, and dropping it leaves the flag and the standing as they are.
-- Checking a reply or dropping its correction changes nothing in any conversation, and tells customers and other agents nothing.
+- Checking a reply or dropping its correction changes nothing in any conversation. It tells customers and other agents nothing, apart from what a senior who asked can see in the grids.
 
 ### The inbox
 - Each question that an agent may handle is in exactly one of To answer, In review, Answered and Closed.
